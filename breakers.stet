@@ -1,0 +1,3 @@
+// Plays electrical faults against the relays, fuses and reclosers of a branching network.
+
+pub module
