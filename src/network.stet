@@ -1,0 +1,70 @@
+// The shape of a radial network, and which parts of it have a supply.
+
+import ./problem { Problem }
+
+// The impedance of one phase.
+pub data Impedance { resistance_milliohms: u32, reactance_milliohms: u32 }
+
+// Where a section's power comes from.
+pub type Feed =
+  // A source, with its voltage between phases.
+  | source_volts(u32)
+  // The far end of an earlier section.
+  | section(Int)
+
+// A stretch of line, which is known by its position in the network's list. A device sits at its
+// near end. Its faults, its customers and the sections that it feeds are at its far end. If a
+// source feeds it, its impedance includes the source's own.
+pub data Section { feed: Feed, impedance: Impedance }
+
+// Each section comes after the one that feeds it, so there are no rings.
+pub type Network { pub readonly sections: List<Section> }
+  claim every at, section in @sections {
+    if section.feed is :section(above) { 0 <= above < at }
+  }
+
+pub fn Network.new(sections: [Section]) -> Network fails Problem {
+  claim if succeeds { result.sections == sections }
+
+  for at, section in sections {
+    match section.feed {
+      :section(above) => if not 0 <= above < at { fail :bad_feed(at) }
+      // With no impedance, a short at the source would draw an infinite current.
+      :source_volts(volts) => if volts == 0 or section.impedance.is_zero() { fail :bad_source(at) }
+    }
+  }
+
+  Network { sections }
+}
+
+fn Impedance.is_zero(self) -> Bool { @resistance_milliohms == 0 and @reactance_milliohms == 0 }
+
+// Whether this section, and every one between it and its source, is closed.
+pub spec fn has_closed_path(sections: [Section], is_closed: [Bool], at: Int) -> Bool {
+  decreases at
+
+  if not 0 <= at < min(sections.size, is_closed.size) { return false }
+  match sections[at].feed {
+    :source_volts(_) => is_closed[at]
+    :section(above) =>
+      is_closed[at] and 0 <= above < at and has_closed_path(sections, is_closed, above)
+  }
+}
+
+// Says for each section whether it has a supply.
+pub fn Network.live_sections(self, is_closed: [Bool]) -> List<Bool> {
+  require is_closed.size == @sections.size
+  claim result.size == @sections.size
+  claim every at, is_live in result { is_live == has_closed_path(@sections, is_closed, at) }
+
+  var is_live = List<Bool>()
+  for at, section in @sections {
+    invariant is_live.size == at
+    invariant every done in 0..at { is_live[done] == has_closed_path(@sections, is_closed, done) }
+
+    is_fed = if section.feed is :section(above) { is_live[above] } else { true }
+    is_live.push(is_fed and is_closed[at])
+  }
+
+  is_live
+}
