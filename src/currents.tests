@@ -1,0 +1,53 @@
+import ./mesh { mesh_currents }
+import ./network { Feed, Section }
+
+fn line(feed: Feed, resistance_milliohms: u32, reactance_milliohms: u32) -> Section {
+  Section { feed, impedance: Impedance { resistance_milliohms, reactance_milliohms } }
+}
+
+// 11 kV is 6,351 V on each phase.
+const source = line(:source_volts(11_000), 0, 1000)
+
+test "one fault draws the phase voltage over the impedance of its path" {
+  network = Network.new([source, line(:section(0), 3000, 3000), line(:section(0), 1, 1)])
+  closed = [true; 3]
+  expect fault_currents(network, closed, [0, none, none]) == [6351, 0, 0]
+  expect fault_currents(network, closed, [none, 0, none]) == [1270, 1270, 0]   // 3 + 4j ohms
+  expect fault_currents(network, closed, [none, 4500, none]) == [747, 747, 0]  // 7.5 + 4j ohms
+  expect fault_currents(network, [true, false, true], [none, 0, none]) == [0, 0, 0]
+}
+
+test "a dead short starves the faults beyond it" {
+  network = Network.new([source, line(:section(0), 3000, 3000)])
+  expect fault_currents(network, [true, true], [0, 0]) == [6351, 0]
+}
+
+test "dead shorts with nothing between them share the current equally" {
+  network = Network.new([source, line(:section(0), 0, 0), line(:section(0), 0, 0)])
+  expect fault_currents(network, [true; 3], [none, 0, 0]) == [6351, 3175, 3175]
+}
+
+test "the largest and smallest currents fit" {
+  most = u32.max_value()
+  strong = Network.new([line(:source_volts(most), 1, 0)])
+  weak = Network.new([line(:source_volts(1), most, most)])
+  expect fault_currents(strong, [true], [0]) == [2_479_700_523_929]
+  expect fault_currents(weak, [true], [most]) == [0]
+}
+
+data Drawn { above: u8, resistance: u8, reactance: u8, fault: u8?, switch: u8 }
+
+test "the currents agree with mesh analysis" (drawn: [Drawn; 10]) {
+  var sections = List<Section>()
+  for at, each in drawn {
+    feed: Feed = if at == 0 or each.above == 255 { source.feed } else { :section(each.above % at) }
+    sections.push(line(feed, u32(each.resistance) * 10 + 1, u32(each.reactance) * 10))
+  }
+
+  is_closed = drawn.map(each => each.switch % 8 != 7)
+  faults = drawn.map(each => each.fault.map(tenths => u32(tenths) * 100))
+  amps = fault_currents(Network.new(sections), is_closed, faults)
+  for at, exact in mesh_currents(sections, is_closed, faults) {
+    expect (F64(amps[at]) - exact).abs() < 0.501
+  }
+}
