@@ -1,0 +1,106 @@
+// Current-versus-time curves: how long a steady current takes to trip a device that starts at rest.
+
+pub data Point { amps: u32, time: Duration }
+
+// The inverse curves of IEC 60255.
+pub table Shape     | seconds: F64 | exponent: F64 {
+  standard_inverse  | 0.14         | 0.02
+  very_inverse      | 13.5         | 1.0
+  extremely_inverse | 80.0         | 2.0
+  long_time_inverse | 120.0        | 1.0
+}
+
+// A relay's settings. It times above `pickup_amps`, and gets no faster beyond 20 times that.
+pub data IecCurve {
+  shape: Shape,
+  pickup_amps: u32,
+  // The time multiplier setting, such as 0.1.
+  multiplier: F64,
+  // From this current up, the relay takes no longer than this time.
+  high_set: Point? = none,
+}
+
+pub type Curve =
+  // Points joined by straight lines on log-log paper, from the lowest current to the highest. The
+  // device times from the first point's current up, and gets no faster beyond the last. One point
+  // makes a definite-time curve, and two at the same current make a step.
+  | points(List<Point>)
+  | iec(IecCurve)
+
+// A curve that rises would have a worse fault take longer to clear, and so is taken for a typo.
+pub fn Curve.is_valid(self) -> Bool {
+  match self {
+    :points(points) => {
+      for at, point in points {
+        if point.amps == 0 or point.time <= 0s { return false }
+        if at > 0 and (point.amps < points[at - 1].amps or point.time > points[at - 1].time) {
+          return false
+        }
+      }
+
+      not points.is_empty()
+    }
+    :iec(iec) => iec.is_valid()
+  }
+}
+
+// Whether this current is enough to start the device timing.
+pub spec fn Curve.picks_up(self, amps: Int) -> Bool {
+  match self {
+    :points(points) => any point in points { amps >= point.amps }
+    :iec(iec) => amps > iec.pickup_amps
+  }
+}
+
+// Returns none if this current would never trip the device. The curve has to be valid.
+pub fn Curve.time_at(self, amps: Int) -> Duration? {
+  claim (result is not none) == @picks_up(amps)
+
+  match self {
+    :points(points) => time_on_points(points, amps)
+    :iec(iec) => iec.time_at(amps)
+  }
+}
+
+fn time_on_points(points: [Point], amps: Int) -> Duration? {
+  at = try points.find_last_where(point => point.amps <= amps)
+  next = points.get(at + 1) else return points[at].time
+  interpolate(points[at], next, amps)
+}
+
+fn interpolate(slow: Point, fast: Point, amps: Int) -> Duration {
+  claim if amps == slow.amps { result == slow.time }
+  claim if fast.time <= slow.time { fast.time <= result <= slow.time }
+
+  if amps == slow.amps { return slow.time }
+  along = (F64(amps) / F64(slow.amps)).ln() / (F64(fast.amps) / F64(slow.amps)).ln()
+  ratio = F64(fast.time.micros()) / F64(slow.time.micros())
+  exact = F64(slow.time.micros()) * ratio.pow(along)
+  micros = exact.round().to_int() else panic("a valid curve's times are positive")
+
+  // A float can't hold a very long time exactly, and may round it past either point.
+  max(fast.time, min(micros * 1us, slow.time))
+}
+
+const flat_multiple = 20.0
+
+fn IecCurve.is_valid(self) -> Bool {
+  if @pickup_amps == 0 { return false }
+  if @high_set is some(point) and (point.amps <= @pickup_amps or point.time <= 0s) { return false }
+
+  slowest = @formula(Int(@pickup_amps) + 1)
+  fastest = @formula(Int.max_value())
+  slowest is not none and fastest is some(time) and time > 0s
+}
+
+fn IecCurve.time_at(self, amps: Int) -> Duration? {
+  if amps <= @pickup_amps { return none }
+  time = @formula(amps) else panic("is_valid tried both ends of the curve")
+  if @high_set is some(point) and amps >= point.amps { min(time, point.time) } else { time }
+}
+
+// Returns none if the time doesn't fit in a Duration.
+fn IecCurve.formula(self, amps: Int) -> Duration? {
+  multiple = min(F64(amps) / F64(@pickup_amps), flat_multiple)
+  Duration.from_float_seconds(@multiplier * @shape.seconds / (multiple.pow(@shape.exponent) - 1.0))
+}
