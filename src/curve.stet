@@ -1,5 +1,7 @@
 // Current-versus-time curves: how long a steady current takes to trip a device that starts at rest.
 
+pub type CurveTime = Duration where it > 0s
+
 pub data Point { amps: u32, time: Duration }
 
 // The inverse curves of IEC 60255.
@@ -53,13 +55,15 @@ pub spec fn Curve.picks_up(self, amps: Int) -> Bool {
 }
 
 // Returns none if this current would never trip the device. The curve has to be valid.
-pub fn Curve.time_at(self, amps: Int) -> Duration? {
+pub fn Curve.time_at(self, amps: Int) -> CurveTime? {
   claim (result is not none) == @picks_up(amps)
 
-  match self {
-    :points(points) => time_on_points(points, amps)
-    :iec(iec) => iec.time_at(amps)
+  time = match self {
+    :points(points) => try time_on_points(points, amps)
+    :iec(iec) => try iec.time_at(amps)
   }
+
+  CurveTime.of(time) else panic("a valid curve's times are positive")
 }
 
 fn time_on_points(points: [Point], amps: Int) -> Duration? {
