@@ -41,6 +41,12 @@ pub spec fn Timer.has_earned(self, progress: Int, now: Duration) -> Bool {
   @head_start * time.micros() + elapsed * full_progress >= progress * time.micros()
 }
 
+// Whether this timer is the earlier one, or takes over from it now with no more than it had earned.
+pub spec fn Timer.carries_on(self, earlier: Timer, now: Duration) -> Bool {
+  is_earned = @head_start <= earlier.head_start or earlier.has_earned(@head_start, now)
+  self == earlier or (@since == now and is_earned)
+}
+
 // Returns the first microsecond at which the curve is satisfied, if the current stays as it is.
 pub fn Timer.due(self) -> Duration? {
   claim every now: Time {

@@ -1,0 +1,56 @@
+import ./curve { Point }
+import ./samples { definite, fuse, relay }
+
+test "a relay trips on its curve, and its breaker opens after the clearing time" {
+  var gear = Gear.new(relay(0, 300ms))
+  expect gear.sense(1s, 500) == :picked_up(500)
+  expect gear.act(1300ms - 1us) is none
+  expect gear.act(1300ms)
+    == :tripped(Trip { amps: 500, timer: Timer { since: 1s, curve_time: 300ms } })
+  expect gear.position.conducts() and gear.due() == 1350ms
+  expect gear.act(1350ms) == :locked_out
+  expect not gear.position.conducts() and gear.due() is none
+}
+
+test "a current below pickup never trips it" {
+  var gear = Gear.new(relay(0, 300ms))
+  expect gear.sense(0s, 99) is none
+  expect gear.act(1000h) is none
+}
+
+test "a trip can't be taken back" {
+  var gear = Gear.new(fuse(0, 100ms))
+  _ = gear.sense(0s, 500)
+  _ = gear.act(100ms)
+  expect gear.sense(105ms, 0) is none
+  expect gear.act(110ms) == :blown
+}
+
+test "a change of current carries the progress over" {
+  points: List<Point> = [Point { amps: 100, time: 4s }, Point { amps: 200, time: 1s }]
+  var gear = Gear.new(Device { ..relay(0, 1s), curve: :points(points) })
+  _ = gear.sense(0s, 100)
+  expect gear.sense(1s, 200) is none
+  expect gear.due() == 1750ms
+}
+
+// Takes a device half way along its curve, rests it for a second, and tries again.
+fn second_trip_time(device: Device) -> Duration? {
+  var gear = Gear.new(device)
+  _ = gear.sense(0s, 500)
+  expect gear.sense(500ms, 0) == :dropped_out(full_progress / 2)
+  _ = gear.sense(1500ms, 500)
+  gear.due().map(due => due - 1500ms)
+}
+
+test "each kind of device remembers in its own way" {
+  expect second_trip_time(relay(0, 1s)) == 1s
+  expect second_trip_time(relay(0, 1s, reset_time: 10s)) == 600ms
+  expect second_trip_time(fuse(0, 1s)) == 547_582us  // 1 - 0.5 * exp(-0.1)
+}
+
+test "bad settings are refused" {
+  expect Gear.new(Device { ..fuse(3, 1s), curve: definite(0s) }) fails :bad_curve(3)
+  expect Gear.new(Device { ..fuse(3, 1s), clearing_time: -1us }) fails :bad_delay(3)
+  expect Gear.new(relay(3, 1s, reset_time: -1us)) fails :bad_delay(3)
+}
