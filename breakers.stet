@@ -3,12 +3,118 @@
 // A panic would end the trainer, so every index and sum has to be proved.
 must only panic explicitly
 
-import ./src/network { Network, Section }
+part src/engine
+
+import ./src/currents { fault_currents }
+import ./src/device { Device }
+import ./src/event { Event, Happening }
+import ./src/fault { Fault }
+import ./src/gear { Gear, Position }
+import ./src/network { Network, Section, has_closed_path }
 import ./src/problem { Problem }
+import ./src/timer { Progress, Time, end_of_time }
 
 // One lesson's network, and all that has happened to it.
-pub type Simulation { network: Network }
+pub type Simulation {
+  network: Network,
+  // Each customer's section.
+  customers: List<Int>,
+  // What each section holds.
+  sites: List<Site>,
+  now: Time = 0s,
+  record: List<Event> = [],
+}
+  claim @sites.size == @network.sections.size
+  claim every section in @customers { 0 <= section < @sites.size }
+  claim every site in @sites {
+    if site.gear is some(gear) { gear.timer.since <= @now }
+  }
 
-export fn Simulation.new(sections: [Section]) -> Simulation fails Problem {
-  Simulation { network: Network.new(sections) }
+type Site { gear: Gear? = none, fault: Fault? = none, amps: Int = 0, is_live: Bool = true }
+
+fn Site.conducts(self) -> Bool {
+  if @gear is some(gear) { gear.position.conducts() } else { true }
+}
+
+// Starts a lesson at time zero, with no faults and every device closed and at rest. `customers` has
+// the section of each customer, who is known by their position in that list.
+export fn Simulation.new(sections: [Section], devices: [Device], customers: [Int]) -> Simulation
+    fails Problem {
+  network = Network.new(sections)
+  if customers.find_where(section => not network.has(section)) is some(customer) {
+    fail :stray_customer(customer)
+  }
+
+  var sites = List.filled(sections.size, Site {})
+  for device in devices {
+    if not network.has(device.section) { fail :no_such_section(device.section) }
+    if sites[device.section].gear is not none { fail :two_devices(device.section) }
+    sites[device.section].gear = Gear.new(device)
+  }
+
+  Simulation { network, customers, sites }
+}
+
+// ## Playing
+
+// Moves the clock on, and plays all that happens up to and including the new time.
+export fn Simulation.advance(edit self, span: Duration) fails Problem {
+  if span < 0s { fail :bad_span }
+  @play_until(Time.of(@now + span) else fail :bad_span)
+}
+
+export fn Simulation.apply_fault(edit self, section: Int, fault: Fault) fails Problem {
+  if not @network.has(section) { fail :no_such_section(section) }
+  if @sites[section].fault is not none { fail :already_faulted(section) }
+  @sites[section].fault = fault
+  @finish_request(section, :fault_applied)
+}
+
+// Removes a fault. Any device that it opened stays open.
+export fn Simulation.repair_fault(edit self, section: Int) fails Problem {
+  if not @network.has(section) { fail :no_such_section(section) }
+  if @sites[section].fault is none { fail :no_fault(section) }
+  @sites[section].fault = none
+  @finish_request(section, :fault_repaired)
+}
+
+// ## Looking
+
+export fn Simulation.clock(self) -> Time { @now }
+
+// All that has happened so far, in order.
+export fn Simulation.events(self) -> [Event] { @record }
+
+// The customers who have no supply now, in order.
+export fn Simulation.dark_customers(self) -> List<Int> {
+  // They're exactly those with no closed path to a source.
+  claim result == range_list(0, @customers.size).filter(customer => not @has_supply(customer))
+
+  is_live = @network.live_sections(@closed_sections())
+  var dark = List<Int>()
+  for customer, section in @customers {
+    if not is_live[section] { dark.push(customer) }
+  }
+
+  dark
+}
+
+spec fn Simulation.has_supply(self, customer: Int) -> Bool {
+  section = @customers.get(customer) else return false
+  has_closed_path(@network.sections, @sites.map(site => site.conducts()), section)
+}
+
+// What the diagram shows for a section.
+pub data Reading { is_live: Bool, amps: Int, has_fault: Bool, device: DeviceReading? }
+
+pub data DeviceReading { position: Position, progress: Progress }
+
+export fn Simulation.reading(self, section: Int) -> Reading fails Problem {
+  site = @sites.get(section) else fail :no_such_section(section)
+  device = site.gear.map(gear => DeviceReading {
+    position: gear.position,
+    progress: gear.progress_at(@now),
+  })
+
+  Reading { is_live: site.is_live, amps: site.amps, has_fault: site.fault is not none, device }
 }

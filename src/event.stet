@@ -6,6 +6,8 @@ import ./timer { Progress, Time, Timer }
 pub data Trip { amps: Int, timer: Timer }
 
 pub type Happening =
+  | fault_applied
+  | fault_repaired
   // The device began timing, at this many amps.
   | picked_up(Int)
   // Its current fell below pickup, when it had come this far.

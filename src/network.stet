@@ -39,6 +39,8 @@ pub fn Network.new(sections: [Section]) -> Network fails Problem {
 
 fn Impedance.is_zero(self) -> Bool { @resistance_milliohms == 0 and @reactance_milliohms == 0 }
 
+pub fn Network.has(self, section: Int) -> Bool { 0 <= section < @sections.size }
+
 // Whether this section, and every one between it and its source, is closed.
 pub spec fn has_closed_path(sections: [Section], is_closed: [Bool], at: Int) -> Bool {
   decreases at

@@ -2,6 +2,8 @@
 
 import ./curve { Curve, Point }
 import ./device { Device, Fuse, Relay }
+import ./fault { Fault }
+import ./network { Impedance, Section }
 
 // Takes this long at any current from 100 A up.
 pub fn definite(time: Duration) -> Curve { :points([Point { amps: 100, time }]) }
@@ -23,3 +25,27 @@ pub fn relay(section: Int, time: Duration, reset_time: Duration = 0s) -> Device 
     clearing_time: 50ms,
   }
 }
+
+// source -- busbar -+- feeder -+- spur
+//                   |          +- tail
+//                   +- neighbor
+pub const busbar = 0
+pub const feeder = 1
+pub const spur = 2
+pub const tail = 3
+pub const neighbor = 4
+
+const one_ohm = Impedance { resistance_milliohms: 1000, reactance_milliohms: 0 }
+
+pub const substation: List<Section> = [
+  Section { feed: :source_volts(11_000), impedance: one_ohm },
+  Section { feed: :section(busbar), impedance: one_ohm },
+  Section { feed: :section(feeder), impedance: one_ohm },
+  Section { feed: :section(feeder), impedance: one_ohm },
+  Section { feed: :section(busbar), impedance: one_ohm },
+]
+
+// Each section has one customer, with the same number.
+pub const customers = [busbar, feeder, spur, tail, neighbor]
+
+pub const dead_short = Fault { resistance_milliohms: 0 }

@@ -1,0 +1,65 @@
+// The clock jumps from one deadline to the next, since the currents are steady in between.
+
+part of breakers
+
+// Returns when something will next happen by itself, or none if the network has settled.
+export fn Simulation.next_event_at(self) -> Time? {
+  var first = end_of_time
+  for site in @sites {
+    if site.gear is some(gear) and gear.due() is some(due) { first = min(first, due) }
+  }
+
+  Time.of(first)
+}
+
+fn Simulation.play_until(edit self, until: Time) {
+  require @now <= until
+
+  while @next_event_at() is some(due) and due <= until {
+    if due < @now { panic("no deadline is set in the past") }
+    @now = due
+
+    // All that's due acts before any current changes, so in a tie both devices trip.
+    for section in 0..@sites.size { @act(section) }
+    @update_currents()
+  }
+
+  @now = until
+}
+
+// Records what the trainer just did, and plays whatever follows from it at once.
+fn Simulation.finish_request(edit self, section: Int, what: Happening) {
+  @record.push(Event { at: @now, section, what })
+  @update_currents()
+  @play_until(@now)
+}
+
+fn Simulation.act(edit self, section: Int) {
+  require 0 <= section < @sites.size
+
+  edit gear = @sites[section].gear else return
+  if gear.act(@now) is some(what) { @record.push(Event { at: @now, section, what }) }
+}
+
+fn Simulation.update_currents(edit self) {
+  is_closed = @closed_sections()
+  is_live = @network.live_sections(is_closed)
+  for section, amps in fault_currents(@network, is_closed, @fault_milliohms()) {
+    @sense(section, amps, is_live[section])
+  }
+}
+
+fn Simulation.sense(edit self, section: Int, amps: Int, is_live: Bool) {
+  require 0 <= section < @sites.size
+
+  edit site = @sites[section]
+  (site.amps, site.is_live) = (amps, is_live)
+  edit gear = site.gear else return
+  if gear.sense(@now, amps) is some(what) { @record.push(Event { at: @now, section, what }) }
+}
+
+fn Simulation.closed_sections(self) -> List<Bool> { @sites.map(site => site.conducts()) }
+
+fn Simulation.fault_milliohms(self) -> List<u32?> {
+  @sites.map(site => site.fault?.resistance_milliohms)
+}
