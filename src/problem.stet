@@ -33,3 +33,6 @@ pub Problem is Shown {
     }
   }
 }
+
+// Says what's wrong, in English.
+export fn Problem.message(self) -> Text { @text() }

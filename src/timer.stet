@@ -5,9 +5,9 @@
 
 import ./curve { CurveTime }
 
-// Sums of Durations stop at this value, 36,000 years in. The clock never reaches it, so a deadline
-// that was cut off there never falls due.
-pub const end_of_time = (1 << 60) * 1us
+// The longest Duration, about 36,000 years. Sums stop at it, and the clock never reaches it, so a
+// delay this long means "never".
+export const end_of_time = (1 << 60) * 1us
 
 // The time since the lesson began.
 pub type Time = Duration where 0s <= it < end_of_time

@@ -1,0 +1,27 @@
+// Shorthand for writing the library's structs as tables.
+#ifndef SHORTHAND_H
+#define SHORTHAND_H
+
+#include "breakers.h"
+
+#define MS ((breakers_Duration)1000)
+#define SECONDS (1000 * MS)
+#define COUNT(array) (sizeof(array) / sizeof(array)[0])
+
+#define SOURCE(volts) {.kind = breakers_Feed_source_volts, .source_volts = (volts)}
+#define FED_BY(above) {.kind = breakers_Feed_section, .section = (above)}
+
+#define POINTS(array) {.kind = breakers_Curve_points, .points = {(array), COUNT(array), 0}}
+#define IEC(name, amps, tms) \
+  {.kind = breakers_Curve_iec, \
+   .iec = {.shape = breakers_Shape_##name, .pickup_amps = (amps), .multiplier = (tms)}}
+
+#define FUSE(...) {.kind = breakers_Mechanism_fuse, .fuse = {__VA_ARGS__}}
+#define RELAY(...) {.kind = breakers_Mechanism_relay, .relay = {__VA_ARGS__}}
+
+#define NEW_SIMULATION(sections, devices, customers) \
+  breakers_Simulation_new((breakers_SectionSlice){(sections), COUNT(sections)}, \
+                          (breakers_DeviceSlice){(devices), COUNT(devices)}, \
+                          (breakers_IntSlice){(customers), COUNT(customers)})
+
+#endif

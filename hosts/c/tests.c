@@ -1,0 +1,117 @@
+// Tests what only a C caller can: the layouts, who owns what, and how a refusal comes back.
+#include "shorthand.h"
+
+#include <stdio.h>
+#include <stdlib.h>
+#include <string.h>
+
+#define CHECK(condition) check((condition), #condition, __LINE__)
+#define OK(call) CHECK((call).kind == breakers_NothingOrProblem_ok)
+#define REFUSED(call, problem) CHECK(is_refused((call), breakers_Problem_##problem))
+
+static void check(bool holds, const char *condition, int line) {
+  if (holds) return;
+  fprintf(stderr, "tests.c:%d: failed: %s\n", line, condition);
+  exit(1);
+}
+
+static bool is_refused(breakers_NothingOrProblem result, int problem) {
+  return result.kind == breakers_NothingOrProblem_failed && result.failed.kind == problem;
+}
+
+static breakers_Simulation started(breakers_SimulationOrProblem result) {
+  CHECK(result.kind == breakers_SimulationOrProblem_ok);
+  return result.ok;
+}
+
+static size_t count_dark(const breakers_Simulation *simulation) {
+  breakers_IntList dark = breakers_Simulation_dark_customers(simulation);
+  size_t count = dark.size;
+  breakers_drop_IntList(&dark);
+  return count;
+}
+
+enum { FEEDER, SPUR };
+
+static const breakers_Section sections[] = {
+    [FEEDER] = {SOURCE(11000), {.reactance_milliohms = 1000}},
+    [SPUR] = {FED_BY(FEEDER), {.resistance_milliohms = 3000, .reactance_milliohms = 3000}},
+};
+static const int64_t customers[] = {FEEDER, SPUR};
+static const breakers_Fault dead_short = {.resistance_milliohms = 0};
+
+static breakers_Point melting[] = {{.amps = 100, .time = 100 * MS}};
+static const breakers_Device spur_fuse = {
+    .section = SPUR,
+    .mechanism = FUSE(.cooling_time = 10 * SECONDS),
+    .curve = POINTS(melting),
+    .clearing_time = 10 * MS,
+};
+
+static void a_fuse_clears_its_spur(void) {
+  breakers_Device devices[] = {
+      spur_fuse,
+      {.section = FEEDER, .mechanism = RELAY(.reset_time = 0), .curve = IEC(very_inverse, 127, 1)},
+  };
+  breakers_Simulation simulation = started(NEW_SIMULATION(sections, devices, customers));
+  OK(breakers_Simulation_apply_fault(&simulation, SPUR, &dead_short));
+  OK(breakers_Simulation_advance(&simulation, 75 * MS));
+
+  // At ten times its pickup, the relay needs 1.5 s.
+  breakers_ReadingOrProblem reading = breakers_Simulation_reading(&simulation, FEEDER);
+  CHECK(reading.kind == breakers_ReadingOrProblem_ok && reading.ok.amps == 1270);
+  CHECK(reading.ok.device.value.progress == breakers_full_progress / 20);
+  CHECK(breakers_Simulation_next_event_at(&simulation).value == 100 * MS);
+
+  OK(breakers_Simulation_advance(&simulation, 5 * SECONDS));
+  breakers_EventSlice events = breakers_Simulation_events(&simulation);
+  CHECK(events.size == 6 && events.data[4].what.kind == breakers_Happening_blown);
+  CHECK(events.data[4].at == 110 * MS && events.data[4].section == SPUR);
+  CHECK(count_dark(&simulation) == 1);
+  breakers_drop_Simulation(&simulation);
+}
+
+static void the_library_keeps_its_own_copy_of_a_curve(void) {
+  breakers_Point *points = malloc(sizeof melting);
+  CHECK(points != NULL);
+  breakers_Device devices[] = {spur_fuse};
+  devices[0].curve.points.data = memcpy(points, melting, sizeof melting);
+  breakers_Simulation simulation = started(NEW_SIMULATION(sections, devices, customers));
+  points[0].time = breakers_end_of_time;
+
+  OK(breakers_Simulation_apply_fault(&simulation, SPUR, &dead_short));
+  CHECK(breakers_Simulation_next_event_at(&simulation).value == 100 * MS);
+  free(points);
+  breakers_drop_Simulation(&simulation);
+}
+
+static void bad_settings_are_refused_with_a_message(void) {
+  breakers_Device devices[] = {spur_fuse, spur_fuse};
+  breakers_SimulationOrProblem result = NEW_SIMULATION(sections, devices, customers);
+  CHECK(result.kind == breakers_SimulationOrProblem_failed);
+  CHECK(result.failed.kind == breakers_Problem_two_devices && result.failed.two_devices == SPUR);
+
+  const char *expected = "section 1 has more than one device";
+  breakers_Text message = breakers_Problem_message(&result.failed);
+  CHECK(message.size == strlen(expected) && memcmp(message.data, expected, message.size) == 0);
+  breakers_drop_Text(&message);
+}
+
+static void bad_requests_are_refused(void) {
+  breakers_Device devices[] = {spur_fuse};
+  breakers_Simulation simulation = started(NEW_SIMULATION(sections, devices, customers));
+  REFUSED(breakers_Simulation_apply_fault(&simulation, INT64_MIN, &dead_short), no_such_section);
+  REFUSED(breakers_Simulation_repair_fault(&simulation, INT64_MAX), no_such_section);
+  REFUSED(breakers_Simulation_advance(&simulation, -1), bad_span);
+  REFUSED(breakers_Simulation_advance(&simulation, breakers_end_of_time), bad_span);
+  CHECK(breakers_Simulation_events(&simulation).size == 0);
+  CHECK(breakers_Simulation_clock(&simulation) == 0);
+  breakers_drop_Simulation(&simulation);
+}
+
+int main(void) {
+  a_fuse_clears_its_spur();
+  the_library_keeps_its_own_copy_of_a_curve();
+  bad_settings_are_refused_with_a_message();
+  bad_requests_are_refused();
+}
