@@ -107,13 +107,14 @@ spec fn Simulation.has_supply(self, customer: Int) -> Bool {
 // What the diagram shows for a section.
 pub data Reading { is_live: Bool, amps: Int, has_fault: Bool, device: DeviceReading? }
 
-pub data DeviceReading { position: Position, progress: Progress }
+pub data DeviceReading { position: Position, progress: Progress, attempts_used: Size }
 
 export fn Simulation.reading(self, section: Int) -> Reading fails Problem {
   site = @sites.get(section) else fail :no_such_section(section)
   device = site.gear.map(gear => DeviceReading {
     position: gear.position,
     progress: gear.progress_at(@now),
+    attempts_used: gear.attempts_used,
   })
 
   Reading { is_live: site.is_live, amps: site.amps, has_fault: site.fault is not none, device }

@@ -1,5 +1,5 @@
 import ./src/samples {
-  busbar, customers, dead_short, feeder, fuse, neighbor, relay, spur, substation, tail,
+  busbar, customers, dead_short, feeder, fuse, neighbor, recloser, relay, spur, substation, tail,
 }
 import ./src/timer { full_progress }
 
@@ -16,7 +16,7 @@ fn played(devices: [Device], fault: Fault = dead_short) -> Simulation {
 // The events in which a device opened or closed by itself.
 fn Simulation.operations(self) -> List<(Duration, Int, Happening)> {
   @record
-    .filter(event => event.what is :blown | :locked_out)
+    .filter(event => event.what is :blown | :locked_out | :opened | :reclosed(_))
     .map(event => (event.at, event.section, event.what))
 }
 
@@ -57,7 +57,7 @@ test "a reading shows a fuse heating up" {
   var simulation = lesson([fuse(spur, 100ms)])
   simulation.apply_fault(spur, dead_short)
   simulation.advance(25ms)
-  device = DeviceReading { position: :closed, progress: full_progress / 4 }
+  device = DeviceReading { position: :closed, progress: full_progress / 4, attempts_used: 0 }
   expect simulation.reading(spur) == Reading { is_live: true, amps: 2117, has_fault: true, device }
   expect simulation.clock() == 25ms and simulation.next_event_at() == 100ms
 }
@@ -88,4 +88,60 @@ test "the clock goes neither backward nor past its end" {
   var simulation = played([])
   expect simulation.advance(each(-1us, end_of_time - 1h)) fails :bad_span
   simulation.advance(end_of_time - 1h - 1us)
+}
+
+// ## Reclosers
+
+fn Simulation.count_reclosings(self, section: Int) -> Int {
+  @record.count(event => event.section == section and event.what is :reclosed(_))
+}
+
+test "a recloser uses each attempt on its own curve, and then locks out" {
+  expect played([recloser(feeder, [50ms, 50ms, 450ms])]).operations() == [
+    (100ms, feeder, :opened),
+    (1100ms, feeder, :reclosed(1)),
+    (1200ms, feeder, :opened),
+    (2200ms, feeder, :reclosed(2)),
+    (2700ms, feeder, :locked_out),
+  ]
+  expect played([recloser(feeder, [50ms])]).operations() == [(100ms, feeder, :locked_out)]
+}
+
+test "a fuse that outlasts one fast trip melts from the heat of two, unless it has time to cool" {
+  hurried = played([recloser(feeder, [50ms, 50ms]), fuse(spur, 150ms)])
+  patient = played([recloser(feeder, [50ms, 50ms], dead_time: 20s), fuse(spur, 150ms)])
+
+  // It has 150 - 100 * exp(-0.1) = 59.517 ms left at the reclose, and then arcs for 10 ms.
+  expect hurried.operations().has((1_169_517us, spur, :blown))
+  expect patient.reading(spur).device?.position == :closed
+}
+
+test "a relay that unwinds slowly creeps up on each attempt, and blacks out the substation" {
+  below = recloser(feeder, [350ms; 3])
+  expect played([relay(busbar, 900ms), below]).dark_customers() == [feeder, spur, tail]
+  expect played([relay(busbar, 900ms, reset_time: 10s), below]).dark_customers() == customers
+}
+
+test "a recloser gets its attempts back once it has held for its reclaim time" {
+  var simulation = lesson([recloser(feeder, [50ms, 50ms])])
+  simulation.apply_fault(spur, dead_short)
+  simulation.advance(1s)
+  simulation.repair_fault(spur)
+
+  (pause, reclosings) = each((30_100ms - 1us, 1), (30_100ms, 2))
+  simulation.advance(pause)
+  simulation.apply_fault(spur, dead_short)
+  simulation.advance(1h)
+  expect simulation.count_reclosings(feeder) == reclosings
+}
+
+test "a curve that's slower than the reclaim time doesn't earn more attempts" {
+  expect played([recloser(feeder, [5s; 3], reclaim_time: 1s)]).count_reclosings(feeder) == 2
+}
+
+test "a long outage upstream doesn't earn more attempts" {
+  above = recloser(feeder, [500ms, 9s], dead_time: 1m)
+  simulation = played([above, recloser(spur, [50ms, 2s])])
+  expect simulation.count_reclosings(feeder) == 1 and simulation.count_reclosings(spur) == 1
+  expect simulation.dark_customers() == [spur]
 }

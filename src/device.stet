@@ -15,13 +15,30 @@ pub data Relay {
   reset_time: Duration,
 }
 
-pub type Mechanism = fuse(Fuse) | relay(Relay)
+// One try at restoring supply.
+pub data Attempt {
+  // How long the recloser stays open first.
+  dead_time: Duration,
+  // The curve that it uses once it has closed again.
+  curve: Curve,
+}
+
+// A breaker that closes again by itself, once for each attempt, and then locks out.
+pub data Recloser {
+  // How long its relay takes to unwind from fully timed. Zero means that it forgets at once.
+  reset_time: Duration,
+  attempts: List<Attempt>,
+  // How long it has to be closed, live and below pickup to get its attempts back.
+  reclaim_time: Duration,
+}
+
+pub type Mechanism = fuse(Fuse) | relay(Relay) | recloser(Recloser)
 
 pub data Device {
   // The section at whose near end it sits. The device is known by this number too.
   section: Int,
   mechanism: Mechanism,
-  // When it trips, or for a fuse, when it melts.
+  // When it trips, or for a fuse, when it melts. A recloser uses this until its first attempt.
   curve: Curve,
   // How long the current flows on after that, while the breaker opens or the fuse arcs.
   clearing_time: Duration,
@@ -31,11 +48,30 @@ pub fn Device.check(self) fails Problem {
   if not @curve.is_valid() { fail :bad_curve(@section) }
   (:unwinds(fading_time) | :cools(fading_time)) = @fading()
   if @clearing_time < 0s or fading_time < 0s { fail :bad_delay(@section) }
+
+  :recloser(recloser) = @mechanism else return
+  if recloser.reclaim_time <= 0s { fail :bad_delay(@section) }
+  for attempt in recloser.attempts {
+    if not attempt.curve.is_valid() { fail :bad_curve(@section) }
+    if attempt.dead_time <= 0s { fail :bad_delay(@section) }
+  }
 }
 
 pub fn Device.fading(self) -> Fading {
   match @mechanism {
     :fuse(fuse) => :cools(fuse.cooling_time)
     :relay(relay) => :unwinds(relay.reset_time)
+    :recloser(recloser) => :unwinds(recloser.reset_time)
   }
+}
+
+// The attempts that it's allowed. A fuse or a relay has none.
+pub fn Device.attempts(self) -> [Attempt] {
+  if @mechanism is :recloser(recloser) { recloser.attempts } else { [] }
+}
+
+pub fn Device.curve_after(self, attempts_used: Size) -> read Curve {
+  require attempts_used <= @attempts().size
+
+  if attempts_used == 0 { @curve } else { @attempts()[attempts_used - 1].curve }
 }

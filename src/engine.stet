@@ -55,7 +55,9 @@ fn Simulation.sense(edit self, section: Int, amps: Int, is_live: Bool) {
   edit site = @sites[section]
   (site.amps, site.is_live) = (amps, is_live)
   edit gear = site.gear else return
-  if gear.sense(@now, amps) is some(what) { @record.push(Event { at: @now, section, what }) }
+  if gear.sense(@now, amps, is_live) is some(what) {
+    @record.push(Event { at: @now, section, what })
+  }
 }
 
 fn Simulation.closed_sections(self) -> List<Bool> { @sites.map(site => site.conducts()) }

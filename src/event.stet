@@ -2,8 +2,9 @@
 
 import ./timer { Progress, Time, Timer }
 
-// Why a device tripped: the current in it, and the timer that ran out.
-pub data Trip { amps: Int, timer: Timer }
+// Why a device tripped: the current in it, which of its curves it was on, and the timer that ran
+// out.
+pub data Trip { amps: Int, attempts_used: Size, timer: Timer }
 
 pub type Happening =
   | fault_applied
@@ -18,5 +19,11 @@ pub type Happening =
   | blown
   // The breaker has opened, and won't close by itself.
   | locked_out
+  // The recloser has opened, and will try again.
+  | opened
+  // The recloser has closed for this attempt, counting from 1.
+  | reclosed(Size)
+  // The recloser has held for its reclaim time, and has all of its attempts back.
+  | reclaimed
 
 pub data Event { at: Time, section: Int, what: Happening }

@@ -9,6 +9,8 @@ pub type Position =
   | closed
   // It has tripped, and conducts until this time.
   | clearing(Duration)
+  // A recloser that's open, and will try again at this time.
+  | waiting(Duration)
   | blown
   | locked_out
 
@@ -19,9 +21,15 @@ pub type Gear {
   pub readonly position: Position = :closed,
   pub readonly amps: Int = 0,
   pub readonly timer: Timer,
+  pub readonly attempts_used: Size = 0,
+  // When a recloser will get its attempts back, if it stays healthy.
+  reclaims_at: Duration? = none,
 }
+  // A recloser never uses more attempts than it's allowed.
+  claim @attempts_used <= @device.attempts().size
+  claim if @position is :waiting(_) { @attempts_used < @device.attempts().size }
   // It's always timing on its own curve, at its present current.
-  claim @timer.curve_time == @device.curve.time_at(@amps)
+  claim @timer.curve_time == @device.curve_after(@attempts_used).time_at(@amps)
 
 pub fn Gear.new(device: Device) -> Gear fails Problem {
   claim if succeeds { result.position is :closed and result.timer.head_start == 0 }
@@ -38,24 +46,33 @@ pub fn Gear.progress_at(self, now: Time) -> Progress {
   @timer.progress_at(now, @device.fading())
 }
 
-// Tells the device what current it carries from now on.
-pub fn Gear.sense(edit self, now: Time, amps: Int) -> Happening? {
+// Tells the device what current it carries from now on, and whether its section has a supply.
+pub fn Gear.sense(edit self, now: Time, amps: Int, is_live: Bool) -> Happening? {
   require @timer.since <= now
   claim @amps == amps and @position == old @position
   claim @timer.carries_on(old @timer, now)
 
-  if amps == @amps { return none }
   was_picked_up = @is_picked_up()
-  @retime(now, amps)
+  if amps != @amps { @retime(now, amps, @attempts_used) }
+  @reclaims_at = @reclaim_deadline(now, is_live)
   if @position is not :closed or @is_picked_up() == was_picked_up { return none }
   if was_picked_up { :dropped_out(@timer.head_start) } else { :picked_up(amps) }
+}
+
+// The reclaim time doesn't run on a dead line or while the recloser is timing. Otherwise a slow
+// curve, or a long outage upstream, would give it fresh attempts at a fault that's still there.
+fn Gear.reclaim_deadline(self, now: Time, is_live: Bool) -> Duration? {
+  :recloser(recloser) = @device.mechanism else return none
+  is_healthy = @position is :closed and is_live and not @is_picked_up()
+  if @attempts_used == 0 or not is_healthy { return none }
+  @reclaims_at else (now + recloser.reclaim_time)
 }
 
 // Returns when it will next act, if its current stays as it is.
 pub fn Gear.due(self) -> Duration? {
   match @position {
-    :closed => @timer.due()
-    :clearing(until) => until
+    :closed => @timer.due() else @reclaims_at
+    :clearing(until) | :waiting(until) => until
     :blown | :locked_out => none
   }
 }
@@ -71,36 +88,70 @@ pub fn Gear.act(edit self, now: Time) -> Happening? {
   claim if old @position is :blown { @position is :blown }
   claim @timer.carries_on(old @timer, now)
 
+  // It only closes by using an attempt, and only gets attempts back when it isn't timing.
+  claim (result is some(:reclosed(_))) == (@position.conducts() and not (old @position).conducts())
+  claim if result is some(:reclaimed) { old @position is :closed and not (old self).is_picked_up() }
+  claim @attempts_used == match result {
+    some(:reclosed(_)) => old @attempts_used + 1
+    some(:reclaimed) => 0
+    else => old @attempts_used
+  }
+
   if now < (try @due()) { return none }
   match @position {
-    :closed => @trip(now)
+    :closed => if @is_picked_up() { @trip(now) } else { @reclaim(now) }
     :clearing(_) => @open(now)
+    :waiting(_) => @reclose(now)
     :blown | :locked_out => none
   }
 }
 
 fn Gear.trip(edit self, now: Time) -> Happening {
   @position = :clearing(now + @device.clearing_time)
-  :tripped(Trip { amps: @amps, timer: @timer })
+  :tripped(Trip { amps: @amps, attempts_used: @attempts_used, timer: @timer })
 }
 
 fn Gear.open(edit self, now: Time) -> Happening {
   require @timer.since <= now
 
-  @retime(now, 0)
+  @retime(now, 0, @attempts_used)
   if @device.mechanism is :fuse(_) {
     @position = :blown
     return :blown
+  }
+
+  if @device.attempts().get(@attempts_used) is some(attempt) {
+    @position = :waiting(now + attempt.dead_time)
+    return :opened
   }
 
   @position = :locked_out
   :locked_out
 }
 
-fn Gear.retime(edit self, now: Time, amps: Int) {
+fn Gear.reclose(edit self, now: Time) -> Happening {
+  require @timer.since <= now, @position is :waiting(_)
+
+  @position = :closed
+  @retime(now, @amps, @attempts_used + 1)
+  :reclosed(@attempts_used)
+}
+
+fn Gear.reclaim(edit self, now: Time) -> Happening {
   require @timer.since <= now
 
-  curve_time = @device.curve.time_at(amps)
+  // Its first curve may pick up where the last one didn't, so it senses its current afresh.
+  @retime(now, amps: 0, attempts_used: 0)
+  @reclaims_at = none
+  :reclaimed
+}
+
+// Carries its progress over to another current or curve.
+fn Gear.retime(edit self, now: Time, amps: Int, attempts_used: Size) {
+  require @timer.since <= now, attempts_used <= @device.attempts().size
+  require attempts_used <= @attempts_used or @position is :closed
+
+  curve_time = @device.curve_after(attempts_used).time_at(amps)
   @timer = Timer { since: now, head_start: @progress_at(now), curve_time }
-  @amps = amps
+  (@amps, @attempts_used) = (amps, attempts_used)
 }

@@ -1,12 +1,12 @@
 import ./curve { Point }
-import ./samples { definite, fuse, relay }
+import ./samples { definite, fuse, recloser, relay }
 
 test "a relay trips on its curve, and its breaker opens after the clearing time" {
   var gear = Gear.new(relay(0, 300ms))
-  expect gear.sense(1s, 500) == :picked_up(500)
+  expect gear.sense(1s, 500, is_live: true) == :picked_up(500)
   expect gear.act(1300ms - 1us) is none
-  expect gear.act(1300ms)
-    == :tripped(Trip { amps: 500, timer: Timer { since: 1s, curve_time: 300ms } })
+  timer = Timer { since: 1s, curve_time: 300ms }
+  expect gear.act(1300ms) == :tripped(Trip { amps: 500, attempts_used: 0, timer })
   expect gear.position.conducts() and gear.due() == 1350ms
   expect gear.act(1350ms) == :locked_out
   expect not gear.position.conducts() and gear.due() is none
@@ -14,32 +14,32 @@ test "a relay trips on its curve, and its breaker opens after the clearing time"
 
 test "a current below pickup never trips it" {
   var gear = Gear.new(relay(0, 300ms))
-  expect gear.sense(0s, 99) is none
+  expect gear.sense(0s, 99, is_live: true) is none
   expect gear.act(1000h) is none
 }
 
 test "a trip can't be taken back" {
   var gear = Gear.new(fuse(0, 100ms))
-  _ = gear.sense(0s, 500)
+  _ = gear.sense(0s, 500, is_live: true)
   _ = gear.act(100ms)
-  expect gear.sense(105ms, 0) is none
+  expect gear.sense(105ms, 0, is_live: true) is none
   expect gear.act(110ms) == :blown
 }
 
 test "a change of current carries the progress over" {
   points: List<Point> = [Point { amps: 100, time: 4s }, Point { amps: 200, time: 1s }]
   var gear = Gear.new(Device { ..relay(0, 1s), curve: :points(points) })
-  _ = gear.sense(0s, 100)
-  expect gear.sense(1s, 200) is none
+  _ = gear.sense(0s, 100, is_live: true)
+  expect gear.sense(1s, 200, is_live: true) is none
   expect gear.due() == 1750ms
 }
 
 // Takes a device half way along its curve, rests it for a second, and tries again.
 fn second_trip_time(device: Device) -> Duration? {
   var gear = Gear.new(device)
-  _ = gear.sense(0s, 500)
-  expect gear.sense(500ms, 0) == :dropped_out(full_progress / 2)
-  _ = gear.sense(1500ms, 500)
+  _ = gear.sense(0s, 500, is_live: true)
+  expect gear.sense(500ms, 0, is_live: true) == :dropped_out(full_progress / 2)
+  _ = gear.sense(1500ms, 500, is_live: true)
   gear.due().map(due => due - 1500ms)
 }
 
@@ -53,4 +53,10 @@ test "bad settings are refused" {
   expect Gear.new(Device { ..fuse(3, 1s), curve: definite(0s) }) fails :bad_curve(3)
   expect Gear.new(Device { ..fuse(3, 1s), clearing_time: -1us }) fails :bad_delay(3)
   expect Gear.new(relay(3, 1s, reset_time: -1us)) fails :bad_delay(3)
+}
+
+test "a recloser's own settings are checked too" {
+  expect Gear.new(recloser(3, [1s, 0s])) fails :bad_curve(3)
+  expect Gear.new(recloser(3, [1s, 1s], dead_time: 0s)) fails :bad_delay(3)
+  expect Gear.new(recloser(3, [1s, 1s], reclaim_time: 0s)) fails :bad_delay(3)
 }

@@ -7,7 +7,7 @@ pub type Problem =
   | bad_source(Int)
   // A curve of its device is empty, out of order or out of range.
   | bad_curve(Int)
-  // A delay is negative.
+  // A delay is negative, or a dead time or reclaim time is zero.
   | bad_delay(Int)
   | two_devices(Int)
   // The customer with this number is on a section that isn't there.

@@ -1,7 +1,7 @@
 // Small devices and networks for tests, with round numbers that can be checked by hand.
 
 import ./curve { Curve, Point }
-import ./device { Device, Fuse, Relay }
+import ./device { Attempt, Device, Fuse, Recloser, Relay }
 import ./fault { Fault }
 import ./network { Impedance, Section }
 
@@ -23,6 +23,20 @@ pub fn relay(section: Int, time: Duration, reset_time: Duration = 0s) -> Device 
     mechanism: :relay(Relay { reset_time }),
     curve: definite(time),
     clearing_time: 50ms,
+  }
+}
+
+// Takes each of `times` in turn to trip, so it has one attempt fewer than that.
+pub fn recloser(
+  section: Int,
+  times: [Duration],
+  dead_time: Duration = 1s,
+  reclaim_time: Duration = 30s,
+) -> Device {
+  attempts = times[1..].map(time => Attempt { dead_time, curve: definite(time) })
+  Device {
+    ..relay(section, times[0]),
+    mechanism: :recloser(Recloser { reset_time: 0s, attempts, reclaim_time }),
   }
 }
 
