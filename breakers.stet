@@ -8,7 +8,7 @@ part src/engine
 import ./src/currents { fault_currents }
 import ./src/device { Device }
 import ./src/event { Event, Happening }
-import ./src/fault { Fault }
+import ./src/fault { ActiveFault, Fault }
 import ./src/gear { Gear, Position }
 import ./src/network { Network, Section, has_closed_path }
 import ./src/problem { Problem }
@@ -30,7 +30,7 @@ pub type Simulation {
     if site.gear is some(gear) { gear.timer.since <= @now }
   }
 
-type Site { gear: Gear? = none, fault: Fault? = none, amps: Int = 0, is_live: Bool = true }
+type Site { gear: Gear? = none, fault: ActiveFault? = none, amps: Int = 0, is_live: Bool = true }
 
 fn Site.conducts(self) -> Bool {
   if @gear is some(gear) { gear.position.conducts() } else { true }
@@ -66,7 +66,8 @@ export fn Simulation.advance(edit self, span: Duration) fails Problem {
 export fn Simulation.apply_fault(edit self, section: Int, fault: Fault) fails Problem {
   if not @network.has(section) { fail :no_such_section(section) }
   if @sites[section].fault is not none { fail :already_faulted(section) }
-  @sites[section].fault = fault
+  if fault.persistence is :transient(time) and time < 0s { fail :bad_delay(section) }
+  @sites[section].fault = ActiveFault { fault }
   @finish_request(section, :fault_applied)
 }
 

@@ -1,5 +1,6 @@
 import ./src/samples {
-  busbar, customers, dead_short, feeder, fuse, neighbor, recloser, relay, spur, substation, tail,
+  arc, busbar, customers, dead_short, feeder, fuse, neighbor, recloser, relay, spur, substation,
+  tail,
 }
 import ./src/timer { full_progress }
 
@@ -144,4 +145,26 @@ test "a long outage upstream doesn't earn more attempts" {
   simulation = played([above, recloser(spur, [50ms, 2s])])
   expect simulation.count_reclosings(feeder) == 1 and simulation.count_reclosings(spur) == 1
   expect simulation.dark_customers() == [spur]
+}
+
+// ## Transient faults
+
+test "a fast trip lets an arc go out, and saves the fuse" {
+  dead_time = each(0s, 300ms, 1s)
+  simulation = played([recloser(feeder, [50ms, 1s]), fuse(spur, 150ms)], arc(dead_time))
+  expect simulation.operations() == [(100ms, feeder, :opened), (1100ms, feeder, :reclosed(1))]
+  expect simulation.events()
+    .has(Event { at: 100ms + dead_time, section: spur, what: :fault_went_out })
+  expect simulation.dark_customers() == []
+}
+
+test "an arc strikes again after a short dead time, and dead times don't add up" {
+  simulation = played([recloser(feeder, [50ms; 3])], arc(1500ms))
+  expect simulation.operations().last() == (2300ms, feeder, :locked_out)
+  expect simulation.events().last() == Event { at: 3800ms, section: spur, what: :fault_went_out }
+}
+
+test "an arc burns on if nothing cuts it off" {
+  expect played([], arc(0s)).reading(spur).has_fault
+  expect played([], arc(-1us)) fails :bad_delay(2)
 }

@@ -7,6 +7,7 @@ export fn Simulation.next_event_at(self) -> Time? {
   var first = end_of_time
   for site in @sites {
     if site.gear is some(gear) and gear.due() is some(due) { first = min(first, due) }
+    if site.fault?.goes_out_at is some(due) { first = min(first, due) }
   }
 
   Time.of(first)
@@ -37,7 +38,13 @@ fn Simulation.finish_request(edit self, section: Int, what: Happening) {
 fn Simulation.act(edit self, section: Int) {
   require 0 <= section < @sites.size
 
-  edit gear = @sites[section].gear else return
+  edit site = @sites[section]
+  if site.fault?.goes_out_at is some(due) and due <= @now {
+    site.fault = none
+    @record.push(Event { at: @now, section, what: :fault_went_out })
+  }
+
+  edit gear = site.gear else return
   if gear.act(@now) is some(what) { @record.push(Event { at: @now, section, what }) }
 }
 
@@ -54,6 +61,7 @@ fn Simulation.sense(edit self, section: Int, amps: Int, is_live: Bool) {
 
   edit site = @sites[section]
   (site.amps, site.is_live) = (amps, is_live)
+  if edit site.fault is some(fault) { fault.sense(@now, is_live) }
   edit gear = site.gear else return
   if gear.sense(@now, amps, is_live) is some(what) {
     @record.push(Event { at: @now, section, what })
@@ -63,5 +71,5 @@ fn Simulation.sense(edit self, section: Int, amps: Int, is_live: Bool) {
 fn Simulation.closed_sections(self) -> List<Bool> { @sites.map(site => site.conducts()) }
 
 fn Simulation.fault_milliohms(self) -> List<u32?> {
-  @sites.map(site => site.fault?.resistance_milliohms)
+  @sites.map(site => site.fault?.fault.resistance_milliohms)
 }

@@ -9,6 +9,8 @@ pub data Trip { amps: Int, attempts_used: Size, timer: Timer }
 pub type Happening =
   | fault_applied
   | fault_repaired
+  // A transient fault's arc has gone out.
+  | fault_went_out
   // The device began timing, at this many amps.
   | picked_up(Int)
   // Its current fell below pickup, when it had come this far.

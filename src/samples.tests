@@ -63,3 +63,8 @@ pub const substation: List<Section> = [
 pub const customers = [busbar, feeder, spur, tail, neighbor]
 
 pub const dead_short = Fault { resistance_milliohms: 0 }
+
+// A flashover that goes out once it has been dead for this long.
+pub fn arc(dead_time: Duration) -> Fault {
+  Fault { ..dead_short, persistence: :transient(dead_time) }
+}
