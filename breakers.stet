@@ -9,7 +9,7 @@ import ./src/currents { fault_currents }
 import ./src/device { Device }
 import ./src/event { Event, Happening }
 import ./src/fault { ActiveFault, Fault }
-import ./src/gear { Gear, Position }
+import ./src/gear { Gear, Operation, Position }
 import ./src/network { Network, Section, has_closed_path }
 import ./src/problem { Problem }
 import ./src/timer { Progress, Time, end_of_time }
@@ -29,11 +29,25 @@ pub type Simulation {
   claim every site in @sites {
     if site.gear is some(gear) { gear.timer.since <= @now }
   }
+  // A request that's refused changes nothing.
+  claim every method {
+    if fails { identical(self, old self) }
+  }
+  // A blown fuse stays blown until it's replaced.
+  claim every method except [replace_fuse, operate] {
+    every section in 0..@sites.size {
+      if (old self).is_blown(section) { @is_blown(section) }
+    }
+  }
 
 type Site { gear: Gear? = none, fault: ActiveFault? = none, amps: Int = 0, is_live: Bool = true }
 
 fn Site.conducts(self) -> Bool {
   if @gear is some(gear) { gear.position.conducts() } else { true }
+}
+
+spec fn Simulation.is_blown(self, section: Int) -> Bool {
+  @sites.get(section) is some(site) and site.gear is some(gear) and gear.position is :blown
 }
 
 // Starts a lesson at time zero, with no faults and every device closed and at rest. `customers` has
@@ -77,6 +91,24 @@ export fn Simulation.repair_fault(edit self, section: Int) fails Problem {
   if @sites[section].fault is none { fail :no_fault(section) }
   @sites[section].fault = none
   @finish_request(section, :fault_repaired)
+}
+
+// Opens a breaker or pulls a fuse. A recloser that was waiting to try again no longer will.
+export fn Simulation.open_device(edit self, section: Int) fails Problem { @operate(section, :open) }
+
+// Closes any open device but a blown fuse. It keeps its heat or timing, and its count of attempts.
+export fn Simulation.close_device(edit self, section: Int) fails Problem {
+  @operate(section, :close)
+}
+
+// Puts a cold fuse in place of a blown one, and closes it.
+export fn Simulation.replace_fuse(edit self, section: Int) fails Problem {
+  // No other fuse is mended.
+  claim every other in 0..@sites.size {
+    if other != section and (old self).is_blown(other) { @is_blown(other) }
+  }
+
+  @operate(section, :replace_fuse)
 }
 
 // ## Looking

@@ -168,3 +168,53 @@ test "an arc burns on if nothing cuts it off" {
   expect played([], arc(0s)).reading(spur).has_fault
   expect played([], arc(-1us)) fails :bad_delay(2)
 }
+
+// ## Working devices by hand
+
+test "only replacing a blown fuse brings its spur back" {
+  var simulation = played([fuse(spur, 100ms)], arc(1s))
+  expect simulation.open_device(spur) fails :already_open(2)
+  expect simulation.close_device(spur) fails :fuse_is_blown(2)
+  expect simulation.dark_customers() == [spur]
+  simulation.replace_fuse(spur)
+  expect simulation.dark_customers() == []
+}
+
+test "a fuse that's pulled keeps its heat, but a new one is cold" {
+  var simulation = lesson([fuse(spur, 100ms)])
+  simulation.apply_fault(spur, dead_short)
+  simulation.advance(60ms)
+  simulation.open_device(spur)
+  simulation.close_device(spur)
+  simulation.advance(40ms)
+  expect simulation.open_device(spur) fails :still_clearing(2)
+  simulation.advance(10ms)
+  simulation.replace_fuse(spur)
+  simulation.advance(1s)
+  expect simulation.operations() == [(110ms, spur, :blown), (220ms, spur, :blown)]
+}
+
+test "a recloser that's closed by hand onto its fault trips once, and locks out again" {
+  var simulation = played([recloser(feeder, [50ms, 450ms])])
+  simulation.close_device(feeder)
+  simulation.advance(1h)
+  expect simulation.operations().last() == (1h + 500ms, feeder, :locked_out)
+  expect simulation.count_reclosings(feeder) == 1
+}
+
+test "a recloser that's switched off in its dead time doesn't close on the crew" {
+  var simulation = lesson([recloser(feeder, [50ms; 3])])
+  simulation.apply_fault(spur, arc(0s))
+  simulation.advance(500ms)
+  simulation.open_device(feeder)
+  simulation.advance(1h)
+  expect simulation.dark_customers() == [feeder, spur, tail]
+}
+
+test "an operation that makes no sense is refused" {
+  var simulation = lesson([relay(feeder, 1s), fuse(spur, 1s)])
+  expect simulation.open_device(5) fails :no_such_section(5)
+  expect simulation.open_device(tail) fails :no_device(3)
+  expect simulation.close_device(feeder) fails :already_closed(1)
+  expect simulation.replace_fuse(each(feeder, spur)) fails :no_blown_fuse(_)
+}

@@ -28,6 +28,13 @@ fn Simulation.play_until(edit self, until: Time) {
   @now = until
 }
 
+fn Simulation.operate(edit self, section: Int, operation: Operation) fails Problem {
+  if not @network.has(section) { fail :no_such_section(section) }
+  edit gear = @sites[section].gear else fail :no_device(section)
+  what = gear.operate(@now, operation)
+  @finish_request(section, what)
+}
+
 // Records what the trainer just did, and plays whatever follows from it at once.
 fn Simulation.finish_request(edit self, section: Int, what: Happening) {
   @record.push(Event { at: @now, section, what })

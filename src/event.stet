@@ -27,5 +27,8 @@ pub type Happening =
   | reclosed(Size)
   // The recloser has held for its reclaim time, and has all of its attempts back.
   | reclaimed
+  | opened_by_hand
+  | closed_by_hand
+  | fuse_replaced
 
 pub data Event { at: Time, section: Int, what: Happening }

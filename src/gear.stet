@@ -13,6 +13,7 @@ pub type Position =
   | waiting(Duration)
   | blown
   | locked_out
+  | switched_off
 
 pub fn Position.conducts(self) -> Bool { self is :closed | :clearing(_) }
 
@@ -73,7 +74,7 @@ pub fn Gear.due(self) -> Duration? {
   match @position {
     :closed => @timer.due() else @reclaims_at
     :clearing(until) | :waiting(until) => until
-    :blown | :locked_out => none
+    :blown | :locked_out | :switched_off => none
   }
 }
 
@@ -102,7 +103,7 @@ pub fn Gear.act(edit self, now: Time) -> Happening? {
     :closed => if @is_picked_up() { @trip(now) } else { @reclaim(now) }
     :clearing(_) => @open(now)
     :waiting(_) => @reclose(now)
-    :blown | :locked_out => none
+    :blown | :locked_out | :switched_off => none
   }
 }
 
@@ -154,4 +155,37 @@ fn Gear.retime(edit self, now: Time, amps: Int, attempts_used: Size) {
   curve_time = @device.curve_after(attempts_used).time_at(amps)
   @timer = Timer { since: now, head_start: @progress_at(now), curve_time }
   (@amps, @attempts_used) = (amps, attempts_used)
+}
+
+// ## Working it by hand
+
+pub type Operation = open | close | replace_fuse
+
+pub fn Gear.operate(edit self, now: Time, operation: Operation) -> Happening fails Problem {
+  claim if old @position is :blown { succeeds == (operation is :replace_fuse) }
+  claim if fails { identical(self, old self) }
+  claim @attempts_used == old @attempts_used
+  claim @timer.carries_on(old @timer, now)
+
+  section = @device.section
+  match (operation, @position) {
+    (_, :clearing(_)) => fail :still_clearing(section)
+    (:open, :closed | :waiting(_)) => {
+      @position = :switched_off
+      :opened_by_hand
+    }
+    (:open, _) => fail :already_open(section)
+    (:close, :closed) => fail :already_closed(section)
+    (:close, :blown) => fail :fuse_is_blown(section)
+    (:close, _) => {
+      @position = :closed
+      :closed_by_hand
+    }
+    (:replace_fuse, :blown) => {
+      @position = :closed
+      @timer = Timer { ..@timer, since: now, head_start: 0 }
+      :fuse_replaced
+    }
+    (:replace_fuse, _) => fail :no_blown_fuse(section)
+  }
 }

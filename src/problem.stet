@@ -14,6 +14,14 @@ pub type Problem =
   | stray_customer(Int)
   | already_faulted(Int)
   | no_fault(Int)
+  | no_device(Int)
+  | already_open(Int)
+  | already_closed(Int)
+  // Its device has tripped, and can't be worked until it has opened.
+  | still_clearing(Int)
+  // Its fuse has to be replaced, and can't just be closed.
+  | fuse_is_blown(Int)
+  | no_blown_fuse(Int)
   // The clock would go backward, or past its end.
   | bad_span
 
@@ -29,6 +37,12 @@ pub Problem is Shown {
       :stray_customer(customer) => "customer {customer} is on a section that isn't there"
       :already_faulted(section) => "section {section} already has a fault"
       :no_fault(section) => "section {section} has no fault"
+      :no_device(section) => "section {section} has no device"
+      :already_open(section) => "the device on section {section} is already open"
+      :already_closed(section) => "the device on section {section} is already closed"
+      :still_clearing(section) => "the device on section {section} is still clearing a fault"
+      :fuse_is_blown(section) => "the fuse on section {section} has to be replaced"
+      :no_blown_fuse(section) => "section {section} has no blown fuse"
       :bad_span => "the clock can't go backward, or past its end"
     }
   }
