@@ -10,6 +10,7 @@ import ./src/device { Device }
 import ./src/event { Event, Happening }
 import ./src/fault { ActiveFault, Fault }
 import ./src/gear { Gear, Operation, Position }
+import ./src/grading { devices_beaten }
 import ./src/network { Network, Section, has_closed_path }
 import ./src/problem { Problem }
 import ./src/timer { Progress, Time, end_of_time }
@@ -40,7 +41,14 @@ pub type Simulation {
     }
   }
 
-type Site { gear: Gear? = none, fault: ActiveFault? = none, amps: Int = 0, is_live: Bool = true }
+type Site {
+  gear: Gear? = none,
+  fault: ActiveFault? = none,
+  amps: Int = 0,
+  is_live: Bool = true,
+  // The devices that this one should have waited for, when it last tripped.
+  beaten: List<Int> = [],
+}
 
 fn Site.conducts(self) -> Bool {
   if @gear is some(gear) { gear.position.conducts() } else { true }

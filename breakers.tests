@@ -1,3 +1,4 @@
+import ./src/curve { Point }
 import ./src/samples {
   arc, busbar, customers, dead_short, feeder, fuse, neighbor, recloser, relay, spur, substation,
   tail,
@@ -217,4 +218,59 @@ test "an operation that makes no sense is refused" {
   expect simulation.open_device(tail) fails :no_device(3)
   expect simulation.close_device(feeder) fails :already_closed(1)
   expect simulation.replace_fuse(each(feeder, spur)) fails :no_blown_fuse(_)
+}
+
+// ## Trips that come too soon
+
+// Each device that tripped too soon, with one that it should have waited for.
+fn Simulation.hasty_trips(self) -> List<(Int, Int)> {
+  @record.filter_map(event => if event.what is :too_soon(below) {
+    (event.section, below)
+  } else {
+    none
+  })
+}
+
+fn large_fuse(section: Int, pickup: u32) -> Device {
+  Device { ..fuse(section, 1s), curve: :points([Point { amps: pickup, time: 1s }]) }
+}
+
+test "a trip is too soon for the device nearest the fault" {
+  simulation = played([relay(busbar, 20ms), relay(feeder, 40ms), fuse(spur, 100ms)])
+  expect simulation.hasty_trips() == [(busbar, spur), (feeder, spur)]
+}
+
+test "a trip is too soon if the fuse has melted but not yet cleared" {
+  simulation = played([relay(feeder, each(100ms, 105ms, 110ms)), fuse(spur, 100ms)])
+  expect simulation.hasty_trips() == [(feeder, spur)]
+}
+
+test "the nearest device is never too soon, whatever lies beside or beyond the fault" {
+  var simulation = lesson([relay(feeder, 20ms), fuse(spur, 100ms), fuse(neighbor, 100ms)])
+  simulation.apply_fault(each(feeder, tail), dead_short)
+  simulation.advance(1h)
+  expect simulation.operations() == [(70ms, feeder, :locked_out)] and simulation.hasty_trips() == []
+}
+
+test "backing up a fuse that's too large to see the fault isn't too soon" {
+  (pickup, count) = each((2117, 1), (2118, 0))
+  expect played([relay(feeder, 20ms), large_fuse(spur, u32(pickup))]).hasty_trips().size == count
+}
+
+test "a device that has a fault of its own to clear isn't too soon" {
+  (resistance_milliohms, count) = each((u32(0), 0), (u32(100_000), 1))  // The second draws 62 A.
+  var simulation = lesson([relay(feeder, 20ms), fuse(spur, 100ms)])
+  simulation.apply_fault(spur, dead_short)
+  simulation.apply_fault(tail, Fault { resistance_milliohms })
+  simulation.advance(1h)
+  expect simulation.hasty_trips().size == count
+}
+
+test "a fuse that would see its fault once another had cleared is waited for too" {
+  // Each fault draws 1,270 A beside the other, and 2,117 A alone.
+  var simulation = lesson([relay(feeder, 20ms), fuse(spur, 100ms), large_fuse(tail, 2000)])
+  simulation.apply_fault(spur, dead_short)
+  simulation.apply_fault(tail, dead_short)
+  simulation.advance(1h)
+  expect simulation.hasty_trips() == [(feeder, spur), (feeder, tail)]
 }

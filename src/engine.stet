@@ -52,7 +52,26 @@ fn Simulation.act(edit self, section: Int) {
   }
 
   edit gear = site.gear else return
-  if gear.act(@now) is some(what) { @record.push(Event { at: @now, section, what }) }
+  what = gear.act(@now) else return
+  @record.push(Event { at: @now, section, what })
+  if what is :tripped(_) { @judge_trip(section) }
+}
+
+fn Simulation.judge_trip(edit self, section: Int) {
+  require 0 <= section < @sites.size
+
+  // Another device may have opened in this same instant, but `is_live` still has the network that
+  // caused the trip.
+  was_live = @sites.map(site => site.is_live)
+  beaten = devices_beaten(@network, section, was_live, @fault_milliohms(), (at, amps) => {
+    @sites.get(at)?.gear is some(gear) and gear.would_pick_up(amps)
+  })
+
+  for below in beaten {
+    @record.push(Event { at: @now, section, what: :too_soon(below) })
+  }
+
+  @sites[section].beaten = beaten
 }
 
 fn Simulation.update_currents(edit self) {

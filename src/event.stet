@@ -17,6 +17,9 @@ pub type Happening =
   | dropped_out(Progress)
   // Its curve is satisfied. It will open after its clearing time, even if the current stops first.
   | tripped(Trip)
+  // That trip was too soon, since the device on this section, nearer the fault, could have dealt
+  // with it. There's one of these for each such device.
+  | too_soon(Int)
   // The fuse has cleared.
   | blown
   // The breaker has opened, and won't close by itself.

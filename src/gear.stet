@@ -41,6 +41,10 @@ pub fn Gear.new(device: Device) -> Gear fails Problem {
 
 pub fn Gear.is_picked_up(self) -> Bool { @timer.curve_time is not none }
 
+pub fn Gear.would_pick_up(self, amps: Int) -> Bool {
+  @device.curve_after(@attempts_used).time_at(amps) is not none
+}
+
 pub fn Gear.progress_at(self, now: Time) -> Progress {
   require @timer.since <= now
 
