@@ -3,7 +3,7 @@
 // A panic would end the trainer, so every index and sum has to be proved.
 must only panic explicitly
 
-part src/engine
+part src/engine, src/outages
 
 import ./src/currents { fault_currents }
 import ./src/device { Device }

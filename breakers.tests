@@ -274,3 +274,58 @@ test "a fuse that would see its fault once another had cleared is waited for too
   simulation.advance(1h)
   expect simulation.hasty_trips() == [(feeder, spur), (feeder, tail)]
 }
+
+// ## Outages
+
+fn Simulation.causes(self) -> List<(Int, Cause)> {
+  @outages().map(outage => (outage.customer, outage.cut.cause))
+}
+
+test "in a blackout, all but the faulted spur were cut off too soon" {
+  simulation = played([relay(busbar, 20ms), relay(feeder, each(40ms, 500ms)), fuse(spur, 100ms)])
+  expect simulation.causes() == [
+    (busbar, :too_soon),
+    (feeder, :too_soon),
+    (spur, :fault),
+    (tail, :too_soon),
+    (neighbor, :too_soon),
+  ]
+}
+
+test "a hasty incomer isn't blamed for a feeder that had to trip" {
+  simulation = played([relay(busbar, 520ms), relay(feeder, 500ms)])
+  expect simulation.outages().map(outage => (outage.cut.device, outage.cut.cause)) == [
+    (busbar, :too_soon),
+    (feeder, :fault),
+    (feeder, :fault),
+    (feeder, :fault),
+    (busbar, :too_soon),
+  ]
+}
+
+test "nor is a hasty device blamed for customers who are switched off" {
+  var simulation =
+    played([relay(feeder, 20ms), fuse(spur, 100ms), fuse(tail, 1s), relay(busbar, 1s)])
+  simulation.open_device(tail)
+  expect simulation.causes() == [(feeder, :too_soon), (spur, :fault), (tail, :switched_off)]
+  simulation.open_device(busbar)
+  expect simulation.outages().all(outage => outage.cut.cause is :switched_off)
+}
+
+test "a fuse-saving trip is too soon, but the recloser will try again" {
+  var simulation = lesson([recloser(feeder, [50ms, 1s]), fuse(spur, 150ms), relay(busbar, 9s)])
+  simulation.apply_fault(spur, dead_short)
+  simulation.advance(500ms)
+  expect simulation.outages()[0].cut == Cut { device: feeder, cause: :too_soon, will_reclose: true }
+  simulation.open_device(busbar)
+  expect simulation.outages().all(outage => not outage.cut.will_reclose)
+}
+
+test "each trip is judged afresh" {
+  var simulation = played([relay(feeder, 20ms), fuse(spur, 100ms)], arc(0s))
+  simulation.close_device(feeder)
+  expect simulation.outages() == []
+  simulation.apply_fault(tail, dead_short)
+  simulation.advance(1s)
+  expect simulation.causes() == [(feeder, :fault), (spur, :fault), (tail, :fault)]
+}
