@@ -3,17 +3,17 @@
 // A panic would end the trainer, so every index and sum has to be proved.
 must only panic explicitly
 
-part src/engine, src/outages
+part src/engine, src/outages, src/rules
 
 import ./src/currents { fault_currents }
 import ./src/device { Device }
-import ./src/event { Event, Happening }
+import ./src/event { Event, Happening, Trip }
 import ./src/fault { ActiveFault, Fault }
 import ./src/gear { Gear, Operation, Position }
 import ./src/grading { devices_beaten }
 import ./src/network { Network, Section, has_closed_path }
 import ./src/problem { Problem }
-import ./src/timer { Progress, Time, end_of_time }
+import ./src/timer { Progress, Time, end_of_time, full_progress }
 
 // One lesson's network, and all that has happened to it.
 pub type Simulation {
@@ -29,6 +29,30 @@ pub type Simulation {
   claim every section in @customers { 0 <= section < @sites.size }
   claim every site in @sites {
     if site.gear is some(gear) { gear.timer.since <= @now }
+  }
+  // Each trip in the record satisfied the curve of the device that made it.
+  claim every event in @record {
+    if event.what is :tripped(trip) {
+      device_on(@sites, event.section) is some(device) and satisfies_curve(device, trip, event.at)
+    }
+  }
+  // The record never shows a recloser using more attempts than it's allowed.
+  claim every section, site in @sites {
+    if site.gear is some(gear) {
+      reclosings(@record, section) == gear.attempts_used
+        and gear.attempts_used <= gear.device.attempts().size
+    }
+  }
+  // The network and the settings never change, and the record only grows.
+  claim every method {
+    @network.sections == old @network.sections
+      and @customers == old @customers
+      and (old @record).is_prefix_of(@record)
+  }
+  claim every method {
+    every section in 0..@sites.size {
+      identical(device_on(@sites, section), device_on(old @sites, section))
+    }
   }
   // A request that's refused changes nothing.
   claim every method {
@@ -54,14 +78,20 @@ fn Site.conducts(self) -> Bool {
   if @gear is some(gear) { gear.position.conducts() } else { true }
 }
 
-spec fn Simulation.is_blown(self, section: Int) -> Bool {
-  @sites.get(section) is some(site) and site.gear is some(gear) and gear.position is :blown
-}
-
 // Starts a lesson at time zero, with no faults and every device closed and at rest. `customers` has
 // the section of each customer, who is known by their position in that list.
 export fn Simulation.new(sections: [Section], devices: [Device], customers: [Int]) -> Simulation
     fails Problem {
+  claim if succeeds {
+    result.network.sections == sections and result.customers == customers
+  }
+
+  claim if succeeds {
+    every device in devices {
+      identical(device_on(result.sites, device.section), some(device))
+    }
+  }
+
   network = Network.new(sections)
   if customers.find_where(section => not network.has(section)) is some(customer) {
     fail :stray_customer(customer)
@@ -81,6 +111,16 @@ export fn Simulation.new(sections: [Section], devices: [Device], customers: [Int
 
 // Moves the clock on, and plays all that happens up to and including the new time.
 export fn Simulation.advance(edit self, span: Duration) fails Problem {
+  claim succeeds == (span >= 0s and old @now + span < end_of_time)
+  claim if succeeds { @now == old @now + span }
+
+  // No device is left untripped once its curve is satisfied.
+  claim every site in @sites {
+    if succeeds and site.gear is some(gear) and gear.position is :closed {
+      not gear.timer.has_earned(full_progress, @now)
+    }
+  }
+
   if span < 0s { fail :bad_span }
   @play_until(Time.of(@now + span) else fail :bad_span)
 }
@@ -111,6 +151,8 @@ export fn Simulation.close_device(edit self, section: Int) fails Problem {
 
 // Puts a cold fuse in place of a blown one, and closes it.
 export fn Simulation.replace_fuse(edit self, section: Int) fails Problem {
+  claim succeeds == (old self).is_blown(section)
+
   // No other fuse is mended.
   claim every other in 0..@sites.size {
     if other != section and (old self).is_blown(other) { @is_blown(other) }
@@ -138,11 +180,6 @@ export fn Simulation.dark_customers(self) -> List<Int> {
   }
 
   dark
-}
-
-spec fn Simulation.has_supply(self, customer: Int) -> Bool {
-  section = @customers.get(customer) else return false
-  has_closed_path(@network.sections, @sites.map(site => site.conducts()), section)
 }
 
 // What the diagram shows for a section.

@@ -4,20 +4,33 @@ part of breakers
 
 // Returns when something will next happen by itself, or none if the network has settled.
 export fn Simulation.next_event_at(self) -> Time? {
+  claim if result is some(time) { time >= @now }
+  claim every site in @sites {
+    if site.gear is some(gear) and gear.due() is some(due) { (result else end_of_time) <= due }
+  }
+
   var first = end_of_time
-  for site in @sites {
+  for at, site in @sites {
+    invariant every done in 0..at {
+      if @sites[done].gear is some(gear) and gear.due() is some(due) { first <= due }
+    }
+
     if site.gear is some(gear) and gear.due() is some(due) { first = min(first, due) }
     if site.fault?.goes_out_at is some(due) { first = min(first, due) }
   }
 
+  if first < @now { panic("no deadline is set in the past") }
   Time.of(first)
 }
 
 fn Simulation.play_until(edit self, until: Time) {
   require @now <= until
+  claim @now == until
+  claim every site in @sites {
+    if site.gear is some(gear) and gear.due() is some(due) { until < due }
+  }
 
   while @next_event_at() is some(due) and due <= until {
-    if due < @now { panic("no deadline is set in the past") }
     @now = due
 
     // All that's due acts before any current changes, so in a tie both devices trip.
@@ -37,6 +50,8 @@ fn Simulation.operate(edit self, section: Int, operation: Operation) fails Probl
 
 // Records what the trainer just did, and plays whatever follows from it at once.
 fn Simulation.finish_request(edit self, section: Int, what: Happening) {
+  require what is not :tripped(_) | :reclosed(_) | :reclaimed
+
   @record.push(Event { at: @now, section, what })
   @update_currents()
   @play_until(@now)
