@@ -275,6 +275,17 @@ test "a fuse that would see its fault once another had cleared is waited for too
   expect simulation.hasty_trips() == [(feeder, spur), (feeder, tail)]
 }
 
+test "a device isn't too soon if a short on another branch is hiding a fault of its own" {
+  // The tail's fault draws 103 A alone, and about half of that beside the neighbor's.
+  var simulation = lesson([relay(feeder, 20ms), fuse(spur, 100ms), fuse(neighbor, 100ms)])
+  simulation.apply_fault(spur, dead_short)
+  simulation.apply_fault(neighbor, dead_short)
+  simulation.apply_fault(tail, Fault { resistance_milliohms: 58_500 })
+  simulation.advance(1h)
+  expect simulation.operations()[0] == (70ms, feeder, :locked_out)
+    and simulation.hasty_trips() == []
+}
+
 // ## Outages
 
 fn Simulation.causes(self) -> List<(Int, Cause)> {

@@ -1,38 +1,50 @@
-// Judges whether a trip came too soon, by trying out what the devices below it would have done.
+// Judges whether a trip came too soon, by working out what perfectly graded devices would have
+// done.
 
 import ./currents { fault_currents }
 import ./network { Network }
 
-// Returns the devices that the one on `tripped` should have waited for, or none of them if it had
-// to trip. `picks_up(section, amps)` says whether a section has a device that times at that
-// current.
-//
-// It opens the devices nearest the faults, and sees whether this one would still be timing. That
-// can take several rounds, since clearing one fault raises the current in the others.
+// Returns the devices that the one on `tripped` should have waited for. There are none if its
+// section would have gone dark anyway. `picks_up(section, amps)` says whether a section has a
+// device that times at that current.
 pub fn devices_beaten(
   network: Network,
   tripped: Size,
-  take is_closed: List<Bool>,
+  is_closed: [Bool],
   fault_milliohms: [u32?],
   picks_up: fn(Int, Int) -> Bool,
 ) -> List<Int> {
   require is_closed.size == network.sections.size, fault_milliohms.size == network.sections.size
   require tripped < network.sections.size
 
-  is_below = sections_below(network, tripped)
+  stays_closed = closed_if_graded(network, is_closed, fault_milliohms, picks_up)
+  if not network.live_sections(stays_closed)[tripped] { return [] }
+
   var beaten = List<Int>()
+  for at, is_below in sections_below(network, tripped) {
+    if is_below and is_closed[at] and not stays_closed[at] { beaten.push(at) }
+  }
+
+  beaten
+}
+
+// Opens the timing devices that are nearest the faults, until none is timing. That can take several
+// rounds, since clearing one fault raises the current in the others, even on other branches.
+fn closed_if_graded(
+  network: Network,
+  take is_closed: List<Bool>,
+  fault_milliohms: [u32?],
+  picks_up: fn(Int, Int) -> Bool,
+) -> List<Bool> {
+  require is_closed.size == network.sections.size, fault_milliohms.size == network.sections.size
+  claim result.size == network.sections.size
+
   loop {
     amps = fault_currents(network, is_closed, fault_milliohms)
-    if not picks_up(tripped, amps[tripped]) { return beaten }
-
-    can_act =
-      List.filled_by(amps.size, at => is_below[at] and is_closed[at] and picks_up(at, amps[at]))
-    if not can_act.has(true) { return [] }
-    for at, is_nearest in furthest_out(network, can_act) {
-      if is_nearest {
-        is_closed[at] = false
-        beaten.push(at)
-      }
+    is_timing = List.filled_by(amps.size, at => amps[at] > 0 and picks_up(at, amps[at]))
+    if not is_timing.has(true) { return is_closed }
+    for at, is_nearest in furthest_out(network, is_timing) {
+      if is_nearest { is_closed[at] = false }
     }
   }
 }
