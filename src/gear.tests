@@ -18,6 +18,17 @@ test "a current below pickup never trips it" {
   expect gear.act(1000h) is none
 }
 
+test "a relay that's still fully wound doesn't trip again until it has a current" {
+  var gear = Gear.new(relay(0, 300ms, reset_time: 10s))
+  _ = gear.sense(0s, 500, is_live: true)
+  _ = gear.act(300ms)
+  expect gear.act(350ms) == :locked_out
+  _ = gear.operate(350ms, :close)
+  expect gear.due() is none
+  _ = gear.sense(350ms, 500, is_live: true)
+  expect gear.due() == 350ms
+}
+
 test "a trip can't be taken back" {
   var gear = Gear.new(fuse(0, 100ms))
   _ = gear.sense(0s, 500, is_live: true)

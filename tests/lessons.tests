@@ -1,0 +1,178 @@
+// Plays generated lessons, whose times are a few microseconds so that events often tie.
+
+import random
+import ../breakers { Simulation }
+import ../src/curve { Curve, Point }
+import ../src/device { Attempt, Device, Fuse, Mechanism, Recloser, Relay }
+import ../src/fault { Fault }
+import ../src/gear { Position }
+import ../src/network { Feed, Impedance, Section }
+import ./model { Burning, Model, State, Unit }
+
+const size = 6
+const everyone = List.filled_by(size, at => at)
+
+type Request = wait(Int) | apply(Fault) | repair | open | close | replace
+
+data Step { section: Int, request: Request }
+data Lesson { sections: List<Section> = [], devices: List<Device> = [], steps: List<Step> = [] }
+
+fn draw_time(edit rng: random.Rng, micros: [Int]) -> Duration {
+  micros[rng.below(micros.size)] * 1us
+}
+
+// These times divide a billion, so that the library's rounding can't decide a tie.
+fn draw_curve(edit rng: random.Rng) -> Curve {
+  slow = draw_time(edit rng, [8, 10, 20, 40])
+  :points([
+    Point { amps: u32(100 + rng.below(600)), time: slow },
+    Point { amps: 1500, time: slow },
+    Point { amps: 1500, time: draw_time(edit rng, [2, 4, 5, 8]) },
+  ])
+}
+
+fn draw_mechanism(edit rng: random.Rng) -> Mechanism {
+  reset_time = draw_time(edit rng, [0, 20, 100])
+  match rng.below(4) {
+    0 => :fuse(Fuse { cooling_time: draw_time(edit rng, [7, 60]) })
+    1 => :relay(Relay { reset_time })
+    else => {
+      var attempts = List<Attempt>()
+      for _ in 0..rng.below(4) {
+        dead_time = draw_time(edit rng, [1, 5, 12])
+        attempts.push(Attempt { dead_time, curve: draw_curve(edit rng) })
+      }
+
+      :recloser(Recloser { reset_time, attempts, reclaim_time: draw_time(edit rng, [3, 30]) })
+    }
+  }
+}
+
+fn draw_request(edit rng: random.Rng) -> Request {
+  resistance_milliohms = u32(rng.below(3) * 6000)
+  match rng.below(14) {
+    0 => :apply(Fault { resistance_milliohms })
+    1 | 2 => :apply(Fault { resistance_milliohms, persistence: :transient(rng.below(8) * 1us) })
+    3 | 4 => :repair
+    5 => :open
+    6..=8 => :close
+    9 | 10 => :replace
+    else => :wait(rng.below(25))
+  }
+}
+
+fn draw_lesson(seed: u64) -> Lesson {
+  var rng = random.new(seed), lesson = Lesson {}
+  for section in 0..size {
+    is_root = section == 0 or rng.below(12) == 0
+    feed: Feed = if is_root { :source_volts(11_000) } else { :section(rng.below(section)) }
+    impedance = Impedance { resistance_milliohms: 500, reactance_milliohms: u32(rng.below(2000)) }
+    lesson.sections.push(Section { feed, impedance })
+    if rng.below(5) == 0 { continue }
+
+    mechanism = draw_mechanism(edit rng)
+    curve = draw_curve(edit rng)
+    lesson.devices.push(Device { section, mechanism, curve, clearing_time: rng.below(4) * 1us })
+  }
+
+  for _ in 0..80 {
+    section = rng.below(size)
+    lesson.steps.push(Step { section, request: draw_request(edit rng) })
+  }
+
+  lesson
+}
+
+// This and the next return whether the request was accepted.
+fn ask_library(edit simulation: Simulation, step: Step) -> Bool {
+  {
+    match step.request {
+      :wait(ticks) => simulation.advance(ticks * 1us)
+      :apply(fault) => simulation.apply_fault(step.section, fault)
+      :repair => simulation.repair_fault(step.section)
+      :open => simulation.open_device(step.section)
+      :close => simulation.close_device(step.section)
+      :replace => simulation.replace_fuse(step.section)
+    }
+  } catch _ {
+    return false
+  }
+
+  true
+}
+
+fn ask_model(edit model: Model, step: Step) -> Bool {
+  match step.request {
+    :wait(ticks) => for _ in 0..ticks { model.tick() }
+    :apply(_) if model.faults.has(step.section) => return false
+    :apply(fault) => model.faults[step.section] = Burning { fault }
+    :repair => if model.faults.swap_remove(step.section) is none { return false }
+    else => {
+      edit unit = model.units.get(step.section) else return false
+      match (step.request, unit.state) {
+        (:open, :closed | :waiting) => unit.state = :switched_off
+        (:close, :waiting | :locked_out | :switched_off) => unit.state = :closed
+        (:replace, :blown) => (unit.state, unit.heat) = (:closed, 0.0)
+        else => return false
+      }
+    }
+  }
+
+  model.settle()
+  true
+}
+
+table state_of(position: Position) -> State {
+  :closed       => :closed
+  :clearing(_)  => :clearing
+  :waiting(_)   => :waiting
+  :blown        => :blown
+  :locked_out   => :locked_out
+  :switched_off => :switched_off
+}
+
+fn expect_agreement(simulation: Simulation, model: Model) {
+  trips = simulation.events().filter(event => event.what is :tripped(_))
+  expect trips.map(event => (event.at.micros(), event.section)) == model.trips
+  expect simulation.dark_customers() == everyone.filter(at => not model.is_live[at])
+  expect simulation.outages().size == simulation.dark_customers().size
+  for at in everyone {
+    reading = simulation.reading(at)
+    expect reading.is_live == model.is_live[at] and reading.has_fault == model.faults.has(at)
+    expect F64(reading.amps) == model.amps[at].round()
+
+    unit = model.units.get(at) else continue
+    device = reading.device else panic("the library has lost a device")
+    expect state_of(device.position) == unit.state and device.attempts_used == unit.used
+    expect (F64(device.progress) / 1e9 - unit.heat).abs() < 1e-7
+  }
+}
+
+test "the library agrees with a model that counts every microsecond" (seed: u64) {
+  lesson = draw_lesson(seed)
+  var simulation = Simulation.new(lesson.sections, lesson.devices, everyone)
+  units = Map.of(lesson.devices, device => (device.section, Unit { device }))
+  var model = Model { sections: lesson.sections, units }
+  model.settle()
+  for step in lesson.steps {
+    expect ask_library(edit simulation, step) == ask_model(edit model, step)
+    expect_agreement(simulation, model)
+  }
+}
+
+test "a lesson plays out the same way however its time is sliced" (seed: u64) {
+  lesson = draw_lesson(seed)
+  var whole = Simulation.new(lesson.sections, lesson.devices, everyone)
+  var sliced = copy whole
+  for step in lesson.steps {
+    _ = ask_library(edit whole, step)
+    if step.request is :wait(ticks) {
+      for _ in 0..ticks { sliced.advance(1us) }
+    } else {
+      _ = ask_library(edit sliced, step)
+      sliced.advance(0s)
+    }
+
+    expect sliced == whole
+  }
+}
