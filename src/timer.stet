@@ -66,7 +66,7 @@ pub fn Timer.progress_at(self, now: Time, fading: Fading) -> Progress {
 
   elapsed = now - @since
   time = @curve_time else return fading.left_of(@head_start, elapsed)
-  min(@head_start + share(elapsed, time), full_progress)
+  min(@head_start + share(elapsed, time, :floor), full_progress)
 }
 
 fn Fading.left_of(self, progress: Progress, elapsed: Duration) -> Progress {
@@ -75,7 +75,7 @@ fn Fading.left_of(self, progress: Progress, elapsed: Duration) -> Progress {
   (:unwinds(time) | :cools(time)) = self
   if time <= 0s { return 0 }
   match self {
-    :unwinds(_) => max(progress - share(elapsed, time), 0)
+    :unwinds(_) => max(progress - share(elapsed, time, :ceiling), 0)
     :cools(_) => {
       left = F64(progress) * (-elapsed.float_seconds() / time.float_seconds()).exp()
       left.to_int(0, progress) else panic("cooling only loses heat")
@@ -83,9 +83,9 @@ fn Fading.left_of(self, progress: Progress, elapsed: Duration) -> Progress {
   }
 }
 
-fn share(part: Duration, whole: Duration) -> Progress {
+fn share(part: Duration, whole: Duration, rounding: Round) -> Progress {
   require part >= 0s, whole > 0s
 
   if part >= whole { return full_progress }
-  full_progress.mul_div(part.micros(), whole.micros(), :floor) else never
+  full_progress.mul_div(part.micros(), whole.micros(), rounding) else never
 }

@@ -23,6 +23,10 @@ test "a relay unwinds at a steady rate" {
   expect timer.progress_at(each(5s, 6s, 1h), :unwinds(10s)) == 0
 }
 
+test "what's left after unwinding is rounded down" {
+  expect Timer { head_start: full_progress }.progress_at(1s, :unwinds(3s)) == 666_666_666
+}
+
 test "a fuse keeps 1/e of its heat after one time constant" {
   expect Timer { head_start: full_progress }.progress_at(20s, :cools(20s)) == 367_879_441
 }
