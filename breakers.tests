@@ -1,4 +1,5 @@
 import ./src/curve { Point }
+import ./src/device { Attempt, Recloser }
 import ./src/samples {
   arc, busbar, customers, dead_short, feeder, fuse, neighbor, recloser, relay, spur, substation,
   tail,
@@ -139,6 +140,13 @@ test "a recloser gets its attempts back once it has held for its reclaim time" {
 
 test "a curve that's slower than the reclaim time doesn't earn more attempts" {
   expect played([recloser(feeder, [5s; 3], reclaim_time: 1s)]).count_reclosings(feeder) == 2
+}
+
+test "a later curve that can't see the fault doesn't earn more attempts" {
+  blind = Attempt { dead_time: 1s, curve: :points([Point { amps: 3000, time: 1s }]) }
+  settings = Recloser { reset_time: 0s, attempts: [blind], reclaim_time: 30s }
+  simulation = played([Device { ..relay(feeder, 50ms), mechanism: :recloser(settings) }])
+  expect simulation.count_reclosings(feeder) == 1
 }
 
 test "a long outage upstream doesn't earn more attempts" {

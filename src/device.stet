@@ -28,7 +28,7 @@ pub data Recloser {
   // How long its relay takes to unwind from fully timed. Zero means that it forgets at once.
   reset_time: Duration,
   attempts: List<Attempt>,
-  // How long it has to be closed, live and below pickup to get its attempts back.
+  // How long it has to be closed, live and below all of its curves to get its attempts back.
   reclaim_time: Duration,
 }
 
@@ -74,4 +74,9 @@ pub fn Device.curve_after(self, attempts_used: Size) -> read Curve {
   require attempts_used <= @attempts().size
 
   if attempts_used == 0 { @curve } else { @attempts()[attempts_used - 1].curve }
+}
+
+pub fn Device.any_curve_picks_up(self, amps: Int) -> Bool {
+  @curve.time_at(amps) is not none
+    or @attempts().any(attempt => attempt.curve.time_at(amps) is not none)
 }

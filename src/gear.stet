@@ -64,11 +64,12 @@ pub fn Gear.sense(edit self, now: Time, amps: Int, is_live: Bool) -> Happening? 
   if was_picked_up { :dropped_out(@timer.head_start) } else { :picked_up(amps) }
 }
 
-// The reclaim time doesn't run on a dead line or while the recloser is timing. Otherwise a slow
-// curve, or a long outage upstream, would give it fresh attempts at a fault that's still there.
+// The reclaim time doesn't run on a dead line, or at a current that any of its curves would time.
+// Otherwise a long outage upstream, or a later curve that's slow or less sensitive, would give it
+// fresh attempts at a fault that's still there.
 fn Gear.reclaim_deadline(self, now: Time, is_live: Bool) -> Duration? {
   :recloser(recloser) = @device.mechanism else return none
-  is_healthy = @position is :closed and is_live and not @is_picked_up()
+  is_healthy = @position is :closed and is_live and not @device.any_curve_picks_up(@amps)
   if @attempts_used == 0 or not is_healthy { return none }
   @reclaims_at else (now + recloser.reclaim_time)
 }
@@ -145,8 +146,7 @@ fn Gear.reclose(edit self, now: Time) -> Happening {
 fn Gear.reclaim(edit self, now: Time) -> Happening {
   require @timer.since <= now
 
-  // Its first curve may pick up where the last one didn't, so it senses its current afresh.
-  @retime(now, amps: 0, attempts_used: 0)
+  @retime(now, @amps, attempts_used: 0)
   @reclaims_at = none
   :reclaimed
 }

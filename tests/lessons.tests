@@ -176,3 +176,14 @@ test "a lesson plays out the same way however its time is sliced" (seed: u64) {
     expect sliced == whole
   }
 }
+
+test "left alone, reclosers never keep one another trying for ever" (seed: u64) {
+  lesson = draw_lesson(seed)
+  var simulation = Simulation.new(lesson.sections, lesson.devices, everyone)
+  for step in lesson.steps {
+    _ = ask_library(edit simulation, step)
+    var left_alone = copy simulation
+    left_alone.advance(100ms)
+    expect left_alone.next_event_at() is none
+  }
+}

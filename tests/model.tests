@@ -49,6 +49,19 @@ fn Unit.ticks_to_trip(self, amps: F64) -> F64? {
   F64(try times.min())
 }
 
+fn Unit.lowest_pickup(self) -> F64 {
+  var curves: List<Curve> = [@device.curve], lowest = F64.infinity()
+  if @device.mechanism is :recloser(recloser) {
+    curves += recloser.attempts.map(each => each.curve)
+  }
+
+  for curve in curves {
+    if curve is :points(points) { lowest = min(lowest, F64(points[0].amps)) }
+  }
+
+  lowest
+}
+
 fn Unit.rest(edit self, ticks: F64) {
   match @device.mechanism {
     :fuse(fuse) => @heat *= (-ticks / F64(fuse.cooling_time.micros())).exp()
@@ -76,7 +89,7 @@ fn Model.count(edit self, ticks: Int) {
       unit.rest(F64(ticks))
     }
 
-    is_healthy = unit.state is :closed and @is_live[at] and needed is none
+    is_healthy = unit.state is :closed and @is_live[at] and @amps[at].round() < unit.lowest_pickup()
     unit.healthy_ticks = if is_healthy { unit.healthy_ticks + ticks } else { 0 }
     unit.ticks_left -= ticks
   }
