@@ -11,3 +11,7 @@ compile() {
 
 compile tests
 dist/tests
+
+compile trainer
+dist/trainer >dist/trainer.txt
+diff hosts/c/trainer.txt dist/trainer.txt

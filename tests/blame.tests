@@ -70,13 +70,27 @@ test "with one fault, everyone dark above the nearest device that sees it was cu
   }
 }
 
-test "with several faults, everyone who was cut off too soon could have stayed lit" {
-  seed = each(0..5000)
-  lesson = draw_lesson(u64(seed), 2 + seed % 3)
-  var is_closed = [true; size]
-  for outage in lesson.played().outages() {
-    is_closed[outage.customer] = outage.cut.cause is :too_soon
+// Whether opening some or all of these sections leaves no device timing.
+fn Lesson.can_settle_by_opening(self, sections: [Int]) -> Bool {
+  for choice in reverse 0..(1 << sections.size) {
+    var is_closed = [true; size]
+    for bit, at in sections { is_closed[at] = ((choice >> bit) & 1) == 0 }
+    if @timing(is_closed).is_empty() { return true }
   }
 
-  expect lesson.timing(is_closed) == []
+  false
 }
+
+fn expect_fair_blame(seed: Int) {
+  lesson = draw_lesson(u64(seed), 2 + seed % 3)
+  unavoidable = lesson.played().outages().filter(outage => outage.cut.cause is not :too_soon)
+  expect lesson.can_settle_by_opening(unavoidable.map(outage => outage.customer))
+}
+
+test "with several faults, everyone who was cut off too soon could have stayed lit" {
+  expect_fair_blame(each(0..5000))
+}
+
+// Here a hasty trip raises another fault's current above pickup, and so opens a device that would
+// otherwise have stayed closed.
+test "that holds when one trip leads to another" { expect_fair_blame(30_217) }

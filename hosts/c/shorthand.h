@@ -18,6 +18,12 @@
 
 #define FUSE(...) {.kind = breakers_Mechanism_fuse, .fuse = {__VA_ARGS__}}
 #define RELAY(...) {.kind = breakers_Mechanism_relay, .relay = {__VA_ARGS__}}
+#define RECLOSER(array, ...) \
+  {.kind = breakers_Mechanism_recloser, \
+   .recloser = {.attempts = {(array), COUNT(array), 0}, __VA_ARGS__}}
+
+#define DEAD_SHORT {.persistence = {.kind = breakers_Persistence_permanent}}
+#define ARC(time) {.persistence = {.kind = breakers_Persistence_transient, .transient = (time)}}
 
 #define NEW_SIMULATION(sections, devices, customers) \
   breakers_Simulation_new((breakers_SectionSlice){(sections), COUNT(sections)}, \

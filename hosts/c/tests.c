@@ -38,7 +38,7 @@ static const breakers_Section sections[] = {
     [SPUR] = {FED_BY(FEEDER), {.resistance_milliohms = 3000, .reactance_milliohms = 3000}},
 };
 static const int64_t customers[] = {FEEDER, SPUR};
-static const breakers_Fault dead_short = {.resistance_milliohms = 0};
+static const breakers_Fault dead_short = DEAD_SHORT;
 
 static breakers_Point melting[] = {{.amps = 100, .time = 100 * MS}};
 static const breakers_Device spur_fuse = {

@@ -1,0 +1,155 @@
+// A small trainer, which plays four lessons on one rural 11 kV substation.
+//
+//   source -[incomer]- busbar -+-[relay]---- town
+//                              +-[recloser]- farm line -+-[fuse]- pump spur
+//                                                       +-------- village
+#include "shorthand.h"
+
+#include <inttypes.h>
+#include <stdio.h>
+#include <stdlib.h>
+
+enum { BUSBAR, TOWN, FARM_LINE, PUMP_SPUR, VILLAGE };
+
+static const char *const section_names[] = {"busbar", "town", "farm line", "pump spur", "village"};
+static const char *const device_names[] = {"incomer", "town relay", "recloser", "pump fuse"};
+
+// Each has its resistance and reactance, in milliohms.
+static const breakers_Section sections[] = {
+    [BUSBAR] = {SOURCE(11000), {100, 1000}},
+    [TOWN] = {FED_BY(BUSBAR), {600, 700}},
+    [FARM_LINE] = {FED_BY(BUSBAR), {1200, 1400}},
+    [PUMP_SPUR] = {FED_BY(FARM_LINE), {3500, 1600}},
+    [VILLAGE] = {FED_BY(FARM_LINE), {800, 500}},
+};
+
+static const char *const customer_names[] = {"clinic", "bakery", "dairy", "borehole", "school"};
+static const int64_t customers[] = {TOWN, TOWN, FARM_LINE, PUMP_SPUR, VILLAGE};
+
+static void give_up(breakers_Problem problem) {
+  breakers_Text message = breakers_Problem_message(&problem);
+  fprintf(stderr, "trainer: %.*s\n", (int)message.size, message.data);
+  breakers_drop_Text(&message);
+  exit(1);
+}
+
+static void must(breakers_NothingOrProblem result) {
+  if (result.kind == breakers_NothingOrProblem_failed) give_up(result.failed);
+}
+
+static breakers_Simulation new_substation(breakers_Duration incomer_reset_time) {
+  breakers_Point melting[] = {{130, 300 * SECONDS}, {300, 2 * SECONDS}, {4000, 8 * MS}};
+  breakers_Point fast[] = {{200, 100 * MS}, {1000, 40 * MS}};
+  breakers_Attempt attempts[] = {
+      {.dead_time = 1 * SECONDS, .curve = IEC(very_inverse, 200, 0.3)},
+      {.dead_time = 2 * SECONDS, .curve = IEC(very_inverse, 200, 0.3)},
+  };
+  breakers_Device devices[] = {
+      {.section = BUSBAR,
+       .mechanism = RELAY(.reset_time = incomer_reset_time),
+       .curve = IEC(standard_inverse, 600, 0.15),
+       .clearing_time = 60 * MS},
+      {.section = TOWN,
+       .mechanism = RELAY(.reset_time = 0),
+       .curve = IEC(standard_inverse, 300, 0.1),
+       .clearing_time = 60 * MS},
+      {.section = FARM_LINE,
+       .mechanism = RECLOSER(attempts, .reset_time = 0, .reclaim_time = 30 * SECONDS),
+       .curve = POINTS(fast),
+       .clearing_time = 40 * MS},
+      {.section = PUMP_SPUR,
+       .mechanism = FUSE(.cooling_time = 15 * SECONDS),
+       .curve = POINTS(melting),
+       .clearing_time = 10 * MS},
+  };
+
+  breakers_SimulationOrProblem result = NEW_SIMULATION(sections, devices, customers);
+  if (result.kind == breakers_SimulationOrProblem_failed) give_up(result.failed);
+  return result.ok;
+}
+
+static double seconds(breakers_Duration time) { return (double)time / SECONDS; }
+static double percent(int64_t progress) { return 100.0 * progress / breakers_full_progress; }
+
+static void print_event(breakers_Event event) {
+  breakers_Happening what = event.what;
+  bool is_about_fault = what.kind == breakers_Happening_fault_applied ||
+                        what.kind == breakers_Happening_fault_repaired ||
+                        what.kind == breakers_Happening_fault_went_out;
+  const char *name = (is_about_fault ? section_names : device_names)[event.section];
+  printf("%8.3f s  %-11s", seconds(event.at), name);
+
+  switch (what.kind) {
+  case breakers_Happening_fault_applied: puts("a fault strikes"); break;
+  case breakers_Happening_fault_repaired: puts("the fault is repaired"); break;
+  case breakers_Happening_fault_went_out: puts("the arc goes out"); break;
+  case breakers_Happening_picked_up: printf("picks up at %" PRId64 " A\n", what.picked_up); break;
+  case breakers_Happening_dropped_out:
+    printf("drops out at %.0f%% of its curve\n", percent(what.dropped_out));
+    break;
+  case breakers_Happening_tripped:
+    printf("trips: its curve gives %.3f s, and it remembered %.0f%%\n",
+           seconds(what.tripped.timer.curve_time.value), percent(what.tripped.timer.head_start));
+    break;
+  case breakers_Happening_too_soon:
+    printf("TOO SOON: it should have waited for the %s\n", device_names[what.too_soon]);
+    break;
+  case breakers_Happening_blown: puts("is blown"); break;
+  case breakers_Happening_locked_out: puts("opens and locks out"); break;
+  case breakers_Happening_opened: puts("opens"); break;
+  case breakers_Happening_reclosed: printf("makes attempt %" PRId64 "\n", what.reclosed); break;
+  case breakers_Happening_reclaimed: puts("has its attempts back"); break;
+  case breakers_Happening_opened_by_hand: puts("is opened by hand"); break;
+  case breakers_Happening_closed_by_hand: puts("is closed by hand"); break;
+  case breakers_Happening_fuse_replaced: puts("is replaced"); break;
+  }
+}
+
+static void print_outages(const breakers_Simulation *simulation) {
+  static const char *const causes[] = {
+      [breakers_Cause_fault] = "on the faulted branch",
+      [breakers_Cause_switched_off] = "switched off",
+      [breakers_Cause_too_soon] = "CUT OFF TOO SOON",
+  };
+
+  breakers_OutageList outages = breakers_Simulation_outages(simulation);
+  if (outages.size == 0) puts("   Nobody is left dark.");
+  for (size_t i = 0; i < outages.size; i++) {
+    breakers_Outage outage = outages.data[i];
+    printf("   The %s is dark behind the %s: %s.\n", customer_names[outage.customer],
+           device_names[outage.cut.device], causes[outage.cut.cause]);
+  }
+  breakers_drop_OutageList(&outages);
+}
+
+typedef struct {
+  const char *title;
+  int64_t section;
+  breakers_Fault fault;
+  breakers_Duration incomer_reset_time;
+} Lesson;
+
+static const Lesson lessons[] = {
+    {"Lightning on the pump spur: a fast trip saves the fuse", PUMP_SPUR, ARC(200 * MS), 0},
+    {"A tree on the pump spur: the fuse is still hot", PUMP_SPUR, DEAD_SHORT, 0},
+    {"A conductor down in the village: the recloser locks out", VILLAGE, DEAD_SHORT, 0},
+    {"The same, but the incomer's disc takes 20 s to unwind", VILLAGE, DEAD_SHORT, 20 * SECONDS},
+};
+
+static void play(const Lesson *lesson) {
+  breakers_Simulation simulation = new_substation(lesson->incomer_reset_time);
+  must(breakers_Simulation_apply_fault(&simulation, lesson->section, &lesson->fault));
+  must(breakers_Simulation_advance(&simulation, 60 * SECONDS));
+
+  breakers_EventSlice events = breakers_Simulation_events(&simulation);
+  for (size_t i = 0; i < events.size; i++) print_event(events.data[i]);
+  print_outages(&simulation);
+  breakers_drop_Simulation(&simulation);
+}
+
+int main(void) {
+  for (size_t i = 0; i < COUNT(lessons); i++) {
+    printf("%s%zu. %s\n", i == 0 ? "" : "\n", i + 1, lessons[i].title);
+    play(&lessons[i]);
+  }
+}
