@@ -15,3 +15,6 @@ dist/tests
 compile trainer
 dist/trainer >dist/trainer.txt
 diff hosts/c/trainer.txt dist/trainer.txt
+
+compile storm
+dist/storm 40
