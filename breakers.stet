@@ -64,6 +64,12 @@ pub type Simulation {
       if (old self).is_blown(section) { @is_blown(section) }
     }
   }
+  // A device that was opened by hand never closes by itself.
+  claim every method except [close_device, operate] {
+    every section in 0..@sites.size {
+      if (old self).is_switched_off(section) { @is_switched_off(section) }
+    }
+  }
 
 type Site {
   gear: Gear? = none,
@@ -125,6 +131,7 @@ export fn Simulation.advance(edit self, span: Duration) fails Problem {
   @play_until(Time.of(@now + span) else fail :bad_span)
 }
 
+// Puts a fault on a section that has none.
 export fn Simulation.apply_fault(edit self, section: Int, fault: Fault) fails Problem {
   if not @network.has(section) { fail :no_such_section(section) }
   if @sites[section].fault is not none { fail :already_faulted(section) }
@@ -165,7 +172,7 @@ export fn Simulation.replace_fuse(edit self, section: Int) fails Problem {
 
 export fn Simulation.clock(self) -> Time { @now }
 
-// All that has happened so far, in order.
+// All that has happened so far, in order. It's borrowed until the simulation next changes.
 export fn Simulation.events(self) -> [Event] { @record }
 
 // The customers who have no supply now, in order.

@@ -91,7 +91,7 @@ pub fn Gear.act(edit self, now: Time) -> Happening? {
   claim (result is some(:tripped(_)))
     == (old @position is :closed and (old @timer).has_earned(full_progress, now))
   claim if old @position is :closed and result is not some(:tripped(_)) { @position is :closed }
-  claim if old @position is :blown { @position is :blown }
+  claim if old @position is :blown | :locked_out | :switched_off { @position == old @position }
   claim @timer.carries_on(old @timer, now)
 
   // It only closes by using an attempt, and only gets attempts back when it isn't timing.

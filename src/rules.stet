@@ -8,9 +8,17 @@ spec fn Simulation.is_blown(self, section: Int) -> Bool {
   @sites.get(section) is some(site) and site.gear is some(gear) and gear.position is :blown
 }
 
+spec fn Simulation.is_switched_off(self, section: Int) -> Bool {
+  @sites.get(section) is some(site) and site.gear is some(gear) and gear.position is :switched_off
+}
+
+spec fn Site.is_open(self) -> Bool {
+  @gear is some(gear) and gear.position is :waiting(_) | :blown | :locked_out | :switched_off
+}
+
 spec fn Simulation.has_supply(self, customer: Int) -> Bool {
   section = @customers.get(customer) else return false
-  has_closed_path(@network.sections, @sites.map(site => site.conducts()), section)
+  has_closed_path(@network.sections, @sites.map(site => not site.is_open()), section)
 }
 
 // Whether a trip's timer was running on this device's curve, and had reached the end of it.
