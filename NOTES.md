@@ -14,3 +14,13 @@
 5. A customer is reported as cut off too soon only if the devices nearer the fault would have left them lit.
 6. A lesson plays out the same way however the trainer slices its time.
 7. A request that's refused changes nothing.
+
+## Other rules
+- A current whose curve time is T uses up 1/T of the curve in each unit of time. Currents are rounded to the nearest amp, and trips are rounded up to the next microsecond.
+- Below its pickup, a fuse cools exponentially and a relay unwinds steadily, whatever current still flows. A device that has tripped remembers that too, so it's quicker if it's closed again soon.
+- Devices that fall due in the same microsecond all act, and are recorded in the order of their sections. So a relay that runs out just as the fuse below it clears still trips.
+- A trip is too soon if its section would have stayed live, had the timing devices nearest the faults opened first. Backing up a device that can't see the fault isn't too soon.
+- A trip is judged on the network and the faults as they are at that instant. The verdict stands while the device stays open.
+- A customer isn't counted as cut off too soon if they're also beyond a device that had to trip, should have tripped, or was opened by hand.
+- A recloser may be closed by hand during its dead time, which uses no attempt.
+- Dead shorts with no impedance between them share the current equally.

@@ -1,2 +1,88 @@
 # Which Breaker Trips First
-A library for a C trainer that plays electrical faults against relays, fuses and reclosers. SPEC.md has the brief, and NOTES.md has the rules.
+A library for a C trainer. It plays electrical faults against the relays, fuses and reclosers of a branching network, including the heat and partial timing that they remember from earlier attempts. It keeps a record of events, and says which customers were cut off because a device upstream tripped too soon.
+
+The network is radial, and faults are balanced three-phase. NOTES.md has those and the other decisions.
+
+## Build it, and run the demo
+```sh
+stet release breakers.stet --lib c -o out
+cc -O2 -iquote out hosts/c/trainer.c out/libbreakers.a -o out/trainer
+out/trainer
+```
+It plays four lessons. In the last, an old disc relay creeps up on each of a recloser's attempts, and blacks out the substation:
+```text
+   4.102 s  incomer    trips: its curve gives 0.958 s, and it remembered 51%
+   4.102 s  incomer    TOO SOON: it should have waited for the recloser
+   …
+   The clinic is dark behind the incomer: CUT OFF TOO SOON.
+```
+
+## Call it
+out/breakers.h documents each type and function. This example uses the macros in hosts/c/shorthand.h, so compile it as above, with `-iquote hosts/c` too.
+```c
+#include "shorthand.h"
+#include <stdio.h>
+
+int main(void) {
+  enum { FEEDER, SPUR };
+  breakers_Section sections[] = {{SOURCE(11000), {100, 1000}}, {FED_BY(FEEDER), {3500, 1600}}};
+  breakers_Point melting[] = {{200, 100 * SECONDS}, {4000, 100 * MS}};
+  breakers_Device devices[] = {
+      {FEEDER, RELAY(.reset_time = 0), IEC(very_inverse, 200, 0.1), .clearing_time = 60 * MS},
+      {SPUR, FUSE(.cooling_time = 15 * SECONDS), POINTS(melting), .clearing_time = 10 * MS},
+  };
+  int64_t customers[] = {FEEDER, SPUR};
+
+  breakers_SimulationOrProblem made = NEW_SIMULATION(sections, devices, customers);
+  if (made.kind != breakers_SimulationOrProblem_ok) return 1;
+  breakers_Simulation *lesson = &made.ok;
+
+  breakers_Fault fault = DEAD_SHORT;
+  const int ok = breakers_NothingOrProblem_ok;
+  if (breakers_Simulation_apply_fault(lesson, SPUR, &fault).kind != ok) return 1;
+  if (breakers_Simulation_advance(lesson, 5 * SECONDS).kind != ok) return 1;
+
+  // Prints "customer 0: cut off too soon" and "customer 1: dark anyway".
+  breakers_OutageList outages = breakers_Simulation_outages(lesson);
+  for (size_t i = 0; i < outages.size; i++) {
+    breakers_Outage outage = outages.data[i];
+    bool too_soon = outage.cut.cause == breakers_Cause_too_soon;
+    printf("customer %d: %s\n", (int)outage.customer, too_soon ? "cut off too soon" : "dark anyway");
+  }
+
+  breakers_drop_OutageList(&outages);
+  breakers_drop_Simulation(lesson);
+}
+```
+
+| To | Call `breakers_Simulation_…` |
+|-|-|
+| Start a lesson | `new`, which copies what it's given |
+| Move time on, by a frame or to the next event | `advance`, `next_event_at`, `clock` |
+| Place and remove faults, several at once if you like | `apply_fault`, `repair_fault` |
+| Work devices by hand | `open_device`, `close_device`, `replace_fuse` |
+| Draw a section's current, its device's position, and its heat or timing | `reading` |
+| See what happened, and who is dark and why | `events`, `dark_customers`, `outages` |
+
+- Units are microseconds, amps, volts between phases, and milliohms. Sections and customers are known by their positions in your arrays, and a section has to come after the one that feeds it.
+- A bad setting or request comes back as a `breakers_Problem`, which `breakers_Problem_message` puts into words. But a value that's outside its type aborts the program: an unknown `kind`, or a time beyond ±`breakers_end_of_time`. So use that constant for "never", and not `INT64_MAX`.
+- Free lists, messages and the simulation with `breakers_drop_…`. The result of `events` is only borrowed, until the simulation next changes.
+- Each event takes time in proportion to the network's size. Ten faults at once on 10,000 sections play out in about 0.1 s, and a hundred on 100,000 in about 14 s.
+
+## What's proved
+- **A device trips only after its own curve has been satisfied.** For each trip in the record, what the device remembered, plus the time that it spent at its last current, comes to at least what its curve gives for that current. When a current changes, a device carries over no more than it had earned. `advance` leaves no device untripped once its curve is satisfied.
+- **A blown fuse stays blown** until that fuse is replaced. A device that's opened by hand stays open until a call of `close_device`.
+- **A recloser never exceeds its allowed attempts** between one `reclaimed` event and the next, and doesn't reclaim while it's open or timing.
+- **The customers reported dark are exactly those with no closed path to a source,** in both `dark_customers` and `outages`.
+- A request that's refused changes nothing, the settings never change, and the record only grows.
+- No index is out of range, and no whole number overflows.
+
+## What's only tested
+- Fault currents, against mesh analysis.
+- Choosing a recloser's curve, reading a time off a curve, and how fast a device cools or unwinds.
+- That each device is given the right current, the lengths of clearing, dead and reclaim times, and when an arc goes out. Generated lessons are compared with a model that counts every microsecond.
+- That slicing time differently changes nothing, and that reclosers don't keep trying for ever.
+- Who was cut off too soon, by examples and on generated networks.
+- The C interface, by hosts/c/tests.c.
+
+Seven checks of the library's own working, such as that a current is finite and that no deadline is in the past, are made at run time. If one failed, or memory ran out, the program would abort, unless the call was inside `breakers_TRY`.

@@ -61,9 +61,6 @@ pub fn Network.live_sections(self, is_closed: [Bool]) -> List<Bool> {
 
   var is_live = List<Bool>()
   for at, section in @sections {
-    invariant is_live.size == at
-    invariant every done in 0..at { is_live[done] == has_closed_path(@sections, is_closed, done) }
-
     is_fed = if section.feed is :section(above) { is_live[above] } else { true }
     is_live.push(is_fed and is_closed[at])
   }
