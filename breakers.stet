@@ -149,7 +149,11 @@ export fn Simulation.repair_fault(edit self, section: Int) fails Problem {
 }
 
 // Opens a breaker or pulls a fuse. A recloser that was waiting to try again no longer will.
-export fn Simulation.open_device(edit self, section: Int) fails Problem { @operate(section, :open) }
+export fn Simulation.open_device(edit self, section: Int) fails Problem {
+  claim if succeeds { @is_switched_off(section) }
+
+  @operate(section, :open)
+}
 
 // Closes any open device but a blown fuse. It keeps its heat or timing, and its count of attempts.
 export fn Simulation.close_device(edit self, section: Int) fails Problem {

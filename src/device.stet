@@ -67,6 +67,8 @@ pub fn Device.fading(self) -> Fading {
 
 // The attempts that it's allowed. A fuse or a relay has none.
 pub fn Device.attempts(self) -> [Attempt] {
+  claim result.size == if @mechanism is :recloser(recloser) { recloser.attempts.size } else { 0 }
+
   if @mechanism is :recloser(recloser) { recloser.attempts } else { [] }
 }
 

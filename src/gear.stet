@@ -96,7 +96,7 @@ pub fn Gear.act(edit self, now: Time) -> Happening? {
 
   // It only closes by using an attempt, and only gets attempts back when it isn't timing.
   claim (result is some(:reclosed(_))) == (@position.conducts() and not (old @position).conducts())
-  claim if result is some(:reclaimed) { old @position is :closed and not (old self).is_picked_up() }
+  claim if result is some(:reclaimed) { old @position is :closed and old @timer.curve_time is none }
   claim @attempts_used == match result {
     some(:reclosed(_)) => old @attempts_used + 1
     some(:reclaimed) => 0
