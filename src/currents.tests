@@ -17,6 +17,12 @@ test "one fault draws the phase voltage over the impedance of its path" {
   expect fault_currents(network, [true, false, true], [none, 0, none]) == [0, 0, 0]
 }
 
+test "each source drives its faults at its own voltage" {
+  network =
+    Network.new([source, line(:source_volts(22_000), 0, 1000), line(:section(1), 3000, 3000)])
+  expect fault_currents(network, [true; 3], [0, none, 0]) == [6351, 2540, 2540]
+}
+
 test "a dead short starves the faults beyond it" {
   network = Network.new([source, line(:section(0), 3000, 3000)])
   expect fault_currents(network, [true, true], [0, 0]) == [6351, 0]
@@ -35,12 +41,14 @@ test "the largest and smallest currents fit" {
   expect fault_currents(weak, [true], [most]) == [0]
 }
 
-data Drawn { above: u8, resistance: u8, reactance: u8, fault: u8?, switch: u8 }
+data Drawn { above: u8, kilovolts: u8, resistance: u8, reactance: u8, fault: u8?, switch: u8 }
 
 test "the currents agree with mesh analysis" (drawn: [Drawn; 10]) {
   var sections = List<Section>()
   for at, each in drawn {
-    feed: Feed = if at == 0 or each.above == 255 { source.feed } else { :section(each.above % at) }
+    is_root = at == 0 or each.above % 8 == 7
+    volts = (u32(each.kilovolts) + 1) * 1000
+    feed: Feed = if is_root { :source_volts(volts) } else { :section(each.above % at) }
     sections.push(line(feed, u32(each.resistance) * 10 + 1, u32(each.reactance) * 10))
   }
 

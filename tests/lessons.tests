@@ -65,7 +65,8 @@ fn draw_lesson(seed: u64) -> Lesson {
   var rng = random.new(seed), lesson = Lesson {}
   for section in 0..size {
     is_root = section == 0 or rng.below(12) == 0
-    feed: Feed = if is_root { :source_volts(11_000) } else { :section(rng.below(section)) }
+    volts = u32([6600, 11_000, 11_000, 22_000][rng.below(4)])
+    feed: Feed = if is_root { :source_volts(volts) } else { :section(rng.below(section)) }
     impedance = Impedance { resistance_milliohms: 500, reactance_milliohms: u32(rng.below(2000)) }
     lesson.sections.push(Section { feed, impedance })
     if rng.below(5) == 0 { continue }
