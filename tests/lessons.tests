@@ -4,9 +4,11 @@ import random
 import ../breakers { Simulation }
 import ../src/curve { Curve, Point }
 import ../src/device { Attempt, Device, Fuse, Mechanism, Recloser, Relay }
+import ../src/event { Event, Happening, Trip }
 import ../src/fault { Fault }
 import ../src/gear { Position }
 import ../src/network { Feed, Impedance, Section }
+import ../src/timer { Timer }
 import ./model { Burning, Model, State, Unit }
 
 const size = 6
@@ -102,6 +104,15 @@ fn ask_library(edit simulation: Simulation, step: Step) -> Bool {
   true
 }
 
+table happening_of(request: Request) -> Happening? {
+  :wait(_)  => none
+  :apply(_) => :fault_applied
+  :repair   => :fault_repaired
+  :open     => :opened_by_hand
+  :close    => :closed_by_hand
+  :replace  => :fuse_replaced
+}
+
 fn ask_model(edit model: Model, step: Step) -> Bool {
   match step.request {
     :wait(ticks) => for _ in 0..ticks { model.tick() }
@@ -119,6 +130,7 @@ fn ask_model(edit model: Model, step: Step) -> Bool {
     }
   }
 
+  if happening_of(step.request) is some(what) { model.note(step.section, what) }
   model.settle()
   true
 }
@@ -132,15 +144,41 @@ table state_of(position: Position) -> State {
   :switched_off => :switched_off
 }
 
+// The model doesn't round its heat, so that's the one value in an event that may differ a little.
+fn split_off_progress(event: Event) -> (Event, Int) {
+  match event.what {
+    :dropped_out(progress) => (Event { ..event, what: :dropped_out(0) }, progress)
+    :tripped(trip) => {
+      rest = Trip { ..trip, timer: Timer { ..trip.timer, head_start: 0 } }
+      (Event { ..event, what: :tripped(rest) }, trip.timer.head_start)
+    }
+    else => (event, 0)
+  }
+}
+
+fn expect_same_record(actual: [Event], modeled: [Event]) {
+  for at in 0..min(actual.size, modeled.size) {
+    (event, progress) = split_off_progress(actual[at])
+    (modeled_event, modeled_progress) = split_off_progress(modeled[at])
+    expect event == modeled_event
+    expect (progress - modeled_progress).abs() < 100
+  }
+
+  expect actual.size == modeled.size
+}
+
 fn expect_agreement(simulation: Simulation, model: Model) {
-  trips = simulation.events().filter(event => event.what is :tripped(_))
-  expect trips.map(event => (event.at.micros(), event.section)) == model.trips
+  expect_same_record(
+    simulation.events().filter(event => event.what is not :too_soon(_)),
+    model.record,
+  )
+  expect simulation.clock() == model.now * 1us
   expect simulation.dark_customers() == everyone.filter(at => not model.is_live[at])
   expect simulation.outages().size == simulation.dark_customers().size
   for at in everyone {
     reading = simulation.reading(at)
     expect reading.is_live == model.is_live[at] and reading.has_fault == model.faults.has(at)
-    expect F64(reading.amps) == model.amps[at].round()
+    expect reading.amps == model.amps[at]
 
     unit = model.units.get(at) else continue
     device = reading.device else panic("the library has lost a device")

@@ -1,11 +1,14 @@
 // A slow model of the rules, which counts off every microsecond and keeps no deadlines. It shares
-// only the types of the settings with the library, and only reads curves that are made of steps.
+// only the types of the settings and events with the library, and only reads curves that are made
+// of steps.
 
 import ../src/curve { Curve }
 import ../src/device { Device }
+import ../src/event { Event, Happening, Trip }
 import ../src/fault { Fault }
 import ../src/mesh { mesh_currents, path_up }
 import ../src/network { Section }
+import ../src/timer { Progress, Timer }
 
 pub type State = closed | clearing | waiting | blown | locked_out | switched_off
 
@@ -16,6 +19,11 @@ pub data Unit {
   heat: F64 = 0.0,
   used: Int = 0,
   healthy_ticks: Int = 0,
+  is_timing: Bool = false,
+  // Its current, the tick at which that began, and the heat that it had then.
+  amps: Int = 0,
+  steady_since: Int = 0,
+  earlier_heat: F64 = 0.0,
 }
 
 pub data Burning { fault: Fault, dead_ticks: Int = 0 }
@@ -25,11 +33,21 @@ pub data Model {
   units: Map<Int, Unit>,
   faults: Map<Int, Burning> = Map(),
   is_live: List<Bool> = [],
-  amps: List<F64> = [],
+  amps: List<Int> = [],
   now: Int = 0,
-  // The time and section of each trip.
-  trips: List<(Int, Int)> = [],
+  record: List<Event> = [],
 }
+
+pub fn Model.note(edit self, section: Int, what: Happening) {
+  @record.push(Event { at: @now * 1us, section, what })
+}
+
+fn whole_amps(sections: [Section], is_closed: [Bool], resistances: [u32?]) -> List<Int> {
+  mesh_currents(sections, is_closed, resistances)
+    .map(amps => amps.round().to_int() else panic("a current is finite"))
+}
+
+fn progress_of(heat: F64) -> Progress { (heat * 1e9).round().to_int_clamped(0, 1_000_000_000) }
 
 fn Model.has_closed_path(self, section: Int) -> Bool {
   path_up(@sections, section).all(at => (@units.get(at)?.state else :closed) is :closed | :clearing)
@@ -43,10 +61,9 @@ fn Unit.curve(self) -> Curve {
   @device.curve
 }
 
-fn Unit.ticks_to_trip(self, amps: F64) -> F64? {
+fn Unit.ticks_to_trip(self, amps: Int) -> Int? {
   :points(points) = @curve() else panic("the model only reads steps")
-  times = points.filter(point => amps.round() >= F64(point.amps)).map(point => point.time.micros())
-  F64(try times.min())
+  points.filter(point => amps >= point.amps).map(point => point.time.micros()).min()
 }
 
 fn Unit.lowest_pickup(self) -> F64 {
@@ -82,56 +99,87 @@ fn Model.count(edit self, ticks: Int) {
   }
 
   for at, edit unit in @units {
-    needed = unit.ticks_to_trip(@amps[at])
+    needed = unit.ticks_to_trip(unit.amps)
     if needed is some(all) {
-      unit.heat = min(unit.heat + F64(ticks) / all, 1.0)
+      unit.heat = min(unit.heat + F64(ticks) / F64(all), 1.0)
     } else {
       unit.rest(F64(ticks))
     }
 
-    is_healthy = unit.state is :closed and @is_live[at] and @amps[at].round() < unit.lowest_pickup()
+    is_healthy = unit.state is :closed and @is_live[at] and F64(unit.amps) < unit.lowest_pickup()
     unit.healthy_ticks = if is_healthy { unit.healthy_ticks + ticks } else { 0 }
     unit.ticks_left -= ticks
   }
 }
 
-// Returns whether it tripped.
-fn Unit.react(edit self, amps: F64) -> Bool {
-  if @state is :closed and @ticks_to_trip(amps) is not none and @heat > 1.0 - 1e-12 {
-    (@state, @ticks_left) = (:clearing, @device.clearing_time.micros())
-    return true
+fn Unit.trip(edit self, ticks: Int) -> Happening {
+  (@state, @ticks_left) = (:clearing, @device.clearing_time.micros())
+  timer = Timer {
+    since: @steady_since * 1us,
+    head_start: progress_of(@earlier_heat),
+    curve_time: ticks * 1us,
+  }
+
+  :tripped(Trip { amps: @amps, attempts_used: @used, timer })
+}
+
+fn Unit.react(edit self) -> Happening? {
+  if @state is :closed and @ticks_to_trip(@amps) is some(ticks) and @heat > 1.0 - 1e-12 {
+    return @trip(ticks)
   }
 
   match (@state, @device.mechanism) {
-    (:closed, :recloser(recloser)) => if @healthy_ticks >= recloser.reclaim_time.micros() {
+    (:closed, :recloser(recloser)) if @used > 0 => {
+      if @healthy_ticks < recloser.reclaim_time.micros() { return none }
       @used = 0
+      :reclaimed
     }
-    (_, _) if @ticks_left > 0 => {}
-    (:clearing, :fuse(_)) => @state = :blown
+    (_, _) if @ticks_left > 0 => none
+    (:clearing, :fuse(_)) => {
+      @state = :blown
+      :blown
+    }
     (:clearing, :recloser(recloser)) if @used < recloser.attempts.size => {
       (@state, @ticks_left) = (:waiting, recloser.attempts[@used].dead_time.micros())
+      :opened
     }
-    (:clearing, _) => @state = :locked_out
-    (:waiting, _) => (@state, @used) = (:closed, @used + 1)
-    else => {}
+    (:clearing, _) => {
+      @state = :locked_out
+      :locked_out
+    }
+    (:waiting, _) => {
+      (@state, @used) = (:closed, @used + 1)
+      :reclosed(@used)
+    }
+    else => none
   }
-
-  false
 }
 
-// Returns whether anything changed.
-fn Model.react(edit self) -> Bool {
-  before = (@units, @faults)
-  @faults.retain((at, burning) => {
-    :transient(time) = burning.fault.persistence else return true
-    @is_live[at] or burning.dead_ticks < time.micros()
-  })
+fn Burning.has_gone_out(self, is_live: Bool) -> Bool {
+  @fault.persistence is :transient(time) and not is_live and @dead_ticks >= time.micros()
+}
 
-  for at, edit unit in @units {
-    if unit.react(@amps[at]) { @trips.push((@now, at)) }
+// Returns whether anything happened.
+fn Model.react(edit self) -> Bool {
+  recorded = @record.size
+  for at in 0..@sections.size {
+    if @faults.get(at) is some(burning) and burning.has_gone_out(@is_live[at]) {
+      _ = @faults.swap_remove(at)
+      @note(at, :fault_went_out)
+    }
+
+    edit unit = @units.get(at) else continue
+    if unit.react() is some(what) { @note(at, what) }
   }
 
-  before != (@units, @faults)
+  @record.size > recorded
+}
+
+fn Unit.carry(edit self, amps: Int, now: Int) -> Happening? {
+  if amps != @amps { (@amps, @steady_since, @earlier_heat) = (amps, now, @heat) }
+  was_timing = replace(edit @is_timing, @ticks_to_trip(amps) is not none)
+  if @state is not :closed or @is_timing == was_timing { return none }
+  if @is_timing { :picked_up(amps) } else { :dropped_out(progress_of(@heat)) }
 }
 
 // Plays all that follows at once from a change.
@@ -139,7 +187,12 @@ pub fn Model.settle(edit self) {
   loop {
     @is_live = List.filled_by(@sections.size, at => @has_closed_path(at))
     resistances = List.filled_by(@sections.size, at => @faults.get(at)?.fault.resistance_milliohms)
-    @amps = mesh_currents(@sections, @is_live, resistances)
+    @amps = whole_amps(@sections, @is_live, resistances)
+    for at in 0..@sections.size {
+      edit unit = @units.get(at) else continue
+      if unit.carry(@amps[at], @now) is some(what) { @note(at, what) }
+    }
+
     @count(0)
     if not @react() { return }
   }
