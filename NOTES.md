@@ -22,5 +22,6 @@
 - A trip is too soon if its section would have stayed live, had the timing devices nearest the faults opened first. Backing up a device that can't see the fault isn't too soon.
 - A trip is judged on the network and the faults as they are at that instant. The verdict stands while the device stays open.
 - A customer isn't counted as cut off too soon if they're also beyond a device that had to trip, should have tripped, or was opened by hand.
+- Of the open devices that had to trip or were opened by hand, the one nearest the customer gives the cause. So a customer behind a blown fuse is dark for `fault`, even if the incomer is switched off too. With no such device, a customer beyond one that should have tripped is dark for `fault`.
 - A recloser may be closed by hand during its dead time, which uses no attempt.
 - Dead shorts with no impedance between them share the current equally.

@@ -265,6 +265,26 @@ test "backing up a fuse that's too large to see the fault isn't too soon" {
   expect played([relay(feeder, 20ms), large_fuse(spur, u32(pickup))]).hasty_trips().size == count
 }
 
+test "a recloser is waited for only if the curve that it's on now sees the fault" {
+  // The first fault draws 2,117 A and uses the recloser's attempt. The second draws 1,058 A.
+  (first, later, hasty_trips) = each((2000, 1000, 1), (1000, 2000, 0))
+  attempt = Attempt { dead_time: 1s, curve: large_fuse(spur, u32(later)).curve }
+  settings = Recloser { reset_time: 0s, attempts: [attempt], reclaim_time: 1h }
+  below = Device {
+    ..relay(spur, 1s),
+    mechanism: :recloser(settings),
+    curve: :points([Point { amps: u32(first), time: 100ms }]),
+  }
+
+  var simulation = lesson([relay(feeder, 500ms), below])
+  simulation.apply_fault(spur, arc(0s))
+  simulation.advance(5s)
+  simulation.apply_fault(spur, Fault { resistance_milliohms: 3000 })
+  simulation.advance(5s)
+  expect simulation.operations().last() == (5550ms, feeder, :locked_out)
+  expect simulation.hasty_trips().size == hasty_trips
+}
+
 test "a device that has a fault of its own to clear isn't too soon" {
   (resistance_milliohms, count) = each((u32(0), 0), (u32(100_000), 1))  // The second draws 62 A.
   var simulation = lesson([relay(feeder, 20ms), fuse(spur, 100ms)])
@@ -329,6 +349,19 @@ test "nor is a hasty device blamed for customers who are switched off" {
   expect simulation.causes() == [(feeder, :too_soon), (spur, :fault), (tail, :switched_off)]
   simulation.open_device(busbar)
   expect simulation.outages().all(outage => outage.cut.cause is :switched_off)
+}
+
+test "of a device that had to trip and one that's switched off, the nearer gives the cause" {
+  var simulation = played([relay(busbar, 1s), relay(feeder, 20ms), fuse(tail, 1s)])
+  simulation.open_device(busbar)
+  simulation.open_device(tail)
+  expect simulation.causes() == [
+    (busbar, :switched_off),
+    (feeder, :fault),
+    (spur, :fault),
+    (tail, :switched_off),
+    (neighbor, :switched_off),
+  ]
 }
 
 test "a fuse-saving trip is too soon, but the recloser will try again" {

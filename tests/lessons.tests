@@ -1,7 +1,7 @@
 // Plays generated lessons, whose times are a few microseconds so that events often tie.
 
 import random
-import ../breakers { Simulation }
+import ../breakers { Outage, Simulation }
 import ../src/curve { Curve, Point }
 import ../src/device { Attempt, Device, Fuse, Mechanism, Recloser, Relay }
 import ../src/event { Event, Happening, Trip }
@@ -168,13 +168,11 @@ fn expect_same_record(actual: [Event], modeled: [Event]) {
 }
 
 fn expect_agreement(simulation: Simulation, model: Model) {
-  expect_same_record(
-    simulation.events().filter(event => event.what is not :too_soon(_)),
-    model.record,
-  )
+  expect_same_record(simulation.events(), model.record)
   expect simulation.clock() == model.now * 1us
   expect simulation.dark_customers() == everyone.filter(at => not model.is_live[at])
-  expect simulation.outages().size == simulation.dark_customers().size
+  expect simulation.outages()
+    == everyone.filter_map(customer => model.cut(customer).map(cut => Outage { customer, cut }))
   for at in everyone {
     reading = simulation.reading(at)
     expect reading.is_live == model.is_live[at] and reading.has_fault == model.faults.has(at)
@@ -187,7 +185,7 @@ fn expect_agreement(simulation: Simulation, model: Model) {
   }
 }
 
-test "the library agrees with a model that counts every microsecond" (seed: u64) {
+fn play_beside_model(seed: u64) {
   lesson = draw_lesson(seed)
   var simulation = Simulation.new(lesson.sections, lesson.devices, everyone)
   units = Map.of(lesson.devices, device => (device.section, Unit { device }))
@@ -198,6 +196,13 @@ test "the library agrees with a model that counts every microsecond" (seed: u64)
     expect_agreement(simulation, model)
   }
 }
+
+test "the library agrees with a model that counts every microsecond" (seed: u64) {
+  play_beside_model(seed)
+}
+
+// Some verdicts come up in only one lesson in a hundred, which a short run would miss.
+test "it agrees on a thousand fixed lessons too" { play_beside_model(u64(each(0..1000))) }
 
 test "a lesson plays out the same way however its time is sliced" (seed: u64) {
   lesson = draw_lesson(seed)

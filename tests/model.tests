@@ -1,7 +1,7 @@
 // A slow model of the rules, which counts off every microsecond and keeps no deadlines. It shares
-// only the types of the settings and events with the library, and only reads curves that are made
-// of steps.
+// only types with the library, and only reads curves that are made of steps.
 
+import ../breakers { Cause, Cut }
 import ../src/curve { Curve }
 import ../src/device { Device }
 import ../src/event { Event, Happening, Trip }
@@ -24,6 +24,8 @@ pub data Unit {
   amps: Int = 0,
   steady_since: Int = 0,
   earlier_heat: F64 = 0.0,
+  // The devices that its last trip should have waited for.
+  beaten: List<Int> = [],
 }
 
 pub data Burning { fault: Fault, dead_ticks: Int = 0 }
@@ -42,8 +44,9 @@ pub fn Model.note(edit self, section: Int, what: Happening) {
   @record.push(Event { at: @now * 1us, section, what })
 }
 
-fn whole_amps(sections: [Section], is_closed: [Bool], resistances: [u32?]) -> List<Int> {
-  mesh_currents(sections, is_closed, resistances)
+fn Model.amps_with(self, is_closed: [Bool]) -> List<Int> {
+  resistances = List.filled_by(@sections.size, at => @faults.get(at)?.fault.resistance_milliohms)
+  mesh_currents(@sections, is_closed, resistances)
     .map(amps => amps.round().to_int() else panic("a current is finite"))
 }
 
@@ -169,7 +172,9 @@ fn Model.react(edit self) -> Bool {
     }
 
     edit unit = @units.get(at) else continue
-    if unit.react() is some(what) { @note(at, what) }
+    what = unit.react() else continue
+    @note(at, what)
+    if what is :tripped(_) { @judge(at) }
   }
 
   @record.size > recorded
@@ -186,8 +191,7 @@ fn Unit.carry(edit self, amps: Int, now: Int) -> Happening? {
 pub fn Model.settle(edit self) {
   loop {
     @is_live = List.filled_by(@sections.size, at => @has_closed_path(at))
-    resistances = List.filled_by(@sections.size, at => @faults.get(at)?.fault.resistance_milliohms)
-    @amps = whole_amps(@sections, @is_live, resistances)
+    @amps = @amps_with(@is_live)
     for at in 0..@sections.size {
       edit unit = @units.get(at) else continue
       if unit.carry(@amps[at], @now) is some(what) { @note(at, what) }
@@ -201,4 +205,47 @@ pub fn Model.settle(edit self) {
 pub fn Model.tick(edit self) {
   @count(1)
   if @react() { @settle() }
+}
+
+// ## Blame
+
+fn Model.is_beyond(self, section: Int, device: Int) -> Bool {
+  section != device and path_up(@sections, section).has(device)
+}
+
+// The devices that would open if each one waited for all those beyond it.
+fn Model.opened_if_graded(self) -> List<Int> {
+  var opened = List<Int>()
+  loop {
+    amps = @amps_with(List.filled_by(@sections.size, at => @is_live[at] and not opened.has(at)))
+    timing = @units.filter_map((at, unit) => unit.ticks_to_trip(amps[at]).map(_ => at))
+    if timing.is_empty() { return opened.sorted() }
+    opened += timing.filter(at => not timing.any(other => @is_beyond(other, at)))
+  }
+}
+
+fn Model.judge(edit self, tripped: Int) {
+  opened = @opened_if_graded()
+  goes_dark = path_up(@sections, tripped).any(at => opened.has(at))
+  beaten = opened.filter(at => not goes_dark and @is_beyond(at, tripped))
+  for at in beaten { @note(tripped, :too_soon(at)) }
+  edit unit = @units.get(tripped) else panic("only a device trips")
+  unit.beaten = beaten
+}
+
+// Walks from a section toward its source, and says what has cut it off, if anything has.
+pub fn Model.cut(self, section: Int) -> Cut? {
+  path = path_up(@sections, section)
+  open = path.filter_map(at => @units.get(at)).filter(unit => unit.state is not :closed | :clearing)
+  nearest = try open.first()
+  cause: Cause = match open.first_where(
+    unit => unit.state is :switched_off or unit.beaten.is_empty()
+  ) {
+    some(unit) => if unit.state is :switched_off { :switched_off } else { :fault }
+    none if open.any(unit => unit.beaten.any(at => path.has(at))) => :fault
+    none => :too_soon
+  }
+
+  will_reclose = open.all(unit => unit.state is :waiting)
+  Cut { device: nearest.device.section, cause, will_reclose }
 }
