@@ -10,7 +10,7 @@ import ./src/device { Device }
 import ./src/event { Event, Happening, Trip }
 import ./src/fault { ActiveFault, Fault }
 import ./src/gear { Gear, Operation, Position }
-import ./src/grading { devices_beaten }
+import ./src/grading { Verdict, closed_if_graded, judge }
 import ./src/network { Network, Section, has_closed_path }
 import ./src/problem { Problem }
 import ./src/timer { Progress, Time, end_of_time, full_progress }
@@ -76,8 +76,8 @@ type Site {
   fault: ActiveFault? = none,
   amps: Int = 0,
   is_live: Bool = true,
-  // The devices that this one should have waited for, when it last tripped.
-  beaten: List<Int> = [],
+  // How its device's last trip was judged.
+  verdict: Verdict = Verdict {},
 }
 
 fn Site.conducts(self) -> Bool {

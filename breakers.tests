@@ -381,3 +381,53 @@ test "each trip is judged afresh" {
   simulation.advance(1s)
   expect simulation.causes() == [(feeder, :fault), (spur, :fault), (tail, :fault)]
 }
+
+// The tail's recloser opens for its own fault, and the incomer trips too soon for the neighbor's
+// during its dead time.
+fn reclosed_in_a_blackout(fault: Fault) -> Simulation {
+  var simulation = lesson([relay(busbar, 80ms), recloser(tail, [5ms, 5ms]), fuse(neighbor, 1s)])
+  simulation.apply_fault(tail, fault)
+  simulation.advance(100ms)
+  simulation.apply_fault(neighbor, dead_short)
+  simulation.advance(1h)
+  expect simulation.operations()
+    == [(55ms, tail, :opened), (230ms, busbar, :locked_out), (1055ms, tail, :reclosed(1))]
+  simulation
+}
+
+test "closing onto a dead line doesn't pass the blame for a fault to a hasty incomer" {
+  expect reclosed_in_a_blackout(dead_short).causes().has((tail, :fault))
+}
+
+test "but once that fault has gone, only the hasty incomer keeps its customers dark" {
+  expect reclosed_in_a_blackout(arc(100ms)).causes().has((tail, :too_soon))
+}
+
+test "nor is a hasty incomer blamed for a fault that was switched off when it tripped" {
+  var simulation =
+    lesson([relay(busbar, 80ms), relay(feeder, 1s), fuse(spur, 1s), fuse(neighbor, 1s)])
+  simulation.open_device(feeder)
+  simulation.apply_fault(spur, dead_short)
+  simulation.apply_fault(neighbor, dead_short)
+
+  // The incomer opens at 130 ms, so the feeder closes either just before that or on a dead line.
+  simulation.advance(each(129ms, 1h))
+  simulation.close_device(feeder)
+  simulation.advance(1h)
+  expect simulation.causes() == [
+    (busbar, :too_soon),
+    (feeder, :too_soon),
+    (spur, :fault),
+    (tail, :too_soon),
+    (neighbor, :fault),
+  ]
+}
+
+test "nor a hasty feeder for customers whose incomer has had to trip, and is still opening" {
+  var simulation = played([relay(busbar, 1s), relay(feeder, 20ms), fuse(spur, 100ms)])
+  simulation.apply_fault(busbar, dead_short)
+  simulation.advance(1s - 1us)
+  expect simulation.causes() == [(feeder, :too_soon), (spur, :fault), (tail, :too_soon)]
+  simulation.advance(1us)
+  expect simulation.causes() == [(feeder, :fault), (spur, :fault), (tail, :fault)]
+}

@@ -78,15 +78,13 @@ fn Simulation.judge_trip(edit self, section: Int) {
   // Another device may have opened in this same instant, but `is_live` still has the network that
   // caused the trip.
   was_live = @sites.map(site => site.is_live)
-  beaten = devices_beaten(@network, section, was_live, @fault_milliohms(), (at, amps) => {
-    @sites.get(at)?.gear is some(gear) and gear.would_pick_up(amps)
-  })
-
-  for below in beaten {
+  verdict =
+    judge(@network, section, was_live, @fault_milliohms(), (at, amps) => @picks_up(at, amps))
+  for below in verdict.beaten {
     @record.push(Event { at: @now, section, what: :too_soon(below) })
   }
 
-  @sites[section].beaten = beaten
+  @sites[section].verdict = verdict
 }
 
 fn Simulation.update_currents(edit self) {
@@ -107,6 +105,11 @@ fn Simulation.sense(edit self, section: Int, amps: Int, is_live: Bool) {
   if gear.sense(@now, amps, is_live) is some(what) {
     @record.push(Event { at: @now, section, what })
   }
+}
+
+// Whether this section has a device that would time at this current.
+fn Simulation.picks_up(self, section: Int, amps: Int) -> Bool {
+  @sites.get(section)?.gear is some(gear) and gear.would_pick_up(amps)
 }
 
 fn Simulation.closed_sections(self) -> List<Bool> { @sites.map(site => site.conducts()) }

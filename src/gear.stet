@@ -17,6 +17,8 @@ pub type Position =
 
 pub fn Position.conducts(self) -> Bool { self is :closed | :clearing(_) }
 
+pub fn Position.has_tripped(self) -> Bool { self is not :closed | :switched_off }
+
 pub type Gear {
   pub readonly device: Device,
   pub readonly position: Position = :closed,

@@ -4,33 +4,46 @@
 import ./currents { fault_currents }
 import ./network { Network }
 
-// Returns the devices that the one on `tripped` should have waited for. There are none if its
-// section would have gone dark anyway. `picks_up(section, amps)` says whether a section has a
-// device that times at that current.
-pub fn devices_beaten(
+pub data Verdict {
+  // The devices that it should have waited for. There are none if its section would have gone dark
+  // anyway.
+  beaten: List<Int> = [],
+  // If it was too soon, the first open device on each branch below it. The verdict says nothing of
+  // the customers beyond those, who were dark already.
+  already_open: List<Int> = [],
+}
+
+// Judges the trip of the device on `tripped`. `picks_up(section, amps)` says whether a section has
+// a device that times at that current.
+pub fn judge(
   network: Network,
   tripped: Size,
-  is_closed: [Bool],
+  is_live: [Bool],
   fault_milliohms: [u32?],
   picks_up: fn(Int, Int) -> Bool,
-) -> List<Int> {
-  require is_closed.size == network.sections.size, fault_milliohms.size == network.sections.size
+) -> Verdict {
+  require is_live.size == network.sections.size, fault_milliohms.size == network.sections.size
   require tripped < network.sections.size
 
-  stays_closed = closed_if_graded(network, is_closed, fault_milliohms, picks_up)
-  if not network.live_sections(stays_closed)[tripped] { return [] }
+  stays_closed = closed_if_graded(network, is_live, fault_milliohms, picks_up)
+  if not network.live_sections(stays_closed)[tripped] { return Verdict {} }
 
-  var beaten = List<Int>()
+  var beaten = List<Int>(), already_open = List<Int>()
   for at, is_below in sections_below(network, tripped) {
-    if is_below and is_closed[at] and not stays_closed[at] { beaten.push(at) }
+    if not is_below or stays_closed[at] { continue }
+    if is_live[at] {
+      beaten.push(at)
+    } else if network.sections[at].feed is :section(above) and is_live[above] {
+      already_open.push(at)
+    }
   }
 
-  beaten
+  Verdict { beaten, already_open }
 }
 
 // Opens the timing devices that are nearest the faults, until none is timing. That can take several
 // rounds, since clearing one fault raises the current in the others, even on other branches.
-fn closed_if_graded(
+pub fn closed_if_graded(
   network: Network,
   take is_closed: List<Bool>,
   fault_milliohms: [u32?],

@@ -37,20 +37,20 @@ export fn Simulation.outages(self) -> List<Outage> {
 fn Simulation.cuts(self) -> List<Cut?> {
   claim result.size == @sites.size
 
-  var cuts = List<Cut?>(), should_have_opened = Set<Int>()
+  is_spared = @spared_sections()
+  var cuts = List<Cut?>()
   for at, site in @sites {
     upstream = if @network.sections[at].feed is :section(above) { cuts[above] } else { none }
     var cut = upstream
     if site.gear is some(gear) and not gear.position.conducts() {
-      should_have_opened.extend(site.beaten)
       cut = Cut {
         device: at,
-        cause: cause_beyond(gear.position, site.beaten, upstream),
+        cause: cause_beyond(gear.position, site.verdict.beaten, upstream),
         will_reclose: gear.position is :waiting(_) and (upstream?.will_reclose else true),
       }
     }
 
-    if edit cut is some(found) and found.cause is :too_soon and should_have_opened.has(at) {
+    if edit cut is some(found) and found.cause is :too_soon and not is_spared[at] {
       found.cause = :fault
     }
 
@@ -65,3 +65,42 @@ fn cause_beyond(position: Position, beaten: [Int], upstream: Cut?) -> Cause {
   if position is :switched_off { return :switched_off }
   if beaten.is_empty() { :fault } else { upstream?.cause else :too_soon }
 }
+
+// Says for each section whether it's clear of every device that had to trip, or should have.
+fn Simulation.spared_sections(self) -> List<Bool> {
+  claim result.size == @sites.size
+
+  var has_to_open = Set<Int>(), closed_since = Set<Int>()
+  for at, site in @sites {
+    if not site.has_tripped() { continue }
+    if site.verdict.beaten.is_empty() { has_to_open.add(at) }
+    has_to_open.extend(site.verdict.beaten)
+    closed_since.extend(site.verdict.already_open.filter(below => @conducts(below)))
+  }
+
+  is_spared = @clear_of(has_to_open)
+  if closed_since.is_empty() { return is_spared }
+
+  // A device that has closed since a verdict may have brought back a fault that it didn't weigh.
+  was_judged = @clear_of(closed_since)
+  would_be_lit = @network.live_sections(@graded_now())
+  List.filled_by(@sites.size, at => is_spared[at] and (was_judged[at] or would_be_lit[at]))
+}
+
+fn Simulation.conducts(self, section: Int) -> Bool {
+  @sites.get(section) is some(site) and site.conducts()
+}
+
+// Says for each section whether none of these is on its way to the source.
+fn Simulation.clear_of(self, sections: Set<Int>) -> List<Bool> {
+  @network.live_sections(List.filled_by(@sites.size, at => not sections.has(at)))
+}
+
+// What would stay closed if the hasty devices were closed now, and every device were graded.
+fn Simulation.graded_now(self) -> List<Bool> {
+  is_closed = @sites.map(site => site.conducts() or site.tripped_too_soon())
+  closed_if_graded(@network, is_closed, @fault_milliohms(), (at, amps) => @picks_up(at, amps))
+}
+
+fn Site.has_tripped(self) -> Bool { @gear is some(gear) and gear.position.has_tripped() }
+fn Site.tripped_too_soon(self) -> Bool { @has_tripped() and not @verdict.beaten.is_empty() }

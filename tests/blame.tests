@@ -2,12 +2,12 @@
 
 import random
 import ../breakers { Simulation }
-import ../src/curve { Point }
-import ../src/device { Device }
-import ../src/fault { Fault }
+import ../src/curve { Curve, Point }
+import ../src/device { Attempt, Device, Recloser }
+import ../src/fault { Fault, Persistence }
 import ../src/mesh { mesh_currents, path_up }
 import ../src/network { Feed, Impedance, Section }
-import ../src/samples { relay }
+import ../src/samples { fuse, relay }
 
 const size = 8
 
@@ -94,3 +94,117 @@ test "with several faults, everyone who was cut off too soon could have stayed l
 // Here a hasty trip raises another fault's current above pickup, and so opens a device that would
 // otherwise have stayed closed.
 test "that holds when one trip leads to another" { expect_fair_blame(30_217) }
+
+// ## Storms
+// These have every kind of device, a second source, faults that come and go, and a trainee who
+// works the devices. They don't use the library's way of grading, which the model shares.
+
+// A recloser keeps one pickup, so that what it can see doesn't depend on its attempt.
+fn draw_device(edit rng: random.Rng, section: Int, point: Point) -> Device {
+  curve = Curve.points([point])
+  match rng.below(4) {
+    0 => Device { ..fuse(section, 1s), curve }
+    1 => Device { ..relay(section, 1s, reset_time: rng.below(3) * 1s), curve }
+    else => {
+      var attempts = List<Attempt>()
+      for _ in 0..=rng.below(3) {
+        later = Point { ..point, time: (1 + rng.below(20)) * 10ms }
+        attempts.push(Attempt { dead_time: (1 + rng.below(5)) * 100ms, curve: :points([later]) })
+      }
+
+      recloser = Recloser { reset_time: 0s, attempts, reclaim_time: 2s }
+      Device { ..relay(section, 1s), mechanism: :recloser(recloser), curve }
+    }
+  }
+}
+
+data Storm { lesson: Lesson, simulation: Simulation }
+
+fn draw_storm(edit rng: random.Rng) -> Storm {
+  var lesson = draw_lesson(u64(rng.below(1 << 40)), 0), devices = List<Device>()
+  if rng.below(2) == 0 {
+    lesson.sections[rng.below(size)].feed = :source_volts(22_000)
+  }
+
+  for at, curve in lesson.curves {
+    if curve is some(point) { devices.push(draw_device(edit rng, at, point)) }
+  }
+
+  simulation = Simulation.new(lesson.sections, devices, List.filled_by(size, at => at))
+  Storm { lesson, simulation }
+}
+
+// Where the record has this device's hasty trip, unless it has been closed or switched off since.
+fn Storm.verdict_on(self, device: Int) -> Int? {
+  position = try @simulation.reading(device).device?.position
+  if position is :closed | :switched_off { return none }
+  events = @simulation.events()
+  last = try events.find_last_where(event => {
+    event.section == device and event.what is :tripped(_) | :too_soon(_)
+  })
+
+  if events[last].what is :too_soon(_) { last } else { none }
+}
+
+fn Storm.has_verdict(self) -> Bool {
+  List.filled_by(size, at => @verdict_on(at) is not none).has(true)
+}
+
+// A verdict stands whatever strikes afterward (NOTES.md), so no new fault comes while one does.
+fn Storm.meddle(edit self, edit rng: random.Rng) {
+  at = rng.below(size)
+  reading = @simulation.reading(at)
+  match (rng.below(8), reading.device?.position) {
+    (0..=3, _) => if not reading.has_fault and not @has_verdict() {
+      resistance_milliohms = u32(rng.below(4).pow(3) * 1000)
+      persistence = if rng.below(3) == 0 { Persistence.transient(150ms) } else { :permanent }
+      @simulation.apply_fault(at, Fault { resistance_milliohms, persistence })
+      @lesson.faults[at] = resistance_milliohms
+    }
+    (4, _) => if reading.has_fault and not reading.is_live { @simulation.repair_fault(at) }
+    (5, some(:closed | :waiting(_))) => @simulation.open_device(at)
+    (_, some(:blown)) => @simulation.replace_fuse(at)
+    (_, some(:waiting(_) | :locked_out | :switched_off)) => @simulation.close_device(at)
+    else => {}
+  }
+}
+
+// The lesson with just the faults that were there after this many events.
+fn Storm.lesson_after(self, count: Int) -> Lesson {
+  var faults = List<u32?>.filled(size, none)
+  for event in @simulation.events()[..count] {
+    if event.what is :fault_applied { faults[event.section] = @lesson.faults[event.section] }
+    if event.what is :fault_repaired | :fault_went_out { faults[event.section] = none }
+  }
+
+  Lesson { ..@lesson, faults }
+}
+
+// For each customer, there has to be a way to open other devices that leaves nothing timing. A
+// verdict stands though faults go out, so it may be fair for the faults as they were then.
+fn Storm.expect_fair_blame(self) {
+  for outage in @simulation.outages() {
+    if outage.cut.cause is not :too_soon { continue }
+    path = path_up(@lesson.sections, outage.customer)
+    others = List
+      .filled_by(size, at => at)
+      .filter(at => @lesson.curves[at] is not none and not path.has(at))
+    then = @verdict_on(outage.cut.device) else panic("the trip that's blamed wasn't too soon")
+    now = @simulation.events().size
+    expect [then, now].any(count => @lesson_after(count).can_settle_by_opening(others))
+  }
+}
+
+fn play_storm(seed: Int) {
+  var rng = random.new(u64(seed))
+  var storm = draw_storm(edit rng)
+  for _ in 0..40 {
+    storm.meddle(edit rng)
+    storm.simulation.advance(rng.below(4).pow(2) * 20ms)
+    storm.expect_fair_blame()
+  }
+}
+
+test "all through a storm, everyone who was cut off too soon could have stayed lit" {
+  play_storm(each(0..3000))
+}

@@ -24,8 +24,9 @@ pub data Unit {
   amps: Int = 0,
   steady_since: Int = 0,
   earlier_heat: F64 = 0.0,
-  // The devices that its last trip should have waited for.
+  // The devices that its last trip should have waited for, and the sections that were live then.
   beaten: List<Int> = [],
+  was_live: List<Bool> = [],
 }
 
 pub data Burning { fault: Fault, dead_ticks: Int = 0 }
@@ -52,8 +53,11 @@ fn Model.amps_with(self, is_closed: [Bool]) -> List<Int> {
 
 fn progress_of(heat: F64) -> Progress { (heat * 1e9).round().to_int_clamped(0, 1_000_000_000) }
 
+fn Model.state_of(self, section: Int) -> State { @units.get(section)?.state else :closed }
+fn Model.conducts(self, section: Int) -> Bool { @state_of(section) is :closed | :clearing }
+
 fn Model.has_closed_path(self, section: Int) -> Bool {
-  path_up(@sections, section).all(at => (@units.get(at)?.state else :closed) is :closed | :clearing)
+  path_up(@sections, section).all(at => @conducts(at))
 }
 
 fn Unit.curve(self) -> Curve {
@@ -214,10 +218,10 @@ fn Model.is_beyond(self, section: Int, device: Int) -> Bool {
 }
 
 // The devices that would open if each one waited for all those beyond it.
-fn Model.opened_if_graded(self) -> List<Int> {
+fn Model.opened_if_graded(self, is_closed: [Bool]) -> List<Int> {
   var opened = List<Int>()
   loop {
-    amps = @amps_with(List.filled_by(@sections.size, at => @is_live[at] and not opened.has(at)))
+    amps = @amps_with(List.filled_by(@sections.size, at => is_closed[at] and not opened.has(at)))
     timing = @units.filter_map((at, unit) => unit.ticks_to_trip(amps[at]).map(_ => at))
     if timing.is_empty() { return opened.sorted() }
     opened += timing.filter(at => not timing.any(other => @is_beyond(other, at)))
@@ -225,25 +229,45 @@ fn Model.opened_if_graded(self) -> List<Int> {
 }
 
 fn Model.judge(edit self, tripped: Int) {
-  opened = @opened_if_graded()
+  opened = @opened_if_graded(@is_live)
   goes_dark = path_up(@sections, tripped).any(at => opened.has(at))
   beaten = opened.filter(at => not goes_dark and @is_beyond(at, tripped))
   for at in beaten { @note(tripped, :too_soon(at)) }
   edit unit = @units.get(tripped) else panic("only a device trips")
-  unit.beaten = beaten
+  (unit.beaten, unit.was_live) = (beaten, @is_live)
+}
+
+fn Unit.has_tripped(self) -> Bool { @state is :clearing | :waiting | :blown | :locked_out }
+
+fn Model.would_be_lit_now(self, path: [Int]) -> Bool {
+  is_closed = List.filled_by(@sections.size, at => {
+    @conducts(at) or (@units.get(at) is some(unit) and unit.has_tripped() and unit.beaten != [])
+  })
+
+  opened = @opened_if_graded(is_closed)
+  path.all(at => is_closed[at] and not opened.has(at))
+}
+
+// Whether a trip is to blame for the customer at the end of this path.
+fn Model.is_to_blame(self, unit: Unit, path: [Int]) -> Bool {
+  if unit.beaten.is_empty() or unit.beaten.any(at => path.has(at)) { return false }
+  was_open = path.last_where(at => not unit.was_live[at]) else return true
+  not @conducts(was_open) or @would_be_lit_now(path)
 }
 
 // Walks from a section toward its source, and says what has cut it off, if anything has.
 pub fn Model.cut(self, section: Int) -> Cut? {
   path = path_up(@sections, section)
-  open = path.filter_map(at => @units.get(at)).filter(unit => unit.state is not :closed | :clearing)
+  units = path.filter_map(at => @units.get(at))
+  open = units.filter(unit => not @conducts(unit.device.section))
   nearest = try open.first()
-  cause: Cause = match open.first_where(
-    unit => unit.state is :switched_off or unit.beaten.is_empty()
-  ) {
-    some(unit) => if unit.state is :switched_off { :switched_off } else { :fault }
-    none if open.any(unit => unit.beaten.any(at => path.has(at))) => :fault
-    none => :too_soon
+  decider = open.first_where(unit => unit.state is :switched_off or unit.beaten.is_empty())
+  cause: Cause = if decider?.state == :switched_off {
+    :switched_off
+  } else if units.all(unit => not unit.has_tripped() or @is_to_blame(unit, path)) {
+    :too_soon
+  } else {
+    :fault
   }
 
   will_reclose = open.all(unit => unit.state is :waiting)
