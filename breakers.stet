@@ -10,7 +10,7 @@ import ./src/device { Device }
 import ./src/event { Event, Happening, Trip }
 import ./src/fault { ActiveFault, Fault }
 import ./src/gear { Gear, Operation, Position }
-import ./src/grading { Verdict, closed_if_graded, judge }
+import ./src/grading { Scene, Verdict, closed_if_graded, judge }
 import ./src/network { Network, Section, has_closed_path }
 import ./src/problem { Problem }
 import ./src/timer { Progress, Time, end_of_time, full_progress }

@@ -54,6 +54,16 @@ pub spec fn Curve.picks_up(self, amps: Int) -> Bool {
   }
 }
 
+// The least current that starts the device timing.
+pub fn Curve.pickup_amps(self) -> Int? {
+  claim every amps: Int { @picks_up(amps) == (result is some(least) and amps >= least) }
+
+  match self {
+    :points(points) => Int((try points.min_by(point => point.amps)).amps)
+    :iec(iec) => Int(iec.pickup_amps) + 1
+  }
+}
+
 // Returns none if this current would never trip the device. The curve has to be valid.
 pub fn Curve.time_at(self, amps: Int) -> CurveTime? {
   claim (result is not none) == @picks_up(amps)

@@ -74,6 +74,12 @@ pub fn Device.attempts(self) -> [Attempt] {
 
 pub fn Device.curve_after(self, attempts_used: Size) -> read Curve {
   require attempts_used <= @attempts().size
+  claim if attempts_used == 0 { identical(result, @curve) }
+  claim if @mechanism is :recloser(recloser) {
+    every at, attempt in recloser.attempts {
+      if attempts_used == at + 1 { identical(result, attempt.curve) }
+    }
+  }
 
   if attempts_used == 0 { @curve } else { @attempts()[attempts_used - 1].curve }
 }

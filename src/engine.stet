@@ -77,9 +77,7 @@ fn Simulation.judge_trip(edit self, section: Int) {
 
   // Another device may have opened in this same instant, but `is_live` still has the network that
   // caused the trip.
-  was_live = @sites.map(site => site.is_live)
-  verdict =
-    judge(@network, section, was_live, @fault_milliohms(), (at, amps) => @picks_up(at, amps))
+  verdict = judge(@network, section, @scene(@sites.map(site => site.is_live)))
   for below in verdict.beaten {
     @record.push(Event { at: @now, section, what: :too_soon(below) })
   }
@@ -107,9 +105,12 @@ fn Simulation.sense(edit self, section: Int, amps: Int, is_live: Bool) {
   }
 }
 
-// Whether this section has a device that would time at this current.
-fn Simulation.picks_up(self, section: Int, amps: Int) -> Bool {
-  @sites.get(section)?.gear is some(gear) and gear.would_pick_up(amps)
+// The faults and pickups as they are now, with just these sections closed.
+fn Simulation.scene(self, take is_closed: List<Bool>) -> Scene {
+  require is_closed.size == @sites.size
+
+  pickup_amps = @sites.map(site => site.gear?.pickup_amps())
+  Scene { is_closed, fault_milliohms: @fault_milliohms(), pickup_amps }
 }
 
 fn Simulation.closed_sections(self) -> List<Bool> { @sites.map(site => site.conducts()) }

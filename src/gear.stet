@@ -43,8 +43,13 @@ pub fn Gear.new(device: Device) -> Gear fails Problem {
 
 pub fn Gear.is_picked_up(self) -> Bool { @timer.curve_time is not none }
 
-pub fn Gear.would_pick_up(self, amps: Int) -> Bool {
-  @device.curve_after(@attempts_used).time_at(amps) is not none
+// The least current that it would time at, on the curve that it's using now.
+pub fn Gear.pickup_amps(self) -> Int? {
+  claim every amps: Int {
+    @device.curve_after(@attempts_used).picks_up(amps) == (result is some(least) and amps >= least)
+  }
+
+  @device.curve_after(@attempts_used).pickup_amps()
 }
 
 pub fn Gear.progress_at(self, now: Time) -> Progress {

@@ -53,6 +53,16 @@ pub spec fn has_closed_path(sections: [Section], is_closed: [Bool], at: Int) -> 
   }
 }
 
+// Whether `top` is this section, or one between it and its source.
+pub spec fn is_fed_through(sections: [Section], top: Int, at: Int) -> Bool {
+  claim if result { 0 <= top <= at < sections.size }
+  decreases at
+
+  if not 0 <= at < sections.size { return false }
+  if at == top { return true }
+  sections[at].feed is :section(above) and 0 <= above < at and is_fed_through(sections, top, above)
+}
+
 // Says for each section whether it has a supply.
 pub fn Network.live_sections(self, is_closed: [Bool]) -> List<Bool> {
   require is_closed.size == @sections.size
@@ -66,4 +76,9 @@ pub fn Network.live_sections(self, is_closed: [Bool]) -> List<Bool> {
   }
 
   is_live
+}
+
+pub proof fn feeding_is_transitive(sections: [Section], top: Int, middle: Int, at: Int) {
+  require is_fed_through(sections, top, middle), is_fed_through(sections, middle, at)
+  claim is_fed_through(sections, top, at)
 }

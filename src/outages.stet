@@ -99,7 +99,7 @@ fn Simulation.clear_of(self, sections: Set<Int>) -> List<Bool> {
 // What would stay closed if the hasty devices were closed now, and every device were graded.
 fn Simulation.graded_now(self) -> List<Bool> {
   is_closed = @sites.map(site => site.conducts() or site.tripped_too_soon())
-  closed_if_graded(@network, is_closed, @fault_milliohms(), (at, amps) => @picks_up(at, amps))
+  closed_if_graded(@network, @scene(is_closed))
 }
 
 fn Site.has_tripped(self) -> Bool { @gear is some(gear) and gear.position.has_tripped() }
