@@ -77,7 +77,7 @@ type Site {
   amps: Int = 0,
   is_live: Bool = true,
   // How its device's last trip was judged.
-  verdict: Verdict = Verdict {},
+  verdict: Verdict = Verdict.blank(),
 }
 
 fn Site.conducts(self) -> Bool {
