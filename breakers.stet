@@ -10,8 +10,8 @@ import ./src/device { Device }
 import ./src/event { Event, Happening, Trip }
 import ./src/fault { ActiveFault, Fault }
 import ./src/gear { Gear, Operation, Position }
-import ./src/grading { Scene, Verdict, closed_if_graded, judge }
-import ./src/network { Network, Section, has_closed_path }
+import ./src/grading { Scene, Verdict, closed_if_graded, judge, would_stay_lit }
+import ./src/network { Network, Section, has_closed_path, is_fed_through }
 import ./src/problem { Problem }
 import ./src/timer { Progress, Time, end_of_time, full_progress }
 
@@ -43,6 +43,8 @@ pub type Simulation {
         and gear.attempts_used <= gear.device.attempts().size
     }
   }
+  // Each verdict is true of the instant that it judged.
+  claim every section, site in @sites { site.verdict.is_fair(@network, section) }
   // The network and the settings never change, and the record only grows.
   claim every method {
     @network.sections == old @network.sections

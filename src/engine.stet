@@ -60,6 +60,12 @@ fn Simulation.finish_request(edit self, section: Int, what: Happening) {
 fn Simulation.act(edit self, section: Int) {
   require 0 <= section < @sites.size
 
+  // Every trip is judged, on the supply, the faults and the curves of its own instant.
+  claim if @has_tripped(section) and not (old self).has_tripped(section) {
+    scene = @sites[section].verdict.instant()
+    @has_faults_and_curves_of(scene) and scene.is_closed == @sites.map(site => site.is_live)
+  }
+
   edit site = @sites[section]
   if site.fault?.goes_out_at is some(due) and due <= @now {
     site.fault = none
@@ -74,6 +80,14 @@ fn Simulation.act(edit self, section: Int) {
 
 fn Simulation.judge_trip(edit self, section: Int) {
   require 0 <= section < @sites.size
+
+  // The record names each device that it should have waited for, and no other.
+  claim @record
+    == old @record + @sites[section].verdict.beaten.map(below => Event {
+      at: @now,
+      section,
+      what: :too_soon(below),
+    })
 
   // Another device may have opened in this same instant, but `is_live` still has the network that
   // caused the trip.
@@ -108,6 +122,7 @@ fn Simulation.sense(edit self, section: Int, amps: Int, is_live: Bool) {
 // The faults and pickups as they are now, with just these sections closed.
 fn Simulation.scene(self, take is_closed: List<Bool>) -> Scene {
   require is_closed.size == @sites.size
+  claim result.is_closed == is_closed and @has_faults_and_curves_of(result)
 
   pickup_amps = @sites.map(site => site.gear?.pickup_amps())
   Scene { is_closed, fault_milliohms: @fault_milliohms(), pickup_amps }

@@ -26,6 +26,19 @@ export fn Simulation.outages(self) -> List<Outage> {
   claim result.map(outage => outage.customer)
     == range_list(0, @customers.size).filter(customer => not @has_supply(customer))
 
+  // Each has their nearest open device. They're cut off too soon just if no device on the way had
+  // to trip, should have tripped or is switched off.
+  claim every outage in result {
+    @customers.get(outage.customer) is some(section) and @explains(outage.cut, section)
+  }
+
+  // Whoever is cut off too soon would have been left lit by the devices nearer the faults.
+  claim every outage in result {
+    if outage.cut.cause is :too_soon {
+      @customers.get(outage.customer) is some(section) and @is_to_blame(outage.cut.device, section)
+    }
+  }
+
   cuts = @cuts()
   @dark_customers().map(customer => {
     cut = cuts[@customers[customer]] else panic("a dark section has an open device above it")
@@ -36,10 +49,18 @@ export fn Simulation.outages(self) -> List<Outage> {
 // Says for each section what has cut it off, if anything has.
 fn Simulation.cuts(self) -> List<Cut?> {
   claim result.size == @sites.size
+  claim every at, found in result {
+    if found is some(cut) { @explains(cut, at) }
+  }
 
   is_spared = @spared_sections()
   var cuts = List<Cut?>()
   for at, site in @sites {
+    invariant cuts.size == at
+    invariant every done, found in cuts {
+      if found is some(cut) { @explains(cut, done) } else { @is_all_closed_between(-1, done) }
+    }
+
     upstream = if @network.sections[at].feed is :section(above) { cuts[above] } else { none }
     var cut = upstream
     if site.gear is some(gear) and not gear.position.conducts() {
@@ -69,9 +90,18 @@ fn cause_beyond(position: Position, beaten: [Int], upstream: Cut?) -> Cause {
 // Says for each section whether it's clear of every device that had to trip, or should have.
 fn Simulation.spared_sections(self) -> List<Bool> {
   claim result.size == @sites.size
+  claim every at, is_spared in result { is_spared == @is_spared(at) }
 
   var has_to_open = Set<Int>(), closed_since = Set<Int>()
   for at, site in @sites {
+    invariant every device: Int {
+      has_to_open.has(device) == any tripped in 0..at { @needs_open(tripped, device) }
+    }
+
+    invariant every device: Int {
+      closed_since.has(device) == any tripped in 0..at { @has_closed_since(tripped, device) }
+    }
+
     if not site.has_tripped() { continue }
     if site.verdict.beaten.is_empty() { has_to_open.add(at) }
     has_to_open.extend(site.verdict.beaten)
@@ -83,7 +113,7 @@ fn Simulation.spared_sections(self) -> List<Bool> {
 
   // A device that has closed since a verdict may have brought back a fault that it didn't weigh.
   was_judged = @clear_of(closed_since)
-  would_be_lit = @network.live_sections(@graded_now())
+  would_be_lit = @network.live_sections(closed_if_graded(@network, @scene_without_haste()))
   List.filled_by(@sites.size, at => is_spared[at] and (was_judged[at] or would_be_lit[at]))
 }
 
@@ -93,13 +123,28 @@ fn Simulation.conducts(self, section: Int) -> Bool {
 
 // Says for each section whether none of these is on its way to the source.
 fn Simulation.clear_of(self, sections: Set<Int>) -> List<Bool> {
-  @network.live_sections(List.filled_by(@sites.size, at => not sections.has(at)))
+  claim result.size == @sites.size
+  claim every at, is_clear in result {
+    is_clear == every top in 0..@sites.size { not (sections.has(top) and @feeds(top, at)) }
+  }
+
+  var is_clear = List<Bool>()
+  for at, section in @network.sections {
+    is_fed = if section.feed is :section(above) { is_clear[above] } else { true }
+    is_clear.push(is_fed and not sections.has(at))
+  }
+
+  is_clear
 }
 
-// What would stay closed if the hasty devices were closed now, and every device were graded.
-fn Simulation.graded_now(self) -> List<Bool> {
-  is_closed = @sites.map(site => site.conducts() or site.tripped_too_soon())
-  closed_if_graded(@network, @scene(is_closed))
+// The network as it is now, but with the devices that tripped too soon closed again.
+fn Simulation.scene_without_haste(self) -> Scene {
+  claim @has_faults_and_curves_of(result)
+  claim every at, is_closed in result.is_closed {
+    is_closed == (not @sites[at].is_open() or @tripped_too_soon(at))
+  }
+
+  @scene(@sites.map(site => site.conducts() or site.tripped_too_soon()))
 }
 
 fn Site.has_tripped(self) -> Bool { @gear is some(gear) and gear.position.has_tripped() }

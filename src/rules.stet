@@ -39,3 +39,104 @@ spec fn reclosings(record: [Event], section: Int) -> Int {
     else => earlier
   }
 }
+
+// ## Blame
+
+spec fn Simulation.feeds(self, top: Int, at: Int) -> Bool {
+  is_fed_through(@network.sections, top, at)
+}
+
+spec fn Simulation.is_open(self, section: Int) -> Bool {
+  @sites.get(section) is some(site) and site.is_open()
+}
+
+spec fn Simulation.has_tripped(self, section: Int) -> Bool {
+  @sites.get(section) is some(site)
+    and site.gear is some(gear)
+    and gear.position is :clearing(_) | :waiting(_) | :blown | :locked_out
+}
+
+spec fn Simulation.tripped_too_soon(self, section: Int) -> Bool {
+  @has_tripped(section) and not @sites[section].verdict.beaten.is_empty()
+}
+
+// Whether a scene has each fault that's here now, and each device on the curve that it's using.
+spec fn Simulation.has_faults_and_curves_of(self, scene: Scene) -> Bool {
+  scene.is_closed.size == @sites.size and every at, site in @sites {
+    scene.fault_milliohms[at] == site.fault?.fault.resistance_milliohms
+      and scene.pickup_amps[at] == site.gear?.pickup_amps()
+  }
+}
+
+spec fn Simulation.would_be_lit_now(self, section: Int) -> Bool {
+  @scene_without_haste() returns _ and would_stay_lit(@network, @scene_without_haste(), section)
+}
+
+// Whether this device tripped too soon, and the devices nearer the faults would have left the
+// section lit. If it was already dark when the device tripped, they'd have to leave it lit now.
+spec fn Simulation.is_to_blame(self, device: Int, section: Int) -> Bool {
+  if not (@tripped_too_soon(device) and @feeds(device, section)) { return false }
+  then = @sites[device].verdict.instant()
+  if has_closed_path(@network.sections, then.is_closed, section) {
+    would_stay_lit(@network, then, section)
+  } else {
+    @would_be_lit_now(section)
+  }
+}
+
+// Whether the verdict on a trip says that this device had to open, or should have.
+spec fn Simulation.needs_open(self, tripped: Int, device: Int) -> Bool {
+  @has_tripped(tripped)
+    and if @tripped_too_soon(tripped) {
+      @sites[tripped].verdict.beaten.has(device)
+    } else {
+      device == tripped
+    }
+}
+
+// Whether this device was already open at a hasty trip, and has closed since.
+spec fn Simulation.has_closed_since(self, tripped: Int, device: Int) -> Bool {
+  @has_tripped(tripped)
+    and @sites[tripped].verdict.already_open.has(device)
+    and 0 <= device < @sites.size
+    and not @is_open(device)
+}
+
+spec fn Simulation.is_spared(self, section: Int) -> Bool {
+  is_clear = every device in 0..@sites.size {
+    if @feeds(device, section) {
+      not any tripped in 0..@sites.size { @needs_open(tripped, device) }
+    }
+  }
+
+  was_judged = every device in 0..@sites.size {
+    if @feeds(device, section) {
+      not any tripped in 0..@sites.size { @has_closed_since(tripped, device) }
+    }
+  }
+
+  is_clear and (was_judged or @would_be_lit_now(section))
+}
+
+// Whether no device below `top`, on the way down to this section, is open.
+spec fn Simulation.is_all_closed_between(self, top: Int, section: Int) -> Bool {
+  every device in 0..@sites.size {
+    if device > top and @feeds(device, section) { not @is_open(device) }
+  }
+}
+
+spec fn Simulation.is_beyond_switch(self, section: Int) -> Bool {
+  any device in 0..@sites.size { @feeds(device, section) and @is_switched_off(device) }
+}
+
+// Whether a cut names the section's nearest open device, and gives the right cause.
+spec fn Simulation.explains(self, cut: Cut, section: Int) -> Bool {
+  is_nearest = @feeds(cut.device, section)
+    and @is_open(cut.device)
+    and @is_all_closed_between(cut.device, section)
+  is_nearest
+    and (cut.cause is :too_soon) == (@is_spared(section) and not @is_beyond_switch(section))
+    and (cut.cause is not :switched_off or @is_beyond_switch(section))
+    and (@tripped_too_soon(cut.device)
+      or (cut.cause is :switched_off) == @is_switched_off(cut.device))
+}
