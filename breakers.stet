@@ -30,6 +30,10 @@ pub type Simulation {
   claim every site in @sites {
     if site.gear is some(gear) { gear.timer.since <= @now }
   }
+  // The record is in order of time, and has nothing from the future.
+  claim every at, event in @record {
+    event.at <= @now and (at == 0 or @record[at - 1].at <= event.at)
+  }
   // Each trip in the record satisfied the curve of the device that made it.
   claim every event in @record {
     if event.what is :tripped(trip) {
@@ -55,6 +59,10 @@ pub type Simulation {
     every section in 0..@sites.size {
       identical(device_on(@sites, section), device_on(old @sites, section))
     }
+  }
+  // Between calls, the sections marked live are exactly those with a closed path to a source.
+  claim every pub method {
+    if (old self).knows_what_is_live() { @knows_what_is_live() }
   }
   // A request that's refused changes nothing.
   claim every method {
@@ -100,6 +108,8 @@ export fn Simulation.new(sections: [Section], devices: [Device], customers: [Int
     }
   }
 
+  claim if succeeds { result.knows_what_is_live() }
+
   network = Network.new(sections)
   if customers.find_where(section => not network.has(section)) is some(customer) {
     fail :stray_customer(customer)
@@ -107,6 +117,8 @@ export fn Simulation.new(sections: [Section], devices: [Device], customers: [Int
 
   var sites = List.filled(sections.size, Site {})
   for device in devices {
+    invariant every site in sites { site.is_live and not site.is_open() }
+
     if not network.has(device.section) { fail :no_such_section(device.section) }
     if sites[device.section].gear is not none { fail :two_devices(device.section) }
     sites[device.section].gear = Gear.new(device)
@@ -135,6 +147,10 @@ export fn Simulation.advance(edit self, span: Duration) fails Problem {
 
 // Puts a fault on a section that has none.
 export fn Simulation.apply_fault(edit self, section: Int, fault: Fault) fails Problem {
+  spec has_bad_delay = fault.persistence is :transient(time) and time < 0s
+  claim succeeds
+    == (@network.has(section) and not (old self).has_fault(section) and not has_bad_delay)
+
   if not @network.has(section) { fail :no_such_section(section) }
   if @sites[section].fault is not none { fail :already_faulted(section) }
   if fault.persistence is :transient(time) and time < 0s { fail :bad_delay(section) }
@@ -144,6 +160,8 @@ export fn Simulation.apply_fault(edit self, section: Int, fault: Fault) fails Pr
 
 // Removes a fault. Any device that it opened stays open.
 export fn Simulation.repair_fault(edit self, section: Int) fails Problem {
+  claim succeeds == (old self).has_fault(section)
+
   if not @network.has(section) { fail :no_such_section(section) }
   if @sites[section].fault is none { fail :no_fault(section) }
   @sites[section].fault = none
@@ -152,6 +170,7 @@ export fn Simulation.repair_fault(edit self, section: Int) fails Problem {
 
 // Opens a breaker or pulls a fuse. A recloser that was waiting to try again no longer will.
 export fn Simulation.open_device(edit self, section: Int) fails Problem {
+  claim succeeds == ((old self).position_at(section) is some(:closed | :waiting(_)))
   claim if succeeds { @is_switched_off(section) }
 
   @operate(section, :open)
@@ -159,6 +178,14 @@ export fn Simulation.open_device(edit self, section: Int) fails Problem {
 
 // Closes any open device but a blown fuse. It keeps its heat or timing, and its count of attempts.
 export fn Simulation.close_device(edit self, section: Int) fails Problem {
+  claim succeeds
+    == ((old self).position_at(section) is some(:waiting(_) | :locked_out | :switched_off))
+
+  // No other device that was opened by hand is closed.
+  claim every other in 0..@sites.size {
+    if other != section and (old self).is_switched_off(other) { @is_switched_off(other) }
+  }
+
   @operate(section, :close)
 }
 
@@ -201,7 +228,11 @@ pub data Reading { is_live: Bool, amps: Int, has_fault: Bool, device: DeviceRead
 pub data DeviceReading { position: Position, progress: Progress, attempts_used: Size }
 
 export fn Simulation.reading(self, section: Int) -> Reading fails Problem {
+  claim succeeds == @network.has(section)
+  claim if succeeds and @knows_what_is_live() { result.is_live == @is_supplied(section) }
+
   site = @sites.get(section) else fail :no_such_section(section)
+  proof live_means_supplied(self, section)
   device = site.gear.map(gear => DeviceReading {
     position: gear.position,
     progress: gear.progress_at(@now),

@@ -26,6 +26,7 @@ export fn Simulation.next_event_at(self) -> Time? {
 fn Simulation.play_until(edit self, until: Time) {
   require @now <= until
   claim @now == until
+  claim if (old self).knows_what_is_live() { @knows_what_is_live() }
   claim every site in @sites {
     if site.gear is some(gear) and gear.due() is some(due) { until < due }
   }
@@ -51,6 +52,7 @@ fn Simulation.operate(edit self, section: Int, operation: Operation) fails Probl
 // Records what the trainer just did, and plays whatever follows from it at once.
 fn Simulation.finish_request(edit self, section: Int, what: Happening) {
   require what is not :tripped(_) | :reclosed(_) | :reclaimed
+  claim @knows_what_is_live()
 
   @record.push(Event { at: @now, section, what })
   @update_currents()
@@ -100,15 +102,27 @@ fn Simulation.judge_trip(edit self, section: Int) {
 }
 
 fn Simulation.update_currents(edit self) {
+  claim @knows_what_is_live()
+
   is_closed = @closed_sections()
   is_live = @network.live_sections(is_closed)
   for section, amps in fault_currents(@network, is_closed, @fault_milliohms()) {
+    invariant @sites.size == is_closed.size
+    invariant every at, site in @sites {
+      site.is_open() != is_closed[at] and (at >= section or site.is_live == is_live[at])
+    }
+
     @sense(section, amps, is_live[section])
   }
 }
 
 fn Simulation.sense(edit self, section: Int, amps: Int, is_live: Bool) {
   require 0 <= section < @sites.size
+  claim @sites.size == (old @sites).size
+  claim every at, site in @sites {
+    site.is_open() == (old @sites)[at].is_open()
+      and site.is_live == if at == section { is_live } else { (old @sites)[at].is_live }
+  }
 
   edit site = @sites[section]
   (site.amps, site.is_live) = (amps, is_live)

@@ -4,6 +4,14 @@ part of breakers
 
 spec fn device_on(sites: [Site], section: Int) -> Device? { sites.get(section)?.gear?.device }
 
+spec fn Simulation.position_at(self, section: Int) -> Position? {
+  @sites.get(section)?.gear?.position
+}
+
+spec fn Simulation.has_fault(self, section: Int) -> Bool {
+  @sites.get(section) is some(site) and site.fault is not none
+}
+
 spec fn Simulation.is_blown(self, section: Int) -> Bool {
   @sites.get(section) is some(site) and site.gear is some(gear) and gear.position is :blown
 }
@@ -16,9 +24,37 @@ spec fn Site.is_open(self) -> Bool {
   @gear is some(gear) and gear.position is :waiting(_) | :blown | :locked_out | :switched_off
 }
 
-spec fn Simulation.has_supply(self, customer: Int) -> Bool {
-  section = @customers.get(customer) else return false
+spec fn Simulation.is_supplied(self, section: Int) -> Bool {
   has_closed_path(@network.sections, @sites.map(site => not site.is_open()), section)
+}
+
+spec fn Simulation.has_supply(self, customer: Int) -> Bool {
+  @customers.get(customer) is some(section) and @is_supplied(section)
+}
+
+spec fn Simulation.knows_what_is_live(self) -> Bool {
+  every section, site in @sites {
+    is_fed = if @network.sections[section].feed is :section(above) {
+      @sites[above].is_live
+    } else {
+      true
+    }
+
+    site.is_live == (is_fed and not site.is_open())
+  }
+}
+
+proof fn live_means_supplied(simulation: Simulation, section: Int) {
+  require 0 <= section < simulation.sites.size
+  claim if simulation.knows_what_is_live() {
+    simulation.sites[section].is_live == simulation.is_supplied(section)
+  }
+
+  decreases section
+
+  if simulation.network.sections[section].feed is :section(above) {
+    live_means_supplied(simulation, above)
+  }
 }
 
 // Whether a trip's timer was running on this device's curve, and had reached the end of it.
