@@ -3,8 +3,7 @@
 
 import ./currents { fault_currents }
 import ./network {
-  Network, Section, a_path_is_closed_all_along, opening_lights_nothing, feeding_is_transitive,
-  has_closed_path, is_fed_through,
+  Network, Section, feeding_is_transitive, has_closed_path, is_fed_through, opening_lights_nothing,
 }
 
 // What each section holds at one instant.
@@ -120,16 +119,33 @@ pub fn closed_if_graded(network: Network, scene: Scene) -> List<Bool> {
     if scene.pickup_amps[at] is some(least) { amps <= 0 or amps < least }
   }
 
+  // Each device that it opens was timing at some stage, when none beyond it was.
+  claim opens_only_the_nearest(network, scene, result)
+
   var is_closed = copy scene.is_closed
   loop {
+    invariant is_closed.size == scene.is_closed.size and is_within(is_closed, scene.is_closed)
+    invariant opens_only_the_nearest(network, scene, is_closed)
+
+    spec stage = is_closed
     amps = fault_currents(network, is_closed, scene.fault_milliohms)
     is_timing = List.filled_by(amps.size, at => {
       amps[at] > 0 and scene.pickup_amps[at] is some(least) and amps[at] >= least
     })
 
     if not is_timing.has(true) { return is_closed }
-    for at, is_nearest in furthest_out(network, is_timing) {
-      if is_nearest { is_closed[at] = false }
+    is_nearest = furthest_out(network, is_timing)
+    prove every at, opens in is_nearest {
+      if opens { is_nearest_timing(network, scene, stage, at) }
+    }
+
+    for at, opens in is_nearest {
+      invariant is_within(is_closed, stage)
+      invariant every other in 0..stage.size {
+        is_closed[other] == stage[other] or is_nearest[other]
+      }
+
+      if opens { is_closed[at] = false }
     }
   }
 }
@@ -190,6 +206,39 @@ fn furthest_out(network: Network, is_flagged: [Bool]) -> List<Bool> {
 }
 
 // ## Proofs
+
+// Whether all that's closed in one is closed in the other.
+spec fn is_within(fewer: [Bool], more: [Bool]) -> Bool {
+  fewer.size == more.size and every at, is_closed in fewer {
+    if is_closed { more[at] }
+  }
+}
+
+// Whether a device would be timing with just these sections closed, and none beyond it would.
+spec fn is_nearest_timing(network: Network, scene: Scene, is_closed: [Bool], device: Int) -> Bool {
+  if not 0 <= device < is_closed.size
+      or not is_closed.size == network.sections.size == scene.is_closed.size {
+    return false
+  }
+
+  fault_currents(network, is_closed, scene.fault_milliohms) returns _
+    and every at, amps in fault_currents(network, is_closed, scene.fault_milliohms) {
+      is_timing = amps > 0 and scene.pickup_amps[at] is some(least) and amps >= least
+      if is_fed_through(network.sections, device, at) { is_timing == (at == device) }
+    }
+}
+
+spec fn opens_only_the_nearest(network: Network, scene: Scene, is_closed: [Bool]) -> Bool {
+  is_closed.size == scene.is_closed.size and every at, was_closed in scene.is_closed {
+    if was_closed and not is_closed[at] {
+      any stage: List<Bool> {
+        is_within(is_closed, stage)
+          and is_within(stage, scene.is_closed)
+          and is_nearest_timing(network, scene, stage, at)
+      }
+    }
+  }
+}
 
 spec fn has_flag_beyond(sections: [Section], is_flagged: [Bool], top: Int) -> Bool {
   any at, flag in is_flagged { flag and at != top and is_fed_through(sections, top, at) }

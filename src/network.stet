@@ -83,11 +83,6 @@ pub proof fn feeding_is_transitive(sections: [Section], top: Int, middle: Int, a
   claim is_fed_through(sections, top, at)
 }
 
-pub proof fn a_path_is_closed_all_along(sections: [Section], is_closed: [Bool], top: Int, at: Int) {
-  require has_closed_path(sections, is_closed, at), is_fed_through(sections, top, at)
-  claim has_closed_path(sections, is_closed, top) and is_closed[top]
-}
-
 pub proof fn opening_lights_nothing(sections: [Section], before: [Bool], after: [Bool], at: Int) {
   require before.size == after.size,
     every section, is_closed in after {

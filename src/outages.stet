@@ -27,7 +27,8 @@ export fn Simulation.outages(self) -> List<Outage> {
     == range_list(0, @customers.size).filter(customer => not @has_supply(customer))
 
   // Each has their nearest open device. They're cut off too soon just if no device on the way had
-  // to trip, should have tripped or is switched off.
+  // to trip, should have tripped or is switched off, and none has closed since the verdict onto a
+  // fault that would keep them dark.
   claim every outage in result {
     @customers.get(outage.customer) is some(section) and @explains(outage.cut, section)
   }
