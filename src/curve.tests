@@ -15,6 +15,11 @@ test "points are joined by straight lines on log-log paper" {
   expect curve.time_at(each(4000, Int.max_value())) == 250ms
 }
 
+test "a time between two points is rounded to the nearest microsecond" {
+  curve = through([(100, 100us), (1000, 10us)])
+  expect curve.time_at(300) == 33us and curve.time_at(600) == 17us
+}
+
 test "two points at one current make a step" {
   curve = through([(100, 1s), (500, 1s), (500, 20ms)])
   expect curve.is_valid() and curve.time_at(499) == 1s and curve.time_at(500) == 20ms
@@ -58,6 +63,12 @@ test "a relay needs a pickup, a usable multiplier and a high set above its picku
   expect not IecCurve { ..relay, pickup_amps: 0 }.is_valid()
   expect not IecCurve { ..relay, multiplier }.is_valid()
   expect not IecCurve { ..relay, high_set }.is_valid()
+}
+
+test "a relay is refused if even its slowest time is too long for the clock" {
+  // At 2 A it takes about ten times its multiplier, and the clock ends at about 1.15e12 s.
+  expect IecCurve { ..relay, pickup_amps: 1, multiplier: 1e11 }.is_valid()
+  expect not IecCurve { ..relay, pickup_amps: 1, multiplier: 2e11 }.is_valid()
 }
 
 fn expect_no_slower(curve: Curve, a: Int, b: Int) {

@@ -78,6 +78,10 @@ pub fn judge(network: Network, tripped: Size, scene: Scene) -> Verdict {
         and not closed_if_graded(network, scene)[at])
   }
 
+  claim every at in result.already_open {
+    is_fed_through(network.sections, tripped, at) and not scene.is_closed[at]
+  }
+
   stays_closed = closed_if_graded(network, scene)
   var verdict = Verdict { scene: proof_only(scene) }
   if not network.live_sections(stays_closed)[tripped] { return verdict }
