@@ -70,19 +70,26 @@ int main(void) {
 - Each event takes time in proportion to the network's size. Ten faults at once on 10,000 sections play out in about 0.1 s, and a hundred on 100,000 in about 14 s.
 
 ## What's proved
-- **A device trips only after its own curve has been satisfied.** For each trip in the record, what the device remembered, plus the time that it spent at its last current, comes to at least what its curve gives for that current. When a current changes, a device carries over no more than it had earned. `advance` leaves no device untripped once its curve is satisfied.
+- **A device trips only after its own curve has been satisfied.** For each trip in the record, what the device remembered, plus the time that it spent at its last current, comes to at least what its curve gives for that current. A recloser is on the curve for the attempts that it has used. When a current changes, a device carries over no more than it had earned. `advance` leaves no device untripped once its curve is satisfied.
 - **A blown fuse stays blown** until that fuse is replaced. A device that's opened by hand stays open until a call of `close_device`.
 - **A recloser never exceeds its allowed attempts** between one `reclaimed` event and the next, and doesn't reclaim while it's open or timing.
-- **The customers reported dark are exactly those with no closed path to a source,** in both `dark_customers` and `outages`.
-- A request that's refused changes nothing, the settings never change, and the record only grows.
+- **The customers reported dark are exactly those with no closed path to a source,** in `dark_customers`, in `outages` and in a `reading`'s `is_live`.
+- **A customer is reported as cut off too soon only if the devices nearer the faults would have left them lit.** That's judged at the instant when their nearest open device tripped, or if they were already dark then, on the network as it is now with the hasty devices closed. "Would have" means opening only devices that are timing with no other timing beyond them, until none is timing. And a dark customer is reported that way unless a device on their path had to trip, should have tripped, is switched off, or was already open at a hasty trip.
+- A request that's refused changes nothing. The claims on moving the clock, placing or repairing a fault and working a device say exactly when each is accepted.
+- The settings never change. The record only grows, and is in order of time.
 - No index is out of range, and no whole number overflows.
 
+The proofs take the currents, and the time that a curve gives for one, as the library works them out. They cover calls that return.
+
+**The header disagrees.** A release's breakers.h puts the six claims that begin `every method` or `every pub method` under "stated in the Stet source, and not proved". One is that a blown fuse stays blown. Stet proves those for each method in turn, and the header doesn't credit that to the type. `stet prove breakers.stet --list-claims` shows each one's verdict for each method, and `stet release` builds nothing if any fails.
+
 ## What's only tested
-- Fault currents, against mesh analysis.
-- Choosing a recloser's curve, reading a time off a curve, and how fast a device cools or unwinds.
-- That each device is given the right current, the lengths of clearing, dead and reclaim times, and when an arc goes out. Generated lessons are compared with a model that counts every microsecond.
+- Fault currents, against mesh analysis, with sources of different voltages.
+- Reading a time off a curve, how fast a device cools or unwinds, and which settings `new` accepts.
+- That each device is given the right current, that each verdict starts from what was live at that instant, the lengths of clearing, dead and reclaim times, and when an arc goes out. Generated lessons are compared with a model that counts every microsecond, on the order, time and values of every event, and on every reading and outage.
+- That a verdict stands until its device next trips, which of `fault` and `switched_off` is given when both apply, and `will_reclose`.
+- That grading is a fair way to lay blame. In generated storms, a search has to find other devices to open that leave each blamed customer lit.
 - That slicing time differently changes nothing, and that reclosers don't keep trying for ever.
-- Who was cut off too soon, by examples and on generated networks.
 - The C interface, by hosts/c/tests.c.
 
 Seven checks of the library's own working, such as that a current is finite and that no deadline is in the past, are made at run time. If one failed, or memory ran out, the program would abort, unless the call was inside `breakers_TRY`.

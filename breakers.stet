@@ -16,6 +16,9 @@ import ./src/problem { Problem }
 import ./src/timer { Progress, Time, end_of_time, full_progress }
 
 // One lesson's network, and all that has happened to it.
+//
+// The C header lists the `every method` claims below as "not proved". They are proved, but method
+// by method, and a release is refused if any method breaks one. README.md says how to check that.
 pub type Simulation {
   network: Network,
   // Each customer's section.
