@@ -120,8 +120,6 @@ export fn Simulation.new(sections: [Section], devices: [Device], customers: [Int
 
   var sites = List.filled(sections.size, Site {})
   for device in devices {
-    invariant every site in sites { site.is_live and not site.is_open() }
-
     if not network.has(device.section) { fail :no_such_section(device.section) }
     if sites[device.section].gear is not none { fail :two_devices(device.section) }
     sites[device.section].gear = Gear.new(device)

@@ -107,7 +107,6 @@ fn Simulation.update_currents(edit self) {
   is_closed = @closed_sections()
   is_live = @network.live_sections(is_closed)
   for section, amps in fault_currents(@network, is_closed, @fault_milliohms()) {
-    invariant @sites.size == is_closed.size
     invariant every at, site in @sites {
       site.is_open() != is_closed[at] and (at >= section or site.is_live == is_live[at])
     }

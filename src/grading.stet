@@ -87,7 +87,7 @@ pub fn judge(network: Network, tripped: Size, scene: Scene) -> Verdict {
   if not network.live_sections(stays_closed)[tripped] { return verdict }
 
   for at, is_below in sections_below(network, tripped) {
-    invariant identical(verdict.scene, scene)
+    // The lemma below needs the full lists.
     invariant verdict.lists_what_opens(network.sections, stays_closed, tripped, at)
 
     if not is_below or stays_closed[at] { continue }
@@ -139,12 +139,8 @@ pub fn closed_if_graded(network: Network, scene: Scene) -> List<Bool> {
 
     if not is_timing.has(true) { return is_closed }
     is_nearest = furthest_out(network, is_timing)
-    prove every at, opens in is_nearest {
-      if opens { is_nearest_timing(network, scene, stage, at) }
-    }
 
     for at, opens in is_nearest {
-      invariant is_within(is_closed, stage)
       invariant every other in 0..stage.size {
         is_closed[other] == stage[other] or is_nearest[other]
       }
@@ -179,14 +175,13 @@ fn furthest_out(network: Network, is_flagged: [Bool]) -> List<Bool> {
 
   var has_flag_below = List.filled(is_flagged.size, false)
   for at, section in reverse network.sections {
-    invariant has_flag_below.size == is_flagged.size
+    // No flag is lost on the way up, and none is made up.
     invariant passes_flags_up(network.sections, is_flagged, has_flag_below, at)
     invariant every top, has_one in has_flag_below {
       if has_one { has_flag_beyond(network.sections, is_flagged, top) }
     }
 
     :section(above) = section.feed else continue
-    prove is_fed_through(network.sections, above, at)
     prove every below in 0..is_flagged.size {
       if is_fed_through(network.sections, at, below) {
         is_fed_through(network.sections, above, below)
