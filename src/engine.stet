@@ -137,8 +137,15 @@ fn Simulation.scene(self, take is_closed: List<Bool>) -> Scene {
   require is_closed.size == @sites.size
   claim result.is_closed == is_closed and @has_faults_and_curves_of(result)
 
-  pickup_amps = @sites.map(site => site.gear?.pickup_amps())
-  Scene { is_closed, fault_milliohms: @fault_milliohms(), pickup_amps }
+  // One pass fills both lists, since a large network's sites don't fit in the cache.
+  var fault_milliohms = List<u32?>.filled(@sites.size, none)
+  var pickup_amps = List<Int?>.filled(@sites.size, none)
+  for at, site in @sites {
+    if site.fault is some(active) { fault_milliohms[at] = active.fault.resistance_milliohms }
+    if site.gear is some(gear) { pickup_amps[at] = gear.pickup_amps() }
+  }
+
+  Scene { is_closed, fault_milliohms, pickup_amps }
 }
 
 fn Simulation.closed_sections(self) -> List<Bool> { @sites.map(site => site.conducts()) }
