@@ -265,6 +265,14 @@ test "backing up a fuse that's too large to see the fault isn't too soon" {
   expect played([relay(feeder, 20ms), large_fuse(spur, u32(pickup))]).hasty_trips().size == count
 }
 
+test "nor is backing up a breaker that's stuck, or a relay that never trips" {
+  stuck = Device { ..relay(feeder, 100ms), clearing_time: end_of_time }
+  simulation = played([relay(busbar, 900ms), each(stuck, relay(feeder, end_of_time))])
+  expect simulation.operations() == [(950ms, busbar, :locked_out)]
+  expect simulation.hasty_trips() == []
+  expect simulation.causes() == customers.map(customer => (customer, Cause.fault))
+}
+
 test "a recloser is waited for only if the curve that it's on now sees the fault" {
   // The first fault draws 2,117 A and uses the recloser's attempt. The second draws 1,058 A.
   (first, later, hasty_trips) = each((2000, 1000, 1), (1000, 2000, 0))
@@ -371,6 +379,12 @@ test "a fuse-saving trip is too soon, but the recloser will try again" {
   expect simulation.outages()[0].cut == Cut { device: feeder, cause: :too_soon, will_reclose: true }
   simulation.open_device(busbar)
   expect simulation.outages().all(outage => not outage.cut.will_reclose)
+}
+
+test "a recloser whose dead time never ends doesn't promise to try again" {
+  simulation = played([recloser(feeder, [50ms, 50ms], dead_time: end_of_time)])
+  expect simulation.outages()[0].cut == Cut { device: feeder, cause: :fault, will_reclose: false }
+  expect simulation.operations() == [(100ms, feeder, :locked_out)]
 }
 
 test "each trip is judged afresh" {
