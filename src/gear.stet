@@ -3,7 +3,7 @@
 import ./device { Device }
 import ./event { Happening, Trip }
 import ./problem { Problem }
-import ./timer { Progress, Time, Timer, full_progress }
+import ./timer { Progress, Time, Timer, end_of_time, full_progress }
 
 pub type Position =
   | closed
@@ -31,6 +31,8 @@ pub type Gear {
   // A recloser never uses more attempts than it's allowed.
   claim @attempts_used <= @device.attempts().size
   claim if @position is :waiting(_) { @attempts_used < @device.attempts().size }
+  // It's only said to be waiting if it really will try again.
+  claim if @position is :waiting(until) { until < end_of_time }
   // It's always timing on its own curve, at its present current.
   claim @timer.curve_time == @device.curve_after(@attempts_used).time_at(@amps)
 

@@ -8,7 +8,8 @@ import ../src/event { Event, Happening, Trip }
 import ../src/fault { Fault }
 import ../src/gear { Position }
 import ../src/network { Feed, Impedance, Section }
-import ../src/timer { Timer }
+import ../src/samples { relay }
+import ../src/timer { Timer, end_of_time }
 import ./model { Burning, Model, State, Unit }
 
 const size = 6
@@ -230,4 +231,32 @@ test "left alone, reclosers never keep one another trying for ever" (seed: u64) 
     left_alone.advance(100ms)
     expect left_alone.next_event_at() is none
   }
+}
+
+// A device that picks up, but never opens, as its breaker is stuck or its curve says "never".
+fn draw_dud(edit rng: random.Rng, section: Int) -> Device {
+  if rng.below(2) == 0 { return relay(section, end_of_time) }
+  mechanism = draw_mechanism(edit rng)
+  Device { section, mechanism, curve: draw_curve(edit rng), clearing_time: end_of_time }
+}
+
+fn customers_cut_off_too_soon(simulation: Simulation) -> List<Int> {
+  simulation.outages().filter(outage => outage.cut.cause is :too_soon).map(each => each.customer)
+}
+
+test "a device that never opens gets nobody blamed who wouldn't be without it" (seed: u64) {
+  lesson = draw_lesson(seed)
+  var rng = random.new(~seed)
+  dud = draw_dud(edit rng, rng.below(size))
+  others = lesson.devices.filter(device => device.section != dud.section)
+  var with_dud = Simulation.new(lesson.sections, others + [dud], everyone)
+  var without = Simulation.new(lesson.sections, others, everyone)
+  for step in lesson.steps {
+    if ask_library(edit without, step) { expect ask_library(edit with_dud, step) }
+    blamed = customers_cut_off_too_soon(without)
+    expect customers_cut_off_too_soon(with_dud).all(customer => blamed.has(customer))
+  }
+
+  expect with_dud.events().filter(event => event.section != dud.section)
+    == without.events().filter(event => event.section != dud.section)
 }
