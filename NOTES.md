@@ -20,10 +20,10 @@
 - A current whose curve time is T uses up 1/T of the curve in each unit of time. Currents are rounded to the nearest amp, and trips are rounded up to the next microsecond.
 - Below its pickup, a fuse cools exponentially and a relay unwinds steadily, whatever current still flows. A device that has tripped remembers that too, so it's quicker if it's closed again soon.
 - Devices that fall due in the same microsecond all act, and are recorded in the order of their sections. So a relay that runs out just as the fuse below it clears still trips.
-- A trip is too soon if its section would have stayed live, had the timing devices nearest the faults opened first. Backing up a device that can't see the fault isn't too soon.
+- A trip is too soon if its section would have stayed live, had the timing devices nearest the faults opened first. Backing up a device that can't see the fault isn't too soon. Nor is backing up one that will never open, because its clearing time, or its curve's time at that current, is `end_of_time`.
 - A trip is judged on the network and the faults as they are at that instant. The verdict stands while the device stays open.
 - A customer isn't counted as cut off too soon if they're also beyond a device that had to trip (even if it's still opening), should have tripped, or was opened by hand.
 - A customer who was already dark at a hasty trip, behind a device that has closed since, is judged on the faults as they are now. They're cut off too soon only if they'd be lit with the hasty devices closed and the timing devices nearest the faults opening first.
 - Of the open devices that had to trip or were opened by hand, the one nearest the customer gives the cause. So a customer behind a blown fuse is dark for `fault`, even if the incomer is switched off too. With no such device, a customer beyond one that should have tripped is dark for `fault`.
-- A recloser may be closed by hand during its dead time, which uses no attempt.
+- A recloser may be closed by hand during its dead time, which uses no attempt. One whose next dead time would never end locks out instead.
 - Dead shorts with no impedance between them share the current equally.

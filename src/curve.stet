@@ -1,5 +1,7 @@
 // Current-versus-time curves: how long a steady current takes to trip a device that starts at rest.
 
+import ./timer { end_of_time }
+
 pub type CurveTime = Duration where it > 0s
 
 pub data Point { amps: u32, time: Duration }
@@ -54,17 +56,39 @@ pub spec fn Curve.picks_up(self, amps: Int) -> Bool {
   }
 }
 
-// The least current that starts the device timing.
-pub fn Curve.pickup_amps(self) -> Int? {
-  claim every amps: Int { @picks_up(amps) == (result is some(least) and amps >= least) }
+// Whether the time at this current is short of "never". A line that slopes down from a point at
+// "never" is below it from the next amp on.
+pub spec fn Curve.ever_trips(self, amps: Int) -> Bool {
+  :points(points) = self else return @picks_up(amps)
+  any at, point in points {
+    point.time < end_of_time and (amps >= point.amps or (at > 0 and amps > points[at - 1].amps))
+  }
+}
+
+// The least current that would trip the device in the end, if any would.
+pub fn Curve.tripping_amps(self) -> Int? {
+  claim every amps: Int {
+    @ever_trips(amps) == (result is some(least) and amps >= least)
+  }
 
   match self {
-    :points(points) => Int((try points.min_by(point => point.amps)).amps)
+    :points(points) => tripping_amps_on_points(points)
     :iec(iec) => Int(iec.pickup_amps) + 1
   }
 }
 
-// Returns none if this current would never trip the device. The curve has to be valid.
+fn tripping_amps_on_points(points: [Point]) -> Int? {
+  var least: Int? = none
+  for at, point in points {
+    if point.time == end_of_time { continue }
+    amps = if at == 0 { Int(point.amps) } else { min(Int(points[at - 1].amps) + 1, point.amps) }
+    least = min(least else amps, amps)
+  }
+
+  least
+}
+
+// Returns none if this current is below pickup. The curve has to be valid.
 pub fn Curve.time_at(self, amps: Int) -> CurveTime? {
   claim (result is not none) == @picks_up(amps)
 

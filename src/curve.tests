@@ -84,6 +84,21 @@ test "more current never takes longer on points" (drawn: [Point; 3], a: u32, b: 
   expect_no_slower(curve, a, b)
 }
 
+test "a device trips from the least current whose time isn't never" {
+  curve = each(
+    through([(100, 1s), (200, 1s)]),
+    through([(100, end_of_time)]),
+    through([(100, end_of_time), (200, 1s)]),
+    through([(100, end_of_time), (200, end_of_time), (200, 1s)]),
+    Curve.iec(relay),
+  )
+
+  expect curve.tripping_amps()
+    == List
+      .filled_by(300, amps => curve.time_at(amps) else end_of_time)
+      .find_where(time => time < end_of_time)
+}
+
 test "more current never takes longer on an IEC curve" (iec: IecCurve, a: u32, b: u32) {
   if iec.is_valid() { expect_no_slower(:iec(iec), a, b) }
 }

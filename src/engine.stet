@@ -132,20 +132,20 @@ fn Simulation.sense(edit self, section: Int, amps: Int, is_live: Bool) {
   }
 }
 
-// The faults and pickups as they are now, with just these sections closed.
+// The faults and curves as they are now, with just these sections closed.
 fn Simulation.scene(self, take is_closed: List<Bool>) -> Scene {
   require is_closed.size == @sites.size
   claim result.is_closed == is_closed and @has_faults_and_curves_of(result)
 
   // One pass fills both lists, since a large network's sites don't fit in the cache.
   var fault_milliohms = List<u32?>.filled(@sites.size, none)
-  var pickup_amps = List<Int?>.filled(@sites.size, none)
+  var opening_amps = List<Int?>.filled(@sites.size, none)
   for at, site in @sites {
     if site.fault is some(active) { fault_milliohms[at] = active.fault.resistance_milliohms }
-    if site.gear is some(gear) { pickup_amps[at] = gear.pickup_amps() }
+    if site.gear is some(gear) { opening_amps[at] = gear.opening_amps() }
   }
 
-  Scene { is_closed, fault_milliohms, pickup_amps }
+  Scene { is_closed, fault_milliohms, opening_amps }
 }
 
 fn Simulation.closed_sections(self) -> List<Bool> { @sites.map(site => site.conducts()) }

@@ -45,13 +45,17 @@ pub fn Gear.new(device: Device) -> Gear fails Problem {
 
 pub fn Gear.is_picked_up(self) -> Bool { @timer.curve_time is not none }
 
-// The least current that it would time at, on the curve that it's using now.
-pub fn Gear.pickup_amps(self) -> Int? {
+// The least current that would open it in the end, on the curve that it's using now. There's none
+// if its breaker is stuck.
+pub fn Gear.opening_amps(self) -> Int? {
   claim every amps: Int {
-    @device.curve_after(@attempts_used).picks_up(amps) == (result is some(least) and amps >= least)
+    (result is some(least) and amps >= least)
+      == (@device.curve_after(@attempts_used).ever_trips(amps)
+        and @device.clearing_time < end_of_time)
   }
 
-  @device.curve_after(@attempts_used).pickup_amps()
+  if @device.clearing_time == end_of_time { return none }
+  @device.curve_after(@attempts_used).tripping_amps()
 }
 
 pub fn Gear.progress_at(self, now: Time) -> Progress {
@@ -135,7 +139,8 @@ fn Gear.open(edit self, now: Time) -> Happening {
     return :blown
   }
 
-  if @device.attempts().get(@attempts_used) is some(attempt) {
+  if @device.attempts().get(@attempts_used) is some(attempt)
+      and now + attempt.dead_time < end_of_time {
     @position = :waiting(now + attempt.dead_time)
     return :opened
   }

@@ -10,9 +10,10 @@ import ./network {
 pub data Scene {
   is_closed: List<Bool>,
   fault_milliohms: List<u32?>,
-  // The least current at which its device would time, if it has one.
-  pickup_amps: List<Int?>,
-} where fault_milliohms.size == is_closed.size, pickup_amps.size == is_closed.size
+  // The least current that would open its device in the end. Grading only counts a device as timing
+  // from there up, since it's no use waiting for one that will never open.
+  opening_amps: List<Int?>,
+} where fault_milliohms.size == is_closed.size, opening_amps.size == is_closed.size
 
 pub type Verdict {
   // The devices that it should have waited for. There are none if its section would have gone dark
@@ -23,7 +24,7 @@ pub type Verdict {
   pub readonly already_open: List<Int> = [],
   // The instant that was judged.
   scene: ProofOnly<Scene> =
-    proof_only(Scene { is_closed: [], fault_milliohms: [], pickup_amps: [] }),
+    proof_only(Scene { is_closed: [], fault_milliohms: [], opening_amps: [] }),
 }
 
 // The verdict of a device that has never tripped.
@@ -116,11 +117,11 @@ pub fn closed_if_graded(network: Network, scene: Scene) -> List<Bool> {
   // It only opens devices, and leaves none timing.
   claim every at, stays_closed in result {
     stays_closed == scene.is_closed[at]
-      or (scene.is_closed[at] and scene.pickup_amps[at] is not none)
+      or (scene.is_closed[at] and scene.opening_amps[at] is not none)
   }
 
   claim every at, amps in fault_currents(network, result, scene.fault_milliohms) {
-    if scene.pickup_amps[at] is some(least) { amps <= 0 or amps < least }
+    if scene.opening_amps[at] is some(least) { amps <= 0 or amps < least }
   }
 
   // Each device that it opens was timing at some stage, when none beyond it was.
@@ -134,7 +135,7 @@ pub fn closed_if_graded(network: Network, scene: Scene) -> List<Bool> {
     spec stage = is_closed
     amps = fault_currents(network, is_closed, scene.fault_milliohms)
     is_timing = List.filled_by(amps.size, at => {
-      amps[at] > 0 and scene.pickup_amps[at] is some(least) and amps[at] >= least
+      amps[at] > 0 and scene.opening_amps[at] is some(least) and amps[at] >= least
     })
 
     if not is_timing.has(true) { return is_closed }
@@ -222,7 +223,7 @@ spec fn is_nearest_timing(network: Network, scene: Scene, is_closed: [Bool], dev
 
   fault_currents(network, is_closed, scene.fault_milliohms) returns _
     and every at, amps in fault_currents(network, is_closed, scene.fault_milliohms) {
-      is_timing = amps > 0 and scene.pickup_amps[at] is some(least) and amps >= least
+      is_timing = amps > 0 and scene.opening_amps[at] is some(least) and amps >= least
       if is_fed_through(network.sections, device, at) { is_timing == (at == device) }
     }
 }

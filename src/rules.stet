@@ -100,7 +100,7 @@ spec fn Simulation.tripped_too_soon(self, section: Int) -> Bool {
 spec fn Simulation.has_faults_and_curves_of(self, scene: Scene) -> Bool {
   scene.is_closed.size == @sites.size and every at, site in @sites {
     scene.fault_milliohms[at] == site.fault?.fault.resistance_milliohms
-      and scene.pickup_amps[at] == site.gear?.pickup_amps()
+      and scene.opening_amps[at] == site.gear?.opening_amps()
   }
 }
 
