@@ -33,6 +33,12 @@ test "dead shorts with nothing between them share the current equally" {
   expect fault_currents(network, [true; 3], [none, 0, 0]) == [6351, 3175, 3175]
 }
 
+test "they do so however the sections between them branch" {
+  bar = line(:section(0), 0, 0)
+  network = Network.new([source, bar, bar, line(:section(2), 0, 0), line(:section(2), 0, 0)])
+  expect fault_currents(network, [true; 5], [none, 0, none, 0, 0]) == [6351, 2117, 4234, 2117, 2117]
+}
+
 test "the largest and smallest currents fit" {
   most = u32.max_value()
   strong = Network.new([line(:source_volts(most), 1, 0)])
