@@ -1,3 +1,4 @@
+import random
 import ./mesh { mesh_currents }
 import ./network { Feed, Section }
 
@@ -63,5 +64,27 @@ test "the currents agree with mesh analysis" (drawn: [Drawn; 10]) {
   amps = fault_currents(Network.new(sections), is_closed, faults)
   for at, exact in mesh_currents(sections, is_closed, faults) {
     expect (F64(amps[at]) - exact).abs() < 0.501
+  }
+}
+
+// Mesh analysis can't solve dead shorts with nothing between them. So it's given a milliohm in
+// each, in a network whose other impedances are a million times as large.
+test "they agree where sections have no impedance, and most faults are dead shorts" (seed: u64) {
+  scale: u32 = 1_000_000
+  var rng = random.new(seed), sections = List<Section>(), scaled = List<Section>()
+  var faults = List<u32?>()
+  for at in 0..10 {
+    feed: Feed = if at == 0 { source.feed } else { :section(rng.below(at)) }
+    milliohms = if at == 0 or rng.below(3) == 0 { u32(500 + rng.below(2000)) } else { 0 }
+    sections.push(line(feed, milliohms / 2, milliohms))
+    scaled.push(line(feed, milliohms / 2 * scale, milliohms * scale))
+    faults.push(if rng.below(2) == 0 { none } else if rng.below(4) == 0 { 3000 } else { 0 })
+  }
+
+  is_closed = List.filled_by(10, _ => rng.below(8) != 0)
+  amps = fault_currents(Network.new(sections), is_closed, faults)
+  scaled_faults = faults.map(fault => fault.map(milliohms => max(milliohms * scale, 1)))
+  for at, exact in mesh_currents(scaled, is_closed, scaled_faults) {
+    expect (F64(amps[at]) - exact * F64(scale)).abs() < 0.501
   }
 }
