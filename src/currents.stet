@@ -17,14 +17,15 @@ pub fn fault_currents(network: Network, is_closed: [Bool], fault_milliohms: [u32
   var branch_ohms = List<Complex?>.filled(sections.size, none)
   for at, section in reverse sections {
     if fault_milliohms[at] is some(resistance_milliohms) {
-      ends[at].connect(ohms(Impedance { resistance_milliohms, reactance_milliohms: 0 }))
+      fault_ohms = ohms(Impedance { resistance_milliohms, reactance_milliohms: 0 })
+      ends[at].connect(fault_ohms, dead_shorts: 1.0)
     }
 
     if not is_closed[at] { continue }
     beyond = ends[at].impedance() else continue
     branch = ohms(section.impedance).plus(beyond)
     branch_ohms[at] = branch
-    if section.feed is :section(above) { ends[above].connect(branch) }
+    if section.feed is :section(above) { ends[above].connect(branch, ends[at].dead_shorts) }
   }
 
   var amps = List.filled(sections.size, 0.0)
@@ -32,19 +33,23 @@ pub fn fault_currents(network: Network, is_closed: [Bool], fault_milliohms: [u32
     branch = branch_ohms[at] else continue
     amps[at] = match section.feed {
       :source_volts(volts) => F64(volts) / 3.0.sqrt() / branch.magnitude()
-      :section(above) => amps[above] * ends[above].share_of(branch)
+      :section(above) => amps[above] * ends[above].share_of(branch, ends[at].dead_shorts)
     }
   }
 
   amps.map(exact => exact.round().to_int() else panic("a source's impedance limits its current"))
 }
 
-// The paths to faults that leave the far end of a section, in parallel. Those with no impedance at
-// all are only counted, since their admittance is infinite.
+// The paths to faults that leave the far end of a section, in parallel. One with no impedance at
+// all has infinite admittance, so the dead shorts that it leads to are counted instead.
 type Junction { admittance: Complex = zero, dead_shorts: F64 = 0.0 }
 
-fn Junction.connect(edit self, path: Complex) {
-  if path == zero { @dead_shorts += 1.0 } else { @admittance = @admittance.plus(path.inverse()) }
+fn Junction.connect(edit self, path: Complex, dead_shorts: F64) {
+  if path == zero {
+    @dead_shorts += dead_shorts
+  } else {
+    @admittance = @admittance.plus(path.inverse())
+  }
 }
 
 fn Junction.impedance(self) -> Complex? {
@@ -53,9 +58,9 @@ fn Junction.impedance(self) -> Complex? {
 }
 
 // The size of the current in one of the paths, relative to the current that comes in.
-fn Junction.share_of(self, path: Complex) -> F64 {
+fn Junction.share_of(self, path: Complex, dead_shorts: F64) -> F64 {
   if @dead_shorts == 0.0 { return path.inverse().magnitude() / @admittance.magnitude() }
-  if path == zero { 1.0 / @dead_shorts } else { 0.0 }
+  if path == zero { dead_shorts / @dead_shorts } else { 0.0 }
 }
 
 type Complex { real: F64, imaginary: F64 }
