@@ -46,6 +46,18 @@ test "a relay that trips while the fuse is arcing still opens its breaker" {
   expect simulation.dark_customers() == [feeder, spur, tail]
 }
 
+test "a definite-time relay trips on time, though its current changes on the way" {
+  // The neighbor clears a third of the way through the incomer's time, and the fuse at its very
+  // end.
+  var simulation = lesson([relay(busbar, 300ms), relay(neighbor, 50ms), fuse(spur, 200ms)])
+  simulation.apply_fault(neighbor, dead_short)
+  simulation.advance(90ms)
+  simulation.apply_fault(spur, dead_short)
+  simulation.advance(1h)
+  expect simulation.operations()
+    == [(100ms, neighbor, :locked_out), (300ms, spur, :blown), (350ms, busbar, :locked_out)]
+}
+
 test "two overlapping faults run out an incomer that would outlast either" {
   var simulation = lesson([relay(busbar, 900ms), relay(feeder, 500ms), relay(neighbor, 500ms)])
   simulation.apply_fault(feeder, dead_short)
