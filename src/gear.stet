@@ -68,7 +68,7 @@ pub fn Gear.progress_at(self, now: Time) -> Progress {
 pub fn Gear.sense(edit self, now: Time, amps: Int, is_live: Bool) -> Happening? {
   require @timer.since <= now
   claim @amps == amps and @position == old @position
-  claim @timer.carries_on(old @timer, now)
+  claim @timer.carries_on(old @timer, now) and @timer.keeps_up_with(old @timer, now)
 
   was_picked_up = @is_picked_up()
   if amps != @amps { @retime(now, amps, @attempts_used) }
@@ -105,7 +105,7 @@ pub fn Gear.act(edit self, now: Time) -> Happening? {
     == (old @position is :closed and (old @timer).has_earned(full_progress, now))
   claim if old @position is :closed and result is not some(:tripped(_)) { @position is :closed }
   claim if old @position is :blown | :locked_out | :switched_off { @position == old @position }
-  claim @timer.carries_on(old @timer, now)
+  claim @timer.carries_on(old @timer, now) and @timer.keeps_up_with(old @timer, now)
 
   // It only closes by using an attempt, and only gets attempts back when it isn't timing.
   claim (result is some(:reclosed(_))) == (@position.conducts() and not (old @position).conducts())

@@ -47,6 +47,13 @@ pub spec fn Timer.carries_on(self, earlier: Timer, now: Duration) -> Bool {
   self == earlier or (@since == now and is_earned)
 }
 
+// Whether this timer has lost nothing of the earlier one. If the curve time has changed, it may
+// have lost less than one unit of progress.
+pub spec fn Timer.keeps_up_with(self, earlier: Timer, now: Duration) -> Bool {
+  if @curve_time == earlier.curve_time { return self == earlier }
+  @since == now and (@head_start == full_progress or not earlier.has_earned(@head_start + 1, now))
+}
+
 // Returns the first microsecond at which the curve is satisfied, if the current stays as it is.
 pub fn Timer.due(self) -> Duration? {
   claim every now: Time {
