@@ -17,7 +17,7 @@
 7. A request that's refused changes nothing.
 
 ## Other rules
-- A current whose curve time is T uses up 1/T of the curve in each unit of time. Currents are rounded to the nearest amp, and trips are rounded up to the next microsecond.
+- A current whose curve time is T uses up 1/T of the curve in each unit of time. Currents are rounded to the nearest amp, T to the nearest microsecond, and trips up to the next one. Whenever T changes, the share that's been used is rounded down to a billionth, which can make the trip a microsecond late (or more, if T is many minutes) and so break an exact tie.
 - Below its pickup, a fuse cools exponentially and a relay unwinds steadily, whatever current still flows. A device that has tripped remembers that too, so it's quicker if it's closed again soon.
 - Devices that fall due in the same microsecond all act, and are recorded in the order of their sections. So a relay that runs out just as the fuse below it clears still trips.
 - A trip is too soon if its section would have stayed live, had the timing devices nearest the faults opened first. Backing up a device that can't see the fault isn't too soon. Nor is backing up one that will never open, because its clearing time, or its curve's time at that current, is `end_of_time`.

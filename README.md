@@ -70,7 +70,7 @@ int main(void) {
 - Each event takes time in proportion to the network's size. Ten faults at once on 10,000 sections play out in about 0.1 s, and a hundred on 100,000 in about 14 s.
 
 ## What's proved
-- **A device trips only after its own curve has been satisfied.** For each trip in the record, what the device remembered, plus the time that it spent at its last current, comes to at least what its curve gives for that current. A recloser is on the curve for the attempts that it has used. When a current changes, a device carries over no more than it had earned. `advance` leaves no device untripped once its curve is satisfied.
+- **A device trips only after its own curve has been satisfied.** For each trip in the record, what the device remembered, plus the time since, comes to at least what its curve gives for its current. A recloser is on the curve for the attempts that it has used. When a current changes, a device that was timing carries over what it had earned: no more, and at most a billionth of its curve less. `advance` leaves no device untripped once its curve is satisfied.
 - **A blown fuse stays blown** until that fuse is replaced. A device that's opened by hand stays open until a call of `close_device`.
 - **A recloser never exceeds its allowed attempts** between one `reclaimed` event and the next, and doesn't reclaim while it's open or timing.
 - **The customers reported dark are exactly those with no closed path to a source,** in `dark_customers`, in `outages` and in a `reading`'s `is_live`.

@@ -171,7 +171,12 @@ fn Gear.retime(edit self, now: Time, amps: Int, attempts_used: Size) {
   require attempts_used <= @attempts_used or @position is :closed
 
   curve_time = @device.curve_after(attempts_used).time_at(amps)
-  @timer = Timer { since: now, head_start: @progress_at(now), curve_time }
+
+  // A new timer rounds the progress down, which could put off the trip by a microsecond.
+  if curve_time != @timer.curve_time {
+    @timer = Timer { since: now, head_start: @progress_at(now), curve_time }
+  }
+
   (@amps, @attempts_used) = (amps, attempts_used)
 }
 

@@ -1,7 +1,7 @@
 // What a device remembers: a fuse's heat, or how far a relay has timed.
 //
 // A current whose curve time is T uses up 1/T of the curve in each unit of time. A timer is only
-// touched when its current changes, so the size of the trainer's time steps can't affect it.
+// touched when that time changes, so the size of the trainer's time steps can't affect it.
 
 import ./curve { CurveTime }
 
@@ -26,7 +26,7 @@ pub type Fading =
   | cools(Duration)
 
 pub data Timer {
-  // When the present current began.
+  // When the curve time last changed. Another current with the same time doesn't restart it.
   since: Time = 0s,
   // The progress that was left from earlier currents at that time.
   head_start: Progress = 0,

@@ -20,7 +20,7 @@ pub data Unit {
   used: Int = 0,
   healthy_ticks: Int = 0,
   is_timing: Bool = false,
-  // Its current, the tick at which that began, and the heat that it had then.
+  // Its current, the tick at which its time to trip last changed, and the heat that it had then.
   amps: Int = 0,
   steady_since: Int = 0,
   earlier_heat: F64 = 0.0,
@@ -185,7 +185,8 @@ fn Model.react(edit self) -> Bool {
 }
 
 fn Unit.carry(edit self, amps: Int, now: Int) -> Happening? {
-  if amps != @amps { (@amps, @steady_since, @earlier_heat) = (amps, now, @heat) }
+  if @ticks_to_trip(amps) != @ticks_to_trip(@amps) { (@steady_since, @earlier_heat) = (now, @heat) }
+  @amps = amps
   was_timing = replace(edit @is_timing, @ticks_to_trip(amps) is not none)
   if @state is not :closed or @is_timing == was_timing { return none }
   if @is_timing { :picked_up(amps) } else { :dropped_out(progress_of(@heat)) }
