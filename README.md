@@ -71,7 +71,7 @@ int main(void) {
 
 ## What's proved
 - **A device trips only after its own curve has been satisfied.** For each trip in the record, what the device remembered, plus the time since, comes to at least what its curve gives for its current. A recloser is on the curve for the attempts that it has used. When a current changes, a device that was timing carries over what it had earned: no more, and at most a billionth of its curve less. `advance` leaves no device untripped once its curve is satisfied.
-- **A blown fuse stays blown** until that fuse is replaced. A device that's opened by hand stays open until a call of `close_device`.
+- **A blown fuse stays blown** until that fuse is replaced, and a fuse that has melted can only end up blown. A device that's opened by hand stays open until a call of `close_device`.
 - **A recloser never exceeds its allowed attempts** between one `reclaimed` event and the next, and doesn't reclaim while it's open or timing.
 - **The customers reported dark are exactly those with no closed path to a source,** in `dark_customers`, in `outages` and in a `reading`'s `is_live`.
 - **A customer is reported as cut off too soon only if the devices nearer the faults would have left them lit.** That's judged at the instant when their nearest open device tripped, or if they were already dark then, on the network as it is now with the hasty devices closed. "Would have" means opening only devices that are timing with no other timing beyond them, until none is timing. A device that would never open doesn't count as timing. And a dark customer is reported that way unless a device on their path had to trip, should have tripped, is switched off, or was already open at a hasty trip.

@@ -31,6 +31,8 @@ pub type Gear {
   // A recloser never uses more attempts than it's allowed.
   claim @attempts_used <= @device.attempts().size
   claim if @position is :waiting(_) { @attempts_used < @device.attempts().size }
+  // A fuse that has cleared is blown, and so can't just be closed again.
+  claim if @device.mechanism is :fuse(_) { @position is not :waiting(_) | :locked_out }
   // It's only said to be waiting if it really will try again.
   claim if @position is :waiting(until) { until < end_of_time }
   // It's always timing on its own curve, at its present current.
@@ -106,6 +108,15 @@ pub fn Gear.act(edit self, now: Time) -> Happening? {
   claim if old @position is :closed and result is not some(:tripped(_)) { @position is :closed }
   claim if old @position is :blown | :locked_out | :switched_off { @position == old @position }
   claim @timer.carries_on(old @timer, now) and @timer.keeps_up_with(old @timer, now)
+
+  // A trip can't be taken back, and the device opens once its clearing time is up.
+  claim if old @position is :clearing(until) {
+    if now < until {
+      @position == old @position
+    } else {
+      @position is :waiting(_) | :blown | :locked_out
+    }
+  }
 
   // It only closes by using an attempt, and only gets attempts back when it isn't timing.
   claim (result is some(:reclosed(_))) == (@position.conducts() and not (old @position).conducts())
