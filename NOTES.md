@@ -5,7 +5,10 @@
 - **Are earth faults needed?** The spec names no kinds of fault. Every fault here is balanced three-phase, and every device opens all three phases. Customers' load current is left out, as is usual in a fault study.
 - **Is a fuse-saving trip "too soon"?** A recloser's fast curve is meant to beat the fuse below it, but healthy customers still lose supply. They're reported as cut off too soon, and the trainer can see that the recloser is only waiting to try again.
 - **When does a recloser get its attempts back?** Only after it has been closed, live and below the pickup of all its curves for its whole reclaim time. Closing it by hand gives none back, so after a lockout it trips once and locks out again.
-- **Should a later fault change a verdict?** It doesn't. A customer who was cut off too soon stays so while the hasty device is open, even if a fault then strikes their own dead section. Only those who were already dark at the trip are judged on the faults as they are now (below).
+- **May reclosers keep trying for ever?** They can. If two permanent faults each hold the other's current below a recloser's pickup for its whole reclaim time, the reclosers keep earning fresh attempts, as real ones would. The lesson then never settles, and its record grows for as long as it's played. The alternative is to give no attempts back while any fault current flows, even below pickup.
+- **How slow a device should a backup wait for?** Any that would open in the end, even if that took an hour. The alternative is a time limit, after which the backup isn't too soon.
+- **Who is to blame once an arc has gone out?** If a hasty incomer locks out over a recloser, the customers beyond the recloser are dark for `fault`, since they'd have lost supply anyway. That stays so after the arc goes out, though the recloser alone would have had them back by then. The alternative is to count them as cut off too soon from then on.
+- **Should a later fault change a verdict?** It doesn't. A customer who was cut off too soon stays so while the hasty device is open, even if a fault then strikes their own section, whether it's dead yet or not. Only those who were already dark at the trip are judged on the faults as they are now (below).
 
 ## Rules that must always hold
 1. A device trips only after its own curve has been satisfied, counting the heat or timing that it remembers.

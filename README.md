@@ -67,7 +67,8 @@ int main(void) {
 - Units are microseconds, amps, volts between phases, and milliohms. Sections and customers are known by their positions in your arrays, and a section has to come after the one that feeds it.
 - A bad setting or request comes back as a `breakers_Problem`, which `breakers_Problem_message` puts into words. But a value that's outside its type aborts the program: an unknown `kind`, or a time beyond ±`breakers_end_of_time`. So use that constant for "never", and not `INT64_MAX`.
 - Free lists, messages and the simulation with `breakers_drop_…`. The result of `events` is only borrowed, until the simulation next changes.
-- Each event takes time in proportion to the network's size. Ten faults at once on 10,000 sections play out in about 0.1 s, and a hundred on 100,000 in about 14 s.
+- A lesson may never settle, since reclosers with short reclaim times can keep one another trying (NOTES.md). So put a time limit on a loop over `next_event_at`.
+- Each event takes time in proportion to the network's size, and judging a trip can take that long again for each fault. Ten faults at once on 10,000 sections play out in about 0.1 s, and a hundred on 100,000 in about 14 s.
 
 ## What's proved
 - **A device trips only after its own curve has been satisfied.** For each trip in the record, what the device remembered, plus the time since, comes to at least what its curve gives for its current. A recloser is on the curve for the attempts that it has used. When a current changes, a device that was timing carries over what it had earned: no more, and at most a billionth of its curve less. `advance` leaves no device untripped once its curve is satisfied.
@@ -84,12 +85,12 @@ The proofs take the currents, and the time that a curve gives for one, as the li
 **The header disagrees.** A release's breakers.h puts the six claims that begin `every method` or `every pub method` under "stated in the Stet source, and not proved". One is that a blown fuse stays blown. Stet proves those for each method in turn, and the header doesn't credit that to the type. `stet prove breakers.stet --list-claims` shows each one's verdict for each method, and `stet release` builds nothing if any fails.
 
 ## What's only tested
-- Fault currents, against mesh analysis, with sources of different voltages.
-- Reading a time off a curve, how fast a device cools or unwinds, and which settings `new` accepts.
-- That each device is given the right current, that each verdict starts from what was live at that instant, the lengths of clearing, dead and reclaim times, and when an arc goes out. Generated lessons are compared with a model that counts every microsecond, on the order, time and values of every event, and on every reading and outage.
+- Fault currents, against mesh analysis, with sources of different voltages and sections of no impedance.
+- Reading a time off a curve, the currents at which that's "never", how fast a device cools or unwinds, and which settings `new` accepts.
+- That each device is given the right current at the right time, that each verdict starts from what was live at that instant, the lengths of clearing, dead and reclaim times, and when an arc goes out. Generated lessons are compared with a model that counts every microsecond, on the order, time and values of every event, and on every reading and outage.
 - That a verdict stands until its device next trips, which of `fault` and `switched_off` is given when both apply, and `will_reclose`.
 - That grading is a fair way to lay blame. In generated storms, a search has to find other devices to open that leave each blamed customer lit.
-- That slicing time differently changes nothing, and that reclosers don't keep trying for ever.
+- That slicing time differently changes nothing.
 - The C interface, by hosts/c/tests.c.
 
 Seven checks of the library's own working, such as that a current is finite and that no deadline is in the past, are made at run time. If one failed, or memory ran out, the program would abort, unless the call was inside `breakers_TRY`.

@@ -1,4 +1,4 @@
-import ./src/curve { Point }
+import ./src/curve { Curve, Point }
 import ./src/device { Attempt, Recloser }
 import ./src/samples {
   arc, busbar, customers, dead_short, feeder, fuse, neighbor, recloser, relay, spur, substation,
@@ -166,6 +166,31 @@ test "a long outage upstream doesn't earn more attempts" {
   simulation = played([above, recloser(spur, [50ms, 2s])])
   expect simulation.count_reclosings(feeder) == 1 and simulation.count_reclosings(spur) == 1
   expect simulation.dark_customers() == [spur]
+}
+
+// It has one attempt, and only sees a dead short on its spur while the other feeder's is cut off.
+fn spur_recloser(section: Int, time: Duration, dead_time: Duration) -> Device {
+  curve = Curve.points([Point { amps: 2000, time }])
+  settings = Recloser { reset_time: 0s, attempts: [Attempt { dead_time, curve }], reclaim_time: 2s }
+  Device { ..relay(section, time), mechanism: :recloser(settings), curve }
+}
+
+// NOTES.md asks the owner about this.
+test "reclosers whose faults hide each other can earn fresh attempts for ever" {
+  other_spur = substation.size
+  sections = substation + [Section { ..substation[spur], feed: :section(neighbor) }]
+  devices = [
+    recloser(feeder, [8s, 8s], dead_time: 2s, reclaim_time: 1s),
+    spur_recloser(spur, 3s, dead_time: 8s),
+    recloser(neighbor, [5s, 5s], dead_time: 8s, reclaim_time: 2s),
+    spur_recloser(other_spur, 2s, dead_time: 3s),
+  ]
+
+  var simulation = Simulation.new(sections, devices, customers)
+  simulation.apply_fault(spur, dead_short)
+  simulation.apply_fault(other_spur, dead_short)
+  simulation.advance(1h)
+  expect simulation.count_reclosings(spur) > 100 and simulation.next_event_at() is not none
 }
 
 // ## Transient faults
@@ -397,6 +422,20 @@ test "a recloser whose dead time never ends doesn't promise to try again" {
   simulation = played([recloser(feeder, [50ms, 50ms], dead_time: end_of_time)])
   expect simulation.outages()[0].cut == Cut { device: feeder, cause: :fault, will_reclose: false }
   expect simulation.operations() == [(100ms, feeder, :locked_out)]
+}
+
+// NOTES.md asks the owner about these two.
+test "a verdict stands though a fault strikes the customer's own section afterward" {
+  var simulation = played([relay(busbar, 20ms), fuse(spur, 100ms), fuse(neighbor, 100ms)])
+  simulation.apply_fault(neighbor, dead_short)
+  expect simulation.causes().has((neighbor, :too_soon))
+}
+
+test "those beyond the recloser that should have tripped stay dark for a fault that has gone out" {
+  simulation = played([relay(busbar, 80ms), recloser(feeder, [50ms, 50ms])], arc(100ms))
+  expect not simulation.reading(spur).has_fault
+  expect simulation.outages()[feeder].cut
+    == Cut { device: busbar, cause: :fault, will_reclose: false }
 }
 
 test "each trip is judged afresh" {

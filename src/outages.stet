@@ -3,7 +3,8 @@
 part of breakers
 
 pub type Cause =
-  // They're beyond the device that had to clear a fault, so better grading wouldn't have helped.
+  // They're beyond a device that had to clear a fault, or should have, so better grading would have
+  // cut them off too. The fault may have gone since.
   | fault
   // They're beyond a device that was opened by hand.
   | switched_off
