@@ -83,6 +83,10 @@ fn Simulation.act(edit self, section: Int) {
 fn Simulation.judge_trip(edit self, section: Int) {
   require 0 <= section < @sites.size
 
+  // `act` claims this too, and is much quicker to prove with it.
+  claim @has_faults_and_curves_of(@sites[section].verdict.instant())
+    and @sites[section].verdict.instant().is_closed == @sites.map(site => site.is_live)
+
   // The record names each device that it should have waited for, and no other.
   claim @record
     == old @record + @sites[section].verdict.beaten.map(below => Event {
