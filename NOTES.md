@@ -1,14 +1,7 @@
 # Notes
 
 ## Open questions
-- **Are there rings or tie switches?** "A branching network" is taken to mean a radial one. There may be several sources, but each section has one feed, so a lesson can't back-feed a branch.
-- **Are earth faults needed?** The spec names no kinds of fault. Every fault here is balanced three-phase, and every device opens all three phases. Customers' load current is left out, as is usual in a fault study.
-- **Is a fuse-saving trip "too soon"?** A recloser's fast curve is meant to beat the fuse below it, but healthy customers still lose supply. They're reported as cut off too soon, and the trainer can see that the recloser is only waiting to try again.
-- **When does a recloser get its attempts back?** Only after it has been closed, live and below the pickup of all its curves for its whole reclaim time. Closing it by hand gives none back, so after a lockout it trips once and locks out again.
-- **May reclosers keep trying for ever?** They can. If two permanent faults each hold the other's current below a recloser's pickup for its whole reclaim time, the reclosers keep earning fresh attempts, as real ones would. The lesson then never settles, and its record grows for as long as it's played. The alternative is to give no attempts back while any fault current flows, even below pickup.
-- **How slow a device should a backup wait for?** Any that would open in the end, even if that took an hour. The alternative is a time limit, after which the backup isn't too soon.
 - **Who is to blame once an arc has gone out?** If a hasty incomer locks out over a recloser, the customers beyond the recloser are dark for `fault`, since they'd have lost supply anyway. That stays so after the arc goes out, though the recloser alone would have had them back by then. The alternative is to count them as cut off too soon from then on.
-- **Should a later fault change a verdict?** It doesn't. A customer who was cut off too soon stays so while the hasty device is open, even if a fault then strikes their own section, whether it's dead yet or not. Only those who were already dark at the trip are judged on the faults as they are now (below).
 
 ## Rules that must always hold
 1. A device trips only after its own curve has been satisfied, counting the heat or timing that it remembers.
@@ -20,13 +13,20 @@
 7. A request that's refused changes nothing.
 
 ## Other rules
-- A current whose curve time is T uses up 1/T of the curve in each unit of time. Currents are rounded to the nearest amp, T to the nearest microsecond, and trips up to the next one. Whenever T changes, the share that's been used is rounded down to a billionth, which can make the trip a microsecond late (or more, if T is many minutes) and so break an exact tie.
+- Networks are radial. There may be several sources, but each section has one feed, so a lesson can't back-feed a branch.
+- Every fault is balanced three-phase, and every device opens all three phases. Customers' load current is left out, as is usual in a fault study.
+- A current whose curve time is T uses up 1/T of the curve in each unit of time. Currents are rounded to the nearest amp, T to the nearest microsecond, and trips up to the next one.
+- A change of curve time may cost a microsecond (or more, if T is many minutes), and so break an exact tie, since the share that's been used is rounded down to a billionth.
 - Below its pickup, a fuse cools exponentially and a relay unwinds steadily, whatever current still flows. A device that has tripped remembers that too, so it's quicker if it's closed again soon.
 - Devices that fall due in the same microsecond all act, and are recorded in the order of their sections. So a relay that runs out just as the fuse below it clears still trips.
 - A trip is too soon if its section would have stayed live, had the timing devices nearest the faults opened first. Backing up a device that can't see the fault isn't too soon. Nor is backing up one that will never open, because its clearing time, or its curve's time at that current, is `end_of_time`.
-- A trip is judged on the network and the faults as they are at that instant. The verdict stands while the device stays open.
+- A backup should wait for any device that would open in the end, however slowly.
+- A fuse-saving trip is too soon, though a recloser's fast curve is meant to beat the fuse. Its healthy customers are reported that way, with `will_reclose`.
+- A trip is judged on the network and the faults as they are at that instant. The verdict stands while the device stays open. A later fault doesn't change it, even one on the customer's own section.
 - A customer isn't counted as cut off too soon if they're also beyond a device that had to trip (even if it's still opening), should have tripped, or was opened by hand.
 - A customer who was already dark at a hasty trip, behind a device that has closed since, is judged on the faults as they are now. They're cut off too soon only if they'd be lit with the hasty devices closed and the timing devices nearest the faults opening first.
 - Of the open devices that had to trip or were opened by hand, the one nearest the customer gives the cause. So a customer behind a blown fuse is dark for `fault`, even if the incomer is switched off too. With no such device, a customer beyond one that should have tripped is dark for `fault`.
+- A recloser gets its attempts back only after it has been closed, live and below the pickup of all its curves for its whole reclaim time. Closing it by hand gives none back, so after a lockout it trips once and locks out again.
+- Reclosers may keep trying for ever, as real ones would. If two permanent faults each hold the other's current below a recloser's pickup for its whole reclaim time, the reclosers keep earning fresh attempts, and the record grows for as long as the lesson is played.
 - A recloser may be closed by hand during its dead time, which uses no attempt. One whose next dead time would never end locks out instead.
 - Dead shorts with no impedance between them share the current equally.

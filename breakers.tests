@@ -175,7 +175,6 @@ fn spur_recloser(section: Int, time: Duration, dead_time: Duration) -> Device {
   Device { ..relay(section, time), mechanism: :recloser(settings), curve }
 }
 
-// NOTES.md asks the owner about this.
 test "reclosers whose faults hide each other can earn fresh attempts for ever" {
   other_spur = substation.size
   sections = substation + [Section { ..substation[spur], feed: :section(neighbor) }]
@@ -424,7 +423,6 @@ test "a recloser whose dead time never ends doesn't promise to try again" {
   expect simulation.operations() == [(100ms, feeder, :locked_out)]
 }
 
-// NOTES.md asks the owner about these two.
 test "a verdict stands though a fault strikes the customer's own section afterward" {
   var simulation = played([relay(busbar, 20ms), fuse(spur, 100ms), fuse(neighbor, 100ms)])
   simulation.apply_fault(neighbor, dead_short)
