@@ -1,5 +1,6 @@
 import ./src/curve { Curve, Point }
-import ./src/device { Attempt, Recloser }
+import ./src/device { Attempt, Fuse, Recloser }
+import ./src/network { Feed, Impedance }
 import ./src/samples {
   arc, busbar, customers, dead_short, feeder, fuse, neighbor, recloser, relay, spur, substation,
   tail,
@@ -493,4 +494,77 @@ test "nor a hasty feeder for customers whose incomer has had to trip, and is sti
   expect simulation.causes() == [(feeder, :too_soon), (spur, :fault), (tail, :too_soon)]
   simulation.advance(1us)
   expect simulation.causes() == [(feeder, :fault), (spur, :fault), (tail, :fault)]
+}
+
+// ## A substation whose incomer is too quick
+//
+// source -[incomer]- busbar -+-[recloser]- feeder -[fuse]- spur
+//                            +-[relay]---- town
+
+const town = 3
+
+fn line(feed: Feed, ohms: u32) -> Section {
+  Section {
+    feed,
+    impedance: Impedance { resistance_milliohms: 0, reactance_milliohms: ohms * 1000 },
+  }
+}
+
+const rural: List<Section> = [
+  line(:source_volts(11_000), 1),
+  line(:section(busbar), 1),
+  line(:section(feeder), 2),
+  line(:section(busbar), 1),
+]
+
+fn flat(amps: u32, time: Duration) -> Curve { :points([Point { amps, time }]) }
+
+fn feeder_recloser(dead_times: [Duration] = [1s, 5s], time: Duration = 300ms) -> Device {
+  curve = flat(200, time)
+  attempts = dead_times.map(dead_time => Attempt { dead_time, curve })
+  settings = Recloser { reset_time: 0s, attempts, reclaim_time: 30s }
+  Device { ..relay(feeder, time), mechanism: :recloser(settings), curve }
+}
+
+// Each of `changes` takes the place of the usual device on its section.
+fn rural_lesson(changes: [Device] = []) -> Simulation {
+  var devices = [
+    Device { ..relay(busbar, 1s), curve: flat(400, 100ms) },
+    feeder_recloser(),
+    Device { ..relay(spur, 200ms), mechanism: :fuse(Fuse { cooling_time: 0s }) },
+    Device { ..relay(town, 1s), curve: flat(200, 300ms) },
+  ]
+
+  for device in changes { devices[device.section] = device }
+  Simulation.new(rural, devices, [busbar, feeder, spur, town])
+}
+
+// Plays on to this time, and returns the cause for each dark customer.
+fn Simulation.causes_at(edit self, time: Duration) -> List<Cause> {
+  @advance(time - @now)
+  @outages().map(outage => outage.cut.cause)
+}
+
+test "a stuck breaker that once tripped doesn't hide its customers in a later blackout" {
+  stuck = Device { ..relay(town, 1s), curve: flat(200, 50ms), clearing_time: end_of_time }
+  var simulation = rural_lesson([stuck])
+  simulation.apply_fault(town, dead_short)
+  expect simulation.causes_at(1s) == [:fault, :fault, :fault, :fault]
+  simulation.repair_fault(town)
+  simulation.close_device(busbar)
+  simulation.apply_fault(feeder, dead_short)
+  expect simulation.causes_at(2s) == [:too_soon, :fault, :fault, :too_soon]
+}
+
+test "nor does one that tripped too soon hide those beyond the device that it beat" {
+  // The second would run past the end of the clock, so it never opens either.
+  clearing_time = each(end_of_time, end_of_time - 1us)
+  var simulation = rural_lesson([Device { ..feeder_recloser(time: 50ms), clearing_time }])
+  simulation.apply_fault(spur, dead_short)
+  expect simulation.causes_at(1s) == [:too_soon, :too_soon, :fault, :too_soon]
+  expect simulation.hasty_trips() == [(feeder, spur), (busbar, spur)]
+  simulation.repair_fault(spur)
+  simulation.close_device(busbar)
+  simulation.apply_fault(town, dead_short)
+  expect simulation.causes_at(2s) == [:too_soon, :too_soon, :too_soon, :fault]
 }
