@@ -92,8 +92,13 @@ spec fn Simulation.has_tripped(self, section: Int) -> Bool {
     and gear.position is :clearing(_) | :waiting(_) | :blown | :locked_out
 }
 
+// Whether its device has tripped, and has opened or is going to. No other trip bears on a cause.
+spec fn Simulation.trip_opens(self, section: Int) -> Bool {
+  @has_tripped(section) and @position_at(section) != :clearing(end_of_time)
+}
+
 spec fn Simulation.tripped_too_soon(self, section: Int) -> Bool {
-  @has_tripped(section) and not @sites[section].verdict.beaten.is_empty()
+  @trip_opens(section) and not @sites[section].verdict.beaten.is_empty()
 }
 
 // Whether a scene has each fault that's here now, and each device on the curve that it's using.
@@ -122,7 +127,7 @@ spec fn Simulation.is_to_blame(self, device: Int, section: Int) -> Bool {
 
 // Whether the verdict on a trip says that this device had to open, or should have.
 spec fn Simulation.needs_open(self, tripped: Int, device: Int) -> Bool {
-  @has_tripped(tripped)
+  @trip_opens(tripped)
     and if @tripped_too_soon(tripped) {
       @sites[tripped].verdict.beaten.has(device)
     } else {
@@ -132,7 +137,7 @@ spec fn Simulation.needs_open(self, tripped: Int, device: Int) -> Bool {
 
 // Whether this device was already open at a hasty trip, and has closed since.
 spec fn Simulation.has_closed_since(self, tripped: Int, device: Int) -> Bool {
-  @has_tripped(tripped)
+  @trip_opens(tripped)
     and @sites[tripped].verdict.already_open.has(device)
     and 0 <= device < @sites.size
     and not @is_open(device)

@@ -186,8 +186,7 @@ fn expect_agreement(simulation: Simulation, model: Model) {
   }
 }
 
-fn play_beside_model(seed: u64) {
-  lesson = draw_lesson(seed)
+fn play_beside_model(lesson: Lesson) {
   var simulation = Simulation.new(lesson.sections, lesson.devices, everyone)
   units = Map.of(lesson.devices, device => (device.section, Unit { device }))
   var model = Model { sections: lesson.sections, units }
@@ -199,11 +198,13 @@ fn play_beside_model(seed: u64) {
 }
 
 test "the library agrees with a model that counts every microsecond" (seed: u64) {
-  play_beside_model(seed)
+  play_beside_model(draw_lesson(seed))
 }
 
 // Some verdicts come up in only one lesson in a hundred, which a short run would miss.
-test "it agrees on a thousand fixed lessons too" { play_beside_model(u64(each(0..1000))) }
+test "it agrees on a thousand fixed lessons too" {
+  play_beside_model(draw_lesson(u64(each(0..1000))))
+}
 
 test "a lesson plays out the same way however its time is sliced" (seed: u64) {
   lesson = draw_lesson(seed)
@@ -241,11 +242,14 @@ fn draw_dud(edit rng: random.Rng, section: Int) -> Device {
   Device { section, mechanism, curve: draw_curve(edit rng), clearing_time: end_of_time }
 }
 
-fn customers_cut_off_too_soon(simulation: Simulation) -> List<Int> {
-  simulation.outages().filter(outage => outage.cut.cause is :too_soon).map(each => each.customer)
+test "the library agrees with the model where a device never opens" (seed: u64) {
+  var lesson = draw_lesson(seed), rng = random.new(~seed)
+  dud = draw_dud(edit rng, rng.below(size))
+  lesson.devices = lesson.devices.filter(device => device.section != dud.section) + [dud]
+  play_beside_model(lesson)
 }
 
-test "a device that never opens gets nobody blamed who wouldn't be without it" (seed: u64) {
+fn play_with_and_without_dud(seed: u64) {
   lesson = draw_lesson(seed)
   var rng = random.new(~seed)
   dud = draw_dud(edit rng, rng.below(size))
@@ -254,10 +258,16 @@ test "a device that never opens gets nobody blamed who wouldn't be without it" (
   var without = Simulation.new(lesson.sections, others, everyone)
   for step in lesson.steps {
     if ask_library(edit without, step) { expect ask_library(edit with_dud, step) }
-    blamed = customers_cut_off_too_soon(without)
-    expect customers_cut_off_too_soon(with_dud).all(customer => blamed.has(customer))
+    expect with_dud.outages() == without.outages()
   }
 
   expect with_dud.events().filter(event => event.section != dud.section)
     == without.events().filter(event => event.section != dud.section)
 }
+
+test "a device that never opens changes no customer's outage" (seed: u64) {
+  play_with_and_without_dud(seed)
+}
+
+// Few lessons have a hasty trip after the dud's, which a short run would miss.
+test "nor does it in a thousand fixed lessons" { play_with_and_without_dud(u64(each(0..1000))) }

@@ -8,7 +8,7 @@ import ../src/event { Event, Happening, Trip }
 import ../src/fault { Fault }
 import ../src/mesh { mesh_currents, path_up }
 import ../src/network { Section }
-import ../src/timer { Progress, Timer }
+import ../src/timer { Progress, Timer, end_of_time }
 
 pub type State = closed | clearing | waiting | blown | locked_out | switched_off
 
@@ -218,12 +218,18 @@ fn Model.is_beyond(self, section: Int, device: Int) -> Bool {
   section != device and path_up(@sections, section).has(device)
 }
 
+fn Unit.is_stuck(self) -> Bool { @device.clearing_time == end_of_time }
+
+fn Unit.would_open(self, amps: Int) -> Bool {
+  not @is_stuck() and @ticks_to_trip(amps) is some(ticks) and ticks < end_of_time.micros()
+}
+
 // The devices that would open if each one waited for all those beyond it.
 fn Model.opened_if_graded(self, is_closed: [Bool]) -> List<Int> {
   var opened = List<Int>()
   loop {
     amps = @amps_with(List.filled_by(@sections.size, at => is_closed[at] and not opened.has(at)))
-    timing = @units.filter_map((at, unit) => unit.ticks_to_trip(amps[at]).map(_ => at))
+    timing = @units.keys().filter(at => @units.get(at) is some(unit) and unit.would_open(amps[at]))
     if timing.is_empty() { return opened.sorted() }
     opened += timing.filter(at => not timing.any(other => @is_beyond(other, at)))
   }
@@ -260,12 +266,13 @@ fn Model.is_to_blame(self, unit: Unit, path: [Int]) -> Bool {
 pub fn Model.cut(self, section: Int) -> Cut? {
   path = path_up(@sections, section)
   units = path.filter_map(at => @units.get(at))
+  trips = units.filter(unit => unit.has_tripped() and not unit.is_stuck())
   open = units.filter(unit => not @conducts(unit.device.section))
   nearest = try open.first()
   decider = open.first_where(unit => unit.state is :switched_off or unit.beaten.is_empty())
   cause: Cause = if decider?.state == :switched_off {
     :switched_off
-  } else if units.all(unit => not unit.has_tripped() or @is_to_blame(unit, path)) {
+  } else if trips.all(unit => @is_to_blame(unit, path)) {
     :too_soon
   } else {
     :fault
