@@ -11,6 +11,7 @@
 5. A customer is reported as cut off too soon only if the devices nearer the fault would have left them lit.
 6. A lesson plays out the same way however the trainer slices its time.
 7. A request that's refused changes nothing.
+8. A trip that never opens anything changes no customer's cause, whatever its verdict was.
 
 ## Other rules
 - Networks are radial. There may be several sources, but each section has one feed, so a lesson can't back-feed a branch.

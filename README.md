@@ -76,6 +76,7 @@ int main(void) {
 - **A recloser never exceeds its allowed attempts** between one `reclaimed` event and the next, and doesn't reclaim while it's open or timing.
 - **The customers reported dark are exactly those with no closed path to a source,** in `dark_customers`, in `outages` and in a `reading`'s `is_live`.
 - **A customer is reported as cut off too soon only if the devices nearer the faults would have left them lit.** That's judged at the instant when their nearest open device tripped, or if they were already dark then, on the network as it is now with the hasty devices closed. "Would have" means opening only devices that are timing with no other timing beyond them, until none is timing. A device that would never open doesn't count as timing. And a dark customer is reported that way unless a device on their path had to trip, should have tripped, is switched off, or was already open at a hasty trip.
+- **A trip that never opens anything changes no customer's cause.** Above, only a trip that has opened its device, or is going to, counts as one.
 - A request that's refused changes nothing. The claims on moving the clock, placing or repairing a fault and working a device say exactly when each is accepted.
 - The settings never change. The record only grows, and is in order of time.
 - No index is out of range, and no whole number overflows.

@@ -17,7 +17,14 @@ pub type Position =
 
 pub fn Position.conducts(self) -> Bool { self is :closed | :clearing(_) }
 
-pub fn Position.has_tripped(self) -> Bool { self is not :closed | :switched_off }
+// Whether it has tripped, and has opened or is going to. A stuck breaker never does.
+pub fn Position.trip_opens(self) -> Bool {
+  match self {
+    :closed | :switched_off => false
+    :clearing(until) => until < end_of_time
+    :waiting(_) | :blown | :locked_out => true
+  }
+}
 
 pub type Gear {
   pub readonly device: Device,

@@ -104,7 +104,7 @@ fn Simulation.spared_sections(self) -> List<Bool> {
       closed_since.has(device) == any tripped in 0..at { @has_closed_since(tripped, device) }
     }
 
-    if not site.has_tripped() { continue }
+    if not site.trip_opens() { continue }
     if site.verdict.beaten.is_empty() { has_to_open.add(at) }
     has_to_open.extend(site.verdict.beaten)
     closed_since.extend(site.verdict.already_open.filter(below => @conducts(below)))
@@ -149,5 +149,5 @@ fn Simulation.scene_without_haste(self) -> Scene {
   @scene(@sites.map(site => site.conducts() or site.tripped_too_soon()))
 }
 
-fn Site.has_tripped(self) -> Bool { @gear is some(gear) and gear.position.has_tripped() }
-fn Site.tripped_too_soon(self) -> Bool { @has_tripped() and not @verdict.beaten.is_empty() }
+fn Site.trip_opens(self) -> Bool { @gear is some(gear) and gear.position.trip_opens() }
+fn Site.tripped_too_soon(self) -> Bool { @trip_opens() and not @verdict.beaten.is_empty() }
