@@ -430,11 +430,11 @@ test "a verdict stands though a fault strikes the customer's own section afterwa
   expect simulation.causes().has((neighbor, :too_soon))
 }
 
-test "those beyond the recloser that should have tripped stay dark for a fault that has gone out" {
+test "those beyond the recloser that should have tripped are too soon once its arc has gone out" {
   simulation = played([relay(busbar, 80ms), recloser(feeder, [50ms, 50ms])], arc(100ms))
   expect not simulation.reading(spur).has_fault
   expect simulation.outages()[feeder].cut
-    == Cut { device: busbar, cause: :fault, will_reclose: false }
+    == Cut { device: busbar, cause: :too_soon, will_reclose: false }
 }
 
 test "each trip is judged afresh" {
@@ -567,4 +567,125 @@ test "nor does one that tripped too soon hide those beyond the device that it be
   simulation.close_device(busbar)
   simulation.apply_fault(town, dead_short)
   expect simulation.causes_at(2s) == [:too_soon, :too_soon, :too_soon, :fault]
+}
+
+// ## Arcs that the recloser would have cleared
+
+const feeder_at_fault: List<Cause> = [:too_soon, :fault, :fault, :too_soon]
+const spur_at_fault: List<Cause> = [:too_soon, :too_soon, :fault, :too_soon]
+const all_too_soon: List<Cause> = [:too_soon, :too_soon, :too_soon, :too_soon]
+
+// The incomer trips too soon at 100 ms, and locks out at 150 ms.
+fn struck(section: Int, fault: Fault, changes: [Device] = []) -> Simulation {
+  var simulation = rural_lesson(changes)
+  simulation.apply_fault(section, fault)
+  simulation
+}
+
+test "once the arc is out, the recloser's customers are judged on the faults as they are now" {
+  var simulation = struck(feeder, arc(200ms))
+  expect simulation.causes_at(349ms) == feeder_at_fault
+  expect simulation.causes_at(350ms) == all_too_soon
+  expect simulation.causes_at(1s) == all_too_soon
+  simulation.apply_fault(spur, dead_short)
+  expect simulation.causes_at(1s) == spur_at_fault
+  expect simulation.outages().all(outage => outage.cut.device == busbar)
+  expect simulation.operations() == [(150ms, busbar, :locked_out)]
+}
+
+test "the recloser needs an attempt whose dead time is as long as the arc needs" {
+  var long = struck(feeder, arc(5s)), too_long = struck(feeder, arc(5001ms))
+  expect long.causes_at(5149ms) == feeder_at_fault
+  expect long.causes_at(5150ms) == all_too_soon
+  expect too_long.causes_at(60s) == feeder_at_fault
+  expect too_long.events().last() == Event { at: 5151ms, section: feeder, what: :fault_went_out }
+}
+
+test "a recloser that tripped too counts against its customers until it has closed again" {
+  var simulation = struck(feeder, arc(200ms), [feeder_recloser(time: 120ms)])
+  expect simulation.causes_at(1169ms) == feeder_at_fault
+  expect simulation.outages().map(outage => outage.cut.device) == [busbar, feeder, feeder, busbar]
+  expect simulation.causes_at(1170ms) == all_too_soon
+  expect simulation.operations()
+    == [(150ms, busbar, :locked_out), (170ms, feeder, :opened), (1170ms, feeder, :reclosed(1))]
+}
+
+test "a fault that's repaired isn't one that the recloser would have cleared" {
+  var simulation = struck(feeder, each(dead_short, arc(2s)))
+  expect simulation.causes_at(1s) == feeder_at_fault
+  simulation.repair_fault(feeder)
+  expect simulation.causes_at(1s) == feeder_at_fault
+
+  // Nor does another arc in its place make up for it.
+  simulation.apply_fault(feeder, arc(200ms))
+  expect simulation.causes_at(60s) == feeder_at_fault
+}
+
+test "a fuse or a relay that should have tripped wouldn't have come back by itself" {
+  var on_spur = struck(spur, arc(200ms)), on_town = struck(town, arc(200ms))
+  expect on_spur.causes_at(1s) == spur_at_fault
+  expect on_town.causes_at(1s) == [:too_soon, :too_soon, :too_soon, :fault]
+}
+
+test "an arc that has gone out stays so, whatever comes and goes there before or after it" {
+  var simulation = struck(feeder, dead_short)
+  simulation.repair_fault(feeder)
+  simulation.apply_fault(feeder, arc(200ms))
+  expect simulation.causes_at(1s) == all_too_soon
+  simulation.apply_fault(feeder, dead_short)
+  expect simulation.causes_at(2s) == feeder_at_fault
+  simulation.repair_fault(feeder)
+  expect simulation.causes_at(2s) == all_too_soon
+}
+
+test "every fault that was live beyond the recloser has to be an arc that it would have cleared" {
+  (other, later) =
+    each((arc(2s), spur_at_fault), (arc(6s), feeder_at_fault), (dead_short, feeder_at_fault))
+
+  var simulation = struck(feeder, Fault { ..arc(200ms), resistance_milliohms: 2000 })
+  simulation.apply_fault(spur, other)
+  expect simulation.causes_at(2149ms) == feeder_at_fault
+  expect simulation.causes_at(60s) == later
+}
+
+test "a fault that was switched off, or is on another branch, doesn't hold the recloser back" {
+  var simulation = struck(feeder, arc(200ms))
+  simulation.open_device(spur)
+  simulation.apply_fault(spur, dead_short)
+  simulation.apply_fault(town, dead_short)
+  expect simulation.causes_at(1s) == [:too_soon, :too_soon, :switched_off, :fault]
+}
+
+test "attempts from a dead time of never onward don't count" {
+  never_ends = each(end_of_time, end_of_time - 1us)
+  (needed, causes) = each((1s, all_too_soon), (2s, feeder_at_fault))
+  var simulation = struck(feeder, arc(needed), [feeder_recloser([1s, never_ends, 5s])])
+  expect simulation.causes_at(60s) == causes
+}
+
+test "nor do attempts that it had used at the hasty trip" {
+  // A weak arc, which the incomer can't see, uses the long attempt.
+  weak_arc = Fault { ..arc(0s), resistance_milliohms: 20_000 }
+  var simulation = struck(feeder, weak_arc, [feeder_recloser([5s, 1s])])
+  expect simulation.causes_at(10s) == []
+
+  (needed, causes) = each((1s, all_too_soon), (2s, feeder_at_fault))
+  simulation.apply_fault(feeder, arc(needed))
+  expect simulation.causes_at(60s) == causes
+}
+
+test "a recloser that has tripped and is still opening isn't closed" {
+  slow_to_open = Device { ..feeder_recloser(time: 120ms), clearing_time: 1s }
+  var simulation = struck(feeder, arc(200ms), [slow_to_open])
+  expect simulation.causes_at(1s) == feeder_at_fault
+  expect simulation.causes_at(2120ms) == all_too_soon
+}
+
+test "a recloser that's switched off keeps its customers dark for that" {
+  var simulation = struck(feeder, arc(200ms))
+  expect simulation.causes_at(1s) == all_too_soon
+  simulation.open_device(feeder)
+  expect simulation.causes_at(1s) == [:too_soon, :switched_off, :switched_off, :too_soon]
+  simulation.close_device(feeder)
+  expect simulation.causes_at(1s) == all_too_soon
 }
