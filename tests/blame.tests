@@ -7,7 +7,7 @@ import ../src/device { Attempt, Device, Recloser }
 import ../src/fault { Fault, Persistence }
 import ../src/mesh { mesh_currents, path_up }
 import ../src/network { Feed, Impedance, Section }
-import ../src/samples { fuse, relay }
+import ../src/samples { arc, dead_short, fuse, relay }
 
 const size = 8
 
@@ -207,4 +207,44 @@ fn play_storm(seed: Int) {
 
 test "all through a storm, everyone who was cut off too soon could have stayed lit" {
   play_storm(each(0..3000))
+}
+
+// ## Against a graded network
+// This says what's right without any rule of blame, by playing the same fault with good settings.
+
+// Each section's device is ten times as quick as the one before, so the nearest always acts first.
+fn graded(device: Device, pickup: u32) -> Device {
+  curve = Curve.points([Point { amps: pickup, time: 10.pow(size - device.section) * 1s }])
+  var slowed = Device { ..device, curve }
+  if edit slowed.mechanism is :recloser(recloser) {
+    for edit attempt in recloser.attempts { attempt.curve = curve }
+  }
+
+  slowed
+}
+
+fn settled(sections: [Section], devices: [Device], at: Int, fault: Fault) -> Simulation {
+  var simulation = Simulation.new(sections, devices, List.filled_by(size, each => each))
+  simulation.apply_fault(at, fault)
+  simulation.advance(10.pow(size + 1) * 1s)
+  simulation
+}
+
+test "after one fault, those who were cut off too soon are the dark ones that grading leaves lit" {
+  var rng = random.new(u64(each(0..5000)))
+  lesson = draw_lesson(u64(rng.below(1 << 40)), 0)
+  var devices = List<Device>(), graded_devices = List<Device>()
+  for at, curve in lesson.curves {
+    point = curve else continue
+    device = draw_device(edit rng, at, point)
+    graded_devices.push(graded(device, point.amps))
+    devices.push(device)
+  }
+
+  at = rng.below(size)
+  fault = if rng.below(5) == 0 { dead_short } else { arc(rng.below(7) * 100ms) }
+  dark_anyway = settled(lesson.sections, graded_devices, at, fault).dark_customers()
+  for outage in settled(lesson.sections, devices, at, fault).outages() {
+    expect outage.cut.cause == if dark_anyway.has(outage.customer) { :fault } else { :too_soon }
+  }
 }

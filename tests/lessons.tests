@@ -8,7 +8,7 @@ import ../src/event { Event, Happening, Trip }
 import ../src/fault { Fault }
 import ../src/gear { Position }
 import ../src/network { Feed, Impedance, Section }
-import ../src/samples { relay }
+import ../src/samples { arc, relay }
 import ../src/timer { Timer, end_of_time }
 import ./model { Burning, Model, State, Unit }
 
@@ -204,6 +204,31 @@ test "the library agrees with a model that counts every microsecond" (seed: u64)
 // Some verdicts come up in only one lesson in a hundred, which a short run would miss.
 test "it agrees on a thousand fixed lessons too" {
   play_beside_model(draw_lesson(u64(each(0..1000))))
+}
+
+// It has more arcs, and every device past the first section is a recloser with an attempt or more.
+fn draw_lightning(seed: u64) -> Lesson {
+  var lesson = draw_lesson(seed), rng = random.new(~seed)
+  for edit device in lesson.devices {
+    if device.section == 0 { continue }
+    var attempts = List<Attempt>()
+    for _ in 0..=rng.below(3) {
+      dead_time = draw_time(edit rng, [1, 3, 5, 12, end_of_time.micros()])
+      attempts.push(Attempt { dead_time, curve: draw_curve(edit rng) })
+    }
+
+    device.mechanism = :recloser(Recloser { reset_time: 0s, attempts, reclaim_time: 30us })
+  }
+
+  for edit step in lesson.steps {
+    if step.request is :replace { step.request = :apply(arc(rng.below(8) * 1us)) }
+  }
+
+  lesson
+}
+
+test "and on a thousand that are full of arcs and reclosers" {
+  play_beside_model(draw_lightning(u64(each(0..1000))))
 }
 
 test "a lesson plays out the same way however its time is sliced" (seed: u64) {

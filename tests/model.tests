@@ -27,6 +27,10 @@ pub data Unit {
   // The devices that its last trip should have waited for, and the sections that were live then.
   beaten: List<Int> = [],
   was_live: List<Bool> = [],
+  // The faults that were live then, each device's remaining dead times, and the record's length.
+  live_faults: Map<Int, Fault> = Map(),
+  dead_times: List<List<Duration>> = [],
+  recorded: Int = 0,
 }
 
 pub data Burning { fault: Fault, dead_ticks: Int = 0 }
@@ -84,6 +88,13 @@ fn Unit.lowest_pickup(self) -> F64 {
   }
 
   lowest
+}
+
+// The dead times of the attempts that it has left, short of any that's "never".
+fn Unit.dead_times_left(self) -> List<Duration> {
+  :recloser(recloser) = @device.mechanism else return []
+  times = recloser.attempts[@used..].map(attempt => attempt.dead_time)
+  times[..times.find(end_of_time) else times.size]
 }
 
 fn Unit.rest(edit self, ticks: F64) {
@@ -146,7 +157,7 @@ fn Unit.react(edit self) -> Happening? {
       @state = :blown
       :blown
     }
-    (:clearing, :recloser(recloser)) if @used < recloser.attempts.size => {
+    (:clearing, :recloser(recloser)) if @dead_times_left() != [] => {
       (@state, @ticks_left) = (:waiting, recloser.attempts[@used].dead_time.micros())
       :opened
     }
@@ -240,8 +251,13 @@ fn Model.judge(edit self, tripped: Int) {
   goes_dark = path_up(@sections, tripped).any(at => opened.has(at))
   beaten = opened.filter(at => not goes_dark and @is_beyond(at, tripped))
   for at in beaten { @note(tripped, :too_soon(at)) }
+  dead_times = List.filled_by(@sections.size, at => @units.get(at)?.dead_times_left() else [])
+  live_faults =
+    @faults.filter_map((at, burning) => if @is_live[at] { (at, burning.fault) } else { none })
   edit unit = @units.get(tripped) else panic("only a device trips")
   (unit.beaten, unit.was_live) = (beaten, @is_live)
+  (unit.live_faults, unit.dead_times) = (Map.of_pairs(live_faults), dead_times)
+  unit.recorded = @record.size
 }
 
 fn Unit.has_tripped(self) -> Bool { @state is :clearing | :waiting | :blown | :locked_out }
@@ -255,9 +271,35 @@ fn Model.would_be_lit_now(self, path: [Int]) -> Bool {
   path.all(at => is_closed[at] and not opened.has(at))
 }
 
+// Whether the fault that a section had after this many events has gone out by itself.
+fn Model.has_gone_out(self, section: Int, recorded: Int) -> Bool {
+  ending = @record[recorded..].first_where(event => {
+    event.section == section and event.what is :fault_went_out | :fault_repaired
+  })
+
+  ending?.what == :fault_went_out
+}
+
+// Whether a device that a hasty one beat has stopped counting against the customers beyond it.
+fn Model.would_have_reclosed(self, hasty: Unit, beaten: Int) -> Bool {
+  faults = hasty.live_faults.entry_list().filter(fault => path_up(@sections, fault.key).has(beaten))
+  has_attempt = hasty.dead_times[beaten].any(dead_time => {
+    faults.all(fault => fault.value.persistence is :transient(needed) and needed <= dead_time)
+  })
+
+  has_attempt
+    and faults.all(fault => @has_gone_out(fault.key, hasty.recorded))
+    and @state_of(beaten) is :closed
+}
+
 // Whether a trip is to blame for the customer at the end of this path.
 fn Model.is_to_blame(self, unit: Unit, path: [Int]) -> Bool {
-  if unit.beaten.is_empty() or unit.beaten.any(at => path.has(at)) { return false }
+  if unit.beaten.is_empty() { return false }
+  beaten = unit.beaten.filter(at => path.has(at))
+  if beaten != [] {
+    return beaten.all(at => @would_have_reclosed(unit, at)) and @would_be_lit_now(path)
+  }
+
   was_open = path.last_where(at => not unit.was_live[at]) else return true
   not @conducts(was_open) or @would_be_lit_now(path)
 }
