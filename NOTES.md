@@ -1,14 +1,14 @@
 # Notes
 
 ## Open questions
-- **Who is to blame once an arc has gone out?** If a hasty incomer locks out over a recloser, the customers beyond the recloser are dark for `fault`, since they'd have lost supply anyway. That stays so after the arc goes out, though the recloser alone would have had them back by then. The alternative is to count them as cut off too soon from then on.
+None.
 
 ## Rules that must always hold
 1. A device trips only after its own curve has been satisfied, counting the heat or timing that it remembers.
 2. A blown fuse stays blown until it's replaced.
 3. A recloser never exceeds its allowed attempts.
 4. The customers reported dark are exactly those with no closed path to a source.
-5. A customer is reported as cut off too soon only if the devices nearer the fault would have left them lit.
+5. A customer is reported as cut off too soon only if the devices nearer the faults would have left them lit, or brought them back by reclosing.
 6. A lesson plays out the same way however the trainer slices its time.
 7. A request that's refused changes nothing.
 8. A trip that never opens anything changes no customer's cause, whatever its verdict was.
@@ -23,9 +23,13 @@
 - A trip is too soon if its section would have stayed live, had the timing devices nearest the faults opened first. Backing up a device that can't see the fault isn't too soon. Nor is backing up one that will never open, because its clearing time, or its curve's time at that current, is `end_of_time`.
 - A backup should wait for any device that would open in the end, however slowly.
 - A fuse-saving trip is too soon, though a recloser's fast curve is meant to beat the fuse. Its healthy customers are reported that way, with `will_reclose`.
-- A trip is judged on the network and the faults as they are at that instant. The verdict stands while the device stays open. A later fault doesn't change it, even one on the customer's own section.
+- A trip is judged on the network and the faults as they are at that instant. The verdict stands while the device stays open. A later fault doesn't change it, even one on the customer's own section, though it counts for the customers who are judged on the faults as they are now (below).
 - A customer isn't counted as cut off too soon if they're also beyond a device that had to trip (even if it's still opening), should have tripped, or was opened by hand.
-- A customer who was already dark at a hasty trip, behind a device that has closed since, is judged on the faults as they are now. They're cut off too soon only if they'd be lit with the hasty devices closed and the timing devices nearest the faults opening first.
+- A recloser that a hasty device should have waited for stops counting against the customers beyond it while all of these hold. A fuse or a relay never stops counting, since it doesn't come back by itself.
+  - Every fault that was live beyond it at the hasty trip was an arc, and has since gone out by itself. Repairing one doesn't count, and nor does a later arc in its place.
+  - At that trip it had an attempt left whose dead time is at least as long as each of those arcs needs, whatever its curves. Attempts from a dead time that would never end onward don't count.
+  - It is closed. If it tripped too, that means once it has closed again.
+- A customer beyond such a recloser is judged on the faults as they are now. So is one who was already dark at a hasty trip, behind a device that has closed since. They're cut off too soon only if they'd be lit with the hasty devices closed and the timing devices nearest the faults opening first.
 - Of the open devices that had to trip or were opened by hand, the one nearest the customer gives the cause. So a customer behind a blown fuse is dark for `fault`, even if the incomer is switched off too. With no such device, a customer beyond one that should have tripped is dark for `fault`.
 - A recloser gets its attempts back only after it has been closed, live and below the pickup of all its curves for its whole reclaim time. Closing it by hand gives none back, so after a lockout it trips once and locks out again.
 - Reclosers may keep trying for ever, as real ones would. If two permanent faults each hold the other's current below a recloser's pickup for its whole reclaim time, the reclosers keep earning fresh attempts, and the record grows for as long as the lesson is played.

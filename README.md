@@ -68,14 +68,15 @@ int main(void) {
 - A bad setting or request comes back as a `breakers_Problem`, which `breakers_Problem_message` puts into words. But a value that's outside its type aborts the program: an unknown `kind`, or a time beyond ±`breakers_end_of_time`. So use that constant for "never", and not `INT64_MAX`.
 - Free lists, messages and the simulation with `breakers_drop_…`. The result of `events` is only borrowed, until the simulation next changes.
 - A lesson may never settle, since reclosers with short reclaim times can keep one another trying (NOTES.md). So put a time limit on a loop over `next_event_at`.
-- Each event takes time in proportion to the network's size, and judging a trip can take that long again for each fault. Ten faults at once on 10,000 sections play out in about 0.1 s, and a hundred on 100,000 in about 14 s.
+- Each event takes time in proportion to the network's size, and judging a trip can take that long again for each fault. Ten faults at once on 10,000 sections play out in about 0.1 s, and a hundred on 100,000 in about 14 s. A hasty trip also keeps a list of the arcs beyond each recloser that it beat, and `outages` reads those while the verdict stands.
 
 ## What's proved
 - **A device trips only after its own curve has been satisfied.** For each trip in the record, what the device remembered, plus the time since, comes to at least what its curve gives for its current. A recloser is on the curve for the attempts that it has used. When a current changes, a device that was timing carries over what it had earned: no more, and at most a billionth of its curve less. `advance` leaves no device untripped once its curve is satisfied.
 - **A blown fuse stays blown** until that fuse is replaced, and a fuse that has melted can only end up blown. A device that's opened by hand stays open until a call of `close_device`.
 - **A recloser never exceeds its allowed attempts** between one `reclaimed` event and the next, and doesn't reclaim while it's open or timing.
 - **The customers reported dark are exactly those with no closed path to a source,** in `dark_customers`, in `outages` and in a `reading`'s `is_live`.
-- **A customer is reported as cut off too soon only if the devices nearer the faults would have left them lit.** That's judged at the instant when their nearest open device tripped, or if they were already dark then, on the network as it is now with the hasty devices closed. "Would have" means opening only devices that are timing with no other timing beyond them, until none is timing. A device that would never open doesn't count as timing. And a dark customer is reported that way unless a device on their path had to trip, should have tripped, is switched off, or was already open at a hasty trip.
+- **A customer is reported as cut off too soon only if the devices nearer the faults would have left them lit, or brought them back by reclosing.** That's judged at the instant when their nearest open device tripped, or if they were already dark then, on the network as it is now with the hasty devices closed. "Would have" means opening only devices that are timing with no other timing beyond them, until none is timing. A device that would never open doesn't count as timing. And a dark customer is reported that way unless a device on their path had to trip, should have tripped, is switched off, or was already open at a hasty trip.
+- **A recloser that should have tripped stops counting against its customers** exactly while it's closed, every fault that was live beyond it at the hasty trip was an arc that one of its remaining dead times would outlast, and the record shows each of those going out by itself. That's what "brought them back" means. Its customers are then judged on the network as it is now, like those who were already dark.
 - **A trip that never opens anything changes no customer's cause.** Above, only a trip that has opened its device, or is going to, counts as one.
 - A request that's refused changes nothing. The claims on moving the clock, placing or repairing a fault and working a device say exactly when each is accepted.
 - The settings never change. The record only grows, and is in order of time.
@@ -91,6 +92,7 @@ The proofs take the currents, and the time that a curve gives for one, as the li
 - That each device is given the right current at the right time, that each verdict starts from what was live at that instant, the lengths of clearing, dead and reclaim times, and when an arc goes out. Generated lessons are compared with a model that counts every microsecond, on the order, time and values of every event, and on every reading and outage.
 - That a verdict stands until its device next trips, which of `fault` and `switched_off` is given when both apply, and `will_reclose`.
 - That grading is a fair way to lay blame. In generated storms, a search has to find other devices to open that leave each blamed customer lit.
+- That after a single fault, the customers reported as cut off too soon are just the dark ones who end up lit when it's played again with perfectly graded devices.
 - That slicing time differently changes nothing.
 - The C interface, by hosts/c/tests.c.
 

@@ -8,9 +8,12 @@ part src/engine, src/outages, src/rules
 import ./src/currents { fault_currents }
 import ./src/device { Device }
 import ./src/event { Event, Happening, Trip }
-import ./src/fault { ActiveFault, Fault }
+import ./src/fault { ActiveFault, Fault, NumberedFault }
 import ./src/gear { Gear, Operation, Position }
-import ./src/grading { Scene, Verdict, closed_if_graded, judge, would_stay_lit }
+import ./src/grading {
+  Scene, Verdict, closed_if_graded, is_live_beyond, judge, lists_reclosings,
+  would_clear_by_reclosing, would_stay_lit,
+}
 import ./src/network { Network, Section, has_closed_path, is_fed_through }
 import ./src/problem { Problem }
 import ./src/timer { Progress, Time, end_of_time, full_progress }
@@ -50,8 +53,13 @@ pub type Simulation {
         and gear.attempts_used <= gear.device.attempts().size
     }
   }
+  // Each site knows how its faults ended, as the record has it.
+  claim every section, site in @sites { site.went_out == fault_endings(@record, section) }
   // Each verdict is true of the instant that it judged.
   claim every section, site in @sites { site.verdict.is_fair(@network, section) }
+  claim every site in @sites {
+    lists_reclosings(site.verdict.reclosings, @network, site.verdict.instant(), site.verdict.beaten)
+  }
   // The network and the settings never change, and the record only grows.
   claim every method {
     @network.sections == old @network.sections
@@ -87,6 +95,8 @@ pub type Simulation {
 type Site {
   gear: Gear? = none,
   fault: ActiveFault? = none,
+  // For each fault that has ended here, true if it went out by itself and false if it was repaired.
+  went_out: List<Bool> = [],
   amps: Int = 0,
   is_live: Bool = true,
   // How its device's last trip was judged.
@@ -165,8 +175,8 @@ export fn Simulation.repair_fault(edit self, section: Int) fails Problem {
 
   if not @network.has(section) { fail :no_such_section(section) }
   if @sites[section].fault is none { fail :no_fault(section) }
-  @sites[section].fault = none
-  @finish_request(section, :fault_repaired)
+  @end_fault(section, went_out: false)
+  @play_what_follows()
 }
 
 // Opens a breaker or pulls a fuse. A recloser that was waiting to try again no longer will.

@@ -33,13 +33,18 @@ fn Simulation.play_until(edit self, until: Time) {
 
   while @next_event_at() is some(due) and due <= until {
     @now = due
-
-    // All that's due acts before any current changes, so in a tie both devices trip.
-    for section in 0..@sites.size { @act(section) }
-    @update_currents()
+    @play_instant()
   }
 
   @now = until
+}
+
+// All that's due acts before any current changes, so in a tie both devices trip.
+fn Simulation.play_instant(edit self) {
+  claim @knows_what_is_live()
+
+  for section in 0..@sites.size { @act(section) }
+  @update_currents()
 }
 
 fn Simulation.operate(edit self, section: Int, operation: Operation) fails Problem {
@@ -51,12 +56,31 @@ fn Simulation.operate(edit self, section: Int, operation: Operation) fails Probl
 
 // Records what the trainer just did, and plays whatever follows from it at once.
 fn Simulation.finish_request(edit self, section: Int, what: Happening) {
-  require what is not :tripped(_) | :reclosed(_) | :reclaimed
+  require what is not :tripped(_) | :reclosed(_) | :reclaimed | :fault_went_out | :fault_repaired
   claim @knows_what_is_live()
 
   @record.push(Event { at: @now, section, what })
+  @play_what_follows()
+}
+
+fn Simulation.play_what_follows(edit self) {
+  claim @knows_what_is_live()
+
   @update_currents()
   @play_until(@now)
+}
+
+fn Simulation.end_fault(edit self, section: Int, went_out: Bool) {
+  require 0 <= section < @sites.size
+
+  edit site = @sites[section]
+  site.fault = none
+  site.went_out.push(went_out)
+  @record.push(Event {
+    at: @now,
+    section,
+    what: if went_out { :fault_went_out } else { :fault_repaired },
+  })
 }
 
 fn Simulation.act(edit self, section: Int) {
@@ -68,13 +92,11 @@ fn Simulation.act(edit self, section: Int) {
     @has_faults_and_curves_of(scene) and scene.is_closed == @sites.map(site => site.is_live)
   }
 
-  edit site = @sites[section]
-  if site.fault?.goes_out_at is some(due) and due <= @now {
-    site.fault = none
-    @record.push(Event { at: @now, section, what: :fault_went_out })
+  if @sites[section].fault?.goes_out_at is some(due) and due <= @now {
+    @end_fault(section, went_out: true)
   }
 
-  edit gear = site.gear else return
+  edit gear = @sites[section].gear else return
   what = gear.act(@now) else return
   @record.push(Event { at: @now, section, what })
   if what is :tripped(_) { @judge_trip(section) }
@@ -141,15 +163,28 @@ fn Simulation.scene(self, take is_closed: List<Bool>) -> Scene {
   require is_closed.size == @sites.size
   claim result.is_closed == is_closed and @has_faults_and_curves_of(result)
 
-  // One pass fills both lists, since a large network's sites don't fit in the cache.
+  // One pass fills all the lists, since a large network's sites don't fit in the cache.
   var fault_milliohms = List<u32?>.filled(@sites.size, none)
   var opening_amps = List<Int?>.filled(@sites.size, none)
+  var longest_dead_times = List<Duration?>.filled(@sites.size, none)
+  var faults = List<NumberedFault>()
   for at, site in @sites {
-    if site.fault is some(active) { fault_milliohms[at] = active.fault.resistance_milliohms }
-    if site.gear is some(gear) { opening_amps[at] = gear.opening_amps() }
+    if site.fault is some(active) {
+      fault_milliohms[at] = active.fault.resistance_milliohms
+      faults.push(NumberedFault {
+        section: at,
+        number: site.went_out.size,
+        persistence: active.fault.persistence,
+      })
+    }
+
+    if site.gear is some(gear) {
+      opening_amps[at] = gear.opening_amps()
+      longest_dead_times[at] = gear.longest_dead_time(@now)
+    }
   }
 
-  Scene { is_closed, fault_milliohms, opening_amps }
+  Scene { is_closed, fault_milliohms, opening_amps, longest_dead_times, faults }
 }
 
 fn Simulation.closed_sections(self) -> List<Bool> { @sites.map(site => site.conducts()) }

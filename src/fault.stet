@@ -11,6 +11,9 @@ pub type Persistence =
 // A balanced three-phase fault, at the far end of a section.
 pub data Fault { resistance_milliohms: u32, persistence: Persistence = :permanent }
 
+// One fault among all those of a lesson. Its number is how many its section had had before it.
+pub data NumberedFault { section: Int, number: Int, persistence: Persistence }
+
 pub data ActiveFault { fault: Fault, goes_out_at: Duration? = none }
 
 // Tells the fault whether its section has a supply from now on.

@@ -67,6 +67,31 @@ pub fn Gear.opening_amps(self) -> Int? {
   @device.curve_after(@attempts_used).tripping_amps()
 }
 
+// The longest dead time among the attempts that it has left. It would lock out at a dead time that
+// never ends, so that attempt and those after it don't count.
+pub fn Gear.longest_dead_time(self, now: Time) -> Duration? {
+  claim every needed: Duration {
+    (result is some(longest) and needed <= longest) == any at, attempt in @device.attempts() {
+      @would_reach(at, now) and needed <= attempt.dead_time
+    }
+  }
+
+  var longest: Duration? = none
+  for attempt in @device.attempts()[@attempts_used..] {
+    if now + attempt.dead_time == end_of_time { break }
+    longest = max(longest else attempt.dead_time, attempt.dead_time)
+  }
+
+  longest
+}
+
+// Whether this attempt is still to come, and its dead time and those before it would all end.
+spec fn Gear.would_reach(self, last: Int, now: Time) -> Bool {
+  @attempts_used <= last and every at, attempt in @device.attempts() {
+    if @attempts_used <= at <= last { now + attempt.dead_time < end_of_time }
+  }
+}
+
 pub fn Gear.progress_at(self, now: Time) -> Progress {
   require @timer.since <= now
 

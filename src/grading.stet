@@ -2,18 +2,30 @@
 // done.
 
 import ./currents { fault_currents }
+import ./fault { NumberedFault }
 import ./network {
   Network, Section, feeding_is_transitive, has_closed_path, is_fed_through, opening_lights_nothing,
 }
 
 // What each section holds at one instant.
 pub data Scene {
-  is_closed: List<Bool>,
-  fault_milliohms: List<u32?>,
+  is_closed: List<Bool> = [],
+  fault_milliohms: List<u32?> = [],
   // The least current that would open its device in the end. Grading only counts a device as timing
   // from there up, since it's no use waiting for one that will never open.
-  opening_amps: List<Int?>,
-} where fault_milliohms.size == is_closed.size, opening_amps.size == is_closed.size
+  opening_amps: List<Int?> = [],
+  // The longest dead time that its device has left to try. Only a recloser has one.
+  longest_dead_times: List<Duration?> = [],
+  // Each fault that's there, and whether it's an arc.
+  faults: List<NumberedFault> = [],
+}
+  where fault_milliohms.size == is_closed.size,
+    opening_amps.size == is_closed.size,
+    longest_dead_times.size == is_closed.size,
+    every fault in faults { 0 <= fault.section < is_closed.size }
+
+// A recloser that would have put out every fault that was live beyond it.
+pub data Reclosing { recloser: Int, arcs: List<NumberedFault> }
 
 pub type Verdict {
   // The devices that it should have waited for. There are none if its section would have gone dark
@@ -22,9 +34,10 @@ pub type Verdict {
   // If it was too soon, the first open device on each branch below it. The verdict says nothing of
   // the customers beyond those, who were dark already.
   pub readonly already_open: List<Int> = [],
+  // The reclosers in `beaten` that would have brought their customers back.
+  pub readonly reclosings: List<Reclosing> = [],
   // The instant that was judged.
-  scene: ProofOnly<Scene> =
-    proof_only(Scene { is_closed: [], fault_milliohms: [], opening_amps: [] }),
+  scene: ProofOnly<Scene> = proof_only(Scene {}),
 }
 
 // The verdict of a device that has never tripped.
@@ -33,7 +46,9 @@ pub fn Verdict.blank() -> Verdict { Verdict {} }
 // Code can't compare the scene, which isn't there when it runs.
 pub Verdict is Equal {
   fn equals(self, other: Verdict) -> Bool {
-    @beaten == other.beaten and @already_open == other.already_open
+    @beaten == other.beaten
+      and @already_open == other.already_open
+      and @reclosings == other.reclosings
   }
 }
 
@@ -44,6 +59,62 @@ pub spec fn would_stay_lit(network: Network, scene: Scene, at: Int) -> Bool {
   scene.is_closed.size == network.sections.size
     and closed_if_graded(network, scene) returns _
     and has_closed_path(network.sections, closed_if_graded(network, scene), at)
+}
+
+pub spec fn is_live_beyond(
+  network: Network,
+  scene: Scene,
+  device: Int,
+  fault: NumberedFault,
+) -> Bool {
+  is_fed_through(network.sections, device, fault.section)
+    and has_closed_path(network.sections, scene.is_closed, fault.section)
+}
+
+// Whether a device has an attempt left that would put out every fault that's live beyond it.
+pub spec fn would_clear_by_reclosing(network: Network, scene: Scene, device: Int) -> Bool {
+  scene.longest_dead_times.get(device) is some(some(longest)) and every fault in scene.faults {
+    if is_live_beyond(network, scene, device, fault) {
+      fault.persistence is :transient(needed) and needed <= longest
+    }
+  }
+}
+
+spec fn has_just_faults_beyond(
+  faults: [NumberedFault],
+  network: Network,
+  scene: Scene,
+  device: Int,
+) -> Bool {
+  has_no_others = every fault in faults {
+    scene.faults.has(fault) and is_live_beyond(network, scene, device, fault)
+  }
+
+  has_no_others and every fault in scene.faults {
+    if is_live_beyond(network, scene, device, fault) { faults.has(fault) }
+  }
+}
+
+// Whether these are just the devices in `beaten` that would clear their faults by reclosing, each
+// with just those faults.
+pub spec fn lists_reclosings(
+  reclosings: [Reclosing],
+  network: Network,
+  scene: Scene,
+  beaten: [Int],
+) -> Bool {
+  has_no_others = every found in reclosings {
+    beaten.has(found.recloser)
+      and network.has(found.recloser)
+      and would_clear_by_reclosing(network, scene, found.recloser)
+      and has_just_faults_beyond(found.arcs, network, scene, found.recloser)
+  }
+
+  has_no_others and every device in beaten {
+    if would_clear_by_reclosing(network, scene, device) {
+      any found in reclosings { found.recloser == device }
+    }
+  }
 }
 
 // Whether the verdict tells the truth about a section that's fed through the device that tripped.
@@ -68,6 +139,7 @@ pub spec fn Verdict.is_fair(self, network: Network, tripped: Int) -> Bool {
 pub fn judge(network: Network, tripped: Size, scene: Scene) -> Verdict {
   require scene.is_closed.size == network.sections.size, tripped < network.sections.size
   claim identical(result.scene, scene) and result.is_fair(network, tripped)
+  claim lists_reclosings(result.reclosings, network, scene, result.beaten)
 
   // It was too soon just if its section would have stayed lit, and a device below would have
   // opened.
@@ -99,6 +171,8 @@ pub fn judge(network: Network, tripped: Size, scene: Scene) -> Verdict {
     }
   }
 
+  verdict.reclosings = find_reclosings(network, scene, verdict.beaten)
+
   prove every at in 0..network.sections.size {
     if is_fed_through(network.sections, tripped, at) { verdict.accounts_for(network, tripped, at) }
   } by {
@@ -106,6 +180,45 @@ pub fn judge(network: Network, tripped: Size, scene: Scene) -> Verdict {
   }
 
   verdict
+}
+
+fn find_reclosings(network: Network, scene: Scene, beaten: [Int]) -> List<Reclosing> {
+  require scene.is_closed.size == network.sections.size
+  require every device in beaten { network.has(device) }
+  claim lists_reclosings(result, network, scene, beaten)
+
+  is_live = network.live_sections(scene.is_closed)
+  var reclosings = List<Reclosing>()
+  for at, recloser in beaten {
+    invariant lists_reclosings(reclosings, network, scene, beaten[..at])
+
+    longest = scene.longest_dead_times[recloser] else continue
+    arcs = live_faults_beyond(network, scene, is_live, recloser)
+    if arcs.all(arc => arc.persistence is :transient(needed) and needed <= longest) {
+      reclosings.push(Reclosing { recloser, arcs })
+    }
+  }
+
+  reclosings
+}
+
+fn live_faults_beyond(
+  network: Network,
+  scene: Scene,
+  is_live: [Bool],
+  device: Int,
+) -> List<NumberedFault> {
+  require is_live.size == network.sections.size == scene.is_closed.size
+  proved require every at, live in is_live {
+    live == has_closed_path(network.sections, scene.is_closed, at)
+  }
+
+  claim has_just_faults_beyond(result, network, scene, device)
+
+  is_below = sections_below(network, device)
+  scene.faults.filter(
+    fault => is_live[fault.section] and (fault.section == device or is_below[fault.section])
+  )
 }
 
 // Opens the timing devices that are nearest the faults, until none is timing. That can take several

@@ -4,7 +4,7 @@ part of breakers
 
 pub type Cause =
   // They're beyond a device that had to clear a fault, or should have, so better grading would have
-  // cut them off too. The fault may have gone since.
+  // cut them off too, and not brought them back by reclosing. The fault may have gone since.
   | fault
   // They're beyond a device that was opened by hand.
   | switched_off
@@ -28,13 +28,14 @@ export fn Simulation.outages(self) -> List<Outage> {
     == range_list(0, @customers.size).filter(customer => not @has_supply(customer))
 
   // Each has their nearest open device. They're cut off too soon just if no device on the way had
-  // to trip, should have tripped or is switched off, and none has closed since the verdict onto a
-  // fault that would keep them dark.
+  // to trip, should have tripped (unless it would be back by now) or is switched off, and none has
+  // closed since the verdict, or would have, onto a fault that would keep them dark.
   claim every outage in result {
     @customers.get(outage.customer) is some(section) and @explains(outage.cut, section)
   }
 
-  // Whoever is cut off too soon would have been left lit by the devices nearer the faults.
+  // Whoever is cut off too soon would have been left lit by the devices nearer the faults, or
+  // brought back by their reclosing.
   claim every outage in result {
     if outage.cut.cause is :too_soon {
       @customers.get(outage.customer) is some(section) and @is_to_blame(outage.cut.device, section)
@@ -106,17 +107,53 @@ fn Simulation.spared_sections(self) -> List<Bool> {
 
     if not site.trip_opens() { continue }
     if site.verdict.beaten.is_empty() { has_to_open.add(at) }
-    has_to_open.extend(site.verdict.beaten)
+    back = @reclosers_that_would_be_back(at)
+    has_to_open.extend(site.verdict.beaten.filter(below => not back.has(below)))
+    closed_since.add_all(back)
     closed_since.extend(site.verdict.already_open.filter(below => @conducts(below)))
   }
 
   is_spared = @clear_of(has_to_open)
   if closed_since.is_empty() { return is_spared }
 
-  // A device that has closed since a verdict may have brought back a fault that it didn't weigh.
+  // A device that has closed since a verdict, or would have, may bring in a fault that the verdict
+  // didn't weigh.
   was_judged = @clear_of(closed_since)
   would_be_lit = @network.live_sections(closed_if_graded(@network, @scene_without_haste()))
   List.filled_by(@sites.size, at => is_spared[at] and (was_judged[at] or would_be_lit[at]))
+}
+
+// Of the devices that this one beat, those that no longer count against their customers.
+fn Simulation.reclosers_that_would_be_back(self, tripped: Int) -> Set<Int> {
+  require 0 <= tripped < @sites.size
+  claim every device: Int { result.has(device) == @would_be_back(tripped, device) }
+
+  var reclosers = Set<Int>()
+  reclosings = @sites[tripped].verdict.reclosings
+  for at, found in reclosings {
+    invariant every device: Int {
+      if reclosers.has(device) { @would_be_back(tripped, device) }
+    }
+
+    invariant every done in 0..at {
+      if @would_be_back(tripped, reclosings[done].recloser) {
+        reclosers.has(reclosings[done].recloser)
+      }
+    }
+
+    site = @sites[found.recloser]
+    if site.conducts() and not site.trip_opens() and found.arcs.all(arc => @has_gone_out(arc)) {
+      reclosers.add(found.recloser)
+    }
+  }
+
+  reclosers
+}
+
+fn Simulation.has_gone_out(self, fault: NumberedFault) -> Bool {
+  claim result == @shows_going_out(fault)
+
+  @sites.get(fault.section)?.went_out.get(fault.number) == true
 }
 
 fn Simulation.conducts(self, section: Int) -> Bool {

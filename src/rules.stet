@@ -76,6 +76,18 @@ spec fn reclosings(record: [Event], section: Int) -> Int {
   }
 }
 
+// For each fault that the record shows ending on a section, whether it went out by itself.
+spec fn fault_endings(record: [Event], section: Int) -> [Bool] {
+  last = record.last() else return []
+  earlier = fault_endings(record[..record.size - 1], section)
+  if last.section != section { return earlier }
+  match last.what {
+    :fault_went_out => earlier + [true]
+    :fault_repaired => earlier + [false]
+    else => earlier
+  }
+}
+
 // ## Blame
 
 spec fn Simulation.feeds(self, top: Int, at: Int) -> Bool {
@@ -103,10 +115,38 @@ spec fn Simulation.tripped_too_soon(self, section: Int) -> Bool {
 
 // Whether a scene has each fault that's here now, and each device on the curve that it's using.
 spec fn Simulation.has_faults_and_curves_of(self, scene: Scene) -> Bool {
-  scene.is_closed.size == @sites.size and every at, site in @sites {
+  has_no_others = every fault in scene.faults { @is_here(fault) }
+  has_no_others and scene.is_closed.size == @sites.size and every at, site in @sites {
     scene.fault_milliohms[at] == site.fault?.fault.resistance_milliohms
       and scene.opening_amps[at] == site.gear?.opening_amps()
+      and scene.longest_dead_times[at] == site.gear?.longest_dead_time(@now)
+      and (site.fault is none or any fault in scene.faults { fault.section == at })
   }
+}
+
+spec fn Simulation.is_here(self, fault: NumberedFault) -> Bool {
+  @sites.get(fault.section) is some(site)
+    and site.fault?.fault.persistence == fault.persistence
+    and site.went_out.size == fault.number
+}
+
+// Whether the record shows that this very fault went out by itself.
+spec fn Simulation.shows_going_out(self, fault: NumberedFault) -> Bool {
+  @network.has(fault.section) and fault_endings(@record, fault.section).get(fault.number) == true
+}
+
+// Whether a device that this one beat would have put out the faults that were live beyond it by
+// reclosing, the record shows that each has gone out by itself, and the device is closed.
+spec fn Simulation.would_be_back(self, tripped: Int, device: Int) -> Bool {
+  verdict = @sites.get(tripped)?.verdict else return false
+  then = verdict.instant()
+  verdict.beaten.has(device)
+    and would_clear_by_reclosing(@network, then, device)
+    and not @is_open(device)
+    and not @trip_opens(device)
+    and every fault in then.faults {
+      if is_live_beyond(@network, then, device, fault) { @shows_going_out(fault) }
+    }
 }
 
 spec fn Simulation.would_be_lit_now(self, section: Int) -> Bool {
@@ -114,33 +154,38 @@ spec fn Simulation.would_be_lit_now(self, section: Int) -> Bool {
 }
 
 // Whether this device tripped too soon, and the devices nearer the faults would have left the
-// section lit. If it was already dark when the device tripped, they'd have to leave it lit now.
+// section lit, or brought it back by reclosing. In that case, or if it was already dark when the
+// device tripped, they'd have to leave it lit now.
 spec fn Simulation.is_to_blame(self, device: Int, section: Int) -> Bool {
   if not (@tripped_too_soon(device) and @feeds(device, section)) { return false }
   then = @sites[device].verdict.instant()
-  if has_closed_path(@network.sections, then.is_closed, section) {
-    would_stay_lit(@network, then, section)
-  } else {
-    @would_be_lit_now(section)
+  if not has_closed_path(@network.sections, then.is_closed, section) {
+    return @would_be_lit_now(section)
   }
+
+  all_would_be_back = every below in @sites[device].verdict.beaten {
+    if @feeds(below, section) { @would_be_back(device, below) }
+  }
+
+  would_stay_lit(@network, then, section) or (all_would_be_back and @would_be_lit_now(section))
 }
 
 // Whether the verdict on a trip says that this device had to open, or should have.
 spec fn Simulation.needs_open(self, tripped: Int, device: Int) -> Bool {
   @trip_opens(tripped)
     and if @tripped_too_soon(tripped) {
-      @sites[tripped].verdict.beaten.has(device)
+      @sites[tripped].verdict.beaten.has(device) and not @would_be_back(tripped, device)
     } else {
       device == tripped
     }
 }
 
-// Whether this device was already open at a hasty trip, and has closed since.
+// Whether this device was already open at a hasty trip and has closed since, or would have opened
+// and closed again.
 spec fn Simulation.has_closed_since(self, tripped: Int, device: Int) -> Bool {
-  @trip_opens(tripped)
-    and @sites[tripped].verdict.already_open.has(device)
-    and 0 <= device < @sites.size
-    and not @is_open(device)
+  if not @trip_opens(tripped) { return false }
+  was_open = @sites[tripped].verdict.already_open.has(device) and 0 <= device < @sites.size
+  (was_open and not @is_open(device)) or @would_be_back(tripped, device)
 }
 
 spec fn Simulation.is_spared(self, section: Int) -> Bool {
