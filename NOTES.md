@@ -12,6 +12,7 @@ None.
 6. A lesson plays out the same way however the trainer slices its time.
 7. A request that's refused changes nothing.
 8. A trip that never opens anything changes no customer's cause, whatever its verdict was.
+9. Every valid network and setting is accepted. There's no limit on a curve's points, a recloser's attempts or the length of a delay.
 
 ## Other rules
 - Networks are radial. There may be several sources, but each section has one feed, so a lesson can't back-feed a branch.

@@ -14,7 +14,7 @@ import ./src/grading {
   Scene, Verdict, closed_if_graded, is_live_beyond, judge, lists_reclosings,
   would_clear_by_reclosing, would_stay_lit,
 }
-import ./src/network { Network, Section, has_closed_path, is_fed_through }
+import ./src/network { Network, Section, has_closed_path, is_fed_through, is_radial_network }
 import ./src/problem { Problem }
 import ./src/timer { Progress, Time, end_of_time, full_progress }
 
@@ -111,6 +111,12 @@ fn Site.conducts(self) -> Bool {
 // the section of each customer, who is known by their position in that list.
 export fn Simulation.new(sections: [Section], devices: [Device], customers: [Int]) -> Simulation
     fails Problem {
+  // Every valid network and setting is accepted, and no other.
+  claim succeeds
+    == (is_radial_network(sections)
+      and can_be_fitted(devices, sections.size)
+      and every section in customers { 0 <= section < sections.size })
+
   claim if succeeds {
     result.network.sections == sections and result.customers == customers
   }
@@ -129,7 +135,12 @@ export fn Simulation.new(sections: [Section], devices: [Device], customers: [Int
   }
 
   var sites = List.filled(sections.size, Site {})
-  for device in devices {
+  for at, device in devices {
+    invariant can_be_fitted(devices[..at], sections.size)
+    invariant every section, site in sites {
+      (site.gear is not none) == any earlier in 0..at { devices[earlier].section == section }
+    }
+
     if not network.has(device.section) { fail :no_such_section(device.section) }
     if sites[device.section].gear is not none { fail :two_devices(device.section) }
     sites[device.section].gear = Gear.new(device)

@@ -689,3 +689,27 @@ test "a recloser that's switched off keeps its customers dark for that" {
   simulation.close_device(feeder)
   expect simulation.causes_at(1s) == all_too_soon
 }
+
+// ## Large settings
+
+test "a fuse with thirty points and a recloser with six attempts are accepted, and work" {
+  points = List.filled_by(30, at => Point { amps: u32(100 * (at + 1)), time: (30 - at) * 10ms })
+  makers_fuse = Device {
+    section: town,
+    mechanism: :fuse(Fuse { cooling_time: 0s }),
+    curve: :points(points),
+    clearing_time: 1s,
+  }
+
+  var simulation =
+    Simulation.new(rural, [makers_fuse, feeder_recloser([1s; 6])], [busbar, feeder, spur, town])
+  simulation.apply_fault(town, dead_short)
+  simulation.advance(2s)
+  expect simulation.events().first_where(event => event.what is :tripped(_))?.at == 10ms
+  expect simulation.operations() == [(1010ms, town, :blown)]
+
+  simulation.apply_fault(feeder, dead_short)
+  simulation.advance(1h)
+  expect simulation.count_reclosings(feeder) == 6
+  expect simulation.operations().last() == (10_450ms, feeder, :locked_out)
+}

@@ -31,8 +31,30 @@ pub type Curve =
   | points(List<Point>)
   | iec(IecCurve)
 
+// Whether a trainer may supply this curve. It may have any number of points.
+pub spec fn Curve.is_allowed(self) -> Bool {
+  match self {
+    :points(points) => points.size > 0
+      and (every point in points { point.amps > 0 and point.time > 0s })
+      and every at in 1..points.size {
+        points[at - 1].amps <= points[at].amps and points[at - 1].time >= points[at].time
+      }
+    :iec(iec) => iec.pickup_amps > 0
+      and (if iec.high_set is some(point) {
+        point.amps > iec.pickup_amps and point.time > 0s
+      } else {
+        true
+      })
+      and iec.formula(Int(iec.pickup_amps) + 1) is not none
+      and iec.formula(Int.max_value()) is some(fastest)
+      and fastest > 0s
+  }
+}
+
 // A curve that rises would have a worse fault take longer to clear, and so is taken for a typo.
 pub fn Curve.is_valid(self) -> Bool {
+  claim result == @is_allowed()
+
   match self {
     :points(points) => {
       for at, point in points {

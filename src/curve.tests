@@ -102,3 +102,11 @@ test "a device trips from the least current whose time isn't never" {
 test "more current never takes longer on an IEC curve" (iec: IecCurve, a: u32, b: u32) {
   if iec.is_valid() { expect_no_slower(:iec(iec), a, b) }
 }
+
+// The claim on `is_valid` shares the formula with it, so this checks that real settings get
+// through.
+test "a relay with any usual pickup and multiplier is accepted" (amps: u16, hundredths: u8) {
+  pickup_amps = u32(amps) + 1
+  multiplier = F64(Int(hundredths) + 1) / 100.0
+  expect Curve.iec(IecCurve { shape: each(Shape.all), pickup_amps, multiplier }).is_valid()
+}

@@ -44,7 +44,23 @@ pub data Device {
   clearing_time: Duration,
 }
 
+// Whether a trainer may supply these settings. No delay is too long, and a recloser may have any
+// number of attempts.
+pub spec fn Device.is_allowed(self) -> Bool {
+  @curve.is_allowed() and @clearing_time >= 0s and match @mechanism {
+    :fuse(fuse) => fuse.cooling_time >= 0s
+    :relay(relay) => relay.reset_time >= 0s
+    :recloser(recloser) => recloser.reset_time >= 0s
+      and recloser.reclaim_time > 0s
+      and every attempt in recloser.attempts {
+        attempt.curve.is_allowed() and attempt.dead_time > 0s
+      }
+  }
+}
+
 pub fn Device.check(self) fails Problem {
+  claim succeeds == @is_allowed()
+
   if not @curve.is_valid() { fail :bad_curve(@section) }
   (:unwinds(fading_time) | :cools(fading_time)) = @fading()
   if @clearing_time < 0s or fading_time < 0s { fail :bad_delay(@section) }

@@ -46,6 +46,7 @@ pub type Gear {
   claim @timer.curve_time == @device.curve_after(@attempts_used).time_at(@amps)
 
 pub fn Gear.new(device: Device) -> Gear fails Problem {
+  claim succeeds == device.is_allowed()
   claim if succeeds { result.position is :closed and result.timer.head_start == 0 }
 
   device.check()

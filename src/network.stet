@@ -23,7 +23,20 @@ pub type Network { pub readonly sections: List<Section> }
     if section.feed is :section(above) { 0 <= above < at }
   }
 
+// Whether each section is fed by an earlier one, or by a source with a voltage and an impedance.
+pub spec fn is_radial_network(sections: [Section]) -> Bool {
+  every at, section in sections {
+    match section.feed {
+      :section(above) => 0 <= above < at
+      :source_volts(volts) => volts > 0
+        and (section.impedance.resistance_milliohms > 0
+          or section.impedance.reactance_milliohms > 0)
+    }
+  }
+}
+
 pub fn Network.new(sections: [Section]) -> Network fails Problem {
+  claim succeeds == is_radial_network(sections)
   claim if succeeds { result.sections == sections }
 
   for at, section in sections {

@@ -2,6 +2,15 @@
 
 part of breakers
 
+// Whether each device has good settings, and a section of its own.
+spec fn can_be_fitted(devices: [Device], section_count: Int) -> Bool {
+  every at, device in devices {
+    device.is_allowed()
+      and 0 <= device.section < section_count
+      and every earlier in 0..at { devices[earlier].section != device.section }
+  }
+}
+
 spec fn device_on(sites: [Site], section: Int) -> Device? { sites.get(section)?.gear?.device }
 
 spec fn Simulation.position_at(self, section: Int) -> Position? {
