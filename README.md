@@ -76,8 +76,8 @@ int main(void) {
 - **A recloser never exceeds its allowed attempts** between one `reclaimed` event and the next, and doesn't reclaim while it's open or timing.
 - **The customers reported dark are exactly those with no closed path to a source,** in `dark_customers`, in `outages` and in a `reading`'s `is_live`.
 - **A customer is reported as cut off too soon only if the devices nearer the faults would have left them lit, or brought them back by reclosing.** That's judged at the instant when their nearest open device tripped, or if they were already dark then, on the network as it is now with the hasty devices closed. "Would have" means opening only devices that are timing with no other timing beyond them, until none is timing. A device that would never open doesn't count as timing. And a dark customer is reported that way unless a device on their path had to trip, should have tripped, is switched off, or was already open at a hasty trip.
-- **A recloser that should have tripped stops counting against its customers** exactly while it's closed, every fault that was live beyond it at the hasty trip was an arc that one of its remaining dead times would outlast, and the record shows each of those going out by itself. That's what "brought them back" means. Its customers are then judged on the network as it is now, like those who were already dark.
-- **A trip that never opens anything changes no customer's cause.** Above, only a trip that has opened its device, or is going to, counts as one.
+- **A recloser that should have tripped stops counting against its customers** exactly while it's closed, every fault that was live beyond it at the hasty trip was an arc that needs no more than a dead time that it had left (short of any that never ends), and the record shows each of those going out by itself. A repair is recorded as a repair. That's what "brought them back" means. Its customers are then judged on the network as it is now, like those who were already dark.
+- **A trip that never opens anything has no bearing on who is reported as cut off too soon.** Above, only a trip that has opened its device, or is going to, counts as one.
 - **`new` accepts every valid network and setting, and nothing else.** Each section is fed by an earlier one, or by a source with a voltage and an impedance. Devices and customers are on sections that are there, with at most one device on each. No delay is negative, and no dead time or reclaim time is zero. A curve has one or more points, with currents that don't fall and times that don't rise, all above zero. An IEC curve has a pickup, any high set is above that and takes some time, and its formula's times are above zero and fit on the clock.
 - A request that's refused changes nothing. The claims on moving the clock, placing or repairing a fault and working a device say exactly when each is accepted.
 - The settings never change. The record only grows, and is in order of time.
@@ -94,6 +94,7 @@ The proofs take the currents, and the time that a curve gives for one, as the li
 - That a verdict stands until its device next trips, which of `fault` and `switched_off` is given when both apply, and `will_reclose`.
 - That grading is a fair way to lay blame. In generated storms, a search has to find other devices to open that leave each blamed customer lit.
 - That after a single fault, the customers reported as cut off too soon are just the dark ones who end up lit when it's played again with perfectly graded devices.
+- That a device which never opens changes nothing else in an outage, by playing lessons with and without it.
 - That slicing time differently changes nothing.
 - The C interface, by hosts/c/tests.c.
 

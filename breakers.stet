@@ -184,6 +184,11 @@ export fn Simulation.apply_fault(edit self, section: Int, fault: Fault) fails Pr
 export fn Simulation.repair_fault(edit self, section: Int) fails Problem {
   claim succeeds == (old self).has_fault(section)
 
+  // A repair is never taken for an arc going out.
+  claim if succeeds {
+    @record.get((old @record).size) == Event { at: old @now, section, what: :fault_repaired }
+  }
+
   if not @network.has(section) { fail :no_such_section(section) }
   if @sites[section].fault is none { fail :no_fault(section) }
   @end_fault(section, went_out: false)
