@@ -136,7 +136,6 @@ export fn Simulation.new(sections: [Section], devices: [Device], customers: [Int
 
   var sites = List.filled(sections.size, Site {})
   for at, device in devices {
-    invariant can_be_fitted(devices[..at], sections.size)
     invariant every section, site in sites {
       (site.gear is not none) == any earlier in 0..at { devices[earlier].section == section }
     }

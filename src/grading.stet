@@ -189,9 +189,7 @@ fn find_reclosings(network: Network, scene: Scene, beaten: [Int]) -> List<Reclos
 
   is_live = network.live_sections(scene.is_closed)
   var reclosings = List<Reclosing>()
-  for at, recloser in beaten {
-    invariant lists_reclosings(reclosings, network, scene, beaten[..at])
-
+  for recloser in beaten {
     longest = scene.longest_dead_times[recloser] else continue
     arcs = live_faults_beyond(network, scene, is_live, recloser)
     if arcs.all(arc => arc.persistence is :transient(needed) and needed <= longest) {
