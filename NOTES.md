@@ -1,10 +1,10 @@
 # Notes
 
 ## Open questions
-None.
+1. Should a recloser's later attempts be forecast, when deciding whether it would have locked out? Suppose that its earth element is due first at a hasty trip, the arc needs its second dead time, and its sensitive element would beat the first attempt's slower earth curve. It would really have locked out. The ticket only looks at the hasty trip, so for now its customers are cut off too soon once the arc is out.
 
 ## Rules that must always hold
-1. A device trips only after its own curve has been satisfied, counting the heat or timing that it remembers.
+1. A device trips only when one element has satisfied its own curve, on its own current, counting the heat or timing that it remembers.
 2. A blown fuse stays blown until it's replaced.
 3. A recloser never exceeds its allowed attempts.
 4. The customers reported dark are exactly those with no closed path to a source.
@@ -13,15 +13,23 @@ None.
 7. A request that's refused changes nothing.
 8. A trip that never opens anything changes no customer's cause, whatever its verdict was.
 9. Every valid network and setting is accepted. There's no limit on a curve's points, a recloser's attempts or the length of a delay.
+10. What a sensitive trip opens stays open until it's closed by hand.
+11. A lesson with no earth fault plays the same way whatever its earth settings.
 
 ## Other rules
 - Networks are radial. There may be several sources, but each section has one feed, so a lesson can't back-feed a branch.
-- Every fault is balanced three-phase, and every device opens all three phases. Customers' load current is left out, as is usual in a fault study.
+- A fault is three-phase or to earth. A three-phase fault has its resistance in each phase, and doesn't touch earth. An earth fault joins one phase to earth through its resistance, and it's always the same phase.
+- Live faults of both kinds make one circuit, of three phase wires and the earth return. A section's current is the largest of its three phases', and its earth current is the one in its earth return. Customers' load current is left out, as is usual in a fault study.
+- Every device opens all three phases. Its phase element times on the section's current. A relay or a recloser may also have an earth element and a sensitive element, which time on the earth current.
+- Each element has its own progress, which unwinds by the device's reset time. The first to run out trips the device. In a tie, sensitive comes before earth, and earth before phase. One that runs out while the breaker is already opening trips nothing.
+- Each element picks up and drops out by itself, and one device's are recorded in the order phase, earth, sensitive. None is recorded from when the device trips or is opened until it closes again. An element that a device lacks reads as at rest.
+- An attempt uses its own earth curve if it has one, and otherwise the device's. If only an attempt has one, the earth element times during that attempt alone. The sensitive curve is the same throughout, and all elements share one count of attempts.
+- A sensitive trip locks a recloser out, whatever attempts it has left, and its count stays as it was.
 - A current whose curve time is T uses up 1/T of the curve in each unit of time. Currents are rounded to the nearest amp, T to the nearest microsecond, and trips up to the next one.
 - A change of curve time may cost a microsecond (or more, if T is many minutes), and so break an exact tie, since the share that's been used is rounded down to a billionth.
 - Below its pickup, a fuse cools exponentially and a relay unwinds steadily, whatever current still flows. A device that has tripped remembers that too, so it's quicker if it's closed again soon.
 - Devices that fall due in the same microsecond all act, and are recorded in the order of their sections. So a relay that runs out just as the fuse below it clears still trips.
-- A trip is too soon if its section would have stayed live, had the timing devices nearest the faults opened first. Backing up a device that can't see the fault isn't too soon. Nor is backing up one that will never open, because its clearing time, or its curve's time at that current, is `end_of_time`.
+- A trip is too soon if its section would have stayed live, had the timing devices nearest the faults opened first. A device counts as timing if any of its elements would open it in the end. Backing up a device that can't see the fault isn't too soon. Nor is backing up one that will never open, because its clearing time, or its curve's time at that current, is `end_of_time`.
 - A backup should wait for any device that would open in the end, however slowly.
 - A fuse-saving trip is too soon, though a recloser's fast curve is meant to beat the fuse. Its healthy customers are reported that way, with `will_reclose`.
 - A trip is judged on the network and the faults as they are at that instant. The verdict stands while the device stays open. A later fault doesn't change it, even one on the customer's own section, though it counts for the customers who are judged on the faults as they are now (below).
@@ -29,10 +37,12 @@ None.
 - A recloser that a hasty device should have waited for stops counting against the customers beyond it while all of these hold. A fuse or a relay never stops counting, since it doesn't come back by itself.
   - Every fault that was live beyond it at the hasty trip was an arc, and has since gone out by itself. Repairing one doesn't count, and nor does a later arc in its place.
   - At that trip it had an attempt left whose dead time is at least as long as each of those arcs needs, whatever its curves. Attempts from a dead time that would never end onward don't count.
+  - If it has a sensitive element, and an earth fault was live beyond it at that trip, then its phase or earth element had tripped it, or was due to trip it first at the currents of that instant. If no element was due, neither was first.
+  - It wasn't already opening on a sensitive trip, even for an earth fault that had gone by then. It was bound to lock out, so rule 5 forbids the blame.
   - It is closed. If it tripped too, that means once it has closed again.
 - A customer beyond such a recloser is judged on the faults as they are now. So is one who was already dark at a hasty trip, behind a device that has closed since. They're cut off too soon only if they'd be lit with the hasty devices closed and the timing devices nearest the faults opening first.
 - Of the open devices that had to trip or were opened by hand, the one nearest the customer gives the cause. So a customer behind a blown fuse is dark for `fault`, even if the incomer is switched off too. With no such device, a customer beyond one that should have tripped is dark for `fault`.
-- A recloser gets its attempts back only after it has been closed, live and below the pickup of all its curves for its whole reclaim time. Closing it by hand gives none back, so after a lockout it trips once and locks out again.
+- A recloser gets its attempts back only after it has been closed, live and below the pickup of every curve of every element for its whole reclaim time. Closing it by hand gives none back, so once they're all used it trips once and locks out again.
 - Reclosers may keep trying for ever, as real ones would. If two permanent faults each hold the other's current below a recloser's pickup for its whole reclaim time, the reclosers keep earning fresh attempts, and the record grows for as long as the lesson is played.
 - A recloser may be closed by hand during its dead time, which uses no attempt. One whose next dead time would never end locks out instead.
-- Dead shorts with no impedance between them share the current equally.
+- Dead shorts share current as if each had the same tiny resistance.
