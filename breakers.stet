@@ -5,10 +5,10 @@ must only panic explicitly
 
 part src/engine, src/outages, src/rules
 
-import ./src/currents { fault_currents }
+import ./src/currents { Current, fault_currents }
 import ./src/device { Device }
 import ./src/event { Event, Happening, Trip }
-import ./src/fault { ActiveFault, Fault, NumberedFault }
+import ./src/fault { ActiveFault, Fault, NumberedFault, Shunt }
 import ./src/gear { Gear, Operation, Position }
 import ./src/grading {
   Scene, Verdict, closed_if_graded, is_live_beyond, judge, lists_reclosings,
@@ -97,7 +97,7 @@ type Site {
   fault: ActiveFault? = none,
   // For each fault that has ended here, true if it went out by itself and false if it was repaired.
   went_out: List<Bool> = [],
-  amps: Int = 0,
+  current: Current = Current {},
   is_live: Bool = true,
   // How its device's last trip was judged.
   verdict: Verdict = Verdict.blank(),
@@ -249,7 +249,15 @@ export fn Simulation.dark_customers(self) -> List<Int> {
 }
 
 // What the diagram shows for a section.
-pub data Reading { is_live: Bool, amps: Int, has_fault: Bool, device: DeviceReading? }
+pub data Reading {
+  is_live: Bool,
+  // The largest of its three phases' currents.
+  amps: Int,
+  has_fault: Bool,
+  device: DeviceReading?,
+  // The current in its earth return.
+  earth_amps: Int = 0,
+}
 
 pub data DeviceReading { position: Position, progress: Progress, attempts_used: Size }
 
@@ -265,5 +273,6 @@ export fn Simulation.reading(self, section: Int) -> Reading fails Problem {
     attempts_used: gear.attempts_used,
   })
 
-  Reading { is_live: site.is_live, amps: site.amps, has_fault: site.fault is not none, device }
+  Current { amps, earth_amps } = site.current
+  Reading { is_live: site.is_live, amps, earth_amps, has_fault: site.fault is not none, device }
 }

@@ -1,13 +1,35 @@
-// Works out the current in each section, for any number of balanced three-phase faults at once.
-// It reduces each branch to one impedance on the way up to its source, and shares the current out
-// on the way back down.
+// Works out the currents in each section, for any number of faults at once.
 
+import ./complex { Complex, ohms, zero }
+import ./fault { Shunt }
 import ./network { Impedance, Network }
+import ./unbalanced { unbalanced_amps }
 
-// Returns the amps in each section, to the nearest one. `fault_milliohms` has the resistance of the
-// fault on each section, if there is one.
-pub fn fault_currents(network: Network, is_closed: [Bool], fault_milliohms: [u32?]) -> List<Int> {
-  require is_closed.size == network.sections.size, fault_milliohms.size == network.sections.size
+// The largest of a section's three phase currents, and the current in its earth return.
+pub data Current { amps: Int = 0, earth_amps: Int = 0 }
+
+// Returns each section's currents, to the nearest amp. `shunts` has the fault on each section, if
+// there is one.
+pub fn fault_currents(network: Network, is_closed: [Bool], shunts: [Shunt?]) -> List<Current> {
+  require is_closed.size == network.sections.size, shunts.size == network.sections.size
+  claim result.size == network.sections.size
+
+  if not shunts.any(shunt => shunt is some(found) and found.kind is :earth) {
+    return balanced_amps(network, is_closed, shunts).map(amps => Current { amps: rounded(amps) })
+  }
+
+  unbalanced_amps(network, is_closed, shunts)
+    .map(((amps, earth_amps)) => Current { amps: rounded(amps), earth_amps: rounded(earth_amps) })
+}
+
+fn rounded(amps: F64) -> Int {
+  amps.round().to_int() else panic("a source's impedance limits its current")
+}
+
+// With only three-phase faults, one phase stands for all, which is much quicker. This reduces each
+// branch to one impedance on the way up to its source, and shares the current out on the way down.
+fn balanced_amps(network: Network, is_closed: [Bool], shunts: [Shunt?]) -> List<F64> {
+  require is_closed.size == network.sections.size, shunts.size == network.sections.size
   claim result.size == network.sections.size
 
   sections = network.sections
@@ -16,7 +38,7 @@ pub fn fault_currents(network: Network, is_closed: [Bool], fault_milliohms: [u32
   // The impedance looking into each section. It's none if no closed path leads on to a fault.
   var branch_ohms = List<Complex?>.filled(sections.size, none)
   for at, section in reverse sections {
-    if fault_milliohms[at] is some(resistance_milliohms) {
+    if shunts[at]?.milliohms is some(resistance_milliohms) {
       fault_ohms = ohms(Impedance { resistance_milliohms, reactance_milliohms: 0 })
       ends[at].connect(fault_ohms, dead_shorts: 1.0)
     }
@@ -37,7 +59,7 @@ pub fn fault_currents(network: Network, is_closed: [Bool], fault_milliohms: [u32
     }
   }
 
-  amps.map(exact => exact.round().to_int() else panic("a source's impedance limits its current"))
+  amps
 }
 
 // The paths to faults that leave the far end of a section, in parallel. One with no impedance at
@@ -62,25 +84,3 @@ fn Junction.share_of(self, path: Complex, dead_shorts: F64) -> F64 {
   if @dead_shorts == 0.0 { return path.inverse().magnitude() / @admittance.magnitude() }
   if path == zero { dead_shorts / @dead_shorts } else { 0.0 }
 }
-
-type Complex { real: F64, imaginary: F64 }
-
-const zero = Complex { real: 0.0, imaginary: 0.0 }
-
-fn ohms(impedance: Impedance) -> Complex {
-  Complex {
-    real: F64(impedance.resistance_milliohms) / 1000.0,
-    imaginary: F64(impedance.reactance_milliohms) / 1000.0,
-  }
-}
-
-fn Complex.plus(self, other: Complex) -> Complex {
-  Complex { real: @real + other.real, imaginary: @imaginary + other.imaginary }
-}
-
-fn Complex.inverse(self) -> Complex {
-  square = @real * @real + @imaginary * @imaginary
-  Complex { real: @real / square, imaginary: -@imaginary / square }
-}
-
-fn Complex.magnitude(self) -> F64 { @real.hypot(@imaginary) }

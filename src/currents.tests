@@ -1,9 +1,16 @@
 import random
 import ./mesh { mesh_currents }
 import ./network { Feed, Section }
+import ./samples { three_phase }
 
 fn line(feed: Feed, resistance_milliohms: u32, reactance_milliohms: u32) -> Section {
   Section { feed, impedance: Impedance { resistance_milliohms, reactance_milliohms } }
+}
+
+fn three_phase_amps(network: Network, is_closed: [Bool], milliohms: [u32?]) -> List<Int> {
+  currents = fault_currents(network, is_closed, milliohms.map(fault => fault.map(three_phase)))
+  expect currents.all(current => current.earth_amps == 0)
+  currents.map(current => current.amps)
 }
 
 // 11 kV is 6,351 V on each phase.
@@ -12,40 +19,41 @@ const source = line(:source_volts(11_000), 0, 1000)
 test "one fault draws the phase voltage over the impedance of its path" {
   network = Network.new([source, line(:section(0), 3000, 3000), line(:section(0), 1, 1)])
   closed = [true; 3]
-  expect fault_currents(network, closed, [0, none, none]) == [6351, 0, 0]
-  expect fault_currents(network, closed, [none, 0, none]) == [1270, 1270, 0]   // 3 + 4j ohms
-  expect fault_currents(network, closed, [none, 4500, none]) == [747, 747, 0]  // 7.5 + 4j ohms
-  expect fault_currents(network, [true, false, true], [none, 0, none]) == [0, 0, 0]
+  expect three_phase_amps(network, closed, [0, none, none]) == [6351, 0, 0]
+  expect three_phase_amps(network, closed, [none, 0, none]) == [1270, 1270, 0]   // 3 + 4j ohms
+  expect three_phase_amps(network, closed, [none, 4500, none]) == [747, 747, 0]  // 7.5 + 4j ohms
+  expect three_phase_amps(network, [true, false, true], [none, 0, none]) == [0, 0, 0]
 }
 
 test "each source drives its faults at its own voltage" {
   network =
     Network.new([source, line(:source_volts(22_000), 0, 1000), line(:section(1), 3000, 3000)])
-  expect fault_currents(network, [true; 3], [0, none, 0]) == [6351, 2540, 2540]
+  expect three_phase_amps(network, [true; 3], [0, none, 0]) == [6351, 2540, 2540]
 }
 
 test "a dead short starves the faults beyond it" {
   network = Network.new([source, line(:section(0), 3000, 3000)])
-  expect fault_currents(network, [true, true], [0, 0]) == [6351, 0]
+  expect three_phase_amps(network, [true, true], [0, 0]) == [6351, 0]
 }
 
 test "dead shorts with nothing between them share the current equally" {
   network = Network.new([source, line(:section(0), 0, 0), line(:section(0), 0, 0)])
-  expect fault_currents(network, [true; 3], [none, 0, 0]) == [6351, 3175, 3175]
+  expect three_phase_amps(network, [true; 3], [none, 0, 0]) == [6351, 3175, 3175]
 }
 
 test "they do so however the sections between them branch" {
   bar = line(:section(0), 0, 0)
   network = Network.new([source, bar, bar, line(:section(2), 0, 0), line(:section(2), 0, 0)])
-  expect fault_currents(network, [true; 5], [none, 0, none, 0, 0]) == [6351, 2117, 4234, 2117, 2117]
+  expect three_phase_amps(network, [true; 5], [none, 0, none, 0, 0])
+    == [6351, 2117, 4234, 2117, 2117]
 }
 
 test "the largest and smallest currents fit" {
   most = u32.max_value()
   strong = Network.new([line(:source_volts(most), 1, 0)])
   weak = Network.new([line(:source_volts(1), most, most)])
-  expect fault_currents(strong, [true], [0]) == [2_479_700_523_929]
-  expect fault_currents(weak, [true], [most]) == [0]
+  expect three_phase_amps(strong, [true], [0]) == [2_479_700_523_929]
+  expect three_phase_amps(weak, [true], [most]) == [0]
 }
 
 data Drawn { above: u8, kilovolts: u8, resistance: u8, reactance: u8, fault: u8?, switch: u8 }
@@ -61,9 +69,9 @@ test "the currents agree with mesh analysis" (drawn: [Drawn; 10]) {
 
   is_closed = drawn.map(each => each.switch % 8 != 7)
   faults = drawn.map(each => each.fault.map(tenths => u32(tenths) * 100))
-  amps = fault_currents(Network.new(sections), is_closed, faults)
-  for at, exact in mesh_currents(sections, is_closed, faults) {
-    expect (F64(amps[at]) - exact).abs() < 0.501
+  amps = three_phase_amps(Network.new(sections), is_closed, faults)
+  for at, exact in mesh_currents(sections, is_closed, faults.map(fault => fault.map(three_phase))) {
+    expect (F64(amps[at]) - exact.amps).abs() < 0.501
   }
 }
 
@@ -82,9 +90,10 @@ test "they agree where sections have no impedance, and most faults are dead shor
   }
 
   is_closed = List.filled_by(10, _ => rng.below(8) != 0)
-  amps = fault_currents(Network.new(sections), is_closed, faults)
-  scaled_faults = faults.map(fault => fault.map(milliohms => max(milliohms * scale, 1)))
+  amps = three_phase_amps(Network.new(sections), is_closed, faults)
+  scaled_faults =
+    faults.map(fault => fault.map(milliohms => three_phase(max(milliohms * scale, 1))))
   for at, exact in mesh_currents(scaled, is_closed, scaled_faults) {
-    expect (F64(amps[at]) - exact * F64(scale)).abs() < 0.501
+    expect (F64(amps[at]) - exact.amps * F64(scale)).abs() < 0.501
   }
 }

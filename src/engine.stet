@@ -132,16 +132,16 @@ fn Simulation.update_currents(edit self) {
 
   is_closed = @closed_sections()
   is_live = @network.live_sections(is_closed)
-  for section, amps in fault_currents(@network, is_closed, @fault_milliohms()) {
+  for section, current in fault_currents(@network, is_closed, @shunts()) {
     invariant every at, site in @sites {
       site.is_open() != is_closed[at] and (at >= section or site.is_live == is_live[at])
     }
 
-    @sense(section, amps, is_live[section])
+    @sense(section, current, is_live[section])
   }
 }
 
-fn Simulation.sense(edit self, section: Int, amps: Int, is_live: Bool) {
+fn Simulation.sense(edit self, section: Int, current: Current, is_live: Bool) {
   require 0 <= section < @sites.size
   claim @sites.size == (old @sites).size
   claim every at, site in @sites {
@@ -150,10 +150,10 @@ fn Simulation.sense(edit self, section: Int, amps: Int, is_live: Bool) {
   }
 
   edit site = @sites[section]
-  (site.amps, site.is_live) = (amps, is_live)
+  (site.current, site.is_live) = (current, is_live)
   if edit site.fault is some(fault) { fault.sense(@now, is_live) }
   edit gear = site.gear else return
-  if gear.sense(@now, amps, is_live) is some(what) {
+  if gear.sense(@now, current.amps, is_live) is some(what) {
     @record.push(Event { at: @now, section, what })
   }
 }
@@ -164,13 +164,13 @@ fn Simulation.scene(self, take is_closed: List<Bool>) -> Scene {
   claim result.is_closed == is_closed and @has_faults_and_curves_of(result)
 
   // One pass fills all the lists, since a large network's sites don't fit in the cache.
-  var fault_milliohms = List<u32?>.filled(@sites.size, none)
+  var shunts = List<Shunt?>.filled(@sites.size, none)
   var opening_amps = List<Int?>.filled(@sites.size, none)
   var longest_dead_times = List<Duration?>.filled(@sites.size, none)
   var faults = List<NumberedFault>()
   for at, site in @sites {
     if site.fault is some(active) {
-      fault_milliohms[at] = active.fault.resistance_milliohms
+      shunts[at] = active.fault.shunt()
       faults.push(NumberedFault {
         section: at,
         number: site.went_out.size,
@@ -184,11 +184,9 @@ fn Simulation.scene(self, take is_closed: List<Bool>) -> Scene {
     }
   }
 
-  Scene { is_closed, fault_milliohms, opening_amps, longest_dead_times, faults }
+  Scene { is_closed, shunts, opening_amps, longest_dead_times, faults }
 }
 
 fn Simulation.closed_sections(self) -> List<Bool> { @sites.map(site => site.conducts()) }
 
-fn Simulation.fault_milliohms(self) -> List<u32?> {
-  @sites.map(site => site.fault?.fault.resistance_milliohms)
-}
+fn Simulation.shunts(self) -> List<Shunt?> { @sites.map(site => site.fault?.fault.shunt()) }

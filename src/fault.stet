@@ -8,8 +8,24 @@ pub type Persistence =
   // It's an arc, which goes out once its section has been dead for this long without a break.
   | transient(Duration)
 
-// A balanced three-phase fault, at the far end of a section.
-pub data Fault { resistance_milliohms: u32, persistence: Persistence = :permanent }
+pub type FaultKind =
+  // It has its resistance in each phase, and doesn't touch earth.
+  | three_phase
+  // It joins one phase to earth through its resistance. That's always the same phase, so a lesson
+  // can't have earth faults on two different ones.
+  | earth
+
+// A fault at the far end of a section.
+pub data Fault {
+  resistance_milliohms: u32,
+  persistence: Persistence = :permanent,
+  kind: FaultKind = :three_phase,
+}
+
+// What a fault adds to the circuit.
+pub data Shunt { kind: FaultKind, milliohms: u32 }
+
+pub fn Fault.shunt(self) -> Shunt { Shunt { kind: @kind, milliohms: @resistance_milliohms } }
 
 // One fault among all those of a lesson. Its number is how many its section had had before it.
 pub data NumberedFault { section: Int, number: Int, persistence: Persistence }

@@ -2,7 +2,7 @@
 // done.
 
 import ./currents { fault_currents }
-import ./fault { NumberedFault }
+import ./fault { NumberedFault, Shunt }
 import ./network {
   Network, Section, feeding_is_transitive, has_closed_path, is_fed_through, opening_lights_nothing,
 }
@@ -10,7 +10,7 @@ import ./network {
 // What each section holds at one instant.
 pub data Scene {
   is_closed: List<Bool> = [],
-  fault_milliohms: List<u32?> = [],
+  shunts: List<Shunt?> = [],
   // The least current that would open its device in the end. Grading only counts a device as timing
   // from there up, since it's no use waiting for one that will never open.
   opening_amps: List<Int?> = [],
@@ -19,7 +19,7 @@ pub data Scene {
   // Each fault that's there, and whether it's an arc.
   faults: List<NumberedFault> = [],
 }
-  where fault_milliohms.size == is_closed.size,
+  where shunts.size == is_closed.size,
     opening_amps.size == is_closed.size,
     longest_dead_times.size == is_closed.size,
     every fault in faults { 0 <= fault.section < is_closed.size }
@@ -231,8 +231,8 @@ pub fn closed_if_graded(network: Network, scene: Scene) -> List<Bool> {
       or (scene.is_closed[at] and scene.opening_amps[at] is not none)
   }
 
-  claim every at, amps in fault_currents(network, result, scene.fault_milliohms) {
-    if scene.opening_amps[at] is some(least) { amps <= 0 or amps < least }
+  claim every at, current in fault_currents(network, result, scene.shunts) {
+    if scene.opening_amps[at] is some(least) { current.amps <= 0 or current.amps < least }
   }
 
   // Each device that it opens was timing at some stage, when none beyond it was.
@@ -244,9 +244,9 @@ pub fn closed_if_graded(network: Network, scene: Scene) -> List<Bool> {
     invariant opens_only_the_nearest(network, scene, is_closed)
 
     spec stage = is_closed
-    amps = fault_currents(network, is_closed, scene.fault_milliohms)
-    is_timing = List.filled_by(amps.size, at => {
-      amps[at] > 0 and scene.opening_amps[at] is some(least) and amps[at] >= least
+    currents = fault_currents(network, is_closed, scene.shunts)
+    is_timing = List.filled_by(currents.size, at => {
+      currents[at].amps > 0 and scene.opening_amps[at] is some(least) and currents[at].amps >= least
     })
 
     if not is_timing.has(true) { return is_closed }
@@ -332,9 +332,10 @@ spec fn is_nearest_timing(network: Network, scene: Scene, is_closed: [Bool], dev
     return false
   }
 
-  fault_currents(network, is_closed, scene.fault_milliohms) returns _
-    and every at, amps in fault_currents(network, is_closed, scene.fault_milliohms) {
-      is_timing = amps > 0 and scene.opening_amps[at] is some(least) and amps >= least
+  fault_currents(network, is_closed, scene.shunts) returns _
+    and every at, current in fault_currents(network, is_closed, scene.shunts) {
+      is_timing =
+        current.amps > 0 and scene.opening_amps[at] is some(least) and current.amps >= least
       if is_fed_through(network.sections, device, at) { is_timing == (at == device) }
     }
 }

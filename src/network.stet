@@ -2,7 +2,7 @@
 
 import ./problem { Problem }
 
-// The impedance of one phase.
+// The impedance of one phase, or of the earth return.
 pub data Impedance { resistance_milliohms: u32, reactance_milliohms: u32 }
 
 // Where a section's power comes from.
@@ -15,7 +15,12 @@ pub type Feed =
 // A stretch of line, which is known by its position in the network's list. A device sits at its
 // near end. Its faults, its customers and the sections that it feeds are at its far end. If a
 // source feeds it, its impedance includes the source's own.
-pub data Section { feed: Feed, impedance: Impedance }
+pub data Section {
+  feed: Feed,
+  impedance: Impedance,
+  // (Z0 - Z1) / 3, which may be zero. A source's includes its earthing resistor.
+  earth_return: Impedance = Impedance { resistance_milliohms: 0, reactance_milliohms: 0 },
+}
 
 // Each section comes after the one that feeds it, so there are no rings.
 pub type Network { pub readonly sections: List<Section> }

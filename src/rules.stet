@@ -126,7 +126,7 @@ spec fn Simulation.tripped_too_soon(self, section: Int) -> Bool {
 spec fn Simulation.has_faults_and_curves_of(self, scene: Scene) -> Bool {
   has_no_others = every fault in scene.faults { @is_here(fault) }
   has_no_others and scene.is_closed.size == @sites.size and every at, site in @sites {
-    scene.fault_milliohms[at] == site.fault?.fault.resistance_milliohms
+    scene.shunts[at] == site.fault?.fault.shunt()
       and scene.opening_amps[at] == site.gear?.opening_amps()
       and scene.longest_dead_times[at] == site.gear?.longest_dead_time(@now)
       and (site.fault is none or any fault in scene.faults { fault.section == at })

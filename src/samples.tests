@@ -2,7 +2,7 @@
 
 import ./curve { Curve, Point }
 import ./device { Attempt, Device, Fuse, Recloser, Relay }
-import ./fault { Fault }
+import ./fault { Fault, Shunt }
 import ./network { Impedance, Section }
 
 // Takes this long at any current from 100 A up.
@@ -68,3 +68,6 @@ pub const dead_short = Fault { resistance_milliohms: 0 }
 pub fn arc(dead_time: Duration) -> Fault {
   Fault { ..dead_short, persistence: :transient(dead_time) }
 }
+
+pub fn three_phase(milliohms: u32) -> Shunt { Shunt { kind: :three_phase, milliohms } }
+pub fn to_earth(milliohms: u32) -> Shunt { Shunt { kind: :earth, milliohms } }

@@ -7,7 +7,7 @@ import ../src/device { Attempt, Device, Recloser }
 import ../src/fault { Fault, Persistence }
 import ../src/mesh { mesh_currents, path_up }
 import ../src/network { Feed, Impedance, Section }
-import ../src/samples { arc, dead_short, fuse, relay }
+import ../src/samples { arc, dead_short, fuse, relay, three_phase }
 
 const size = 8
 
@@ -54,10 +54,10 @@ fn Lesson.played(self) -> Simulation {
 
 // The devices that would be timing, with just these sections closed.
 fn Lesson.timing(self, is_closed: [Bool]) -> List<Int> {
-  amps = mesh_currents(@sections, is_closed, @faults)
+  currents = mesh_currents(@sections, is_closed, @faults.map(fault => fault.map(three_phase)))
   List
     .filled_by(size, at => at)
-    .filter(at => @curves[at] is some(point) and amps[at].round() >= F64(point.amps))
+    .filter(at => @curves[at] is some(point) and currents[at].amps.round() >= F64(point.amps))
 }
 
 test "with one fault, everyone dark above the nearest device that sees it was cut off too soon" {

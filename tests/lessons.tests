@@ -177,7 +177,8 @@ fn expect_agreement(simulation: Simulation, model: Model) {
   for at in everyone {
     reading = simulation.reading(at)
     expect reading.is_live == model.is_live[at] and reading.has_fault == model.faults.has(at)
-    expect reading.amps == model.amps[at]
+    expect (reading.amps, reading.earth_amps)
+      == (model.currents[at].amps, model.currents[at].earth_amps)
 
     unit = model.units.get(at) else continue
     device = reading.device else panic("the library has lost a device")
@@ -229,6 +230,32 @@ fn draw_lightning(seed: u64) -> Lesson {
 
 test "and on a thousand that are full of arcs and reclosers" {
   play_beside_model(draw_lightning(u64(each(0..1000))))
+}
+
+// Gives each section an earth return, and sends two faults in three to earth.
+fn earthed(take lesson: Lesson, seed: u64) -> Lesson {
+  var rng = random.new(seed ^ 0xea47)
+  for edit section in lesson.sections {
+    section.earth_return = Impedance {
+      resistance_milliohms: u32(rng.below(3) * 2000),
+      reactance_milliohms: u32(rng.below(2) * 1500),
+    }
+  }
+
+  for edit step in lesson.steps {
+    if edit step.request is :apply(fault) and rng.below(3) != 0 { fault.kind = :earth }
+  }
+
+  lesson
+}
+
+test "it agrees where there are earth faults" (seed: u64) {
+  play_beside_model(earthed(draw_lesson(seed), seed))
+}
+
+test "and on a thousand fixed lessons with them" {
+  seed = u64(each(0..1000))
+  play_beside_model(earthed(draw_lesson(seed), seed))
 }
 
 test "a lesson plays out the same way however its time is sliced" (seed: u64) {

@@ -2,10 +2,11 @@
 // only types with the library, and only reads curves that are made of steps.
 
 import ../breakers { Cause, Cut }
+import ../src/currents { Current }
 import ../src/curve { Curve }
 import ../src/device { Device }
 import ../src/event { Event, Happening, Trip }
-import ../src/fault { Fault }
+import ../src/fault { Fault, Shunt }
 import ../src/mesh { mesh_currents, path_up }
 import ../src/network { Section }
 import ../src/timer { Progress, Timer, end_of_time }
@@ -40,7 +41,7 @@ pub data Model {
   units: Map<Int, Unit>,
   faults: Map<Int, Burning> = Map(),
   is_live: List<Bool> = [],
-  amps: List<Int> = [],
+  currents: List<Current> = [],
   now: Int = 0,
   record: List<Event> = [],
 }
@@ -49,11 +50,16 @@ pub fn Model.note(edit self, section: Int, what: Happening) {
   @record.push(Event { at: @now * 1us, section, what })
 }
 
-fn Model.amps_with(self, is_closed: [Bool]) -> List<Int> {
-  resistances = List.filled_by(@sections.size, at => @faults.get(at)?.fault.resistance_milliohms)
-  mesh_currents(@sections, is_closed, resistances)
-    .map(amps => amps.round().to_int() else panic("a current is finite"))
+fn Model.currents_with(self, is_closed: [Bool]) -> List<Current> {
+  shunts = List.filled_by(@sections.size, at => @faults.get(at).map(burning => {
+    Shunt { kind: burning.fault.kind, milliohms: burning.fault.resistance_milliohms }
+  }))
+
+  mesh_currents(@sections, is_closed, shunts)
+    .map(exact => Current { amps: nearest(exact.amps), earth_amps: nearest(exact.earth_amps) })
 }
+
+fn nearest(amps: F64) -> Int { amps.round().to_int() else panic("a current is finite") }
 
 fn progress_of(heat: F64) -> Progress { (heat * 1e9).round().to_int_clamped(0, 1_000_000_000) }
 
@@ -207,10 +213,10 @@ fn Unit.carry(edit self, amps: Int, now: Int) -> Happening? {
 pub fn Model.settle(edit self) {
   loop {
     @is_live = List.filled_by(@sections.size, at => @has_closed_path(at))
-    @amps = @amps_with(@is_live)
+    @currents = @currents_with(@is_live)
     for at in 0..@sections.size {
       edit unit = @units.get(at) else continue
-      if unit.carry(@amps[at], @now) is some(what) { @note(at, what) }
+      if unit.carry(@currents[at].amps, @now) is some(what) { @note(at, what) }
     }
 
     @count(0)
@@ -239,8 +245,10 @@ fn Unit.would_open(self, amps: Int) -> Bool {
 fn Model.opened_if_graded(self, is_closed: [Bool]) -> List<Int> {
   var opened = List<Int>()
   loop {
-    amps = @amps_with(List.filled_by(@sections.size, at => is_closed[at] and not opened.has(at)))
-    timing = @units.keys().filter(at => @units.get(at) is some(unit) and unit.would_open(amps[at]))
+    currents =
+      @currents_with(List.filled_by(@sections.size, at => is_closed[at] and not opened.has(at)))
+    timing = @units.keys()
+      .filter(at => @units.get(at) is some(unit) and unit.would_open(currents[at].amps))
     if timing.is_empty() { return opened.sorted() }
     opened += timing.filter(at => not timing.any(other => @is_beyond(other, at)))
   }

@@ -30,10 +30,10 @@ static breakers_Simulation new_network(size_t feeders) {
   int64_t *customers = calloc(size, sizeof *customers);
   assert(sections && devices && customers);
 
-  sections[0] = (breakers_Section){SOURCE(22000), {0, 10}};
+  sections[0] = (breakers_Section){SOURCE(22000), {0, 10}, {0, 0}};
   for (size_t at = 1; at < size; at++) {
     size_t along = (at - 1) % FEEDER_LENGTH;
-    sections[at] = (breakers_Section){FED_BY(along == 0 ? 0 : at - 1), {10, 10}};
+    sections[at] = (breakers_Section){FED_BY(along == 0 ? 0 : at - 1), {10, 10}, {10, 10}};
     customers[at] = at;
     if (along % FUSE_SPACING == 0) devices[device_count++] = device_on(at, along);
   }

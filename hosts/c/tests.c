@@ -34,8 +34,9 @@ static size_t count_dark(const breakers_Simulation *simulation) {
 enum { FEEDER, SPUR };
 
 static const breakers_Section sections[] = {
-    [FEEDER] = {SOURCE(11000), {.reactance_milliohms = 1000}},
-    [SPUR] = {FED_BY(FEEDER), {.resistance_milliohms = 3000, .reactance_milliohms = 3000}},
+    [FEEDER] = {.feed = SOURCE(11000), .impedance = {.reactance_milliohms = 1000}},
+    [SPUR] = {.feed = FED_BY(FEEDER),
+              .impedance = {.resistance_milliohms = 3000, .reactance_milliohms = 3000}},
 };
 static const int64_t customers[] = {FEEDER, SPUR};
 static const breakers_Fault dead_short = DEAD_SHORT;

@@ -14,13 +14,14 @@ enum { BUSBAR, TOWN, FARM_LINE, PUMP_SPUR, VILLAGE };
 static const char *const section_names[] = {"busbar", "town", "farm line", "pump spur", "village"};
 static const char *const device_names[] = {"incomer", "town relay", "recloser", "pump fuse"};
 
-// Each has its resistance and reactance, in milliohms.
+// Each has the resistance and reactance of a phase, and then of the earth return, in milliohms.
+// The source's earthing resistor is 20 ohms.
 static const breakers_Section sections[] = {
-    [BUSBAR] = {SOURCE(11000), {100, 1000}},
-    [TOWN] = {FED_BY(BUSBAR), {600, 700}},
-    [FARM_LINE] = {FED_BY(BUSBAR), {1200, 1400}},
-    [PUMP_SPUR] = {FED_BY(FARM_LINE), {3500, 1600}},
-    [VILLAGE] = {FED_BY(FARM_LINE), {800, 500}},
+    [BUSBAR] = {SOURCE(11000), {100, 1000}, {20000, 0}},
+    [TOWN] = {FED_BY(BUSBAR), {600, 700}, {100, 800}},
+    [FARM_LINE] = {FED_BY(BUSBAR), {1200, 1400}, {200, 1600}},
+    [PUMP_SPUR] = {FED_BY(FARM_LINE), {3500, 1600}, {200, 1800}},
+    [VILLAGE] = {FED_BY(FARM_LINE), {800, 500}, {100, 600}},
 };
 
 static const char *const customer_names[] = {"clinic", "bakery", "dairy", "borehole", "school"};
