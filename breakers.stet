@@ -7,6 +7,7 @@ part src/engine, src/outages, src/rules
 
 import ./src/currents { Current, fault_currents }
 import ./src/device { Device }
+import ./src/element { Threshold }
 import ./src/event { Event, Happening, Trip }
 import ./src/fault { ActiveFault, Fault, NumberedFault, Shunt }
 import ./src/gear { Gear, Operation, Position }
@@ -34,13 +35,13 @@ pub type Simulation {
   claim @sites.size == @network.sections.size
   claim every section in @customers { 0 <= section < @sites.size }
   claim every site in @sites {
-    if site.gear is some(gear) { gear.timer.since <= @now }
+    if site.gear is some(gear) { gear.was_set_by(@now) }
   }
   // The record is in order of time, and has nothing from the future.
   claim every at, event in @record {
     event.at <= @now and (at == 0 or @record[at - 1].at <= event.at)
   }
-  // Each trip in the record satisfied the curve of the device that made it.
+  // Each trip in the record satisfied the curve of the element that made it.
   claim every event in @record {
     if event.what is :tripped(trip) {
       device_on(@sites, event.section) is some(device) and satisfies_curve(device, trip, event.at)
@@ -155,10 +156,10 @@ export fn Simulation.advance(edit self, span: Duration) fails Problem {
   claim succeeds == (span >= 0s and old @now + span < end_of_time)
   claim if succeeds { @now == old @now + span }
 
-  // No device is left untripped once its curve is satisfied.
+  // No device is left untripped once the curve of any of its elements is satisfied.
   claim every site in @sites {
     if succeeds and site.gear is some(gear) and gear.position is :closed {
-      not gear.timer.has_earned(full_progress, @now)
+      not gear.has_run_out(@now)
     }
   }
 
@@ -259,7 +260,14 @@ pub data Reading {
   earth_amps: Int = 0,
 }
 
-pub data DeviceReading { position: Position, progress: Progress, attempts_used: Size }
+pub data DeviceReading {
+  position: Position,
+  // Its phase element's progress, or a fuse's heat.
+  progress: Progress,
+  attempts_used: Size,
+  // This is zero if it has no such element.
+  earth_progress: Progress = 0,
+}
 
 export fn Simulation.reading(self, section: Int) -> Reading fails Problem {
   claim succeeds == @network.has(section)
@@ -269,7 +277,8 @@ export fn Simulation.reading(self, section: Int) -> Reading fails Problem {
   proof live_means_supplied(self, section)
   device = site.gear.map(gear => DeviceReading {
     position: gear.position,
-    progress: gear.progress_at(@now),
+    progress: gear.progress_at(:phase, @now),
+    earth_progress: gear.progress_at(:earth, @now),
     attempts_used: gear.attempts_used,
   })
 

@@ -1,5 +1,6 @@
 import ./src/curve { Curve, Point }
 import ./src/device { Attempt, Fuse, Recloser }
+import ./src/event { Dropout }
 import ./src/network { Feed, Impedance }
 import ./src/samples {
   arc, busbar, customers, dead_short, feeder, fuse, neighbor, recloser, relay, spur, substation,
@@ -28,8 +29,12 @@ test "a well-graded fuse darkens only its own spur" {
   simulation = played([relay(busbar, 900ms), relay(feeder, 500ms), fuse(spur, 100ms)])
   expect simulation.operations() == [(110ms, spur, :blown)]
   expect simulation.dark_customers() == [spur]
-  expect simulation.events().last()
-    == Event { at: 110ms, section: feeder, what: :dropped_out(220_000_000) }
+  expect simulation.events().last() == Event {
+    at: 110ms,
+    section: feeder,
+    what: :dropped_out(Dropout { element: :phase, progress: 220_000_000 }),
+  }
+
   expect simulation.next_event_at() is none
 }
 

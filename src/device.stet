@@ -1,6 +1,8 @@
 // The settings of protective devices, as the trainer supplies them.
 
-import ./curve { Curve }
+import ./currents { Current }
+import ./curve { Curve, CurveTime }
+import ./element { Element }
 import ./problem { Problem }
 import ./timer { Fading }
 
@@ -11,25 +13,31 @@ pub data Fuse {
 
 // A relay, and a breaker that stays open until it's closed by hand.
 pub data Relay {
-  // How long it takes to unwind from fully timed. Zero means that it forgets at once.
+  // How long each element takes to unwind from fully timed. Zero means that it forgets at once.
   reset_time: Duration,
+  // The curve of its earth element, if it has one.
+  earth_curve: Curve? = none,
 }
 
 // One try at restoring supply.
 pub data Attempt {
   // How long the recloser stays open first.
   dead_time: Duration,
-  // The curve that it uses once it has closed again.
+  // The phase curve that it uses once it has closed again.
   curve: Curve,
+  // The earth curve that it uses then, in place of the recloser's.
+  earth_curve: Curve? = none,
 }
 
 // A breaker that closes again by itself, once for each attempt, and then locks out.
 pub data Recloser {
-  // How long its relay takes to unwind from fully timed. Zero means that it forgets at once.
+  // How long each element takes to unwind from fully timed. Zero means that it forgets at once.
   reset_time: Duration,
   attempts: List<Attempt>,
   // How long it has to be closed, live and below all of its curves to get its attempts back.
   reclaim_time: Duration,
+  // The curve of its earth element, if it has one, unless an attempt gives its own.
+  earth_curve: Curve? = none,
 }
 
 pub type Mechanism = fuse(Fuse) | relay(Relay) | recloser(Recloser)
@@ -38,7 +46,8 @@ pub data Device {
   // The section at whose near end it sits. The device is known by this number too.
   section: Int,
   mechanism: Mechanism,
-  // When it trips, or for a fuse, when it melts. A recloser uses this until its first attempt.
+  // When its phase element trips it, or for a fuse, when it melts. A recloser uses this until its
+  // first attempt.
   curve: Curve,
   // How long the current flows on after that, while the breaker opens or the fuse arcs.
   clearing_time: Duration,
@@ -49,19 +58,29 @@ pub data Device {
 pub spec fn Device.is_allowed(self) -> Bool {
   @curve.is_allowed() and @clearing_time >= 0s and match @mechanism {
     :fuse(fuse) => fuse.cooling_time >= 0s
-    :relay(relay) => relay.reset_time >= 0s
+    :relay(relay) => relay.reset_time >= 0s and is_allowed_if_given(relay.earth_curve)
     :recloser(recloser) => recloser.reset_time >= 0s
       and recloser.reclaim_time > 0s
+      and is_allowed_if_given(recloser.earth_curve)
       and every attempt in recloser.attempts {
-        attempt.curve.is_allowed() and attempt.dead_time > 0s
+        attempt.curve.is_allowed()
+          and is_allowed_if_given(attempt.earth_curve)
+          and attempt.dead_time > 0s
       }
   }
+}
+
+spec fn is_allowed_if_given(given: Curve?) -> Bool {
+  if given is some(curve) { curve.is_allowed() } else { true }
 }
 
 pub fn Device.check(self) fails Problem {
   claim succeeds == @is_allowed()
 
-  if not @curve.is_valid() { fail :bad_curve(@section) }
+  for element in Element.all {
+    if @curve_of(element, 0) is some(curve) and not curve.is_valid() { fail :bad_curve(@section) }
+  }
+
   (:unwinds(fading_time) | :cools(fading_time)) = @fading()
   if @clearing_time < 0s or fading_time < 0s { fail :bad_delay(@section) }
 
@@ -69,6 +88,7 @@ pub fn Device.check(self) fails Problem {
   if recloser.reclaim_time <= 0s { fail :bad_delay(@section) }
   for attempt in recloser.attempts {
     if not attempt.curve.is_valid() { fail :bad_curve(@section) }
+    if attempt.earth_curve is some(curve) and not curve.is_valid() { fail :bad_curve(@section) }
     if attempt.dead_time <= 0s { fail :bad_delay(@section) }
   }
 }
@@ -88,7 +108,7 @@ pub fn Device.attempts(self) -> [Attempt] {
   if @mechanism is :recloser(recloser) { recloser.attempts } else { [] }
 }
 
-pub fn Device.curve_after(self, attempts_used: Size) -> read Curve {
+fn Device.phase_curve(self, attempts_used: Size) -> read Curve {
   require attempts_used <= @attempts().size
   claim if attempts_used == 0 { identical(result, @curve) }
   claim if @mechanism is :recloser(recloser) {
@@ -100,7 +120,37 @@ pub fn Device.curve_after(self, attempts_used: Size) -> read Curve {
   if attempts_used == 0 { @curve } else { @attempts()[attempts_used - 1].curve }
 }
 
-pub fn Device.any_curve_picks_up(self, amps: Int) -> Bool {
-  @curve.time_at(amps) is not none
-    or @attempts().any(attempt => attempt.curve.time_at(amps) is not none)
+// The curve that an element is on after this many attempts, if the device has that element.
+pub fn Device.curve_of(self, element: Element, attempts_used: Size) -> read Curve? {
+  require attempts_used <= @attempts().size
+
+  match (element, @mechanism) {
+    (:phase, _) => @phase_curve(attempts_used)
+    (_, :fuse(_)) => none
+    (:earth, :relay(relay)) => relay.earth_curve
+    (:earth, :recloser(recloser)) => {
+      if attempts_used > 0 and recloser.attempts[attempts_used - 1].earth_curve is some(own) {
+        return own
+      }
+
+      recloser.earth_curve
+    }
+  }
+}
+
+// Returns none if these amps are below the element's pickup, or the device has no such element.
+pub fn Device.time_at(self, element: Element, attempts_used: Size, amps: Int) -> CurveTime? {
+  require attempts_used <= @attempts().size
+
+  (try @curve_of(element, attempts_used)).time_at(amps)
+}
+
+pub fn Device.any_curve_picks_up(self, current: Current) -> Bool {
+  for attempts_used in 0..=@attempts().size {
+    for element in Element.all {
+      if @time_at(element, attempts_used, element.amps_in(current)) is not none { return true }
+    }
+  }
+
+  false
 }

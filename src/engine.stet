@@ -153,9 +153,7 @@ fn Simulation.sense(edit self, section: Int, current: Current, is_live: Bool) {
   (site.current, site.is_live) = (current, is_live)
   if edit site.fault is some(fault) { fault.sense(@now, is_live) }
   edit gear = site.gear else return
-  if gear.sense(@now, current.amps, is_live) is some(what) {
-    @record.push(Event { at: @now, section, what })
-  }
+  for what in gear.sense(@now, current, is_live) { @record.push(Event { at: @now, section, what }) }
 }
 
 // The faults and curves as they are now, with just these sections closed.
@@ -165,7 +163,7 @@ fn Simulation.scene(self, take is_closed: List<Bool>) -> Scene {
 
   // One pass fills all the lists, since a large network's sites don't fit in the cache.
   var shunts = List<Shunt?>.filled(@sites.size, none)
-  var opening_amps = List<Int?>.filled(@sites.size, none)
+  var thresholds = List.filled(@sites.size, Threshold {})
   var longest_dead_times = List<Duration?>.filled(@sites.size, none)
   var faults = List<NumberedFault>()
   for at, site in @sites {
@@ -179,12 +177,12 @@ fn Simulation.scene(self, take is_closed: List<Bool>) -> Scene {
     }
 
     if site.gear is some(gear) {
-      opening_amps[at] = gear.opening_amps()
+      thresholds[at] = gear.threshold()
       longest_dead_times[at] = gear.longest_dead_time(@now)
     }
   }
 
-  Scene { is_closed, shunts, opening_amps, longest_dead_times, faults }
+  Scene { is_closed, shunts, thresholds, longest_dead_times, faults }
 }
 
 fn Simulation.closed_sections(self) -> List<Bool> { @sites.map(site => site.conducts()) }

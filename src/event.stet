@@ -1,21 +1,29 @@
 // The entries of the event record.
 
+import ./element { Element }
 import ./timer { Progress, Time, Timer }
 
-// Why a device tripped: the current in it, which of its curves it was on, and the timer that ran
-// out.
-pub data Trip { amps: Int, attempts_used: Size, timer: Timer }
+// An element, and the current that it began timing on.
+pub data Pickup { element: Element, amps: Int }
+
+// An element, and how far it had come.
+pub data Dropout { element: Element, progress: Progress }
+
+// Why a device tripped: the element that ran out, its current, which of its curves it was on, and
+// its timer.
+pub data Trip { amps: Int, attempts_used: Size, timer: Timer, element: Element }
 
 pub type Happening =
   | fault_applied
   | fault_repaired
   // A transient fault's arc has gone out.
   | fault_went_out
-  // The device began timing, at this many amps.
-  | picked_up(Int)
-  // Its current fell below pickup, when it had come this far.
-  | dropped_out(Progress)
-  // Its curve is satisfied. It will open after its clearing time, even if the current stops first.
+  // One of the device's elements began timing.
+  | picked_up(Pickup)
+  // An element's current fell below its pickup.
+  | dropped_out(Dropout)
+  // An element's curve is satisfied. The device will open after its clearing time, even if the
+  // current stops first.
   | tripped(Trip)
   // That trip was too soon, since the device on this section, nearer the fault, could have dealt
   // with it. There's one of these for each such device.

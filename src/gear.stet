@@ -1,7 +1,9 @@
-// One device in service. It sees only its own current, and knows nothing of the network.
+// One device in service. It sees only its own currents, and knows nothing of the network.
 
+import ./currents { Current }
 import ./device { Device }
-import ./event { Happening, Trip }
+import ./element { Element, Threshold }
+import ./event { Dropout, Happening, Pickup, Trip }
 import ./problem { Problem }
 import ./timer { Progress, Time, Timer, end_of_time, full_progress }
 
@@ -29,8 +31,9 @@ pub fn Position.trip_opens(self) -> Bool {
 pub type Gear {
   pub readonly device: Device,
   pub readonly position: Position = :closed,
-  pub readonly amps: Int = 0,
-  pub readonly timer: Timer,
+  pub readonly current: Current = Current {},
+  // One for each element. That of an element which the device lacks stays at rest.
+  timers: [Timer; 2] = [Timer {}; 2],
   pub readonly attempts_used: Size = 0,
   // When a recloser will get its attempts back, if it stays healthy.
   reclaims_at: Duration? = none,
@@ -42,30 +45,61 @@ pub type Gear {
   claim if @device.mechanism is :fuse(_) { @position is not :waiting(_) | :locked_out }
   // It's only said to be waiting if it really will try again.
   claim if @position is :waiting(until) { until < end_of_time }
-  // It's always timing on its own curve, at its present current.
-  claim @timer.curve_time == @device.curve_after(@attempts_used).time_at(@amps)
+  // Each element is always timing on its own curve, at its own present current.
+  claim every element: Element {
+    @timer(element).curve_time
+      == @device.time_at(element, @attempts_used, element.amps_in(@current))
+  }
 
 pub fn Gear.new(device: Device) -> Gear fails Problem {
   claim succeeds == device.is_allowed()
-  claim if succeeds { result.position is :closed and result.timer.head_start == 0 }
-
-  device.check()
-  Gear { device, timer: Timer { curve_time: device.curve.time_at(0) } }
-}
-
-pub fn Gear.is_picked_up(self) -> Bool { @timer.curve_time is not none }
-
-// The least current that would open it in the end, on the curve that it's using now. There's none
-// if its breaker is stuck.
-pub fn Gear.opening_amps(self) -> Int? {
-  claim every amps: Int {
-    (result is some(least) and amps >= least)
-      == (@device.curve_after(@attempts_used).ever_trips(amps)
-        and @device.clearing_time < end_of_time)
+  claim if succeeds {
+    result.position is :closed and every element: Element { result.timer(element).head_start == 0 }
   }
 
-  if @device.clearing_time == end_of_time { return none }
-  @device.curve_after(@attempts_used).tripping_amps()
+  device.check()
+  Gear { device }
+}
+
+pub fn Gear.timer(self, element: Element) -> Timer { @timers[Int(element)] }
+
+// Whether none of its timers was set later than this.
+pub spec fn Gear.was_set_by(self, now: Time) -> Bool {
+  every element: Element { @timer(element).since <= now }
+}
+
+// Whether some element has satisfied its curve.
+pub spec fn Gear.has_run_out(self, now: Time) -> Bool {
+  any element: Element { @timer(element).has_earned(full_progress, now) }
+}
+
+// Whether each element has the progress that it had earned, and no more.
+spec fn Gear.carries_over(self, earlier: Gear, now: Time) -> Bool {
+  every element: Element {
+    @timer(element).carries_on(earlier.timer(element), now)
+      and @timer(element).keeps_up_with(earlier.timer(element), now)
+  }
+}
+
+// The least currents that would open it in the end, on the curves that it's using now. There are
+// none if its breaker is stuck.
+pub fn Gear.threshold(self) -> Threshold {
+  claim every current: Current {
+    result.is_reached_by(current)
+      == (@device.clearing_time < end_of_time and any element: Element {
+        amps = element.amps_in(current)
+        amps > 0
+          and @device.curve_of(element, @attempts_used) is some(curve)
+          and curve.ever_trips(amps)
+      })
+  }
+
+  if @device.clearing_time == end_of_time { return Threshold {} }
+  Threshold { amps: @tripping_amps(:phase), earth_amps: @tripping_amps(:earth) }
+}
+
+fn Gear.tripping_amps(self, element: Element) -> Int? {
+  (try @device.curve_of(element, @attempts_used)).tripping_amps()
 }
 
 // The longest dead time among the attempts that it has left. It would lock out at a dead time that
@@ -93,23 +127,40 @@ spec fn Gear.would_reach(self, last: Int, now: Time) -> Bool {
   }
 }
 
-pub fn Gear.progress_at(self, now: Time) -> Progress {
-  require @timer.since <= now
+pub fn Gear.progress_at(self, element: Element, now: Time) -> Progress {
+  require @timer(element).since <= now
 
-  @timer.progress_at(now, @device.fading())
+  @timer(element).progress_at(now, @device.fading())
 }
 
-// Tells the device what current it carries from now on, and whether its section has a supply.
-pub fn Gear.sense(edit self, now: Time, amps: Int, is_live: Bool) -> Happening? {
-  require @timer.since <= now
-  claim @amps == amps and @position == old @position
-  claim @timer.carries_on(old @timer, now) and @timer.keeps_up_with(old @timer, now)
+// Tells the device what currents it carries from now on, and whether its section has a supply.
+// Returns its elements' pickups and dropouts.
+pub fn Gear.sense(edit self, now: Time, current: Current, is_live: Bool) -> List<Happening> {
+  proved require @was_set_by(now)
+  claim @current == current and @position == old @position
+  claim @carries_over(old self, now)
+  claim every what in result { what is :picked_up(_) | :dropped_out(_) }
 
-  was_picked_up = @is_picked_up()
-  if amps != @amps { @retime(now, amps, @attempts_used) }
+  var changes = List<Happening>()
+  if current != @current {
+    earlier = @timers
+    @retime(now, current, @attempts_used)
+    if @position is :closed {
+      changes = Element.all.filter_map(each => @change_since(earlier[Int(each)], each))
+    }
+  }
+
   @reclaims_at = @reclaim_deadline(now, is_live)
-  if @position is not :closed or @is_picked_up() == was_picked_up { return none }
-  if was_picked_up { :dropped_out(@timer.head_start) } else { :picked_up(amps) }
+  changes
+}
+
+fn Gear.change_since(self, earlier: Timer, element: Element) -> Happening? {
+  timer = @timer(element)
+  match (earlier.curve_time, timer.curve_time) {
+    (none, some(_)) => :picked_up(Pickup { element, amps: element.amps_in(@current) })
+    (some(_), none) => :dropped_out(Dropout { element, progress: timer.head_start })
+    else => none
+  }
 }
 
 // The reclaim time doesn't run on a dead line, or at a current that any of its curves would time.
@@ -117,15 +168,28 @@ pub fn Gear.sense(edit self, now: Time, amps: Int, is_live: Bool) -> Happening? 
 // fresh attempts at a fault that's still there.
 fn Gear.reclaim_deadline(self, now: Time, is_live: Bool) -> Duration? {
   :recloser(recloser) = @device.mechanism else return none
-  is_healthy = @position is :closed and is_live and not @device.any_curve_picks_up(@amps)
-  if @attempts_used == 0 or not is_healthy { return none }
+  if @attempts_used == 0 or @position is not :closed or not is_live { return none }
+  if @device.any_curve_picks_up(@current) { return none }
   @reclaims_at else (now + recloser.reclaim_time)
 }
 
-// Returns when it will next act, if its current stays as it is.
+data Deadline { element: Element, due: Duration }
+
+// Returns which element will run out first and when, if its currents stay as they are.
+fn Gear.next_trip(self) -> Deadline? {
+  var first: Deadline? = none
+  for element in Element.all {
+    due = @timer(element).due() else continue
+    if due <= (first?.due else due) { first = Deadline { element, due } }
+  }
+
+  first
+}
+
+// Returns when it will next act, if its currents stay as they are.
 pub fn Gear.due(self) -> Duration? {
   match @position {
-    :closed => @timer.due() else @reclaims_at
+    :closed => @next_trip()?.due else @reclaims_at
     :clearing(until) | :waiting(until) => until
     :blown | :locked_out | :switched_off => none
   }
@@ -133,14 +197,17 @@ pub fn Gear.due(self) -> Duration? {
 
 // Takes its next step, if that's due.
 pub fn Gear.act(edit self, now: Time) -> Happening? {
-  require @timer.since <= now
+  proved require @was_set_by(now)
 
-  // A closed device trips exactly when its curve is satisfied, and otherwise stays closed.
-  claim (result is some(:tripped(_)))
-    == (old @position is :closed and (old @timer).has_earned(full_progress, now))
+  // A closed device trips exactly when an element's curve is satisfied, and otherwise stays closed.
+  claim (result is some(:tripped(_))) == (old @position is :closed and (old self).has_run_out(now))
+  claim if result is some(:tripped(trip)) {
+    trip.timer == (old self).timer(trip.element) and trip.amps == trip.element.amps_in(old @current)
+  }
+
   claim if old @position is :closed and result is not some(:tripped(_)) { @position is :closed }
   claim if old @position is :blown | :locked_out | :switched_off { @position == old @position }
-  claim @timer.carries_on(old @timer, now) and @timer.keeps_up_with(old @timer, now)
+  claim @carries_over(old self, now)
 
   // A trip can't be taken back, and the device opens once its clearing time is up.
   claim if old @position is :clearing(until) {
@@ -153,7 +220,11 @@ pub fn Gear.act(edit self, now: Time) -> Happening? {
 
   // It only closes by using an attempt, and only gets attempts back when it isn't timing.
   claim (result is some(:reclosed(_))) == (@position.conducts() and not (old @position).conducts())
-  claim if result is some(:reclaimed) { old @position is :closed and old @timer.curve_time is none }
+  claim if result is some(:reclaimed) {
+    old @position is :closed
+      and every element: Element { (old self).timer(element).curve_time is none }
+  }
+
   claim @attempts_used == match result {
     some(:reclosed(_)) => old @attempts_used + 1
     some(:reclaimed) => 0
@@ -162,22 +233,23 @@ pub fn Gear.act(edit self, now: Time) -> Happening? {
 
   if now < (try @due()) { return none }
   match @position {
-    :closed => if @is_picked_up() { @trip(now) } else { @reclaim(now) }
+    :closed => if @next_trip() is some(first) { @trip(now, first.element) } else { @reclaim(now) }
     :clearing(_) => @open(now)
     :waiting(_) => @reclose(now)
     :blown | :locked_out | :switched_off => none
   }
 }
 
-fn Gear.trip(edit self, now: Time) -> Happening {
+fn Gear.trip(edit self, now: Time, element: Element) -> Happening {
   @position = :clearing(now + @device.clearing_time)
-  :tripped(Trip { amps: @amps, attempts_used: @attempts_used, timer: @timer })
+  amps = element.amps_in(@current)
+  :tripped(Trip { element, amps, attempts_used: @attempts_used, timer: @timer(element) })
 }
 
 fn Gear.open(edit self, now: Time) -> Happening {
-  require @timer.since <= now
+  proved require @was_set_by(now)
 
-  @retime(now, 0, @attempts_used)
+  @retime(now, Current {}, @attempts_used)
   if @device.mechanism is :fuse(_) {
     @position = :blown
     return :blown
@@ -194,34 +266,43 @@ fn Gear.open(edit self, now: Time) -> Happening {
 }
 
 fn Gear.reclose(edit self, now: Time) -> Happening {
-  require @timer.since <= now, @position is :waiting(_)
+  proved require @was_set_by(now)
+  require @position is :waiting(_)
 
   @position = :closed
-  @retime(now, @amps, @attempts_used + 1)
+  @retime(now, @current, @attempts_used + 1)
   :reclosed(@attempts_used)
 }
 
 fn Gear.reclaim(edit self, now: Time) -> Happening {
-  require @timer.since <= now
+  proved require @was_set_by(now)
 
-  @retime(now, @amps, attempts_used: 0)
+  @retime(now, @current, attempts_used: 0)
   @reclaims_at = none
   :reclaimed
 }
 
-// Carries its progress over to another current or curve.
-fn Gear.retime(edit self, now: Time, amps: Int, attempts_used: Size) {
-  require @timer.since <= now, attempts_used <= @device.attempts().size
+// Carries each element's progress over to another current or curve.
+fn Gear.retime(edit self, now: Time, current: Current, attempts_used: Size) {
+  proved require @was_set_by(now)
+  require attempts_used <= @device.attempts().size
   require attempts_used <= @attempts_used or @position is :closed
 
-  curve_time = @device.curve_after(attempts_used).time_at(amps)
+  var timers = @timers
+  for element in Element.all {
+    curve_time = @device.time_at(element, attempts_used, element.amps_in(current))
 
-  // A new timer rounds the progress down, which could put off the trip by a microsecond.
-  if curve_time != @timer.curve_time {
-    @timer = Timer { since: now, head_start: @progress_at(now), curve_time }
+    // A new timer rounds the progress down, which could put off the trip by a microsecond.
+    if curve_time != @timer(element).curve_time {
+      timers[Int(element)] = Timer {
+        since: now,
+        head_start: @progress_at(element, now),
+        curve_time,
+      }
+    }
   }
 
-  (@amps, @attempts_used) = (amps, attempts_used)
+  (@timers, @current, @attempts_used) = (timers, current, attempts_used)
 }
 
 // ## Working it by hand
@@ -232,7 +313,7 @@ pub fn Gear.operate(edit self, now: Time, operation: Operation) -> Happening fai
   claim if old @position is :blown { succeeds == (operation is :replace_fuse) }
   claim if fails { identical(self, old self) }
   claim @attempts_used == old @attempts_used
-  claim @timer.carries_on(old @timer, now)
+  claim every element: Element { @timer(element).carries_on((old self).timer(element), now) }
 
   section = @device.section
   match (operation, @position) {
@@ -250,7 +331,7 @@ pub fn Gear.operate(edit self, now: Time, operation: Operation) -> Happening fai
     }
     (:replace_fuse, :blown) => {
       @position = :closed
-      @timer = Timer { ..@timer, since: now, head_start: 0 }
+      @timers[Int(Element.phase)] = Timer { ..@timer(:phase), since: now, head_start: 0 }
       :fuse_replaced
     }
     (:replace_fuse, _) => fail :no_blown_fuse(section)

@@ -3,10 +3,11 @@ import ./samples { definite, fuse, recloser, relay }
 
 test "a relay trips on its curve, and its breaker opens after the clearing time" {
   var gear = Gear.new(relay(0, 300ms))
-  expect gear.sense(1s, 500, is_live: true) == :picked_up(500)
+  expect gear.sense(1s, Current { amps: 500 }, is_live: true)
+    == [:picked_up(Pickup { element: :phase, amps: 500 })]
   expect gear.act(1300ms - 1us) is none
   timer = Timer { since: 1s, curve_time: 300ms }
-  expect gear.act(1300ms) == :tripped(Trip { amps: 500, attempts_used: 0, timer })
+  expect gear.act(1300ms) == :tripped(Trip { element: :phase, amps: 500, attempts_used: 0, timer })
   expect gear.position.conducts() and gear.due() == 1350ms
   expect gear.act(1350ms) == :locked_out
   expect not gear.position.conducts() and gear.due() is none
@@ -14,43 +15,44 @@ test "a relay trips on its curve, and its breaker opens after the clearing time"
 
 test "a current below pickup never trips it" {
   var gear = Gear.new(relay(0, 300ms))
-  expect gear.sense(0s, 99, is_live: true) is none
+  expect gear.sense(0s, Current { amps: 99 }, is_live: true) == []
   expect gear.act(1000h) is none
 }
 
 test "a relay that's still fully wound doesn't trip again until it has a current" {
   var gear = Gear.new(relay(0, 300ms, reset_time: 10s))
-  _ = gear.sense(0s, 500, is_live: true)
+  _ = gear.sense(0s, Current { amps: 500 }, is_live: true)
   _ = gear.act(300ms)
   expect gear.act(350ms) == :locked_out
   _ = gear.operate(350ms, :close)
   expect gear.due() is none
-  _ = gear.sense(350ms, 500, is_live: true)
+  _ = gear.sense(350ms, Current { amps: 500 }, is_live: true)
   expect gear.due() == 350ms
 }
 
 test "a trip can't be taken back" {
   var gear = Gear.new(fuse(0, 100ms))
-  _ = gear.sense(0s, 500, is_live: true)
+  _ = gear.sense(0s, Current { amps: 500 }, is_live: true)
   _ = gear.act(100ms)
-  expect gear.sense(105ms, 0, is_live: true) is none
+  expect gear.sense(105ms, Current { amps: 0 }, is_live: true) == []
   expect gear.act(110ms) == :blown
 }
 
 test "a change of current carries the progress over" {
   points: List<Point> = [Point { amps: 100, time: 4s }, Point { amps: 200, time: 1s }]
   var gear = Gear.new(Device { ..relay(0, 1s), curve: :points(points) })
-  _ = gear.sense(0s, 100, is_live: true)
-  expect gear.sense(1s, 200, is_live: true) is none
+  _ = gear.sense(0s, Current { amps: 100 }, is_live: true)
+  expect gear.sense(1s, Current { amps: 200 }, is_live: true) == []
   expect gear.due() == 1750ms
 }
 
 // Takes a device half way along its curve, rests it for a second, and tries again.
 fn second_trip_time(device: Device) -> Duration? {
   var gear = Gear.new(device)
-  _ = gear.sense(0s, 500, is_live: true)
-  expect gear.sense(500ms, 0, is_live: true) == :dropped_out(full_progress / 2)
-  _ = gear.sense(1500ms, 500, is_live: true)
+  _ = gear.sense(0s, Current { amps: 500 }, is_live: true)
+  expect gear.sense(500ms, Current { amps: 0 }, is_live: true)
+    == [:dropped_out(Dropout { element: :phase, progress: full_progress / 2 })]
+  _ = gear.sense(1500ms, Current { amps: 500 }, is_live: true)
   gear.due().map(due => due - 1500ms)
 }
 

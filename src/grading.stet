@@ -2,6 +2,7 @@
 // done.
 
 import ./currents { fault_currents }
+import ./element { Threshold }
 import ./fault { NumberedFault, Shunt }
 import ./network {
   Network, Section, feeding_is_transitive, has_closed_path, is_fed_through, opening_lights_nothing,
@@ -11,16 +12,16 @@ import ./network {
 pub data Scene {
   is_closed: List<Bool> = [],
   shunts: List<Shunt?> = [],
-  // The least current that would open its device in the end. Grading only counts a device as timing
-  // from there up, since it's no use waiting for one that will never open.
-  opening_amps: List<Int?> = [],
+  // The least currents that would open its device in the end. Grading only counts a device as
+  // timing from there up, since it's no use waiting for one that will never open.
+  thresholds: List<Threshold> = [],
   // The longest dead time that its device has left to try. Only a recloser has one.
   longest_dead_times: List<Duration?> = [],
   // Each fault that's there, and whether it's an arc.
   faults: List<NumberedFault> = [],
 }
   where shunts.size == is_closed.size,
-    opening_amps.size == is_closed.size,
+    thresholds.size == is_closed.size,
     longest_dead_times.size == is_closed.size,
     every fault in faults { 0 <= fault.section < is_closed.size }
 
@@ -228,11 +229,11 @@ pub fn closed_if_graded(network: Network, scene: Scene) -> List<Bool> {
   // It only opens devices, and leaves none timing.
   claim every at, stays_closed in result {
     stays_closed == scene.is_closed[at]
-      or (scene.is_closed[at] and scene.opening_amps[at] is not none)
+      or (scene.is_closed[at] and scene.thresholds[at] != Threshold {})
   }
 
   claim every at, current in fault_currents(network, result, scene.shunts) {
-    if scene.opening_amps[at] is some(least) { current.amps <= 0 or current.amps < least }
+    not scene.thresholds[at].is_reached_by(current)
   }
 
   // Each device that it opens was timing at some stage, when none beyond it was.
@@ -245,10 +246,8 @@ pub fn closed_if_graded(network: Network, scene: Scene) -> List<Bool> {
 
     spec stage = is_closed
     currents = fault_currents(network, is_closed, scene.shunts)
-    is_timing = List.filled_by(currents.size, at => {
-      currents[at].amps > 0 and scene.opening_amps[at] is some(least) and currents[at].amps >= least
-    })
-
+    is_timing =
+      List.filled_by(currents.size, at => scene.thresholds[at].is_reached_by(currents[at]))
     if not is_timing.has(true) { return is_closed }
     is_nearest = furthest_out(network, is_timing)
 
@@ -334,8 +333,7 @@ spec fn is_nearest_timing(network: Network, scene: Scene, is_closed: [Bool], dev
 
   fault_currents(network, is_closed, scene.shunts) returns _
     and every at, current in fault_currents(network, is_closed, scene.shunts) {
-      is_timing =
-        current.amps > 0 and scene.opening_amps[at] is some(least) and current.amps >= least
+      is_timing = scene.thresholds[at].is_reached_by(current)
       if is_fed_through(network.sections, device, at) { is_timing == (at == device) }
     }
 }

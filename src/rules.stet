@@ -66,10 +66,11 @@ proof fn live_means_supplied(simulation: Simulation, section: Int) {
   }
 }
 
-// Whether a trip's timer was running on this device's curve, and had reached the end of it.
+// Whether a trip's timer was running on the curve of the element that it names, and had reached the
+// end of it.
 spec fn satisfies_curve(device: Device, trip: Trip, at: Time) -> Bool {
   trip.attempts_used <= device.attempts().size
-    and trip.timer.curve_time == device.curve_after(trip.attempts_used).time_at(trip.amps)
+    and trip.timer.curve_time == device.time_at(trip.element, trip.attempts_used, trip.amps)
     and trip.timer.has_earned(full_progress, at)
 }
 
@@ -127,7 +128,7 @@ spec fn Simulation.has_faults_and_curves_of(self, scene: Scene) -> Bool {
   has_no_others = every fault in scene.faults { @is_here(fault) }
   has_no_others and scene.is_closed.size == @sites.size and every at, site in @sites {
     scene.shunts[at] == site.fault?.fault.shunt()
-      and scene.opening_amps[at] == site.gear?.opening_amps()
+      and scene.thresholds[at] == (site.gear?.threshold() else Threshold {})
       and scene.longest_dead_times[at] == site.gear?.longest_dead_time(@now)
       and (site.fault is none or any fault in scene.faults { fault.section == at })
   }

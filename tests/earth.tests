@@ -3,12 +3,15 @@
 // source -[incomer]- busbar -+-[recloser]- feeder -[fuse]- spur
 //                            +-[relay]---- town
 
-import ../breakers { Simulation }
+import ../breakers { Cause, DeviceReading, Simulation }
 import ../src/curve { Curve, Point }
 import ../src/device { Attempt, Device, Fuse, Mechanism, Recloser, Relay }
+import ../src/element { Element }
+import ../src/event { Happening }
 import ../src/fault { Fault }
 import ../src/network { Feed, Impedance, Section }
-import ../src/samples { busbar, dead_short, feeder, spur }
+import ../src/samples { arc, busbar, dead_short, feeder, spur }
+import ../src/timer { end_of_time, full_progress }
 
 const town = 3
 
@@ -32,26 +35,41 @@ fn fitted(section: Int, mechanism: Mechanism, curve: Curve) -> Device {
   Device { section, mechanism, curve, clearing_time: 50ms }
 }
 
-fn incomer() -> Device {
-  fitted(busbar, :relay(Relay { reset_time: 0s }), flat(800, 1s))
+fn incomer(earth_curve: Curve = flat(100, 1s)) -> Device {
+  fitted(busbar, :relay(Relay { reset_time: 0s, earth_curve }), flat(800, 1s))
 }
 
-fn recloser() -> Device {
+fn recloser_settings() -> Recloser {
   curve = flat(400, 300ms)
-  attempts: List<Attempt> = [Attempt { dead_time: 1s, curve }, Attempt { dead_time: 5s, curve }]
-  fitted(feeder, :recloser(Recloser { reset_time: 0s, attempts, reclaim_time: 30s }), curve)
+  Recloser {
+    reset_time: 0s,
+    earth_curve: flat(40, 100ms),
+    attempts: [
+      Attempt { dead_time: 1s, curve, earth_curve: flat(40, 400ms) },
+      Attempt { dead_time: 5s, curve },
+    ],
+    reclaim_time: 30s,
+  }
+}
+
+fn recloser(settings: Recloser = recloser_settings()) -> Device {
+  fitted(feeder, :recloser(settings), flat(400, 300ms))
 }
 
 fn fuse() -> Device {
   fitted(spur, :fuse(Fuse { cooling_time: 0s }), flat(100, 200ms))
 }
 
-fn town_relay() -> Device {
-  fitted(town, :relay(Relay { reset_time: 0s }), flat(400, 300ms))
+fn town_relay(reset_time: Duration = 0s) -> Device {
+  fitted(town, :relay(Relay { reset_time, earth_curve: flat(40, 400ms) }), flat(400, 300ms))
 }
 
 fn earth_fault(resistance: u16 = 0) -> Fault {
   Fault { resistance_milliohms: u32(resistance) * 1000, kind: :earth }
+}
+
+fn earth_arc(dead_time: Duration, resistance: u16 = 0) -> Fault {
+  Fault { ..earth_fault(resistance), persistence: :transient(dead_time) }
 }
 
 // Each of `changes` takes the place of the usual device on its section.
@@ -70,6 +88,45 @@ fn currents(simulation: Simulation) -> List<(Int, Int)> {
     (reading.amps, reading.earth_amps)
   })
 }
+
+fn play_to(edit simulation: Simulation, time: Duration) {
+  simulation.advance(time - simulation.clock())
+}
+
+// Plays on to this time, and returns the cause for each dark customer.
+fn causes_at(edit simulation: Simulation, time: Duration) -> List<(Int, Cause)> {
+  play_to(edit simulation, time)
+  simulation.outages().map(outage => (outage.customer, outage.cut.cause))
+}
+
+fn pickups(simulation: Simulation) -> List<(Int, Element, Int)> {
+  simulation.events().filter_map(event => {
+    :picked_up(pickup) = event.what else return none
+    (event.section, pickup.element, pickup.amps)
+  })
+}
+
+fn trips(simulation: Simulation) -> List<(Duration, Int, Element)> {
+  simulation.events().filter_map(event => {
+    :tripped(trip) = event.what else return none
+    (event.at, event.section, trip.element)
+  })
+}
+
+// The verdicts, and the events in which a device opened, closed or reclaimed by itself.
+fn operations(simulation: Simulation) -> List<(Duration, Int, Happening)> {
+  simulation.events()
+    .filter(event => {
+      event.what is :too_soon(_) | :blown | :locked_out | :opened | :reclosed(_) | :reclaimed
+    })
+    .map(event => (event.at, event.section, event.what))
+}
+
+fn device_on(simulation: Simulation, section: Int) -> DeviceReading {
+  simulation.reading(section).device else panic("every section has a device")
+}
+
+const percent = full_progress / 100
 
 // ## Currents
 
@@ -92,4 +149,91 @@ test "a three-phase dead short starves an earth fault beyond it" {
 test "a section holds one fault, of either kind" {
   var simulation = struck(town, dead_short)
   expect simulation.apply_fault(town, earth_fault()) fails :already_faulted(3)
+}
+
+// ## Earth elements
+
+test "the elements share one count of attempts, and an attempt may have its own earth curve" {
+  var simulation = struck(feeder, arc(200ms))
+  expect currents(simulation)[feeder] == (3175, 0)
+  play_to(edit simulation, 2s)
+  simulation.apply_fault(feeder, earth_fault())
+  expect currents(simulation)[feeder] == (314, 314)
+  play_to(edit simulation, 1h)
+  expect trips(simulation)
+    == [(300ms, feeder, :phase), (2400ms, feeder, :earth), (7550ms, feeder, :earth)]
+  expect operations(simulation) == [
+    (350ms, feeder, :opened),
+    (1350ms, feeder, :reclosed(1)),
+    (2450ms, feeder, :opened),
+    (7450ms, feeder, :reclosed(2)),
+    (7600ms, feeder, :locked_out),
+  ]
+}
+
+test "two earth faults add up in a hasty incomer that can't see either alone" {
+  var simulation = struck(feeder, earth_fault(20), [incomer(flat(200, 50ms))])
+  expect currents(simulation) == [(158, 158), (158, 158), (0, 0), (0, 0)]
+  expect pickups(simulation).all(pickup => pickup.0 != busbar)
+  simulation.apply_fault(town, earth_fault(20))
+  expect currents(simulation) == [(211, 211), (106, 106), (0, 0), (106, 106)]
+  expect causes_at(edit simulation, 1s)
+    == [(busbar, :too_soon), (feeder, :fault), (spur, :fault), (town, :fault)]
+
+  // The recloser runs out just as the incomer opens, so it trips too.
+  expect trips(simulation) == [(50ms, busbar, :earth), (100ms, feeder, :earth)]
+  expect operations(simulation) == [
+    (50ms, busbar, :too_soon(feeder)),
+    (50ms, busbar, :too_soon(town)),
+    (100ms, busbar, :locked_out),
+    (150ms, feeder, :opened),
+  ]
+}
+
+test "one element unwinds while another times" {
+  var simulation = struck(town, dead_short, [town_relay(reset_time: 1s)])
+  play_to(edit simulation, 150ms)
+  simulation.repair_fault(town)
+  simulation.apply_fault(town, earth_fault())
+  play_to(edit simulation, 350ms)
+  relay = device_on(simulation, town)
+  expect relay.progress == 30 * percent and relay.earth_progress == 50 * percent
+  play_to(edit simulation, 1h)
+  expect trips(simulation) == [(550ms, town, :earth)]
+}
+
+test "the first element to run out trips the device once, and earth comes before phase in a tie" {
+  (time, element) =
+    each((400ms - 1us, Element.phase), (400ms, Element.earth), (420ms, Element.earth))
+  var simulation = struck(town, earth_fault(), [Device { ..town_relay(), curve: flat(100, time) }])
+  play_to(edit simulation, 1h)
+  expect pickups(simulation) == [(busbar, :earth, 314), (town, :phase, 314), (town, :earth, 314)]
+  expect trips(simulation) == [(min(time, 400ms), town, element)]
+}
+
+test "an earth curve that only an attempt has is used on that attempt alone" {
+  var simulation =
+    struck(feeder, arc(0s), [recloser(Recloser { ..recloser_settings(), earth_curve: none })])
+  play_to(edit simulation, 2s)
+  simulation.apply_fault(feeder, earth_fault())
+  play_to(edit simulation, 10s)
+  expect trips(simulation)
+    == [(300ms, feeder, :phase), (2400ms, feeder, :earth), (8450ms, busbar, :earth)]
+}
+
+test "backing up an earth element that would never trip isn't too soon" {
+  (time, count) = each((end_of_time, 0), (100h, 1))
+  relay = fitted(town, :relay(Relay { reset_time: 0s, earth_curve: flat(40, time) }), flat(400, 1s))
+  var simulation = struck(town, earth_fault(), [relay])
+  play_to(edit simulation, 1h)
+  expect operations(simulation).count(operation => operation.2 is :too_soon(_)) == count
+}
+
+test "each earth curve is checked" {
+  bad = each(flat(0, 1s), flat(40, 0s), Curve.points([]))
+  var in_attempt = recloser_settings()
+  in_attempt.attempts[1].earth_curve = bad
+  settings = each(in_attempt, Recloser { ..recloser_settings(), earth_curve: bad })
+  expect struck(town, dead_short, [recloser(settings)]) fails :bad_curve(1)
+  expect struck(town, dead_short, [incomer(bad)]) fails :bad_curve(0)
 }

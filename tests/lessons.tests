@@ -4,7 +4,7 @@ import random
 import ../breakers { Outage, Simulation }
 import ../src/curve { Curve, Point }
 import ../src/device { Attempt, Device, Fuse, Mechanism, Recloser, Relay }
-import ../src/event { Event, Happening, Trip }
+import ../src/event { Dropout, Event, Happening, Trip }
 import ../src/fault { Fault }
 import ../src/gear { Position }
 import ../src/network { Feed, Impedance, Section }
@@ -125,7 +125,7 @@ fn ask_model(edit model: Model, step: Step) -> Bool {
       match (step.request, unit.state) {
         (:open, :closed | :waiting) => unit.state = :switched_off
         (:close, :waiting | :locked_out | :switched_off) => unit.state = :closed
-        (:replace, :blown) => (unit.state, unit.heat) = (:closed, 0.0)
+        (:replace, :blown) => (unit.state, unit.discs[0].heat) = (:closed, 0.0)
         else => return false
       }
     }
@@ -148,7 +148,8 @@ table state_of(position: Position) -> State {
 // The model doesn't round its heat, so that's the one value in an event that may differ a little.
 fn split_off_progress(event: Event) -> (Event, Int) {
   match event.what {
-    :dropped_out(progress) => (Event { ..event, what: :dropped_out(0) }, progress)
+    :dropped_out(dropout) =>
+      (Event { ..event, what: :dropped_out(Dropout { ..dropout, progress: 0 }) }, dropout.progress)
     :tripped(trip) => {
       rest = Trip { ..trip, timer: Timer { ..trip.timer, head_start: 0 } }
       (Event { ..event, what: :tripped(rest) }, trip.timer.head_start)
@@ -183,7 +184,8 @@ fn expect_agreement(simulation: Simulation, model: Model) {
     unit = model.units.get(at) else continue
     device = reading.device else panic("the library has lost a device")
     expect state_of(device.position) == unit.state and device.attempts_used == unit.used
-    expect (F64(device.progress) / 1e9 - unit.heat).abs() < 1e-7
+    expect (F64(device.progress) / 1e9 - unit.disc(:phase).heat).abs() < 1e-7
+    expect (F64(device.earth_progress) / 1e9 - unit.disc(:earth).heat).abs() < 1e-7
   }
 }
 
@@ -232,9 +234,20 @@ test "and on a thousand that are full of arcs and reclosers" {
   play_beside_model(draw_lightning(u64(each(0..1000))))
 }
 
-// Gives each section an earth return, and sends two faults in three to earth.
-fn earthed(take lesson: Lesson, seed: u64) -> Lesson {
-  var rng = random.new(seed ^ 0xea47)
+// Two in three are given. They pick up from 20 A, where no phase curve does, and may never trip.
+fn draw_earth_curve(edit rng: random.Rng) -> Curve? {
+  if rng.below(3) == 0 { return none }
+  slow = draw_time(edit rng, [8, 10, 20, 40, end_of_time.micros()])
+  Curve.points([
+    Point { amps: u32(20 + rng.below(400)), time: slow },
+    Point { amps: 700, time: slow },
+    Point { amps: 700, time: draw_time(edit rng, [2, 4, 5, 8]) },
+  ])
+}
+
+// Gives each section an earth return, and most relays and reclosers some earth protection.
+fn with_earth_settings(take lesson: Lesson, seed: u64) -> Lesson {
+  var rng = random.new(seed ^ 0x5e77)
   for edit section in lesson.sections {
     section.earth_return = Impedance {
       resistance_milliohms: u32(rng.below(3) * 2000),
@@ -242,11 +255,31 @@ fn earthed(take lesson: Lesson, seed: u64) -> Lesson {
     }
   }
 
-  for edit step in lesson.steps {
-    if edit step.request is :apply(fault) and rng.below(3) != 0 { fault.kind = :earth }
+  for edit device in lesson.devices {
+    match edit device.mechanism {
+      :fuse(_) => {}
+      :relay(settings) => settings.earth_curve = draw_earth_curve(edit rng)
+      :recloser(settings) => {
+        settings.earth_curve = draw_earth_curve(edit rng)
+        for edit attempt in settings.attempts { attempt.earth_curve = draw_earth_curve(edit rng) }
+      }
+    }
   }
 
   lesson
+}
+
+// It has those settings, and two faults in three are to earth, some through a high resistance.
+fn earthed(take lesson: Lesson, seed: u64) -> Lesson {
+  var rng = random.new(seed ^ 0xea47)
+  for edit step in lesson.steps {
+    if edit step.request is :apply(fault) and rng.below(3) != 0 {
+      fault.kind = :earth
+      if rng.below(3) == 0 { fault.resistance_milliohms = 60_000 }
+    }
+  }
+
+  with_earth_settings(lesson, seed)
 }
 
 test "it agrees where there are earth faults" (seed: u64) {
@@ -258,8 +291,24 @@ test "and on a thousand fixed lessons with them" {
   play_beside_model(earthed(draw_lesson(seed), seed))
 }
 
+test "a lesson with no earth fault plays the same way whatever its earth settings" {
+  seed = u64(each(0..500))
+  lesson = each(draw_lesson(seed), draw_lightning(seed))
+  other = with_earth_settings(lesson, seed)
+  var without = Simulation.new(lesson.sections, lesson.devices, everyone)
+  var with_settings = Simulation.new(other.sections, other.devices, everyone)
+  for step in lesson.steps {
+    expect ask_library(edit with_settings, step) == ask_library(edit without, step)
+    expect with_settings.outages() == without.outages()
+    expect with_settings.next_event_at() == without.next_event_at()
+    for at in everyone { expect with_settings.reading(at) == without.reading(at) }
+  }
+
+  expect with_settings.events() == without.events()
+}
+
 test "a lesson plays out the same way however its time is sliced" (seed: u64) {
-  lesson = draw_lesson(seed)
+  lesson = each(draw_lesson(seed), earthed(draw_lesson(seed), seed))
   var whole = Simulation.new(lesson.sections, lesson.devices, everyone)
   var sliced = copy whole
   for step in lesson.steps {

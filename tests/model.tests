@@ -4,8 +4,9 @@
 import ../breakers { Cause, Cut }
 import ../src/currents { Current }
 import ../src/curve { Curve }
-import ../src/device { Device }
-import ../src/event { Event, Happening, Trip }
+import ../src/device { Device, Mechanism }
+import ../src/element { Element }
+import ../src/event { Dropout, Event, Happening, Pickup, Trip }
 import ../src/fault { Fault, Shunt }
 import ../src/mesh { mesh_currents, path_up }
 import ../src/network { Section }
@@ -13,18 +14,25 @@ import ../src/timer { Progress, Timer, end_of_time }
 
 pub type State = closed | clearing | waiting | blown | locked_out | switched_off
 
-pub data Unit {
-  device: Device,
-  state: State = :closed,
-  ticks_left: Int = 0,
+// What one element remembers.
+pub data Disc {
   heat: F64 = 0.0,
-  used: Int = 0,
-  healthy_ticks: Int = 0,
   is_timing: Bool = false,
   // Its current, the tick at which its time to trip last changed, and the heat that it had then.
   amps: Int = 0,
   steady_since: Int = 0,
   earlier_heat: F64 = 0.0,
+}
+
+const elements: List<Element> = [:phase, :earth]
+
+pub data Unit {
+  device: Device,
+  state: State = :closed,
+  ticks_left: Int = 0,
+  discs: [Disc; 2] = [Disc {}; 2],
+  used: Int = 0,
+  healthy_ticks: Int = 0,
   // The devices that its last trip should have waited for, and the sections that were live then.
   beaten: List<Int> = [],
   was_live: List<Bool> = [],
@@ -70,30 +78,46 @@ fn Model.has_closed_path(self, section: Int) -> Bool {
   path_up(@sections, section).all(at => @conducts(at))
 }
 
-fn Unit.curve(self) -> Curve {
-  if @device.mechanism is :recloser(recloser) and @used > 0 {
-    return recloser.attempts[@used - 1].curve
-  }
+pub fn Unit.disc(self, element: Element) -> Disc { @discs[Int(element)] }
 
-  @device.curve
+fn amps_for(element: Element, current: Current) -> Int {
+  if element is :phase { current.amps } else { current.earth_amps }
 }
 
-fn Unit.ticks_to_trip(self, amps: Int) -> Int? {
-  :points(points) = @curve() else panic("the model only reads steps")
+fn Unit.curve(self, element: Element, used: Int) -> read Curve? {
+  if @device.mechanism is :recloser(recloser) and used > 0 {
+    attempt = recloser.attempts[used - 1]
+    if element is :phase { return attempt.curve }
+    if element is :earth and attempt.earth_curve is not none { return attempt.earth_curve }
+  }
+
+  match (element, @device.mechanism) {
+    (:phase, _) => @device.curve
+    (:earth, :relay(relay)) => relay.earth_curve
+    (:earth, :recloser(recloser)) => recloser.earth_curve
+    (_, :fuse(_)) => none
+  }
+}
+
+fn ticks_on(curve: Curve, amps: Int) -> Int? {
+  :points(points) = curve else panic("the model only reads steps")
   points.filter(point => amps >= point.amps).map(point => point.time.micros()).min()
 }
 
-fn Unit.lowest_pickup(self) -> F64 {
-  var curves: List<Curve> = [@device.curve], lowest = F64.infinity()
-  if @device.mechanism is :recloser(recloser) {
-    curves += recloser.attempts.map(each => each.curve)
+fn Unit.ticks_to_trip(self, element: Element, amps: Int) -> Int? {
+  ticks_on(try @curve(element, @used), amps)
+}
+
+fn Unit.is_below_every_pickup(self) -> Bool {
+  attempts = if @device.mechanism is :recloser(recloser) { recloser.attempts.size } else { 0 }
+  for used in 0..=attempts {
+    for element in elements {
+      curve = @curve(element, used) else continue
+      if ticks_on(curve, @disc(element).amps) is not none { return false }
+    }
   }
 
-  for curve in curves {
-    if curve is :points(points) { lowest = min(lowest, F64(points[0].amps)) }
-  }
-
-  lowest
+  true
 }
 
 // The dead times of the attempts that it has left, short of any that's "never".
@@ -103,15 +127,15 @@ fn Unit.dead_times_left(self) -> List<Duration> {
   times[..times.find(end_of_time) else times.size]
 }
 
-fn Unit.rest(edit self, ticks: F64) {
-  match @device.mechanism {
+fn Disc.rest(edit self, ticks: F64, mechanism: Mechanism) {
+  match mechanism {
     :fuse(fuse) => @heat *= (-ticks / F64(fuse.cooling_time.micros())).exp()
     :relay(relay) => @unwind(ticks, relay.reset_time)
     :recloser(recloser) => @unwind(ticks, recloser.reset_time)
   }
 }
 
-fn Unit.unwind(edit self, ticks: F64, reset_time: Duration) {
+fn Disc.unwind(edit self, ticks: F64, reset_time: Duration) {
   @heat = if reset_time == 0s { 0.0 } else { max(@heat - ticks / F64(reset_time.micros()), 0.0) }
 }
 
@@ -123,33 +147,39 @@ fn Model.count(edit self, ticks: Int) {
   }
 
   for at, edit unit in @units {
-    needed = unit.ticks_to_trip(unit.amps)
-    if needed is some(all) {
-      unit.heat = min(unit.heat + F64(ticks) / F64(all), 1.0)
-    } else {
-      unit.rest(F64(ticks))
+    for element in elements {
+      needed = unit.ticks_to_trip(element, unit.disc(element).amps)
+      edit disc = unit.discs[Int(element)]
+      if needed is some(all) {
+        disc.heat = min(disc.heat + F64(ticks) / F64(all), 1.0)
+      } else {
+        disc.rest(F64(ticks), unit.device.mechanism)
+      }
     }
 
-    is_healthy = unit.state is :closed and @is_live[at] and F64(unit.amps) < unit.lowest_pickup()
+    is_healthy = unit.state is :closed and @is_live[at] and unit.is_below_every_pickup()
     unit.healthy_ticks = if is_healthy { unit.healthy_ticks + ticks } else { 0 }
     unit.ticks_left -= ticks
   }
 }
 
-fn Unit.trip(edit self, ticks: Int) -> Happening {
+fn Unit.trip(edit self, element: Element, ticks: Int) -> Happening {
   (@state, @ticks_left) = (:clearing, @device.clearing_time.micros())
+  disc = @disc(element)
   timer = Timer {
-    since: @steady_since * 1us,
-    head_start: progress_of(@earlier_heat),
+    since: disc.steady_since * 1us,
+    head_start: progress_of(disc.earlier_heat),
     curve_time: ticks * 1us,
   }
 
-  :tripped(Trip { amps: @amps, attempts_used: @used, timer })
+  :tripped(Trip { element, amps: disc.amps, attempts_used: @used, timer })
 }
 
 fn Unit.react(edit self) -> Happening? {
-  if @state is :closed and @ticks_to_trip(@amps) is some(ticks) and @heat > 1.0 - 1e-12 {
-    return @trip(ticks)
+  for element in [Element.earth, Element.phase] {
+    disc = @disc(element)
+    ticks = @ticks_to_trip(element, disc.amps) else continue
+    if @state is :closed and disc.heat > 1.0 - 1e-12 { return @trip(element, ticks) }
   }
 
   match (@state, @device.mechanism) {
@@ -201,12 +231,16 @@ fn Model.react(edit self) -> Bool {
   @record.size > recorded
 }
 
-fn Unit.carry(edit self, amps: Int, now: Int) -> Happening? {
-  if @ticks_to_trip(amps) != @ticks_to_trip(@amps) { (@steady_since, @earlier_heat) = (now, @heat) }
-  @amps = amps
-  was_timing = replace(edit @is_timing, @ticks_to_trip(amps) is not none)
-  if @state is not :closed or @is_timing == was_timing { return none }
-  if @is_timing { :picked_up(amps) } else { :dropped_out(progress_of(@heat)) }
+fn Unit.carry(edit self, element: Element, amps: Int, now: Int) -> Happening? {
+  ticks = @ticks_to_trip(element, amps)
+  has_changed = ticks != @ticks_to_trip(element, @disc(element).amps)
+  edit disc = @discs[Int(element)]
+  if has_changed { (disc.steady_since, disc.earlier_heat) = (now, disc.heat) }
+  disc.amps = amps
+  was_timing = replace(edit disc.is_timing, ticks is not none)
+  if @state is not :closed or disc.is_timing == was_timing { return none }
+  if disc.is_timing { return :picked_up(Pickup { element, amps }) }
+  :dropped_out(Dropout { element, progress: progress_of(disc.heat) })
 }
 
 // Plays all that follows at once from a change.
@@ -215,8 +249,11 @@ pub fn Model.settle(edit self) {
     @is_live = List.filled_by(@sections.size, at => @has_closed_path(at))
     @currents = @currents_with(@is_live)
     for at in 0..@sections.size {
-      edit unit = @units.get(at) else continue
-      if unit.carry(@currents[at].amps, @now) is some(what) { @note(at, what) }
+      for element in elements {
+        edit unit = @units.get(at) else continue
+        amps = amps_for(element, @currents[at])
+        if unit.carry(element, amps, @now) is some(what) { @note(at, what) }
+      }
     }
 
     @count(0)
@@ -237,8 +274,11 @@ fn Model.is_beyond(self, section: Int, device: Int) -> Bool {
 
 fn Unit.is_stuck(self) -> Bool { @device.clearing_time == end_of_time }
 
-fn Unit.would_open(self, amps: Int) -> Bool {
-  not @is_stuck() and @ticks_to_trip(amps) is some(ticks) and ticks < end_of_time.micros()
+fn Unit.would_open(self, current: Current) -> Bool {
+  not @is_stuck() and elements.any(element => {
+    @ticks_to_trip(element, amps_for(element, current)) is some(ticks)
+      and ticks < end_of_time.micros()
+  })
 }
 
 // The devices that would open if each one waited for all those beyond it.
@@ -247,8 +287,8 @@ fn Model.opened_if_graded(self, is_closed: [Bool]) -> List<Int> {
   loop {
     currents =
       @currents_with(List.filled_by(@sections.size, at => is_closed[at] and not opened.has(at)))
-    timing = @units.keys()
-      .filter(at => @units.get(at) is some(unit) and unit.would_open(currents[at].amps))
+    timing =
+      @units.keys().filter(at => @units.get(at) is some(unit) and unit.would_open(currents[at]))
     if timing.is_empty() { return opened.sorted() }
     opened += timing.filter(at => not timing.any(other => @is_beyond(other, at)))
   }

@@ -10,7 +10,8 @@ enum { FEEDER_LENGTH = 1000, FUSE_SPACING = 100 };
 
 static breakers_Point fast[] = {{100, 40 * MS}};
 static breakers_Point slow[] = {{100, 20 * SECONDS}};
-static breakers_Attempt attempts[] = {{1 * SECONDS, POINTS(fast)}, {2 * SECONDS, POINTS(slow)}};
+static breakers_Attempt attempts[] = {{.dead_time = 1 * SECONDS, .curve = POINTS(fast)},
+                                      {.dead_time = 2 * SECONDS, .curve = POINTS(slow)}};
 static breakers_Point melting[FEEDER_LENGTH][1];
 
 // A recloser heads each feeder, and its fuses get faster toward the far end.

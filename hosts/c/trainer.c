@@ -84,9 +84,11 @@ static void print_event(breakers_Event event) {
   case breakers_Happening_fault_applied: puts("a fault strikes"); break;
   case breakers_Happening_fault_repaired: puts("the fault is repaired"); break;
   case breakers_Happening_fault_went_out: puts("the arc goes out"); break;
-  case breakers_Happening_picked_up: printf("picks up at %" PRId64 " A\n", what.picked_up); break;
+  case breakers_Happening_picked_up:
+    printf("picks up at %" PRId64 " A\n", what.picked_up.amps);
+    break;
   case breakers_Happening_dropped_out:
-    printf("drops out at %.0f%% of its curve\n", percent(what.dropped_out));
+    printf("drops out at %.0f%% of its curve\n", percent(what.dropped_out.progress));
     break;
   case breakers_Happening_tripped:
     printf("trips: its curve gives %.3f s, and it remembered %.0f%%\n",
