@@ -265,8 +265,9 @@ pub data DeviceReading {
   // Its phase element's progress, or a fuse's heat.
   progress: Progress,
   attempts_used: Size,
-  // This is zero if it has no such element.
+  // Each of these is zero if it has no such element.
   earth_progress: Progress = 0,
+  sensitive_progress: Progress = 0,
 }
 
 export fn Simulation.reading(self, section: Int) -> Reading fails Problem {
@@ -279,6 +280,7 @@ export fn Simulation.reading(self, section: Int) -> Reading fails Problem {
     position: gear.position,
     progress: gear.progress_at(:phase, @now),
     earth_progress: gear.progress_at(:earth, @now),
+    sensitive_progress: gear.progress_at(:sensitive, @now),
     attempts_used: gear.attempts_used,
   })
 

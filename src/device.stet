@@ -17,6 +17,8 @@ pub data Relay {
   reset_time: Duration,
   // The curve of its earth element, if it has one.
   earth_curve: Curve? = none,
+  // The curve of its sensitive element, if it has one.
+  sensitive_curve: Curve? = none,
 }
 
 // One try at restoring supply.
@@ -29,7 +31,8 @@ pub data Attempt {
   earth_curve: Curve? = none,
 }
 
-// A breaker that closes again by itself, once for each attempt, and then locks out.
+// A breaker that closes again by itself, once for each attempt, and then locks out. A sensitive
+// trip locks it out at once.
 pub data Recloser {
   // How long each element takes to unwind from fully timed. Zero means that it forgets at once.
   reset_time: Duration,
@@ -38,6 +41,8 @@ pub data Recloser {
   reclaim_time: Duration,
   // The curve of its earth element, if it has one, unless an attempt gives its own.
   earth_curve: Curve? = none,
+  // The curve of its sensitive element, if it has one. It's the same on every attempt.
+  sensitive_curve: Curve? = none,
 }
 
 pub type Mechanism = fuse(Fuse) | relay(Relay) | recloser(Recloser)
@@ -58,10 +63,13 @@ pub data Device {
 pub spec fn Device.is_allowed(self) -> Bool {
   @curve.is_allowed() and @clearing_time >= 0s and match @mechanism {
     :fuse(fuse) => fuse.cooling_time >= 0s
-    :relay(relay) => relay.reset_time >= 0s and is_allowed_if_given(relay.earth_curve)
+    :relay(relay) => relay.reset_time >= 0s
+      and is_allowed_if_given(relay.earth_curve)
+      and is_allowed_if_given(relay.sensitive_curve)
     :recloser(recloser) => recloser.reset_time >= 0s
       and recloser.reclaim_time > 0s
       and is_allowed_if_given(recloser.earth_curve)
+      and is_allowed_if_given(recloser.sensitive_curve)
       and every attempt in recloser.attempts {
         attempt.curve.is_allowed()
           and is_allowed_if_given(attempt.earth_curve)
@@ -135,6 +143,8 @@ pub fn Device.curve_of(self, element: Element, attempts_used: Size) -> read Curv
 
       recloser.earth_curve
     }
+    (:sensitive, :relay(relay)) => relay.sensitive_curve
+    (:sensitive, :recloser(recloser)) => recloser.sensitive_curve
   }
 }
 

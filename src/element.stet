@@ -8,6 +8,9 @@ pub type Element =
   | phase
   // It times on the earth current.
   | earth
+  // It times on the earth current too, and is meant for the few amps of a fallen conductor. Its
+  // trip locks a recloser out.
+  | sensitive
 
 // The current that this element times on.
 pub fn Element.amps_in(self, current: Current) -> Int {
@@ -15,7 +18,7 @@ pub fn Element.amps_in(self, current: Current) -> Int {
 
   match self {
     :phase => current.amps
-    :earth => current.earth_amps
+    :earth | :sensitive => current.earth_amps
   }
 }
 

@@ -33,8 +33,10 @@ pub type Gear {
   pub readonly position: Position = :closed,
   pub readonly current: Current = Current {},
   // One for each element. That of an element which the device lacks stays at rest.
-  timers: [Timer; 2] = [Timer {}; 2],
+  timers: [Timer; 3] = [Timer {}; 3],
   pub readonly attempts_used: Size = 0,
+  // The element that made its last trip.
+  tripped_by: Element = :phase,
   // When a recloser will get its attempts back, if it stays healthy.
   reclaims_at: Duration? = none,
 }
@@ -95,7 +97,12 @@ pub fn Gear.threshold(self) -> Threshold {
   }
 
   if @device.clearing_time == end_of_time { return Threshold {} }
-  Threshold { amps: @tripping_amps(:phase), earth_amps: @tripping_amps(:earth) }
+  earth_amps = match (@tripping_amps(:earth), @tripping_amps(:sensitive)) {
+    (some(earth), some(sensitive)) => min(earth, sensitive)
+    (earth, sensitive) => earth else sensitive
+  }
+
+  Threshold { amps: @tripping_amps(:phase), earth_amps }
 }
 
 fn Gear.tripping_amps(self, element: Element) -> Int? {
@@ -241,7 +248,7 @@ pub fn Gear.act(edit self, now: Time) -> Happening? {
 }
 
 fn Gear.trip(edit self, now: Time, element: Element) -> Happening {
-  @position = :clearing(now + @device.clearing_time)
+  (@position, @tripped_by) = (:clearing(now + @device.clearing_time), element)
   amps = element.amps_in(@current)
   :tripped(Trip { element, amps, attempts_used: @attempts_used, timer: @timer(element) })
 }
@@ -255,7 +262,9 @@ fn Gear.open(edit self, now: Time) -> Happening {
     return :blown
   }
 
-  if @device.attempts().get(@attempts_used) is some(attempt)
+  // After a sensitive trip, a conductor may be lying on the ground.
+  if @tripped_by is not :sensitive
+      and @device.attempts().get(@attempts_used) is some(attempt)
       and now + attempt.dead_time < end_of_time {
     @position = :waiting(now + attempt.dead_time)
     return :opened

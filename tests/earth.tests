@@ -4,14 +4,14 @@
 //                            +-[relay]---- town
 
 import ../breakers { Cause, DeviceReading, Simulation }
-import ../src/curve { Curve, Point }
+import ../src/curve { Curve, IecCurve, Point }
 import ../src/device { Attempt, Device, Fuse, Mechanism, Recloser, Relay }
 import ../src/element { Element }
-import ../src/event { Happening }
+import ../src/event { Dropout, Event, Happening }
 import ../src/fault { Fault }
 import ../src/network { Feed, Impedance, Section }
 import ../src/samples { arc, busbar, dead_short, feeder, spur }
-import ../src/timer { end_of_time, full_progress }
+import ../src/timer { Progress, Time, end_of_time, full_progress }
 
 const town = 3
 
@@ -35,8 +35,8 @@ fn fitted(section: Int, mechanism: Mechanism, curve: Curve) -> Device {
   Device { section, mechanism, curve, clearing_time: 50ms }
 }
 
-fn incomer(earth_curve: Curve = flat(100, 1s)) -> Device {
-  fitted(busbar, :relay(Relay { reset_time: 0s, earth_curve }), flat(800, 1s))
+fn incomer(earth_curve: Curve = flat(100, 1s), sensitive_curve: Curve? = none) -> Device {
+  fitted(busbar, :relay(Relay { reset_time: 0s, earth_curve, sensitive_curve }), flat(800, 1s))
 }
 
 fn recloser_settings() -> Recloser {
@@ -44,6 +44,7 @@ fn recloser_settings() -> Recloser {
   Recloser {
     reset_time: 0s,
     earth_curve: flat(40, 100ms),
+    sensitive_curve: flat(5, 5s),
     attempts: [
       Attempt { dead_time: 1s, curve, earth_curve: flat(40, 400ms) },
       Attempt { dead_time: 5s, curve },
@@ -236,4 +237,123 @@ test "each earth curve is checked" {
   settings = each(in_attempt, Recloser { ..recloser_settings(), earth_curve: bad })
   expect struck(town, dead_short, [recloser(settings)]) fails :bad_curve(1)
   expect struck(town, dead_short, [incomer(bad)]) fails :bad_curve(0)
+}
+
+// ## Sensitive elements
+
+fn recloser_with(sensitive_curve: Curve?) -> Device {
+  recloser(Recloser { ..recloser_settings(), sensitive_curve })
+}
+
+fn dropout(at: Time, section: Int, element: Element, progress: Progress) -> Event {
+  Event { at, section, what: :dropped_out(Dropout { element, progress }) }
+}
+
+test "each element picks up and drops out by itself, as a fuse clears an earth fault" {
+  var simulation = struck(spur, earth_fault())
+  expect pickups(simulation) == [
+    (busbar, :earth, 300),
+    (feeder, :earth, 300),
+    (feeder, :sensitive, 300),
+    (spur, :phase, 300),
+  ]
+
+  expect causes_at(edit simulation, 2s) == [(spur, :fault)]
+  expect trips(simulation) == [(100ms, feeder, :earth), (1350ms, spur, :phase)]
+  expect operations(simulation) == [
+    (100ms, feeder, :too_soon(spur)),
+    (150ms, feeder, :opened),
+    (1150ms, feeder, :reclosed(1)),
+    (1400ms, spur, :blown),
+  ]
+
+  expect simulation.events().last_items(2) == [
+    dropout(1400ms, feeder, :earth, 625_000_000),
+    dropout(1400ms, feeder, :sensitive, 5 * percent),
+  ]
+}
+
+test "only the sensitive element sees a fallen conductor, and it locks the recloser out" {
+  var simulation = struck(spur, earth_fault(500))
+  expect pickups(simulation) == [(feeder, :sensitive, 12)]
+  play_to(edit simulation, 1s)
+  expect device_on(simulation, feeder).sensitive_progress == 20 * percent
+  expect causes_at(edit simulation, 10s) == [(feeder, :fault), (spur, :fault)]
+  expect simulation.outages().all(outage => not outage.cut.will_reclose)
+  expect device_on(simulation, feeder).attempts_used == 0
+
+  simulation.close_device(feeder)
+  play_to(edit simulation, 1h)
+  expect trips(simulation) == [(5s, feeder, :sensitive), (15s, feeder, :sensitive)]
+  expect operations(simulation) == [(5050ms, feeder, :locked_out), (15_050ms, feeder, :locked_out)]
+}
+
+test "a sensitive trip leaves the count as it was, so the attempts that were left still are" {
+  var simulation = struck(feeder, earth_arc(200ms))
+  play_to(edit simulation, 2s)
+  simulation.apply_fault(feeder, earth_arc(0s, resistance: 500))
+  play_to(edit simulation, 1h)
+  expect operations(simulation).last() == (7050ms, feeder, :locked_out)
+  expect device_on(simulation, feeder).attempts_used == 1
+
+  simulation.close_device(feeder)
+  simulation.apply_fault(feeder, earth_arc(200ms))
+  play_to(edit simulation, 1h + 10s)
+  expect operations(simulation).last() == (1h + 5450ms, feeder, :reclosed(2))
+}
+
+test "a sensitive element that runs out while the breaker is opening trips nothing" {
+  var simulation = struck(feeder, earth_arc(200ms), [recloser_with(flat(5, 120ms))])
+  play_to(edit simulation, 2s)
+  expect trips(simulation) == [(100ms, feeder, :earth)]
+  expect operations(simulation) == [(150ms, feeder, :opened), (1150ms, feeder, :reclosed(1))]
+}
+
+test "sensitive comes before earth in a tie" {
+  var simulation = struck(feeder, earth_arc(200ms), [recloser_with(flat(5, 100ms))])
+  play_to(edit simulation, 1h)
+  expect trips(simulation) == [(100ms, feeder, :sensitive)]
+  expect operations(simulation) == [(150ms, feeder, :locked_out)]
+}
+
+test "the reclaim time doesn't run while the sensitive element sees a fault" {
+  var simulation = struck(feeder, earth_arc(200ms))
+  play_to(edit simulation, 30s)
+  simulation.apply_fault(feeder, earth_fault(500))
+  play_to(edit simulation, 32s)
+  simulation.repair_fault(feeder)
+  play_to(edit simulation, 1h)
+  expect operations(simulation)
+    == [(150ms, feeder, :opened), (1150ms, feeder, :reclosed(1)), (62s, feeder, :reclaimed)]
+}
+
+test "nor while the earth curve of another attempt would see one" {
+  (pickup, attempts_used) = each((u32(12), 1), (u32(13), 0))
+  var settings = Recloser { ..recloser_settings(), sensitive_curve: none }
+  settings.attempts[1].earth_curve = flat(pickup, 1s)
+  var simulation = struck(feeder, earth_arc(200ms), [recloser(settings)])
+  play_to(edit simulation, 2s)
+  simulation.apply_fault(feeder, earth_fault(500))
+  play_to(edit simulation, 1h)
+  expect device_on(simulation, feeder).attempts_used == attempts_used
+}
+
+test "an earth element and a sensitive one may have IEC curves" {
+  // At ten times its pickup, this takes 1.5 s. The fault draws 300 A.
+  curve = Curve.iec(IecCurve { shape: :very_inverse, pickup_amps: 30, multiplier: 1.0 })
+  (relay, element) = each(
+    (Relay { reset_time: 0s, earth_curve: curve }, Element.earth),
+    (Relay { reset_time: 0s, sensitive_curve: curve }, Element.sensitive),
+  )
+
+  var simulation = Simulation.new(sections, [fitted(feeder, :relay(relay), flat(400, 1s))], [])
+  simulation.apply_fault(spur, earth_fault())
+  play_to(edit simulation, 1h)
+  expect trips(simulation) == [(1500ms, feeder, element)]
+}
+
+test "each sensitive curve is checked" {
+  bad = each(flat(0, 1s), flat(5, 0s), Curve.points([]))
+  expect struck(town, dead_short, [recloser_with(bad)]) fails :bad_curve(1)
+  expect struck(town, dead_short, [incomer(sensitive_curve: bad)]) fails :bad_curve(0)
 }

@@ -186,6 +186,7 @@ fn expect_agreement(simulation: Simulation, model: Model) {
     expect state_of(device.position) == unit.state and device.attempts_used == unit.used
     expect (F64(device.progress) / 1e9 - unit.disc(:phase).heat).abs() < 1e-7
     expect (F64(device.earth_progress) / 1e9 - unit.disc(:earth).heat).abs() < 1e-7
+    expect (F64(device.sensitive_progress) / 1e9 - unit.disc(:sensitive).heat).abs() < 1e-7
   }
 }
 
@@ -245,6 +246,13 @@ fn draw_earth_curve(edit rng: random.Rng) -> Curve? {
   ])
 }
 
+// Half are given. They pick up on the weakest faults, and are sometimes the quickest curve too.
+fn draw_sensitive_curve(edit rng: random.Rng) -> Curve? {
+  if rng.below(2) == 0 { return none }
+  time = draw_time(edit rng, [4, 8, 10, 20, 40, 40, end_of_time.micros()])
+  Curve.points([Point { amps: u32(5 + rng.below(100)), time }])
+}
+
 // Gives each section an earth return, and most relays and reclosers some earth protection.
 fn with_earth_settings(take lesson: Lesson, seed: u64) -> Lesson {
   var rng = random.new(seed ^ 0x5e77)
@@ -258,9 +266,13 @@ fn with_earth_settings(take lesson: Lesson, seed: u64) -> Lesson {
   for edit device in lesson.devices {
     match edit device.mechanism {
       :fuse(_) => {}
-      :relay(settings) => settings.earth_curve = draw_earth_curve(edit rng)
+      :relay(settings) => {
+        settings.earth_curve = draw_earth_curve(edit rng)
+        settings.sensitive_curve = draw_sensitive_curve(edit rng)
+      }
       :recloser(settings) => {
         settings.earth_curve = draw_earth_curve(edit rng)
+        settings.sensitive_curve = draw_sensitive_curve(edit rng)
         for edit attempt in settings.attempts { attempt.earth_curve = draw_earth_curve(edit rng) }
       }
     }

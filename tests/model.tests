@@ -24,13 +24,14 @@ pub data Disc {
   earlier_heat: F64 = 0.0,
 }
 
-const elements: List<Element> = [:phase, :earth]
+const elements: List<Element> = [:phase, :earth, :sensitive]
 
 pub data Unit {
   device: Device,
   state: State = :closed,
   ticks_left: Int = 0,
-  discs: [Disc; 2] = [Disc {}; 2],
+  discs: [Disc; 3] = [Disc {}; 3],
+  tripped_by: Element? = none,
   used: Int = 0,
   healthy_ticks: Int = 0,
   // The devices that its last trip should have waited for, and the sections that were live then.
@@ -95,6 +96,8 @@ fn Unit.curve(self, element: Element, used: Int) -> read Curve? {
     (:phase, _) => @device.curve
     (:earth, :relay(relay)) => relay.earth_curve
     (:earth, :recloser(recloser)) => recloser.earth_curve
+    (:sensitive, :relay(relay)) => relay.sensitive_curve
+    (:sensitive, :recloser(recloser)) => recloser.sensitive_curve
     (_, :fuse(_)) => none
   }
 }
@@ -164,7 +167,7 @@ fn Model.count(edit self, ticks: Int) {
 }
 
 fn Unit.trip(edit self, element: Element, ticks: Int) -> Happening {
-  (@state, @ticks_left) = (:clearing, @device.clearing_time.micros())
+  (@state, @ticks_left, @tripped_by) = (:clearing, @device.clearing_time.micros(), element)
   disc = @disc(element)
   timer = Timer {
     since: disc.steady_since * 1us,
@@ -176,7 +179,7 @@ fn Unit.trip(edit self, element: Element, ticks: Int) -> Happening {
 }
 
 fn Unit.react(edit self) -> Happening? {
-  for element in [Element.earth, Element.phase] {
+  for element in [Element.sensitive, Element.earth, Element.phase] {
     disc = @disc(element)
     ticks = @ticks_to_trip(element, disc.amps) else continue
     if @state is :closed and disc.heat > 1.0 - 1e-12 { return @trip(element, ticks) }
@@ -193,7 +196,7 @@ fn Unit.react(edit self) -> Happening? {
       @state = :blown
       :blown
     }
-    (:clearing, :recloser(recloser)) if @dead_times_left() != [] => {
+    (:clearing, :recloser(recloser)) if @dead_times_left() != [] and @tripped_by != :sensitive => {
       (@state, @ticks_left) = (:waiting, recloser.attempts[@used].dead_time.micros())
       :opened
     }
