@@ -165,6 +165,7 @@ fn Simulation.scene(self, take is_closed: List<Bool>) -> Scene {
   var shunts = List<Shunt?>.filled(@sites.size, none)
   var thresholds = List.filled(@sites.size, Threshold {})
   var longest_dead_times = List<Duration?>.filled(@sites.size, none)
+  var risks_lockout = List.filled(@sites.size, false)
   var faults = List<NumberedFault>()
   for at, site in @sites {
     if site.fault is some(active) {
@@ -179,10 +180,11 @@ fn Simulation.scene(self, take is_closed: List<Bool>) -> Scene {
     if site.gear is some(gear) {
       thresholds[at] = gear.threshold()
       longest_dead_times[at] = gear.longest_dead_time(@now)
+      risks_lockout[at] = gear.risks_lockout()
     }
   }
 
-  Scene { is_closed, shunts, thresholds, longest_dead_times, faults }
+  Scene { is_closed, shunts, thresholds, longest_dead_times, risks_lockout, faults }
 }
 
 fn Simulation.closed_sections(self) -> List<Bool> { @sites.map(site => site.conducts()) }

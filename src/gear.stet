@@ -109,8 +109,32 @@ fn Gear.tripping_amps(self, element: Element) -> Int? {
   (try @device.curve_of(element, @attempts_used)).tripping_amps()
 }
 
+// Whether a sensitive trip is opening it, or has locked it out.
+pub fn Gear.is_locking_out(self) -> Bool {
+  @tripped_by is :sensitive and @position is :clearing(_) | :locked_out
+}
+
+// Whether it has a sensitive element, and no other has tripped it or is due to trip it first. An
+// earth fault can't then be counted on to make it reclose.
+pub fn Gear.risks_lockout(self) -> Bool {
+  claim result
+    == (@device.curve_of(:sensitive, 0) is not none
+      and not @would_trip_before_sensitive(:phase)
+      and not @would_trip_before_sensitive(:earth))
+
+  if @device.curve_of(:sensitive, 0) is none { return false }
+  if @position is :clearing(_) { return @tripped_by is :sensitive }
+  first = @next_trip() else return true
+  first.element is :sensitive or first.due == end_of_time
+}
+
+spec fn Gear.would_trip_before_sensitive(self, element: Element) -> Bool {
+  if @position is :clearing(_) { return @tripped_by == element }
+  @timer(element).due() is some(due) and due < (@timer(:sensitive).due() else end_of_time)
+}
+
 // The longest dead time among the attempts that it has left. It would lock out at a dead time that
-// never ends, so that attempt and those after it don't count.
+// never ends, so that attempt and those after it don't count. After a sensitive trip, none does.
 pub fn Gear.longest_dead_time(self, now: Time) -> Duration? {
   claim every needed: Duration {
     (result is some(longest) and needed <= longest) == any at, attempt in @device.attempts() {
@@ -118,6 +142,7 @@ pub fn Gear.longest_dead_time(self, now: Time) -> Duration? {
     }
   }
 
+  if @is_locking_out() { return none }
   var longest: Duration? = none
   for attempt in @device.attempts()[@attempts_used..] {
     if now + attempt.dead_time == end_of_time { break }
@@ -129,7 +154,7 @@ pub fn Gear.longest_dead_time(self, now: Time) -> Duration? {
 
 // Whether this attempt is still to come, and its dead time and those before it would all end.
 spec fn Gear.would_reach(self, last: Int, now: Time) -> Bool {
-  @attempts_used <= last and every at, attempt in @device.attempts() {
+  not @is_locking_out() and @attempts_used <= last and every at, attempt in @device.attempts() {
     if @attempts_used <= at <= last { now + attempt.dead_time < end_of_time }
   }
 }

@@ -3,7 +3,7 @@
 
 import ./currents { fault_currents }
 import ./element { Threshold }
-import ./fault { NumberedFault, Shunt }
+import ./fault { FaultKind, NumberedFault, Shunt }
 import ./network {
   Network, Section, feeding_is_transitive, has_closed_path, is_fed_through, opening_lights_nothing,
 }
@@ -17,12 +17,15 @@ pub data Scene {
   thresholds: List<Threshold> = [],
   // The longest dead time that its device has left to try. Only a recloser has one.
   longest_dead_times: List<Duration?> = [],
+  // Whether its device has a sensitive element, and no other has tripped it or is due to first.
+  risks_lockout: List<Bool> = [],
   // Each fault that's there, and whether it's an arc.
   faults: List<NumberedFault> = [],
 }
   where shunts.size == is_closed.size,
     thresholds.size == is_closed.size,
     longest_dead_times.size == is_closed.size,
+    risks_lockout.size == is_closed.size,
     every fault in faults { 0 <= fault.section < is_closed.size }
 
 // A recloser that would have put out every fault that was live beyond it.
@@ -72,11 +75,15 @@ pub spec fn is_live_beyond(
     and has_closed_path(network.sections, scene.is_closed, fault.section)
 }
 
-// Whether a device has an attempt left that would put out every fault that's live beyond it.
+// Whether a device has an attempt left that would put out every fault that's live beyond it, and
+// none of those is an earth fault that might lock it out.
 pub spec fn would_clear_by_reclosing(network: Network, scene: Scene, device: Int) -> Bool {
   scene.longest_dead_times.get(device) is some(some(longest)) and every fault in scene.faults {
     if is_live_beyond(network, scene, device, fault) {
-      fault.persistence is :transient(needed) and needed <= longest
+      fault.persistence is :transient(needed)
+        and needed <= longest
+        and not (scene.risks_lockout[device]
+          and scene.shunts[fault.section]?.kind == FaultKind.earth)
     }
   }
 }
@@ -193,6 +200,8 @@ fn find_reclosings(network: Network, scene: Scene, beaten: [Int]) -> List<Reclos
   for recloser in beaten {
     longest = scene.longest_dead_times[recloser] else continue
     arcs = live_faults_beyond(network, scene, is_live, recloser)
+    has_earth_fault = arcs.any(arc => scene.shunts[arc.section]?.kind == FaultKind.earth)
+    if has_earth_fault and scene.risks_lockout[recloser] { continue }
     if arcs.all(arc => arc.persistence is :transient(needed) and needed <= longest) {
       reclosings.push(Reclosing { recloser, arcs })
     }

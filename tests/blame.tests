@@ -3,7 +3,7 @@
 import random
 import ../breakers { Simulation }
 import ../src/curve { Curve, Point }
-import ../src/device { Attempt, Device, Recloser }
+import ../src/device { Attempt, Device, Recloser, Relay }
 import ../src/fault { Fault, Persistence }
 import ../src/mesh { mesh_currents, path_up }
 import ../src/network { Feed, Impedance, Section }
@@ -245,6 +245,71 @@ test "after one fault, those who were cut off too soon are the dark ones that gr
   fault = if rng.below(5) == 0 { dead_short } else { arc(rng.below(7) * 100ms) }
   dark_anyway = settled(lesson.sections, graded_devices, at, fault).dark_customers()
   for outage in settled(lesson.sections, devices, at, fault).outages() {
+    expect outage.cut.cause == if dark_anyway.has(outage.customer) { :fault } else { :too_soon }
+  }
+}
+
+fn draw_earth_curve(edit rng: random.Rng, least_amps: Int, pace: Int) -> Curve {
+  amps = u32(least_amps * (1 + rng.below(8)))
+  :points([Point { amps, time: (1 + rng.below(5)) * pace * 10ms }])
+}
+
+// A recloser keeps its curves on every attempt, since blame only looks at the hasty trip
+// (NOTES.md). `pace` slows all of a device's curves alike, so it doesn't change which element is
+// first.
+fn draw_earth_device(seed: u64, section: Int, pace: Int) -> Device {
+  var rng = random.new(seed)
+  curve = draw_earth_curve(edit rng, 100, pace)
+  earth_curve = if rng.below(4) == 0 { none } else { draw_earth_curve(edit rng, 20, pace) }
+  sensitive_curve = if rng.below(3) == 0 { none } else { draw_earth_curve(edit rng, 2, pace) }
+  match rng.below(4) {
+    0 => Device { ..fuse(section, 1s), curve }
+    1 => {
+      settings = Relay { reset_time: 0s, earth_curve, sensitive_curve }
+      Device { ..relay(section, 1s), mechanism: :relay(settings), curve }
+    }
+    else => {
+      var attempts = List<Attempt>()
+      for _ in 0..=rng.below(3) {
+        attempts.push(Attempt { dead_time: (1 + rng.below(5)) * 100ms, curve })
+      }
+
+      settings = Recloser {
+        reset_time: 0s,
+        attempts,
+        reclaim_time: 2s,
+        earth_curve,
+        sensitive_curve,
+      }
+
+      Device { ..relay(section, 1s), mechanism: :recloser(settings), curve }
+    }
+  }
+}
+
+test "so they are after one earth fault, where a sensitive element may lock a recloser out" {
+  var rng = random.new(u64(each(0..5000)))
+  var sections = draw_lesson(u64(rng.below(1 << 40)), 0).sections
+  sections[0].earth_return.resistance_milliohms = 20_000
+  var devices = List<Device>(), graded_devices = List<Device>()
+  for at in 0..size {
+    if rng.below(4) == 0 { continue }
+    seed = u64(rng.below(1 << 40))
+    devices.push(draw_earth_device(seed, at, pace: 1))
+    graded_devices.push(draw_earth_device(seed, at, pace: 20.pow(size - at)))
+  }
+
+  at = rng.below(size)
+  fault = Fault {
+    ..if rng.below(5) == 0 { dead_short } else { arc(rng.below(7) * 100ms) },
+    kind: :earth,
+    resistance_milliohms: u32([0, 0, 40_000, 500_000][rng.below(4)]),
+  }
+
+  var well_graded = settled(sections, graded_devices, at, fault)
+  well_graded.advance(20.pow(size) * 1s)
+  dark_anyway = well_graded.dark_customers()
+  for outage in settled(sections, devices, at, fault).outages() {
     expect outage.cut.cause == if dark_anyway.has(outage.customer) { :fault } else { :too_soon }
   }
 }

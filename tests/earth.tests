@@ -357,3 +357,86 @@ test "each sensitive curve is checked" {
   expect struck(town, dead_short, [recloser_with(bad)]) fails :bad_curve(1)
   expect struck(town, dead_short, [incomer(sensitive_curve: bad)]) fails :bad_curve(0)
 }
+
+// ## Reclosers that would have locked out
+
+const feeder_at_fault: List<(Int, Cause)> = [
+  (busbar, :too_soon),
+  (feeder, :fault),
+  (spur, :fault),
+  (town, :too_soon),
+]
+
+const all_too_soon: List<(Int, Cause)> = [
+  (busbar, :too_soon),
+  (feeder, :too_soon),
+  (spur, :too_soon),
+  (town, :too_soon),
+]
+
+fn hasty_incomer(time: Duration = 30ms) -> Device { incomer(sensitive_curve: flat(5, time)) }
+
+test "a recloser whose earth element was due first would have brought its customers back" {
+  var simulation = struck(feeder, earth_arc(200ms), [hasty_incomer()])
+  expect causes_at(edit simulation, 279ms) == feeder_at_fault
+  expect causes_at(edit simulation, 280ms) == all_too_soon
+  expect operations(simulation) == [(30ms, busbar, :too_soon(feeder)), (80ms, busbar, :locked_out)]
+  expect simulation.events().last() == Event { at: 280ms, section: feeder, what: :fault_went_out }
+}
+
+test "one that only its sensitive element would have tripped brings nobody back" {
+  var simulation = struck(feeder, earth_arc(200ms, resistance: 500), [hasty_incomer()])
+  expect causes_at(edit simulation, 60s) == feeder_at_fault
+  expect not simulation.reading(feeder).has_fault
+}
+
+test "nor does one whose sensitive element would have won, if only in a tie" {
+  (time, causes) = each((100ms, feeder_at_fault), (100ms + 1us, all_too_soon))
+  var simulation = struck(feeder, earth_arc(200ms), [hasty_incomer(), recloser_with(flat(5, time))])
+  expect causes_at(edit simulation, 60s) == causes
+}
+
+test "one that had already tripped is judged by the element that tripped it" {
+  // Both elements have run out by the hasty trip.
+  (time, causes) = each((90ms, feeder_at_fault), (110ms, all_too_soon))
+  changes = [hasty_incomer(120ms), recloser_with(flat(5, time))]
+  var simulation = struck(feeder, earth_arc(200ms), changes)
+  play_to(edit simulation, 60s)
+  if device_on(simulation, feeder).position is :locked_out { simulation.close_device(feeder) }
+  expect causes_at(edit simulation, 60s) == causes
+}
+
+test "a sensitive element is no bar if the only earth fault is on another branch" {
+  changes = [Device { ..incomer(), curve: flat(800, 30ms) }, recloser_with(flat(5, 100ms))]
+  var simulation = struck(feeder, arc(200ms), changes)
+  simulation.apply_fault(town, earth_arc(200ms))
+  expect causes_at(edit simulation, 60s)[feeder] == (feeder, :too_soon)
+}
+
+test "if no element was due yet, an earth fault only counts against one with a sensitive element" {
+  // The town's short starves the arc, which the recloser would see once the town's relay had
+  // opened.
+  (is_sensitive, cause) = each((true, Cause.fault), (false, Cause.too_soon))
+  sensitive_curve = if is_sensitive { flat(200, 5s) } else { none }
+  settings = Recloser { ..recloser_settings(), earth_curve: flat(200, 100ms), sensitive_curve }
+  var simulation = struck(feeder, earth_arc(200ms), [hasty_incomer(), recloser(settings)])
+  simulation.apply_fault(town, dead_short)
+  expect causes_at(edit simulation, 60s)[feeder] == (feeder, cause)
+}
+
+test "a sensitive trip that's under way brings nobody back, even if its earth fault has gone" {
+  quick_incomer = Device { ..incomer(), curve: flat(800, 20ms) }
+  var simulation = struck(spur, earth_fault(500), [quick_incomer])
+  play_to(edit simulation, 5010ms)
+  simulation.repair_fault(spur)
+  simulation.apply_fault(feeder, arc(200ms))
+  play_to(edit simulation, 60s)
+  expect operations(simulation) == [
+    (5030ms, busbar, :too_soon(feeder)),
+    (5050ms, feeder, :locked_out),
+    (5080ms, busbar, :locked_out),
+  ]
+
+  simulation.close_device(feeder)
+  expect causes_at(edit simulation, 60s) == feeder_at_fault
+}

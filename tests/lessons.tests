@@ -303,6 +303,11 @@ test "and on a thousand fixed lessons with them" {
   play_beside_model(earthed(draw_lesson(seed), seed))
 }
 
+test "and on two thousand that are full of earth arcs and reclosers" {
+  seed = u64(each(0..2000))
+  play_beside_model(earthed(draw_lightning(seed), seed))
+}
+
 test "a lesson with no earth fault plays the same way whatever its earth settings" {
   seed = u64(each(0..500))
   lesson = each(draw_lesson(seed), draw_lightning(seed))
@@ -356,14 +361,14 @@ fn draw_dud(edit rng: random.Rng, section: Int) -> Device {
 }
 
 test "the library agrees with the model where a device never opens" (seed: u64) {
-  var lesson = draw_lesson(seed), rng = random.new(~seed)
+  var lesson = each(draw_lesson(seed), earthed(draw_lesson(seed), seed)), rng = random.new(~seed)
   dud = draw_dud(edit rng, rng.below(size))
   lesson.devices = lesson.devices.filter(device => device.section != dud.section) + [dud]
   play_beside_model(lesson)
 }
 
 fn play_with_and_without_dud(seed: u64) {
-  lesson = draw_lesson(seed)
+  lesson = each(draw_lesson(seed), earthed(draw_lesson(seed), seed))
   var rng = random.new(~seed)
   dud = draw_dud(edit rng, rng.below(size))
   others = lesson.devices.filter(device => device.section != dud.section)

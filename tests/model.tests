@@ -37,9 +37,11 @@ pub data Unit {
   // The devices that its last trip should have waited for, and the sections that were live then.
   beaten: List<Int> = [],
   was_live: List<Bool> = [],
-  // The faults that were live then, each device's remaining dead times, and the record's length.
+  // The faults that were live then, each device's remaining dead times, the element that had
+  // tripped each or was due to, and the record's length.
   live_faults: Map<Int, Fault> = Map(),
   dead_times: List<List<Duration>> = [],
+  first_elements: List<Element?> = [],
   recorded: Int = 0,
 }
 
@@ -123,9 +125,11 @@ fn Unit.is_below_every_pickup(self) -> Bool {
   true
 }
 
-// The dead times of the attempts that it has left, short of any that's "never".
+// The dead times of the attempts that it has left, short of any that's "never". A sensitive trip
+// leaves it none.
 fn Unit.dead_times_left(self) -> List<Duration> {
   :recloser(recloser) = @device.mechanism else return []
+  if @state is :clearing and @tripped_by == :sensitive { return [] }
   times = recloser.attempts[@used..].map(attempt => attempt.dead_time)
   times[..times.find(end_of_time) else times.size]
 }
@@ -196,7 +200,7 @@ fn Unit.react(edit self) -> Happening? {
       @state = :blown
       :blown
     }
-    (:clearing, :recloser(recloser)) if @dead_times_left() != [] and @tripped_by != :sensitive => {
+    (:clearing, :recloser(recloser)) if @dead_times_left() != [] => {
       (@state, @ticks_left) = (:waiting, recloser.attempts[@used].dead_time.micros())
       :opened
     }
@@ -284,6 +288,19 @@ fn Unit.would_open(self, current: Current) -> Bool {
   })
 }
 
+// The element that has tripped it, or else the one that's due to first.
+fn Unit.first_element(self) -> Element? {
+  if @state is :clearing { return @tripped_by }
+  due = [Element.sensitive, Element.earth, Element.phase].filter_map(element => {
+    disc = @disc(element)
+    ticks = try @ticks_to_trip(element, disc.amps)
+    left = (F64(ticks) * (1.0 - F64(progress_of(disc.heat)) / 1e9) - 1e-6).ceil()
+    if left < F64(end_of_time.micros()) { (element, left) } else { none }
+  })
+
+  due.min_by(found => found.1)?.0
+}
+
 // The devices that would open if each one waited for all those beyond it.
 fn Model.opened_if_graded(self, is_closed: [Bool]) -> List<Int> {
   var opened = List<Int>()
@@ -303,12 +320,13 @@ fn Model.judge(edit self, tripped: Int) {
   beaten = opened.filter(at => not goes_dark and @is_beyond(at, tripped))
   for at in beaten { @note(tripped, :too_soon(at)) }
   dead_times = List.filled_by(@sections.size, at => @units.get(at)?.dead_times_left() else [])
+  first_elements = List.filled_by(@sections.size, at => @units.get(at)?.first_element())
   live_faults =
     @faults.filter_map((at, burning) => if @is_live[at] { (at, burning.fault) } else { none })
   edit unit = @units.get(tripped) else panic("only a device trips")
   (unit.beaten, unit.was_live) = (beaten, @is_live)
   (unit.live_faults, unit.dead_times) = (Map.of_pairs(live_faults), dead_times)
-  unit.recorded = @record.size
+  (unit.first_elements, unit.recorded) = (first_elements, @record.size)
 }
 
 fn Unit.has_tripped(self) -> Bool { @state is :clearing | :waiting | :blown | :locked_out }
@@ -337,6 +355,11 @@ fn Model.would_have_reclosed(self, hasty: Unit, beaten: Int) -> Bool {
   has_attempt = hasty.dead_times[beaten].any(dead_time => {
     faults.all(fault => fault.value.persistence is :transient(needed) and needed <= dead_time)
   })
+
+  is_sensitive = @units.get(beaten) is some(unit) and unit.curve(:sensitive, 0) is not none
+  if is_sensitive and faults.any(fault => fault.value.kind is :earth) {
+    if hasty.first_elements[beaten] is not some(:phase | :earth) { return false }
+  }
 
   has_attempt
     and faults.all(fault => @has_gone_out(fault.key, hasty.recorded))
