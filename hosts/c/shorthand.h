@@ -15,6 +15,8 @@
 #define IEC(name, amps, tms) \
   {.kind = breakers_Curve_iec, \
    .iec = {.shape = breakers_Shape_##name, .pickup_amps = (amps), .multiplier = (tms)}}
+// For a curve that's optional, such as an earth element's.
+#define SOME(...) {.is_some = true, .value = __VA_ARGS__}
 
 #define FUSE(...) {.kind = breakers_Mechanism_fuse, .fuse = {__VA_ARGS__}}
 #define RELAY(...) {.kind = breakers_Mechanism_relay, .relay = {__VA_ARGS__}}
@@ -24,6 +26,7 @@
 
 #define DEAD_SHORT {.persistence = {.kind = breakers_Persistence_permanent}}
 #define ARC(time) {.persistence = {.kind = breakers_Persistence_transient, .transient = (time)}}
+#define EARTH_FAULT(ohms) {.resistance_milliohms = (ohms) * 1000, .kind = breakers_FaultKind_earth}
 
 #define NEW_SIMULATION(sections, devices, customers) \
   breakers_Simulation_new((breakers_SectionSlice){(sections), COUNT(sections)}, \

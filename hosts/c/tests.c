@@ -72,6 +72,35 @@ static void a_fuse_clears_its_spur(void) {
   breakers_drop_Simulation(&simulation);
 }
 
+static void an_earth_fault_trips_a_sensitive_element(void) {
+  breakers_Section earthed[] = {sections[FEEDER], sections[SPUR]};
+  earthed[FEEDER].earth_return.resistance_milliohms = 20000;
+  breakers_Point earth[] = {{.amps = 10, .time = 10 * SECONDS}};
+  breakers_Point sensitive[] = {{.amps = 5, .time = 5 * SECONDS}};
+  breakers_Device devices[] = {{
+      .section = FEEDER,
+      .mechanism = RELAY(.earth_curve = SOME(POINTS(earth)),
+                         .sensitive_curve = SOME(POINTS(sensitive))),
+      .curve = POINTS(melting),
+  }};
+  breakers_Simulation simulation = started(NEW_SIMULATION(earthed, devices, customers));
+  breakers_Fault fallen = EARTH_FAULT(500);
+  OK(breakers_Simulation_apply_fault(&simulation, SPUR, &fallen));
+  OK(breakers_Simulation_advance(&simulation, 1 * SECONDS));
+
+  breakers_Reading reading = breakers_Simulation_reading(&simulation, FEEDER).ok;
+  CHECK(reading.amps == 12 && reading.earth_amps == 12 && reading.device.value.progress == 0);
+  CHECK(reading.device.value.earth_progress == breakers_full_progress / 10);
+  CHECK(reading.device.value.sensitive_progress == breakers_full_progress / 5);
+
+  OK(breakers_Simulation_advance(&simulation, 4 * SECONDS));
+  breakers_EventSlice events = breakers_Simulation_events(&simulation);
+  CHECK(events.size == 5 && events.data[3].what.kind == breakers_Happening_tripped);
+  CHECK(events.data[3].what.tripped.element == breakers_Element_sensitive);
+  CHECK(count_dark(&simulation) == 2);
+  breakers_drop_Simulation(&simulation);
+}
+
 static void the_library_keeps_its_own_copy_of_a_curve(void) {
   breakers_Point *points = malloc(sizeof melting);
   CHECK(points != NULL);
@@ -112,6 +141,7 @@ static void bad_requests_are_refused(void) {
 
 int main(void) {
   a_fuse_clears_its_spur();
+  an_earth_fault_trips_a_sensitive_element();
   the_library_keeps_its_own_copy_of_a_curve();
   bad_settings_are_refused_with_a_message();
   bad_requests_are_refused();

@@ -1,4 +1,4 @@
-// A small trainer, which plays four lessons on one rural 11 kV substation.
+// A small trainer, which plays six lessons on one rural 11 kV substation.
 //
 //   source -[incomer]- busbar -+-[relay]---- town
 //                              +-[recloser]- farm line -+-[fuse]- pump spur
@@ -38,7 +38,23 @@ static void must(breakers_NothingOrProblem result) {
   if (result.kind == breakers_NothingOrProblem_failed) give_up(result.failed);
 }
 
-static breakers_Simulation new_substation(breakers_Duration incomer_reset_time) {
+typedef struct {
+  int64_t section;
+  breakers_Fault fault;
+} Strike;
+
+typedef struct {
+  const char *title;
+  size_t strike_count;
+  Strike strikes[2];
+  breakers_Duration incomer_reset_time;
+  breakers_Duration incomer_earth_time;
+} Lesson;
+
+static breakers_Simulation new_substation(const Lesson *lesson) {
+  breakers_Point incomer_earth[] = {{200, lesson->incomer_earth_time}};
+  breakers_Point feeder_earth[] = {{40, 400 * MS}};
+  breakers_Point sensitive[] = {{5, 5 * SECONDS}};
   breakers_Point melting[] = {{130, 300 * SECONDS}, {300, 2 * SECONDS}, {4000, 8 * MS}};
   breakers_Point fast[] = {{200, 100 * MS}, {1000, 40 * MS}};
   breakers_Attempt attempts[] = {
@@ -47,15 +63,18 @@ static breakers_Simulation new_substation(breakers_Duration incomer_reset_time) 
   };
   breakers_Device devices[] = {
       {.section = BUSBAR,
-       .mechanism = RELAY(.reset_time = incomer_reset_time),
+       .mechanism = RELAY(.reset_time = lesson->incomer_reset_time,
+                          .earth_curve = SOME(POINTS(incomer_earth))),
        .curve = IEC(standard_inverse, 600, 0.15),
        .clearing_time = 60 * MS},
       {.section = TOWN,
-       .mechanism = RELAY(.reset_time = 0),
+       .mechanism = RELAY(.reset_time = 0, .earth_curve = SOME(POINTS(feeder_earth))),
        .curve = IEC(standard_inverse, 300, 0.1),
        .clearing_time = 60 * MS},
       {.section = FARM_LINE,
-       .mechanism = RECLOSER(attempts, .reset_time = 0, .reclaim_time = 30 * SECONDS),
+       .mechanism = RECLOSER(attempts, .reset_time = 0, .reclaim_time = 30 * SECONDS,
+                             .earth_curve = SOME(POINTS(feeder_earth)),
+                             .sensitive_curve = SOME(POINTS(sensitive))),
        .curve = POINTS(fast),
        .clearing_time = 40 * MS},
       {.section = PUMP_SPUR,
@@ -72,6 +91,13 @@ static breakers_Simulation new_substation(breakers_Duration incomer_reset_time) 
 static double seconds(breakers_Duration time) { return (double)time / SECONDS; }
 static double percent(int64_t progress) { return 100.0 * progress / breakers_full_progress; }
 
+// The phase element is the usual one, and goes without saying.
+static const char *const on_element[] = {
+    [breakers_Element_phase] = "",
+    [breakers_Element_earth] = " on earth",
+    [breakers_Element_sensitive] = " on sensitive earth",
+};
+
 static void print_event(breakers_Event event) {
   breakers_Happening what = event.what;
   bool is_about_fault = what.kind == breakers_Happening_fault_applied ||
@@ -85,14 +111,17 @@ static void print_event(breakers_Event event) {
   case breakers_Happening_fault_repaired: puts("the fault is repaired"); break;
   case breakers_Happening_fault_went_out: puts("the arc goes out"); break;
   case breakers_Happening_picked_up:
-    printf("picks up at %" PRId64 " A\n", what.picked_up.amps);
+    printf("picks up%s at %" PRId64 " A\n", on_element[what.picked_up.element],
+           what.picked_up.amps);
     break;
   case breakers_Happening_dropped_out:
-    printf("drops out at %.0f%% of its curve\n", percent(what.dropped_out.progress));
+    printf("drops out%s at %.0f%% of its curve\n", on_element[what.dropped_out.element],
+           percent(what.dropped_out.progress));
     break;
   case breakers_Happening_tripped:
-    printf("trips: its curve gives %.3f s, and it remembered %.0f%%\n",
-           seconds(what.tripped.timer.curve_time.value), percent(what.tripped.timer.head_start));
+    printf("trips%s: its curve gives %.3f s, and it remembered %.0f%%\n",
+           on_element[what.tripped.element], seconds(what.tripped.timer.curve_time.value),
+           percent(what.tripped.timer.head_start));
     break;
   case breakers_Happening_too_soon:
     printf("TOO SOON: it should have waited for the %s\n", device_names[what.too_soon]);
@@ -125,23 +154,27 @@ static void print_outages(const breakers_Simulation *simulation) {
   breakers_drop_OutageList(&outages);
 }
 
-typedef struct {
-  const char *title;
-  int64_t section;
-  breakers_Fault fault;
-  breakers_Duration incomer_reset_time;
-} Lesson;
-
 static const Lesson lessons[] = {
-    {"Lightning on the pump spur: a fast trip saves the fuse", PUMP_SPUR, ARC(200 * MS), 0},
-    {"A tree on the pump spur: the fuse is still hot", PUMP_SPUR, DEAD_SHORT, 0},
-    {"A conductor down in the village: the recloser locks out", VILLAGE, DEAD_SHORT, 0},
-    {"The same, but the incomer's disc takes 20 s to unwind", VILLAGE, DEAD_SHORT, 20 * SECONDS},
+    {"Lightning on the pump spur: a fast trip saves the fuse",
+     1, {{PUMP_SPUR, ARC(200 * MS)}}, 0, 1 * SECONDS},
+    {"A tree on the pump spur: the fuse is still hot",
+     1, {{PUMP_SPUR, DEAD_SHORT}}, 0, 1 * SECONDS},
+    {"A conductor down in the village: the recloser locks out",
+     1, {{VILLAGE, DEAD_SHORT}}, 0, 1 * SECONDS},
+    {"The same, but the incomer's disc takes 20 s to unwind",
+     1, {{VILLAGE, DEAD_SHORT}}, 20 * SECONDS, 1 * SECONDS},
+    {"A conductor on dry ground by the pump: only the sensitive element sees it",
+     1, {{PUMP_SPUR, EARTH_FAULT(500)}}, 0, 1 * SECONDS},
+    {"Earth faults on both feeders add up in an incomer that's set too fast",
+     2, {{TOWN, EARTH_FAULT(25)}, {PUMP_SPUR, EARTH_FAULT(8)}}, 0, 50 * MS},
 };
 
 static void play(const Lesson *lesson) {
-  breakers_Simulation simulation = new_substation(lesson->incomer_reset_time);
-  must(breakers_Simulation_apply_fault(&simulation, lesson->section, &lesson->fault));
+  breakers_Simulation simulation = new_substation(lesson);
+  for (size_t i = 0; i < lesson->strike_count; i++) {
+    const Strike *strike = &lesson->strikes[i];
+    must(breakers_Simulation_apply_fault(&simulation, strike->section, &strike->fault));
+  }
   must(breakers_Simulation_advance(&simulation, 60 * SECONDS));
 
   breakers_EventSlice events = breakers_Simulation_events(&simulation);

@@ -83,3 +83,34 @@
    The dairy is dark behind the recloser: on the faulted branch.
    The borehole is dark behind the recloser: on the faulted branch.
    The school is dark behind the recloser: on the faulted branch.
+
+5. A conductor on dry ground by the pump: only the sensitive element sees it
+   0.000 s  pump spur  a fault strikes
+   0.000 s  recloser   picks up on sensitive earth at 12 A
+   5.000 s  recloser   trips on sensitive earth: its curve gives 5.000 s, and it remembered 0%
+   5.040 s  recloser   opens and locks out
+   The dairy is dark behind the recloser: on the faulted branch.
+   The borehole is dark behind the recloser: on the faulted branch.
+   The school is dark behind the recloser: on the faulted branch.
+
+6. Earth faults on both feeders add up in an incomer that's set too fast
+   0.000 s  town       a fault strikes
+   0.000 s  town relay picks up on earth at 138 A
+   0.000 s  pump spur  a fault strikes
+   0.000 s  incomer    picks up on earth at 216 A
+   0.000 s  recloser   picks up on earth at 141 A
+   0.000 s  recloser   picks up on sensitive earth at 141 A
+   0.000 s  pump fuse  picks up at 141 A
+   0.050 s  incomer    trips on earth: its curve gives 0.050 s, and it remembered 0%
+   0.050 s  incomer    TOO SOON: it should have waited for the town relay
+   0.050 s  incomer    TOO SOON: it should have waited for the pump fuse
+   0.110 s  incomer    opens and locks out
+   0.110 s  town relay drops out on earth at 28% of its curve
+   0.110 s  recloser   drops out on earth at 28% of its curve
+   0.110 s  recloser   drops out on sensitive earth at 2% of its curve
+   0.110 s  pump fuse  drops out at 0% of its curve
+   The clinic is dark behind the incomer: on the faulted branch.
+   The bakery is dark behind the incomer: on the faulted branch.
+   The dairy is dark behind the incomer: CUT OFF TOO SOON.
+   The borehole is dark behind the incomer: on the faulted branch.
+   The school is dark behind the incomer: CUT OFF TOO SOON.
