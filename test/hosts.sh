@@ -18,3 +18,4 @@ diff hosts/c/trainer.txt dist/trainer.txt
 
 compile storm
 dist/storm 40
+dist/storm 20 earth

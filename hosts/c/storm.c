@@ -1,24 +1,28 @@
 // Plays a storm over a network far larger than any diagram, with a fault on every feeder at once.
-// Its argument is the number of feeders, each of which is 1,000 sections long.
+// Its argument is the number of feeders, each of which is 1,000 sections long. With `earth` after
+// that, the faults are to earth.
 #include "shorthand.h"
 
 #include <assert.h>
 #include <stdio.h>
 #include <stdlib.h>
+#include <string.h>
 
 enum { FEEDER_LENGTH = 1000, FUSE_SPACING = 100 };
 
 static breakers_Point fast[] = {{100, 40 * MS}};
 static breakers_Point slow[] = {{100, 20 * SECONDS}};
+static breakers_Point sensitive[] = {{5, 30 * SECONDS}};
 static breakers_Attempt attempts[] = {{.dead_time = 1 * SECONDS, .curve = POINTS(fast)},
                                       {.dead_time = 2 * SECONDS, .curve = POINTS(slow)}};
 static breakers_Point melting[FEEDER_LENGTH][1];
 
 // A recloser heads each feeder, and its fuses get faster toward the far end.
 static breakers_Device device_on(int64_t section, int64_t along) {
-  breakers_Device recloser = {
-      section, RECLOSER(attempts, .reclaim_time = 30 * SECONDS), POINTS(fast), 40 * MS};
-  if (along == 0) return recloser;
+  breakers_Mechanism recloser =
+      RECLOSER(attempts, .reclaim_time = 30 * SECONDS, .earth_curve = SOME(POINTS(slow)),
+               .sensitive_curve = SOME(POINTS(sensitive)));
+  if (along == 0) return (breakers_Device){section, recloser, POINTS(fast), 40 * MS};
   melting[along][0] = (breakers_Point){100, (FEEDER_LENGTH - along) * 3 * MS};
   return (breakers_Device){
       section, FUSE(.cooling_time = 15 * SECONDS), POINTS(melting[along]), 10 * MS};
@@ -54,10 +58,11 @@ static void must(breakers_NothingOrProblem result) {
 }
 
 int main(int argc, char **argv) {
-  assert(argc == 2);
+  assert(argc == 2 || (argc == 3 && strcmp(argv[2], "earth") == 0));
   size_t feeders = strtoul(argv[1], NULL, 10);
   breakers_Simulation simulation = new_network(feeders);
   breakers_Fault fault = DEAD_SHORT;
+  if (argc == 3) fault.kind = breakers_FaultKind_earth;
   for (size_t feeder = 1; feeder <= feeders; feeder++) {
     must(breakers_Simulation_apply_fault(&simulation, feeder * FEEDER_LENGTH, &fault));
     must(breakers_Simulation_advance(&simulation, 1 * MS));
