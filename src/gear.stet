@@ -29,16 +29,19 @@ pub fn Position.trip_opens(self) -> Bool {
 }
 
 pub type Gear {
-  pub readonly device: Device,
+  // The settings are large and seldom read. In a Box, they don't slow each pass over the network.
+  pub readonly device: Box<Device>,
   pub readonly position: Position = :closed,
   pub readonly current: Current = Current {},
-  // One for each element. That of an element which the device lacks stays at rest.
-  timers: [Timer; 3] = [Timer {}; 3],
+  // The first of `timers` to run out. It's kept because every event asks every device for it.
+  next_trip: Deadline? = none,
   pub readonly attempts_used: Size = 0,
-  // The element that made its last trip.
-  tripped_by: Element = :phase,
   // When a recloser will get its attempts back, if it stays healthy.
   reclaims_at: Duration? = none,
+  // The element that made its last trip.
+  tripped_by: Element = :phase,
+  // One for each element. That of an element which the device lacks stays at rest.
+  timers: [Timer; 3] = [Timer {}; 3],
 }
   // A recloser never uses more attempts than it's allowed.
   claim @attempts_used <= @device.attempts().size
@@ -52,6 +55,7 @@ pub type Gear {
     @timer(element).curve_time
       == @device.time_at(element, @attempts_used, element.amps_in(@current))
   }
+  claim @next_trip == first_due(@timers)
 
 pub fn Gear.new(device: Device) -> Gear fails Problem {
   claim succeeds == device.is_allowed()
@@ -60,7 +64,7 @@ pub fn Gear.new(device: Device) -> Gear fails Problem {
   }
 
   device.check()
-  Gear { device }
+  Gear { device: Box.of(device) }
 }
 
 pub fn Gear.timer(self, element: Element) -> Timer { @timers[Int(element)] }
@@ -124,7 +128,7 @@ pub fn Gear.risks_lockout(self) -> Bool {
 
   if @device.curve_of(:sensitive, 0) is none { return false }
   if @position is :clearing(_) { return @tripped_by is :sensitive }
-  first = @next_trip() else return true
+  first = @next_trip else return true
   first.element is :sensitive or first.due == end_of_time
 }
 
@@ -207,11 +211,11 @@ fn Gear.reclaim_deadline(self, now: Time, is_live: Bool) -> Duration? {
 
 data Deadline { element: Element, due: Duration }
 
-// Returns which element will run out first and when, if its currents stay as they are.
-fn Gear.next_trip(self) -> Deadline? {
+// Returns which element will run out first and when, if the currents stay as they are.
+fn first_due(timers: [Timer; 3]) -> Deadline? {
   var first: Deadline? = none
   for element in Element.all {
-    due = @timer(element).due() else continue
+    due = timers[Int(element)].due() else continue
     if due <= (first?.due else due) { first = Deadline { element, due } }
   }
 
@@ -221,7 +225,7 @@ fn Gear.next_trip(self) -> Deadline? {
 // Returns when it will next act, if its currents stay as they are.
 pub fn Gear.due(self) -> Duration? {
   match @position {
-    :closed => @next_trip()?.due else @reclaims_at
+    :closed => @next_trip?.due else @reclaims_at
     :clearing(until) | :waiting(until) => until
     :blown | :locked_out | :switched_off => none
   }
@@ -265,7 +269,7 @@ pub fn Gear.act(edit self, now: Time) -> Happening? {
 
   if now < (try @due()) { return none }
   match @position {
-    :closed => if @next_trip() is some(first) { @trip(now, first.element) } else { @reclaim(now) }
+    :closed => if @next_trip is some(first) { @trip(now, first.element) } else { @reclaim(now) }
     :clearing(_) => @open(now)
     :waiting(_) => @reclose(now)
     :blown | :locked_out | :switched_off => none
@@ -324,7 +328,9 @@ fn Gear.retime(edit self, now: Time, current: Current, attempts_used: Size) {
 
   var timers = @timers
   for element in Element.all {
-    curve_time = @device.time_at(element, attempts_used, element.amps_in(current))
+    amps = element.amps_in(current)
+    if amps == element.amps_in(@current) and attempts_used == @attempts_used { continue }
+    curve_time = @device.time_at(element, attempts_used, amps)
 
     // A new timer rounds the progress down, which could put off the trip by a microsecond.
     if curve_time != @timer(element).curve_time {
@@ -336,7 +342,8 @@ fn Gear.retime(edit self, now: Time, current: Current, attempts_used: Size) {
     }
   }
 
-  (@timers, @current, @attempts_used) = (timers, current, attempts_used)
+  (@timers, @next_trip) = (timers, first_due(timers))
+  (@current, @attempts_used) = (current, attempts_used)
 }
 
 // ## Working it by hand
@@ -366,6 +373,7 @@ pub fn Gear.operate(edit self, now: Time, operation: Operation) -> Happening fai
     (:replace_fuse, :blown) => {
       @position = :closed
       @timers[Int(Element.phase)] = Timer { ..@timer(:phase), since: now, head_start: 0 }
+      @next_trip = first_due(@timers)
       :fuse_replaced
     }
     (:replace_fuse, _) => fail :no_blown_fuse(section)
