@@ -153,7 +153,15 @@ fn Simulation.sense(edit self, section: Int, current: Current, is_live: Bool) {
   (site.current, site.is_live) = (current, is_live)
   if edit site.fault is some(fault) { fault.sense(@now, is_live) }
   edit gear = site.gear else return
-  for what in gear.sense(@now, current, is_live) { @record.push(Event { at: @now, section, what }) }
+  changes = gear.sense(@now, current, is_live)
+  @record_timing(section, changes)
+}
+
+fn Simulation.record_timing(edit self, section: Int, changes: [Happening]) {
+  proved require every what in changes { what is :picked_up(_) | :dropped_out(_) }
+  claim identical(@sites, old @sites)
+
+  for what in changes { @record.push(Event { at: @now, section, what }) }
 }
 
 // The faults and curves as they are now, with just these sections closed.

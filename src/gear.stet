@@ -238,7 +238,10 @@ pub fn Gear.act(edit self, now: Time) -> Happening? {
   // A closed device trips exactly when an element's curve is satisfied, and otherwise stays closed.
   claim (result is some(:tripped(_))) == (old @position is :closed and (old self).has_run_out(now))
   claim if result is some(:tripped(trip)) {
-    trip.timer == (old self).timer(trip.element) and trip.amps == trip.element.amps_in(old @current)
+    trip.attempts_used == old @attempts_used
+      and trip.timer.has_earned(full_progress, now)
+      and trip.timer == (old self).timer(trip.element)
+      and trip.amps == trip.element.amps_in(old @current)
   }
 
   claim if old @position is :closed and result is not some(:tripped(_)) { @position is :closed }
