@@ -54,6 +54,13 @@ pub type Simulation {
         and gear.attempts_used <= gear.device.attempts().size
     }
   }
+  // From a sensitive trip until the record shows it closed by hand, a device is opening or locked
+  // out.
+  claim every section, site in @sites {
+    if site.gear is some(gear) and awaits_a_hand(@record, section) {
+      gear.is_locking_out() and gear.position is :clearing(_) | :locked_out
+    }
+  }
   // Each site knows how its faults ended, as the record has it.
   claim every section, site in @sites { site.went_out == fault_endings(@record, section) }
   // Each verdict is true of the instant that it judged.
@@ -90,6 +97,12 @@ pub type Simulation {
   claim every method except [close_device, operate] {
     every section in 0..@sites.size {
       if (old self).is_switched_off(section) { @is_switched_off(section) }
+    }
+  }
+  // Nor does one that has locked out.
+  claim every method except [close_device, operate] {
+    every section in 0..@sites.size {
+      if (old self).is_locked_out(section) { @is_locked_out(section) }
     }
   }
 
@@ -177,7 +190,8 @@ export fn Simulation.apply_fault(edit self, section: Int, fault: Fault) fails Pr
   if @sites[section].fault is not none { fail :already_faulted(section) }
   if fault.persistence is :transient(time) and time < 0s { fail :bad_delay(section) }
   @sites[section].fault = ActiveFault { fault }
-  @finish_request(section, :fault_applied)
+  @record.push(Event { at: @now, section, what: :fault_applied })
+  @play_what_follows()
 }
 
 // Removes a fault. Any device that it opened stays open.
@@ -211,6 +225,11 @@ export fn Simulation.close_device(edit self, section: Int) fails Problem {
   // No other device that was opened by hand is closed.
   claim every other in 0..@sites.size {
     if other != section and (old self).is_switched_off(other) { @is_switched_off(other) }
+  }
+
+  // Nor is any other that has locked out.
+  claim every other in 0..@sites.size {
+    if other != section and (old self).is_locked_out(other) { @is_locked_out(other) }
   }
 
   @operate(section, :close)

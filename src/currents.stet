@@ -1,7 +1,7 @@
 // Works out the currents in each section, for any number of faults at once.
 
 import ./complex { Complex, ohms, zero }
-import ./fault { Shunt }
+import ./fault { FaultKind, Shunt }
 import ./network { Impedance, Network }
 import ./unbalanced { unbalanced_amps }
 
@@ -13,6 +13,11 @@ pub data Current { amps: Int = 0, earth_amps: Int = 0 }
 pub fn fault_currents(network: Network, is_closed: [Bool], shunts: [Shunt?]) -> List<Current> {
   require is_closed.size == network.sections.size, shunts.size == network.sections.size
   claim result.size == network.sections.size
+
+  // Only an earth fault puts a current in an earth return.
+  claim if every shunt in shunts { shunt?.kind != FaultKind.earth } {
+    every current in result { current.earth_amps == 0 }
+  }
 
   if not shunts.any(shunt => shunt is some(found) and found.kind is :earth) {
     return balanced_amps(network, is_closed, shunts).map(amps => Current { amps: rounded(amps) })

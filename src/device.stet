@@ -132,6 +132,20 @@ fn Device.phase_curve(self, attempts_used: Size) -> read Curve {
 pub fn Device.curve_of(self, element: Element, attempts_used: Size) -> read Curve? {
   require attempts_used <= @attempts().size
 
+  claim if element is :phase { identical(result, some(@phase_curve(attempts_used))) }
+  claim if element is not :phase and @mechanism is :fuse(_) { result is none }
+  claim if element is not :phase and @mechanism is :relay(relay) {
+    identical(result, if element is :earth { relay.earth_curve } else { relay.sensitive_curve })
+  }
+
+  claim if element is not :phase and @mechanism is :recloser(recloser) {
+    own = recloser.attempts.get(attempts_used - 1)?.earth_curve
+    identical(
+      result,
+      if element is :earth { own else recloser.earth_curve } else { recloser.sensitive_curve },
+    )
+  }
+
   match (element, @mechanism) {
     (:phase, _) => @phase_curve(attempts_used)
     (_, :fuse(_)) => none
@@ -151,6 +165,8 @@ pub fn Device.curve_of(self, element: Element, attempts_used: Size) -> read Curv
 // Returns none if these amps are below the element's pickup, or the device has no such element.
 pub fn Device.time_at(self, element: Element, attempts_used: Size, amps: Int) -> CurveTime? {
   require attempts_used <= @attempts().size
+
+  claim result == @curve_of(element, attempts_used)?.time_at(amps)
 
   (try @curve_of(element, attempts_used)).time_at(amps)
 }

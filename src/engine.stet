@@ -48,21 +48,24 @@ fn Simulation.play_instant(edit self) {
 }
 
 fn Simulation.operate(edit self, section: Int, operation: Operation) fails Problem {
+  claim if succeeds { @knows_what_is_live() }
+
+  // Every other device that's open for good stays so.
+  claim every other in 0..@sites.size {
+    if other != section
+        and (old self).position_at(other) is some(:blown | :locked_out | :switched_off) {
+      @position_at(other) == (old self).position_at(other)
+    }
+  }
+
   if not @network.has(section) { fail :no_such_section(section) }
   edit gear = @sites[section].gear else fail :no_device(section)
   what = gear.operate(@now, operation)
-  @finish_request(section, what)
-}
-
-// Records what the trainer just did, and plays whatever follows from it at once.
-fn Simulation.finish_request(edit self, section: Int, what: Happening) {
-  require what is not :tripped(_) | :reclosed(_) | :reclaimed | :fault_went_out | :fault_repaired
-  claim @knows_what_is_live()
-
   @record.push(Event { at: @now, section, what })
   @play_what_follows()
 }
 
+// Plays whatever follows at once from what the trainer just did.
 fn Simulation.play_what_follows(edit self) {
   claim @knows_what_is_live()
 

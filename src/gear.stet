@@ -48,6 +48,8 @@ pub type Gear {
   claim if @position is :waiting(_) { @attempts_used < @device.attempts().size }
   // A fuse that has cleared is blown, and so can't just be closed again.
   claim if @device.mechanism is :fuse(_) { @position is not :waiting(_) | :locked_out }
+  // A fuse only has a phase element.
+  claim if @device.mechanism is :fuse(_) { @tripped_by is :phase }
   // It's only said to be waiting if it really will try again.
   claim if @position is :waiting(until) { until < end_of_time }
   // Each element is always timing on its own curve, at its own present current.
@@ -244,6 +246,16 @@ pub fn Gear.act(edit self, now: Time) -> Happening? {
       and trip.amps == trip.element.amps_in(old @current)
   }
 
+  // No other element ran out sooner. Sensitive wins any tie, and phase loses any.
+  claim every other: Element {
+    if result is some(:tripped(trip))
+        and other != trip.element
+        and (old self).timer(other).due() is some(due) {
+      wins_a_tie = trip.element is :sensitive or other is :phase
+      trip.timer.due() is some(first) and (first < due or (first == due and wins_a_tie))
+    }
+  }
+
   claim if old @position is :closed and result is not some(:tripped(_)) { @position is :closed }
   claim if old @position is :blown | :locked_out | :switched_off { @position == old @position }
   claim @carries_over(old self, now)
@@ -280,6 +292,8 @@ pub fn Gear.act(edit self, now: Time) -> Happening? {
 }
 
 fn Gear.trip(edit self, now: Time, element: Element) -> Happening {
+  proved require @timer(element).curve_time is not none
+
   (@position, @tripped_by) = (:clearing(now + @device.clearing_time), element)
   amps = element.amps_in(@current)
   :tripped(Trip { element, amps, attempts_used: @attempts_used, timer: @timer(element) })

@@ -29,6 +29,10 @@ spec fn Simulation.is_switched_off(self, section: Int) -> Bool {
   @sites.get(section) is some(site) and site.gear is some(gear) and gear.position is :switched_off
 }
 
+spec fn Simulation.is_locked_out(self, section: Int) -> Bool {
+  @sites.get(section) is some(site) and site.gear is some(gear) and gear.position is :locked_out
+}
+
 spec fn Site.is_open(self) -> Bool {
   @gear is some(gear) and gear.position is :waiting(_) | :blown | :locked_out | :switched_off
 }
@@ -82,6 +86,18 @@ spec fn reclosings(record: [Event], section: Int) -> Int {
   match last.what {
     :reclosed(_) => earlier + 1
     :reclaimed => 0
+    else => earlier
+  }
+}
+
+// Whether the record shows a sensitive trip of a device, and no closing by hand since.
+spec fn awaits_a_hand(record: [Event], section: Int) -> Bool {
+  last = record.last() else return false
+  earlier = awaits_a_hand(record[..record.size - 1], section)
+  if last.section != section { return earlier }
+  match last.what {
+    :tripped(trip) => earlier or trip.element is :sensitive
+    :closed_by_hand => false
     else => earlier
   }
 }
