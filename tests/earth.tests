@@ -440,3 +440,14 @@ test "a sensitive trip that's under way brings nobody back, even if its earth fa
   simulation.close_device(feeder)
   expect causes_at(edit simulation, 60s) == feeder_at_fault
 }
+
+// This is the open question in NOTES.md.
+test "only the hasty trip is looked at, though a later attempt would have ended in a lockout" {
+  quick = recloser_with(flat(5, 120ms))
+  var graded = struck(feeder, earth_arc(3s), [quick])
+  expect causes_at(edit graded, 60s) == [(feeder, :fault), (spur, :fault)]
+  expect trips(graded) == [(100ms, feeder, :earth), (1270ms, feeder, :sensitive)]
+
+  var hasty = struck(feeder, earth_arc(3s), [hasty_incomer(), quick])
+  expect causes_at(edit hasty, 60s) == all_too_soon
+}
