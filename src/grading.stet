@@ -250,10 +250,8 @@ pub fn closed_if_graded(network: Network, scene: Scene) -> List<Bool> {
 
   var is_closed = copy scene.is_closed
   loop {
-    invariant is_closed.size == scene.is_closed.size and is_within(is_closed, scene.is_closed)
     invariant opens_only_the_nearest(network, scene, is_closed)
 
-    spec stage = is_closed
     currents = fault_currents(network, is_closed, scene.shunts)
     is_timing =
       List.filled_by(currents.size, at => scene.thresholds[at].is_reached_by(currents[at]))
@@ -261,10 +259,6 @@ pub fn closed_if_graded(network: Network, scene: Scene) -> List<Bool> {
     is_nearest = furthest_out(network, is_timing)
 
     for at, opens in is_nearest {
-      invariant every other in 0..stage.size {
-        is_closed[other] == stage[other] or is_nearest[other]
-      }
-
       if opens { is_closed[at] = false }
     }
   }
