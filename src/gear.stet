@@ -160,7 +160,8 @@ pub fn Gear.longest_dead_time(self, now: Time) -> Duration? {
 
 // Whether this attempt is still to come, and its dead time and those before it would all end.
 spec fn Gear.would_reach(self, last: Int, now: Time) -> Bool {
-  not @is_locking_out() and @attempts_used <= last and every at, attempt in @device.attempts() {
+  if @position is :clearing(_) | :locked_out and @tripped_by is :sensitive { return false }
+  @attempts_used <= last and every at, attempt in @device.attempts() {
     if @attempts_used <= at <= last { now + attempt.dead_time < end_of_time }
   }
 }
@@ -245,6 +246,8 @@ pub fn Gear.act(edit self, now: Time) -> Happening? {
       and trip.timer == (old self).timer(trip.element)
       and trip.amps == trip.element.amps_in(old @current)
   }
+
+  claim @tripped_by == if result is some(:tripped(trip)) { trip.element } else { old @tripped_by }
 
   // No other element ran out sooner. Sensitive wins any tie, and phase loses any.
   claim every other: Element {
