@@ -272,6 +272,12 @@ pub fn Gear.act(edit self, now: Time) -> Happening? {
     }
   }
 
+  // A sensitive trip can only end in a lockout.
+  claim if (old self).is_locking_out()
+      or (result is some(:tripped(trip)) and trip.element is :sensitive) {
+    @is_locking_out()
+  }
+
   // It only closes by using an attempt, and only gets attempts back when it isn't timing.
   claim (result is some(:reclosed(_))) == (@position.conducts() and not (old @position).conducts())
   claim if result is some(:reclaimed) {
