@@ -2,6 +2,7 @@
 
 ## Open questions
 1. Should a recloser's later attempts be forecast, when deciding whether it would have locked out? Suppose that its earth element is due first at a hasty trip, the arc needs its second dead time, and its sensitive element would beat the first attempt's slower earth curve. It would really have locked out. The ticket only looks at the hasty trip, so for now its customers are cut off too soon once the arc is out.
+2. Should a block that comes just after a hasty trip clear that trip of blame? Suppose that a recloser would have tripped for an arc, and is blocked during what would have been its dead time. It would really have locked out. The ticket doesn't say, and a trip is judged on its own instant, so for now its customers are cut off too soon once the arc is out.
 
 ## Rules that must always hold
 1. A device trips only when one element has satisfied its own curve, on its own current, counting the heat or timing that it remembers.
@@ -15,6 +16,8 @@
 9. Every valid network and setting is accepted. There's no limit on a curve's points, a recloser's attempts or the length of a delay.
 10. What a sensitive trip opens stays open until it's closed by hand.
 11. A lesson with no earth fault plays the same way whatever its earth settings.
+12. A recloser never closes by itself while it's blocked.
+13. Blocking has no bearing on a lesson in which nothing is blocked.
 
 ## Other rules
 - Networks are radial. There may be several sources, but each section has one feed, so a lesson can't back-feed a branch.
@@ -39,10 +42,15 @@
   - At that trip it had an attempt left whose dead time is at least as long as each of those arcs needs, whatever its curves. Attempts from a dead time that would never end onward don't count.
   - If it has a sensitive element, and an earth fault was live beyond it at that trip, then its phase or earth element had tripped it, or was due to trip it first at the currents of that instant. If no element was due, neither was first.
   - It wasn't already opening on a sensitive trip, even for an earth fault that had gone by then. It was bound to lock out, so rule 5 forbids the blame.
+  - It wasn't blocked at that trip, since it would have locked out, and rule 5 forbids that blame too. Blocking or unblocking it afterward makes no difference.
   - It is closed. If it tripped too, that means once it has closed again.
 - A customer beyond such a recloser is judged on the faults as they are now. So is one who was already dark at a hasty trip, behind a device that has closed since. They're cut off too soon only if they'd be lit with the hasty devices closed and the timing devices nearest the faults opening first.
 - Of the open devices that had to trip or were opened by hand, the one nearest the customer gives the cause. So a customer behind a blown fuse is dark for `fault`, even if the incomer is switched off too. With no such device, a customer beyond one that should have tripped is dark for `fault`.
 - A recloser gets its attempts back only after it has been closed, live and below the pickup of every curve of every element for its whole reclaim time. Closing it by hand gives none back, so once they're all used it trips once and locks out again.
 - Reclosers may keep trying for ever, as real ones would. If two permanent faults each hold the other's current below a recloser's pickup for its whole reclaim time, the reclosers keep earning fresh attempts, and the record grows for as long as the lesson is played.
 - A recloser may be closed by hand during its dead time, which uses no attempt. One whose next dead time would never end locks out instead.
+- Every recloser starts unblocked, and only unblocking ends a block. Either request is accepted in any position, even while it's opening. A blocked recloser times, trips, reclaims and is worked by hand like any other.
+- A recloser that's blocked when it opens after a trip locks out, whatever attempts it has left, and its count stays as it was.
+- Blocking a recloser in its dead time locks it out at once, and the record has the block and then the lockout. Unblocking closes nothing, and doesn't bring that dead time back.
+- Blocking a recloser that's blocked is refused, and so is unblocking one that isn't. A section with a fuse, a relay or no device is refused as having no recloser. A recloser with no attempts can still be blocked.
 - Dead shorts share current as if each had the same tiny resistance.
