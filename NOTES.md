@@ -1,15 +1,14 @@
 # Notes
 
 ## Open questions
-1. Should a recloser's later attempts be forecast, when deciding whether it would have locked out? Suppose that its earth element is due first at a hasty trip, the arc needs its second dead time, and its sensitive element would beat the first attempt's slower earth curve. It would really have locked out. The ticket only looks at the hasty trip, so for now its customers are cut off too soon once the arc is out.
-2. Should a block that comes just after a hasty trip clear that trip of blame? Suppose that a recloser would have tripped for an arc, and is blocked during what would have been its dead time. It would really have locked out. The ticket doesn't say, and a trip is judged on its own instant, so for now its customers are cut off too soon once the arc is out.
+1. Should a block that comes just after a hasty trip clear that trip of blame? Suppose that a recloser would have tripped for an arc, and is blocked during what would have been its dead time. It would really have locked out. The ticket doesn't say, and a trip is judged on its own instant, so for now its customers are cut off too soon once the arc is out.
 
 ## Rules that must always hold
 1. A device trips only when one element has satisfied its own curve, on its own current, counting the heat or timing that it remembers.
 2. A blown fuse stays blown until it's replaced.
 3. A recloser never exceeds its allowed attempts.
 4. The customers reported dark are exactly those with no closed path to a source.
-5. A customer is reported as cut off too soon only if the devices nearer the faults would have left them lit, or brought them back by reclosing.
+5. A customer is reported as cut off too soon only if the devices nearer the faults would have left them lit, or brought them back by reclosing. That's judged without forecasting the curves of a recloser's later attempts.
 6. A lesson plays out the same way however the trainer slices its time.
 7. A request that's refused changes nothing.
 8. A trip that never opens anything changes no customer's cause, whatever its verdict was.

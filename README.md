@@ -73,6 +73,7 @@ int main(void) {
 - A `picked_up`, `dropped_out` or `tripped` event names its `element`, and has that element's `amps` or `progress`.
 - A bad setting or request comes back as a `breakers_Problem`, which `breakers_Problem_message` puts into words. But a value that's outside its type aborts the program: an unknown `kind`, or a time beyond ±`breakers_end_of_time`. So use that constant for "never", and not `INT64_MAX`.
 - Free lists, messages and the simulation with `breakers_drop_…`. The result of `events` is only borrowed, until the simulation next changes.
+- **Blame doesn't forecast the curves of a recloser's later attempts.** Whether a recloser would have brought its customers back goes by its curves at the hasty trip, and the dead times that it had left. Suppose that its earth element was due first, the arc needs its second dead time, and its sensitive element would beat the first attempt's slower earth curve. It would really have locked out, but its customers are reported as cut off too soon once the arc is out.
 - A lesson may never settle, since reclosers with short reclaim times can keep one another trying (NOTES.md). So put a time limit on a loop over `next_event_at`.
 - Each event takes time in proportion to the network's size, and judging a trip can take that long again for each fault. Ten faults at once on 10,000 sections play out in about 0.1 s, and a hundred on 100,000 in about 14 s. While there's an earth fault, it takes two to three times as long. A hasty trip also keeps a list of the arcs beyond each recloser that it beat, and `outages` reads those while the verdict stands.
 
@@ -83,7 +84,7 @@ int main(void) {
 - **A recloser never exceeds its allowed attempts** between one `reclaimed` event and the next, and doesn't reclaim while it's open or any element is timing.
 - **The customers reported dark are exactly those with no closed path to a source,** in `dark_customers`, in `outages` and in a `reading`'s `is_live`.
 - **A customer is reported as cut off too soon only if the devices nearer the faults would have left them lit, or brought them back by reclosing.** That's judged at the instant when their nearest open device tripped, or if they were already dark then, on the network as it is now with the hasty devices closed. "Would have" means opening only devices that are timing with no other timing beyond them, until none is timing. A device counts as timing if any of its elements would open it in the end. And a dark customer is reported that way unless a device on their path had to trip, should have tripped, is switched off, or was already open at a hasty trip.
-- **A recloser that should have tripped stops counting against its customers** exactly while it's closed, every fault that was live beyond it at the hasty trip was an arc that needs no more than a dead time that it had left (short of any that never ends), and the record shows each of those going out by itself. It mustn't have been opening on a sensitive trip. If it has a sensitive element and one of those arcs was to earth, its phase or earth element has to have tripped it, or been due to first. A repair is recorded as a repair. That's what "brought them back" means, so it leaves out a sensitive trip that would only have come on a later attempt (NOTES.md's open question). Its customers are then judged on the network as it is now, like those who were already dark.
+- **A recloser that should have tripped stops counting against its customers** exactly while it's closed, every fault that was live beyond it at the hasty trip was an arc that needs no more than a dead time that it had left (short of any that never ends), and the record shows each of those going out by itself. It mustn't have been opening on a sensitive trip. If it has a sensitive element and one of those arcs was to earth, its phase or earth element has to have tripped it, or been due to first. A repair is recorded as a repair. That's what "brought them back" means, so it leaves out a sensitive trip that would only have come on a later attempt. Its customers are then judged on the network as it is now, like those who were already dark.
 - **A trip that never opens anything has no bearing on who is reported as cut off too soon.** Above, only a trip that has opened its device, or is going to, counts as one.
 - **`new` accepts every valid network and setting, and nothing else.** Each section is fed by an earlier one, or by a source with a voltage and an impedance. Devices and customers are on sections that are there, with at most one device on each. No delay is negative, and no dead time or reclaim time is zero. Each curve, of any element, has one or more points, with currents that don't fall and times that don't rise, all above zero. An IEC curve has a pickup, any high set is above that and takes some time, and its formula's times are above zero and fit on the clock.
 - With no earth fault, the currents that are worked out have no earth current.

@@ -8,7 +8,8 @@ pub type Cause =
   | fault
   // They're beyond a device that was opened by hand.
   | switched_off
-  // They'd have a supply, but for devices that tripped too soon.
+  // They'd have a supply, but for devices that tripped too soon. The curves of a recloser's later
+  // attempts aren't forecast, so it's counted on even if one of those would have locked it out.
   | too_soon
 
 pub data Cut {

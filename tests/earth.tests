@@ -441,7 +441,7 @@ test "a sensitive trip that's under way brings nobody back, even if its earth fa
   expect causes_at(edit simulation, 60s) == feeder_at_fault
 }
 
-// This is the open question in NOTES.md.
+// Later attempts' curves aren't forecast. README.md gives this limit.
 test "only the hasty trip is looked at, though a later attempt would have ended in a lockout" {
   quick = recloser_with(flat(5, 120ms))
   var graded = struck(feeder, earth_arc(3s), [quick])
