@@ -247,6 +247,17 @@ export fn Simulation.replace_fuse(edit self, section: Int) fails Problem {
   @operate(section, :replace_fuse)
 }
 
+// Blocks a recloser, so that it locks out when it next opens after a trip, whatever attempts it has
+// left. If it's waiting to try again, it locks out at once. It can still be worked by hand.
+export fn Simulation.block_recloser(edit self, section: Int) fails Problem {
+  @set_blocked(section, is_blocked: true)
+}
+
+// Ends a recloser's block. That closes nothing, so one that has locked out stays so.
+export fn Simulation.unblock_recloser(edit self, section: Int) fails Problem {
+  @set_blocked(section, is_blocked: false)
+}
+
 // ## Looking
 
 export fn Simulation.clock(self) -> Time { @now }
@@ -287,6 +298,8 @@ pub data DeviceReading {
   // Each of these is zero if it has no such element.
   earth_progress: Progress = 0,
   sensitive_progress: Progress = 0,
+  // Only a recloser is ever blocked.
+  is_blocked: Bool = false,
 }
 
 export fn Simulation.reading(self, section: Int) -> Reading fails Problem {
@@ -301,6 +314,7 @@ export fn Simulation.reading(self, section: Int) -> Reading fails Problem {
     earth_progress: gear.progress_at(:earth, @now),
     sensitive_progress: gear.progress_at(:sensitive, @now),
     attempts_used: gear.attempts_used,
+    is_blocked: gear.is_blocked,
   })
 
   Current { amps, earth_amps } = site.current

@@ -65,6 +65,15 @@ fn Simulation.operate(edit self, section: Int, operation: Operation) fails Probl
   @play_what_follows()
 }
 
+// Nothing opens or closes, so the currents stay as they are.
+fn Simulation.set_blocked(edit self, section: Int, is_blocked: Bool) fails Problem {
+  if not @network.has(section) { fail :no_such_section(section) }
+  edit gear = @sites[section].gear else fail :no_recloser(section)
+  has_locked_out = gear.set_blocked(is_blocked)
+  @record.push(Event { at: @now, section, what: if is_blocked { :blocked } else { :unblocked } })
+  if has_locked_out { @record.push(Event { at: @now, section, what: :locked_out }) }
+}
+
 // Plays whatever follows at once from what the trainer just did.
 fn Simulation.play_what_follows(edit self) {
   claim @knows_what_is_live()

@@ -41,5 +41,8 @@ pub type Happening =
   | opened_by_hand
   | closed_by_hand
   | fuse_replaced
+  // The recloser has been blocked. If it was waiting to try again, `locked_out` comes next.
+  | blocked
+  | unblocked
 
 pub data Event { at: Time, section: Int, what: Happening }

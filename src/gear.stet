@@ -40,6 +40,8 @@ pub type Gear {
   reclaims_at: Duration? = none,
   // The element that made its last trip.
   tripped_by: Element = :phase,
+  // A recloser that's blocked locks out instead of trying again.
+  pub readonly is_blocked: Bool = false,
   // One for each element. That of an element which the device lacks stays at rest.
   timers: [Timer; 3] = [Timer {}; 3],
 }
@@ -317,8 +319,10 @@ fn Gear.open(edit self, now: Time) -> Happening {
     return :blown
   }
 
-  // After a sensitive trip, a conductor may be lying on the ground.
+  // After a sensitive trip, a conductor may be lying on the ground. While it's blocked, a crew may
+  // be on the line.
   if @tripped_by is not :sensitive
+      and not @is_blocked
       and @device.attempts().get(@attempts_used) is some(attempt)
       and now + attempt.dead_time < end_of_time {
     @position = :waiting(now + attempt.dead_time)
@@ -404,4 +408,18 @@ pub fn Gear.operate(edit self, now: Time, operation: Operation) -> Happening fai
     }
     (:replace_fuse, _) => fail :no_blown_fuse(section)
   }
+}
+
+// Blocks or unblocks a recloser, in any position. Returns whether that locked it out, by cutting a
+// dead time short.
+pub fn Gear.set_blocked(edit self, is_blocked: Bool) -> Bool fails Problem {
+  section = @device.section
+  if @device.mechanism is not :recloser(_) { fail :no_recloser(section) }
+  if is_blocked and @is_blocked { fail :already_blocked(section) }
+  if not is_blocked and not @is_blocked { fail :not_blocked(section) }
+
+  locks_out = is_blocked and @position is :waiting(_)
+  if locks_out { @position = :locked_out }
+  @is_blocked = is_blocked
+  locks_out
 }

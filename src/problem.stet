@@ -24,6 +24,10 @@ pub type Problem =
   | no_blown_fuse(Int)
   // The clock would go backward, or past its end.
   | bad_span
+  // It has a fuse, a relay or no device, so there's nothing to block or unblock.
+  | no_recloser(Int)
+  | already_blocked(Int)
+  | not_blocked(Int)
 
 pub Problem is Shown {
   fn text(self) -> Text {
@@ -44,6 +48,9 @@ pub Problem is Shown {
       :fuse_is_blown(section) => "the fuse on section {section} has to be replaced"
       :no_blown_fuse(section) => "section {section} has no blown fuse"
       :bad_span => "the clock can't go backward, or past its end"
+      :no_recloser(section) => "section {section} has no recloser"
+      :already_blocked(section) => "the recloser on section {section} is already blocked"
+      :not_blocked(section) => "the recloser on section {section} isn't blocked"
     }
   }
 }
