@@ -142,7 +142,8 @@ spec fn Gear.would_trip_before_sensitive(self, element: Element) -> Bool {
 }
 
 // The longest dead time among the attempts that it has left. It would lock out at a dead time that
-// never ends, so that attempt and those after it don't count. After a sensitive trip, none does.
+// never ends, so that attempt and those after it don't count. After a sensitive trip, or while
+// it's blocked, none does.
 pub fn Gear.longest_dead_time(self, now: Time) -> Duration? {
   claim every needed: Duration {
     (result is some(longest) and needed <= longest) == any at, attempt in @device.attempts() {
@@ -150,7 +151,7 @@ pub fn Gear.longest_dead_time(self, now: Time) -> Duration? {
     }
   }
 
-  if @is_locking_out() { return none }
+  if @is_blocked or @is_locking_out() { return none }
   var longest: Duration? = none
   for attempt in @device.attempts()[@attempts_used..] {
     if now + attempt.dead_time == end_of_time { break }
@@ -162,6 +163,7 @@ pub fn Gear.longest_dead_time(self, now: Time) -> Duration? {
 
 // Whether this attempt is still to come, and its dead time and those before it would all end.
 spec fn Gear.would_reach(self, last: Int, now: Time) -> Bool {
+  if @is_blocked { return false }
   if @position is :clearing(_) | :locked_out and @tripped_by is :sensitive { return false }
   @attempts_used <= last and every at, attempt in @device.attempts() {
     if @attempts_used <= at <= last { now + attempt.dead_time < end_of_time }

@@ -15,7 +15,7 @@ pub data Scene {
   // The least currents that would open its device in the end. Grading only counts a device as
   // timing from there up, since it's no use waiting for one that will never open.
   thresholds: List<Threshold> = [],
-  // The longest dead time that its device has left to try. Only a recloser has one.
+  // The longest dead time that its device has left to try. Only an unblocked recloser has one.
   longest_dead_times: List<Duration?> = [],
   // Whether its device has a sensitive element, and no other has tripped it or is due to first.
   risks_lockout: List<Bool> = [],

@@ -223,15 +223,22 @@ fn graded(device: Device, pickup: u32) -> Device {
   slowed
 }
 
-fn settled(sections: [Section], devices: [Device], at: Int, fault: Fault) -> Simulation {
+fn settled(
+  sections: [Section],
+  devices: [Device],
+  at: Int,
+  fault: Fault,
+  blocked: [Int] = [],
+) -> Simulation {
   var simulation = Simulation.new(sections, devices, List.filled_by(size, each => each))
+  for section in blocked { simulation.block_recloser(section) }
   simulation.apply_fault(at, fault)
   simulation.advance(10.pow(size + 1) * 1s)
   simulation
 }
 
-test "after one fault, those who were cut off too soon are the dark ones that grading leaves lit" {
-  var rng = random.new(u64(each(0..5000)))
+fn expect_blame_as_graded(seed: Int, blocks_some: Bool) {
+  var rng = random.new(u64(seed))
   lesson = draw_lesson(u64(rng.below(1 << 40)), 0)
   var devices = List<Device>(), graded_devices = List<Device>()
   for at, curve in lesson.curves {
@@ -243,10 +250,25 @@ test "after one fault, those who were cut off too soon are the dark ones that gr
 
   at = rng.below(size)
   fault = if rng.below(5) == 0 { dead_short } else { arc(rng.below(7) * 100ms) }
-  dark_anyway = settled(lesson.sections, graded_devices, at, fault).dark_customers()
-  for outage in settled(lesson.sections, devices, at, fault).outages() {
+  var blocked = List<Int>()
+  for device in devices {
+    if blocks_some and device.mechanism is :recloser(_) and rng.below(2) == 0 {
+      blocked.push(device.section)
+    }
+  }
+
+  dark_anyway = settled(lesson.sections, graded_devices, at, fault, blocked).dark_customers()
+  for outage in settled(lesson.sections, devices, at, fault, blocked).outages() {
     expect outage.cut.cause == if dark_anyway.has(outage.customer) { :fault } else { :too_soon }
   }
+}
+
+test "after one fault, those who were cut off too soon are the dark ones that grading leaves lit" {
+  expect_blame_as_graded(each(0..5000), blocks_some: false)
+}
+
+test "so they are where some reclosers were blocked beforehand" {
+  expect_blame_as_graded(each(0..5000), blocks_some: true)
 }
 
 fn draw_earth_curve(edit rng: random.Rng, least_amps: Int, pace: Int) -> Curve {

@@ -230,3 +230,51 @@ test "each refusal says why" {
   expect Problem.already_blocked(1).message() == "the recloser on section 1 is already blocked"
   expect Problem.not_blocked(1).message() == "the recloser on section 1 isn't blocked"
 }
+
+// ## Reclosers that would have locked out
+// The incomer trips too soon at 30 ms, and locks out at 80 ms. The arc goes out at 280 ms.
+
+const feeder_at_fault: List<(Int, Cause, Bool)> = [(busbar, :too_soon, false)] + dead_feeder
+
+const all_too_soon: List<(Int, Cause, Bool)> = [
+  (busbar, :too_soon, false),
+  (feeder, :too_soon, false),
+  (spur, :too_soon, false),
+]
+
+test "a recloser that was blocked at a hasty trip wouldn't have brought its customers back" {
+  var simulation = lesson(incomer_time: 30ms)
+  simulation.apply_fault(feeder, arc(200ms))
+  play_to(edit simulation, each(0s, 30ms - 1us))
+  simulation.block_recloser(feeder)
+  play_to(edit simulation, 60s)
+  expect not simulation.reading(feeder).has_fault
+  expect outages(simulation) == feeder_at_fault
+
+  simulation.unblock_recloser(feeder)
+  expect outages(simulation) == feeder_at_fault
+}
+
+test "one that was unblocked by then would have, though it's blocked in the blackout" {
+  var simulation = lesson(incomer_time: 30ms)
+  simulation.block_recloser(feeder)
+  simulation.apply_fault(feeder, arc(200ms))
+  play_to(edit simulation, 30ms - 1us)
+  simulation.unblock_recloser(feeder)
+  play_to(edit simulation, 60s)
+  expect outages(simulation) == all_too_soon
+
+  simulation.block_recloser(feeder)
+  expect outages(simulation) == all_too_soon
+}
+
+// This is the open question in NOTES.md.
+test "only the hasty trip is looked at, though a block just after it would have meant a lockout" {
+  (incomer_time, dark) = each((1s, dead_feeder), (30ms, all_too_soon))
+  var simulation = lesson(incomer_time)
+  simulation.apply_fault(feeder, arc(200ms))
+  play_to(edit simulation, 500ms)
+  simulation.block_recloser(feeder)
+  play_to(edit simulation, 60s)
+  expect outages(simulation) == dark
+}
