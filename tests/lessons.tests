@@ -15,7 +15,7 @@ import ./model { Burning, Model, State, Unit }
 const size = 6
 const everyone = List.filled_by(size, at => at)
 
-type Request = wait(Int) | apply(Fault) | repair | open | close | replace
+type Request = wait(Int) | apply(Fault) | repair | open | close | replace | block | unblock
 
 data Step { section: Int, request: Request }
 data Lesson { sections: List<Section> = [], devices: List<Device> = [], steps: List<Step> = [] }
@@ -97,6 +97,8 @@ fn ask_library(edit simulation: Simulation, step: Step) -> Bool {
       :open => simulation.open_device(step.section)
       :close => simulation.close_device(step.section)
       :replace => simulation.replace_fuse(step.section)
+      :block => simulation.block_recloser(step.section)
+      :unblock => simulation.unblock_recloser(step.section)
     }
   } catch _ {
     return false
@@ -112,6 +114,8 @@ table happening_of(request: Request) -> Happening? {
   :open     => :opened_by_hand
   :close    => :closed_by_hand
   :replace  => :fuse_replaced
+  :block    => :blocked
+  :unblock  => :unblocked
 }
 
 fn ask_model(edit model: Model, step: Step) -> Bool {
@@ -126,12 +130,22 @@ fn ask_model(edit model: Model, step: Step) -> Bool {
         (:open, :closed | :waiting) => unit.state = :switched_off
         (:close, :waiting | :locked_out | :switched_off) => unit.state = :closed
         (:replace, :blown) => (unit.state, unit.discs[0].heat) = (:closed, 0.0)
+        (:block, _) if unit.device.mechanism is :recloser(_) and not unit.is_blocked =>
+          unit.is_blocked = true
+        (:unblock, _) if unit.is_blocked => unit.is_blocked = false
         else => return false
       }
     }
   }
 
   if happening_of(step.request) is some(what) { model.note(step.section, what) }
+  if step.request is :block
+      and edit model.units.get(step.section) is some(unit)
+      and unit.state is :waiting {
+    unit.state = :locked_out
+    model.note(step.section, :locked_out)
+  }
+
   model.settle()
   true
 }
@@ -184,6 +198,7 @@ fn expect_agreement(simulation: Simulation, model: Model) {
     unit = model.units.get(at) else continue
     device = reading.device else panic("the library has lost a device")
     expect state_of(device.position) == unit.state and device.attempts_used == unit.used
+    expect device.is_blocked == unit.is_blocked
     expect (F64(device.progress) / 1e9 - unit.disc(:phase).heat).abs() < 1e-7
     expect (F64(device.earth_progress) / 1e9 - unit.disc(:earth).heat).abs() < 1e-7
     expect (F64(device.sensitive_progress) / 1e9 - unit.disc(:sensitive).heat).abs() < 1e-7
@@ -308,6 +323,53 @@ test "and on two thousand that are full of earth arcs and reclosers" {
   play_beside_model(earthed(draw_lightning(seed), seed))
 }
 
+// Each wait is cut in two by a block or an unblock, which may catch a recloser in any position.
+fn with_blocks(lesson: Lesson, seed: u64) -> Lesson {
+  var rng = random.new(seed ^ 0xb10c), steps = List<Step>()
+  for step in lesson.steps {
+    if step.request is :wait(ticks) {
+      first = rng.below(ticks + 1)
+      request: Request = if rng.below(2) == 0 { :block } else { :unblock }
+      steps.push(Step { ..step, request: :wait(first) })
+      steps.push(Step { ..step, request })
+      steps.push(Step { ..step, request: :wait(ticks - first) })
+    } else {
+      steps.push(step)
+    }
+  }
+
+  Lesson { ..lesson, steps }
+}
+
+test "it agrees where reclosers are blocked and unblocked" (seed: u64) {
+  play_beside_model(with_blocks(each(draw_lesson(seed), earthed(draw_lesson(seed), seed)), seed))
+}
+
+test "and on a thousand with blocks that are full of arcs and reclosers" {
+  seed = u64(each(0..500))
+  lesson = each(draw_lightning(seed), earthed(draw_lightning(seed), seed))
+  play_beside_model(with_blocks(lesson, seed))
+}
+
+test "a block that's lifted at once changes nothing, outside a dead time" (seed: u64) {
+  lesson = earthed(draw_lightning(seed), seed)
+  var plain = Simulation.new(lesson.sections, lesson.devices, everyone)
+  var meddled = copy plain
+  for step in lesson.steps {
+    for device in lesson.devices {
+      is_waiting = plain.reading(device.section).device?.position is some(:waiting(_))
+      if device.mechanism is not :recloser(_) or is_waiting { continue }
+      meddled.block_recloser(device.section)
+      meddled.unblock_recloser(device.section)
+    }
+
+    expect ask_library(edit meddled, step) == ask_library(edit plain, step)
+    expect meddled.outages() == plain.outages()
+  }
+
+  expect meddled.events().filter(event => event.what is not :blocked | :unblocked) == plain.events()
+}
+
 test "a lesson with no earth fault plays the same way whatever its earth settings" {
   seed = u64(each(0..500))
   lesson = each(draw_lesson(seed), draw_lightning(seed))
@@ -325,7 +387,8 @@ test "a lesson with no earth fault plays the same way whatever its earth setting
 }
 
 test "a lesson plays out the same way however its time is sliced" (seed: u64) {
-  lesson = each(draw_lesson(seed), earthed(draw_lesson(seed), seed))
+  lesson =
+    each(draw_lesson(seed), earthed(draw_lesson(seed), seed), with_blocks(draw_lesson(seed), seed))
   var whole = Simulation.new(lesson.sections, lesson.devices, everyone)
   var sliced = copy whole
   for step in lesson.steps {

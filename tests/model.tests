@@ -33,6 +33,7 @@ pub data Unit {
   discs: [Disc; 3] = [Disc {}; 3],
   tripped_by: Element? = none,
   used: Int = 0,
+  is_blocked: Bool = false,
   healthy_ticks: Int = 0,
   // The devices that its last trip should have waited for, and the sections that were live then.
   beaten: List<Int> = [],
@@ -126,10 +127,10 @@ fn Unit.is_below_every_pickup(self) -> Bool {
 }
 
 // The dead times of the attempts that it has left, short of any that's "never". A sensitive trip
-// leaves it none.
+// leaves it none, and so does a block.
 fn Unit.dead_times_left(self) -> List<Duration> {
   :recloser(recloser) = @device.mechanism else return []
-  if @state is :clearing and @tripped_by == :sensitive { return [] }
+  if @is_blocked or (@state is :clearing and @tripped_by == :sensitive) { return [] }
   times = recloser.attempts[@used..].map(attempt => attempt.dead_time)
   times[..times.find(end_of_time) else times.size]
 }
