@@ -101,6 +101,31 @@ static void an_earth_fault_trips_a_sensitive_element(void) {
   breakers_drop_Simulation(&simulation);
 }
 
+static void a_block_cuts_a_dead_time_short(void) {
+  breakers_Attempt attempts[] = {{.dead_time = 1 * SECONDS, .curve = POINTS(melting)}};
+  breakers_Device devices[] = {{
+      .section = FEEDER,
+      .mechanism = RECLOSER(attempts, .reclaim_time = 30 * SECONDS),
+      .curve = POINTS(melting),
+  }};
+  breakers_Simulation simulation = started(NEW_SIMULATION(sections, devices, customers));
+  OK(breakers_Simulation_apply_fault(&simulation, SPUR, &dead_short));
+  OK(breakers_Simulation_advance(&simulation, 500 * MS));
+  REFUSED(breakers_Simulation_unblock_recloser(&simulation, FEEDER), not_blocked);
+  OK(breakers_Simulation_block_recloser(&simulation, FEEDER));
+  REFUSED(breakers_Simulation_block_recloser(&simulation, FEEDER), already_blocked);
+
+  breakers_DeviceReading device = breakers_Simulation_reading(&simulation, FEEDER).ok.device.value;
+  CHECK(device.is_blocked && device.position.kind == breakers_Position_locked_out);
+  breakers_EventSlice events = breakers_Simulation_events(&simulation);
+  CHECK(events.size == 6 && events.data[4].what.kind == breakers_Happening_blocked);
+  CHECK(events.data[5].what.kind == breakers_Happening_locked_out);
+
+  OK(breakers_Simulation_unblock_recloser(&simulation, FEEDER));
+  CHECK(!breakers_Simulation_reading(&simulation, FEEDER).ok.device.value.is_blocked);
+  breakers_drop_Simulation(&simulation);
+}
+
 static void the_library_keeps_its_own_copy_of_a_curve(void) {
   breakers_Point *points = malloc(sizeof melting);
   CHECK(points != NULL);
@@ -132,6 +157,8 @@ static void bad_requests_are_refused(void) {
   breakers_Simulation simulation = started(NEW_SIMULATION(sections, devices, customers));
   REFUSED(breakers_Simulation_apply_fault(&simulation, INT64_MIN, &dead_short), no_such_section);
   REFUSED(breakers_Simulation_repair_fault(&simulation, INT64_MAX), no_such_section);
+  REFUSED(breakers_Simulation_block_recloser(&simulation, INT64_MAX), no_such_section);
+  REFUSED(breakers_Simulation_block_recloser(&simulation, SPUR), no_recloser);
   REFUSED(breakers_Simulation_advance(&simulation, -1), bad_span);
   REFUSED(breakers_Simulation_advance(&simulation, breakers_end_of_time), bad_span);
   CHECK(breakers_Simulation_events(&simulation).size == 0);
@@ -142,6 +169,7 @@ static void bad_requests_are_refused(void) {
 int main(void) {
   a_fuse_clears_its_spur();
   an_earth_fault_trips_a_sensitive_element();
+  a_block_cuts_a_dead_time_short();
   the_library_keeps_its_own_copy_of_a_curve();
   bad_settings_are_refused_with_a_message();
   bad_requests_are_refused();

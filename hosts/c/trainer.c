@@ -1,4 +1,4 @@
-// A small trainer, which plays six lessons on one rural 11 kV substation.
+// A small trainer, which plays seven lessons on one rural 11 kV substation.
 //
 //   source -[incomer]- busbar -+-[relay]---- town
 //                              +-[recloser]- farm line -+-[fuse]- pump spur
@@ -49,6 +49,8 @@ typedef struct {
   Strike strikes[2];
   breakers_Duration incomer_reset_time;
   breakers_Duration incomer_earth_time;
+  // Whether a crew is on the live line, so that the recloser starts out blocked.
+  bool has_crew;
 } Lesson;
 
 static breakers_Simulation new_substation(const Lesson *lesson) {
@@ -134,6 +136,8 @@ static void print_event(breakers_Event event) {
   case breakers_Happening_opened_by_hand: puts("is opened by hand"); break;
   case breakers_Happening_closed_by_hand: puts("is closed by hand"); break;
   case breakers_Happening_fuse_replaced: puts("is replaced"); break;
+  case breakers_Happening_blocked: puts("is blocked"); break;
+  case breakers_Happening_unblocked: puts("is unblocked"); break;
   }
 }
 
@@ -156,25 +160,39 @@ static void print_outages(const breakers_Simulation *simulation) {
 
 static const Lesson lessons[] = {
     {"Lightning on the pump spur: a fast trip saves the fuse",
-     1, {{PUMP_SPUR, ARC(200 * MS)}}, 0, 1 * SECONDS},
+     1, {{PUMP_SPUR, ARC(200 * MS)}}, 0, 1 * SECONDS, false},
     {"A tree on the pump spur: the fuse is still hot",
-     1, {{PUMP_SPUR, DEAD_SHORT}}, 0, 1 * SECONDS},
+     1, {{PUMP_SPUR, DEAD_SHORT}}, 0, 1 * SECONDS, false},
     {"A conductor down in the village: the recloser locks out",
-     1, {{VILLAGE, DEAD_SHORT}}, 0, 1 * SECONDS},
+     1, {{VILLAGE, DEAD_SHORT}}, 0, 1 * SECONDS, false},
     {"The same, but the incomer's disc takes 20 s to unwind",
-     1, {{VILLAGE, DEAD_SHORT}}, 20 * SECONDS, 1 * SECONDS},
+     1, {{VILLAGE, DEAD_SHORT}}, 20 * SECONDS, 1 * SECONDS, false},
     {"A conductor on dry ground by the pump: only the sensitive element sees it",
-     1, {{PUMP_SPUR, EARTH_FAULT(500)}}, 0, 1 * SECONDS},
+     1, {{PUMP_SPUR, EARTH_FAULT(500)}}, 0, 1 * SECONDS, false},
     {"Earth faults on both feeders add up in an incomer that's set too fast",
-     2, {{TOWN, EARTH_FAULT(25)}, {PUMP_SPUR, EARTH_FAULT(8)}}, 0, 50 * MS},
+     2, {{TOWN, EARTH_FAULT(25)}, {PUMP_SPUR, EARTH_FAULT(8)}}, 0, 50 * MS, false},
+    {"A crew on the live farm line: the recloser is blocked, so one trip leaves it dead",
+     1, {{FARM_LINE, DEAD_SHORT}}, 0, 1 * SECONDS, true},
 };
+
+// The control room tries the line while the recloser is still blocked, and again once it isn't.
+static void try_the_line(breakers_Simulation *simulation) {
+  must(breakers_Simulation_advance(simulation, 10 * SECONDS));
+  must(breakers_Simulation_close_device(simulation, FARM_LINE));
+  must(breakers_Simulation_advance(simulation, 10 * SECONDS));
+  must(breakers_Simulation_unblock_recloser(simulation, FARM_LINE));
+  must(breakers_Simulation_advance(simulation, 10 * SECONDS));
+  must(breakers_Simulation_close_device(simulation, FARM_LINE));
+}
 
 static void play(const Lesson *lesson) {
   breakers_Simulation simulation = new_substation(lesson);
+  if (lesson->has_crew) must(breakers_Simulation_block_recloser(&simulation, FARM_LINE));
   for (size_t i = 0; i < lesson->strike_count; i++) {
     const Strike *strike = &lesson->strikes[i];
     must(breakers_Simulation_apply_fault(&simulation, strike->section, &strike->fault));
   }
+  if (lesson->has_crew) try_the_line(&simulation);
   must(breakers_Simulation_advance(&simulation, 60 * SECONDS));
 
   breakers_EventSlice events = breakers_Simulation_events(&simulation);

@@ -114,3 +114,40 @@
    The dairy is dark behind the incomer: CUT OFF TOO SOON.
    The borehole is dark behind the incomer: on the faulted branch.
    The school is dark behind the incomer: CUT OFF TOO SOON.
+
+7. A crew on the live farm line: the recloser is blocked, so one trip leaves it dead
+   0.000 s  recloser   is blocked
+   0.000 s  farm line  a fault strikes
+   0.000 s  incomer    picks up at 2327 A
+   0.000 s  recloser   picks up at 2327 A
+   0.040 s  recloser   trips: its curve gives 0.040 s, and it remembered 0%
+   0.080 s  recloser   opens and locks out
+   0.080 s  incomer    drops out at 10% of its curve
+  10.000 s  recloser   is closed by hand
+  10.000 s  incomer    picks up at 2327 A
+  10.000 s  recloser   picks up at 2327 A
+  10.040 s  recloser   trips: its curve gives 0.040 s, and it remembered 0%
+  10.080 s  recloser   opens and locks out
+  10.080 s  incomer    drops out at 10% of its curve
+  20.000 s  recloser   is unblocked
+  30.000 s  recloser   is closed by hand
+  30.000 s  incomer    picks up at 2327 A
+  30.000 s  recloser   picks up at 2327 A
+  30.040 s  recloser   trips: its curve gives 0.040 s, and it remembered 0%
+  30.080 s  recloser   opens
+  30.080 s  incomer    drops out at 10% of its curve
+  31.080 s  recloser   makes attempt 1
+  31.080 s  incomer    picks up at 2327 A
+  31.080 s  recloser   picks up at 2327 A
+  31.461 s  recloser   trips: its curve gives 0.381 s, and it remembered 0%
+  31.501 s  recloser   opens
+  31.501 s  incomer    drops out at 55% of its curve
+  33.501 s  recloser   makes attempt 2
+  33.501 s  incomer    picks up at 2327 A
+  33.501 s  recloser   picks up at 2327 A
+  33.882 s  recloser   trips: its curve gives 0.381 s, and it remembered 0%
+  33.922 s  recloser   opens and locks out
+  33.922 s  incomer    drops out at 55% of its curve
+   The dairy is dark behind the recloser: on the faulted branch.
+   The borehole is dark behind the recloser: on the faulted branch.
+   The school is dark behind the recloser: on the faulted branch.
