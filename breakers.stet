@@ -61,6 +61,12 @@ pub type Simulation {
       gear.is_locking_out() and gear.position is :clearing(_) | :locked_out
     }
   }
+  // A device is blocked from when the record shows it blocked until it shows it unblocked.
+  claim every section, site in @sites {
+    shows_blocked(@record, section) == (site.gear is some(gear) and gear.is_blocked)
+  }
+  // The record never shows a recloser closing by itself while it's blocked.
+  claim not recloses_while_blocked(@record)
   // Each site knows how its faults ended, as the record has it.
   claim every section, site in @sites { site.went_out == fault_endings(@record, section) }
   // Each verdict is true of the instant that it judged.
@@ -105,6 +111,10 @@ pub type Simulation {
       if (old self).is_locked_out(section) { @is_locked_out(section) }
     }
   }
+  // Nothing but a request blocks or unblocks a recloser.
+  claim every method except [block_recloser, unblock_recloser, set_blocked] {
+    every section in 0..@sites.size { @is_blocked(section) == (old self).is_blocked(section) }
+  }
 
 type Site {
   gear: Gear? = none,
@@ -142,6 +152,9 @@ export fn Simulation.new(sections: [Section], devices: [Device], customers: [Int
   }
 
   claim if succeeds { result.knows_what_is_live() }
+  claim if succeeds {
+    every section in 0..sections.size { not result.is_blocked(section) }
+  }
 
   network = Network.new(sections)
   if customers.find_where(section => not network.has(section)) is some(customer) {
@@ -250,11 +263,48 @@ export fn Simulation.replace_fuse(edit self, section: Int) fails Problem {
 // Blocks a recloser, so that it locks out when it next opens after a trip, whatever attempts it has
 // left. If it's waiting to try again, it locks out at once. It can still be worked by hand.
 export fn Simulation.block_recloser(edit self, section: Int) fails Problem {
+  spec was_waiting = (old self).position_at(section) is some(:waiting(_))
+  claim succeeds == (@has_recloser(section) and not (old self).is_blocked(section))
+
+  // It cuts a dead time short, and moves no other device.
+  claim every at in 0..@sites.size {
+    if succeeds and at == section {
+      @is_blocked(at)
+        and if was_waiting {
+          @is_locked_out(at)
+        } else {
+          @position_at(at) == (old self).position_at(at)
+        }
+    } else {
+      @is_blocked(at) == (old self).is_blocked(at)
+        and @position_at(at) == (old self).position_at(at)
+    }
+  }
+
+  // The record shows the block, and then any lockout.
+  claim if succeeds {
+    block = Event { at: @now, section, what: :blocked }
+    lockout = Event { at: @now, section, what: :locked_out }
+    @record == if was_waiting { old @record + [block, lockout] } else { old @record + [block] }
+  }
+
   @set_blocked(section, is_blocked: true)
 }
 
 // Ends a recloser's block. That closes nothing, so one that has locked out stays so.
 export fn Simulation.unblock_recloser(edit self, section: Int) fails Problem {
+  claim succeeds == (old self).is_blocked(section)
+
+  // It ends just that block, and moves no device.
+  claim every at in 0..@sites.size {
+    @is_blocked(at) == (at != section and (old self).is_blocked(at))
+      and @position_at(at) == (old self).position_at(at)
+  }
+
+  claim if succeeds {
+    @record == old @record + [Event { at: @now, section, what: :unblocked }]
+  }
+
   @set_blocked(section, is_blocked: false)
 }
 
@@ -305,6 +355,9 @@ pub data DeviceReading {
 export fn Simulation.reading(self, section: Int) -> Reading fails Problem {
   claim succeeds == @network.has(section)
   claim if succeeds and @knows_what_is_live() { result.is_live == @is_supplied(section) }
+  claim if succeeds {
+    (result.device?.is_blocked else false) == @is_blocked(section)
+  }
 
   site = @sites.get(section) else fail :no_such_section(section)
   proof live_means_supplied(self, section)

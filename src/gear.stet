@@ -52,6 +52,10 @@ pub type Gear {
   claim if @device.mechanism is :fuse(_) { @position is not :waiting(_) | :locked_out }
   // A fuse only has a phase element.
   claim if @device.mechanism is :fuse(_) { @tripped_by is :phase }
+  // Only a recloser is blocked, and one that's blocked is never waiting to try again.
+  claim if @is_blocked {
+    @device.mechanism is :recloser(_) and @position is not :waiting(_)
+  }
   // It's only said to be waiting if it really will try again.
   claim if @position is :waiting(until) { until < end_of_time }
   // Each element is always timing on its own curve, at its own present current.
@@ -280,6 +284,12 @@ pub fn Gear.act(edit self, now: Time) -> Happening? {
   claim if (old self).is_locking_out()
       or (result is some(:tripped(trip)) and trip.element is :sensitive) {
     @is_locking_out()
+  }
+
+  // One that's blocked never closes by itself, and locks out when it opens.
+  claim if old @is_blocked and not (old @position).conducts() { @position == old @position }
+  claim if old @is_blocked and old @position is :clearing(until) and until <= now {
+    @position is :locked_out and result is some(:locked_out)
   }
 
   // It only closes by using an attempt, and only gets attempts back when it isn't timing.

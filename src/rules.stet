@@ -33,6 +33,14 @@ spec fn Simulation.is_locked_out(self, section: Int) -> Bool {
   @sites.get(section) is some(site) and site.gear is some(gear) and gear.position is :locked_out
 }
 
+spec fn Simulation.has_recloser(self, section: Int) -> Bool {
+  device_on(@sites, section) is some(device) and device.mechanism is :recloser(_)
+}
+
+spec fn Simulation.is_blocked(self, section: Int) -> Bool {
+  @sites.get(section) is some(site) and site.gear is some(gear) and gear.is_blocked
+}
+
 spec fn Site.is_open(self) -> Bool {
   @gear is some(gear) and gear.position is :waiting(_) | :blown | :locked_out | :switched_off
 }
@@ -100,6 +108,26 @@ spec fn awaits_a_hand(record: [Event], section: Int) -> Bool {
     :closed_by_hand => false
     else => earlier
   }
+}
+
+// Whether the record shows a device being blocked, and not unblocked since.
+spec fn shows_blocked(record: [Event], section: Int) -> Bool {
+  last = record.last() else return false
+  earlier = shows_blocked(record[..record.size - 1], section)
+  if last.section != section { return earlier }
+  match last.what {
+    :blocked => true
+    :unblocked => false
+    else => earlier
+  }
+}
+
+// Whether the record ever shows a device reclosing between a block and the next unblock.
+spec fn recloses_while_blocked(record: [Event]) -> Bool {
+  last = record.last() else return false
+  earlier = record[..record.size - 1]
+  recloses_while_blocked(earlier)
+    or (last.what is :reclosed(_) and shows_blocked(earlier, last.section))
 }
 
 // For each fault that the record shows ending on a section, whether it went out by itself.
