@@ -31,6 +31,9 @@ pub fn Position.trip_opens(self) -> Bool {
 pub type Gear {
   // The settings are large and seldom read. In a Box, they don't slow each pass over the network.
   pub readonly device: Box<Device>,
+  // A recloser that's blocked locks out instead of trying again. Further down, this field slows
+  // each pass over the network.
+  pub readonly is_blocked: Bool = false,
   pub readonly position: Position = :closed,
   pub readonly current: Current = Current {},
   // The first of `timers` to run out. It's kept because every event asks every device for it.
@@ -40,8 +43,6 @@ pub type Gear {
   reclaims_at: Duration? = none,
   // The element that made its last trip.
   tripped_by: Element = :phase,
-  // A recloser that's blocked locks out instead of trying again.
-  pub readonly is_blocked: Bool = false,
   // One for each element. That of an element which the device lacks stays at rest.
   timers: [Timer; 3] = [Timer {}; 3],
 }
