@@ -16,7 +16,7 @@
 10. What a sensitive trip opens stays open until it's closed by hand.
 11. A lesson with no earth fault plays the same way whatever its earth settings.
 12. A recloser never closes by itself while it's blocked.
-13. Blocking has no bearing on a lesson in which nothing is blocked.
+13. A lesson in which nothing is blocked plays as it would if reclosers couldn't be blocked.
 
 ## Other rules
 - Networks are radial. There may be several sources, but each section has one feed, so a lesson can't back-feed a branch.

@@ -9,14 +9,14 @@ stet release breakers.stet --lib c -o out
 cc -O2 -iquote out hosts/c/trainer.c out/libbreakers.a -o out/trainer
 out/trainer
 ```
-It plays six lessons. In the fourth, an old disc relay creeps up on each of a recloser's attempts, and blacks out the substation:
+It plays seven lessons. In the fourth, an old disc relay creeps up on each of a recloser's attempts, and blacks out the substation:
 ```text
    4.102 s  incomer    trips: its curve gives 0.958 s, and it remembered 51%
    4.102 s  incomer    TOO SOON: it should have waited for the recloser
    …
    The clinic is dark behind the incomer: CUT OFF TOO SOON.
 ```
-The last two are earth faults: a fallen conductor that only a sensitive element sees, and two faults that add up in a badly graded incomer.
+The next two are earth faults: a fallen conductor that only a sensitive element sees, and two faults that add up in a badly graded incomer. In the last, the recloser is blocked for a crew on the live line, so one trip locks it out.
 
 ## Call it
 out/breakers.h documents each type and function. This example uses the macros in hosts/c/shorthand.h, so compile it as above, with `-iquote hosts/c` too.
@@ -65,12 +65,14 @@ int main(void) {
 | Move time on, by a frame or to the next event | `advance`, `next_event_at`, `clock` |
 | Place and remove faults, several at once if you like | `apply_fault`, `repair_fault` |
 | Work devices by hand | `open_device`, `close_device`, `replace_fuse` |
-| Draw a section's current and earth current, its device's position, and each element's heat or timing | `reading` |
+| Keep a recloser from trying again, while a crew works on the live line | `block_recloser`, `unblock_recloser` |
+| Draw a section's current and earth current, its device's position, whether that's blocked, and each element's heat or timing | `reading` |
 | See what happened, and who is dark and why | `events`, `dark_customers`, `outages` |
 
 - Units are microseconds, amps, volts between phases, and milliohms. Sections and customers are known by their positions in your arrays, and a section has to come after the one that feeds it.
 - For earth faults, give each section an `earth_return` of (Z0 − Z1)/3, which for a source includes its earthing resistor, and set the fault's `kind`, as `EARTH_FAULT(ohms)` does. A relay or a recloser takes an `earth_curve` and a `sensitive_curve`, as in `RELAY(.earth_curve = SOME(POINTS(earth)))`, and an attempt may have its own `earth_curve`. Left at zero, these fields mean a three-phase fault and no such element.
 - A `picked_up`, `dropped_out` or `tripped` event names its `element`, and has that element's `amps` or `progress`.
+- A blocked recloser locks out when it opens after a trip, or at once if it was in a dead time. The record has `blocked` and `unblocked` events, and a device's reading has `is_blocked`. One that was blocked at a hasty trip upstream wouldn't have brought its customers back, so they aren't reported as cut off too soon.
 - A bad setting or request comes back as a `breakers_Problem`, which `breakers_Problem_message` puts into words. But a value that's outside its type aborts the program: an unknown `kind`, or a time beyond ±`breakers_end_of_time`. So use that constant for "never", and not `INT64_MAX`.
 - Free lists, messages and the simulation with `breakers_drop_…`. The result of `events` is only borrowed, until the simulation next changes.
 - **Blame doesn't forecast the curves of a recloser's later attempts.** Whether a recloser would have brought its customers back goes by its curves at the hasty trip, and the dead times that it had left. Suppose that its earth element was due first, the arc needs its second dead time, and its sensitive element would beat the first attempt's slower earth curve. It would really have locked out, but its customers are reported as cut off too soon once the arc is out.
@@ -80,30 +82,32 @@ int main(void) {
 ## What's proved
 - **A device trips only when one element has satisfied its own curve, on its own current.** For each trip in the record, what that element remembered, plus the time since, comes to at least what its curve gives for its current. That's the earth current for an earth or sensitive element. A recloser is on the curves for the attempts that it has used. When a current changes, an element that was timing carries over what it had earned: no more, and at most a billionth of its curve less. The first element to run out makes the trip, and a tie goes to sensitive, then earth. `advance` leaves no device untripped once any of its elements has run out.
 - **What a sensitive trip opens stays open until it's closed by hand.** From that trip until the record shows it closed by hand, the device is opening or locked out. A device that has locked out stays so until `close_device` is called on it.
+- **A recloser never closes by itself while it's blocked.** The record never shows one reclosing between a block and the next unblock, and one that's blocked when it opens after a trip locks out. Blocking one in its dead time locks it out, with the block and then the lockout in the record. Otherwise neither request moves any device. Every recloser starts unblocked, only those two requests change that, and a `reading` says which it is. A fuse or a relay is never blocked.
 - **A blown fuse stays blown** until that fuse is replaced, and a fuse that has melted can only end up blown. A device that's opened by hand stays open until a call of `close_device`.
 - **A recloser never exceeds its allowed attempts** between one `reclaimed` event and the next, and doesn't reclaim while it's open or any element is timing.
 - **The customers reported dark are exactly those with no closed path to a source,** in `dark_customers`, in `outages` and in a `reading`'s `is_live`.
 - **A customer is reported as cut off too soon only if the devices nearer the faults would have left them lit, or brought them back by reclosing.** That's judged at the instant when their nearest open device tripped, or if they were already dark then, on the network as it is now with the hasty devices closed. "Would have" means opening only devices that are timing with no other timing beyond them, until none is timing. A device counts as timing if any of its elements would open it in the end. And a dark customer is reported that way unless a device on their path had to trip, should have tripped, is switched off, or was already open at a hasty trip.
-- **A recloser that should have tripped stops counting against its customers** exactly while it's closed, every fault that was live beyond it at the hasty trip was an arc that needs no more than a dead time that it had left (short of any that never ends), and the record shows each of those going out by itself. It mustn't have been opening on a sensitive trip. If it has a sensitive element and one of those arcs was to earth, its phase or earth element has to have tripped it, or been due to first. A repair is recorded as a repair. That's what "brought them back" means, so it leaves out a sensitive trip that would only have come on a later attempt. Its customers are then judged on the network as it is now, like those who were already dark.
+- **A recloser that should have tripped stops counting against its customers** exactly while it's closed, every fault that was live beyond it at the hasty trip was an arc that needs no more than a dead time that it had left (short of any that never ends), and the record shows each of those going out by itself. At that trip, it mustn't have been blocked, or opening on a sensitive trip. If it has a sensitive element and one of those arcs was to earth, its phase or earth element has to have tripped it, or been due to first. A repair is recorded as a repair. That's what "brought them back" means, so it leaves out a sensitive trip that would only have come on a later attempt, and a block that came after the hasty trip (NOTES.md's open question). Its customers are then judged on the network as it is now, like those who were already dark.
 - **A trip that never opens anything has no bearing on who is reported as cut off too soon.** Above, only a trip that has opened its device, or is going to, counts as one.
 - **`new` accepts every valid network and setting, and nothing else.** Each section is fed by an earlier one, or by a source with a voltage and an impedance. Devices and customers are on sections that are there, with at most one device on each. No delay is negative, and no dead time or reclaim time is zero. Each curve, of any element, has one or more points, with currents that don't fall and times that don't rise, all above zero. An IEC curve has a pickup, any high set is above that and takes some time, and its formula's times are above zero and fit on the clock.
 - With no earth fault, the currents that are worked out have no earth current.
-- A request that's refused changes nothing. The claims on moving the clock, placing or repairing a fault and working a device say exactly when each is accepted.
+- A request that's refused changes nothing. The claims on moving the clock, placing or repairing a fault, working a device and blocking or unblocking a recloser say exactly when each is accepted.
 - The settings never change. The record only grows, and is in order of time.
 - No index is out of range, and no whole number overflows.
 
 The proofs take the currents, and the time that a curve gives for one, as the library works them out. They cover calls that return.
 
-**The header disagrees.** A release's breakers.h puts the seven claims that begin `every method` or `every pub method` under "stated in the Stet source, and not proved". One is that a blown fuse stays blown. Stet proves those for each method in turn, and the header doesn't credit that to the type. `stet prove breakers.stet --list-claims` shows each one's verdict for each method, and `stet release` builds nothing if any fails.
+**The header disagrees.** A release's breakers.h puts the eight claims that begin `every method` or `every pub method` under "stated in the Stet source, and not proved". One is that a blown fuse stays blown. Stet proves those for each method in turn, and the header doesn't credit that to the type. `stet prove breakers.stet --list-claims` shows each one's verdict for each method, and `stet release` builds nothing if any fails.
 
 ## What's only tested
 - Fault currents of both kinds, alone and mixed, against mesh analysis, with sources of different voltages and sections of no impedance.
 - That a lesson with no earth fault plays the same way whatever its earth settings, by playing lessons with and without them.
+- That a lesson in which nothing is blocked plays as it did before there were blocks, by the model's lessons that have none and the demo's first six. That a blocked recloser times and reclaims like any other, by the model's lessons that have blocks.
 - Reading a time off a curve, the currents at which that's "never", how fast a device cools or unwinds, and that the IEC formula's times fit for usual pickups and multipliers.
 - That each device is given the right current at the right time, that each verdict starts from what was live at that instant, the lengths of clearing, dead and reclaim times, which currents hold a reclaim off, each element's pickups and dropouts, and when an arc goes out. Generated lessons are compared with a model that counts every microsecond, on the order, time and values of every event, and on every reading and outage.
 - That a verdict stands until its device next trips, which of `fault` and `switched_off` is given when both apply, and `will_reclose`.
 - That grading is a fair way to lay blame. In generated storms of three-phase faults, a search has to find other devices to open that leave each blamed customer lit.
-- That after a single fault of either kind, the customers reported as cut off too soon are just the dark ones who end up lit when it's played again with perfectly graded devices. For an earth fault, that's tried with reclosers that keep the same curves on every attempt.
+- That after a single fault of either kind, the customers reported as cut off too soon are just the dark ones who end up lit when it's played again with perfectly graded devices. For an earth fault, that's tried with reclosers that keep the same curves on every attempt. For a three-phase one, it's also tried with some reclosers blocked beforehand.
 - That a device which never opens changes nothing else in an outage, by playing lessons with and without it.
 - That slicing time differently changes nothing.
 - The C interface, by hosts/c/tests.c.
