@@ -86,8 +86,16 @@ int main(void) {
 - **A blown fuse stays blown** until that fuse is replaced, and a fuse that has melted can only end up blown. A device that's opened by hand stays open until a call of `close_device`.
 - **A recloser never exceeds its allowed attempts** between one `reclaimed` event and the next, and doesn't reclaim while it's open or any element is timing.
 - **The customers reported dark are exactly those with no closed path to a source,** in `dark_customers`, in `outages` and in a `reading`'s `is_live`.
-- **A customer is reported as cut off too soon only if the devices nearer the faults would have left them lit, or brought them back by reclosing.** That's judged at the instant when their nearest open device tripped, or if they were already dark then, on the network as it is now with the hasty devices closed. "Would have" means opening only devices that are timing with no other timing beyond them, until none is timing. A device counts as timing if any of its elements would open it in the end. And a dark customer is reported that way unless a device on their path had to trip, should have tripped, is switched off, or was already open at a hasty trip.
-- **A recloser that should have tripped stops counting against its customers** exactly while it's closed, every fault that was live beyond it at the hasty trip was an arc that needs no more than a dead time that it had left (short of any that never ends), and the record shows each of those going out by itself. At that trip, it mustn't have been blocked, or opening on a sensitive trip. If it has a sensitive element and one of those arcs was to earth, its phase or earth element has to have tripped it, or been due to first. A repair is recorded as a repair. That's what "brought them back" means, so it leaves out a sensitive trip that would only have come on a later attempt, and a block that came after the hasty trip (NOTES.md's open question). Its customers are then judged on the network as it is now, like those who were already dark.
+- **A customer is reported as cut off too soon only if the devices nearer the faults would have left them lit, or brought them back by reclosing.** That's proved of a simple forecast, which can differ from what would really have happened (see the limits below).
+  - The forecast opens the timing devices that are nearest the faults, until none is timing. A device counts as timing if any of its elements would open it in the end.
+  - It starts from the instant when the customer's nearest open device tripped. If they were already dark then, it starts from the network as it is now, with the hasty devices closed.
+  - Every dark customer is reported that way, unless a device on their path had to trip, should have tripped, is switched off, or was already open at a hasty trip.
+- **A recloser that should have tripped counts as bringing its customers back** exactly while all of these hold. They're then judged on the network as it is now, like those who were already dark.
+  - Every fault that was live beyond it at the hasty trip was an arc, and the record shows each going out by itself. A repair doesn't count.
+  - At that trip, it had an attempt left whose dead time was long enough for each arc, with no endless dead time up to then.
+  - At that trip, it wasn't blocked, or opening on a sensitive trip.
+  - If it has a sensitive element and one of the arcs was to earth, another element had tripped it, or was due to first at the currents of that instant.
+  - It's closed now.
 - **A trip that never opens anything has no bearing on who is reported as cut off too soon.** Above, only a trip that has opened its device, or is going to, counts as one.
 - **`new` accepts every valid network and setting, and nothing else.** Each section is fed by an earlier one, or by a source with a voltage and an impedance. Devices and customers are on sections that are there, with at most one device on each. No delay is negative, and no dead time or reclaim time is zero. Each curve, of any element, has one or more points, with currents that don't fall and times that don't rise, all above zero. An IEC curve has a pickup, any high set is above that and takes some time, and its formula's times are above zero and fit on the clock.
 - With no earth fault, the currents that are worked out have no earth current.
@@ -95,7 +103,14 @@ int main(void) {
 - The settings never change. The record only grows, and is in order of time.
 - No index is out of range, and no whole number overflows.
 
-The proofs take the currents, and the time that a curve gives for one, as the library works them out. They cover calls that return.
+The proofs take the currents, and the time that a curve gives for one, as the library works them out. They cover calls that return. They treat a curve time of `end_of_time` as a very long time, so it isn't proved that such a curve never trips. It can, if the element remembers earlier timing (bug 2 in REVIEWS.md).
+
+**The limits of the forecast.** It isn't proved that a customer who's reported as cut off too soon would really have had a supply with better grading. The forecast leaves out these, and REVIEWS.md has examples:
+- a sensitive element that would have locked a recloser out once another device had cleared a second fault (bug 1)
+- what a recloser would have met on closing again, such as a fault that it can't see, or a sensitive trip on a later attempt
+- a block or a new fault that came after the hasty trip.
+
+It can err the other way too. With several faults, or an unblock just after the hasty trip, a customer whom a recloser would have brought back may be reported as dark for `fault`.
 
 **The header disagrees.** A release's breakers.h puts the eight claims that begin `every method` or `every pub method` under "stated in the Stet source, and not proved". One is that a blown fuse stays blown. Stet proves those for each method in turn, and the header doesn't credit that to the type. `stet prove breakers.stet --list-claims` shows each one's verdict for each method, and `stet release` builds nothing if any fails.
 
