@@ -41,3 +41,23 @@ Each of these follows a rule or a limit in README.md or NOTES.md, but could teac
 7. **`advance(INT64_MAX)` aborts the trainer,** where other bad spans are refused.
 
 The limit on later attempts' curves behaves as README.md says, and the owner has already accepted it.
+
+## 2027-01-09, a second look at the same code
+No new bug was found, and the two above are still open. All of this was run on the C release, from callers that aren't committed.
+
+### What was tried
+- 400,000 lessons with faults of both kinds, repairs, hand operations, blocks and many ties. Each was played four more times: with its sections renumbered and its devices shuffled, with its sections cut in two, beside another substation that had a lesson of its own, and on a network that had been used and put right, up to 18,000 years earlier. The events, currents, positions and outages were the same after every step.
+- 600 feeders of 500 to 5,000 sections, at 400 V to 132 kV, with up to 60 mixed faults, against a separate three-wire solver. Every current is right to the nearest amp.
+- The C boundary: four threads with a lesson each, junk in unused fields, null empty arrays, NaN and infinite multipliers, and a host with other rounding modes and floating-point traps. `breakers_TRY` survives running out of memory at 130 limits, and valgrind finds no leak or bad read. The header compiles as C99 to C2x and as C++, and the archive links into a shared object.
+- The two versions of the demo from just before blocking. Both still compile, and print what they did.
+- A million sections in one line, a curve of 100,000 points, a recloser with 20,000 attempts, and 5,000 fuses that melt together. Each plays in under 2 s. A lesson doesn't slow down over 200,000 faults in turn.
+
+### For the owner to decide
+These go on from the list above, on the same network. Each follows a rule or a limit in README.md, NOTES.md or the header.
+
+8. **A customer whose fuse was saved is dark for `fault`, with just one fault.** The relay is at 120 ms, and there's an arc on section 2. The recloser trips at 100 ms, the arc goes out with the fuse whole, and the recloser closes at 1.15 s. Only the relay is open, yet customer 2 stays dark for `fault`. With the relay at 1 s, they're lit from 1.15 s. NOTES.md says that a fuse never stops counting, but README.md only warns of this error "with several faults, or an unblock". Lightning on a fused spur is the demo's first lesson, so trainees are likely to meet it.
+9. **A sensitive trip is blamed for not waiting 45 minutes for a fuse.** Give the recloser a sensitive curve of 5 A, 5 s, and the fuse the points 20 A, 1 hour and 100 A, 200 ms. Put a permanent earth fault of 300 ohms on section 2, which draws 21 A. The lockout at 5.05 s is recorded as too soon, and customer 1 is `too_soon`. The fuse would have taken 2,675 s, with a live conductor on the ground. That's NOTES.md's "however slowly". The demo's sixth lesson has it too: with the incomer's earth time put right at 1 s, the recloser gets the blame, for a fuse that needs about three minutes.
+10. **A source whose Z0 is below its Z1 can't be described, and trying hides every earth fault.** That's usual for a solidly earthed delta-star transformer. With Z0 at 0.85 ohms, README.md's (Z0 − Z1)/3 gives section 0 an earth return of −50 milliohms. The field is unsigned, so C turns that into 4.3 megohms, with no warning under `-Wall -Wextra`, and `new` accepts it. A dead short to earth on section 1 then reads 0 A and trips nothing, where it should draw 3,257 A. Using zero gives 3,175 A, but nothing tells the trainer to.
+11. **Changing a fault in one instant restarts the relays.** A section holds one fault, so an earth fault that spreads to three phases needs a repair and then a new fault. With the recloser's first curve at 400 ms, do that on section 1 at 390 ms. The recloser drops out for no time at all, forgets 97.5% of its curve, and trips at 790 ms instead of 400 ms. Moving a three-phase fault from section 1 to 2 at 390 ms depends on the order of the two calls. If the new fault comes first, the recloser trips and customer 1 is `too_soon`. If the repair does, only the fuse blows.
+12. **A block doesn't keep a recloser upstream from closing onto the crew.** Make section 0's device a recloser, with 800 A, 30 ms, and one attempt after 1 s on 800 A, 1 s. Block section 1's recloser, and put a permanent fault on section 1. The upstream one trips first, and makes the crew's line live again at 1.08 s. Real ones would too, and the trip is recorded as too soon, but README.md's section on calling the library doesn't warn of it.
+13. **Many faults along one feeder take far longer than on a random tree.** Put dead shorts on fused spurs along one trunk. On 10,000 sections, 100 take 2 s and 300 take 17 s, or 42 s if they're to earth. A thousand to earth on 2,000 sections take 66 s. That's within README.md's bound, and unlikely in a lesson.
