@@ -101,6 +101,22 @@ static void an_earth_fault_trips_a_sensitive_element(void) {
   breakers_drop_Simulation(&simulation);
 }
 
+// Its Z0 is 0.85 ohms and its Z1 is 1 ohm, so (Z0 - Z1) / 3 is negative.
+static void a_solidly_earthed_source_feeds_an_earth_fault(void) {
+  breakers_Section earthed[] = {
+      [FEEDER] = {SOURCE(11000), {0, 1000}, {0, -50}},
+      [SPUR] = {FED_BY(FEEDER), {0, 1000}, {0, 0}},
+  };
+  breakers_Device devices[] = {spur_fuse};
+  breakers_Simulation simulation = started(NEW_SIMULATION(earthed, devices, customers));
+  breakers_Fault to_earth = EARTH_FAULT(0);
+  OK(breakers_Simulation_apply_fault(&simulation, SPUR, &to_earth));
+  CHECK(breakers_Simulation_reading(&simulation, SPUR).ok.earth_amps == 3257);
+  OK(breakers_Simulation_advance(&simulation, 1 * SECONDS));
+  CHECK(count_dark(&simulation) == 1);
+  breakers_drop_Simulation(&simulation);
+}
+
 static void a_block_cuts_a_dead_time_short(void) {
   breakers_Attempt attempts[] = {{.dead_time = 1 * SECONDS, .curve = POINTS(melting)}};
   breakers_Device devices[] = {{
@@ -169,6 +185,7 @@ static void bad_requests_are_refused(void) {
 int main(void) {
   a_fuse_clears_its_spur();
   an_earth_fault_trips_a_sensitive_element();
+  a_solidly_earthed_source_feeds_an_earth_fault();
   a_block_cuts_a_dead_time_short();
   the_library_keeps_its_own_copy_of_a_curve();
   bad_settings_are_refused_with_a_message();
