@@ -196,8 +196,8 @@ export fn Simulation.advance(edit self, span: Duration) fails Problem {
 // Puts a fault on a section that has none.
 export fn Simulation.apply_fault(edit self, section: Int, fault: Fault) fails Problem {
   spec has_bad_delay = fault.persistence is :transient(time) and time < 0s
-  claim succeeds
-    == (@network.has(section) and not (old self).has_fault(section) and not has_bad_delay)
+  spec is_valid = fault.resistance_milliohms >= 0 and not has_bad_delay
+  claim succeeds == (@network.has(section) and not (old self).has_fault(section) and is_valid)
 
   if not @network.has(section) { fail :no_such_section(section) }
   if @sites[section].fault is not none { fail :already_faulted(section) }

@@ -17,13 +17,13 @@ pub type FaultKind =
 
 // A fault at the far end of a section.
 pub data Fault {
-  resistance_milliohms: u32,
+  resistance_milliohms: Int,
   persistence: Persistence = :permanent,
   kind: FaultKind = :three_phase,
 }
 
 // What a fault adds to the circuit.
-pub data Shunt { kind: FaultKind, milliohms: u32 }
+pub data Shunt { kind: FaultKind, milliohms: Int }
 
 pub fn Fault.shunt(self) -> Shunt { Shunt { kind: @kind, milliohms: @resistance_milliohms } }
 

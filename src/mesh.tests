@@ -34,7 +34,7 @@ fn wires_of(kind: FaultKind) -> List<Wires> {
 
 fn through_earth(wires: Wires) -> F64 { wires[0] + wires[1] + wires[2] }
 
-data Loop { path: List<Int>, wires: Wires, fault_milliohms: u32 }
+data Loop { path: List<Int>, wires: Wires, fault_milliohms: Int }
 
 // The current in a section's largest phase, and in its earth return.
 pub data Exact { amps: F64, earth_amps: F64 }

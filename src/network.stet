@@ -2,8 +2,8 @@
 
 import ./problem { Problem }
 
-// The impedance of one phase, or of the earth return.
-pub data Impedance { resistance_milliohms: u32, reactance_milliohms: u32 }
+// The impedance of one phase, or of the earth return. Only an earth return's may be negative.
+pub data Impedance { resistance_milliohms: Int, reactance_milliohms: Int }
 
 // Where a section's power comes from.
 pub type Feed =
@@ -18,7 +18,8 @@ pub type Feed =
 pub data Section {
   feed: Feed,
   impedance: Impedance,
-  // (Z0 - Z1) / 3, which may be zero. A source's includes its earthing resistor.
+  // (Z0 - Z1) / 3, which may be negative, so long as neither part of Z0 is. A source's includes
+  // its earthing resistor, and its Z0 can't be zero.
   earth_return: Impedance = Impedance { resistance_milliohms: 0, reactance_milliohms: 0 },
 }
 
@@ -28,14 +29,16 @@ pub type Network { pub readonly sections: List<Section> }
     if section.feed is :section(above) { 0 <= above < at }
   }
 
-// Whether each section is fed by an earlier one, or by a source with a voltage and an impedance.
+// Whether each section is fed by an earlier one, or by a source with a voltage, a Z1 and a Z0, and
+// no part of any Z1 or Z0 is negative.
 pub spec fn is_radial_network(sections: [Section]) -> Bool {
   every at, section in sections {
-    match section.feed {
+    (r1, x1) = (section.impedance.resistance_milliohms, section.impedance.reactance_milliohms)
+    r0 = r1 + 3 * section.earth_return.resistance_milliohms
+    x0 = x1 + 3 * section.earth_return.reactance_milliohms
+    r1 >= 0 and x1 >= 0 and r0 >= 0 and x0 >= 0 and match section.feed {
       :section(above) => 0 <= above < at
-      :source_volts(volts) => volts > 0
-        and (section.impedance.resistance_milliohms > 0
-          or section.impedance.reactance_milliohms > 0)
+      :source_volts(volts) => volts > 0 and r1 + x1 > 0 and r0 + x0 > 0
     }
   }
 }

@@ -69,5 +69,5 @@ pub fn arc(dead_time: Duration) -> Fault {
   Fault { ..dead_short, persistence: :transient(dead_time) }
 }
 
-pub fn three_phase(milliohms: u32) -> Shunt { Shunt { kind: :three_phase, milliohms } }
-pub fn to_earth(milliohms: u32) -> Shunt { Shunt { kind: :earth, milliohms } }
+pub fn three_phase(milliohms: Int) -> Shunt { Shunt { kind: :three_phase, milliohms } }
+pub fn to_earth(milliohms: Int) -> Shunt { Shunt { kind: :earth, milliohms } }

@@ -4,7 +4,7 @@ import ./mesh { mesh_currents }
 import ./network { Feed, Impedance }
 import ./samples { three_phase, to_earth }
 
-fn milliohms(resistance_milliohms: u32, reactance_milliohms: u32) -> Impedance {
+fn milliohms(resistance_milliohms: Int, reactance_milliohms: Int) -> Impedance {
   Impedance { resistance_milliohms, reactance_milliohms }
 }
 
@@ -47,7 +47,7 @@ test "the largest and smallest earth currents fit" {
 data Drawn { sections: List<Section> = [], is_closed: List<Bool> = [], shunts: List<Shunt?> = [] }
 
 // Each impedance or resistance is one of `sizes`, apart from a source's, which is never zero.
-fn draw_network(seed: u64, sizes: [u32]) -> Drawn {
+fn draw_network(seed: u64, sizes: [Int]) -> Drawn {
   var rng = random.new(seed), drawn = Drawn {}
   for at in 0..10 {
     [r, x, earth_r, earth_x, fault] =
@@ -85,20 +85,15 @@ test "faults of both kinds agree with mesh analysis" {
   drawn.expect_currents_of(drawn, 1.0)
 }
 
-fn times(impedance: Impedance, scale: u32) -> Impedance {
+fn times(impedance: Impedance, scale: Int) -> Impedance {
   milliohms(impedance.resistance_milliohms * scale, impedance.reactance_milliohms * scale)
 }
 
 // As in currents.tests, mesh analysis is given a milliohm in each dead short, in a network whose
 // other impedances are far larger.
-test "they agree where most impedances are zero, and most faults are dead shorts" {
-  scale: u32 = 2_000_000
-  var drawn = draw_network(u64(each(0..2000)), [0, 0, 0, 0, 0, 1000, 2000])
-  for edit section in drawn.sections {
-    if section.feed is :source_volts(_) { section.impedance.reactance_milliohms = 2000 }
-  }
-
-  var scaled = copy drawn
+fn Drawn.expect_currents_with_dead_shorts(self) {
+  scale = 2_000_000
+  var scaled = copy self
   for edit section in scaled.sections {
     section.impedance = times(section.impedance, scale)
     section.earth_return = times(section.earth_return, scale)
@@ -108,7 +103,74 @@ test "they agree where most impedances are zero, and most faults are dead shorts
     if edit shunt is some(found) { found.milliohms = max(found.milliohms * scale, 1) }
   }
 
-  drawn.expect_currents_of(scaled, F64(scale))
+  @expect_currents_of(scaled, F64(scale))
+}
+
+test "they agree where most impedances are zero, and most faults are dead shorts" {
+  var drawn = draw_network(u64(each(0..2000)), [0, 0, 0, 0, 0, 1000, 2000])
+  for edit section in drawn.sections {
+    if section.feed is :source_volts(_) { section.impedance.reactance_milliohms = 2000 }
+  }
+
+  drawn.expect_currents_with_dead_shorts()
+}
+
+// Makes most earth returns negative, and half of them as negative as they may be. A source keeps a
+// third of its reactance in its Z0.
+fn with_low_z0(take drawn: Drawn, seed: u64) -> Drawn {
+  var rng = random.new(~seed)
+  for edit section in drawn.sections {
+    if rng.below(4) == 0 { continue }
+    Impedance { resistance_milliohms: r, reactance_milliohms: x } = section.impedance
+    is_source = section.feed is :source_volts(_)
+    section.earth_return = if is_source {
+      milliohms(-(r / 3), -(x / 9 * 2))
+    } else if rng.below(3) == 0 {
+      milliohms(-rng.below(r / 3 + 1), -rng.below(x / 3 + 1))
+    } else {
+      milliohms(-(r / 3), -(x / 3))
+    }
+  }
+
+  drawn
+}
+
+test "they agree where earth returns are negative, down to a Z0 of zero" {
+  seed = u64(each(0..2000))
+  drawn = with_low_z0(draw_network(seed, [1, 30, 500, 1200, 3000, 21_000, 500_000]), seed)
+  drawn.expect_currents_of(drawn, 1.0)
+}
+
+test "and where dead shorts of both kinds lie beyond a section that has no Z0" {
+  seed = u64(each(0..5000))
+  var drawn = draw_network(seed, [0, 0, 0, 0, 0, 900, 2100])
+  for edit section in drawn.sections {
+    if section.feed is :source_volts(_) { section.impedance.reactance_milliohms = 2100 }
+  }
+
+  with_low_z0(drawn, seed).expect_currents_with_dead_shorts()
+}
+
+// Its Z1 is about 9,000 teraohms, and a float can't tell that from three times its earth return.
+fn vast_line(z0: Int) -> Section {
+  third = Int.max_value() / 3 - 1000
+  line(:section(0), milliohms(3 * third + z0, 0), milliohms(-third, 0))
+}
+
+test "the least Z0 counts in full beside the largest Z1" {
+  // The source's earth fault drives a current through Z0 alone, into the two dead shorts beyond.
+  bar = line(:section(1), nothing, nothing)
+  shunts: List<Shunt?> = [to_earth(0), three_phase(0), to_earth(0)]
+  z0 = each(0, 1, 2, 1000)
+  earth_amps = amps_in([source, vast_line(z0), bar], shunts)[1].1
+
+  // With no current in Z1, the source's Z0 and the line's are in parallel.
+  in_parallel = Complex { real: 60.0, imaginary: 1.0 }.inverse()
+    .plus(Complex { real: max(F64(z0) / 1000.0, 1e-12), imaginary: 0.0 }.inverse())
+    .inverse()
+  loop_ohms = in_parallel.plus(Complex { real: 0.0, imaginary: 2.0 }).magnitude()
+  share = in_parallel.magnitude() / max(F64(z0) / 1000.0, 1e-12)
+  expect (F64(earth_amps) - 11_000.0 * 3.0.sqrt() / loop_ohms * share).abs() < 0.501
 }
 
 test "an earth fault under another source changes no three-phase current" {
@@ -119,7 +181,9 @@ test "an earth fault under another source changes no three-phase current" {
 }
 
 test "any mixture of extremes gives currents that fit" {
-  drawn = draw_network(u64(each(0..2000)), [0, 0, 1, u32.max_value()])
+  seed = u64(each(0..2000))
+  plain = draw_network(seed, [0, 0, 1, each(Int(u32.max_value()), Int.max_value() - 1)])
+  drawn = each(plain, with_low_z0(plain, seed))
   for (amps, earth_amps) in amps_in(drawn.sections, drawn.shunts) {
     expect 0 <= earth_amps <= 3 * amps + 2
   }
