@@ -12,11 +12,12 @@
 6. A lesson plays out the same way however the trainer slices its time.
 7. A request that's refused changes nothing.
 8. A trip that never opens anything changes no customer's cause, whatever its verdict was.
-9. Every valid network and setting is accepted. There's no limit on a curve's points, a recloser's attempts or the length of a delay.
+9. Every valid network and setting is accepted. There's no limit on a curve's points, a recloser's attempts, the length of a delay or the size of an impedance.
 10. What a sensitive trip opens stays open until it's closed by hand.
 11. A lesson with no earth fault plays the same way whatever its earth settings.
 12. A recloser never closes by itself while it's blocked.
 13. A lesson in which nothing is blocked plays as it would if reclosers couldn't be blocked.
+14. Every impedance that's accepted gives the right currents.
 
 ## Other rules
 - Networks are radial. There may be several sources, but each section has one feed, so a lesson can't back-feed a branch.

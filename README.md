@@ -70,7 +70,8 @@ int main(void) {
 | See what happened, and who is dark and why | `events`, `dark_customers`, `outages` |
 
 - Units are microseconds, amps, volts between phases, and milliohms. Sections and customers are known by their positions in your arrays, and a section has to come after the one that feeds it.
-- For earth faults, give each section an `earth_return` of (Z0 − Z1)/3, which for a source includes its earthing resistor, and set the fault's `kind`, as `EARTH_FAULT(ohms)` does. A relay or a recloser takes an `earth_curve` and a `sensitive_curve`, as in `RELAY(.earth_curve = SOME(POINTS(earth)))`, and an attempt may have its own `earth_curve`. Left at zero, these fields mean a three-phase fault and no such element.
+- For earth faults, give each section an `earth_return` of (Z0 − Z1)/3, which for a source includes its earthing resistor and is usually negative if it's solidly earthed, and set the fault's `kind`, as `EARTH_FAULT(ohms)` does. A relay or a recloser takes an `earth_curve` and a `sensitive_curve`, as in `RELAY(.earth_curve = SOME(POINTS(earth)))`, and an attempt may have its own `earth_curve`. Left at zero, these fields mean a three-phase fault and no such element.
+- Impedances and a fault's resistance are `int64_t`. An earth return may be negative so long as neither part of Z0 is, and a source's Z0 isn't zero. Any other negative one is refused. Volts and a curve's amps are unsigned, so C wraps a negative one into a very large one.
 - A `picked_up`, `dropped_out` or `tripped` event names its `element`, and has that element's `amps` or `progress`.
 - A blocked recloser locks out when it opens after a trip, or at once if it was in a dead time. The record has `blocked` and `unblocked` events, and a device's reading has `is_blocked`. One that was blocked at a hasty trip upstream wouldn't have brought its customers back, so they aren't reported as cut off too soon.
 - A bad setting or request comes back as a `breakers_Problem`, which `breakers_Problem_message` puts into words. But a value that's outside its type aborts the program: an unknown `kind`, or a time beyond ±`breakers_end_of_time`. So use that constant for "never", and not `INT64_MAX`.
@@ -97,7 +98,7 @@ int main(void) {
   - If it has a sensitive element and one of the arcs was to earth, another element had tripped it, or was due to first at the currents of that instant.
   - It's closed now.
 - **A trip that never opens anything has no bearing on who is reported as cut off too soon.** Above, only a trip that has opened its device, or is going to, counts as one.
-- **`new` accepts every valid network and setting, and nothing else.** Each section is fed by an earlier one, or by a source with a voltage and an impedance. Devices and customers are on sections that are there, with at most one device on each. No delay is negative, and no dead time or reclaim time is zero. Each curve, of any element, has one or more points, with currents that don't fall and times that don't rise, all above zero. An IEC curve has a pickup, any high set is above that and takes some time, and its formula's times are above zero and fit on the clock.
+- **`new` accepts every valid network and setting, and nothing else.** Each section is fed by an earlier one, or by a source with a voltage, a Z1 and a Z0. No part of any Z1 or Z0 is negative. Devices and customers are on sections that are there, with at most one device on each. No delay is negative, and no dead time or reclaim time is zero. Each curve, of any element, has one or more points, with currents that don't fall and times that don't rise, all above zero. An IEC curve has a pickup, any high set is above that and takes some time, and its formula's times are above zero and fit on the clock.
 - With no earth fault, the currents that are worked out have no earth current.
 - A request that's refused changes nothing. The claims on moving the clock, placing or repairing a fault, working a device and blocking or unblocking a recloser say exactly when each is accepted.
 - The settings never change. The record only grows, and is in order of time.
@@ -115,7 +116,7 @@ It can err the other way too. With several faults, or an unblock just after the 
 **The header disagrees.** A release's breakers.h puts the eight claims that begin `every method` or `every pub method` under "stated in the Stet source, and not proved". One is that a blown fuse stays blown. Stet proves those for each method in turn, and the header doesn't credit that to the type. `stet prove breakers.stet --list-claims` shows each one's verdict for each method, and `stet release` builds nothing if any fails.
 
 ## What's only tested
-- Fault currents of both kinds, alone and mixed, against mesh analysis, with sources of different voltages and sections of no impedance.
+- Fault currents of both kinds, alone and mixed, against mesh analysis, with sources of different voltages, sections of no impedance, and negative earth returns down to a Z0 of zero.
 - That a lesson with no earth fault plays the same way whatever its earth settings, by playing lessons with and without them.
 - That a lesson in which nothing is blocked plays as it did before there were blocks, by the model's lessons that have none and the demo's first six. That a blocked recloser times and reclaims like any other, by the model's lessons that have blocks.
 - Reading a time off a curve, the currents at which that's "never", how fast a device cools or unwinds, and that the IEC formula's times fit for usual pickups and multipliers.

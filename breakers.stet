@@ -202,6 +202,7 @@ export fn Simulation.apply_fault(edit self, section: Int, fault: Fault) fails Pr
   if not @network.has(section) { fail :no_such_section(section) }
   if @sites[section].fault is not none { fail :already_faulted(section) }
   if fault.persistence is :transient(time) and time < 0s { fail :bad_delay(section) }
+  if fault.resistance_milliohms < 0 { fail :negative_fault_resistance(section) }
   @sites[section].fault = ActiveFault { fault }
   @record.push(Event { at: @now, section, what: :fault_applied })
   @play_what_follows()

@@ -17,6 +17,7 @@ pub type FaultKind =
 
 // A fault at the far end of a section.
 pub data Fault {
+  // It can't be negative.
   resistance_milliohms: Int,
   persistence: Persistence = :permanent,
   kind: FaultKind = :three_phase,

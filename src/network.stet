@@ -23,6 +23,15 @@ pub data Section {
   earth_return: Impedance = Impedance { resistance_milliohms: 0, reactance_milliohms: 0 },
 }
 
+// The resistance and reactance of its Z0. They're exact, since a small Z0 may be what's left of a
+// large Z1.
+pub fn Section.z0_milliohms(self) -> (i128, i128) {
+  (
+    i128(@impedance.resistance_milliohms) + 3 * i128(@earth_return.resistance_milliohms),
+    i128(@impedance.reactance_milliohms) + 3 * i128(@earth_return.reactance_milliohms),
+  )
+}
+
 // Each section comes after the one that feeds it, so there are no rings.
 pub type Network { pub readonly sections: List<Section> }
   claim every at, section in @sections {
@@ -53,12 +62,19 @@ pub fn Network.new(sections: [Section]) -> Network fails Problem {
       // With no impedance, a short at the source would draw an infinite current.
       :source_volts(volts) => if volts == 0 or section.impedance.is_zero() { fail :bad_source(at) }
     }
+
+    // A negative impedance could cancel another, and give any current at all.
+    if section.impedance.is_negative() { fail :negative_impedance(at) }
+    (r0, x0) = section.z0_milliohms()
+    if r0 < 0 or x0 < 0 { fail :negative_z0(at) }
+    if section.feed is :source_volts(_) and r0 == 0 and x0 == 0 { fail :source_without_z0(at) }
   }
 
   Network { sections }
 }
 
 fn Impedance.is_zero(self) -> Bool { @resistance_milliohms == 0 and @reactance_milliohms == 0 }
+fn Impedance.is_negative(self) -> Bool { @resistance_milliohms < 0 or @reactance_milliohms < 0 }
 
 pub fn Network.has(self, section: Int) -> Bool { 0 <= section < @sections.size }
 

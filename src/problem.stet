@@ -28,6 +28,13 @@ pub type Problem =
   | no_recloser(Int)
   | already_blocked(Int)
   | not_blocked(Int)
+  // The resistance or the reactance of its phases is negative.
+  | negative_impedance(Int)
+  // Its earth return is so negative that the resistance or the reactance of its Z0 is too.
+  | negative_z0(Int)
+  // It's fed by a source, and its earth return leaves it a Z0 of zero.
+  | source_without_z0(Int)
+  | negative_fault_resistance(Int)
 
 pub Problem is Shown {
   fn text(self) -> Text {
@@ -51,6 +58,11 @@ pub Problem is Shown {
       :no_recloser(section) => "section {section} has no recloser"
       :already_blocked(section) => "the recloser on section {section} is already blocked"
       :not_blocked(section) => "the recloser on section {section} isn't blocked"
+      :negative_impedance(section) => "section {section} has a negative phase impedance"
+      :negative_z0(section) => "the earth return of section {section} makes its Z0 negative"
+      :source_without_z0(section) => "the source of section {section} needs a Z0 that isn't zero"
+      :negative_fault_resistance(section) =>
+        "a fault on section {section} can't have a negative resistance"
     }
   }
 }

@@ -175,6 +175,8 @@ static void bad_requests_are_refused(void) {
   REFUSED(breakers_Simulation_repair_fault(&simulation, INT64_MAX), no_such_section);
   REFUSED(breakers_Simulation_block_recloser(&simulation, INT64_MAX), no_such_section);
   REFUSED(breakers_Simulation_block_recloser(&simulation, SPUR), no_recloser);
+  breakers_Fault negative = {.resistance_milliohms = -1};
+  REFUSED(breakers_Simulation_apply_fault(&simulation, SPUR, &negative), negative_fault_resistance);
   REFUSED(breakers_Simulation_advance(&simulation, -1), bad_span);
   REFUSED(breakers_Simulation_advance(&simulation, breakers_end_of_time), bad_span);
   CHECK(breakers_Simulation_events(&simulation).size == 0);

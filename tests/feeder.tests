@@ -1,0 +1,116 @@
+// Lessons on one solidly earthed feeder, with customer N on section N.
+//
+// source -[relay]- busbar -[recloser]- feeder -[fuse]- spur
+
+import ../breakers { Simulation }
+import ../src/curve { Curve, Point }
+import ../src/device { Attempt, Device, Fuse, Mechanism, Recloser, Relay }
+import ../src/fault { Fault }
+import ../src/network { Impedance, Section }
+import ../src/problem { Problem }
+import ../src/samples { busbar, dead_short, feeder, spur }
+
+fn reactance(milliohms: Int) -> Impedance {
+  Impedance { resistance_milliohms: 0, reactance_milliohms: milliohms }
+}
+
+fn resistance(milliohms: Int) -> Impedance {
+  Impedance { resistance_milliohms: milliohms, reactance_milliohms: 0 }
+}
+
+const sections: List<Section> = [
+  Section { feed: :source_volts(11_000), impedance: reactance(1000) },
+  Section { feed: :section(busbar), impedance: reactance(1000) },
+  Section { feed: :section(feeder), impedance: reactance(2000) },
+]
+
+fn flat(amps: u32, time: Duration) -> Curve { :points([Point { amps, time }]) }
+
+fn fitted(section: Int, mechanism: Mechanism, curve: Curve) -> Device {
+  Device { section, mechanism, curve, clearing_time: 50ms }
+}
+
+fn relay(time: Duration = 1s, sensitive_curve: Curve? = none) -> Device {
+  fitted(busbar, :relay(Relay { reset_time: 0s, sensitive_curve }), flat(800, time))
+}
+
+fn recloser(time: Duration = 100ms, sensitive_curve: Curve? = none) -> Device {
+  attempts = [1s, 5s].map(dead_time => Attempt { dead_time, curve: flat(400, 400ms) })
+  settings = Recloser { reset_time: 0s, attempts, reclaim_time: 30s, sensitive_curve }
+  fitted(feeder, :recloser(settings), flat(400, time))
+}
+
+fn fuse(curve: Curve = flat(100, 200ms)) -> Device {
+  fitted(spur, :fuse(Fuse { cooling_time: 0s }), curve)
+}
+
+// Each of `changes` takes the place of the usual device on its section.
+fn lesson(changes: [Device] = [], network: [Section] = sections) -> Simulation {
+  var devices = [relay(), recloser(), fuse()]
+  for device in changes { devices[device.section] = device }
+  Simulation.new(network, devices, [busbar, feeder, spur])
+}
+
+fn earth_fault(ohms: Int = 0) -> Fault { Fault { resistance_milliohms: ohms * 1000, kind: :earth } }
+
+fn play_to(edit simulation: Simulation, time: Duration) {
+  simulation.advance(time - simulation.clock())
+}
+
+fn trips(simulation: Simulation) -> List<(Duration, Int)> {
+  simulation.events()
+    .filter(event => event.what is :tripped(_))
+    .map(event => (event.at, event.section))
+}
+
+// ## Negative impedances
+
+fn lesson_with(section: Int, impedance: Impedance, earth_return: Impedance) -> Simulation {
+  var network = copy sections
+  network[section] = Section { ..network[section], impedance, earth_return }
+  lesson(network: network)
+}
+
+test "a source whose Z0 is below its Z1 feeds more into an earth fault than a three-phase one" {
+  (earth_return, fault, amps) =
+    each((-50, earth_fault(), 3257), (-50, dead_short, 3175), (-333, earth_fault(), 3810))
+  var simulation = lesson_with(busbar, reactance(1000), reactance(earth_return))
+  simulation.apply_fault(feeder, fault)
+  expect simulation.reading(feeder).amps == amps
+  expect simulation.reading(feeder).earth_amps == if fault.kind is :earth { amps } else { 0 }
+  play_to(edit simulation, 1s)
+  expect trips(simulation) == [(100ms, feeder)]
+}
+
+test "any section's earth return may be negative, and a line's Z0 may be zero" {
+  (section, impedance, earth_return, amps) =
+    each((spur, 2000, -500, 1815), (feeder, 900, -300, 1764))
+  var simulation = lesson_with(section, reactance(impedance), reactance(earth_return))
+  simulation.apply_fault(spur, earth_fault())
+  expect simulation.reading(spur).earth_amps == amps
+}
+
+test "a negative Z0 or Z1 is refused, and so is a source with no Z0" {
+  least = Int.min_value()
+  expect lesson_with(busbar, reactance(1000), reactance(each(-334, least))) fails :negative_z0(0)
+  expect lesson_with(feeder, reactance(1000), resistance(-1)) fails :negative_z0(1)
+  expect lesson_with(busbar, reactance(900), reactance(-300)) fails :source_without_z0(0)
+  expect lesson_with(spur, resistance(-1), resistance(each(0, 1))) fails :negative_impedance(2)
+  expect lesson_with(busbar, reactance(-1), reactance(1)) fails :negative_impedance(0)
+}
+
+test "a fault with a negative resistance is refused, and changes nothing" {
+  var simulation = lesson()
+  fault = Fault { ..each(dead_short, earth_fault()), resistance_milliohms: -1 }
+  expect simulation.apply_fault(spur, fault) fails :negative_fault_resistance(2)
+  expect simulation == lesson()
+}
+
+test "each of those refusals says why" {
+  expect Problem.negative_impedance(2).message() == "section 2 has a negative phase impedance"
+  expect Problem.negative_z0(1).message() == "the earth return of section 1 makes its Z0 negative"
+  expect Problem.source_without_z0(0).message()
+    == "the source of section 0 needs a Z0 that isn't zero"
+  expect Problem.negative_fault_resistance(2).message()
+    == "a fault on section 2 can't have a negative resistance"
+}
