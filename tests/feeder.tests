@@ -9,6 +9,7 @@ import ../src/fault { Fault }
 import ../src/network { Impedance, Section }
 import ../src/problem { Problem }
 import ../src/samples { busbar, dead_short, feeder, spur }
+import ../src/timer { end_of_time }
 
 fn reactance(milliohms: Int) -> Impedance {
   Impedance { resistance_milliohms: 0, reactance_milliohms: milliohms }
@@ -113,4 +114,24 @@ test "each of those refusals says why" {
     == "the source of section 0 needs a Z0 that isn't zero"
   expect Problem.negative_fault_resistance(2).message()
     == "a fault on section 2 can't have a negative resistance"
+}
+
+// ## Curves whose time is "never"
+
+test "a recloser that remembers its trip stays closed on a curve of never" {
+  attempt = Attempt { dead_time: 1s, curve: flat(400, end_of_time) }
+  settings = Recloser { reset_time: each(end_of_time, 10s), attempts: [attempt], reclaim_time: 30s }
+  var simulation =
+    lesson([relay(end_of_time), Device { ..recloser(), mechanism: :recloser(settings) }])
+  simulation.apply_fault(feeder, dead_short)
+  play_to(edit simulation, 1150ms)
+  last = simulation.events().last() else panic("it has reclosed")
+  expect last.at == 1150ms and last.section == feeder and last.what is :picked_up(_)
+  reclosed = simulation.reading(feeder)
+  expect reclosed.device is some(device) and device.position is :closed and device.progress > 0
+
+  play_to(edit simulation, each(1h, end_of_time - 1us))
+  expect trips(simulation) == [(100ms, feeder)]
+  expect simulation.reading(feeder) == reclosed
+  expect simulation.dark_customers() == [] and simulation.next_event_at() is none
 }
