@@ -47,6 +47,10 @@ pub type Simulation {
       device_on(@sites, event.section) is some(device) and satisfies_curve(device, trip, event.at)
     }
   }
+  // No element trips at a current whose curve time is "never".
+  claim every event in @record {
+    if event.what is :tripped(trip) { trip.timer.curve_time != end_of_time }
+  }
   // The record never shows a recloser using more attempts than it's allowed.
   claim every section, site in @sites {
     if site.gear is some(gear) {

@@ -30,6 +30,19 @@ test "a relay that's still fully wound doesn't trip again until it has a current
   expect gear.due() == 350ms
 }
 
+test "nor does one that's fully wound trip at a current whose time is never" {
+  points: List<Point> = [Point { amps: 100, time: end_of_time }, Point { amps: 500, time: 300ms }]
+  var gear = Gear.new(Device { ..relay(0, 1s, reset_time: 10s), curve: :points(points) })
+  _ = gear.sense(0s, Current { amps: 500 }, is_live: true)
+  _ = gear.act(300ms)
+  expect gear.act(350ms) == :locked_out
+  _ = gear.operate(350ms, :close)
+  _ = gear.sense(350ms, Current { amps: 100 }, is_live: true)
+  expect gear.act(350ms) is none and gear.act(1h) is none
+  _ = gear.sense(1h, Current { amps: 500 }, is_live: true)
+  expect gear.due() == 1h
+}
+
 test "a trip can't be taken back" {
   var gear = Gear.new(fuse(0, 100ms))
   _ = gear.sense(0s, Current { amps: 500 }, is_live: true)

@@ -70,6 +70,7 @@ pub fn Timer.progress_at(self, now: Time, fading: Fading) -> Progress {
   require @since <= now
   claim if @curve_time is none { result <= @head_start } else { @has_earned(result, now) }
   claim result == full_progress or not @has_earned(result + 1, now)
+  claim if @curve_time == end_of_time { result == @head_start }
 
   elapsed = now - @since
   time = @curve_time else return fading.left_of(@head_start, elapsed)

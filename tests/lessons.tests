@@ -8,7 +8,7 @@ import ../src/event { Dropout, Event, Happening, Trip }
 import ../src/fault { Fault }
 import ../src/gear { Position }
 import ../src/network { Feed, Impedance, Section }
-import ../src/samples { arc, relay }
+import ../src/samples { arc, definite, relay }
 import ../src/timer { Timer, end_of_time }
 import ./model { Burning, Model, State, Unit }
 
@@ -349,6 +349,49 @@ test "and on a thousand with blocks that are full of arcs and reclosers" {
   seed = u64(each(0..500))
   lesson = each(draw_lightning(seed), earthed(draw_lightning(seed), seed))
   play_beside_model(with_blocks(lesson, seed))
+}
+
+// Half of the phase curves give "never" below 1,500 A, and a third of the attempts' do throughout.
+// The breakers are slow to forget, so they meet those currents with some or all of a curve used.
+fn with_nevers(take lesson: Lesson, seed: u64) -> Lesson {
+  var rng = random.new(seed ^ 0xe0e4)
+  for edit device in lesson.devices {
+    if rng.below(2) == 0 and edit device.curve is :points(points) {
+      for edit point in points[..2] { point.time = end_of_time }
+    }
+
+    match edit device.mechanism {
+      :fuse(_) => {}
+      :relay(settings) => settings.reset_time = 100us
+      :recloser(settings) => {
+        settings.reset_time = 100us
+        for edit attempt in settings.attempts {
+          if rng.below(3) == 0 { attempt.curve = definite(end_of_time) }
+        }
+      }
+    }
+  }
+
+  lesson
+}
+
+test "it agrees where an element that remembers its timing meets a curve time of never" {
+  seed = u64(each(0..500))
+  play_beside_model(with_nevers(each(draw_lesson(seed), earthed(draw_lesson(seed), seed)), seed))
+}
+
+test "no such element ever trips, or has a trip due" {
+  seed = u64(each(0..500))
+  lesson = with_nevers(earthed(draw_lesson(seed), seed), seed)
+  var simulation = Simulation.new(lesson.sections, lesson.devices, everyone)
+  for step in lesson.steps {
+    _ = ask_library(edit simulation, step)
+    if simulation.next_event_at() is some(next) { expect next - simulation.clock() < 1h }
+  }
+
+  for event in simulation.events() {
+    if event.what is :tripped(trip) { expect trip.timer.curve_time != end_of_time }
+  }
 }
 
 test "a block that's lifted at once changes nothing, outside a dead time" (seed: u64) {

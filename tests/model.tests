@@ -25,6 +25,7 @@ pub data Disc {
 }
 
 const elements: List<Element> = [:phase, :earth, :sensitive]
+const never_ticks = end_of_time.micros()
 
 pub data Unit {
   device: Device,
@@ -159,7 +160,7 @@ fn Model.count(edit self, ticks: Int) {
       needed = unit.ticks_to_trip(element, unit.disc(element).amps)
       edit disc = unit.discs[Int(element)]
       if needed is some(all) {
-        disc.heat = min(disc.heat + F64(ticks) / F64(all), 1.0)
+        if all < never_ticks { disc.heat = min(disc.heat + F64(ticks) / F64(all), 1.0) }
       } else {
         disc.rest(F64(ticks), unit.device.mechanism)
       }
@@ -187,7 +188,8 @@ fn Unit.react(edit self) -> Happening? {
   for element in [Element.sensitive, Element.earth, Element.phase] {
     disc = @disc(element)
     ticks = @ticks_to_trip(element, disc.amps) else continue
-    if @state is :closed and disc.heat > 1.0 - 1e-12 { return @trip(element, ticks) }
+    has_run_out = ticks < never_ticks and disc.heat > 1.0 - 1e-12
+    if @state is :closed and has_run_out { return @trip(element, ticks) }
   }
 
   match (@state, @device.mechanism) {
@@ -284,8 +286,7 @@ fn Unit.is_stuck(self) -> Bool { @device.clearing_time == end_of_time }
 
 fn Unit.would_open(self, current: Current) -> Bool {
   not @is_stuck() and elements.any(element => {
-    @ticks_to_trip(element, amps_for(element, current)) is some(ticks)
-      and ticks < end_of_time.micros()
+    @ticks_to_trip(element, amps_for(element, current)) is some(ticks) and ticks < never_ticks
   })
 }
 
@@ -296,7 +297,7 @@ fn Unit.first_element(self) -> Element? {
     disc = @disc(element)
     ticks = try @ticks_to_trip(element, disc.amps)
     left = (F64(ticks) * (1.0 - F64(progress_of(disc.heat)) / 1e9) - 1e-6).ceil()
-    if left < F64(end_of_time.micros()) { (element, left) } else { none }
+    if ticks < never_ticks { (element, left) } else { none }
   })
 
   due.min_by(found => found.1)?.0
