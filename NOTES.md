@@ -18,6 +18,7 @@
 12. A recloser never closes by itself while it's blocked.
 13. A lesson in which nothing is blocked plays as it would if reclosers couldn't be blocked.
 14. Every impedance that's accepted gives the right currents.
+15. No element trips at a current whose curve time is "never".
 
 ## Other rules
 - Networks are radial. There may be several sources, but each section has one feed, so a lesson can't back-feed a branch.
@@ -29,6 +30,7 @@
 - An attempt uses its own earth curve if it has one, and otherwise the device's. If only an attempt has one, the earth element times during that attempt alone. The sensitive curve is the same throughout, and all elements share one count of attempts.
 - A sensitive trip locks a recloser out, whatever attempts it has left, and its count stays as it was.
 - A current whose curve time is T uses up 1/T of the curve in each unit of time. Currents are rounded to the nearest amp, T to the nearest microsecond, and trips up to the next one.
+- At a current whose curve time is `end_of_time`, an element picks up and keeps its progress, without gaining any. It has no trip due, even if it's fully timed, and it holds a reclaim off.
 - A change of curve time may cost a microsecond (or more, if T is many minutes), and so break an exact tie, since the share that's been used is rounded down to a billionth.
 - Below its pickup, a fuse cools exponentially and a relay unwinds steadily, whatever current still flows. A device that has tripped remembers that too, so it's quicker if it's closed again soon.
 - Devices that fall due in the same microsecond all act, and are recorded in the order of their sections. So a relay that runs out just as the fuse below it clears still trips.

@@ -82,6 +82,7 @@ int main(void) {
 
 ## What's proved
 - **A device trips only when one element has satisfied its own curve, on its own current.** For each trip in the record, what that element remembered, plus the time since, comes to at least what its curve gives for its current. That's the earth current for an earth or sensitive element. A recloser is on the curves for the attempts that it has used. When a current changes, an element that was timing carries over what it had earned: no more, and at most a billionth of its curve less. The first element to run out makes the trip, and a tie goes to sensitive, then earth. `advance` leaves no device untripped once any of its elements has run out.
+- **No element trips at a current whose curve time is "never",** which is `end_of_time`, whatever it remembers. At that current it keeps its progress, and gains none.
 - **What a sensitive trip opens stays open until it's closed by hand.** From that trip until the record shows it closed by hand, the device is opening or locked out. A device that has locked out stays so until `close_device` is called on it.
 - **A recloser never closes by itself while it's blocked.** The record never shows one reclosing between a block and the next unblock, and one that's blocked when it opens after a trip locks out. Blocking one in its dead time locks it out, with the block and then the lockout in the record. Otherwise neither request moves any device. Every recloser starts unblocked, only those two requests change that, and a `reading` says which it is. A fuse or a relay is never blocked.
 - **A blown fuse stays blown** until that fuse is replaced, and a fuse that has melted can only end up blown. A device that's opened by hand stays open until a call of `close_device`.
@@ -104,7 +105,7 @@ int main(void) {
 - The settings never change. The record only grows, and is in order of time.
 - No index is out of range, and no whole number overflows.
 
-The proofs take the currents, and the time that a curve gives for one, as the library works them out. They cover calls that return. They treat a curve time of `end_of_time` as a very long time, so it isn't proved that such a curve never trips. It can, if the element remembers earlier timing (bug 2 in REVIEWS.md).
+The proofs take the currents, and the time that a curve gives for one, as the library works them out. They cover calls that return.
 
 **The limits of the forecast.** It isn't proved that a customer who's reported as cut off too soon would really have had a supply with better grading. The forecast leaves out these, and REVIEWS.md has examples:
 - a sensitive element that would have locked a recloser out once another device had cleared a second fault (bug 1)

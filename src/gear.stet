@@ -85,7 +85,7 @@ pub spec fn Gear.was_set_by(self, now: Time) -> Bool {
 
 // Whether some element has satisfied its curve.
 pub spec fn Gear.has_run_out(self, now: Time) -> Bool {
-  any element: Element { @timer(element).has_earned(full_progress, now) }
+  any element: Element { @timer(element).has_run_out(now) }
 }
 
 // Whether each element has the progress that it had earned, and no more.
@@ -251,7 +251,7 @@ pub fn Gear.act(edit self, now: Time) -> Happening? {
   claim (result is some(:tripped(_))) == (old @position is :closed and (old self).has_run_out(now))
   claim if result is some(:tripped(trip)) {
     trip.attempts_used == old @attempts_used
-      and trip.timer.has_earned(full_progress, now)
+      and trip.timer.has_run_out(now)
       and trip.timer == (old self).timer(trip.element)
       and trip.amps == trip.element.amps_in(old @current)
   }

@@ -35,10 +35,17 @@ pub data Timer {
 }
 
 // Whether the head start, plus the share of the curve time that has passed, comes to `progress`.
+// No share of "never" passes.
 pub spec fn Timer.has_earned(self, progress: Int, now: Duration) -> Bool {
   time = @curve_time else return false
+  if time == end_of_time { return @head_start >= progress }
   elapsed = now.micros() - @since.micros()
   @head_start * time.micros() + elapsed * full_progress >= progress * time.micros()
+}
+
+// Whether its curve is satisfied. Even a full head start doesn't satisfy "never".
+pub spec fn Timer.has_run_out(self, now: Duration) -> Bool {
+  @curve_time != end_of_time and @has_earned(full_progress, now)
 }
 
 // Whether this timer is the earlier one, or takes over from it now with no more than it had earned.
@@ -55,12 +62,12 @@ pub spec fn Timer.keeps_up_with(self, earlier: Timer, now: Duration) -> Bool {
 }
 
 // Returns the first microsecond at which the curve is satisfied, if the current stays as it is.
+// That's `end_of_time` if it's timing, but will never run out.
 pub fn Timer.due(self) -> Duration? {
-  claim every now: Time {
-    (result is some(due) and due <= now) == @has_earned(full_progress, now)
-  }
+  claim every now: Time { (result is some(due) and due <= now) == @has_run_out(now) }
 
   time = try @curve_time
+  if time == end_of_time { return end_of_time }
   remaining = time.micros().mul_div(full_progress - @head_start, full_progress, :ceiling) else never
   @since + remaining * 1us
 }
@@ -74,6 +81,7 @@ pub fn Timer.progress_at(self, now: Time, fading: Fading) -> Progress {
 
   elapsed = now - @since
   time = @curve_time else return fading.left_of(@head_start, elapsed)
+  if time == end_of_time { return @head_start }
   min(@head_start + share(elapsed, time, :floor), full_progress)
 }
 
