@@ -2,7 +2,7 @@
 //
 // source -[relay]- busbar -[recloser]- feeder -[fuse]- spur
 
-import ../breakers { Simulation }
+import ../breakers { Cause, Simulation }
 import ../src/curve { Curve, Point }
 import ../src/device { Attempt, Device, Fuse, Mechanism, Recloser, Relay }
 import ../src/fault { Fault }
@@ -62,6 +62,22 @@ fn trips(simulation: Simulation) -> List<(Duration, Int)> {
   simulation.events()
     .filter(event => event.what is :tripped(_))
     .map(event => (event.at, event.section))
+}
+
+// Each device that tripped too soon, with one that it should have waited for.
+fn hasty_trips(simulation: Simulation) -> List<(Int, Int)> {
+  simulation.events().filter_map(event => {
+    :too_soon(below) = event.what else return none
+    (event.section, below)
+  })
+}
+
+// Plays on to this time, and returns each customer's cause, or none if they're lit.
+fn causes_at(edit simulation: Simulation, time: Duration) -> List<Cause?> {
+  play_to(edit simulation, time)
+  var causes = List<Cause?>.filled(sections.size, none)
+  for outage in simulation.outages() { causes[outage.customer] = outage.cut.cause }
+  causes
 }
 
 // ## Negative impedances
@@ -134,4 +150,47 @@ test "a recloser that remembers its trip stays closed on a curve of never" {
   expect trips(simulation) == [(100ms, feeder)]
   expect simulation.reading(feeder) == reclosed
   expect simulation.dark_customers() == [] and simulation.next_event_at() is none
+}
+
+// ## Fuses that are too slow to wait for
+
+// It takes 45 minutes at 21 A.
+fn slow_fuse() -> Device {
+  fuse(:points([Point { amps: 20, time: 1h }, Point { amps: 100, time: 200ms }]))
+}
+
+// The spur has a conductor on the ground, and the recloser has a sensitive element.
+fn fallen_conductor(changes: [Device]) -> Simulation {
+  var simulation = lesson([recloser(sensitive_curve: flat(5, 5s))] + changes)
+  simulation.apply_fault(spur, earth_fault(300))
+  expect simulation.reading(spur).amps == 21
+  simulation
+}
+
+test "a sensitive trip needn't wait for a fuse that takes more than a minute" {
+  var simulation = fallen_conductor([each(slow_fuse(), fuse(flat(20, 60s + 1us)))])
+  expect causes_at(edit simulation, 5050ms) == [none, :fault, :fault]
+  expect simulation.reading(feeder).device?.position == :locked_out
+  expect trips(simulation) == [(5s, feeder)] and hasty_trips(simulation) == []
+}
+
+test "it should wait for one that takes just a minute" {
+  var simulation = fallen_conductor([fuse(flat(20, 60s))])
+  expect causes_at(edit simulation, 5050ms) == [none, :too_soon, :fault]
+  expect hasty_trips(simulation) == [(feeder, spur)]
+}
+
+test "a sensitive relay upstream is too soon for the recloser, and not for the slow fuse" {
+  var simulation = fallen_conductor([slow_fuse(), relay(sensitive_curve: flat(5, 3s))])
+  expect causes_at(edit simulation, 60s) == [:too_soon, :fault, :fault]
+  expect trips(simulation) == [(3s, busbar)] and hasty_trips(simulation) == [(busbar, feeder)]
+}
+
+test "a backup still waits for the slow fuse if no sensitive element would open anything" {
+  stuck = Device { ..recloser(sensitive_curve: flat(5, 5s)), clearing_time: end_of_time }
+  blind = recloser(sensitive_curve: each(flat(22, 5s), flat(5, end_of_time)))
+  backup = Device { ..relay(), curve: flat(5, 3s) }
+  var simulation = fallen_conductor([slow_fuse(), each(stuck, blind, recloser()), backup])
+  expect causes_at(edit simulation, 60s) == [:too_soon, :too_soon, :fault]
+  expect hasty_trips(simulation) == [(busbar, spur)]
 }
