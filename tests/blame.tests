@@ -2,12 +2,13 @@
 
 import random
 import ../breakers { Simulation }
-import ../src/curve { Curve, Point }
+import ../src/curve { Curve, IecCurve, Point }
 import ../src/device { Attempt, Device, Recloser, Relay }
 import ../src/fault { Fault, Persistence }
 import ../src/mesh { mesh_currents, path_up }
 import ../src/network { Feed, Impedance, Section }
 import ../src/samples { arc, dead_short, fuse, relay, three_phase }
+import ../src/timer { end_of_time }
 
 const size = 8
 
@@ -333,5 +334,66 @@ test "so they are after one earth fault, where a sensitive element may lock a re
   dark_anyway = well_graded.dark_customers()
   for outage in settled(sections, devices, at, fault).outages() {
     expect outage.cut.cause == if dark_anyway.has(outage.customer) { :fault } else { :too_soon }
+  }
+}
+
+// ## Against each device alone
+// This says whom a trip should wait for, by timing each device with no other on the network.
+
+fn time_alone(sections: [Section], device: Device, at: Int, fault: Fault) -> Duration? {
+  settled(sections, [device], at, fault)
+    .events()
+    .first_where(event => event.what is :tripped(_))?.at
+}
+
+// A relay that has just this device's sensitive element.
+fn sensitive_part(device: Device) -> Device {
+  sensitive_curve = match device.mechanism {
+    :fuse(_) => none
+    :relay(settings) => settings.sensitive_curve
+    :recloser(settings) => settings.sensitive_curve
+  }
+
+  Device {
+    ..relay(device.section, end_of_time),
+    mechanism: :relay(Relay { reset_time: 0s, sensitive_curve }),
+  }
+}
+
+fn draw_melting_curve(edit rng: random.Rng) -> Curve {
+  amps = u32(5 + rng.below(150))
+  if rng.below(4) == 0 {
+    return :iec(IecCurve { shape: :long_time_inverse, pickup_amps: amps, multiplier: 2.0 })
+  }
+
+  :points([Point { amps, time: 1h }, Point { amps: amps * 5, time: 200ms }])
+}
+
+test "a trip waits for the nearest device, but for no slow fuse if a sensitive element can act" {
+  var rng = random.new(u64(each(0..3000)))
+  var sections = draw_lesson(u64(rng.below(1 << 40)), 0).sections
+  sections[0].earth_return.resistance_milliohms = 20_000
+  devices = List.filled_by(size, at => if at > 0 and rng.below(2) == 0 {
+    Device { ..fuse(at, 1s), curve: draw_melting_curve(edit rng) }
+  } else {
+    draw_earth_device(u64(rng.below(1 << 40)), at, pace: 1)
+  })
+
+  at = rng.below(size)
+  fault = Fault { resistance_milliohms: rng.below(12).pow(2) * 3000, kind: :earth }
+  var nearest = -1, is_watched = false
+  for device in devices {
+    time = time_alone(sections, device, at, fault) else continue
+    if not (device.mechanism is :fuse(_) and time > 60s and is_watched) { nearest = device.section }
+    if time_alone(sections, sensitive_part(device), at, fault) is not none { is_watched = true }
+  }
+
+  played = settled(sections, devices, at, fault)
+  for index, event in played.events() {
+    if event.what is :too_soon(below) { expect below == nearest }
+    if event.what is :tripped(_) {
+      is_too_soon = played.events().get(index + 1)?.what is some(:too_soon(_))
+      expect is_too_soon == (event.section < nearest)
+    }
   }
 }

@@ -351,6 +351,31 @@ test "and on a thousand with blocks that are full of arcs and reclosers" {
   play_beside_model(with_blocks(lesson, seed))
 }
 
+// Half of the devices past the first section are fuses that take about a minute at low currents.
+fn with_slow_fuses(take lesson: Lesson, seed: u64) -> Lesson {
+  var rng = random.new(seed ^ 0xf05e)
+  for edit device in lesson.devices {
+    if device.section == 0 or rng.below(2) == 0 { continue }
+    slow = draw_time(edit rng, [60_000_000, 60_000_001, 60_000_001])
+    step = u32(100 + rng.below(1000))
+    device.mechanism = :fuse(Fuse { cooling_time: 60us })
+    device.curve = :points([
+      Point { amps: 20, time: slow },
+      Point { amps: step, time: slow },
+      Point { amps: step, time: draw_time(edit rng, [8, 20, 40]) },
+    ])
+  }
+
+  lesson
+}
+
+test "it agrees where slow fuses lie beyond sensitive elements" {
+  seed = u64(each(0..500))
+  play_beside_model(
+    earthed(with_slow_fuses(each(draw_lesson(seed), draw_lightning(seed)), seed), seed)
+  )
+}
+
 // Half of the phase curves give "never" below 1,500 A, and a third of the attempts' do throughout.
 // The breakers are slow to forget, so they meet those currents with some or all of a curve used.
 fn with_nevers(take lesson: Lesson, seed: u64) -> Lesson {

@@ -290,6 +290,21 @@ fn Unit.would_open(self, current: Current) -> Bool {
   })
 }
 
+fn Unit.is_timing_on_sensitive(self, current: Current) -> Bool {
+  ticks = @ticks_to_trip(:sensitive, current.earth_amps) else return false
+  ticks < never_ticks and not @is_stuck()
+}
+
+fn Model.counts_as_timing(self, section: Int, currents: [Current]) -> Bool {
+  unit = @units.get(section) else return false
+  is_slow_fuse = unit.device.mechanism is :fuse(_)
+    and unit.ticks_to_trip(:phase, currents[section].amps) is some(ticks)
+    and ticks > 60_000_000
+  is_watched = path_up(@sections, section)
+    .any(at => @units.get(at) is some(above) and above.is_timing_on_sensitive(currents[at]))
+  unit.would_open(currents[section]) and not (is_slow_fuse and is_watched)
+}
+
 // The element that has tripped it, or else the one that's due to first.
 fn Unit.first_element(self) -> Element? {
   if @state is :clearing { return @tripped_by }
@@ -309,8 +324,7 @@ fn Model.opened_if_graded(self, is_closed: [Bool]) -> List<Int> {
   loop {
     currents =
       @currents_with(List.filled_by(@sections.size, at => is_closed[at] and not opened.has(at)))
-    timing =
-      @units.keys().filter(at => @units.get(at) is some(unit) and unit.would_open(currents[at]))
+    timing = @units.keys().filter(at => @counts_as_timing(at, currents))
     if timing.is_empty() { return opened.sorted() }
     opened += timing.filter(at => not timing.any(other => @is_beyond(other, at)))
   }
