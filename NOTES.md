@@ -35,7 +35,7 @@
 - Below its pickup, a fuse cools exponentially and a relay unwinds steadily, whatever current still flows. A device that has tripped remembers that too, so it's quicker if it's closed again soon.
 - Devices that fall due in the same microsecond all act, and are recorded in the order of their sections. So a relay that runs out just as the fuse below it clears still trips.
 - A trip is too soon if its section would have stayed live, had the timing devices nearest the faults opened first. A device counts as timing if any of its elements would open it in the end. Backing up a device that can't see the fault isn't too soon. Nor is backing up one that will never open, because its clearing time, or its curve's time at that current, is `end_of_time`.
-- A backup should wait for any device that would open in the end, however slowly.
+- A fuse doesn't count as timing while its curve gives more than 60 s at its current, and a sensitive element upstream of it counts as timing. That goes by the curve, however hot the fuse is, and is decided again each time that the forecast opens a device. Otherwise a backup should wait for any device that would open in the end, however slowly.
 - A fuse-saving trip is too soon, though a recloser's fast curve is meant to beat the fuse. Its healthy customers are reported that way, with `will_reclose`.
 - A trip is judged on the network and the faults as they are at that instant. The verdict stands while the device stays open. A later fault doesn't change it, even one on the customer's own section, though it counts for the customers who are judged on the faults as they are now (below).
 - A customer isn't counted as cut off too soon if they're also beyond a device that had to trip (even if it's still opening), should have tripped, or was opened by hand.

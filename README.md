@@ -16,7 +16,7 @@ It plays seven lessons. In the fourth, an old disc relay creeps up on each of a 
    …
    The clinic is dark behind the incomer: CUT OFF TOO SOON.
 ```
-The next two are earth faults: a fallen conductor that only a sensitive element sees, and two faults that add up in a badly graded incomer. In the last, the recloser is blocked for a crew on the live line, so one trip locks it out.
+The next two are earth faults: a fallen conductor that only a sensitive element sees, and two faults that add up in a badly graded incomer, which cuts off customers whom the recloser would have brought back. In the last, the recloser is blocked for a crew on the live line, so one trip locks it out.
 
 ## Call it
 out/breakers.h documents each type and function. This example uses the macros in hosts/c/shorthand.h, so compile it as above, with `-iquote hosts/c` too.
@@ -89,7 +89,7 @@ int main(void) {
 - **A recloser never exceeds its allowed attempts** between one `reclaimed` event and the next, and doesn't reclaim while it's open or any element is timing.
 - **The customers reported dark are exactly those with no closed path to a source,** in `dark_customers`, in `outages` and in a `reading`'s `is_live`.
 - **A customer is reported as cut off too soon only if the devices nearer the faults would have left them lit, or brought them back by reclosing.** That's proved of a simple forecast, which can differ from what would really have happened (see the limits below).
-  - The forecast opens the timing devices that are nearest the faults, until none is timing. A device counts as timing if any of its elements would open it in the end.
+  - The forecast opens the timing devices that are nearest the faults, until none is timing. A device counts as timing if any of its elements would open it in the end. But a fuse doesn't while it's slow, and a sensitive element upstream of it counts as timing. That "slow" means just the currents at which its curve gives more than 60 s is only tested.
   - It starts from the instant when the customer's nearest open device tripped. If they were already dark then, it starts from the network as it is now, with the hasty devices closed.
   - Every dark customer is reported that way, unless a device on their path had to trip, should have tripped, is switched off, or was already open at a hasty trip.
 - **A recloser that should have tripped counts as bringing its customers back** exactly while all of these hold. They're then judged on the network as it is now, like those who were already dark.
@@ -119,12 +119,13 @@ It can err the other way too. With several faults, or an unblock just after the 
 ## What's only tested
 - Fault currents of both kinds, alone and mixed, against mesh analysis, with sources of different voltages, sections of no impedance, and negative earth returns down to a Z0 of zero.
 - That a lesson with no earth fault plays the same way whatever its earth settings, by playing lessons with and without them.
-- That a lesson in which nothing is blocked plays as it did before there were blocks, by the model's lessons that have none and the demo's first six. That a blocked recloser times and reclaims like any other, by the model's lessons that have blocks.
+- That a lesson in which nothing is blocked plays as it did before there were blocks, by the model's lessons that have none. That a blocked recloser times and reclaims like any other, by the model's lessons that have blocks.
 - Reading a time off a curve, the currents at which that's "never", how fast a device cools or unwinds, and that the IEC formula's times fit for usual pickups and multipliers.
 - That each device is given the right current at the right time, that each verdict starts from what was live at that instant, the lengths of clearing, dead and reclaim times, which currents hold a reclaim off, each element's pickups and dropouts, and when an arc goes out. Generated lessons are compared with a model that counts every microsecond, on the order, time and values of every event, and on every reading and outage.
 - That a verdict stands until its device next trips, which of `fault` and `switched_off` is given when both apply, and `will_reclose`.
 - That grading is a fair way to lay blame. In generated storms of three-phase faults, a search has to find other devices to open that leave each blamed customer lit.
 - That after a single fault of either kind, the customers reported as cut off too soon are just the dark ones who end up lit when it's played again with perfectly graded devices. For an earth fault, that's tried with reclosers that keep the same curves on every attempt. For a three-phase one, it's also tried with some reclosers blocked beforehand.
+- That after a single earth fault, a trip is too soon for just the nearest device that would trip on its own, leaving out a fuse that needs more than 60 s beyond a sensitive element that would trip.
 - That a device which never opens changes nothing else in an outage, by playing lessons with and without it.
 - That slicing time differently changes nothing.
 - The C interface, by hosts/c/tests.c.

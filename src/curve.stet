@@ -122,6 +122,28 @@ pub fn Curve.time_at(self, amps: Int) -> CurveTime? {
   CurveTime.of(time) else panic("a valid curve's times are positive")
 }
 
+// The greatest current at which the device would take longer than this, or wouldn't pick up. A
+// valid curve never rises, so that's true of every lower current too.
+pub fn Curve.amps_slower_than(self, time: Duration) -> Int {
+  claim result >= 0 and not @trips_within(time, result)
+  claim result == Int.max_value() or @trips_within(time, result + 1)
+
+  if not @trips_within(time, Int.max_value()) { return Int.max_value() }
+  var slow = 0, quick = Int.max_value()
+  while quick - slow > 1 {
+    invariant 0 <= slow < quick and not @trips_within(time, slow) and @trips_within(time, quick)
+
+    middle = slow + (quick - slow) / 2
+    if @trips_within(time, middle) { quick = middle } else { slow = middle }
+  }
+
+  slow
+}
+
+fn Curve.trips_within(self, time: Duration, amps: Int) -> Bool {
+  amps > 0 and @time_at(amps) is some(needed) and needed <= time
+}
+
 fn time_on_points(points: [Point], amps: Int) -> Duration? {
   at = try points.find_last_where(point => point.amps <= amps)
   next = points.get(at + 1) else return points[at].time

@@ -110,3 +110,18 @@ test "a relay with any usual pickup and multiplier is accepted" (amps: u16, hund
   multiplier = F64(Int(hundredths) + 1) / 100.0
   expect Curve.iec(IecCurve { shape: each(Shape.all), pickup_amps, multiplier }).is_valid()
 }
+
+test "a curve is slower than a minute at just the currents up to one that's found" {
+  curve = each(
+    through([(20, 1h), (100, 200ms)]),
+    through([(20, 61s), (50, 60s), (70, 60s), (70, 1s)]),
+    through([(20, end_of_time), (300, 1s)]),
+    through([(1, each(60s, 60s + 1us))]),
+    Curve.iec(IecCurve { ..relay, shape: each(Shape.all) }),
+  )
+
+  slow_amps = curve.amps_slower_than(60s)
+  for amps in List.filled_by(2500, at => at) + [Int.max_value()] {
+    expect (amps <= slow_amps) == ((curve.time_at(amps) else end_of_time) > 60s)
+  }
+}

@@ -45,6 +45,8 @@ pub type Gear {
   tripped_by: Element = :phase,
   // One for each element. That of an element which the device lacks stays at rest.
   timers: [Timer; 3] = [Timer {}; 3],
+  // It's kept because it takes a search of the curve, and every trip asks every device for it.
+  slow_fuse_amps: Int,
 }
   // A recloser never uses more attempts than it's allowed.
   claim @attempts_used <= @device.attempts().size
@@ -65,6 +67,7 @@ pub type Gear {
       == @device.time_at(element, @attempts_used, element.amps_in(@current))
   }
   claim @next_trip == first_due(@timers)
+  claim @slow_fuse_amps == @device.slow_fuse_amps()
 
 pub fn Gear.new(device: Device) -> Gear fails Problem {
   claim succeeds == device.is_allowed()
@@ -73,7 +76,7 @@ pub fn Gear.new(device: Device) -> Gear fails Problem {
   }
 
   device.check()
-  Gear { device: Box.of(device) }
+  Gear { device: Box.of(device), slow_fuse_amps: device.slow_fuse_amps() }
 }
 
 pub fn Gear.timer(self, element: Element) -> Timer { @timers[Int(element)] }
@@ -100,22 +103,36 @@ spec fn Gear.carries_over(self, earlier: Gear, now: Time) -> Bool {
 // none if its breaker is stuck.
 pub fn Gear.threshold(self) -> Threshold {
   claim every current: Current {
-    result.is_reached_by(current)
-      == (@device.clearing_time < end_of_time and any element: Element {
-        amps = element.amps_in(current)
-        amps > 0
-          and @device.curve_of(element, @attempts_used) is some(curve)
-          and curve.ever_trips(amps)
-      })
+    result.is_reached_by(current) == any element: Element { @would_open_on(element, current) }
   }
 
+  claim every current: Current {
+    result.is_reached_on_sensitive(current) == @would_open_on(:sensitive, current)
+  }
+
+  claim if @device.clearing_time < end_of_time { result.slow_fuse_amps == @device.slow_fuse_amps() }
+
   if @device.clearing_time == end_of_time { return Threshold {} }
-  earth_amps = match (@tripping_amps(:earth), @tripping_amps(:sensitive)) {
+  sensitive_amps = @tripping_amps(:sensitive)
+  earth_amps = match (@tripping_amps(:earth), sensitive_amps) {
     (some(earth), some(sensitive)) => min(earth, sensitive)
     (earth, sensitive) => earth else sensitive
   }
 
-  Threshold { amps: @tripping_amps(:phase), earth_amps }
+  Threshold {
+    amps: @tripping_amps(:phase),
+    earth_amps,
+    sensitive_amps,
+    slow_fuse_amps: @slow_fuse_amps,
+  }
+}
+
+spec fn Gear.would_open_on(self, element: Element, current: Current) -> Bool {
+  amps = element.amps_in(current)
+  @device.clearing_time < end_of_time
+    and amps > 0
+    and @device.curve_of(element, @attempts_used) is some(curve)
+    and curve.ever_trips(amps)
 }
 
 fn Gear.tripping_amps(self, element: Element) -> Int? {

@@ -1,7 +1,7 @@
 // Judges whether a trip came too soon, by working out what perfectly graded devices would have
 // done.
 
-import ./currents { fault_currents }
+import ./currents { Current, fault_currents }
 import ./element { Threshold }
 import ./fault { FaultKind, NumberedFault, Shunt }
 import ./network {
@@ -253,8 +253,7 @@ pub fn closed_if_graded(network: Network, scene: Scene) -> List<Bool> {
     invariant opens_only_the_nearest(network, scene, is_closed)
 
     currents = fault_currents(network, is_closed, scene.shunts)
-    is_timing =
-      List.filled_by(currents.size, at => scene.thresholds[at].is_reached_by(currents[at]))
+    is_timing = timing_devices(network, scene, currents)
     if not is_timing.has(true) { return is_closed }
     is_nearest = furthest_out(network, is_timing)
 
@@ -262,6 +261,40 @@ pub fn closed_if_graded(network: Network, scene: Scene) -> List<Bool> {
       if opens { is_closed[at] = false }
     }
   }
+}
+
+// Whether a device would open in the end at these currents, and is worth waiting for. A slow fuse
+// isn't, while a sensitive element upstream of it would open its own device.
+spec fn counts_as_timing(network: Network, scene: Scene, currents: [Current], device: Int) -> Bool {
+  if not 0 <= device < currents.size or currents.size != scene.thresholds.size { return false }
+  threshold = scene.thresholds[device]
+  threshold.is_reached_by(currents[device])
+    and not (threshold.is_slow_fuse_at(currents[device]) and any above in 0..device {
+      is_fed_through(network.sections, above, device)
+        and scene.thresholds[above].is_reached_on_sensitive(currents[above])
+    })
+}
+
+fn timing_devices(network: Network, scene: Scene, currents: [Current]) -> List<Bool> {
+  require currents.size == network.sections.size == scene.is_closed.size
+  claim result.size == currents.size
+  claim every at, is_timing in result {
+    is_timing == counts_as_timing(network, scene, currents, at)
+  }
+
+  // Whether a sensitive element is timing on each section, or upstream of it.
+  var is_watched = List<Bool>(), is_timing = List<Bool>()
+  for at, section in network.sections {
+    (threshold, current) = (scene.thresholds[at], currents[at])
+    is_watched_above = section.feed is :section(above) and is_watched[above]
+    is_watched.push(is_watched_above or threshold.is_reached_on_sensitive(current))
+    is_timing.push(
+      threshold.is_reached_by(current)
+        and not (is_watched_above and threshold.is_slow_fuse_at(current))
+    )
+  }
+
+  is_timing
 }
 
 // Flags the sections that are fed through `top`, apart from itself.
@@ -334,11 +367,11 @@ spec fn is_nearest_timing(network: Network, scene: Scene, is_closed: [Bool], dev
     return false
   }
 
-  fault_currents(network, is_closed, scene.shunts) returns _
-    and every at, current in fault_currents(network, is_closed, scene.shunts) {
-      is_timing = scene.thresholds[at].is_reached_by(current)
-      if is_fed_through(network.sections, device, at) { is_timing == (at == device) }
-    }
+  fault_currents(network, is_closed, scene.shunts) returns _ and every at in 0..is_closed.size {
+    is_timing =
+      counts_as_timing(network, scene, fault_currents(network, is_closed, scene.shunts), at)
+    if is_fed_through(network.sections, device, at) { is_timing == (at == device) }
+  }
 }
 
 spec fn opens_only_the_nearest(network: Network, scene: Scene, is_closed: [Bool]) -> Bool {

@@ -158,6 +158,10 @@ static void print_outages(const breakers_Simulation *simulation) {
   breakers_drop_OutageList(&outages);
 }
 
+#define EARTH_ARC(ohms, time) \
+  {.resistance_milliohms = (ohms) * 1000, .kind = breakers_FaultKind_earth, \
+   .persistence = {.kind = breakers_Persistence_transient, .transient = (time)}}
+
 static const Lesson lessons[] = {
     {"Lightning on the pump spur: a fast trip saves the fuse",
      1, {{PUMP_SPUR, ARC(200 * MS)}}, 0, 1 * SECONDS, false},
@@ -169,8 +173,8 @@ static const Lesson lessons[] = {
      1, {{VILLAGE, DEAD_SHORT}}, 20 * SECONDS, 1 * SECONDS, false},
     {"A conductor on dry ground by the pump: only the sensitive element sees it",
      1, {{PUMP_SPUR, EARTH_FAULT(500)}}, 0, 1 * SECONDS, false},
-    {"Earth faults on both feeders add up in an incomer that's set too fast",
-     2, {{TOWN, EARTH_FAULT(25)}, {PUMP_SPUR, EARTH_FAULT(8)}}, 0, 50 * MS, false},
+    {"An earth fault in town and an arc by the pump add up in an incomer that's set too fast",
+     2, {{TOWN, EARTH_FAULT(25)}, {PUMP_SPUR, EARTH_ARC(8, 200 * MS)}}, 0, 50 * MS, false},
     {"A crew on the live farm line: the recloser is blocked, so one trip leaves it dead",
      1, {{FARM_LINE, DEAD_SHORT}}, 0, 1 * SECONDS, true},
 };

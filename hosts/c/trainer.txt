@@ -93,7 +93,7 @@
    The borehole is dark behind the recloser: on the faulted branch.
    The school is dark behind the recloser: on the faulted branch.
 
-6. Earth faults on both feeders add up in an incomer that's set too fast
+6. An earth fault in town and an arc by the pump add up in an incomer that's set too fast
    0.000 s  town       a fault strikes
    0.000 s  town relay picks up on earth at 138 A
    0.000 s  pump spur  a fault strikes
@@ -103,16 +103,17 @@
    0.000 s  pump fuse  picks up at 141 A
    0.050 s  incomer    trips on earth: its curve gives 0.050 s, and it remembered 0%
    0.050 s  incomer    TOO SOON: it should have waited for the town relay
-   0.050 s  incomer    TOO SOON: it should have waited for the pump fuse
+   0.050 s  incomer    TOO SOON: it should have waited for the recloser
    0.110 s  incomer    opens and locks out
    0.110 s  town relay drops out on earth at 28% of its curve
    0.110 s  recloser   drops out on earth at 28% of its curve
    0.110 s  recloser   drops out on sensitive earth at 2% of its curve
    0.110 s  pump fuse  drops out at 0% of its curve
+   0.310 s  pump spur  the arc goes out
    The clinic is dark behind the incomer: on the faulted branch.
    The bakery is dark behind the incomer: on the faulted branch.
    The dairy is dark behind the incomer: CUT OFF TOO SOON.
-   The borehole is dark behind the incomer: on the faulted branch.
+   The borehole is dark behind the incomer: CUT OFF TOO SOON.
    The school is dark behind the incomer: CUT OFF TOO SOON.
 
 7. A crew on the live farm line: the recloser is blocked, so one trip leaves it dead
