@@ -8,7 +8,7 @@ import ../src/device { Attempt, Device, Fuse, Mechanism, Recloser, Relay }
 import ../src/fault { Fault }
 import ../src/network { Impedance, Section }
 import ../src/problem { Problem }
-import ../src/samples { busbar, dead_short, feeder, spur }
+import ../src/samples { arc, busbar, dead_short, feeder, spur }
 import ../src/timer { end_of_time }
 
 fn reactance(milliohms: Int) -> Impedance {
@@ -193,4 +193,36 @@ test "a backup still waits for the slow fuse if no sensitive element would open 
   var simulation = fallen_conductor([slow_fuse(), each(stuck, blind, recloser()), backup])
   expect causes_at(edit simulation, 60s) == [:too_soon, :too_soon, :fault]
   expect hasty_trips(simulation) == [(busbar, spur)]
+}
+
+// ## Reclosers whose first trip would have been sensitive
+
+// The feeder has an earth arc that only the sensitive element sees, and the spur has an arc too.
+fn two_arcs(changes: [Device]) -> Simulation {
+  var simulation = lesson(changes)
+  simulation.apply_fault(feeder, Fault { ..earth_fault(200), persistence: :transient(200ms) })
+  simulation.apply_fault(spur, arc(200ms))
+  simulation
+}
+
+test "a recloser isn't due to trip first if the fuse would have blown by then" {
+  // The fuse would blow at 250 ms.
+  (time, cause) = each((400ms, Cause.fault), (250ms + 1us, Cause.fault), (250ms, Cause.too_soon))
+  sensitive = recloser(time, sensitive_curve: flat(5, 5s))
+  var hasty = two_arcs([relay(30ms), sensitive]), slowed = two_arcs([sensitive])
+  expect causes_at(edit hasty, 60s) == [:too_soon, cause, :fault]
+  expect causes_at(edit slowed, 60s)[feeder] == if cause is :fault { cause } else { none }
+}
+
+test "a fuse that has melted counts for that, and one that would never clear doesn't" {
+  stuck = Device { ..fuse(), clearing_time: each(end_of_time, end_of_time - 1us) }
+  (changed, cause) = each((fuse(), Cause.fault), (stuck, Cause.too_soon))
+  var simulation = two_arcs([relay(210ms), recloser(400ms, sensitive_curve: flat(5, 5s)), changed])
+  expect causes_at(edit simulation, 60s)[feeder] == cause
+}
+
+test "a recloser that had already tripped is still judged by the element that tripped it" {
+  slow_to_open = Device { ..recloser(220ms, sensitive_curve: flat(5, 5s)), clearing_time: 100ms }
+  var simulation = two_arcs([relay(230ms), slow_to_open])
+  expect causes_at(edit simulation, 60s) == [:too_soon, :too_soon, :fault]
 }
