@@ -4,7 +4,7 @@ import random
 import ../breakers { Simulation }
 import ../src/curve { Curve, IecCurve, Point }
 import ../src/device { Attempt, Device, Recloser, Relay }
-import ../src/fault { Fault, Persistence }
+import ../src/fault { Fault, FaultKind, Persistence }
 import ../src/mesh { mesh_currents, path_up }
 import ../src/network { Feed, Impedance, Section }
 import ../src/samples { arc, dead_short, fuse, relay, three_phase }
@@ -334,6 +334,54 @@ test "so they are after one earth fault, where a sensitive element may lock a re
   dark_anyway = well_graded.dark_customers()
   for outage in settled(sections, devices, at, fault).outages() {
     expect outage.cut.cause == if dark_anyway.has(outage.customer) { :fault } else { :too_soon }
+  }
+}
+
+// ## Against a slowed relay
+// This plays the same arcs again, with the hasty relay out of the way.
+
+test "a recloser isn't counted on if its first trip would have been a sensitive lockout" {
+  var rng = random.new(u64(each(0..5000)))
+  var sections = draw_lesson(u64(rng.below(1 << 40)), 0).sections
+  for at in 2..size { sections[at].feed = :section(1 + rng.below(at - 1)) }
+  curve = Curve.points([Point { amps: 400, time: (1 + rng.below(40)) * 10ms }])
+  settings = Recloser {
+    reset_time: 0s,
+    attempts: [Attempt { dead_time: 1s, curve }],
+    reclaim_time: 30s,
+    sensitive_curve: draw_earth_curve(edit rng, 1, pace: 20),
+  }
+
+  var devices: List<Device> = [Device { ..relay(1, 1s), mechanism: :recloser(settings), curve }]
+  for at in 2..size {
+    time = (1 + rng.below(40)) * 10ms
+    if rng.below(4) != 0 {
+      devices.push(if rng.below(2) == 0 { fuse(at, time) } else { relay(at, time) })
+    }
+  }
+
+  everyone = List.filled_by(size, at => at)
+  var hasty = Simulation.new(sections, devices + [relay(0, (1 + rng.below(10)) * 10ms)], everyone)
+  var slowed = Simulation.new(sections, devices, everyone)
+  for kind in [FaultKind.earth, FaultKind.three_phase, FaultKind.three_phase] {
+    at = 1 + rng.below(size - 1)
+    if hasty.reading(at).has_fault { continue }
+    fault = Fault {
+      ..arc(200ms),
+      kind,
+      resistance_milliohms: if kind is :earth { 200_000 } else { 0 },
+    }
+
+    hasty.apply_fault(at, fault)
+    slowed.apply_fault(at, fault)
+  }
+
+  hasty.advance(1h)
+  slowed.advance(1h)
+  if hasty.events().any(event => event.what == :too_soon(1))
+      and hasty.outages()[1].cut.cause is :too_soon {
+    first = slowed.events().first_where(event => event.section == 1 and event.what is :tripped(_))
+    if first?.what is some(:tripped(trip)) { expect trip.element is :phase }
   }
 }
 

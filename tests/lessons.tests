@@ -323,6 +323,41 @@ test "and on two thousand that are full of earth arcs and reclosers" {
   play_beside_model(earthed(draw_lightning(seed), seed))
 }
 
+// A quick relay heads a line of slower reclosers and fuses, and several arcs strike at once.
+fn draw_blackout(seed: u64) -> Lesson {
+  var lesson = draw_lightning(seed), rng = random.new(seed ^ 0xb1ac)
+  for at, edit section in lesson.sections {
+    if at > 0 { section.feed = :section(max(at - 1 - rng.below(2), 0)) }
+  }
+
+  lesson.devices.retain(device => device.section > 0)
+  for edit device in lesson.devices {
+    device.curve = definite(draw_time(edit rng, [4, 5, 8, 10, 20]))
+    if rng.below(size) < device.section { device.mechanism = :fuse(Fuse { cooling_time: 60us }) }
+  }
+
+  lesson.devices.push(Device { ..relay(0, draw_time(edit rng, [1, 2, 5, 8])), clearing_time: 1us })
+  lesson.steps.truncate(10)
+  for _ in 0..6 {
+    for _ in 0..=rng.below(3) {
+      fault = Fault { ..arc(rng.below(6) * 1us), resistance_milliohms: rng.below(3) * 6000 }
+      lesson.steps.push(Step { section: 1 + rng.below(size - 1), request: :apply(fault) })
+    }
+
+    lesson.steps += [3, 5, 60].map(ticks => Step { section: 0, request: :wait(ticks) })
+    for section in reverse 0..size {
+      lesson.steps += [Request.replace, Request.close].map(request => Step { section, request })
+    }
+  }
+
+  lesson
+}
+
+test "and on a thousand where a hasty relay races the devices beyond it" {
+  seed = u64(each(0..500))
+  play_beside_model(each(draw_blackout(seed), earthed(draw_blackout(seed), seed)))
+}
+
 // Each wait is cut in two by a block or an unblock, which may catch a recloser in any position.
 fn with_blocks(lesson: Lesson, seed: u64) -> Lesson {
   var rng = random.new(seed ^ 0xb10c), steps = List<Step>()

@@ -27,6 +27,9 @@ pub data Disc {
 const elements: List<Element> = [:phase, :earth, :sensitive]
 const never_ticks = end_of_time.micros()
 
+// A device's trip, and how many ticks away that and its opening are.
+pub data Plan { element: Element, has_tripped: Bool, trips_in: Int, opens_in: Int }
+
 pub data Unit {
   device: Device,
   state: State = :closed,
@@ -39,11 +42,11 @@ pub data Unit {
   // The devices that its last trip should have waited for, and the sections that were live then.
   beaten: List<Int> = [],
   was_live: List<Bool> = [],
-  // The faults that were live then, each device's remaining dead times, the element that had
-  // tripped each or was due to, and the record's length.
+  // The faults that were live then, each device's remaining dead times, the trip that each had made
+  // or was due to, and the record's length.
   live_faults: Map<Int, Fault> = Map(),
   dead_times: List<List<Duration>> = [],
-  first_elements: List<Element?> = [],
+  plans: List<Plan?> = [],
   recorded: Int = 0,
 }
 
@@ -305,17 +308,29 @@ fn Model.counts_as_timing(self, section: Int, currents: [Current]) -> Bool {
   unit.would_open(currents[section]) and not (is_slow_fuse and is_watched)
 }
 
-// The element that has tripped it, or else the one that's due to first.
-fn Unit.first_element(self) -> Element? {
-  if @state is :clearing { return @tripped_by }
+// The trip that's opening it, or else the one that's due first, unless it would never open.
+fn Unit.plan(self) -> Plan? {
+  if @is_stuck() or @state is not :closed | :clearing { return none }
+  clearing = @device.clearing_time.micros()
+  if @state is :clearing {
+    element = try @tripped_by
+    return Plan {
+      element,
+      has_tripped: true,
+      trips_in: @ticks_left - clearing,
+      opens_in: @ticks_left,
+    }
+  }
+
   due = [Element.sensitive, Element.earth, Element.phase].filter_map(element => {
     disc = @disc(element)
     ticks = try @ticks_to_trip(element, disc.amps)
-    left = (F64(ticks) * (1.0 - F64(progress_of(disc.heat)) / 1e9) - 1e-6).ceil()
-    if ticks < never_ticks { (element, left) } else { none }
+    if ticks == never_ticks { return none }
+    trips_in = nearest((F64(ticks) * (1.0 - F64(progress_of(disc.heat)) / 1e9) - 1e-6).ceil())
+    Plan { element, has_tripped: false, trips_in, opens_in: trips_in + clearing }
   })
 
-  due.min_by(found => found.1)?.0
+  due.min_by(plan => plan.trips_in)
 }
 
 // The devices that would open if each one waited for all those beyond it.
@@ -336,13 +351,13 @@ fn Model.judge(edit self, tripped: Int) {
   beaten = opened.filter(at => not goes_dark and @is_beyond(at, tripped))
   for at in beaten { @note(tripped, :too_soon(at)) }
   dead_times = List.filled_by(@sections.size, at => @units.get(at)?.dead_times_left() else [])
-  first_elements = List.filled_by(@sections.size, at => @units.get(at)?.first_element())
+  plans = List.filled_by(@sections.size, at => @units.get(at)?.plan())
   live_faults =
     @faults.filter_map((at, burning) => if @is_live[at] { (at, burning.fault) } else { none })
   edit unit = @units.get(tripped) else panic("only a device trips")
   (unit.beaten, unit.was_live) = (beaten, @is_live)
   (unit.live_faults, unit.dead_times) = (Map.of_pairs(live_faults), dead_times)
-  (unit.first_elements, unit.recorded) = (first_elements, @record.size)
+  (unit.plans, unit.recorded) = (plans, @record.size)
 }
 
 fn Unit.has_tripped(self) -> Bool { @state is :clearing | :waiting | :blown | :locked_out }
@@ -365,6 +380,10 @@ fn Model.has_gone_out(self, section: Int, recorded: Int) -> Bool {
   ending?.what == :fault_went_out
 }
 
+fn Model.plans_beyond(self, hasty: Unit, device: Int) -> List<Plan> {
+  @units.keys().filter(at => @is_beyond(at, device)).filter_map(at => hasty.plans[at])
+}
+
 // Whether a device that a hasty one beat has stopped counting against the customers beyond it.
 fn Model.would_have_reclosed(self, hasty: Unit, beaten: Int) -> Bool {
   faults = hasty.live_faults.entry_list().filter(fault => path_up(@sections, fault.key).has(beaten))
@@ -374,7 +393,9 @@ fn Model.would_have_reclosed(self, hasty: Unit, beaten: Int) -> Bool {
 
   is_sensitive = @units.get(beaten) is some(unit) and unit.curve(:sensitive, 0) is not none
   if is_sensitive and faults.any(fault => fault.value.kind is :earth) {
-    if hasty.first_elements[beaten] is not some(:phase | :earth) { return false }
+    plan = hasty.plans[beaten] else return false
+    is_overtaken = @plans_beyond(hasty, beaten).any(other => other.opens_in < plan.trips_in)
+    if plan.element is :sensitive or (is_overtaken and not plan.has_tripped) { return false }
   }
 
   has_attempt
