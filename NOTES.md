@@ -42,7 +42,7 @@
 - A recloser that a hasty device should have waited for stops counting against the customers beyond it while all of these hold. A fuse or a relay never stops counting, since it doesn't come back by itself.
   - Every fault that was live beyond it at the hasty trip was an arc, and has since gone out by itself. Repairing one doesn't count, and nor does a later arc in its place.
   - At that trip it had an attempt left whose dead time is at least as long as each of those arcs needs, whatever its curves. Attempts from a dead time that would never end onward don't count.
-  - If it has a sensitive element, and an earth fault was live beyond it at that trip, then its phase or earth element had tripped it, or was due to trip it first at the currents of that instant. If no element was due, neither was first.
+  - If it has a sensitive element, and an earth fault was live beyond it at that trip, then its phase or earth element had tripped it, or was due to trip it first at the currents of that instant, with no device beyond it due to be open earlier than that trip. If no element was due, neither was first. A device that's open already, or would never open, isn't due to be open.
   - It wasn't already opening on a sensitive trip, even for an earth fault that had gone by then. It was bound to lock out, so rule 5 forbids the blame.
   - It wasn't blocked at that trip, since it would have locked out, and rule 5 forbids that blame too. Blocking or unblocking it afterward makes no difference.
   - It is closed. If it tripped too, that means once it has closed again.

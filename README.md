@@ -96,7 +96,7 @@ int main(void) {
   - Every fault that was live beyond it at the hasty trip was an arc, and the record shows each going out by itself. A repair doesn't count.
   - At that trip, it had an attempt left whose dead time was long enough for each arc, with no endless dead time up to then.
   - At that trip, it wasn't blocked, or opening on a sensitive trip.
-  - If it has a sensitive element and one of the arcs was to earth, another element had tripped it, or was due to first at the currents of that instant.
+  - If it has a sensitive element and one of the arcs was to earth, another element had tripped it, or was due to first at the currents of that instant, with no device beyond it due to be open earlier.
   - It's closed now.
 - **A trip that never opens anything has no bearing on who is reported as cut off too soon.** Above, only a trip that has opened its device, or is going to, counts as one.
 - **`new` accepts every valid network and setting, and nothing else.** Each section is fed by an earlier one, or by a source with a voltage, a Z1 and a Z0. No part of any Z1 or Z0 is negative. Devices and customers are on sections that are there, with at most one device on each. No delay is negative, and no dead time or reclaim time is zero. Each curve, of any element, has one or more points, with currents that don't fall and times that don't rise, all above zero. An IEC curve has a pickup, any high set is above that and takes some time, and its formula's times are above zero and fit on the clock.
@@ -108,7 +108,7 @@ int main(void) {
 The proofs take the currents, and the time that a curve gives for one, as the library works them out. They cover calls that return.
 
 **The limits of the forecast.** It isn't proved that a customer who's reported as cut off too soon would really have had a supply with better grading. The forecast leaves out these, and REVIEWS.md has examples:
-- a sensitive element that would have locked a recloser out once another device had cleared a second fault (bug 1)
+- how the currents would have changed as other devices cleared other faults
 - what a recloser would have met on closing again, such as a fault that it can't see, or a sensitive trip on a later attempt
 - a block or a new fault that came after the hasty trip.
 

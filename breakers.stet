@@ -10,7 +10,7 @@ import ./src/device { Device }
 import ./src/element { Threshold }
 import ./src/event { Event, Happening, Trip }
 import ./src/fault { ActiveFault, Fault, NumberedFault, Shunt }
-import ./src/gear { Gear, Operation, Position }
+import ./src/gear { Gear, Operation, Outlook, Position }
 import ./src/grading {
   Scene, Verdict, closed_if_graded, is_live_beyond, judge, lists_reclosings,
   would_clear_by_reclosing, would_stay_lit,

@@ -186,6 +186,7 @@ fn Simulation.scene(self, take is_closed: List<Bool>) -> Scene {
   var thresholds = List.filled(@sites.size, Threshold {})
   var longest_dead_times = List<Duration?>.filled(@sites.size, none)
   var risks_lockout = List.filled(@sites.size, false)
+  var outlooks = List.filled(@sites.size, Outlook {})
   var faults = List<NumberedFault>()
   for at, site in @sites {
     if site.fault is some(active) {
@@ -201,10 +202,11 @@ fn Simulation.scene(self, take is_closed: List<Bool>) -> Scene {
       thresholds[at] = gear.threshold()
       longest_dead_times[at] = gear.longest_dead_time(@now)
       risks_lockout[at] = gear.risks_lockout()
+      outlooks[at] = gear.outlook()
     }
   }
 
-  Scene { is_closed, shunts, thresholds, longest_dead_times, risks_lockout, faults }
+  Scene { is_closed, shunts, thresholds, longest_dead_times, risks_lockout, outlooks, faults }
 }
 
 fn Simulation.closed_sections(self) -> List<Bool> { @sites.map(site => site.conducts()) }

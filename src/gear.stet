@@ -163,6 +163,37 @@ spec fn Gear.would_trip_before_sensitive(self, element: Element) -> Bool {
   @timer(element).due() is some(due) and due < (@timer(:sensitive).due() else end_of_time)
 }
 
+// What a device will do next, if its currents stay as they are.
+pub data Outlook {
+  // When it tripped or is due to, and when it's due to be open. Both are `end_of_time` if it's open
+  // already, or would never open.
+  trips_at: Duration = end_of_time,
+  opens_at: Duration = end_of_time,
+  has_sensitive_element: Bool = false,
+}
+
+pub fn Gear.outlook(self) -> Outlook {
+  claim if @position is :clearing(until) { result.opens_at == until }
+  claim if not @position.conducts() { result.opens_at == end_of_time }
+  claim every time: Time {
+    if @position is :closed {
+      (result.trips_at <= time) == (@has_run_out(time) and result.opens_at < end_of_time)
+    }
+  }
+
+  opens_at = match @position {
+    :closed => (@next_trip?.due else end_of_time) + @device.clearing_time
+    :clearing(until) => until
+    :waiting(_) | :blown | :locked_out | :switched_off => end_of_time
+  }
+
+  Outlook {
+    trips_at: if opens_at == end_of_time { end_of_time } else { opens_at - @device.clearing_time },
+    opens_at,
+    has_sensitive_element: @device.curve_of(:sensitive, 0) is not none,
+  }
+}
+
 // The longest dead time among the attempts that it has left. It would lock out at a dead time that
 // never ends, so that attempt and those after it don't count. After a sensitive trip, or while
 // it's blocked, none does.

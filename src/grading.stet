@@ -4,6 +4,7 @@
 import ./currents { Current, fault_currents }
 import ./element { Threshold }
 import ./fault { FaultKind, NumberedFault, Shunt }
+import ./gear { Outlook }
 import ./network {
   Network, Section, feeding_is_transitive, has_closed_path, is_fed_through, opening_lights_nothing,
 }
@@ -19,6 +20,7 @@ pub data Scene {
   longest_dead_times: List<Duration?> = [],
   // Whether its device has a sensitive element, and no other has tripped it or is due to first.
   risks_lockout: List<Bool> = [],
+  outlooks: List<Outlook> = [],
   // Each fault that's there, and whether it's an arc.
   faults: List<NumberedFault> = [],
 }
@@ -26,6 +28,7 @@ pub data Scene {
     thresholds.size == is_closed.size,
     longest_dead_times.size == is_closed.size,
     risks_lockout.size == is_closed.size,
+    outlooks.size == is_closed.size,
     every fault in faults { 0 <= fault.section < is_closed.size }
 
 // A recloser that would have put out every fault that was live beyond it.
@@ -82,10 +85,21 @@ pub spec fn would_clear_by_reclosing(network: Network, scene: Scene, device: Int
     if is_live_beyond(network, scene, device, fault) {
       fault.persistence is :transient(needed)
         and needed <= longest
-        and not (scene.risks_lockout[device]
+        and not (might_lock_out(network, scene, device)
           and scene.shunts[fault.section]?.kind == FaultKind.earth)
     }
   }
+}
+
+// Whether a device has a sensitive element, and no other has tripped it or is due to first. One
+// isn't if a device beyond is due to be open earlier, since that takes its current away.
+spec fn might_lock_out(network: Network, scene: Scene, device: Int) -> Bool {
+  own = scene.outlooks.get(device) else return false
+  is_overtaken = any at, other in scene.outlooks {
+    at != device and is_fed_through(network.sections, device, at) and other.opens_at < own.trips_at
+  }
+
+  scene.risks_lockout[device] or (own.has_sensitive_element and is_overtaken)
 }
 
 spec fn has_just_faults_beyond(
@@ -201,13 +215,27 @@ fn find_reclosings(network: Network, scene: Scene, beaten: [Int]) -> List<Reclos
     longest = scene.longest_dead_times[recloser] else continue
     arcs = live_faults_beyond(network, scene, is_live, recloser)
     has_earth_fault = arcs.any(arc => scene.shunts[arc.section]?.kind == FaultKind.earth)
-    if has_earth_fault and scene.risks_lockout[recloser] { continue }
+    if has_earth_fault and risks_lockout(network, scene, recloser) { continue }
     if arcs.all(arc => arc.persistence is :transient(needed) and needed <= longest) {
       reclosings.push(Reclosing { recloser, arcs })
     }
   }
 
   reclosings
+}
+
+fn risks_lockout(network: Network, scene: Scene, device: Size) -> Bool {
+  require device < network.sections.size == scene.is_closed.size
+  claim result == might_lock_out(network, scene, device)
+
+  if scene.risks_lockout[device] { return true }
+  own = scene.outlooks[device]
+  if not own.has_sensitive_element { return false }
+  for at, is_below in sections_below(network, device) {
+    if is_below and scene.outlooks[at].opens_at < own.trips_at { return true }
+  }
+
+  false
 }
 
 fn live_faults_beyond(
