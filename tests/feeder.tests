@@ -226,3 +226,87 @@ test "a recloser that had already tripped is still judged by the element that tr
   var simulation = two_arcs([relay(230ms), slow_to_open])
   expect causes_at(edit simulation, 60s) == [:too_soon, :too_soon, :fault]
 }
+
+// ## Fuses that the recloser would have saved
+
+const spur_at_fault: List<Cause?> = [:too_soon, :too_soon, :fault]
+const all_too_soon: List<Cause?> = [:too_soon, :too_soon, :too_soon]
+
+fn struck(changes: [Device], fault: Fault = arc(200ms)) -> Simulation {
+  var simulation = lesson(changes)
+  simulation.apply_fault(spur, fault)
+  simulation
+}
+
+test "a customer whose fuse was saved is cut off too soon, once the recloser has closed again" {
+  var simulation = struck([relay(120ms)])
+  expect causes_at(edit simulation, 349ms) == spur_at_fault and simulation.reading(spur).has_fault
+  expect causes_at(edit simulation, 350ms) == spur_at_fault
+  expect not simulation.reading(spur).has_fault
+  expect causes_at(edit simulation, 1150ms - 1us) == spur_at_fault
+  expect causes_at(edit simulation, each(1150ms, 1h)) == all_too_soon
+  expect trips(simulation) == [(100ms, feeder), (120ms, busbar)]
+  expect hasty_trips(simulation) == [(feeder, spur), (busbar, spur)]
+}
+
+test "so is one whose fuse would have been saved, once the arc is out" {
+  var simulation = struck([relay(30ms)])
+  expect causes_at(edit simulation, 280ms - 1us) == spur_at_fault
+  expect causes_at(edit simulation, 280ms) == all_too_soon
+  expect trips(simulation) == [(30ms, busbar)] and hasty_trips(simulation) == [(busbar, spur)]
+
+  // They're judged on the faults as they are now.
+  simulation.apply_fault(spur, dead_short)
+  expect causes_at(edit simulation, 1s) == spur_at_fault
+  simulation.repair_fault(spur)
+  expect causes_at(edit simulation, 1s) == all_too_soon
+}
+
+test "the recloser has to be due to be open strictly before the fuse would melt" {
+  (time, causes) = each((150ms, spur_at_fault), (150ms + 1us, all_too_soon))
+  var simulation = struck([relay(30ms), fuse(flat(100, time))])
+  expect causes_at(edit simulation, 60s) == causes
+}
+
+test "its very next dead time has to put the fault out" {
+  (fault, causes) = each(
+    (arc(1s), all_too_soon),
+    (arc(1s + 1us), spur_at_fault),
+    (arc(2s), spur_at_fault),
+    (dead_short, spur_at_fault),
+  )
+
+  var simulation = struck([relay(30ms)], fault)
+  expect causes_at(edit simulation, 60s) == causes
+}
+
+test "a recloser that was blocked, stuck or bound for a sensitive trip saves no fuse" {
+  var blocked = lesson([relay(30ms)])
+  blocked.block_recloser(feeder)
+  blocked.apply_fault(spur, arc(200ms))
+  stuck = struck([relay(30ms), Device { ..recloser(), clearing_time: end_of_time }])
+  earth_arc = Fault { ..arc(200ms), kind: :earth }
+  sensitive = struck([relay(30ms), recloser(sensitive_curve: flat(5, 100ms))], earth_arc)
+  var simulation = each(blocked, stuck, sensitive)
+  expect causes_at(edit simulation, 60s) == spur_at_fault
+}
+
+test "a recloser doesn't save a relay, or a fuse from an arc that was repaired" {
+  var behind_relay = struck([relay(30ms), Device { ..relay(200ms), section: spur }])
+  expect causes_at(edit behind_relay, 60s) == spur_at_fault
+
+  var repaired = struck([relay(30ms)])
+  play_to(edit repaired, 200ms)
+  repaired.repair_fault(spur)
+  expect causes_at(edit repaired, 60s) == spur_at_fault
+}
+
+test "a fuse that blew earlier, on another spur, doesn't stop the recloser from saving this one" {
+  other = Device { ..fuse(flat(100, 10ms)), section: 3 }
+  network = sections + [sections[spur]]
+  var simulation = Simulation.new(network, [relay(80ms), recloser(), fuse(), other], [spur])
+  simulation.apply_fault(other.section, dead_short)
+  play_to(edit simulation, 1h)
+  simulation.apply_fault(spur, arc(200ms))
+  expect causes_at(edit simulation, 2h)[0] == :too_soon
+}
