@@ -7,7 +7,7 @@ import ../src/device { Attempt, Device, Recloser, Relay }
 import ../src/fault { Fault, FaultKind, Persistence }
 import ../src/mesh { mesh_currents, path_up }
 import ../src/network { Feed, Impedance, Section }
-import ../src/samples { arc, dead_short, fuse, relay, three_phase }
+import ../src/samples { arc, dead_short, definite, fuse, relay, three_phase }
 import ../src/timer { end_of_time }
 
 const size = 8
@@ -238,6 +238,66 @@ fn settled(
   simulation
 }
 
+// It no longer trips, once it has used this many attempts.
+fn slowed(take device: Device, attempts_used: Int) -> Device {
+  never_curve = definite(end_of_time)
+  if attempts_used == 0 { device.curve = never_curve }
+  match edit device.mechanism {
+    :fuse(_) => {}
+    :relay(settings) => (settings.earth_curve, settings.sensitive_curve) = (none, none)
+    :recloser(settings) => {
+      settings.sensitive_curve = none
+      if attempts_used == 0 { settings.earth_curve = none }
+      for edit attempt in settings.attempts[max(attempts_used - 1, 0)..] {
+        (attempt.curve, attempt.earth_curve) = (never_curve, never_curve)
+      }
+    }
+  }
+
+  device
+}
+
+// One fault on one network, which can be played with different devices.
+data Strike { sections: List<Section>, at: Int, fault: Fault, blocked: List<Int> = [] }
+
+fn Strike.played(self, devices: [Device]) -> Simulation {
+  settled(@sections, devices, @at, @fault, @blocked)
+}
+
+// Whether one trip of some recloser leaves everyone lit, once the devices upstream of it are
+// slowed. A verdict is on its own trip, so what came before the last reclosing onto the fault is
+// kept.
+fn Strike.is_saved_by_slowing(self, devices: [Device]) -> Bool {
+  played = @played(devices)
+  events = played.events()
+  last_trip = events.find_last_where(event => event.what is :tripped(_)) else return false
+  start = events[..last_trip].find_last_where(event => event.what is :reclosed(_)) else 0
+  path_up(@sections, @at).any(recloser => {
+    upstream = path_up(@sections, recloser)[1..]
+    again = @played(devices.map(device => {
+      used = events[..=start].count(
+        event => event.section == device.section and event.what is :reclosed(_)
+      )
+      if upstream.has(device.section) { slowed(device, used) } else { device }
+    }))
+
+    trips =
+      again.events().filter(event => event.at >= events[start].at and event.what is :tripped(_))
+    trips.map(event => event.section) == [recloser] and again.dark_customers().is_empty()
+  })
+}
+
+// Those cut off too soon are the dark ones whom grading leaves lit, or whose fuse slowing saves.
+fn Strike.expect_blame(self, devices: [Device], well_graded: Simulation) {
+  dark_anyway = well_graded.dark_customers()
+  is_saved =
+    well_graded.events().any(event => event.what is :blown) and @is_saved_by_slowing(devices)
+  for outage in @played(devices).outages() {
+    is_at_fault = dark_anyway.has(outage.customer) and not is_saved
+    expect outage.cut.cause == if is_at_fault { :fault } else { :too_soon }
+  }
+}
+
 fn expect_blame_as_graded(seed: Int, blocks_some: Bool) {
   var rng = random.new(u64(seed))
   lesson = draw_lesson(u64(rng.below(1 << 40)), 0)
@@ -258,13 +318,11 @@ fn expect_blame_as_graded(seed: Int, blocks_some: Bool) {
     }
   }
 
-  dark_anyway = settled(lesson.sections, graded_devices, at, fault, blocked).dark_customers()
-  for outage in settled(lesson.sections, devices, at, fault, blocked).outages() {
-    expect outage.cut.cause == if dark_anyway.has(outage.customer) { :fault } else { :too_soon }
-  }
+  strike = Strike { sections: lesson.sections, at, fault, blocked }
+  strike.expect_blame(devices, strike.played(graded_devices))
 }
 
-test "after one fault, those who were cut off too soon are the dark ones that grading leaves lit" {
+test "after one fault, those cut off too soon are the dark ones that grading or slowing leaves lit" {
   expect_blame_as_graded(each(0..5000), blocks_some: false)
 }
 
@@ -329,12 +387,34 @@ test "so they are after one earth fault, where a sensitive element may lock a re
     resistance_milliohms: u32([0, 0, 40_000, 500_000][rng.below(4)]),
   }
 
-  var well_graded = settled(sections, graded_devices, at, fault)
+  strike = Strike { sections, at, fault }
+  var well_graded = strike.played(graded_devices)
   well_graded.advance(20.pow(size) * 1s)
-  dark_anyway = well_graded.dark_customers()
-  for outage in settled(sections, devices, at, fault).outages() {
-    expect outage.cut.cause == if dark_anyway.has(outage.customer) { :fault } else { :too_soon }
+  strike.expect_blame(devices, well_graded)
+}
+
+// Few of those networks have a relay, a recloser and a fuse in line, so these all do.
+test "so they are on a line of breakers that ends in a fuse" {
+  var rng = random.new(u64(each(0..5000)))
+  var sections = draw_lesson(u64(rng.below(1 << 40)), 0).sections
+  var devices = List<Device>(), graded_devices = List<Device>()
+  last = 2 + rng.below(3)
+  for at in 0..=last {
+    if at > 0 { sections[at].feed = :section(at - 1) }
+    point = Point { amps: 100, time: (1 + rng.below(10 + 5 * at)) * 10ms }
+    var device = if at == last { fuse(at, point.time) } else { draw_device(edit rng, at, point) }
+    if edit device.mechanism is :recloser(settings) and rng.below(2) == 0 {
+      settings.earth_curve = draw_earth_curve(edit rng, 20, pace: 3)
+      settings.sensitive_curve = draw_earth_curve(edit rng, 2, pace: 5)
+    }
+
+    devices.push(device)
+    graded_devices.push(if at == last { device } else { slowed(device, attempts_used: 0) })
   }
+
+  kind = if rng.below(2) == 0 { FaultKind.earth } else { FaultKind.three_phase }
+  strike = Strike { sections, at: last, fault: Fault { ..arc(rng.below(7) * 100ms), kind } }
+  strike.expect_blame(devices, strike.played(graded_devices))
 }
 
 // ## Against a slowed relay

@@ -384,23 +384,39 @@ fn Model.plans_beyond(self, hasty: Unit, device: Int) -> List<Plan> {
   @units.keys().filter(at => @is_beyond(at, device)).filter_map(at => hasty.plans[at])
 }
 
-// Whether a device that a hasty one beat has stopped counting against the customers beyond it.
-fn Model.would_have_reclosed(self, hasty: Unit, beaten: Int) -> Bool {
-  faults = hasty.live_faults.entry_list().filter(fault => path_up(@sections, fault.key).has(beaten))
-  has_attempt = hasty.dead_times[beaten].any(dead_time => {
+// Whether a device would have brought its customers back, after one of these dead times.
+fn Model.would_have_reclosed(self, hasty: Unit, device: Int, dead_times: [Duration]) -> Bool {
+  faults = hasty.live_faults.entry_list().filter(fault => path_up(@sections, fault.key).has(device))
+  has_attempt = dead_times.any(dead_time => {
     faults.all(fault => fault.value.persistence is :transient(needed) and needed <= dead_time)
   })
 
-  is_sensitive = @units.get(beaten) is some(unit) and unit.curve(:sensitive, 0) is not none
+  is_sensitive = @units.get(device) is some(unit) and unit.curve(:sensitive, 0) is not none
   if is_sensitive and faults.any(fault => fault.value.kind is :earth) {
-    plan = hasty.plans[beaten] else return false
-    is_overtaken = @plans_beyond(hasty, beaten).any(other => other.opens_in < plan.trips_in)
+    plan = hasty.plans[device] else return false
+    is_overtaken = @plans_beyond(hasty, device).any(other => other.opens_in < plan.trips_in)
     if plan.element is :sensitive or (is_overtaken and not plan.has_tripped) { return false }
   }
 
   has_attempt
     and faults.all(fault => @has_gone_out(fault.key, hasty.recorded))
-    and @state_of(beaten) is :closed
+    and @state_of(device) is :closed
+}
+
+fn Model.would_have_saved_fuses(self, hasty: Unit, device: Int) -> Bool {
+  plan = hasty.plans[device] else return false
+  @plans_beyond(hasty, device).all(other => plan.opens_in < other.trips_in)
+    and @would_have_reclosed(hasty, device, hasty.dead_times[device].first_items(1))
+}
+
+// Whether a device that a hasty one beat has stopped counting against the customers beyond it.
+fn Model.has_stopped_counting(self, hasty: Unit, beaten: Int) -> Bool {
+  if @units.get(beaten)?.device.mechanism is not some(:fuse(_)) {
+    return @would_have_reclosed(hasty, beaten, hasty.dead_times[beaten])
+  }
+
+  path_up(@sections, beaten)
+    .any(at => @is_beyond(at, hasty.device.section) and @would_have_saved_fuses(hasty, at))
 }
 
 // Whether a trip is to blame for the customer at the end of this path.
@@ -408,7 +424,7 @@ fn Model.is_to_blame(self, unit: Unit, path: [Int]) -> Bool {
   if unit.beaten.is_empty() { return false }
   beaten = unit.beaten.filter(at => path.has(at))
   if beaten != [] {
-    return beaten.all(at => @would_have_reclosed(unit, at)) and @would_be_lit_now(path)
+    return beaten.all(at => @has_stopped_counting(unit, at)) and @would_be_lit_now(path)
   }
 
   was_open = path.last_where(at => not unit.was_live[at]) else return true
