@@ -8,7 +8,7 @@
 2. A blown fuse stays blown until it's replaced.
 3. A recloser never exceeds its allowed attempts.
 4. The customers reported dark are exactly those with no closed path to a source.
-5. A customer is reported as cut off too soon only if the devices nearer the faults would have left them lit, or brought them back by reclosing. That's judged without forecasting the curves of a recloser's later attempts.
+5. A customer is reported as cut off too soon only if the devices nearer the faults would have left them lit, or brought them back by reclosing. After a single fault, they'd have been lit with perfect grading, or with just the hasty devices slowed. That's judged without forecasting the curves of a recloser's later attempts, or a later block.
 6. A lesson plays out the same way however the trainer slices its time.
 7. A request that's refused changes nothing.
 8. A trip that never opens anything changes no customer's cause, whatever its verdict was.
@@ -39,14 +39,17 @@
 - A fuse-saving trip is too soon, though a recloser's fast curve is meant to beat the fuse. Its healthy customers are reported that way, with `will_reclose`.
 - A trip is judged on the network and the faults as they are at that instant. The verdict stands while the device stays open. A later fault doesn't change it, even one on the customer's own section, though it counts for the customers who are judged on the faults as they are now (below).
 - A customer isn't counted as cut off too soon if they're also beyond a device that had to trip (even if it's still opening), should have tripped, or was opened by hand.
-- A recloser that a hasty device should have waited for stops counting against the customers beyond it while all of these hold. A fuse or a relay never stops counting, since it doesn't come back by itself.
+- A recloser that a hasty device should have waited for stops counting against the customers beyond it while all of these hold. A relay never stops counting, since it doesn't come back by itself.
   - Every fault that was live beyond it at the hasty trip was an arc, and has since gone out by itself. Repairing one doesn't count, and nor does a later arc in its place.
   - At that trip it had an attempt left whose dead time is at least as long as each of those arcs needs, whatever its curves. Attempts from a dead time that would never end onward don't count.
   - If it has a sensitive element, and an earth fault was live beyond it at that trip, then its phase or earth element had tripped it, or was due to trip it first at the currents of that instant, with no device beyond it due to be open earlier than that trip. If no element was due, neither was first. A device that's open already, or would never open, isn't due to be open.
   - It wasn't already opening on a sensitive trip, even for an earth fault that had gone by then. It was bound to lock out, so rule 5 forbids the blame.
   - It wasn't blocked at that trip, since it would have locked out, and rule 5 forbids that blame too. Blocking or unblocking it afterward makes no difference.
   - It is closed. If it tripped too, that means once it has closed again.
-- A customer beyond such a recloser is judged on the faults as they are now. So is one who was already dark at a hasty trip, behind a device that has closed since. They're cut off too soon only if they'd be lit with the hasty devices closed and the timing devices nearest the faults opening first.
+- A fuse that a hasty device should have waited for stops counting against its customers while a recloser between the two meets all of those conditions, and these as well. The record is the same either way, and a fuse-saving trip is still too soon.
+  - At the hasty trip's instant and currents, the recloser was due to be open strictly before any device beyond it had tripped or was due to. That leaves out a device that was open already or would never open, but not a slow fuse.
+  - Its very next dead time was at least as long as each arc beyond it needs.
+- A customer beyond such a recloser or fuse is judged on the faults as they are now. So is one who was already dark at a hasty trip, behind a device that has closed since. They're cut off too soon only if they'd be lit with the hasty devices closed and the timing devices nearest the faults opening first.
 - Of the open devices that had to trip or were opened by hand, the one nearest the customer gives the cause. So a customer behind a blown fuse is dark for `fault`, even if the incomer is switched off too. With no such device, a customer beyond one that should have tripped is dark for `fault`.
 - A recloser gets its attempts back only after it has been closed, live and below the pickup of every curve of every element for its whole reclaim time. Closing it by hand gives none back, so once they're all used it trips once and locks out again.
 - Reclosers may keep trying for ever, as real ones would. If two permanent faults each hold the other's current below a recloser's pickup for its whole reclaim time, the reclosers keep earning fresh attempts, and the record grows for as long as the lesson is played.

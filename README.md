@@ -98,6 +98,9 @@ int main(void) {
   - At that trip, it wasn't blocked, or opening on a sensitive trip.
   - If it has a sensitive element and one of the arcs was to earth, another element had tripped it, or was due to first at the currents of that instant, with no device beyond it due to be open earlier.
   - It's closed now.
+- **A fuse that should have blown counts as saved** exactly while a recloser between it and the hasty device meets all of those conditions, and met these two at the hasty trip. Its customers are then judged on the network as it is now.
+  - The recloser was due to be open strictly before any device beyond it had tripped or was due to. Devices that were open already, or would never open, are left out.
+  - Its very next dead time was long enough for each arc beyond it.
 - **A trip that never opens anything has no bearing on who is reported as cut off too soon.** Above, only a trip that has opened its device, or is going to, counts as one.
 - **`new` accepts every valid network and setting, and nothing else.** Each section is fed by an earlier one, or by a source with a voltage, a Z1 and a Z0. No part of any Z1 or Z0 is negative. Devices and customers are on sections that are there, with at most one device on each. No delay is negative, and no dead time or reclaim time is zero. Each curve, of any element, has one or more points, with currents that don't fall and times that don't rise, all above zero. An IEC curve has a pickup, any high set is above that and takes some time, and its formula's times are above zero and fit on the clock.
 - With no earth fault, the currents that are worked out have no earth current.
@@ -124,7 +127,8 @@ It can err the other way too. With several faults, or an unblock just after the 
 - That each device is given the right current at the right time, that each verdict starts from what was live at that instant, the lengths of clearing, dead and reclaim times, which currents hold a reclaim off, each element's pickups and dropouts, and when an arc goes out. Generated lessons are compared with a model that counts every microsecond, on the order, time and values of every event, and on every reading and outage.
 - That a verdict stands until its device next trips, which of `fault` and `switched_off` is given when both apply, and `will_reclose`.
 - That grading is a fair way to lay blame. In generated storms of three-phase faults, a search has to find other devices to open that leave each blamed customer lit.
-- That after a single fault of either kind, the customers reported as cut off too soon are just the dark ones who end up lit when it's played again with perfectly graded devices. For an earth fault, that's tried with reclosers that keep the same curves on every attempt. For a three-phase one, it's also tried with some reclosers blocked beforehand.
+- That after a single fault of either kind, the customers reported as cut off too soon are just the dark ones who end up lit when it's played again with perfectly graded devices, or whose fuse is saved by one trip of a recloser when the devices upstream of that are slowed. For an earth fault, that's tried with reclosers that keep the same curves on every attempt. For a three-phase one, it's also tried with some reclosers blocked beforehand.
+- That with several arcs, a recloser that's counted on wouldn't have made a sensitive trip first, by playing them again without the hasty relay.
 - That after a single earth fault, a trip is too soon for just the nearest device that would trip on its own, leaving out a fuse that needs more than 60 s beyond a sensitive element that would trip.
 - That a device which never opens changes nothing else in an outage, by playing lessons with and without it.
 - That slicing time differently changes nothing.

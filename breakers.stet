@@ -12,8 +12,8 @@ import ./src/event { Event, Happening, Trip }
 import ./src/fault { ActiveFault, Fault, NumberedFault, Shunt }
 import ./src/gear { Gear, Operation, Outlook, Position }
 import ./src/grading {
-  Scene, Verdict, closed_if_graded, is_live_beyond, judge, lists_reclosings,
-  would_clear_by_reclosing, would_stay_lit,
+  Scene, Verdict, closed_if_graded, is_live_beyond, judge, lists_reclosings, would_bring_back,
+  would_stay_lit,
 }
 import ./src/network { Network, Section, has_closed_path, is_fed_through, is_radial_network }
 import ./src/problem { Problem }
@@ -75,8 +75,9 @@ pub type Simulation {
   claim every section, site in @sites { site.went_out == fault_endings(@record, section) }
   // Each verdict is true of the instant that it judged.
   claim every section, site in @sites { site.verdict.is_fair(@network, section) }
-  claim every site in @sites {
-    lists_reclosings(site.verdict.reclosings, @network, site.verdict.instant(), site.verdict.beaten)
+  claim every section, site in @sites {
+    verdict = site.verdict
+    lists_reclosings(verdict.reclosings, @network, verdict.instant(), section, verdict.beaten)
   }
   // The network and the settings never change, and the record only grows.
   claim every method {

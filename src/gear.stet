@@ -169,7 +169,10 @@ pub data Outlook {
   // already, or would never open.
   trips_at: Duration = end_of_time,
   opens_at: Duration = end_of_time,
+  // The dead time of its next attempt, if it has one left.
+  next_dead_time: Duration? = none,
   has_sensitive_element: Bool = false,
+  is_fuse: Bool = false,
 }
 
 pub fn Gear.outlook(self) -> Outlook {
@@ -190,7 +193,9 @@ pub fn Gear.outlook(self) -> Outlook {
   Outlook {
     trips_at: if opens_at == end_of_time { end_of_time } else { opens_at - @device.clearing_time },
     opens_at,
+    next_dead_time: @device.attempts().get(@attempts_used)?.dead_time,
     has_sensitive_element: @device.curve_of(:sensitive, 0) is not none,
+    is_fuse: @device.mechanism is :fuse(_),
   }
 }
 

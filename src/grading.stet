@@ -8,6 +8,7 @@ import ./gear { Outlook }
 import ./network {
   Network, Section, feeding_is_transitive, has_closed_path, is_fed_through, opening_lights_nothing,
 }
+import ./timer { end_of_time }
 
 // What each section holds at one instant.
 pub data Scene {
@@ -32,7 +33,12 @@ pub data Scene {
     every fault in faults { 0 <= fault.section < is_closed.size }
 
 // A recloser that would have put out every fault that was live beyond it.
-pub data Reclosing { recloser: Int, arcs: List<NumberedFault> }
+pub data Reclosing {
+  recloser: Int,
+  arcs: List<NumberedFault>,
+  // The beaten devices whose customers it would have brought back: itself, or fuses that it saves.
+  brings_back: List<Int>,
+}
 
 pub type Verdict {
   // The devices that it should have waited for. There are none if its section would have gone dark
@@ -41,7 +47,7 @@ pub type Verdict {
   // If it was too soon, the first open device on each branch below it. The verdict says nothing of
   // the customers beyond those, who were dark already.
   pub readonly already_open: List<Int> = [],
-  // The reclosers in `beaten` that would have brought their customers back.
+  // The reclosers that would have brought back the customers of devices in `beaten`.
   pub readonly reclosings: List<Reclosing> = [],
   // The instant that was judged.
   scene: ProofOnly<Scene> = proof_only(Scene {}),
@@ -80,7 +86,7 @@ pub spec fn is_live_beyond(
 
 // Whether a device has an attempt left that would put out every fault that's live beyond it, and
 // none of those is an earth fault that might lock it out.
-pub spec fn would_clear_by_reclosing(network: Network, scene: Scene, device: Int) -> Bool {
+spec fn would_clear_by_reclosing(network: Network, scene: Scene, device: Int) -> Bool {
   scene.longest_dead_times.get(device) is some(some(longest)) and every fault in scene.faults {
     if is_live_beyond(network, scene, device, fault) {
       fault.persistence is :transient(needed)
@@ -102,6 +108,41 @@ spec fn might_lock_out(network: Network, scene: Scene, device: Int) -> Bool {
   scene.risks_lockout[device] or (own.has_sensitive_element and is_overtaken)
 }
 
+// Whether a recloser is due to be open before any device beyond it trips, and its very next dead
+// time would put out every fault that's live beyond it.
+spec fn would_save_fuses(network: Network, scene: Scene, recloser: Int) -> Bool {
+  own = scene.outlooks.get(recloser) else return false
+  opens_first = own.opens_at < end_of_time and every at, other in scene.outlooks {
+    if at != recloser and is_fed_through(network.sections, recloser, at) {
+      own.opens_at < other.trips_at
+    }
+  }
+
+  opens_first and own.next_dead_time is some(dead_time) and every fault in scene.faults {
+    if is_live_beyond(network, scene, recloser, fault) {
+      fault.persistence is :transient(needed) and needed <= dead_time
+    }
+  }
+}
+
+// Whether a recloser beyond a device that tripped would have brought back the customers of one that
+// it beat. That's the recloser itself, or a fuse that it would have saved.
+pub spec fn would_bring_back(
+  network: Network,
+  scene: Scene,
+  tripped: Int,
+  recloser: Int,
+  beaten: Int,
+) -> Bool {
+  saves_it = scene.outlooks.get(beaten)?.is_fuse == true
+    and is_fed_through(network.sections, recloser, beaten)
+    and would_save_fuses(network, scene, recloser)
+  recloser != tripped
+    and is_fed_through(network.sections, tripped, recloser)
+    and would_clear_by_reclosing(network, scene, recloser)
+    and (recloser == beaten or saves_it)
+}
+
 spec fn has_just_faults_beyond(
   faults: [NumberedFault],
   network: Network,
@@ -117,24 +158,28 @@ spec fn has_just_faults_beyond(
   }
 }
 
-// Whether these are just the devices in `beaten` that would clear their faults by reclosing, each
-// with just those faults.
+// Whether these are just the reclosers that would bring back the customers of devices in `beaten`,
+// each with just those devices and its own faults.
 pub spec fn lists_reclosings(
   reclosings: [Reclosing],
   network: Network,
   scene: Scene,
+  tripped: Int,
   beaten: [Int],
 ) -> Bool {
   has_no_others = every found in reclosings {
-    beaten.has(found.recloser)
-      and network.has(found.recloser)
-      and would_clear_by_reclosing(network, scene, found.recloser)
+    network.has(found.recloser)
       and has_just_faults_beyond(found.arcs, network, scene, found.recloser)
+      and every device in found.brings_back {
+        beaten.has(device) and would_bring_back(network, scene, tripped, found.recloser, device)
+      }
   }
 
   has_no_others and every device in beaten {
-    if would_clear_by_reclosing(network, scene, device) {
-      any found in reclosings { found.recloser == device }
+    every recloser in 0..network.sections.size {
+      if would_bring_back(network, scene, tripped, recloser, device) {
+        any found in reclosings { found.recloser == recloser and found.brings_back.has(device) }
+      }
     }
   }
 }
@@ -161,7 +206,7 @@ pub spec fn Verdict.is_fair(self, network: Network, tripped: Int) -> Bool {
 pub fn judge(network: Network, tripped: Size, scene: Scene) -> Verdict {
   require scene.is_closed.size == network.sections.size, tripped < network.sections.size
   claim identical(result.scene, scene) and result.is_fair(network, tripped)
-  claim lists_reclosings(result.reclosings, network, scene, result.beaten)
+  claim lists_reclosings(result.reclosings, network, scene, tripped, result.beaten)
 
   // It was too soon just if its section would have stayed lit, and a device below would have
   // opened.
@@ -193,7 +238,7 @@ pub fn judge(network: Network, tripped: Size, scene: Scene) -> Verdict {
     }
   }
 
-  verdict.reclosings = find_reclosings(network, scene, verdict.beaten)
+  verdict.reclosings = find_reclosings(network, scene, tripped, verdict.beaten)
 
   prove every at in 0..network.sections.size {
     if is_fed_through(network.sections, tripped, at) { verdict.accounts_for(network, tripped, at) }
@@ -204,24 +249,62 @@ pub fn judge(network: Network, tripped: Size, scene: Scene) -> Verdict {
   verdict
 }
 
-fn find_reclosings(network: Network, scene: Scene, beaten: [Int]) -> List<Reclosing> {
+fn find_reclosings(network: Network, scene: Scene, tripped: Int, beaten: [Int]) -> List<Reclosing> {
   require scene.is_closed.size == network.sections.size
   require every device in beaten { network.has(device) }
-  claim lists_reclosings(result, network, scene, beaten)
+  claim lists_reclosings(result, network, scene, tripped, beaten)
 
+  var reclosers = List<Size>()
+  for at, is_below in sections_below(network, tripped) {
+    if is_below and scene.longest_dead_times[at] is not none { reclosers.push(at) }
+  }
+
+  if reclosers.is_empty() { return [] }
   is_live = network.live_sections(scene.is_closed)
+  first_trips = first_trips_beyond(network, scene.outlooks)
   var reclosings = List<Reclosing>()
-  for recloser in beaten {
-    longest = scene.longest_dead_times[recloser] else continue
-    arcs = live_faults_beyond(network, scene, is_live, recloser)
+  for recloser in reclosers {
+    own = scene.outlooks[recloser]
+    opens_first = own.opens_at < first_trips[recloser]
+    if not (opens_first or beaten.has(recloser)) { continue }
+
+    is_below = sections_below(network, recloser)
+    arcs = scene.faults.filter(
+      fault => is_live[fault.section] and (fault.section == recloser or is_below[fault.section])
+    )
+
     has_earth_fault = arcs.any(arc => scene.shunts[arc.section]?.kind == FaultKind.earth)
     if has_earth_fault and risks_lockout(network, scene, recloser) { continue }
-    if arcs.all(arc => arc.persistence is :transient(needed) and needed <= longest) {
-      reclosings.push(Reclosing { recloser, arcs })
-    }
+    if not all_go_out(arcs, scene.longest_dead_times[recloser]) { continue }
+
+    saves_fuses = opens_first and all_go_out(arcs, own.next_dead_time)
+    brings_back = beaten.filter(device => {
+      device == recloser or (saves_fuses and is_below[device] and scene.outlooks[device].is_fuse)
+    })
+
+    if not brings_back.is_empty() { reclosings.push(Reclosing { recloser, arcs, brings_back }) }
   }
 
   reclosings
+}
+
+fn all_go_out(faults: [NumberedFault], dead_time: Duration?) -> Bool {
+  dead_time is some(time)
+    and faults.all(fault => fault.persistence is :transient(needed) and needed <= time)
+}
+
+// Says for each section when a device beyond it first tripped or is due to.
+fn first_trips_beyond(network: Network, outlooks: [Outlook]) -> List<Duration> {
+  require outlooks.size == network.sections.size
+  claim result.size == outlooks.size
+
+  var first_trips = List.filled(outlooks.size, end_of_time)
+  for at, section in reverse network.sections {
+    :section(above) = section.feed else continue
+    first_trips[above] = min(first_trips[above], min(first_trips[at], outlooks[at].trips_at))
+  }
+
+  first_trips
 }
 
 fn risks_lockout(network: Network, scene: Scene, device: Size) -> Bool {
@@ -236,25 +319,6 @@ fn risks_lockout(network: Network, scene: Scene, device: Size) -> Bool {
   }
 
   false
-}
-
-fn live_faults_beyond(
-  network: Network,
-  scene: Scene,
-  is_live: [Bool],
-  device: Int,
-) -> List<NumberedFault> {
-  require is_live.size == network.sections.size == scene.is_closed.size
-  proved require every at, live in is_live {
-    live == has_closed_path(network.sections, scene.is_closed, at)
-  }
-
-  claim has_just_faults_beyond(result, network, scene, device)
-
-  is_below = sections_below(network, device)
-  scene.faults.filter(
-    fault => is_live[fault.section] and (fault.section == device or is_below[fault.section])
-  )
 }
 
 // Opens the timing devices that are nearest the faults, until none is timing. That can take several

@@ -4,12 +4,15 @@ part of breakers
 
 pub type Cause =
   // They're beyond a device that had to clear a fault, or should have, so better grading would have
-  // cut them off too, and not brought them back by reclosing. The fault may have gone since.
+  // cut them off too, and no recloser would have brought them back or saved their fuse. The fault
+  // may have gone since.
   | fault
   // They're beyond a device that was opened by hand.
   | switched_off
   // They'd have a supply, but for devices that tripped too soon. The curves of a recloser's later
   // attempts aren't forecast, so it's counted on even if one of those would have locked it out.
+  // Which device would have acted first is forecast from one instant's currents, so with several
+  // faults, this cause or `fault` may be wrong.
   | too_soon
 
 pub data Cut {
@@ -108,7 +111,7 @@ fn Simulation.spared_sections(self) -> List<Bool> {
 
     if not site.trip_opens() { continue }
     if site.verdict.beaten.is_empty() { has_to_open.add(at) }
-    back = @reclosers_that_would_be_back(at)
+    back = @devices_that_would_be_back(at)
     has_to_open.extend(site.verdict.beaten.filter(below => not back.has(below)))
     closed_since.add_all(back)
     closed_since.extend(site.verdict.already_open.filter(below => @conducts(below)))
@@ -125,30 +128,30 @@ fn Simulation.spared_sections(self) -> List<Bool> {
 }
 
 // Of the devices that this one beat, those that no longer count against their customers.
-fn Simulation.reclosers_that_would_be_back(self, tripped: Int) -> Set<Int> {
+fn Simulation.devices_that_would_be_back(self, tripped: Int) -> Set<Int> {
   require 0 <= tripped < @sites.size
   claim every device: Int { result.has(device) == @would_be_back(tripped, device) }
 
-  var reclosers = Set<Int>()
+  var devices = Set<Int>()
   reclosings = @sites[tripped].verdict.reclosings
   for at, found in reclosings {
     invariant every device: Int {
-      if reclosers.has(device) { @would_be_back(tripped, device) }
+      if devices.has(device) { @would_be_back(tripped, device) }
     }
 
     invariant every done in 0..at {
-      if @would_be_back(tripped, reclosings[done].recloser) {
-        reclosers.has(reclosings[done].recloser)
+      if @is_back_since(@sites[tripped].verdict.instant(), reclosings[done].recloser) {
+        every device in reclosings[done].brings_back { devices.has(device) }
       }
     }
 
     site = @sites[found.recloser]
     if site.conducts() and not site.trip_opens() and found.arcs.all(arc => @has_gone_out(arc)) {
-      reclosers.add(found.recloser)
+      devices.extend(found.brings_back)
     }
   }
 
-  reclosers
+  devices
 }
 
 fn Simulation.has_gone_out(self, fault: NumberedFault) -> Bool {

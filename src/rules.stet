@@ -191,18 +191,22 @@ spec fn Simulation.shows_going_out(self, fault: NumberedFault) -> Bool {
   @network.has(fault.section) and fault_endings(@record, fault.section).get(fault.number) == true
 }
 
-// Whether a device that this one beat would have put out the faults that were live beyond it by
-// reclosing, the record shows that each has gone out by itself, and the device is closed.
+// Whether a recloser would have brought back the customers of a device that this one beat, and is
+// back itself.
 spec fn Simulation.would_be_back(self, tripped: Int, device: Int) -> Bool {
   verdict = @sites.get(tripped)?.verdict else return false
   then = verdict.instant()
-  verdict.beaten.has(device)
-    and would_clear_by_reclosing(@network, then, device)
-    and not @is_open(device)
-    and not @trip_opens(device)
-    and every fault in then.faults {
-      if is_live_beyond(@network, then, device, fault) { @shows_going_out(fault) }
-    }
+  verdict.beaten.has(device) and any recloser in 0..@sites.size {
+    would_bring_back(@network, then, tripped, recloser, device) and @is_back_since(then, recloser)
+  }
+}
+
+// Whether a recloser is closed, and the record shows that each fault which was live beyond it at
+// that instant has gone out by itself.
+spec fn Simulation.is_back_since(self, then: Scene, recloser: Int) -> Bool {
+  not @is_open(recloser) and not @trip_opens(recloser) and every fault in then.faults {
+    if is_live_beyond(@network, then, recloser, fault) { @shows_going_out(fault) }
+  }
 }
 
 spec fn Simulation.would_be_lit_now(self, section: Int) -> Bool {

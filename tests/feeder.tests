@@ -310,3 +310,17 @@ test "a fuse that blew earlier, on another spur, doesn't stop the recloser from 
   simulation.apply_fault(spur, arc(200ms))
   expect causes_at(edit simulation, 2h)[0] == :too_soon
 }
+
+// README.md gives this limit.
+test "only the last hasty trip is looked at, though an earlier one gave the recloser its lead" {
+  attempts = [Attempt { dead_time: 100ms, curve: flat(800, 30ms) }]
+  settings = Recloser { reset_time: 0s, attempts, reclaim_time: 30s }
+  hasty = Device { ..relay(30ms), mechanism: :recloser(settings) }
+  var remembering = recloser(200ms)
+  if edit remembering.mechanism is :recloser(own) { own.reset_time = 1h }
+  others = [remembering, fuse(flat(100, 230ms))]
+
+  var simulation = struck(others + [hasty]), slowed_throughout = struck(others)
+  expect causes_at(edit simulation, 60s) == all_too_soon
+  expect causes_at(edit slowed_throughout, 60s) == [none, none, :fault]
+}
