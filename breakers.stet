@@ -15,7 +15,9 @@ import ./src/grading {
   Scene, Verdict, closed_if_graded, is_live_beyond, judge, lists_reclosings, would_bring_back,
   would_stay_lit,
 }
-import ./src/network { Network, Section, has_closed_path, is_fed_through, is_radial_network }
+import ./src/network {
+  Network, Section, has_closed_path, is_beyond, is_fed_through, is_radial_network,
+}
 import ./src/problem { Problem }
 import ./src/timer { Progress, Time, end_of_time, full_progress }
 

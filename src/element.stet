@@ -22,18 +22,19 @@ pub fn Element.amps_in(self, current: Current) -> Int {
   }
 }
 
-// The least current, and the least earth current, that would open a device in the end.
+// The least current at which each element would open a device in the end.
 pub data Threshold {
   amps: Int? = none,
   earth_amps: Int? = none,
-  // The least earth current at which its sensitive element would.
   sensitive_amps: Int? = none,
   // Up to this current, it's a fuse that's too slow for a sensitive element to wait for.
   slow_fuse_amps: Int = 0,
 }
 
 pub fn Threshold.is_reached_by(self, current: Current) -> Bool {
-  reaches(current.amps, @amps) or reaches(current.earth_amps, @earth_amps)
+  reaches(current.amps, @amps)
+    or reaches(current.earth_amps, @earth_amps)
+    or @is_reached_on_sensitive(current)
 }
 
 pub fn Threshold.is_reached_on_sensitive(self, current: Current) -> Bool {

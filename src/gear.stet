@@ -66,6 +66,7 @@ pub type Gear {
     @timer(element).curve_time
       == @device.time_at(element, @attempts_used, element.amps_in(@current))
   }
+  claim @device.clearing_time >= 0s
   claim @next_trip == first_due(@timers)
   claim @slow_fuse_amps == @device.slow_fuse_amps()
 
@@ -113,16 +114,10 @@ pub fn Gear.threshold(self) -> Threshold {
   claim if @device.clearing_time < end_of_time { result.slow_fuse_amps == @device.slow_fuse_amps() }
 
   if @device.clearing_time == end_of_time { return Threshold {} }
-  sensitive_amps = @tripping_amps(:sensitive)
-  earth_amps = match (@tripping_amps(:earth), sensitive_amps) {
-    (some(earth), some(sensitive)) => min(earth, sensitive)
-    (earth, sensitive) => earth else sensitive
-  }
-
   Threshold {
     amps: @tripping_amps(:phase),
-    earth_amps,
-    sensitive_amps,
+    earth_amps: @tripping_amps(:earth),
+    sensitive_amps: @tripping_amps(:sensitive),
     slow_fuse_amps: @slow_fuse_amps,
   }
 }
@@ -179,9 +174,15 @@ pub fn Gear.outlook(self) -> Outlook {
   claim if @position is :clearing(until) { result.opens_at == until }
   claim if not @position.conducts() { result.opens_at == end_of_time }
   claim every time: Time {
-    if @position is :closed {
-      (result.trips_at <= time) == (@has_run_out(time) and result.opens_at < end_of_time)
+    if @position is :closed and time + @device.clearing_time < end_of_time {
+      (result.trips_at <= time) == @has_run_out(time)
     }
+  }
+
+  claim if result.opens_at == end_of_time {
+    result.trips_at == end_of_time
+  } else {
+    result.trips_at == result.opens_at - @device.clearing_time
   }
 
   opens_at = match @position {

@@ -6,7 +6,8 @@ import ./element { Threshold }
 import ./fault { FaultKind, NumberedFault, Shunt }
 import ./gear { Outlook }
 import ./network {
-  Network, Section, feeding_is_transitive, has_closed_path, is_fed_through, opening_lights_nothing,
+  Network, Section, feeding_is_transitive, has_closed_path, is_beyond, is_fed_through,
+  opening_lights_nothing,
 }
 import ./timer { end_of_time }
 
@@ -21,6 +22,7 @@ pub data Scene {
   longest_dead_times: List<Duration?> = [],
   // Whether its device has a sensitive element, and no other has tripped it or is due to first.
   risks_lockout: List<Bool> = [],
+  // When its device is due to trip and to be open.
   outlooks: List<Outlook> = [],
   // Each fault that's there, and whether it's an arc.
   faults: List<NumberedFault> = [],
@@ -102,45 +104,39 @@ spec fn would_clear_by_reclosing(network: Network, scene: Scene, device: Int) ->
 spec fn might_lock_out(network: Network, scene: Scene, device: Int) -> Bool {
   own = scene.outlooks.get(device) else return false
   is_overtaken = any at, other in scene.outlooks {
-    at != device and is_fed_through(network.sections, device, at) and other.opens_at < own.trips_at
+    is_beyond(network.sections, device, at) and other.opens_at < own.trips_at
   }
 
   scene.risks_lockout[device] or (own.has_sensitive_element and is_overtaken)
 }
 
-// Whether a recloser is due to be open before any device beyond it trips, and its very next dead
-// time would put out every fault that's live beyond it.
-spec fn would_save_fuses(network: Network, scene: Scene, recloser: Int) -> Bool {
-  own = scene.outlooks.get(recloser) else return false
-  opens_first = own.opens_at < end_of_time and every at, other in scene.outlooks {
-    if at != recloser and is_fed_through(network.sections, recloser, at) {
-      own.opens_at < other.trips_at
-    }
-  }
-
-  opens_first and own.next_dead_time is some(dead_time) and every fault in scene.faults {
-    if is_live_beyond(network, scene, recloser, fault) {
-      fault.persistence is :transient(needed) and needed <= dead_time
-    }
+// Whether a device is due to be open strictly before any beyond it has tripped or is due to.
+spec fn is_open_before_any_trip(network: Network, scene: Scene, device: Int) -> Bool {
+  own = scene.outlooks.get(device) else return false
+  own.opens_at < end_of_time and every at, other in scene.outlooks {
+    if is_beyond(network.sections, device, at) { own.opens_at < other.trips_at }
   }
 }
 
-// Whether a recloser beyond a device that tripped would have brought back the customers of one that
-// it beat. That's the recloser itself, or a fuse that it would have saved.
-pub spec fn would_bring_back(
-  network: Network,
-  scene: Scene,
-  tripped: Int,
-  recloser: Int,
-  beaten: Int,
-) -> Bool {
-  saves_it = scene.outlooks.get(beaten)?.is_fuse == true
-    and is_fed_through(network.sections, recloser, beaten)
+// Whether a recloser would open first, and its very next dead time would put out every fault that's
+// live beyond it.
+spec fn would_save_fuses(network: Network, scene: Scene, recloser: Int) -> Bool {
+  is_open_before_any_trip(network, scene, recloser)
+    and scene.outlooks[recloser].next_dead_time is some(dead_time)
+    and every fault in scene.faults {
+      if is_live_beyond(network, scene, recloser, fault) {
+        fault.persistence is :transient(needed) and needed <= dead_time
+      }
+    }
+}
+
+// Whether a recloser would have brought back the customers of a device that should have tripped.
+// That's the recloser itself, or a fuse beyond it that it would have saved.
+pub spec fn would_bring_back(network: Network, scene: Scene, recloser: Int, device: Int) -> Bool {
+  saves_it = scene.outlooks.get(device)?.is_fuse == true
+    and is_fed_through(network.sections, recloser, device)
     and would_save_fuses(network, scene, recloser)
-  recloser != tripped
-    and is_fed_through(network.sections, tripped, recloser)
-    and would_clear_by_reclosing(network, scene, recloser)
-    and (recloser == beaten or saves_it)
+  would_clear_by_reclosing(network, scene, recloser) and (recloser == device or saves_it)
 }
 
 spec fn has_just_faults_beyond(
@@ -158,8 +154,8 @@ spec fn has_just_faults_beyond(
   }
 }
 
-// Whether these are just the reclosers that would bring back the customers of devices in `beaten`,
-// each with just those devices and its own faults.
+// Whether these are just the reclosers beyond `tripped` that would bring back the customers of
+// devices in `beaten`, each with just those devices and its own faults.
 pub spec fn lists_reclosings(
   reclosings: [Reclosing],
   network: Network,
@@ -167,21 +163,29 @@ pub spec fn lists_reclosings(
   tripped: Int,
   beaten: [Int],
 ) -> Bool {
-  has_no_others = every found in reclosings {
-    network.has(found.recloser)
-      and has_just_faults_beyond(found.arcs, network, scene, found.recloser)
-      and every device in found.brings_back {
-        beaten.has(device) and would_bring_back(network, scene, tripped, found.recloser, device)
-      }
-  }
-
+  has_no_others = every found in reclosings { found.is_right(network, scene, tripped, beaten) }
   has_no_others and every device in beaten {
     every recloser in 0..network.sections.size {
-      if would_bring_back(network, scene, tripped, recloser, device) {
+      if is_beyond(network.sections, tripped, recloser)
+          and would_bring_back(network, scene, recloser, device) {
         any found in reclosings { found.recloser == recloser and found.brings_back.has(device) }
       }
     }
   }
+}
+
+spec fn Reclosing.is_right(
+  self,
+  network: Network,
+  scene: Scene,
+  tripped: Int,
+  beaten: [Int],
+) -> Bool {
+  is_beyond(network.sections, tripped, @recloser)
+    and has_just_faults_beyond(@arcs, network, scene, @recloser)
+    and every device in @brings_back {
+      beaten.has(device) and would_bring_back(network, scene, @recloser, device)
+    }
 }
 
 // Whether the verdict tells the truth about a section that's fed through the device that tripped.
@@ -254,38 +258,88 @@ fn find_reclosings(network: Network, scene: Scene, tripped: Int, beaten: [Int]) 
   require every device in beaten { network.has(device) }
   claim lists_reclosings(result, network, scene, tripped, beaten)
 
-  var reclosers = List<Size>()
-  for at, is_below in sections_below(network, tripped) {
-    if is_below and scene.longest_dead_times[at] is not none { reclosers.push(at) }
-  }
-
+  reclosers = reclosers_beyond(network, scene, tripped)
   if reclosers.is_empty() { return [] }
   is_live = network.live_sections(scene.is_closed)
   first_trips = first_trips_beyond(network, scene.outlooks)
   var reclosings = List<Reclosing>()
-  for recloser in reclosers {
-    own = scene.outlooks[recloser]
-    opens_first = own.opens_at < first_trips[recloser]
+  for at, recloser in reclosers {
+    invariant every found in reclosings { found.is_right(network, scene, tripped, beaten) }
+    invariant every done in 0..at {
+      every device in beaten {
+        if would_bring_back(network, scene, reclosers[done], device) {
+          any found in reclosings {
+            found.recloser == reclosers[done] and found.brings_back.has(device)
+          }
+        }
+      }
+    }
+
+    opens_first = scene.outlooks[recloser].opens_at < first_trips[recloser]
     if not (opens_first or beaten.has(recloser)) { continue }
-
-    is_below = sections_below(network, recloser)
-    arcs = scene.faults.filter(
-      fault => is_live[fault.section] and (fault.section == recloser or is_below[fault.section])
-    )
-
-    has_earth_fault = arcs.any(arc => scene.shunts[arc.section]?.kind == FaultKind.earth)
-    if has_earth_fault and risks_lockout(network, scene, recloser) { continue }
-    if not all_go_out(arcs, scene.longest_dead_times[recloser]) { continue }
-
-    saves_fuses = opens_first and all_go_out(arcs, own.next_dead_time)
-    brings_back = beaten.filter(device => {
-      device == recloser or (saves_fuses and is_below[device] and scene.outlooks[device].is_fuse)
-    })
-
-    if not brings_back.is_empty() { reclosings.push(Reclosing { recloser, arcs, brings_back }) }
+    found = reclosing_by(network, scene, is_live, recloser, opens_first, beaten) else continue
+    reclosings.push(found)
   }
 
   reclosings
+}
+
+// The devices beyond this one that have an attempt left.
+fn reclosers_beyond(network: Network, scene: Scene, top: Int) -> List<Size> {
+  require scene.is_closed.size == network.sections.size
+  claim every at in result { is_beyond(network.sections, top, at) }
+  claim every at, longest in scene.longest_dead_times {
+    if is_beyond(network.sections, top, at) and longest is not none { result.has(at) }
+  }
+
+  var reclosers = List<Size>()
+  for at, is_below in sections_below(network, top) {
+    if is_below and scene.longest_dead_times[at] is not none { reclosers.push(at) }
+  }
+
+  reclosers
+}
+
+// Returns none if this recloser would bring back the customers of no device in `beaten`.
+fn reclosing_by(
+  network: Network,
+  scene: Scene,
+  is_live: [Bool],
+  recloser: Size,
+  opens_first: Bool,
+  beaten: [Int],
+) -> Reclosing? {
+  require is_live.size == network.sections.size == scene.is_closed.size, recloser < is_live.size
+  require every device in beaten { network.has(device) }
+  proved require opens_first == is_open_before_any_trip(network, scene, recloser)
+  proved require every at, live in is_live {
+    live == has_closed_path(network.sections, scene.is_closed, at)
+  }
+
+  claim if result is some(found) {
+    found.recloser == recloser and has_just_faults_beyond(found.arcs, network, scene, recloser)
+  }
+
+  claim every device: Int {
+    (result is some(found) and found.brings_back.has(device))
+      == (beaten.has(device) and would_bring_back(network, scene, recloser, device))
+  }
+
+  is_below = sections_below(network, recloser)
+  arcs = scene.faults.filter(
+    fault => is_live[fault.section] and (fault.section == recloser or is_below[fault.section])
+  )
+
+  has_earth_fault = arcs.any(arc => scene.shunts[arc.section]?.kind == FaultKind.earth)
+  if has_earth_fault and risks_lockout(network, scene, recloser) { return none }
+  if not all_go_out(arcs, scene.longest_dead_times[recloser]) { return none }
+
+  saves_fuses = opens_first and all_go_out(arcs, scene.outlooks[recloser].next_dead_time)
+  brings_back = beaten.filter(device => {
+    device == recloser or (saves_fuses and is_below[device] and scene.outlooks[device].is_fuse)
+  })
+
+  if brings_back.is_empty() { none } else { Reclosing { recloser, arcs, brings_back } }
 }
 
 fn all_go_out(faults: [NumberedFault], dead_time: Duration?) -> Bool {
@@ -297,11 +351,38 @@ fn all_go_out(faults: [NumberedFault], dead_time: Duration?) -> Bool {
 fn first_trips_beyond(network: Network, outlooks: [Outlook]) -> List<Duration> {
   require outlooks.size == network.sections.size
   claim result.size == outlooks.size
+  claim every top, first in result {
+    is_a_trip_beyond(network.sections, outlooks, top, first) and every at, outlook in outlooks {
+      if is_beyond(network.sections, top, at) { first <= outlook.trips_at }
+    }
+  }
 
   var first_trips = List.filled(outlooks.size, end_of_time)
   for at, section in reverse network.sections {
+    // No trip is lost on the way up, and none is made up.
+    invariant passes_trips_up(network.sections, outlooks, first_trips, at)
+    invariant every top, first in first_trips {
+      is_a_trip_beyond(network.sections, outlooks, top, first)
+    }
+
     :section(above) = section.feed else continue
+    prove every below in 0..outlooks.size {
+      if is_fed_through(network.sections, at, below) {
+        is_fed_through(network.sections, above, below)
+      }
+    } by {
+      feeding_is_transitive(network.sections, above, at, below)
+    }
+
     first_trips[above] = min(first_trips[above], min(first_trips[at], outlooks[at].trips_at))
+  }
+
+  prove every top, first in first_trips {
+    every at, outlook in outlooks {
+      if is_beyond(network.sections, top, at) { first <= outlook.trips_at }
+    }
+  } by {
+    trips_reach_the_top(network.sections, outlooks, first_trips, top)
   }
 
   first_trips
@@ -361,10 +442,17 @@ spec fn counts_as_timing(network: Network, scene: Scene, currents: [Current], de
   if not 0 <= device < currents.size or currents.size != scene.thresholds.size { return false }
   threshold = scene.thresholds[device]
   threshold.is_reached_by(currents[device])
-    and not (threshold.is_slow_fuse_at(currents[device]) and any above in 0..device {
-      is_fed_through(network.sections, above, device)
-        and scene.thresholds[above].is_reached_on_sensitive(currents[above])
-    })
+    and not (threshold.is_slow_fuse_at(currents[device])
+      and network.sections.get(device)?.feed is some(:section(above))
+      and is_watched(network, scene, currents, above))
+}
+
+// Whether a sensitive element is timing on this section, or upstream of it.
+spec fn is_watched(network: Network, scene: Scene, currents: [Current], at: Int) -> Bool {
+  currents.size == scene.thresholds.size and any above, current in currents {
+    is_fed_through(network.sections, above, at)
+      and scene.thresholds[above].is_reached_on_sensitive(current)
+  }
 }
 
 fn timing_devices(network: Network, scene: Scene, currents: [Current]) -> List<Bool> {
@@ -374,19 +462,29 @@ fn timing_devices(network: Network, scene: Scene, currents: [Current]) -> List<B
     is_timing == counts_as_timing(network, scene, currents, at)
   }
 
-  // Whether a sensitive element is timing on each section, or upstream of it.
-  var is_watched = List<Bool>(), is_timing = List<Bool>()
+  // A fuse is only passed over for a device that does count.
+  claim result.has(true)
+    or every at, current in currents { not scene.thresholds[at].is_reached_by(current) }
+
+  var watched = List<Bool>(), timing = List<Bool>()
   for at, section in network.sections {
+    invariant timing.has(true) or every done in 0..at {
+      not watched[done] and not scene.thresholds[done].is_reached_by(currents[done])
+    }
+
+    invariant every done, is_set in watched { is_set == is_watched(network, scene, currents, done) }
+    invariant every done, is_set in timing {
+      is_set == counts_as_timing(network, scene, currents, done)
+    }
+
     (threshold, current) = (scene.thresholds[at], currents[at])
-    is_watched_above = section.feed is :section(above) and is_watched[above]
-    is_watched.push(is_watched_above or threshold.is_reached_on_sensitive(current))
-    is_timing.push(
-      threshold.is_reached_by(current)
-        and not (is_watched_above and threshold.is_slow_fuse_at(current))
-    )
+    is_watched_above = section.feed is :section(above) and watched[above]
+    is_excused = is_watched_above and threshold.is_slow_fuse_at(current)
+    watched.push(is_watched_above or threshold.is_reached_on_sensitive(current))
+    timing.push(threshold.is_reached_by(current) and not is_excused)
   }
 
-  is_timing
+  timing
 }
 
 // Flags the sections that are fed through `top`, apart from itself.
@@ -508,6 +606,47 @@ proof fn flags_reach_the_top(
   claim every at in 0..sections.size {
     if at != top and is_fed_through(sections, top, at) and (is_flagged[at] or has_flag_below[at]) {
       has_flag_below[top]
+    }
+  }
+}
+
+// Whether a device beyond `top` trips at this time, unless the time is "never".
+spec fn is_a_trip_beyond(
+  sections: [Section],
+  outlooks: [Outlook],
+  top: Int,
+  time: Duration,
+) -> Bool {
+  time == end_of_time
+    or any at, outlook in outlooks { is_beyond(sections, top, at) and outlook.trips_at == time }
+}
+
+// Whether each section from `first` on has passed its earliest trip to the one that feeds it.
+spec fn passes_trips_up(
+  sections: [Section],
+  outlooks: [Outlook],
+  first_trips: [Duration],
+  first: Int,
+) -> Bool {
+  outlooks.size == sections.size
+    and first_trips.size == sections.size
+    and every at, section in sections {
+      if at >= first and section.feed is :section(above) and 0 <= above < at {
+        first_trips[above] <= min(first_trips[at], outlooks[at].trips_at)
+      }
+    }
+}
+
+proof fn trips_reach_the_top(
+  sections: [Section],
+  outlooks: [Outlook],
+  first_trips: [Duration],
+  top: Int,
+) {
+  require passes_trips_up(sections, outlooks, first_trips, 0)
+  claim every at in 0..sections.size {
+    if is_beyond(sections, top, at) {
+      first_trips[top] <= min(first_trips[at], outlooks[at].trips_at)
     }
   }
 }

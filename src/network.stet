@@ -100,6 +100,11 @@ pub spec fn is_fed_through(sections: [Section], top: Int, at: Int) -> Bool {
   sections[at].feed is :section(above) and 0 <= above < at and is_fed_through(sections, top, above)
 }
 
+// Whether this section is fed through `top`, and isn't `top` itself.
+pub spec fn is_beyond(sections: [Section], top: Int, at: Int) -> Bool {
+  at != top and is_fed_through(sections, top, at)
+}
+
 // Says for each section whether it has a supply.
 pub fn Network.live_sections(self, is_closed: [Bool]) -> List<Bool> {
   require is_closed.size == @sections.size

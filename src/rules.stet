@@ -191,13 +191,15 @@ spec fn Simulation.shows_going_out(self, fault: NumberedFault) -> Bool {
   @network.has(fault.section) and fault_endings(@record, fault.section).get(fault.number) == true
 }
 
-// Whether a recloser would have brought back the customers of a device that this one beat, and is
-// back itself.
+// Whether a recloser beyond this device would have brought back the customers of one that it beat,
+// and is back itself.
 spec fn Simulation.would_be_back(self, tripped: Int, device: Int) -> Bool {
   verdict = @sites.get(tripped)?.verdict else return false
   then = verdict.instant()
   verdict.beaten.has(device) and any recloser in 0..@sites.size {
-    would_bring_back(@network, then, tripped, recloser, device) and @is_back_since(then, recloser)
+    is_beyond(@network.sections, tripped, recloser)
+      and would_bring_back(@network, then, recloser, device)
+      and @is_back_since(then, recloser)
   }
 }
 
