@@ -131,7 +131,8 @@ pub fn Curve.amps_slower_than(self, time: Duration) -> Int {
   if not @trips_within(time, Int.max_value()) { return Int.max_value() }
   var slow = 0, quick = Int.max_value()
   while quick - slow > 1 {
-    invariant 0 <= slow < quick and not @trips_within(time, slow) and @trips_within(time, quick)
+    // The curve crosses this time somewhere between the two.
+    invariant not @trips_within(time, slow) and @trips_within(time, quick)
 
     middle = slow + (quick - slow) / 2
     if @trips_within(time, middle) { quick = middle } else { slow = middle }

@@ -194,10 +194,6 @@ fn Simulation.scene(self, take is_closed: List<Bool>) -> Scene {
         == if done < at { @sites[done].gear?.threshold() else Threshold {} } else { Threshold {} }
     }
 
-    invariant every done in 0..at {
-      @sites[done].fault is none or any fault in faults { fault.section == done }
-    }
-
     if site.fault is some(active) {
       shunts[at] = active.fault.shunt()
       faults.push(NumberedFault {

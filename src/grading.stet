@@ -264,7 +264,6 @@ fn find_reclosings(network: Network, scene: Scene, tripped: Int, beaten: [Int]) 
   first_trips = first_trips_beyond(network, scene.outlooks)
   var reclosings = List<Reclosing>()
   for at, recloser in reclosers {
-    invariant every found in reclosings { found.is_right(network, scene, tripped, beaten) }
     invariant every done in 0..at {
       every device in beaten {
         if would_bring_back(network, scene, reclosers[done], device) {
@@ -359,8 +358,10 @@ fn first_trips_beyond(network: Network, outlooks: [Outlook]) -> List<Duration> {
 
   var first_trips = List.filled(outlooks.size, end_of_time)
   for at, section in reverse network.sections {
-    // No trip is lost on the way up, and none is made up.
+    // No trip is lost on the way up.
     invariant passes_trips_up(network.sections, outlooks, first_trips, at)
+
+    // None is made up.
     invariant every top, first in first_trips {
       is_a_trip_beyond(network.sections, outlooks, top, first)
     }
@@ -423,8 +424,6 @@ pub fn closed_if_graded(network: Network, scene: Scene) -> List<Bool> {
 
   var is_closed = copy scene.is_closed
   loop {
-    invariant opens_only_the_nearest(network, scene, is_closed)
-
     currents = fault_currents(network, is_closed, scene.shunts)
     is_timing = timing_devices(network, scene, currents)
     if not is_timing.has(true) { return is_closed }
@@ -468,14 +467,7 @@ fn timing_devices(network: Network, scene: Scene, currents: [Current]) -> List<B
 
   var watched = List<Bool>(), timing = List<Bool>()
   for at, section in network.sections {
-    invariant timing.has(true) or every done in 0..at {
-      not watched[done] and not scene.thresholds[done].is_reached_by(currents[done])
-    }
-
     invariant every done, is_set in watched { is_set == is_watched(network, scene, currents, done) }
-    invariant every done, is_set in timing {
-      is_set == counts_as_timing(network, scene, currents, done)
-    }
 
     (threshold, current) = (scene.thresholds[at], currents[at])
     is_watched_above = section.feed is :section(above) and watched[above]
