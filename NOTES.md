@@ -1,7 +1,9 @@
 # Notes
 
 ## Open questions
-1. Should a block that comes just after a hasty trip clear that trip of blame? Suppose that a recloser would have tripped for an arc, and is blocked during what would have been its dead time. It would really have locked out. The ticket doesn't say, and a trip is judged on its own instant, so for now its customers are cut off too soon once the arc is out.
+1. In rule 5, how much counts as "just the hasty devices slowed"? A saved fuse is forecast from the hasty trip's instant, as the ticket says, so for now the rule is read in these two ways.
+   - They're slowed from that trip on. If a hasty recloser's earlier trips left the recloser below it partly timed, or on a quicker curve, then slowing it from the start might have let the fuse blow.
+   - They include any device above the saving recloser that would have tripped too soon in their place, though it never had the chance.
 
 ## Rules that must always hold
 1. A device trips only when one element has satisfied its own curve, on its own current, counting the heat or timing that it remembers.
@@ -37,7 +39,7 @@
 - A trip is too soon if its section would have stayed live, had the timing devices nearest the faults opened first. A device counts as timing if any of its elements would open it in the end. Backing up a device that can't see the fault isn't too soon. Nor is backing up one that will never open, because its clearing time, or its curve's time at that current, is `end_of_time`.
 - A fuse doesn't count as timing while its curve gives more than 60 s at its current, and a sensitive element upstream of it counts as timing. That goes by the curve, however hot the fuse is, and is decided again each time that the forecast opens a device. Otherwise a backup should wait for any device that would open in the end, however slowly.
 - A fuse-saving trip is too soon, though a recloser's fast curve is meant to beat the fuse. Its healthy customers are reported that way, with `will_reclose`.
-- A trip is judged on the network and the faults as they are at that instant. The verdict stands while the device stays open. A later fault doesn't change it, even one on the customer's own section, though it counts for the customers who are judged on the faults as they are now (below).
+- A trip is judged on the network and the faults as they are at that instant, so a later block or unblock changes nothing. The verdict stands while the device stays open. A later fault doesn't change it, even one on the customer's own section, though it counts for the customers who are judged on the faults as they are now (below).
 - A customer isn't counted as cut off too soon if they're also beyond a device that had to trip (even if it's still opening), should have tripped, or was opened by hand.
 - A recloser that a hasty device should have waited for stops counting against the customers beyond it while all of these hold. A relay never stops counting, since it doesn't come back by itself.
   - Every fault that was live beyond it at the hasty trip was an arc, and has since gone out by itself. Repairing one doesn't count, and nor does a later arc in its place.
@@ -56,6 +58,7 @@
 - A recloser may be closed by hand during its dead time, which uses no attempt. One whose next dead time would never end locks out instead.
 - Every recloser starts unblocked, and only unblocking ends a block. Either request is accepted in any position, even while it's opening. A blocked recloser times, trips, reclaims and is worked by hand like any other.
 - A recloser that's blocked when it opens after a trip locks out, whatever attempts it has left, and its count stays as it was.
+- A block holds only its own recloser. One upstream that trips first still closes again, onto the crew.
 - Blocking a recloser in its dead time locks it out at once, and the record has the block and then the lockout. Unblocking closes nothing, and doesn't bring that dead time back.
 - Blocking a recloser that's blocked is refused, and so is unblocking one that isn't. A section with a fuse, a relay or no device is refused as having no recloser. A recloser with no attempts can still be blocked.
 - Dead shorts share current as if each had the same tiny resistance.

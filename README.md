@@ -74,11 +74,13 @@ int main(void) {
 - Impedances and a fault's resistance are `int64_t`. An earth return may be negative so long as neither part of Z0 is, and a source's Z0 isn't zero. Any other negative one is refused. Volts and a curve's amps are unsigned, so C wraps a negative one into a very large one.
 - A `picked_up`, `dropped_out` or `tripped` event names its `element`, and has that element's `amps` or `progress`.
 - A blocked recloser locks out when it opens after a trip, or at once if it was in a dead time. The record has `blocked` and `unblocked` events, and a device's reading has `is_blocked`. One that was blocked at a hasty trip upstream wouldn't have brought its customers back, so they aren't reported as cut off too soon.
+- **A recloser upstream can still close onto the crew.** A block holds only its own recloser. If one nearer the source trips first, it makes the line live again after its dead time, so block each one on the way to the source.
 - A bad setting or request comes back as a `breakers_Problem`, which `breakers_Problem_message` puts into words. But a value that's outside its type aborts the program: an unknown `kind`, or a time beyond ±`breakers_end_of_time`. So use that constant for "never", and not `INT64_MAX`.
 - Free lists, messages and the simulation with `breakers_drop_…`. The result of `events` is only borrowed, until the simulation next changes.
 - **Blame doesn't forecast the curves of a recloser's later attempts.** Whether a recloser would have brought its customers back goes by its curves at the hasty trip, and the dead times that it had left. Suppose that its earth element was due first, the arc needs its second dead time, and its sensitive element would beat the first attempt's slower earth curve. It would really have locked out, but its customers are reported as cut off too soon once the arc is out.
+- **With several faults, blame can be wrong either way.** Whether a recloser would have saved a fuse, and whether it would have tripped before a sensitive lockout, are forecasts from one instant's currents.
 - A lesson may never settle, since reclosers with short reclaim times can keep one another trying (NOTES.md). So put a time limit on a loop over `next_event_at`.
-- Each event takes time in proportion to the network's size, and judging a trip can take that long again for each fault. Ten faults at once on 10,000 sections play out in about 0.1 s, and a hundred on 100,000 in about 14 s. While there's an earth fault, it takes two to three times as long. A hasty trip also keeps a list of the arcs beyond each recloser that it beat, and `outages` reads those while the verdict stands.
+- Each event takes time in proportion to the network's size, and judging a trip can take that long again for each fault, and for each recloser that would open before anything beyond it trips. Ten faults at once on 10,000 sections play out in about 0.1 s, and a hundred on 100,000 in about 14 s. While there's an earth fault, it takes two to three times as long. A hasty trip also keeps a list of the arcs beyond each recloser that would have brought customers back, and `outages` reads those while the verdict stands.
 
 ## What's proved
 - **A device trips only when one element has satisfied its own curve, on its own current.** For each trip in the record, what that element remembered, plus the time since, comes to at least what its curve gives for its current. That's the earth current for an earth or sensitive element. A recloser is on the curves for the attempts that it has used. When a current changes, an element that was timing carries over what it had earned: no more, and at most a billionth of its curve less. The first element to run out makes the trip, and a tie goes to sensitive, then earth. `advance` leaves no device untripped once any of its elements has run out.
@@ -110,19 +112,20 @@ int main(void) {
 
 The proofs take the currents, and the time that a curve gives for one, as the library works them out. They cover calls that return.
 
-**The limits of the forecast.** It isn't proved that a customer who's reported as cut off too soon would really have had a supply with better grading. The forecast leaves out these, and REVIEWS.md has examples:
-- how the currents would have changed as other devices cleared other faults
+**The limits of the forecast.** It isn't proved that a customer who's reported as cut off too soon would really have had a supply with better grading, or with the hasty devices slowed. The forecast leaves out these, and REVIEWS.md has examples of the last two:
+- how the currents would have changed as devices cleared other faults. Whether a recloser would have saved a fuse, or tripped before its sensitive element, goes by one instant's currents
+- what a hasty recloser's earlier trips had done to the devices beyond it. Only its last trip is judged
 - what a recloser would have met on closing again, such as a fault that it can't see, or a sensitive trip on a later attempt
 - a block or a new fault that came after the hasty trip.
 
-It can err the other way too. With several faults, or an unblock just after the hasty trip, a customer whom a recloser would have brought back may be reported as dark for `fault`.
+It can err the other way too. With several faults, or an unblock just after the hasty trip, a customer whom a recloser would have brought back may be reported as dark for `fault`. So is one beyond a relay that a recloser would have outrun, or beyond a fuse that only a later dead time would have saved.
 
 **The header disagrees.** A release's breakers.h puts the eight claims that begin `every method` or `every pub method` under "stated in the Stet source, and not proved". One is that a blown fuse stays blown. Stet proves those for each method in turn, and the header doesn't credit that to the type. `stet prove breakers.stet --list-claims` shows each one's verdict for each method, and `stet release` builds nothing if any fails.
 
 ## What's only tested
 - Fault currents of both kinds, alone and mixed, against mesh analysis, with sources of different voltages, sections of no impedance, and negative earth returns down to a Z0 of zero.
 - That a lesson with no earth fault plays the same way whatever its earth settings, by playing lessons with and without them.
-- That a lesson in which nothing is blocked plays as it did before there were blocks, by the model's lessons that have none. That a blocked recloser times and reclaims like any other, by the model's lessons that have blocks.
+- That a lesson in which nothing is blocked plays as it did before there were blocks, by the model's lessons that have none and the demo's first five. That a blocked recloser times and reclaims like any other, by the model's lessons that have blocks.
 - Reading a time off a curve, the currents at which that's "never", how fast a device cools or unwinds, and that the IEC formula's times fit for usual pickups and multipliers.
 - That each device is given the right current at the right time, that each verdict starts from what was live at that instant, the lengths of clearing, dead and reclaim times, which currents hold a reclaim off, each element's pickups and dropouts, and when an arc goes out. Generated lessons are compared with a model that counts every microsecond, on the order, time and values of every event, and on every reading and outage.
 - That a verdict stands until its device next trips, which of `fault` and `switched_off` is given when both apply, and `will_reclose`.

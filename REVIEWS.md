@@ -61,3 +61,6 @@ These go on from the list above, on the same network. Each follows a rule or a l
 11. **Changing a fault in one instant restarts the relays.** A section holds one fault, so an earth fault that spreads to three phases needs a repair and then a new fault. With the recloser's first curve at 400 ms, do that on section 1 at 390 ms. The recloser drops out for no time at all, forgets 97.5% of its curve, and trips at 790 ms instead of 400 ms. Moving a three-phase fault from section 1 to 2 at 390 ms depends on the order of the two calls. If the new fault comes first, the recloser trips and customer 1 is `too_soon`. If the repair does, only the fuse blows.
 12. **A block doesn't keep a recloser upstream from closing onto the crew.** Make section 0's device a recloser, with 800 A, 30 ms, and one attempt after 1 s on 800 A, 1 s. Block section 1's recloser, and put a permanent fault on section 1. The upstream one trips first, and makes the crew's line live again at 1.08 s. Real ones would too, and the trip is recorded as too soon, but README.md's section on calling the library doesn't warn of it.
 13. **Many faults along one feeder take far longer than on a random tree.** Put dead shorts on fused spurs along one trunk. On 10,000 sections, 100 take 2 s and 300 take 17 s, or 42 s if they're to earth. A thousand to earth on 2,000 sections take 66 s. That's within README.md's bound, and unlikely in a lesson.
+
+## Since then
+Both bugs are fixed. The owner changed the rules behind questions 8, 9 and 10, and README.md has the warning for question 12. The other questions are settled, and those answers stay as they are.

@@ -270,6 +270,9 @@ export fn Simulation.replace_fuse(edit self, section: Int) fails Problem {
 
 // Blocks a recloser, so that it locks out when it next opens after a trip, whatever attempts it has
 // left. If it's waiting to try again, it locks out at once. It can still be worked by hand.
+//
+// A recloser upstream can still trip first, and close onto the crew. Block each one on the way to
+// the source.
 export fn Simulation.block_recloser(edit self, section: Int) fails Problem {
   spec was_waiting = (old self).position_at(section) is some(:waiting(_))
   claim succeeds == (@has_recloser(section) and not (old self).is_blocked(section))

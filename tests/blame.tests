@@ -322,7 +322,7 @@ fn expect_blame_as_graded(seed: Int, blocks_some: Bool) {
   strike.expect_blame(devices, strike.played(graded_devices))
 }
 
-test "after one fault, those cut off too soon are the dark ones that grading or slowing leaves lit" {
+test "after one fault, those cut off too soon are the dark ones that grading or slowing lights" {
   expect_blame_as_graded(each(0..5000), blocks_some: false)
 }
 

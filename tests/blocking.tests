@@ -189,6 +189,20 @@ test "a blocked recloser's fuse-saving trip is too soon, and it won't try again"
   expect outages(simulation) == [(feeder, :too_soon, false), (spur, :fault, false)]
 }
 
+// README.md warns of this.
+test "a recloser upstream still closes onto the crew, unless it's blocked too" {
+  is_blocked_too = each(false, true)
+  upstream = Device { ..recloser([1s]), section: busbar, curve: flat(800, 30ms) }
+  var simulation = Simulation.new(sections, [upstream, recloser()], [feeder])
+  simulation.block_recloser(feeder)
+  if is_blocked_too { simulation.block_recloser(busbar) }
+  simulation.apply_fault(feeder, dead_short)
+  play_to(edit simulation, 1080ms - 1us)
+  expect not simulation.reading(feeder).is_live
+  play_to(edit simulation, 1080ms)
+  expect simulation.reading(feeder).is_live == not is_blocked_too
+}
+
 test "a blocked recloser is opened and closed by hand, and stays blocked" {
   var simulation = lesson()
   simulation.open_device(feeder)
@@ -268,7 +282,7 @@ test "one that was unblocked by then would have, though it's blocked in the blac
   expect outages(simulation) == all_too_soon
 }
 
-// This is the open question in NOTES.md.
+// A trip is judged on its own instant.
 test "only the hasty trip is looked at, though a block just after it would have meant a lockout" {
   (incomer_time, dark) = each((1s, dead_feeder), (30ms, all_too_soon))
   var simulation = lesson(incomer_time)
