@@ -5,8 +5,10 @@ import ./device { Attempt, Device, Fuse, Recloser, Relay }
 import ./fault { Fault, Shunt }
 import ./network { Impedance, Section }
 
-// Takes this long at any current from 100 A up.
-pub fn definite(time: Duration) -> Curve { :points([Point { amps: 100, time }]) }
+// Takes this long at any current from these amps up.
+pub fn flat(amps: u32, time: Duration) -> Curve { :points([Point { amps, time }]) }
+
+pub fn definite(time: Duration) -> Curve { flat(100, time) }
 
 pub fn fuse(section: Int, time: Duration) -> Device {
   Device {
@@ -40,6 +42,14 @@ pub fn recloser(
   }
 }
 
+pub fn resistance(milliohms: Int) -> Impedance {
+  Impedance { resistance_milliohms: milliohms, reactance_milliohms: 0 }
+}
+
+pub fn reactance(milliohms: Int) -> Impedance {
+  Impedance { resistance_milliohms: 0, reactance_milliohms: milliohms }
+}
+
 // source -- busbar -+- feeder -+- spur
 //                   |          +- tail
 //                   +- neighbor
@@ -49,7 +59,7 @@ pub const spur = 2
 pub const tail = 3
 pub const neighbor = 4
 
-const one_ohm = Impedance { resistance_milliohms: 1000, reactance_milliohms: 0 }
+const one_ohm = resistance(1000)
 
 pub const substation: List<Section> = [
   Section { feed: :source_volts(11_000), impedance: one_ohm },
@@ -67,6 +77,14 @@ pub const dead_short = Fault { resistance_milliohms: 0 }
 // A flashover that goes out once it has been dead for this long.
 pub fn arc(dead_time: Duration) -> Fault {
   Fault { ..dead_short, persistence: :transient(dead_time) }
+}
+
+pub fn earth_fault(ohms: Int = 0) -> Fault {
+  Fault { resistance_milliohms: ohms * 1000, kind: :earth }
+}
+
+pub fn earth_arc(dead_time: Duration, ohms: Int = 0) -> Fault {
+  Fault { ..earth_fault(ohms), persistence: :transient(dead_time) }
 }
 
 pub fn three_phase(milliohms: Int) -> Shunt { Shunt { kind: :three_phase, milliohms } }

@@ -1,91 +1,25 @@
-// Lessons on one solidly earthed feeder, with customer N on section N.
-//
-// source -[relay]- busbar -[recloser]- feeder -[fuse]- spur
+// Lessons on one solidly earthed feeder.
 
-import ../breakers { Cause, Simulation }
-import ../src/curve { Curve, Point }
-import ../src/device { Attempt, Device, Fuse, Mechanism, Recloser, Relay }
-import ../src/fault { Fault }
-import ../src/network { Impedance, Section }
-import ../src/problem { Problem }
-import ../src/samples { arc, busbar, dead_short, feeder, spur }
-import ../src/timer { end_of_time }
-
-fn reactance(milliohms: Int) -> Impedance {
-  Impedance { resistance_milliohms: 0, reactance_milliohms: milliohms }
+import /breakers { Cause, Simulation }
+import /src/curve { Point }
+import /src/device { Device }
+import /src/fault { Fault }
+import /src/network { Impedance, Section }
+import /src/problem { Problem }
+import /src/samples {
+  arc, busbar, dead_short, earth_arc, earth_fault, feeder, flat, reactance, resistance, spur,
 }
-
-fn resistance(milliohms: Int) -> Impedance {
-  Impedance { resistance_milliohms: milliohms, reactance_milliohms: 0 }
-}
-
-const sections: List<Section> = [
-  Section { feed: :source_volts(11_000), impedance: reactance(1000) },
-  Section { feed: :section(busbar), impedance: reactance(1000) },
-  Section { feed: :section(feeder), impedance: reactance(2000) },
-]
-
-fn flat(amps: u32, time: Duration) -> Curve { :points([Point { amps, time }]) }
-
-fn fitted(section: Int, mechanism: Mechanism, curve: Curve) -> Device {
-  Device { section, mechanism, curve, clearing_time: 50ms }
-}
-
-fn relay(time: Duration = 1s, sensitive_curve: Curve? = none) -> Device {
-  fitted(busbar, :relay(Relay { reset_time: 0s, sensitive_curve }), flat(800, time))
-}
-
-fn recloser(time: Duration = 100ms, sensitive_curve: Curve? = none) -> Device {
-  attempts = [1s, 5s].map(dead_time => Attempt { dead_time, curve: flat(400, 400ms) })
-  settings = Recloser { reset_time: 0s, attempts, reclaim_time: 30s, sensitive_curve }
-  fitted(feeder, :recloser(settings), flat(400, time))
-}
-
-fn fuse(curve: Curve = flat(100, 200ms)) -> Device {
-  fitted(spur, :fuse(Fuse { cooling_time: 0s }), curve)
-}
-
-// Each of `changes` takes the place of the usual device on its section.
-fn lesson(changes: [Device] = [], network: [Section] = sections) -> Simulation {
-  var devices = [relay(), recloser(), fuse()]
-  for device in changes { devices[device.section] = device }
-  Simulation.new(network, devices, [busbar, feeder, spur])
-}
-
-fn earth_fault(ohms: Int = 0) -> Fault { Fault { resistance_milliohms: ohms * 1000, kind: :earth } }
-
-fn play_to(edit simulation: Simulation, time: Duration) {
-  simulation.advance(time - simulation.clock())
-}
-
-fn trips(simulation: Simulation) -> List<(Duration, Int)> {
-  simulation.events()
-    .filter(event => event.what is :tripped(_))
-    .map(event => (event.at, event.section))
-}
-
-// Each device that tripped too soon, with one that it should have waited for.
-fn hasty_trips(simulation: Simulation) -> List<(Int, Int)> {
-  simulation.events().filter_map(event => {
-    :too_soon(below) = event.what else return none
-    (event.section, below)
-  })
-}
-
-// Plays on to this time, and returns each customer's cause, or none if they're lit.
-fn causes_at(edit simulation: Simulation, time: Duration) -> List<Cause?> {
-  play_to(edit simulation, time)
-  var causes = List<Cause?>.filled(sections.size, none)
-  for outage in simulation.outages() { causes[outage.customer] = outage.cut.cause }
-  causes
-}
+import /src/timer { end_of_time }
+import ./kit/line
+import ./kit/play { causes_at, hasty_trips, play_to, start, trips }
+import ./kit/settings { attempts, stuck, timed, with_attempts, with_reset_time, with_sensitive }
 
 // ## Negative impedances
 
 fn lesson_with(section: Int, impedance: Impedance, earth_return: Impedance) -> Simulation {
-  var network = copy sections
+  var network = copy line.sections
   network[section] = Section { ..network[section], impedance, earth_return }
-  lesson(network: network)
+  start(network, line.devices)
 }
 
 test "a source whose Z0 is below its Z1 feeds more into an earth fault than a three-phase one" {
@@ -96,7 +30,7 @@ test "a source whose Z0 is below its Z1 feeds more into an earth fault than a th
   expect simulation.reading(feeder).amps == amps
   expect simulation.reading(feeder).earth_amps == if fault.kind is :earth { amps } else { 0 }
   play_to(edit simulation, 1s)
-  expect trips(simulation) == [(100ms, feeder)]
+  expect trips(simulation) == [(100ms, feeder, :phase)]
 }
 
 test "any section's earth return may be negative, and a line's Z0 may be zero" {
@@ -117,10 +51,10 @@ test "a negative Z0 or Z1 is refused, and so is a source with no Z0" {
 }
 
 test "a fault with a negative resistance is refused, and changes nothing" {
-  var simulation = lesson()
+  var simulation = line.lesson()
   fault = Fault { ..each(dead_short, earth_fault()), resistance_milliohms: -1 }
   expect simulation.apply_fault(spur, fault) fails :negative_fault_resistance(2)
-  expect simulation == lesson()
+  expect simulation == line.lesson()
 }
 
 test "each of those refusals says why" {
@@ -135,11 +69,9 @@ test "each of those refusals says why" {
 // ## Curves whose time is "never"
 
 test "a recloser that remembers its trip stays closed on a curve of never" {
-  attempt = Attempt { dead_time: 1s, curve: flat(400, end_of_time) }
-  settings = Recloser { reset_time: each(end_of_time, 10s), attempts: [attempt], reclaim_time: 30s }
-  var simulation =
-    lesson([relay(end_of_time), Device { ..recloser(), mechanism: :recloser(settings) }])
-  simulation.apply_fault(feeder, dead_short)
+  remembering = with_reset_time(line.recloser, each(end_of_time, 10s))
+  recloser = with_attempts(remembering, attempts([1s], flat(400, end_of_time)))
+  var simulation = line.struck(feeder, dead_short, [timed(line.incomer, end_of_time), recloser])
   play_to(edit simulation, 1150ms)
   last = simulation.events().last() else panic("it has reclosed")
   expect last.at == 1150ms and last.section == feeder and last.what is :picked_up(_)
@@ -147,7 +79,7 @@ test "a recloser that remembers its trip stays closed on a curve of never" {
   expect reclosed.device is some(device) and device.position is :closed and device.progress > 0
 
   play_to(edit simulation, each(1h, end_of_time - 1us))
-  expect trips(simulation) == [(100ms, feeder)]
+  expect trips(simulation) == [(100ms, feeder, :phase)]
   expect simulation.reading(feeder) == reclosed
   expect simulation.dark_customers() == [] and simulation.next_event_at() is none
 }
@@ -155,42 +87,46 @@ test "a recloser that remembers its trip stays closed on a curve of never" {
 // ## Fuses that are too slow to wait for
 
 // It takes 45 minutes at 21 A.
-fn slow_fuse() -> Device {
-  fuse(:points([Point { amps: 20, time: 1h }, Point { amps: 100, time: 200ms }]))
+const slow_fuse = Device {
+  ..line.fuse,
+  curve: :points([Point { amps: 20, time: 1h }, Point { amps: 100, time: 200ms }]),
 }
+
+const sensitive_recloser = with_sensitive(line.recloser, flat(5, 5s))
 
 // The spur has a conductor on the ground, and the recloser has a sensitive element.
 fn fallen_conductor(changes: [Device]) -> Simulation {
-  var simulation = lesson([recloser(sensitive_curve: flat(5, 5s))] + changes)
-  simulation.apply_fault(spur, earth_fault(300))
+  var simulation = line.struck(spur, earth_fault(300), [sensitive_recloser] + changes)
   expect simulation.reading(spur).amps == 21
   simulation
 }
 
 test "a sensitive trip needn't wait for a fuse that takes more than a minute" {
-  var simulation = fallen_conductor([each(slow_fuse(), fuse(flat(20, 60s + 1us)))])
-  expect causes_at(edit simulation, 5050ms) == [none, :fault, :fault]
+  var simulation =
+    fallen_conductor([each(slow_fuse, Device { ..line.fuse, curve: flat(20, 60s + 1us) })])
+  expect causes_at(edit simulation, 5050ms) == line.dead_feeder
   expect simulation.reading(feeder).device?.position == :locked_out
-  expect trips(simulation) == [(5s, feeder)] and hasty_trips(simulation) == []
+  expect trips(simulation) == [(5s, feeder, :sensitive)] and hasty_trips(simulation) == []
 }
 
 test "it should wait for one that takes just a minute" {
-  var simulation = fallen_conductor([fuse(flat(20, 60s))])
+  var simulation = fallen_conductor([Device { ..line.fuse, curve: flat(20, 60s) }])
   expect causes_at(edit simulation, 5050ms) == [none, :too_soon, :fault]
   expect hasty_trips(simulation) == [(feeder, spur)]
 }
 
 test "a sensitive relay upstream is too soon for the recloser, and not for the slow fuse" {
-  var simulation = fallen_conductor([slow_fuse(), relay(sensitive_curve: flat(5, 3s))])
+  var simulation = fallen_conductor([slow_fuse, with_sensitive(line.incomer, flat(5, 3s))])
   expect causes_at(edit simulation, 60s) == [:too_soon, :fault, :fault]
-  expect trips(simulation) == [(3s, busbar)] and hasty_trips(simulation) == [(busbar, feeder)]
+  expect trips(simulation) == [(3s, busbar, :sensitive)]
+    and hasty_trips(simulation) == [(busbar, feeder)]
 }
 
 test "a backup still waits for the slow fuse if no sensitive element would open anything" {
-  stuck = Device { ..recloser(sensitive_curve: flat(5, 5s)), clearing_time: end_of_time }
-  blind = recloser(sensitive_curve: each(flat(22, 5s), flat(5, end_of_time)))
-  backup = Device { ..relay(), curve: flat(5, 3s) }
-  var simulation = fallen_conductor([slow_fuse(), each(stuck, blind, recloser()), backup])
+  blind = with_sensitive(line.recloser, each(flat(22, 5s), flat(5, end_of_time)))
+  backup = Device { ..line.incomer, curve: flat(5, 3s) }
+  var simulation =
+    fallen_conductor([slow_fuse, each(stuck(sensitive_recloser), blind, line.recloser), backup])
   expect causes_at(edit simulation, 60s) == [:too_soon, :too_soon, :fault]
   expect hasty_trips(simulation) == [(busbar, spur)]
 }
@@ -199,8 +135,7 @@ test "a backup still waits for the slow fuse if no sensitive element would open 
 
 // The feeder has an earth arc that only the sensitive element sees, and the spur has an arc too.
 fn two_arcs(changes: [Device]) -> Simulation {
-  var simulation = lesson(changes)
-  simulation.apply_fault(feeder, Fault { ..earth_fault(200), persistence: :transient(200ms) })
+  var simulation = line.struck(feeder, earth_arc(200ms, ohms: 200), changes)
   simulation.apply_fault(spur, arc(200ms))
   simulation
 }
@@ -208,119 +143,120 @@ fn two_arcs(changes: [Device]) -> Simulation {
 test "a recloser isn't due to trip first if the fuse would have blown by then" {
   // The fuse would blow at 250 ms.
   (time, cause) = each((400ms, Cause.fault), (250ms + 1us, Cause.fault), (250ms, Cause.too_soon))
-  sensitive = recloser(time, sensitive_curve: flat(5, 5s))
-  var hasty = two_arcs([relay(30ms), sensitive]), slowed = two_arcs([sensitive])
+  sensitive = timed(sensitive_recloser, time)
+  var hasty = two_arcs([timed(line.incomer, 30ms), sensitive]), slowed = two_arcs([sensitive])
   expect causes_at(edit hasty, 60s) == [:too_soon, cause, :fault]
   expect causes_at(edit slowed, 60s)[feeder] == if cause is :fault { cause } else { none }
 }
 
 test "a fuse that has melted counts for that, and one that would never clear doesn't" {
-  stuck = Device { ..fuse(), clearing_time: each(end_of_time, end_of_time - 1us) }
-  (changed, cause) = each((fuse(), Cause.fault), (stuck, Cause.too_soon))
-  var simulation = two_arcs([relay(210ms), recloser(400ms, sensitive_curve: flat(5, 5s)), changed])
+  never_clears = Device { ..line.fuse, clearing_time: each(end_of_time, end_of_time - 1us) }
+  (changed, cause) = each((line.fuse, Cause.fault), (never_clears, Cause.too_soon))
+  var simulation = two_arcs([timed(line.incomer, 210ms), timed(sensitive_recloser, 400ms), changed])
   expect causes_at(edit simulation, 60s)[feeder] == cause
 }
 
 test "a recloser that had already tripped is still judged by the element that tripped it" {
-  slow_to_open = Device { ..recloser(220ms, sensitive_curve: flat(5, 5s)), clearing_time: 100ms }
-  var simulation = two_arcs([relay(230ms), slow_to_open])
+  slow_to_open = Device { ..timed(sensitive_recloser, 220ms), clearing_time: 100ms }
+  var simulation = two_arcs([timed(line.incomer, 230ms), slow_to_open])
   expect causes_at(edit simulation, 60s) == [:too_soon, :too_soon, :fault]
 }
 
 // ## Fuses that the recloser would have saved
 
-const spur_at_fault: List<Cause?> = [:too_soon, :too_soon, :fault]
-const all_too_soon: List<Cause?> = [:too_soon, :too_soon, :too_soon]
-
-fn struck(changes: [Device], fault: Fault = arc(200ms)) -> Simulation {
-  var simulation = lesson(changes)
-  simulation.apply_fault(spur, fault)
-  simulation
-}
-
 test "a customer whose fuse was saved is cut off too soon, once the recloser has closed again" {
-  var simulation = struck([relay(120ms)])
-  expect causes_at(edit simulation, 349ms) == spur_at_fault and simulation.reading(spur).has_fault
-  expect causes_at(edit simulation, 350ms) == spur_at_fault
+  var simulation = line.struck(spur, arc(200ms), [timed(line.incomer, 120ms)])
+  expect causes_at(edit simulation, 349ms) == line.spur_at_fault
+    and simulation.reading(spur).has_fault
+  expect causes_at(edit simulation, 350ms) == line.spur_at_fault
   expect not simulation.reading(spur).has_fault
-  expect causes_at(edit simulation, 1150ms - 1us) == spur_at_fault
-  expect causes_at(edit simulation, each(1150ms, 1h)) == all_too_soon
-  expect trips(simulation) == [(100ms, feeder), (120ms, busbar)]
+  expect causes_at(edit simulation, 1150ms - 1us) == line.spur_at_fault
+  expect causes_at(edit simulation, each(1150ms, 1h)) == line.all_too_soon
+  expect trips(simulation) == [(100ms, feeder, :phase), (120ms, busbar, :phase)]
   expect hasty_trips(simulation) == [(feeder, spur), (busbar, spur)]
 }
 
 test "so is one whose fuse would have been saved, once the arc is out" {
-  var simulation = struck([relay(30ms)])
-  expect causes_at(edit simulation, 280ms - 1us) == spur_at_fault
-  expect causes_at(edit simulation, 280ms) == all_too_soon
-  expect trips(simulation) == [(30ms, busbar)] and hasty_trips(simulation) == [(busbar, spur)]
+  var simulation = line.struck(spur, arc(200ms), [timed(line.incomer, 30ms)])
+  expect causes_at(edit simulation, 280ms - 1us) == line.spur_at_fault
+  expect causes_at(edit simulation, 280ms) == line.all_too_soon
+  expect trips(simulation) == [(30ms, busbar, :phase)]
+    and hasty_trips(simulation) == [(busbar, spur)]
 
   // They're judged on the faults as they are now.
   simulation.apply_fault(spur, dead_short)
-  expect causes_at(edit simulation, 1s) == spur_at_fault
+  expect causes_at(edit simulation, 1s) == line.spur_at_fault
   simulation.repair_fault(spur)
-  expect causes_at(edit simulation, 1s) == all_too_soon
+  expect causes_at(edit simulation, 1s) == line.all_too_soon
 }
 
 test "the recloser has to be due to be open strictly before the fuse would melt" {
-  (time, causes) = each((150ms, spur_at_fault), (150ms + 1us, all_too_soon))
-  var simulation = struck([relay(30ms), fuse(flat(100, time))])
+  (time, causes) = each((150ms, line.spur_at_fault), (150ms + 1us, line.all_too_soon))
+  var simulation =
+    line.struck(spur, arc(200ms), [timed(line.incomer, 30ms), timed(line.fuse, time)])
   expect causes_at(edit simulation, 60s) == causes
 }
 
 test "its very next dead time has to put the fault out" {
   (fault, causes) = each(
-    (arc(1s), all_too_soon),
-    (arc(1s + 1us), spur_at_fault),
-    (arc(2s), spur_at_fault),
-    (dead_short, spur_at_fault),
+    (arc(1s), line.all_too_soon),
+    (arc(1s + 1us), line.spur_at_fault),
+    (arc(2s), line.spur_at_fault),
+    (dead_short, line.spur_at_fault),
   )
 
-  var simulation = struck([relay(30ms)], fault)
+  var simulation = line.struck(spur, fault, [timed(line.incomer, 30ms)])
   expect causes_at(edit simulation, 60s) == causes
 }
 
 test "a recloser that was blocked, stuck or bound for a sensitive trip saves no fuse" {
-  var blocked = lesson([relay(30ms)])
+  var blocked = line.lesson([timed(line.incomer, 30ms)])
   blocked.block_recloser(feeder)
   blocked.apply_fault(spur, arc(200ms))
-  stuck = struck([relay(30ms), Device { ..recloser(), clearing_time: end_of_time }])
-  earth_arc = Fault { ..arc(200ms), kind: :earth }
-  sensitive = struck([relay(30ms), recloser(sensitive_curve: flat(5, 100ms))], earth_arc)
-  var simulation = each(blocked, stuck, sensitive)
-  expect causes_at(edit simulation, 60s) == spur_at_fault
+  never_opens = line.struck(spur, arc(200ms), [timed(line.incomer, 30ms), stuck(line.recloser)])
+  sensitive = line.struck(spur, earth_arc(200ms), [
+    timed(line.incomer, 30ms),
+    with_sensitive(line.recloser, flat(5, 100ms)),
+  ])
+  var simulation = each(blocked, never_opens, sensitive)
+  expect causes_at(edit simulation, 60s) == line.spur_at_fault
 }
 
 test "a recloser doesn't save a relay, or a fuse from an arc that was repaired" {
-  var behind_relay = struck([relay(30ms), Device { ..relay(200ms), section: spur }])
-  expect causes_at(edit behind_relay, 60s) == spur_at_fault
+  var behind_relay = line.struck(spur, arc(200ms), [
+    timed(line.incomer, 30ms),
+    Device { ..timed(line.incomer, 200ms), section: spur },
+  ])
+  expect causes_at(edit behind_relay, 60s) == line.spur_at_fault
 
-  var repaired = struck([relay(30ms)])
+  var repaired = line.struck(spur, arc(200ms), [timed(line.incomer, 30ms)])
   play_to(edit repaired, 200ms)
   repaired.repair_fault(spur)
-  expect causes_at(edit repaired, 60s) == spur_at_fault
+  expect causes_at(edit repaired, 60s) == line.spur_at_fault
 }
 
 test "a fuse that blew earlier, on another spur, doesn't stop the recloser from saving this one" {
-  other = Device { ..fuse(flat(100, 10ms)), section: 3 }
-  network = sections + [sections[spur]]
-  var simulation = Simulation.new(network, [relay(80ms), recloser(), fuse(), other], [spur])
+  other = Device { ..timed(line.fuse, 10ms), section: 3 }
+  network = line.sections + [line.sections[spur]]
+  var simulation = start(network, line.devices + [timed(line.incomer, 80ms), other])
   simulation.apply_fault(other.section, dead_short)
   play_to(edit simulation, 1h)
   simulation.apply_fault(spur, arc(200ms))
-  expect causes_at(edit simulation, 2h)[0] == :too_soon
+  expect causes_at(edit simulation, 2h)[spur] == :too_soon
 }
 
 // README.md gives this limit.
 test "only the last hasty trip is looked at, though an earlier one gave the recloser its lead" {
-  attempts = [Attempt { dead_time: 100ms, curve: flat(800, 30ms) }]
-  settings = Recloser { reset_time: 0s, attempts, reclaim_time: 30s }
-  hasty = Device { ..relay(30ms), mechanism: :recloser(settings) }
-  var remembering = recloser(200ms)
-  if edit remembering.mechanism is :recloser(own) { own.reset_time = 1h }
-  others = [remembering, fuse(flat(100, 230ms))]
+  hasty = with_attempts(
+    Device { ..line.recloser, section: busbar, curve: flat(800, 30ms) },
+    attempts([100ms], flat(800, 30ms)),
+  )
 
-  var simulation = struck(others + [hasty]), slowed_throughout = struck(others)
-  expect causes_at(edit simulation, 60s) == all_too_soon
+  remembering = with_reset_time(timed(line.recloser, 200ms), 1h)
+  others = [remembering, timed(line.fuse, 230ms)]
+
+  var simulation = line.struck(spur, arc(200ms), others + [hasty])
+  var slowed_throughout = line.struck(spur, arc(200ms), others)
+  expect causes_at(edit simulation, 60s) == line.all_too_soon
   expect causes_at(edit slowed_throughout, 60s) == [none, none, :fault]
 }
