@@ -17,6 +17,16 @@ pub fn timed(device: Device, time: Duration) -> Device {
 // It trips, but never opens.
 pub fn stuck(device: Device) -> Device { Device { ..device, clearing_time: end_of_time } }
 
+pub fn with_earth(take device: Device, curve: Curve?) -> Device {
+  match edit device.mechanism {
+    :fuse(_) => panic("a fuse has no earth element")
+    :relay(relay) => relay.earth_curve = curve
+    :recloser(recloser) => recloser.earth_curve = curve
+  }
+
+  device
+}
+
 pub fn with_sensitive(take device: Device, curve: Curve?) -> Device {
   match edit device.mechanism {
     :fuse(_) => panic("a fuse has no sensitive element")
