@@ -1,9 +1,9 @@
-// Small devices and networks for tests, with round numbers that can be checked by hand.
+// Small devices and faults for tests, with round numbers that can be checked by hand.
 
 import ./curve { Curve, Point }
 import ./device { Attempt, Device, Fuse, Recloser, Relay }
 import ./fault { Fault, Shunt }
-import ./network { Impedance, Section }
+import ./network { Impedance }
 
 // Takes this long at any current from these amps up.
 pub fn flat(amps: u32, time: Duration) -> Curve { :points([Point { amps, time }]) }
@@ -50,27 +50,10 @@ pub fn reactance(milliohms: Int) -> Impedance {
   Impedance { resistance_milliohms: 0, reactance_milliohms: milliohms }
 }
 
-// source -- busbar -+- feeder -+- spur
-//                   |          +- tail
-//                   +- neighbor
+// The first three sections of each network in tests/kit/.
 pub const busbar = 0
 pub const feeder = 1
 pub const spur = 2
-pub const tail = 3
-pub const neighbor = 4
-
-const one_ohm = resistance(1000)
-
-pub const substation: List<Section> = [
-  Section { feed: :source_volts(11_000), impedance: one_ohm },
-  Section { feed: :section(busbar), impedance: one_ohm },
-  Section { feed: :section(feeder), impedance: one_ohm },
-  Section { feed: :section(feeder), impedance: one_ohm },
-  Section { feed: :section(busbar), impedance: one_ohm },
-]
-
-// Each section has one customer, with the same number.
-pub const customers = [busbar, feeder, spur, tail, neighbor]
 
 pub const dead_short = Fault { resistance_milliohms: 0 }
 

@@ -7,15 +7,16 @@ import /src/element { Element }
 import /src/event { Dropout, Event }
 import /src/samples { arc, busbar, dead_short, earth_arc, earth_fault, feeder, flat, spur }
 import /src/timer { Progress, Time, end_of_time, full_progress }
-import ./kit/earthed { town }
+import ./kit/earthed
 import ./kit/play {
   awaiting_reclose, causes_at, device_on, hasty_trips, operations, play_to, trips,
 }
+import ./kit/rural { town }
 import ./kit/settings { fitted, timed, with_attempts, with_earth, with_reset_time, with_sensitive }
 
 // Each section's current and earth current.
 fn currents(simulation: Simulation) -> List<(Int, Int)> {
-  List.filled_by(earthed.sections.size, at => {
+  List.filled_by(rural.sections.size, at => {
     reading = simulation.reading(at)
     (reading.amps, reading.earth_amps)
   })
@@ -176,7 +177,7 @@ test "only the sensitive element sees a fallen conductor, and it locks the reclo
   expect pickups(simulation) == [(feeder, :sensitive, 12)]
   play_to(edit simulation, 1s)
   expect device_on(simulation, feeder).sensitive_progress == 20 * percent
-  expect causes_at(edit simulation, 10s) == earthed.dead_feeder
+  expect causes_at(edit simulation, 10s) == rural.dead_feeder
   expect awaiting_reclose(simulation) == []
   expect device_on(simulation, feeder).attempts_used == 0
 
@@ -252,7 +253,7 @@ test "an earth element and a sensitive one may have IEC curves" {
   )
 
   var simulation =
-    Simulation.new(earthed.sections, [fitted(feeder, :relay(relay), flat(400, 1s))], [])
+    Simulation.new(rural.sections, [fitted(feeder, :relay(relay), flat(400, 1s))], [])
   simulation.apply_fault(spur, earth_fault())
   play_to(edit simulation, 1h)
   expect trips(simulation) == [(1500ms, feeder, element)]
@@ -274,20 +275,20 @@ const hasty_incomer = with_sensitive(earthed.incomer, flat(5, 30ms))
 
 test "a recloser whose earth element was due first would have brought its customers back" {
   var simulation = earthed.struck(feeder, earth_arc(200ms), [hasty_incomer])
-  expect causes_at(edit simulation, 279ms) == earthed.feeder_at_fault
-  expect causes_at(edit simulation, 280ms) == earthed.all_too_soon
+  expect causes_at(edit simulation, 279ms) == rural.feeder_at_fault
+  expect causes_at(edit simulation, 280ms) == rural.all_too_soon
   expect operations(simulation) == [(30ms, busbar, :too_soon(feeder)), (80ms, busbar, :locked_out)]
   expect simulation.events().last() == Event { at: 280ms, section: feeder, what: :fault_went_out }
 }
 
 test "one that only its sensitive element would have tripped brings nobody back" {
   var simulation = earthed.struck(feeder, earth_arc(200ms, ohms: 500), [hasty_incomer])
-  expect causes_at(edit simulation, 60s) == earthed.feeder_at_fault
+  expect causes_at(edit simulation, 60s) == rural.feeder_at_fault
   expect not simulation.reading(feeder).has_fault
 }
 
 test "nor does one whose sensitive element would have won, if only in a tie" {
-  (time, causes) = each((100ms, earthed.feeder_at_fault), (100ms + 1us, earthed.all_too_soon))
+  (time, causes) = each((100ms, rural.feeder_at_fault), (100ms + 1us, rural.all_too_soon))
   var simulation = earthed.struck(feeder, earth_arc(200ms), [
     hasty_incomer,
     with_sensitive(earthed.recloser, flat(5, time)),
@@ -297,7 +298,7 @@ test "nor does one whose sensitive element would have won, if only in a tie" {
 
 test "one that had already tripped is judged by the element that tripped it" {
   // Both elements have run out by the hasty trip.
-  (time, causes) = each((90ms, earthed.feeder_at_fault), (110ms, earthed.all_too_soon))
+  (time, causes) = each((90ms, rural.feeder_at_fault), (110ms, rural.all_too_soon))
   changes = [
     with_sensitive(earthed.incomer, flat(5, 120ms)),
     with_sensitive(earthed.recloser, flat(5, time)),
@@ -340,16 +341,16 @@ test "a sensitive trip that's under way brings nobody back, even if its earth fa
   ]
 
   simulation.close_device(feeder)
-  expect causes_at(edit simulation, 60s) == earthed.feeder_at_fault
+  expect causes_at(edit simulation, 60s) == rural.feeder_at_fault
 }
 
 // Later attempts' curves aren't forecast. README.md gives this limit.
 test "only the hasty trip is looked at, though a later attempt would have ended in a lockout" {
   quick = with_sensitive(earthed.recloser, flat(5, 120ms))
   var graded = earthed.struck(feeder, earth_arc(3s), [quick])
-  expect causes_at(edit graded, 60s) == earthed.dead_feeder
+  expect causes_at(edit graded, 60s) == rural.dead_feeder
   expect trips(graded) == [(100ms, feeder, :earth), (1270ms, feeder, :sensitive)]
 
   var hasty = earthed.struck(feeder, earth_arc(3s), [hasty_incomer, quick])
-  expect causes_at(edit hasty, 60s) == earthed.all_too_soon
+  expect causes_at(edit hasty, 60s) == rural.all_too_soon
 }

@@ -1,25 +1,13 @@
-// A well-graded substation with a 20-ohm earthing resistor, and earth protection.
-//
-// source -[incomer]- busbar -+-[recloser]- feeder -[fuse]- spur
-//                            +-[relay]---- town
+// The rural substation, well graded and with earth protection.
 
 import /breakers { Simulation }
 import /src/device { Attempt, Device, Recloser, Relay }
 import /src/fault { Fault }
-import /src/network { Section }
-import /src/samples { busbar, feeder, flat, reactance, resistance, spur }
+import /src/samples { feeder, flat }
 import ./line
-import ./play { Causes, start }
+import ./play { start }
+import ./rural { sections, town }
 import ./settings { fitted, with_earth }
-
-pub const town = 3
-
-pub const sections: List<Section> = [
-  Section { ..line.sections[busbar], earth_return: resistance(20_000) },
-  Section { ..line.sections[feeder], earth_return: reactance(1000) },
-  Section { ..line.sections[spur], earth_return: reactance(2000) },
-  Section { feed: :section(busbar), impedance: reactance(1000), earth_return: reactance(1000) },
-]
 
 pub const incomer = with_earth(line.incomer, flat(100, 1s))
 
@@ -49,10 +37,3 @@ pub fn struck(section: Int, fault: Fault, changes: [Device] = []) -> Simulation 
   simulation.apply_fault(section, fault)
   simulation
 }
-
-// The recloser has opened for a fault, and the incomer hasn't.
-pub const dead_feeder: Causes = [none, :fault, :fault, none]
-
-// The incomer has tripped too soon.
-pub const feeder_at_fault: Causes = [:too_soon, :fault, :fault, :too_soon]
-pub const all_too_soon: Causes = [:too_soon, :too_soon, :too_soon, :too_soon]
