@@ -1,10 +1,9 @@
 import ./src/curve { Curve, Point }
 import ./src/device { Attempt, Fuse, Recloser }
 import ./src/event { Dropout }
-import ./src/samples { arc, busbar, dead_short, feeder, flat, fuse, recloser, relay, spur }
-import ./tests/kit/play { causes, causes_at, hasty_trips, operations, start }
+import ./src/samples { arc, busbar, dead_short, feeder, fuse, recloser, relay, spur }
+import ./tests/kit/play { operations, start }
 import ./tests/kit/rural { town }
-import ./tests/kit/settings { stuck, timed }
 import ./tests/kit/substation { everyone, lesson, neighbor, played, tail }
 
 test "a well-graded fuse darkens only its own spur" {
@@ -273,351 +272,6 @@ test "an operation that makes no sense is refused" {
   expect simulation.open_device(tail) fails :no_device(3)
   expect simulation.close_device(feeder) fails :already_closed(1)
   expect simulation.replace_fuse(each(feeder, spur)) fails :no_blown_fuse(_)
-}
-
-// ## Trips that come too soon
-
-fn large_fuse(section: Int, pickup: u32) -> Device {
-  Device { ..fuse(section, 1s), curve: :points([Point { amps: pickup, time: 1s }]) }
-}
-
-test "a trip is too soon for the device nearest the fault" {
-  simulation = played([relay(busbar, 20ms), relay(feeder, 40ms), fuse(spur, 100ms)])
-  expect hasty_trips(simulation) == [(busbar, spur), (feeder, spur)]
-}
-
-test "a trip is too soon if the fuse has melted but not yet cleared" {
-  simulation = played([relay(feeder, each(100ms, 105ms, 110ms)), fuse(spur, 100ms)])
-  expect hasty_trips(simulation) == [(feeder, spur)]
-}
-
-test "the nearest device is never too soon, whatever lies beside or beyond the fault" {
-  var simulation = lesson([relay(feeder, 20ms), fuse(spur, 100ms), fuse(neighbor, 100ms)])
-  simulation.apply_fault(each(feeder, tail), dead_short)
-  simulation.advance(1h)
-  expect operations(simulation) == [(70ms, feeder, :locked_out)] and hasty_trips(simulation) == []
-}
-
-test "backing up a fuse that's too large to see the fault isn't too soon" {
-  (pickup, count) = each((2117, 1), (2118, 0))
-  expect hasty_trips(played([relay(feeder, 20ms), large_fuse(spur, u32(pickup))])).size == count
-}
-
-test "nor is backing up a breaker that's stuck, or a relay that never trips" {
-  simulation =
-    played([relay(busbar, 900ms), each(stuck(relay(feeder, 100ms)), relay(feeder, end_of_time))])
-  expect operations(simulation) == [(950ms, busbar, :locked_out)]
-  expect hasty_trips(simulation) == []
-  expect causes(simulation) == [:fault, :fault, :fault, :fault, :fault]
-}
-
-test "a recloser is waited for only if the curve that it's on now sees the fault" {
-  // The first fault draws 2,117 A and uses the recloser's attempt. The second draws 1,058 A.
-  (first, later, count) = each((2000, 1000, 1), (1000, 2000, 0))
-  attempt = Attempt { dead_time: 1s, curve: large_fuse(spur, u32(later)).curve }
-  settings = Recloser { reset_time: 0s, attempts: [attempt], reclaim_time: 1h }
-  below = Device {
-    ..relay(spur, 1s),
-    mechanism: :recloser(settings),
-    curve: :points([Point { amps: u32(first), time: 100ms }]),
-  }
-
-  var simulation = lesson([relay(feeder, 500ms), below])
-  simulation.apply_fault(spur, arc(0s))
-  simulation.advance(5s)
-  simulation.apply_fault(spur, Fault { resistance_milliohms: 3000 })
-  simulation.advance(5s)
-  expect operations(simulation).last() == (5550ms, feeder, :locked_out)
-  expect hasty_trips(simulation).size == count
-}
-
-test "a device that has a fault of its own to clear isn't too soon" {
-  (resistance_milliohms, count) = each((0, 0), (100_000, 1))  // The second draws 62 A.
-  var simulation = lesson([relay(feeder, 20ms), fuse(spur, 100ms)])
-  simulation.apply_fault(spur, dead_short)
-  simulation.apply_fault(tail, Fault { resistance_milliohms })
-  simulation.advance(1h)
-  expect hasty_trips(simulation).size == count
-}
-
-test "a fuse that would see its fault once another had cleared is waited for too" {
-  // Each fault draws 1,270 A beside the other, and 2,117 A alone.
-  var simulation = lesson([relay(feeder, 20ms), fuse(spur, 100ms), large_fuse(tail, 2000)])
-  simulation.apply_fault(spur, dead_short)
-  simulation.apply_fault(tail, dead_short)
-  simulation.advance(1h)
-  expect hasty_trips(simulation) == [(feeder, spur), (feeder, tail)]
-}
-
-test "a device isn't too soon if a short on another branch is hiding a fault of its own" {
-  // The tail's fault draws 103 A alone, and about half of that beside the neighbor's.
-  var simulation = lesson([relay(feeder, 20ms), fuse(spur, 100ms), fuse(neighbor, 100ms)])
-  simulation.apply_fault(spur, dead_short)
-  simulation.apply_fault(neighbor, dead_short)
-  simulation.apply_fault(tail, Fault { resistance_milliohms: 58_500 })
-  simulation.advance(1h)
-  expect operations(simulation)[0] == (70ms, feeder, :locked_out) and hasty_trips(simulation) == []
-}
-
-// ## Outages
-
-test "in a blackout, all but the faulted spur were cut off too soon" {
-  simulation = played([relay(busbar, 20ms), relay(feeder, each(40ms, 500ms)), fuse(spur, 100ms)])
-  expect causes(simulation) == [:too_soon, :too_soon, :fault, :too_soon, :too_soon]
-}
-
-test "a hasty incomer isn't blamed for a feeder that had to trip" {
-  simulation = played([relay(busbar, 520ms), relay(feeder, 500ms)])
-  expect simulation.outages().map(outage => (outage.cut.device, outage.cut.cause)) == [
-    (busbar, :too_soon),
-    (feeder, :fault),
-    (feeder, :fault),
-    (feeder, :fault),
-    (busbar, :too_soon),
-  ]
-}
-
-test "nor is a hasty device blamed for customers who are switched off" {
-  var simulation =
-    played([relay(feeder, 20ms), fuse(spur, 100ms), fuse(tail, 1s), relay(busbar, 1s)])
-  simulation.open_device(tail)
-  expect causes(simulation) == [none, :too_soon, :fault, :switched_off, none]
-  simulation.open_device(busbar)
-  expect simulation.outages().all(outage => outage.cut.cause is :switched_off)
-}
-
-test "of a device that had to trip and one that's switched off, the nearer gives the cause" {
-  var simulation = played([relay(busbar, 1s), relay(feeder, 20ms), fuse(tail, 1s)])
-  simulation.open_device(busbar)
-  simulation.open_device(tail)
-  expect causes(simulation) == [:switched_off, :fault, :fault, :switched_off, :switched_off]
-}
-
-test "a fuse-saving trip is too soon, but the recloser will try again" {
-  var simulation = lesson([recloser(feeder, [50ms, 1s]), fuse(spur, 150ms), relay(busbar, 9s)])
-  simulation.apply_fault(spur, dead_short)
-  simulation.advance(500ms)
-  expect simulation.outages()[0].cut == Cut { device: feeder, cause: :too_soon, will_reclose: true }
-  simulation.open_device(busbar)
-  expect simulation.outages().all(outage => not outage.cut.will_reclose)
-}
-
-test "a recloser whose dead time never ends doesn't promise to try again" {
-  simulation = played([recloser(feeder, [50ms, 50ms], dead_time: end_of_time)])
-  expect simulation.outages()[0].cut == Cut { device: feeder, cause: :fault, will_reclose: false }
-  expect operations(simulation) == [(100ms, feeder, :locked_out)]
-}
-
-test "a verdict stands though a fault strikes the customer's own section afterward" {
-  var simulation = played([relay(busbar, 20ms), fuse(spur, 100ms), fuse(neighbor, 100ms)])
-  simulation.apply_fault(neighbor, dead_short)
-  expect causes(simulation)[neighbor] == :too_soon
-}
-
-test "those beyond the recloser that should have tripped are too soon once its arc has gone out" {
-  simulation = played([relay(busbar, 80ms), recloser(feeder, [50ms, 50ms])], arc(100ms))
-  expect not simulation.reading(spur).has_fault
-  expect simulation.outages()[feeder].cut
-    == Cut { device: busbar, cause: :too_soon, will_reclose: false }
-}
-
-test "each trip is judged afresh" {
-  var simulation = played([relay(feeder, 20ms), fuse(spur, 100ms)], arc(0s))
-  simulation.close_device(feeder)
-  expect simulation.outages() == []
-  simulation.apply_fault(tail, dead_short)
-  simulation.advance(1s)
-  expect causes(simulation) == [none, :fault, :fault, :fault, none]
-}
-
-// The tail's recloser opens for its own fault, and the incomer trips too soon for the neighbor's
-// during its dead time.
-fn reclosed_in_a_blackout(fault: Fault) -> Simulation {
-  var simulation = lesson([relay(busbar, 80ms), recloser(tail, [5ms, 5ms]), fuse(neighbor, 1s)])
-  simulation.apply_fault(tail, fault)
-  simulation.advance(100ms)
-  simulation.apply_fault(neighbor, dead_short)
-  simulation.advance(1h)
-  expect operations(simulation) == [
-    (55ms, tail, :opened),
-    (180ms, busbar, :too_soon(neighbor)),
-    (230ms, busbar, :locked_out),
-    (1055ms, tail, :reclosed(1)),
-  ]
-  simulation
-}
-
-test "closing onto a dead line doesn't pass the blame for a fault to a hasty incomer" {
-  expect causes(reclosed_in_a_blackout(dead_short))[tail] == :fault
-}
-
-test "but once that fault has gone, only the hasty incomer keeps its customers dark" {
-  expect causes(reclosed_in_a_blackout(arc(100ms)))[tail] == :too_soon
-}
-
-test "nor is a hasty incomer blamed for a fault that was switched off when it tripped" {
-  var simulation =
-    lesson([relay(busbar, 80ms), relay(feeder, 1s), fuse(spur, 1s), fuse(neighbor, 1s)])
-  simulation.open_device(feeder)
-  simulation.apply_fault(spur, dead_short)
-  simulation.apply_fault(neighbor, dead_short)
-
-  // The incomer opens at 130 ms, so the feeder closes either just before that or on a dead line.
-  simulation.advance(each(129ms, 1h))
-  simulation.close_device(feeder)
-  simulation.advance(1h)
-  expect causes(simulation) == [:too_soon, :too_soon, :fault, :too_soon, :fault]
-}
-
-test "nor a hasty feeder for customers whose incomer has had to trip, and is still opening" {
-  var simulation = played([relay(busbar, 1s), relay(feeder, 20ms), fuse(spur, 100ms)])
-  simulation.apply_fault(busbar, dead_short)
-  simulation.advance(1s - 1us)
-  expect causes(simulation) == [none, :too_soon, :fault, :too_soon, none]
-  simulation.advance(1us)
-  expect causes(simulation) == [none, :fault, :fault, :fault, none]
-}
-
-// ## Breakers that never open
-
-test "a stuck breaker that once tripped doesn't hide its customers in a later blackout" {
-  var simulation = rural.struck(town, dead_short, [stuck(timed(rural.town_relay, 50ms))])
-  expect causes_at(edit simulation, 1s) == [:fault, :fault, :fault, :fault]
-  simulation.repair_fault(town)
-  simulation.close_device(busbar)
-  simulation.apply_fault(feeder, dead_short)
-  expect causes_at(edit simulation, 2s) == [:too_soon, :fault, :fault, :too_soon]
-}
-
-test "nor does one that tripped too soon hide those beyond the device that it beat" {
-  // The second would run past the end of the clock, so it never opens either.
-  clearing_time = each(end_of_time, end_of_time - 1us)
-  var simulation =
-    rural.struck(spur, dead_short, [Device { ..rural.recloser(time: 50ms), clearing_time }])
-  expect causes_at(edit simulation, 1s) == [:too_soon, :too_soon, :fault, :too_soon]
-  expect hasty_trips(simulation) == [(feeder, spur), (busbar, spur)]
-  simulation.repair_fault(spur)
-  simulation.close_device(busbar)
-  simulation.apply_fault(town, dead_short)
-  expect causes_at(edit simulation, 2s) == [:too_soon, :too_soon, :too_soon, :fault]
-}
-
-// ## Arcs that the recloser would have cleared
-
-test "once the arc is out, the recloser's customers are judged on the faults as they are now" {
-  var simulation = rural.struck(feeder, arc(200ms))
-  expect causes_at(edit simulation, 349ms) == rural.feeder_at_fault
-  expect causes_at(edit simulation, 350ms) == rural.all_too_soon
-  expect causes_at(edit simulation, 1s) == rural.all_too_soon
-  simulation.apply_fault(spur, dead_short)
-  expect causes_at(edit simulation, 1s) == rural.spur_at_fault
-  expect simulation.outages().all(outage => outage.cut.device == busbar)
-  expect operations(simulation)
-    == [(100ms, busbar, :too_soon(feeder)), (150ms, busbar, :locked_out)]
-}
-
-test "the recloser needs an attempt whose dead time is as long as the arc needs" {
-  var long = rural.struck(feeder, arc(5s)), too_long = rural.struck(feeder, arc(5001ms))
-  expect causes_at(edit long, 5149ms) == rural.feeder_at_fault
-  expect causes_at(edit long, 5150ms) == rural.all_too_soon
-  expect causes_at(edit too_long, 60s) == rural.feeder_at_fault
-  expect too_long.events().last() == Event { at: 5151ms, section: feeder, what: :fault_went_out }
-}
-
-test "a recloser that tripped too counts against its customers until it has closed again" {
-  var simulation = rural.struck(feeder, arc(200ms), [rural.recloser(time: 120ms)])
-  expect causes_at(edit simulation, 1169ms) == rural.feeder_at_fault
-  expect simulation.outages().map(outage => outage.cut.device) == [busbar, feeder, feeder, busbar]
-  expect causes_at(edit simulation, 1170ms) == rural.all_too_soon
-  expect operations(simulation) == [
-    (100ms, busbar, :too_soon(feeder)),
-    (150ms, busbar, :locked_out),
-    (170ms, feeder, :opened),
-    (1170ms, feeder, :reclosed(1)),
-  ]
-}
-
-test "a fault that's repaired isn't one that the recloser would have cleared" {
-  var simulation = rural.struck(feeder, each(dead_short, arc(2s)))
-  expect causes_at(edit simulation, 1s) == rural.feeder_at_fault
-  simulation.repair_fault(feeder)
-  expect causes_at(edit simulation, 1s) == rural.feeder_at_fault
-
-  // Nor does another arc in its place make up for it.
-  simulation.apply_fault(feeder, arc(200ms))
-  expect causes_at(edit simulation, 60s) == rural.feeder_at_fault
-}
-
-test "a fuse or a relay that should have tripped wouldn't have come back by itself" {
-  var on_spur = rural.struck(spur, arc(200ms)), on_town = rural.struck(town, arc(200ms))
-  expect causes_at(edit on_spur, 1s) == rural.spur_at_fault
-  expect causes_at(edit on_town, 1s) == [:too_soon, :too_soon, :too_soon, :fault]
-}
-
-test "an arc that has gone out stays so, whatever comes and goes there before or after it" {
-  var simulation = rural.struck(feeder, dead_short)
-  simulation.repair_fault(feeder)
-  simulation.apply_fault(feeder, arc(200ms))
-  expect causes_at(edit simulation, 1s) == rural.all_too_soon
-  simulation.apply_fault(feeder, dead_short)
-  expect causes_at(edit simulation, 2s) == rural.feeder_at_fault
-  simulation.repair_fault(feeder)
-  expect causes_at(edit simulation, 2s) == rural.all_too_soon
-}
-
-test "every fault that was live beyond the recloser has to be an arc that it would have cleared" {
-  (other, later) = each(
-    (arc(2s), rural.spur_at_fault),
-    (arc(6s), rural.feeder_at_fault),
-    (dead_short, rural.feeder_at_fault),
-  )
-
-  var simulation = rural.struck(feeder, Fault { ..arc(200ms), resistance_milliohms: 2000 })
-  simulation.apply_fault(spur, other)
-  expect causes_at(edit simulation, 2149ms) == rural.feeder_at_fault
-  expect causes_at(edit simulation, 60s) == later
-}
-
-test "a fault that was switched off, or is on another branch, doesn't hold the recloser back" {
-  var simulation = rural.struck(feeder, arc(200ms))
-  simulation.open_device(spur)
-  simulation.apply_fault(spur, dead_short)
-  simulation.apply_fault(town, dead_short)
-  expect causes_at(edit simulation, 1s) == [:too_soon, :too_soon, :switched_off, :fault]
-}
-
-test "attempts from a dead time of never onward don't count" {
-  never_ends = each(end_of_time, end_of_time - 1us)
-  (needed, causes) = each((1s, rural.all_too_soon), (2s, rural.feeder_at_fault))
-  var simulation = rural.struck(feeder, arc(needed), [rural.recloser([1s, never_ends, 5s])])
-  expect causes_at(edit simulation, 60s) == causes
-}
-
-test "nor do attempts that it had used at the hasty trip" {
-  // A weak arc, which the incomer can't see, uses the long attempt.
-  weak_arc = Fault { ..arc(0s), resistance_milliohms: 20_000 }
-  var simulation = rural.struck(feeder, weak_arc, [rural.recloser([5s, 1s])])
-  expect causes_at(edit simulation, 10s) == [none, none, none, none]
-
-  (needed, causes) = each((1s, rural.all_too_soon), (2s, rural.feeder_at_fault))
-  simulation.apply_fault(feeder, arc(needed))
-  expect causes_at(edit simulation, 60s) == causes
-}
-
-test "a recloser that has tripped and is still opening isn't closed" {
-  slow_to_open = Device { ..rural.recloser(time: 120ms), clearing_time: 1s }
-  var simulation = rural.struck(feeder, arc(200ms), [slow_to_open])
-  expect causes_at(edit simulation, 1s) == rural.feeder_at_fault
-  expect causes_at(edit simulation, 2120ms) == rural.all_too_soon
-}
-
-test "a recloser that's switched off keeps its customers dark for that" {
-  var simulation = rural.struck(feeder, arc(200ms))
-  expect causes_at(edit simulation, 1s) == rural.all_too_soon
-  simulation.open_device(feeder)
-  expect causes_at(edit simulation, 1s) == [:too_soon, :switched_off, :switched_off, :too_soon]
-  simulation.close_device(feeder)
-  expect causes_at(edit simulation, 1s) == rural.all_too_soon
 }
 
 // ## Large settings

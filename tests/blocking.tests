@@ -4,9 +4,11 @@ import /breakers { Simulation }
 import /src/device { Device }
 import /src/problem { Problem }
 import /src/samples { arc, busbar, dead_short, feeder, flat, spur }
-import ./kit/line
-import ./kit/play { awaiting_reclose, causes, device_on, operations, play_to, trip_amps, trips }
-import ./kit/settings { attempts, timed, with_attempts }
+import /tests/kit/line
+import /tests/kit/play {
+  awaiting_reclose, causes, device_on, operations, play_to, trip_amps, trips,
+}
+import /tests/kit/settings { attempts, with_attempts }
 
 test "one trip locks a blocked recloser out, until it's unblocked and closed by hand" {
   var simulation = line.lesson()
@@ -124,18 +126,6 @@ test "it reclaims on time, and is still blocked" {
   expect device_on(simulation, feeder).is_blocked
 }
 
-test "a blocked recloser's fuse-saving trip is too soon, and it won't try again" {
-  var simulation = line.lesson()
-  simulation.block_recloser(feeder)
-  simulation.apply_fault(spur, dead_short)
-  play_to(edit simulation, 60s)
-  expect trips(simulation) == [(100ms, feeder, :phase)] and trip_amps(simulation) == [1588]
-  expect operations(simulation)
-    == [(0s, feeder, :blocked), (100ms, feeder, :too_soon(spur)), (150ms, feeder, :locked_out)]
-  expect device_on(simulation, spur).position is :closed
-  expect causes(simulation) == [none, :too_soon, :fault] and awaiting_reclose(simulation) == []
-}
-
 // README.md warns of this.
 test "a recloser upstream still closes onto the crew, unless it's blocked too" {
   is_blocked_too = each(false, true)
@@ -195,42 +185,4 @@ test "each refusal says why" {
   expect Problem.no_recloser(2).message() == "section 2 has no recloser"
   expect Problem.already_blocked(1).message() == "the recloser on section 1 is already blocked"
   expect Problem.not_blocked(1).message() == "the recloser on section 1 isn't blocked"
-}
-
-// ## Reclosers that would have locked out
-// The incomer trips too soon at 30 ms, and locks out at 80 ms. The arc goes out at 280 ms.
-
-test "a recloser that was blocked at a hasty trip wouldn't have brought its customers back" {
-  var simulation = line.struck(feeder, arc(200ms), [timed(line.incomer, 30ms)])
-  play_to(edit simulation, each(0s, 30ms - 1us))
-  simulation.block_recloser(feeder)
-  play_to(edit simulation, 60s)
-  expect not simulation.reading(feeder).has_fault
-  expect causes(simulation) == line.feeder_at_fault and awaiting_reclose(simulation) == []
-
-  simulation.unblock_recloser(feeder)
-  expect causes(simulation) == line.feeder_at_fault and awaiting_reclose(simulation) == []
-}
-
-test "one that was unblocked by then would have, though it's blocked in the blackout" {
-  var simulation = line.lesson([timed(line.incomer, 30ms)])
-  simulation.block_recloser(feeder)
-  simulation.apply_fault(feeder, arc(200ms))
-  play_to(edit simulation, 30ms - 1us)
-  simulation.unblock_recloser(feeder)
-  play_to(edit simulation, 60s)
-  expect causes(simulation) == line.all_too_soon and awaiting_reclose(simulation) == []
-
-  simulation.block_recloser(feeder)
-  expect causes(simulation) == line.all_too_soon and awaiting_reclose(simulation) == []
-}
-
-// A trip is judged on its own instant.
-test "only the hasty trip is looked at, though a block just after it would have meant a lockout" {
-  (incomer_time, dark) = each((1s, line.dead_feeder), (30ms, line.all_too_soon))
-  var simulation = line.struck(feeder, arc(200ms), [timed(line.incomer, incomer_time)])
-  play_to(edit simulation, 500ms)
-  simulation.block_recloser(feeder)
-  play_to(edit simulation, 60s)
-  expect causes(simulation) == dark and awaiting_reclose(simulation) == []
 }

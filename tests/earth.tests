@@ -1,18 +1,16 @@
 // Lessons with earth faults.
 
-import /breakers { Cause, Simulation }
+import /breakers { Simulation }
 import /src/curve { Curve, IecCurve }
 import /src/device { Device, Relay }
 import /src/element { Element }
 import /src/event { Dropout, Event }
 import /src/samples { arc, busbar, dead_short, earth_arc, earth_fault, feeder, flat, spur }
-import /src/timer { Progress, Time, end_of_time, full_progress }
-import ./kit/earthed
-import ./kit/play {
-  awaiting_reclose, causes_at, device_on, hasty_trips, operations, play_to, trips,
-}
-import ./kit/rural { town }
-import ./kit/settings { fitted, timed, with_attempts, with_earth, with_reset_time, with_sensitive }
+import /src/timer { Progress, Time, full_progress }
+import /tests/kit/earthed
+import /tests/kit/play { awaiting_reclose, causes_at, device_on, operations, play_to, trips }
+import /tests/kit/rural { town }
+import /tests/kit/settings { fitted, with_attempts, with_earth, with_reset_time, with_sensitive }
 
 // Each section's current and earth current.
 fn currents(simulation: Simulation) -> List<(Int, Int)> {
@@ -123,14 +121,6 @@ test "an earth curve that only an attempt has is used on that attempt alone" {
   play_to(edit simulation, 10s)
   expect trips(simulation)
     == [(300ms, feeder, :phase), (2400ms, feeder, :earth), (8450ms, busbar, :earth)]
-}
-
-test "backing up an earth element that would never trip isn't too soon" {
-  (time, count) = each((end_of_time, 0), (100h, 1))
-  relay = with_earth(timed(earthed.town_relay, 1s), flat(40, time))
-  var simulation = earthed.struck(town, earth_fault(), [relay])
-  play_to(edit simulation, 1h)
-  expect hasty_trips(simulation).size == count
 }
 
 test "each earth curve is checked" {
@@ -267,90 +257,4 @@ test "each sensitive curve is checked" {
   expect earthed.struck(town, dead_short, [with_sensitive(earthed.incomer, bad)]) fails :bad_curve(
     0
   )
-}
-
-// ## Reclosers that would have locked out
-
-const hasty_incomer = with_sensitive(earthed.incomer, flat(5, 30ms))
-
-test "a recloser whose earth element was due first would have brought its customers back" {
-  var simulation = earthed.struck(feeder, earth_arc(200ms), [hasty_incomer])
-  expect causes_at(edit simulation, 279ms) == rural.feeder_at_fault
-  expect causes_at(edit simulation, 280ms) == rural.all_too_soon
-  expect operations(simulation) == [(30ms, busbar, :too_soon(feeder)), (80ms, busbar, :locked_out)]
-  expect simulation.events().last() == Event { at: 280ms, section: feeder, what: :fault_went_out }
-}
-
-test "one that only its sensitive element would have tripped brings nobody back" {
-  var simulation = earthed.struck(feeder, earth_arc(200ms, ohms: 500), [hasty_incomer])
-  expect causes_at(edit simulation, 60s) == rural.feeder_at_fault
-  expect not simulation.reading(feeder).has_fault
-}
-
-test "nor does one whose sensitive element would have won, if only in a tie" {
-  (time, causes) = each((100ms, rural.feeder_at_fault), (100ms + 1us, rural.all_too_soon))
-  var simulation = earthed.struck(feeder, earth_arc(200ms), [
-    hasty_incomer,
-    with_sensitive(earthed.recloser, flat(5, time)),
-  ])
-  expect causes_at(edit simulation, 60s) == causes
-}
-
-test "one that had already tripped is judged by the element that tripped it" {
-  // Both elements have run out by the hasty trip.
-  (time, causes) = each((90ms, rural.feeder_at_fault), (110ms, rural.all_too_soon))
-  changes = [
-    with_sensitive(earthed.incomer, flat(5, 120ms)),
-    with_sensitive(earthed.recloser, flat(5, time)),
-  ]
-  var simulation = earthed.struck(feeder, earth_arc(200ms), changes)
-  play_to(edit simulation, 60s)
-  if device_on(simulation, feeder).position is :locked_out { simulation.close_device(feeder) }
-  expect causes_at(edit simulation, 60s) == causes
-}
-
-test "a sensitive element is no bar if the only earth fault is on another branch" {
-  changes = [timed(earthed.incomer, 30ms), with_sensitive(earthed.recloser, flat(5, 100ms))]
-  var simulation = earthed.struck(feeder, arc(200ms), changes)
-  simulation.apply_fault(town, earth_arc(200ms))
-  expect causes_at(edit simulation, 60s)[feeder] == :too_soon
-}
-
-test "if no element was due yet, an earth fault only counts against one with a sensitive element" {
-  // The town's short starves the arc, which the recloser would see once the town's relay had
-  // opened.
-  (is_sensitive, cause) = each((true, Cause.fault), (false, Cause.too_soon))
-  sensitive_curve = if is_sensitive { flat(200, 5s) } else { none }
-  recloser = with_sensitive(with_earth(earthed.recloser, flat(200, 100ms)), sensitive_curve)
-  var simulation = earthed.struck(feeder, earth_arc(200ms), [hasty_incomer, recloser])
-  simulation.apply_fault(town, dead_short)
-  expect causes_at(edit simulation, 60s)[feeder] == cause
-}
-
-test "a sensitive trip that's under way brings nobody back, even if its earth fault has gone" {
-  quick_incomer = timed(earthed.incomer, 20ms)
-  var simulation = earthed.struck(spur, earth_fault(500), [quick_incomer])
-  play_to(edit simulation, 5010ms)
-  simulation.repair_fault(spur)
-  simulation.apply_fault(feeder, arc(200ms))
-  play_to(edit simulation, 60s)
-  expect operations(simulation) == [
-    (5030ms, busbar, :too_soon(feeder)),
-    (5050ms, feeder, :locked_out),
-    (5080ms, busbar, :locked_out),
-  ]
-
-  simulation.close_device(feeder)
-  expect causes_at(edit simulation, 60s) == rural.feeder_at_fault
-}
-
-// Later attempts' curves aren't forecast. README.md gives this limit.
-test "only the hasty trip is looked at, though a later attempt would have ended in a lockout" {
-  quick = with_sensitive(earthed.recloser, flat(5, 120ms))
-  var graded = earthed.struck(feeder, earth_arc(3s), [quick])
-  expect causes_at(edit graded, 60s) == rural.dead_feeder
-  expect trips(graded) == [(100ms, feeder, :earth), (1270ms, feeder, :sensitive)]
-
-  var hasty = earthed.struck(feeder, earth_arc(3s), [hasty_incomer, quick])
-  expect causes_at(edit hasty, 60s) == rural.all_too_soon
 }

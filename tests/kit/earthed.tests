@@ -7,7 +7,7 @@ import /src/samples { feeder, flat }
 import ./line
 import ./play { start }
 import ./rural { sections, town }
-import ./settings { fitted, with_earth }
+import ./settings { fitted, with_earth, with_sensitive }
 
 pub const incomer = with_earth(line.incomer, flat(100, 1s))
 
@@ -30,6 +30,9 @@ pub const recloser = fitted(
 
 pub const town_relay =
   fitted(town, :relay(Relay { reset_time: 0s, earth_curve: flat(40, 400ms) }), flat(400, 300ms))
+
+// Its sensitive element trips it at 30 ms, before any of those, and it locks out at 80 ms.
+pub const hasty_incomer = with_sensitive(incomer, flat(5, 30ms))
 
 // Each of `changes` takes the place of the usual device on its section.
 pub fn struck(section: Int, fault: Fault, changes: [Device] = []) -> Simulation {

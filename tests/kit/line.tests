@@ -8,7 +8,7 @@ import /src/fault { Fault }
 import /src/network { Section }
 import /src/samples { busbar, feeder, flat, reactance, spur }
 import ./play { Causes, start }
-import ./settings { attempts, fitted }
+import ./settings { attempts, fitted, timed, with_sensitive }
 
 pub const sections: List<Section> = [
   Section { feed: :source_volts(11_000), impedance: reactance(1000) },
@@ -31,6 +31,11 @@ pub const recloser = fitted(
 pub const fuse = fitted(spur, :fuse(Fuse { cooling_time: 0s }), flat(100, 200ms))
 
 pub const devices: List<Device> = [incomer, recloser, fuse]
+
+// It trips at 30 ms, before any of those, and locks out at 80 ms.
+pub const hasty_incomer = timed(incomer, 30ms)
+
+pub const sensitive_recloser = with_sensitive(recloser, flat(5, 5s))
 
 // Each of `changes` takes the place of the usual device on its section.
 pub fn lesson(changes: [Device] = []) -> Simulation { start(sections, devices + changes) }

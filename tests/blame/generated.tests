@@ -1,14 +1,14 @@
 // Checks the verdicts on generated networks, with currents from mesh analysis.
 
 import random
-import ../breakers { Simulation }
-import ../src/curve { Curve, IecCurve, Point }
-import ../src/device { Attempt, Device, Recloser, Relay }
-import ../src/fault { Fault, FaultKind, Persistence }
-import ../src/mesh { mesh_currents, path_up }
-import ../src/network { Feed, Impedance, Section }
-import ../src/samples { arc, dead_short, definite, fuse, relay, three_phase }
-import ../src/timer { end_of_time }
+import ../../breakers { Simulation }
+import ../../src/curve { Curve, IecCurve, Point }
+import ../../src/device { Attempt, Device, Recloser, Relay }
+import ../../src/fault { Fault, FaultKind, Persistence }
+import ../../src/mesh { mesh_currents, path_up }
+import ../../src/network { Feed, Impedance, Section }
+import ../../src/samples { arc, dead_short, definite, fuse, relay, three_phase }
+import ../../src/timer { end_of_time }
 
 const size = 8
 

@@ -1,0 +1,87 @@
+// When a recloser would have saved a fuse that should have blown.
+
+import /src/device { Device }
+import /src/samples { arc, busbar, dead_short, earth_arc, feeder, flat, spur }
+import /tests/kit/line
+import /tests/kit/play { causes_at, hasty_trips, play_to, start, trips }
+import /tests/kit/settings { stuck, timed, with_sensitive }
+
+test "a customer whose fuse was saved is cut off too soon, once the recloser has closed again" {
+  var simulation = line.struck(spur, arc(200ms), [timed(line.incomer, 120ms)])
+  expect causes_at(edit simulation, 349ms) == line.spur_at_fault
+    and simulation.reading(spur).has_fault
+  expect causes_at(edit simulation, 350ms) == line.spur_at_fault
+  expect not simulation.reading(spur).has_fault
+  expect causes_at(edit simulation, 1150ms - 1us) == line.spur_at_fault
+  expect causes_at(edit simulation, each(1150ms, 1h)) == line.all_too_soon
+  expect trips(simulation) == [(100ms, feeder, :phase), (120ms, busbar, :phase)]
+  expect hasty_trips(simulation) == [(feeder, spur), (busbar, spur)]
+}
+
+test "so is one whose fuse would have been saved, once the arc is out" {
+  var simulation = line.struck(spur, arc(200ms), [line.hasty_incomer])
+  expect causes_at(edit simulation, 280ms - 1us) == line.spur_at_fault
+  expect causes_at(edit simulation, 280ms) == line.all_too_soon
+  expect trips(simulation) == [(30ms, busbar, :phase)]
+    and hasty_trips(simulation) == [(busbar, spur)]
+
+  // They're judged on the faults as they are now.
+  simulation.apply_fault(spur, dead_short)
+  expect causes_at(edit simulation, 1s) == line.spur_at_fault
+  simulation.repair_fault(spur)
+  expect causes_at(edit simulation, 1s) == line.all_too_soon
+}
+
+test "the recloser has to be due to be open strictly before the fuse would melt" {
+  (time, causes) = each((150ms, line.spur_at_fault), (150ms + 1us, line.all_too_soon))
+  var simulation = line.struck(spur, arc(200ms), [line.hasty_incomer, timed(line.fuse, time)])
+  expect causes_at(edit simulation, 60s) == causes
+}
+
+test "its very next dead time has to put the fault out" {
+  (fault, causes) = each(
+    (arc(1s), line.all_too_soon),
+    (arc(1s + 1us), line.spur_at_fault),
+    (arc(2s), line.spur_at_fault),
+    (dead_short, line.spur_at_fault),
+  )
+
+  var simulation = line.struck(spur, fault, [line.hasty_incomer])
+  expect causes_at(edit simulation, 60s) == causes
+}
+
+test "a recloser that was blocked, stuck or bound for a sensitive trip saves no fuse" {
+  var blocked = line.lesson([line.hasty_incomer])
+  blocked.block_recloser(feeder)
+  blocked.apply_fault(spur, arc(200ms))
+  never_opens = line.struck(spur, arc(200ms), [line.hasty_incomer, stuck(line.recloser)])
+  sensitive = line.struck(spur, earth_arc(200ms), [
+    line.hasty_incomer,
+    with_sensitive(line.recloser, flat(5, 100ms)),
+  ])
+  var simulation = each(blocked, never_opens, sensitive)
+  expect causes_at(edit simulation, 60s) == line.spur_at_fault
+}
+
+test "a recloser doesn't save a relay, or a fuse from an arc that was repaired" {
+  var behind_relay = line.struck(spur, arc(200ms), [
+    line.hasty_incomer,
+    Device { ..timed(line.incomer, 200ms), section: spur },
+  ])
+  expect causes_at(edit behind_relay, 60s) == line.spur_at_fault
+
+  var repaired = line.struck(spur, arc(200ms), [line.hasty_incomer])
+  play_to(edit repaired, 200ms)
+  repaired.repair_fault(spur)
+  expect causes_at(edit repaired, 60s) == line.spur_at_fault
+}
+
+test "a fuse that blew earlier, on another spur, doesn't stop the recloser from saving this one" {
+  other = Device { ..timed(line.fuse, 10ms), section: 3 }
+  network = line.sections + [line.sections[spur]]
+  var simulation = start(network, line.devices + [timed(line.incomer, 80ms), other])
+  simulation.apply_fault(other.section, dead_short)
+  play_to(edit simulation, 1h)
+  simulation.apply_fault(spur, arc(200ms))
+  expect causes_at(edit simulation, 2h)[spur] == :too_soon
+}
