@@ -507,7 +507,7 @@ test "a lesson plays out the same way however its time is sliced" (seed: u64) {
   }
 }
 
-// Not every lesson does. breakers.tests has one whose reclosers keep one another trying.
+// Not every lesson does. reclosers.tests has one whose reclosers keep one another trying.
 test "left alone, these lessons settle" (seed: u64) {
   lesson = draw_lesson(seed)
   var simulation = Simulation.new(lesson.sections, lesson.devices, everyone)

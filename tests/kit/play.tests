@@ -80,3 +80,7 @@ pub fn operations(simulation: Simulation) -> List<(Duration, Int, Happening)> {
     else => (event.at, event.section, event.what)
   })
 }
+
+pub fn count_reclosings(simulation: Simulation, section: Int) -> Int {
+  simulation.events().count(event => event.section == section and event.what is :reclosed(_))
+}

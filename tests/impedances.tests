@@ -1,16 +1,12 @@
-// Lessons on one solidly earthed feeder.
+// Negative impedances: which are accepted, and the currents that they give.
 
 import /breakers { Simulation }
 import /src/fault { Fault }
 import /src/network { Impedance, Section }
 import /src/problem { Problem }
-import /src/samples { busbar, dead_short, earth_fault, feeder, flat, reactance, resistance, spur }
-import /src/timer { end_of_time }
+import /src/samples { busbar, dead_short, earth_fault, feeder, reactance, resistance, spur }
 import /tests/kit/line
 import /tests/kit/play { play_to, start, trips }
-import /tests/kit/settings { attempts, timed, with_attempts, with_reset_time }
-
-// ## Negative impedances
 
 fn lesson_with(section: Int, impedance: Impedance, earth_return: Impedance) -> Simulation {
   var network = copy line.sections
@@ -60,22 +56,4 @@ test "each of those refusals says why" {
     == "the source of section 0 needs a Z0 that isn't zero"
   expect Problem.negative_fault_resistance(2).message()
     == "a fault on section 2 can't have a negative resistance"
-}
-
-// ## Curves whose time is "never"
-
-test "a recloser that remembers its trip stays closed on a curve of never" {
-  remembering = with_reset_time(line.recloser, each(end_of_time, 10s))
-  recloser = with_attempts(remembering, attempts([1s], flat(400, end_of_time)))
-  var simulation = line.struck(feeder, dead_short, [timed(line.incomer, end_of_time), recloser])
-  play_to(edit simulation, 1150ms)
-  last = simulation.events().last() else panic("it has reclosed")
-  expect last.at == 1150ms and last.section == feeder and last.what is :picked_up(_)
-  reclosed = simulation.reading(feeder)
-  expect reclosed.device is some(device) and device.position is :closed and device.progress > 0
-
-  play_to(edit simulation, each(1h, end_of_time - 1us))
-  expect trips(simulation) == [(100ms, feeder, :phase)]
-  expect simulation.reading(feeder) == reclosed
-  expect simulation.dark_customers() == [] and simulation.next_event_at() is none
 }
