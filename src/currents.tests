@@ -41,7 +41,7 @@ test "dead shorts with nothing between them share the current equally" {
   expect three_phase_amps(network, [true; 3], [none, 0, 0]) == [6351, 3175, 3175]
 }
 
-test "they do so however the sections between them branch" {
+test "dead shorts share the current equally, however the sections between them branch" {
   bar = line(:section(0), 0, 0)
   network = Network.new([source, bar, bar, line(:section(2), 0, 0), line(:section(2), 0, 0)])
   expect three_phase_amps(network, [true; 5], [none, 0, none, 0, 0])
@@ -77,7 +77,9 @@ test "the currents agree with mesh analysis" (drawn: [Drawn; 10]) {
 
 // Mesh analysis can't solve dead shorts with nothing between them. So it's given a milliohm in
 // each, in a network whose other impedances are a million times as large.
-test "they agree where sections have no impedance, and most faults are dead shorts" (seed: u64) {
+test "the currents agree with mesh analysis for dead shorts on sections of no impedance" (
+  seed: u64,
+) {
   scale: u32 = 1_000_000
   var rng = random.new(seed), sections = List<Section>(), scaled = List<Section>()
   var faults = List<u32?>()

@@ -13,7 +13,7 @@ test "a relay trips on its curve, and its breaker opens after the clearing time"
   expect not gear.position.conducts() and gear.due() is none
 }
 
-test "a current below pickup never trips it" {
+test "a current below pickup never trips a relay" {
   var gear = Gear.new(relay(0, 300ms))
   expect gear.sense(0s, Current { amps: 99 }, is_live: true) == []
   expect gear.act(1000h) is none
@@ -30,7 +30,7 @@ test "a relay that's still fully wound doesn't trip again until it has a current
   expect gear.due() == 350ms
 }
 
-test "nor does one that's fully wound trip at a current whose time is never" {
+test "a relay that's fully wound doesn't trip at a current whose time is never" {
   points: List<Point> = [Point { amps: 100, time: end_of_time }, Point { amps: 500, time: 300ms }]
   var gear = Gear.new(Device { ..relay(0, 1s, reset_time: 10s), curve: :points(points) })
   _ = gear.sense(0s, Current { amps: 500 }, is_live: true)

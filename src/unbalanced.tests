@@ -106,7 +106,7 @@ fn Drawn.expect_currents_with_dead_shorts(self) {
   @expect_currents_of(scaled, F64(scale))
 }
 
-test "they agree where most impedances are zero, and most faults are dead shorts" {
+test "mixed faults agree with mesh analysis where most impedances and resistances are zero" {
   var drawn = draw_network(u64(each(0..2000)), [0, 0, 0, 0, 0, 1000, 2000])
   for edit section in drawn.sections {
     if section.feed is :source_volts(_) { section.impedance.reactance_milliohms = 2000 }
@@ -135,13 +135,13 @@ fn with_low_z0(take drawn: Drawn, seed: u64) -> Drawn {
   drawn
 }
 
-test "they agree where earth returns are negative, down to a Z0 of zero" {
+test "mixed faults agree with mesh analysis for negative earth returns, down to a Z0 of zero" {
   seed = u64(each(0..2000))
   drawn = with_low_z0(draw_network(seed, [1, 30, 500, 1200, 3000, 21_000, 500_000]), seed)
   drawn.expect_currents_of(drawn, 1.0)
 }
 
-test "and where dead shorts of both kinds lie beyond a section that has no Z0" {
+test "dead shorts of both kinds agree with mesh analysis beyond a section that has no Z0" {
   seed = u64(each(0..5000))
   var drawn = draw_network(seed, [0, 0, 0, 0, 0, 900, 2100])
   for edit section in drawn.sections {

@@ -42,7 +42,7 @@ test "one trip locks a blocked recloser out, until it's unblocked and closed by 
   ]
 }
 
-test "a block in the dead time locks it out at once, and unblocking doesn't undo that" {
+test "a block in the dead time locks a recloser out at once, and unblocking doesn't undo that" {
   var simulation = line.struck(feeder, dead_short)
   play_to(edit simulation, 500ms)
   expect causes(simulation) == line.dead_feeder and awaiting_reclose(simulation) == [feeder, spur]
@@ -74,7 +74,7 @@ test "a block in the dead time's last microsecond is in time, and one at its end
   expect device.position is :locked_out and device.attempts_used == attempts_used
 }
 
-test "one that's blocked while it's opening locks out" {
+test "a recloser that's blocked while it's opening locks out" {
   var simulation = line.struck(feeder, dead_short)
   play_to(edit simulation, 120ms)
   simulation.block_recloser(feeder)
@@ -82,7 +82,7 @@ test "one that's blocked while it's opening locks out" {
   expect operations(simulation) == [(120ms, feeder, :blocked), (150ms, feeder, :locked_out)]
 }
 
-test "one that's unblocked while it's opening tries again" {
+test "a recloser that's unblocked while it's opening tries again" {
   var simulation = line.lesson()
   simulation.block_recloser(feeder)
   simulation.apply_fault(feeder, dead_short)
@@ -117,7 +117,7 @@ test "a blocked recloser is on the curve for the attempts that it has used, and 
   expect device_on(simulation, feeder).attempts_used == 1
 }
 
-test "it reclaims on time, and is still blocked" {
+test "a blocked recloser reclaims on time, and is still blocked" {
   simulation = blocked_after_an_attempt(40s)
   expect trips(simulation) == [(100ms, feeder, :phase), (40_100ms, feeder, :phase)]
   expect trip_amps(simulation) == [3175, 3175]
@@ -181,7 +181,7 @@ test "a section with no device has no recloser, but a recloser with no attempts 
   expect device_on(simulation, feeder).is_blocked
 }
 
-test "each refusal says why" {
+test "each refusal to block or unblock says why" {
   expect Problem.no_recloser(2).message() == "section 2 has no recloser"
   expect Problem.already_blocked(1).message() == "the recloser on section 1 is already blocked"
   expect Problem.not_blocked(1).message() == "the recloser on section 1 isn't blocked"

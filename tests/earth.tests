@@ -222,7 +222,7 @@ test "the reclaim time doesn't run while the sensitive element sees a fault" {
     == [(150ms, feeder, :opened), (1150ms, feeder, :reclosed(1)), (62s, feeder, :reclaimed)]
 }
 
-test "nor while the earth curve of another attempt would see one" {
+test "the reclaim time doesn't run while the earth curve of another attempt would see a fault" {
   (pickup, attempts_used) = each((u32(12), 1), (u32(13), 0))
   var attempts = copy earthed.attempts
   attempts[1].earth_curve = flat(pickup, 1s)

@@ -49,7 +49,7 @@ test "a fault with a negative resistance is refused, and changes nothing" {
   expect simulation == line.lesson()
 }
 
-test "each of those refusals says why" {
+test "each refusal of an impedance says why" {
   expect Problem.negative_impedance(2).message() == "section 2 has a negative phase impedance"
   expect Problem.negative_z0(1).message() == "the earth return of section 1 makes its Z0 negative"
   expect Problem.source_without_z0(0).message()

@@ -221,7 +221,7 @@ test "the library agrees with a model that counts every microsecond" (seed: u64)
 }
 
 // Some verdicts come up in only one lesson in a hundred, which a short run would miss.
-test "it agrees on a thousand fixed lessons too" {
+test "the model agrees on a thousand fixed lessons" {
   play_beside_model(draw_lesson(u64(each(0..1000))))
 }
 
@@ -246,7 +246,7 @@ fn draw_lightning(seed: u64) -> Lesson {
   lesson
 }
 
-test "and on a thousand that are full of arcs and reclosers" {
+test "the model agrees on a thousand lessons that are full of arcs and reclosers" {
   play_beside_model(draw_lightning(u64(each(0..1000))))
 }
 
@@ -309,16 +309,16 @@ fn earthed(take lesson: Lesson, seed: u64) -> Lesson {
   with_earth_settings(lesson, seed)
 }
 
-test "it agrees where there are earth faults" (seed: u64) {
+test "the model agrees where there are earth faults" (seed: u64) {
   play_beside_model(earthed(draw_lesson(seed), seed))
 }
 
-test "and on a thousand fixed lessons with them" {
+test "the model agrees on a thousand fixed lessons with earth faults" {
   seed = u64(each(0..1000))
   play_beside_model(earthed(draw_lesson(seed), seed))
 }
 
-test "and on two thousand that are full of earth arcs and reclosers" {
+test "the model agrees on two thousand lessons that are full of earth arcs and reclosers" {
   seed = u64(each(0..2000))
   play_beside_model(earthed(draw_lightning(seed), seed))
 }
@@ -353,7 +353,7 @@ fn draw_blackout(seed: u64) -> Lesson {
   lesson
 }
 
-test "and on a thousand where a hasty relay races the devices beyond it" {
+test "the model agrees on a thousand lessons where a hasty relay races the devices beyond it" {
   seed = u64(each(0..500))
   play_beside_model(each(draw_blackout(seed), earthed(draw_blackout(seed), seed)))
 }
@@ -376,11 +376,11 @@ fn with_blocks(lesson: Lesson, seed: u64) -> Lesson {
   Lesson { ..lesson, steps }
 }
 
-test "it agrees where reclosers are blocked and unblocked" (seed: u64) {
+test "the model agrees where reclosers are blocked and unblocked" (seed: u64) {
   play_beside_model(with_blocks(each(draw_lesson(seed), earthed(draw_lesson(seed), seed)), seed))
 }
 
-test "and on a thousand with blocks that are full of arcs and reclosers" {
+test "the model agrees on a thousand lessons that are full of arcs, reclosers and blocks" {
   seed = u64(each(0..500))
   lesson = each(draw_lightning(seed), earthed(draw_lightning(seed), seed))
   play_beside_model(with_blocks(lesson, seed))
@@ -404,7 +404,7 @@ fn with_slow_fuses(take lesson: Lesson, seed: u64) -> Lesson {
   lesson
 }
 
-test "it agrees where slow fuses lie beyond sensitive elements" {
+test "the model agrees where slow fuses lie beyond sensitive elements" {
   seed = u64(each(0..500))
   play_beside_model(
     earthed(with_slow_fuses(each(draw_lesson(seed), draw_lightning(seed)), seed), seed)
@@ -435,12 +435,12 @@ fn with_nevers(take lesson: Lesson, seed: u64) -> Lesson {
   lesson
 }
 
-test "it agrees where an element that remembers its timing meets a curve time of never" {
+test "the model agrees where an element that remembers its timing meets a curve time of never" {
   seed = u64(each(0..500))
   play_beside_model(with_nevers(each(draw_lesson(seed), earthed(draw_lesson(seed), seed)), seed))
 }
 
-test "no such element ever trips, or has a trip due" {
+test "no element trips, or has a trip due, at a curve time of never" {
   seed = u64(each(0..500))
   lesson = with_nevers(earthed(draw_lesson(seed), seed), seed)
   var simulation = Simulation.new(lesson.sections, lesson.devices, everyone)
@@ -508,7 +508,7 @@ test "a lesson plays out the same way however its time is sliced" (seed: u64) {
 }
 
 // Not every lesson does. reclosers.tests has one whose reclosers keep one another trying.
-test "left alone, these lessons settle" (seed: u64) {
+test "left alone, the generated lessons settle" (seed: u64) {
   lesson = draw_lesson(seed)
   var simulation = Simulation.new(lesson.sections, lesson.devices, everyone)
   for step in lesson.steps {
@@ -526,7 +526,7 @@ fn draw_dud(edit rng: random.Rng, section: Int) -> Device {
   Device { section, mechanism, curve: draw_curve(edit rng), clearing_time: end_of_time }
 }
 
-test "the library agrees with the model where a device never opens" (seed: u64) {
+test "the model agrees where a device never opens" (seed: u64) {
   var lesson = each(draw_lesson(seed), earthed(draw_lesson(seed), seed)), rng = random.new(~seed)
   dud = draw_dud(edit rng, rng.below(size))
   lesson.devices = lesson.devices.filter(device => device.section != dud.section) + [dud]
@@ -554,4 +554,6 @@ test "a device that never opens changes no customer's outage" (seed: u64) {
 }
 
 // Few lessons have a hasty trip after the dud's, which a short run would miss.
-test "nor does it in a thousand fixed lessons" { play_with_and_without_dud(u64(each(0..1000))) }
+test "a device that never opens changes no outage in a thousand fixed lessons" {
+  play_with_and_without_dud(u64(each(0..1000)))
+}

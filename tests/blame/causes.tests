@@ -26,7 +26,7 @@ test "a hasty incomer isn't blamed for a feeder that had to trip" {
   ]
 }
 
-test "nor is a hasty device blamed for customers who are switched off" {
+test "a hasty device isn't blamed for customers who are switched off" {
   var simulation =
     played([relay(feeder, 20ms), fuse(spur, 100ms), fuse(tail, 1s), relay(busbar, 1s)])
   simulation.open_device(tail)
@@ -100,11 +100,11 @@ test "closing onto a dead line doesn't pass the blame for a fault to a hasty inc
   expect causes(reclosed_in_a_blackout(dead_short))[tail] == :fault
 }
 
-test "but once that fault has gone, only the hasty incomer keeps its customers dark" {
+test "a hasty incomer is blamed for a recloser's customers once their own arc has gone out" {
   expect causes(reclosed_in_a_blackout(arc(100ms)))[tail] == :too_soon
 }
 
-test "nor is a hasty incomer blamed for a fault that was switched off when it tripped" {
+test "a hasty incomer isn't blamed for a fault that was switched off when it tripped" {
   var simulation =
     lesson([relay(busbar, 80ms), relay(feeder, 1s), fuse(spur, 1s), fuse(neighbor, 1s)])
   simulation.open_device(feeder)
@@ -118,7 +118,7 @@ test "nor is a hasty incomer blamed for a fault that was switched off when it tr
   expect causes(simulation) == [:too_soon, :too_soon, :fault, :too_soon, :fault]
 }
 
-test "nor a hasty feeder for customers whose incomer has had to trip, and is still opening" {
+test "a hasty feeder isn't blamed once the incomer has had to trip, though it's still opening" {
   var simulation = played([relay(busbar, 1s), relay(feeder, 20ms), fuse(spur, 100ms)])
   simulation.apply_fault(busbar, dead_short)
   simulation.advance(1s - 1us)
@@ -138,7 +138,7 @@ test "a stuck breaker that once tripped doesn't hide its customers in a later bl
   expect causes_at(edit simulation, 2s) == [:too_soon, :fault, :fault, :too_soon]
 }
 
-test "nor does one that tripped too soon hide those beyond the device that it beat" {
+test "a stuck breaker that tripped too soon doesn't hide those beyond the device that it beat" {
   // The second would run past the end of the clock, so it never opens either.
   clearing_time = each(end_of_time, end_of_time - 1us)
   var simulation =

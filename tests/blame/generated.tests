@@ -94,7 +94,9 @@ test "with several faults, everyone who was cut off too soon could have stayed l
 
 // Here a hasty trip raises another fault's current above pickup, and so opens a device that would
 // otherwise have stayed closed.
-test "that holds when one trip leads to another" { expect_fair_blame(30_217) }
+test "those cut off too soon could have stayed lit, even when one trip leads to another" {
+  expect_fair_blame(30_217)
+}
 
 // ## Storms
 // These have every kind of device, a second source, faults that come and go, and a trainee who
@@ -326,7 +328,7 @@ test "after one fault, those cut off too soon are the dark ones that grading or 
   expect_blame_as_graded(each(0..5000), blocks_some: false)
 }
 
-test "so they are where some reclosers were blocked beforehand" {
+test "blame for one fault matches the replays where some reclosers were blocked beforehand" {
   expect_blame_as_graded(each(0..5000), blocks_some: true)
 }
 
@@ -368,7 +370,7 @@ fn draw_earth_device(seed: u64, section: Int, pace: Int) -> Device {
   }
 }
 
-test "so they are after one earth fault, where a sensitive element may lock a recloser out" {
+test "blame for one earth fault matches the replays, where sensitive trips lock reclosers out" {
   var rng = random.new(u64(each(0..5000)))
   var sections = draw_lesson(u64(rng.below(1 << 40)), 0).sections
   sections[0].earth_return.resistance_milliohms = 20_000
@@ -394,7 +396,7 @@ test "so they are after one earth fault, where a sensitive element may lock a re
 }
 
 // Few of those networks have a relay, a recloser and a fuse in line, so these all do.
-test "so they are on a line of breakers that ends in a fuse" {
+test "blame for one arc matches the replays on a line of breakers that ends in a fuse" {
   var rng = random.new(u64(each(0..5000)))
   var sections = draw_lesson(u64(rng.below(1 << 40)), 0).sections
   var devices = List<Device>(), graded_devices = List<Device>()

@@ -21,13 +21,13 @@ test "a recloser whose earth element was due first would have brought its custom
   expect simulation.events().last() == Event { at: 280ms, section: feeder, what: :fault_went_out }
 }
 
-test "one that only its sensitive element would have tripped brings nobody back" {
+test "a recloser that only its sensitive element would have tripped brings nobody back" {
   var simulation = earthed.struck(feeder, earth_arc(200ms, ohms: 500), [earthed.hasty_incomer])
   expect causes_at(edit simulation, 60s) == rural.feeder_at_fault
   expect not simulation.reading(feeder).has_fault
 }
 
-test "nor does one whose sensitive element would have won, if only in a tie" {
+test "a recloser whose sensitive element would have won, if only in a tie, brings nobody back" {
   (time, causes) = each((100ms, rural.feeder_at_fault), (100ms + 1us, rural.all_too_soon))
   var simulation = earthed.struck(feeder, earth_arc(200ms), [
     earthed.hasty_incomer,
@@ -36,7 +36,7 @@ test "nor does one whose sensitive element would have won, if only in a tie" {
   expect causes_at(edit simulation, 60s) == causes
 }
 
-test "one that had already tripped is judged by the element that tripped it" {
+test "a recloser that had already tripped is judged by the element that tripped it" {
   // Both elements have run out by the hasty trip.
   (time, causes) = each((90ms, rural.feeder_at_fault), (110ms, rural.all_too_soon))
   changes = [
@@ -56,7 +56,7 @@ test "a sensitive element is no bar if the only earth fault is on another branch
   expect causes_at(edit simulation, 60s)[feeder] == :too_soon
 }
 
-test "if no element was due yet, an earth fault only counts against one with a sensitive element" {
+test "if no element was due, an earth fault only counts against a recloser with a sensitive one" {
   // The town's short starves the arc, which the recloser would see once the town's relay had
   // opened.
   (is_sensitive, cause) = each((true, Cause.fault), (false, Cause.too_soon))
@@ -102,7 +102,7 @@ test "a recloser isn't due to trip first if the fuse would have blown by then" {
   expect causes_at(edit slowed, 60s)[feeder] == if cause is :fault { cause } else { none }
 }
 
-test "a fuse that has melted counts for that, and one that would never clear doesn't" {
+test "a melted fuse forestalls a recloser's trip, and one that would never clear doesn't" {
   never_clears = Device { ..line.fuse, clearing_time: each(end_of_time, end_of_time - 1us) }
   (changed, cause) = each((line.fuse, Cause.fault), (never_clears, Cause.too_soon))
   var simulation =
@@ -110,7 +110,7 @@ test "a fuse that has melted counts for that, and one that would never clear doe
   expect causes_at(edit simulation, 60s)[feeder] == cause
 }
 
-test "a recloser that had already tripped is still judged by the element that tripped it" {
+test "a fuse can't forestall a trip that the recloser had already made" {
   slow_to_open = Device { ..timed(line.sensitive_recloser, 220ms), clearing_time: 100ms }
   var simulation = two_arcs([timed(line.incomer, 230ms), slow_to_open])
   expect causes_at(edit simulation, 60s) == [:too_soon, :too_soon, :fault]
@@ -130,7 +130,7 @@ test "a recloser that was blocked at a hasty trip wouldn't have brought its cust
   expect causes(simulation) == line.feeder_at_fault and awaiting_reclose(simulation) == []
 }
 
-test "one that was unblocked by then would have, though it's blocked in the blackout" {
+test "a recloser that was unblocked before a hasty trip is counted on, though it's blocked later" {
   var simulation = line.lesson([line.hasty_incomer])
   simulation.block_recloser(feeder)
   simulation.apply_fault(feeder, arc(200ms))

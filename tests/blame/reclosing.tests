@@ -91,14 +91,14 @@ test "a fault that was switched off, or is on another branch, doesn't hold the r
   expect causes_at(edit simulation, 1s) == [:too_soon, :too_soon, :switched_off, :fault]
 }
 
-test "attempts from a dead time of never onward don't count" {
+test "a recloser isn't counted on for attempts from a dead time of never onward" {
   never_ends = each(end_of_time, end_of_time - 1us)
   (needed, causes) = each((1s, rural.all_too_soon), (2s, rural.feeder_at_fault))
   var simulation = rural.struck(feeder, arc(needed), [rural.recloser([1s, never_ends, 5s])])
   expect causes_at(edit simulation, 60s) == causes
 }
 
-test "nor do attempts that it had used at the hasty trip" {
+test "a recloser isn't counted on for attempts that it had used at the hasty trip" {
   // A weak arc, which the incomer can't see, uses the long attempt.
   weak_arc = Fault { ..arc(0s), resistance_milliohms: 20_000 }
   var simulation = rural.struck(feeder, weak_arc, [rural.recloser([5s, 1s])])
@@ -109,7 +109,7 @@ test "nor do attempts that it had used at the hasty trip" {
   expect causes_at(edit simulation, 60s) == causes
 }
 
-test "a recloser that has tripped and is still opening isn't closed" {
+test "a recloser that has tripped and is still opening counts against its customers" {
   slow_to_open = Device { ..rural.recloser(time: 120ms), clearing_time: 1s }
   var simulation = rural.struck(feeder, arc(200ms), [slow_to_open])
   expect causes_at(edit simulation, 1s) == rural.feeder_at_fault

@@ -18,7 +18,7 @@ test "a customer whose fuse was saved is cut off too soon, once the recloser has
   expect hasty_trips(simulation) == [(feeder, spur), (busbar, spur)]
 }
 
-test "so is one whose fuse would have been saved, once the arc is out" {
+test "a customer whose fuse would have been saved is cut off too soon, once the arc is out" {
   var simulation = line.struck(spur, arc(200ms), [line.hasty_incomer])
   expect causes_at(edit simulation, 280ms - 1us) == line.spur_at_fault
   expect causes_at(edit simulation, 280ms) == line.all_too_soon
@@ -32,13 +32,13 @@ test "so is one whose fuse would have been saved, once the arc is out" {
   expect causes_at(edit simulation, 1s) == line.all_too_soon
 }
 
-test "the recloser has to be due to be open strictly before the fuse would melt" {
+test "a recloser only saves a fuse if it's due to be open strictly before that would melt" {
   (time, causes) = each((150ms, line.spur_at_fault), (150ms + 1us, line.all_too_soon))
   var simulation = line.struck(spur, arc(200ms), [line.hasty_incomer, timed(line.fuse, time)])
   expect causes_at(edit simulation, 60s) == causes
 }
 
-test "its very next dead time has to put the fault out" {
+test "a recloser only saves a fuse if its very next dead time would put the fault out" {
   (fault, causes) = each(
     (arc(1s), line.all_too_soon),
     (arc(1s + 1us), line.spur_at_fault),

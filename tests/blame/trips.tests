@@ -42,7 +42,7 @@ test "backing up a fuse that's too large to see the fault isn't too soon" {
   expect hasty_trips(played([relay(feeder, 20ms), large_fuse(spur, u32(pickup))])).size == count
 }
 
-test "nor is backing up a breaker that's stuck, or a relay that never trips" {
+test "backing up a breaker that's stuck, or a relay that never trips, isn't too soon" {
   simulation =
     played([relay(busbar, 900ms), each(stuck(relay(feeder, 100ms)), relay(feeder, end_of_time))])
   expect operations(simulation) == [(950ms, busbar, :locked_out)]
@@ -141,7 +141,7 @@ test "a sensitive trip needn't wait for a fuse that takes more than a minute" {
   expect trips(simulation) == [(5s, feeder, :sensitive)] and hasty_trips(simulation) == []
 }
 
-test "it should wait for one that takes just a minute" {
+test "a sensitive trip should wait for a fuse that takes just a minute" {
   var simulation = fallen_conductor([Device { ..line.fuse, curve: flat(20, 60s) }])
   expect causes_at(edit simulation, 5050ms) == [none, :too_soon, :fault]
   expect hasty_trips(simulation) == [(feeder, spur)]
