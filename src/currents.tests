@@ -3,11 +3,11 @@ import ./mesh { mesh_currents }
 import ./network { Feed, Section }
 import ./samples { three_phase }
 
-fn line(feed: Feed, resistance_milliohms: u32, reactance_milliohms: u32) -> Section {
+fn line(feed: Feed, resistance_milliohms: Int, reactance_milliohms: Int) -> Section {
   Section { feed, impedance: Impedance { resistance_milliohms, reactance_milliohms } }
 }
 
-fn three_phase_amps(network: Network, is_closed: [Bool], milliohms: [u32?]) -> List<Int> {
+fn three_phase_amps(network: Network, is_closed: [Bool], milliohms: [Int?]) -> List<Int> {
   currents = fault_currents(network, is_closed, milliohms.map(fault => fault.map(three_phase)))
   expect currents.all(current => current.earth_amps == 0)
   currents.map(current => current.amps)
@@ -64,11 +64,11 @@ test "the currents agree with mesh analysis" (drawn: [Drawn; 10]) {
     is_root = at == 0 or each.above % 8 == 7
     volts = (u32(each.kilovolts) + 1) * 1000
     feed: Feed = if is_root { :source_volts(volts) } else { :section(each.above % at) }
-    sections.push(line(feed, u32(each.resistance) * 10 + 1, u32(each.reactance) * 10))
+    sections.push(line(feed, Int(each.resistance) * 10 + 1, Int(each.reactance) * 10))
   }
 
   is_closed = drawn.map(each => each.switch % 8 != 7)
-  faults = drawn.map(each => each.fault.map(tenths => u32(tenths) * 100))
+  faults = drawn.map(each => each.fault.map(tenths => Int(tenths) * 100))
   amps = three_phase_amps(Network.new(sections), is_closed, faults)
   for at, exact in mesh_currents(sections, is_closed, faults.map(fault => fault.map(three_phase))) {
     expect (F64(amps[at]) - exact.amps).abs() < 0.501
@@ -80,12 +80,12 @@ test "the currents agree with mesh analysis" (drawn: [Drawn; 10]) {
 test "the currents agree with mesh analysis for dead shorts on sections of no impedance" (
   seed: u64,
 ) {
-  scale: u32 = 1_000_000
+  scale = 1_000_000
   var rng = random.new(seed), sections = List<Section>(), scaled = List<Section>()
-  var faults = List<u32?>()
+  var faults = List<Int?>()
   for at in 0..10 {
     feed: Feed = if at == 0 { source.feed } else { :section(rng.below(at)) }
-    milliohms = if at == 0 or rng.below(3) == 0 { u32(500 + rng.below(2000)) } else { 0 }
+    milliohms = if at == 0 or rng.below(3) == 0 { 500 + rng.below(2000) } else { 0 }
     sections.push(line(feed, milliohms / 2, milliohms))
     scaled.push(line(feed, milliohms / 2 * scale, milliohms * scale))
     faults.push(if rng.below(2) == 0 { none } else if rng.below(4) == 0 { 3000 } else { 0 })

@@ -1,15 +1,15 @@
 // Plays generated lessons, whose times are a few microseconds so that events often tie.
 
 import random
-import ../breakers { Outage, Simulation }
-import ../src/curve { Curve, Point }
-import ../src/device { Attempt, Device, Fuse, Mechanism, Recloser, Relay }
-import ../src/event { Dropout, Event, Happening, Trip }
-import ../src/fault { Fault }
-import ../src/gear { Position }
-import ../src/network { Feed, Impedance, Section }
-import ../src/samples { arc, definite, relay }
-import ../src/timer { Timer, end_of_time }
+import /breakers { Outage, Simulation }
+import /src/curve { Curve, Point }
+import /src/device { Attempt, Device, Fuse, Mechanism, Recloser, Relay }
+import /src/event { Dropout, Event, Happening, Trip }
+import /src/fault { Fault }
+import /src/gear { Position }
+import /src/network { Feed, Impedance, Section }
+import /src/samples { arc, definite, relay }
+import /src/timer { Timer, end_of_time }
 import ./model { Burning, Model, State, Unit }
 
 const size = 6
@@ -52,7 +52,7 @@ fn draw_mechanism(edit rng: random.Rng) -> Mechanism {
 }
 
 fn draw_request(edit rng: random.Rng) -> Request {
-  resistance_milliohms = u32(rng.below(3) * 6000)
+  resistance_milliohms = rng.below(3) * 6000
   match rng.below(14) {
     0 => :apply(Fault { resistance_milliohms })
     1 | 2 => :apply(Fault { resistance_milliohms, persistence: :transient(rng.below(8) * 1us) })
@@ -70,7 +70,7 @@ fn draw_lesson(seed: u64) -> Lesson {
     is_root = section == 0 or rng.below(12) == 0
     volts = u32([6600, 11_000, 11_000, 22_000][rng.below(4)])
     feed: Feed = if is_root { :source_volts(volts) } else { :section(rng.below(section)) }
-    impedance = Impedance { resistance_milliohms: 500, reactance_milliohms: u32(rng.below(2000)) }
+    impedance = Impedance { resistance_milliohms: 500, reactance_milliohms: rng.below(2000) }
     lesson.sections.push(Section { feed, impedance })
     if rng.below(5) == 0 { continue }
 
@@ -273,8 +273,8 @@ fn with_earth_settings(take lesson: Lesson, seed: u64) -> Lesson {
   var rng = random.new(seed ^ 0x5e77)
   for edit section in lesson.sections {
     section.earth_return = Impedance {
-      resistance_milliohms: u32(rng.below(3) * 2000),
-      reactance_milliohms: u32(rng.below(2) * 1500),
+      resistance_milliohms: rng.below(3) * 2000,
+      reactance_milliohms: rng.below(2) * 1500,
     }
   }
 

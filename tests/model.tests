@@ -1,16 +1,16 @@
 // A slow model of the rules, which counts off every microsecond and keeps no deadlines. It shares
 // only types with the library, and only reads curves that are made of steps.
 
-import ../breakers { Cause, Cut }
-import ../src/currents { Current }
-import ../src/curve { Curve }
-import ../src/device { Device, Mechanism }
-import ../src/element { Element }
-import ../src/event { Dropout, Event, Happening, Pickup, Trip }
-import ../src/fault { Fault, Shunt }
-import ../src/mesh { mesh_currents, path_up }
-import ../src/network { Section }
-import ../src/timer { Progress, Timer, end_of_time }
+import /breakers { Cause, Cut }
+import /src/currents { Current }
+import /src/curve { Curve }
+import /src/device { Device, Mechanism }
+import /src/element { Element }
+import /src/event { Dropout, Event, Happening, Pickup, Trip }
+import /src/fault { Fault, Shunt }
+import /src/mesh { mesh_currents, path_up }
+import /src/network { Section }
+import /src/timer { Progress, Timer, end_of_time }
 
 pub type State = closed | clearing | waiting | blown | locked_out | switched_off
 

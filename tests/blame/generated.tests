@@ -1,25 +1,25 @@
 // Checks the verdicts on generated networks, with currents from mesh analysis.
 
 import random
-import ../../breakers { Simulation }
-import ../../src/curve { Curve, IecCurve, Point }
-import ../../src/device { Attempt, Device, Recloser, Relay }
-import ../../src/fault { Fault, FaultKind, Persistence }
-import ../../src/mesh { mesh_currents, path_up }
-import ../../src/network { Feed, Impedance, Section }
-import ../../src/samples { arc, dead_short, definite, fuse, relay, three_phase }
-import ../../src/timer { end_of_time }
+import /breakers { Simulation }
+import /src/curve { Curve, IecCurve, Point }
+import /src/device { Attempt, Device, Recloser, Relay }
+import /src/fault { Fault, FaultKind, Persistence }
+import /src/mesh { mesh_currents, path_up }
+import /src/network { Feed, Impedance, Section }
+import /src/samples { arc, dead_short, definite, fuse, relay, three_phase }
+import /src/timer { end_of_time }
 
 const size = 8
 
-data Lesson { sections: List<Section>, curves: List<Point?>, faults: List<u32?> }
+data Lesson { sections: List<Section>, curves: List<Point?>, faults: List<Int?> }
 
 fn draw_lesson(seed: u64, fault_count: Int) -> Lesson {
   var rng = random.new(seed)
   var lesson = Lesson { sections: [], curves: [], faults: List.filled(size, none) }
   for at in 0..size {
     feed: Feed = if at == 0 { :source_volts(11_000) } else { :section(rng.below(at)) }
-    impedance = Impedance { resistance_milliohms: 500, reactance_milliohms: u32(rng.below(2000)) }
+    impedance = Impedance { resistance_milliohms: 500, reactance_milliohms: rng.below(2000) }
     lesson.sections.push(Section { feed, impedance })
     point = Point { amps: u32(100 + rng.below(900)), time: (1 + rng.below(20)) * 10ms }
     lesson.curves.push(if rng.below(4) == 0 { none } else { point })
@@ -27,7 +27,7 @@ fn draw_lesson(seed: u64, fault_count: Int) -> Lesson {
 
   for _ in 0..fault_count {
     at = rng.below(size)
-    lesson.faults[at] = u32(rng.below(4).pow(3) * 1000)
+    lesson.faults[at] = rng.below(4).pow(3) * 1000
   }
 
   lesson
@@ -153,13 +153,13 @@ fn Storm.has_verdict(self) -> Bool {
   List.filled_by(size, at => @verdict_on(at) is not none).has(true)
 }
 
-// A verdict stands whatever strikes afterward (NOTES.md), so no new fault comes while one does.
+// A verdict stands whatever strikes afterward (README.md), so no new fault comes while one does.
 fn Storm.meddle(edit self, edit rng: random.Rng) {
   at = rng.below(size)
   reading = @simulation.reading(at)
   match (rng.below(8), reading.device?.position) {
     (0..=3, _) => if not reading.has_fault and not @has_verdict() {
-      resistance_milliohms = u32(rng.below(4).pow(3) * 1000)
+      resistance_milliohms = rng.below(4).pow(3) * 1000
       persistence = if rng.below(3) == 0 { Persistence.transient(150ms) } else { :permanent }
       @simulation.apply_fault(at, Fault { resistance_milliohms, persistence })
       @lesson.faults[at] = resistance_milliohms
@@ -174,7 +174,7 @@ fn Storm.meddle(edit self, edit rng: random.Rng) {
 
 // The lesson with just the faults that were there after this many events.
 fn Storm.lesson_after(self, count: Int) -> Lesson {
-  var faults = List<u32?>.filled(size, none)
+  var faults = List<Int?>.filled(size, none)
   for event in @simulation.events()[..count] {
     if event.what is :fault_applied { faults[event.section] = @lesson.faults[event.section] }
     if event.what is :fault_repaired | :fault_went_out { faults[event.section] = none }
@@ -338,7 +338,7 @@ fn draw_earth_curve(edit rng: random.Rng, least_amps: Int, pace: Int) -> Curve {
 }
 
 // A recloser keeps its curves on every attempt, since blame only looks at the hasty trip
-// (NOTES.md). `pace` slows all of a device's curves alike, so it doesn't change which element is
+// (README.md). `pace` slows all of a device's curves alike, so it doesn't change which element is
 // first.
 fn draw_earth_device(seed: u64, section: Int, pace: Int) -> Device {
   var rng = random.new(seed)
@@ -386,7 +386,7 @@ test "blame for one earth fault matches the replays, where sensitive trips lock 
   fault = Fault {
     ..if rng.below(5) == 0 { dead_short } else { arc(rng.below(7) * 100ms) },
     kind: :earth,
-    resistance_milliohms: u32([0, 0, 40_000, 500_000][rng.below(4)]),
+    resistance_milliohms: [0, 0, 40_000, 500_000][rng.below(4)],
   }
 
   strike = Strike { sections, at, fault }
