@@ -2,10 +2,13 @@
 
 import ./src/curve { Point }
 import ./src/device { Fuse }
-import ./src/event { Dropout }
-import ./src/samples { arc, busbar, dead_short, feeder, fuse, recloser, relay, spur }
-import ./tests/kit/play { count_reclosings, operations, start }
+import ./src/element { Element }
+import ./src/event { Dropout, Pickup }
+import ./src/samples { arc, busbar, dead_short, earth_fault, feeder, fuse, recloser, relay, spur }
+import ./tests/kit/line
+import ./tests/kit/play { count_reclosings, operations, play_to, start, trips }
 import ./tests/kit/rural { town }
+import ./tests/kit/settings { timed }
 import ./tests/kit/substation { everyone, lesson, neighbor, played, tail }
 
 test "a well-graded fuse darkens only its own spur" {
@@ -80,6 +83,35 @@ test "repairing the fault doesn't mend the fuse" {
   expect simulation.dark_customers() == [spur]
 }
 
+// README.md gives this limit.
+test "repairing a fault in order to change it lets the relays drop out" {
+  var simulation = line.struck(feeder, earth_fault(), [timed(line.recloser, 400ms)])
+  play_to(edit simulation, 390ms)
+  simulation.repair_fault(feeder)
+  simulation.apply_fault(feeder, dead_short)
+  expect simulation.events()
+      .filter(event => event.at == 390ms and event.section == feeder)
+      .map(event => event.what)
+    == [
+      :fault_repaired,
+      :dropped_out(Dropout { element: :phase, progress: 975_000_000 }),
+      :fault_applied,
+      :picked_up(Pickup { element: :phase, amps: 3175 }),
+    ]
+
+  play_to(edit simulation, 1s)
+  expect trips(simulation) == [(790ms, feeder, :phase)]
+}
+
+test "a lesson may have no sections, devices or customers" {
+  var simulation = Simulation.new([], [], [])
+  simulation.advance(1h)
+  expect simulation.events().is_empty()
+  expect simulation.dark_customers() == [] and simulation.outages() == []
+  expect simulation.apply_fault(0, dead_short) fails :no_such_section(0)
+  expect Simulation.new([], [], [0]) fails :stray_customer(0)
+}
+
 test "devices and customers have to be on sections that are there" {
   stray = each(-1, 5)
   expect lesson([fuse(stray, 1s)]) fails :no_such_section(_)
@@ -142,6 +174,23 @@ test "a recloser that's closed by hand onto its fault trips once, and locks out 
   simulation.advance(1h)
   expect operations(simulation).last() == (1h + 500ms, feeder, :locked_out)
   expect count_reclosings(simulation, feeder) == 1
+}
+
+test "closing a recloser by hand in its dead time uses no attempt" {
+  var simulation = line.struck(feeder, dead_short)
+  play_to(edit simulation, 500ms)
+  simulation.close_device(feeder)
+  play_to(edit simulation, 1h)
+  expect trips(simulation) == [100ms, 600ms, 2050ms, 7500ms].map(at => (at, feeder, Element.phase))
+  expect operations(simulation) == [
+    (150ms, feeder, :opened),
+    (500ms, feeder, :closed_by_hand),
+    (650ms, feeder, :opened),
+    (1650ms, feeder, :reclosed(1)),
+    (2100ms, feeder, :opened),
+    (7100ms, feeder, :reclosed(2)),
+    (7550ms, feeder, :locked_out),
+  ]
 }
 
 test "a recloser that's switched off in its dead time doesn't close on the crew" {

@@ -1,10 +1,11 @@
 // When a recloser would have saved a fuse that should have blown.
 
 import /src/device { Device }
+import /src/fault { Fault }
 import /src/samples { arc, busbar, dead_short, earth_arc, feeder, flat, spur }
 import /tests/kit/line
-import /tests/kit/play { causes_at, hasty_trips, play_to, start, trips }
-import /tests/kit/settings { stuck, timed, with_sensitive }
+import /tests/kit/play { causes_at, hasty_trips, operations, play_to, start, trips }
+import /tests/kit/settings { stuck, timed, with_earth, with_sensitive }
 
 test "a customer whose fuse was saved is cut off too soon, once the recloser has closed again" {
   var simulation = line.struck(spur, arc(200ms), [timed(line.incomer, 120ms)])
@@ -84,4 +85,32 @@ test "a fuse that blew earlier, on another spur, doesn't stop the recloser from 
   play_to(edit simulation, 1h)
   simulation.apply_fault(spur, arc(200ms))
   expect causes_at(edit simulation, 2h)[spur] == :too_soon
+}
+
+test "a recloser's earth element can save a fuse that its phase element wouldn't" {
+  without_earth = timed(line.sensitive_recloser, 400ms)
+  recloser = with_earth(without_earth, flat(40, 100ms))
+  var saved = line.struck(spur, earth_arc(200ms), [line.hasty_incomer, recloser])
+  expect causes_at(edit saved, 279ms) == line.spur_at_fault
+  expect causes_at(edit saved, 280ms) == line.all_too_soon
+
+  var unsaved = line.struck(spur, earth_arc(200ms), [line.hasty_incomer, without_earth])
+  expect causes_at(edit unsaved, 60s) == line.spur_at_fault
+}
+
+test "the dead time that would save a fuse depends on the attempts that have been used" {
+  changes = [line.hasty_incomer, timed(line.fuse, 500ms)]
+  var used_one = line.struck(feeder, Fault { ..arc(200ms), resistance_milliohms: 10_000 }, changes)
+  expect used_one.reading(feeder).amps == 623
+  play_to(edit used_one, 2s)
+  expect operations(used_one).last() == (1150ms, feeder, :reclosed(1))
+  used_one.apply_fault(spur, arc(2s))
+  expect causes_at(edit used_one, 4079ms) == line.spur_at_fault
+  expect causes_at(edit used_one, 4080ms) == line.all_too_soon
+  expect trips(used_one).last() == (2030ms, busbar, :phase)
+
+  var used_none = line.lesson(changes)
+  play_to(edit used_none, 2s)
+  used_none.apply_fault(spur, arc(2s))
+  expect causes_at(edit used_none, 60s) == line.spur_at_fault
 }

@@ -5,7 +5,7 @@ import /src/curve { Point }
 import /src/device { Attempt, Device, Recloser }
 import /src/fault { Fault }
 import /src/samples { arc, busbar, dead_short, earth_fault, feeder, flat, fuse, relay, spur }
-import /src/timer { end_of_time }
+import /src/timer { end_of_time, full_progress }
 import /tests/kit/earthed
 import /tests/kit/line
 import /tests/kit/play {
@@ -145,6 +145,18 @@ test "a sensitive trip should wait for a fuse that takes just a minute" {
   var simulation = fallen_conductor([Device { ..line.fuse, curve: flat(20, 60s) }])
   expect causes_at(edit simulation, 5050ms) == [none, :too_soon, :fault]
   expect hasty_trips(simulation) == [(feeder, spur)]
+}
+
+test "a fuse is slow by its curve, however hot it is" {
+  fuse_61s = Device { ..line.fuse, curve: flat(20, 61s) }
+  var simulation = fallen_conductor([fuse_61s, with_sensitive(line.recloser, flat(5, 60s))])
+  expect causes_at(edit simulation, 1h) == line.dead_feeder
+  expect trips(simulation) == [(60s, feeder, :sensitive)]
+  expect operations(simulation) == [(60_050ms, feeder, :locked_out)]
+  expect simulation.events().last() is some(last)
+    and last.section == spur
+    and last.what is :dropped_out(dropout)
+    and dropout.progress * 100 / full_progress == 98
 }
 
 test "a sensitive relay upstream is too soon for the recloser, and not for the slow fuse" {
