@@ -184,8 +184,6 @@ fn Simulation.scene(self, take is_closed: List<Bool>) -> Scene {
   // One pass fills all the lists, since a large network's sites don't fit in the cache.
   var shunts = List<Shunt?>.filled(@sites.size, none)
   var thresholds = List.filled(@sites.size, Threshold {})
-  var longest_dead_times = List<Duration?>.filled(@sites.size, none)
-  var risks_lockout = List.filled(@sites.size, false)
   var outlooks = List.filled(@sites.size, Outlook {})
   var faults = List<NumberedFault>()
   for at, site in @sites {
@@ -205,13 +203,11 @@ fn Simulation.scene(self, take is_closed: List<Bool>) -> Scene {
 
     if site.gear is some(gear) {
       thresholds[at] = gear.threshold()
-      longest_dead_times[at] = gear.longest_dead_time(@now)
-      risks_lockout[at] = gear.risks_lockout()
-      outlooks[at] = gear.outlook()
+      outlooks[at] = gear.outlook(@now)
     }
   }
 
-  Scene { is_closed, shunts, thresholds, longest_dead_times, risks_lockout, outlooks, faults }
+  Scene { is_closed, shunts, thresholds, outlooks, faults }
 }
 
 fn Simulation.closed_sections(self) -> List<Bool> { @sites.map(site => site.conducts()) }

@@ -139,18 +139,29 @@ pub fn Gear.is_locking_out(self) -> Bool {
   @tripped_by is :sensitive and @position is :clearing(_) | :locked_out
 }
 
-// Whether it has a sensitive element, and no other has tripped it or is due to trip it first. An
-// earth fault can't then be counted on to make it reclose.
-pub fn Gear.risks_lockout(self) -> Bool {
-  claim result
-    == (@device.curve_of(:sensitive, 0) is not none
-      and not @would_trip_before_sensitive(:phase)
-      and not @would_trip_before_sensitive(:earth))
+// How a device's sensitive element stands in the race to trip it.
+pub type SensitivePlace =
+  | absent
+  // Another element has tripped it, or is due to first.
+  | behind
+  // No other is ahead, so an earth fault can't be counted on to make it reclose.
+  | may_be_first
 
-  if @device.curve_of(:sensitive, 0) is none { return false }
-  if @position is :clearing(_) { return @tripped_by is :sensitive }
-  first = @next_trip else return true
-  first.element is :sensitive or first.due == end_of_time
+fn Gear.sensitive_place(self) -> SensitivePlace {
+  claim (result is :absent) == (@device.curve_of(:sensitive, 0) is none)
+  claim if result is not :absent {
+    (result is :behind)
+      == (@would_trip_before_sensitive(:phase) or @would_trip_before_sensitive(:earth))
+  }
+
+  if @device.curve_of(:sensitive, 0) is none { return :absent }
+  is_behind = if @position is :clearing(_) {
+    @tripped_by is not :sensitive
+  } else {
+    @next_trip is some(first) and first.element is not :sensitive and first.due < end_of_time
+  }
+
+  if is_behind { :behind } else { :may_be_first }
 }
 
 spec fn Gear.would_trip_before_sensitive(self, element: Element) -> Bool {
@@ -166,11 +177,13 @@ pub data Outlook {
   opens_at: Duration = end_of_time,
   // The dead time of its next attempt, if it has one left.
   next_dead_time: Duration? = none,
-  has_sensitive_element: Bool = false,
+  // The longest dead time that it has left to try. Only an unblocked recloser has one.
+  longest_dead_time: Duration? = none,
+  sensitive_place: SensitivePlace = :absent,
   is_fuse: Bool = false,
 }
 
-pub fn Gear.outlook(self) -> Outlook {
+pub fn Gear.outlook(self, now: Time) -> Outlook {
   claim if @position is :clearing(until) { result.opens_at == until }
   claim if not @position.conducts() { result.opens_at == end_of_time }
   claim every time: Time {
@@ -185,6 +198,9 @@ pub fn Gear.outlook(self) -> Outlook {
     result.trips_at == result.opens_at - @device.clearing_time
   }
 
+  claim result.longest_dead_time == @longest_dead_time(now)
+  claim result.sensitive_place == @sensitive_place()
+
   opens_at = match @position {
     :closed => (@next_trip?.due else end_of_time) + @device.clearing_time
     :clearing(until) => until
@@ -195,7 +211,8 @@ pub fn Gear.outlook(self) -> Outlook {
     trips_at: if opens_at == end_of_time { end_of_time } else { opens_at - @device.clearing_time },
     opens_at,
     next_dead_time: @device.attempts().get(@attempts_used)?.dead_time,
-    has_sensitive_element: @device.curve_of(:sensitive, 0) is not none,
+    longest_dead_time: @longest_dead_time(now),
+    sensitive_place: @sensitive_place(),
     is_fuse: @device.mechanism is :fuse(_),
   }
 }
@@ -203,7 +220,7 @@ pub fn Gear.outlook(self) -> Outlook {
 // The longest dead time among the attempts that it has left. It would lock out at a dead time that
 // never ends, so that attempt and those after it don't count. After a sensitive trip, or while
 // it's blocked, none does.
-pub fn Gear.longest_dead_time(self, now: Time) -> Duration? {
+fn Gear.longest_dead_time(self, now: Time) -> Duration? {
   claim every needed: Duration {
     (result is some(longest) and needed <= longest) == any at, attempt in @device.attempts() {
       @would_reach(at, now) and needed <= attempt.dead_time

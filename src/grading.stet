@@ -18,19 +18,13 @@ pub data Scene {
   // The least currents that would open its device in the end. Grading only counts a device as
   // timing from there up, since it's no use waiting for one that will never open.
   thresholds: List<Threshold> = [],
-  // The longest dead time that its device has left to try. Only an unblocked recloser has one.
-  longest_dead_times: List<Duration?> = [],
-  // Whether its device has a sensitive element, and no other has tripped it or is due to first.
-  risks_lockout: List<Bool> = [],
-  // When its device is due to trip and to be open.
+  // What its device will do next.
   outlooks: List<Outlook> = [],
   // Each fault that's there, and whether it's an arc.
   faults: List<NumberedFault> = [],
 }
   where shunts.size == is_closed.size,
     thresholds.size == is_closed.size,
-    longest_dead_times.size == is_closed.size,
-    risks_lockout.size == is_closed.size,
     outlooks.size == is_closed.size,
     every fault in faults { 0 <= fault.section < is_closed.size }
 
@@ -89,7 +83,7 @@ pub spec fn is_live_beyond(
 // Whether a device has an attempt left that would put out every fault that's live beyond it, and
 // none of those is an earth fault that might lock it out.
 spec fn would_clear_by_reclosing(network: Network, scene: Scene, device: Int) -> Bool {
-  scene.longest_dead_times.get(device) is some(some(longest)) and every fault in scene.faults {
+  scene.outlooks.get(device)?.longest_dead_time is some(longest) and every fault in scene.faults {
     if is_live_beyond(network, scene, device, fault) {
       fault.persistence is :transient(needed)
         and needed <= longest
@@ -99,15 +93,15 @@ spec fn would_clear_by_reclosing(network: Network, scene: Scene, device: Int) ->
   }
 }
 
-// Whether a device has a sensitive element, and no other has tripped it or is due to first. One
-// isn't if a device beyond is due to be open earlier, since that takes its current away.
+// Whether an earth fault might trip a device on its sensitive element. Another element that's ahead
+// is no help if a device beyond is due to be open earlier, since that takes its current away.
 spec fn might_lock_out(network: Network, scene: Scene, device: Int) -> Bool {
   own = scene.outlooks.get(device) else return false
   is_overtaken = any at, other in scene.outlooks {
     is_beyond(network.sections, device, at) and other.opens_at < own.trips_at
   }
 
-  scene.risks_lockout[device] or (own.has_sensitive_element and is_overtaken)
+  own.sensitive_place is :may_be_first or (own.sensitive_place is :behind and is_overtaken)
 }
 
 // Whether a device is due to be open strictly before any beyond it has tripped or is due to.
@@ -287,13 +281,15 @@ fn find_reclosings(network: Network, scene: Scene, tripped: Int, beaten: [Int]) 
 fn reclosers_beyond(network: Network, scene: Scene, top: Int) -> List<Size> {
   require scene.is_closed.size == network.sections.size
   claim every at in result { is_beyond(network.sections, top, at) }
-  claim every at, longest in scene.longest_dead_times {
-    if is_beyond(network.sections, top, at) and longest is not none { result.has(at) }
+  claim every at, outlook in scene.outlooks {
+    if is_beyond(network.sections, top, at) and outlook.longest_dead_time is not none {
+      result.has(at)
+    }
   }
 
   var reclosers = List<Size>()
   for at, is_below in sections_below(network, top) {
-    if is_below and scene.longest_dead_times[at] is not none { reclosers.push(at) }
+    if is_below and scene.outlooks[at].longest_dead_time is not none { reclosers.push(at) }
   }
 
   reclosers
@@ -331,7 +327,7 @@ fn reclosing_by(
 
   has_earth_fault = arcs.any(arc => scene.shunts[arc.section]?.kind == FaultKind.earth)
   if has_earth_fault and risks_lockout(network, scene, recloser) { return none }
-  if not all_go_out(arcs, scene.longest_dead_times[recloser]) { return none }
+  if not all_go_out(arcs, scene.outlooks[recloser].longest_dead_time) { return none }
 
   saves_fuses = opens_first and all_go_out(arcs, scene.outlooks[recloser].next_dead_time)
   brings_back = beaten.filter(device => {
@@ -393,9 +389,8 @@ fn risks_lockout(network: Network, scene: Scene, device: Size) -> Bool {
   require device < network.sections.size == scene.is_closed.size
   claim result == might_lock_out(network, scene, device)
 
-  if scene.risks_lockout[device] { return true }
   own = scene.outlooks[device]
-  if not own.has_sensitive_element { return false }
+  if own.sensitive_place is not :behind { return own.sensitive_place is :may_be_first }
   for at, is_below in sections_below(network, device) {
     if is_below and scene.outlooks[at].opens_at < own.trips_at { return true }
   }

@@ -173,9 +173,7 @@ spec fn Simulation.has_faults_and_curves_of(self, scene: Scene) -> Bool {
   has_no_others and scene.is_closed.size == @sites.size and every at, site in @sites {
     scene.shunts[at] == site.fault?.fault.shunt()
       and scene.thresholds[at] == (site.gear?.threshold() else Threshold {})
-      and scene.longest_dead_times[at] == site.gear?.longest_dead_time(@now)
-      and scene.risks_lockout[at] == (site.gear is some(gear) and gear.risks_lockout())
-      and scene.outlooks[at] == (site.gear?.outlook() else Outlook {})
+      and scene.outlooks[at] == (site.gear?.outlook(@now) else Outlook {})
       and (site.fault is none or any fault in scene.faults { fault.section == at })
   }
 }
