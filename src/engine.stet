@@ -182,7 +182,6 @@ fn Simulation.scene(self, take is_closed: List<Bool>) -> Scene {
   claim result.is_closed == is_closed and @has_faults_and_curves_of(result)
 
   // One pass fills all the lists, since a large network's sites don't fit in the cache.
-  var shunts = List<Shunt?>.filled(@sites.size, none)
   var thresholds = List.filled(@sites.size, Threshold {})
   var outlooks = List.filled(@sites.size, Outlook {})
   var faults = List<NumberedFault>()
@@ -193,12 +192,7 @@ fn Simulation.scene(self, take is_closed: List<Bool>) -> Scene {
     }
 
     if site.fault is some(active) {
-      shunts[at] = active.fault.shunt()
-      faults.push(NumberedFault {
-        section: at,
-        number: site.went_out.size,
-        persistence: active.fault.persistence,
-      })
+      faults.push(NumberedFault { section: at, number: site.went_out.size, fault: active.fault })
     }
 
     if site.gear is some(gear) {
@@ -207,7 +201,7 @@ fn Simulation.scene(self, take is_closed: List<Bool>) -> Scene {
     }
   }
 
-  Scene { is_closed, shunts, thresholds, outlooks, faults }
+  Scene { is_closed, thresholds, outlooks, faults }
 }
 
 fn Simulation.closed_sections(self) -> List<Bool> { @sites.map(site => site.conducts()) }

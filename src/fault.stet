@@ -29,7 +29,7 @@ pub data Shunt { kind: FaultKind, milliohms: Int }
 pub fn Fault.shunt(self) -> Shunt { Shunt { kind: @kind, milliohms: @resistance_milliohms } }
 
 // One fault among all those of a lesson. Its number is how many its section had had before it.
-pub data NumberedFault { section: Int, number: Int, persistence: Persistence }
+pub data NumberedFault { section: Int, number: Int, fault: Fault }
 
 pub data ActiveFault { fault: Fault, goes_out_at: Duration? = none }
 

@@ -3,7 +3,7 @@
 
 import ./currents { Current, fault_currents }
 import ./element { Threshold }
-import ./fault { FaultKind, NumberedFault, Shunt }
+import ./fault { NumberedFault, Shunt }
 import ./gear { Outlook }
 import ./network {
   Network, Section, feeding_is_transitive, has_closed_path, is_beyond, is_fed_through,
@@ -14,19 +14,31 @@ import ./timer { end_of_time }
 // What each section holds at one instant.
 pub data Scene {
   is_closed: List<Bool> = [],
-  shunts: List<Shunt?> = [],
   // The least currents that would open its device in the end. Grading only counts a device as
   // timing from there up, since it's no use waiting for one that will never open.
   thresholds: List<Threshold> = [],
   // What its device will do next.
   outlooks: List<Outlook> = [],
-  // Each fault that's there, and whether it's an arc.
   faults: List<NumberedFault> = [],
 }
-  where shunts.size == is_closed.size,
-    thresholds.size == is_closed.size,
+  where thresholds.size == is_closed.size,
     outlooks.size == is_closed.size,
     every fault in faults { 0 <= fault.section < is_closed.size }
+
+// What each section's fault adds to the circuit, if it has one.
+fn Scene.shunts(self) -> List<Shunt?> {
+  claim result.size == @is_closed.size
+  claim every numbered in @faults { result[numbered.section] is not none }
+  claim every at, found in result {
+    if found is some(shunt) {
+      any numbered in @faults { numbered.section == at and numbered.fault.shunt() == shunt }
+    }
+  }
+
+  var shunts = List<Shunt?>.filled(@is_closed.size, none)
+  for numbered in @faults { shunts[numbered.section] = numbered.fault.shunt() }
+  shunts
+}
 
 // A recloser that would have put out every fault that was live beyond it.
 pub data Reclosing {
@@ -83,12 +95,12 @@ pub spec fn is_live_beyond(
 // Whether a device has an attempt left that would put out every fault that's live beyond it, and
 // none of those is an earth fault that might lock it out.
 spec fn would_clear_by_reclosing(network: Network, scene: Scene, device: Int) -> Bool {
-  scene.outlooks.get(device)?.longest_dead_time is some(longest) and every fault in scene.faults {
-    if is_live_beyond(network, scene, device, fault) {
-      fault.persistence is :transient(needed)
+  longest = scene.outlooks.get(device)?.longest_dead_time else return false
+  every arc in scene.faults {
+    if is_live_beyond(network, scene, device, arc) {
+      arc.fault.persistence is :transient(needed)
         and needed <= longest
-        and not (might_lock_out(network, scene, device)
-          and scene.shunts[fault.section]?.kind == FaultKind.earth)
+        and not (arc.fault.kind is :earth and might_lock_out(network, scene, device))
     }
   }
 }
@@ -117,9 +129,9 @@ spec fn is_open_before_any_trip(network: Network, scene: Scene, device: Int) -> 
 spec fn would_save_fuses(network: Network, scene: Scene, recloser: Int) -> Bool {
   is_open_before_any_trip(network, scene, recloser)
     and scene.outlooks[recloser].next_dead_time is some(dead_time)
-    and every fault in scene.faults {
-      if is_live_beyond(network, scene, recloser, fault) {
-        fault.persistence is :transient(needed) and needed <= dead_time
+    and every arc in scene.faults {
+      if is_live_beyond(network, scene, recloser, arc) {
+        arc.fault.persistence is :transient(needed) and needed <= dead_time
       }
     }
 }
@@ -325,7 +337,7 @@ fn reclosing_by(
     fault => is_live[fault.section] and (fault.section == recloser or is_below[fault.section])
   )
 
-  has_earth_fault = arcs.any(arc => scene.shunts[arc.section]?.kind == FaultKind.earth)
+  has_earth_fault = arcs.any(arc => arc.fault.kind is :earth)
   if has_earth_fault and risks_lockout(network, scene, recloser) { return none }
   if not all_go_out(arcs, scene.outlooks[recloser].longest_dead_time) { return none }
 
@@ -337,9 +349,9 @@ fn reclosing_by(
   if brings_back.is_empty() { none } else { Reclosing { recloser, arcs, brings_back } }
 }
 
-fn all_go_out(faults: [NumberedFault], dead_time: Duration?) -> Bool {
+fn all_go_out(arcs: [NumberedFault], dead_time: Duration?) -> Bool {
   dead_time is some(time)
-    and faults.all(fault => fault.persistence is :transient(needed) and needed <= time)
+    and arcs.all(arc => arc.fault.persistence is :transient(needed) and needed <= time)
 }
 
 // Says for each section when a device beyond it first tripped or is due to.
@@ -410,16 +422,17 @@ pub fn closed_if_graded(network: Network, scene: Scene) -> List<Bool> {
       or (scene.is_closed[at] and scene.thresholds[at] != Threshold {})
   }
 
-  claim every at, current in fault_currents(network, result, scene.shunts) {
+  claim every at, current in fault_currents(network, result, scene.shunts()) {
     not scene.thresholds[at].is_reached_by(current)
   }
 
   // Each device that it opens was timing at some stage, when none beyond it was.
   claim opens_only_the_nearest(network, scene, result)
 
+  shunts = scene.shunts()
   var is_closed = copy scene.is_closed
   loop {
-    currents = fault_currents(network, is_closed, scene.shunts)
+    currents = fault_currents(network, is_closed, shunts)
     is_timing = timing_devices(network, scene, currents)
     if not is_timing.has(true) { return is_closed }
     is_nearest = furthest_out(network, is_timing)
@@ -544,9 +557,9 @@ spec fn is_nearest_timing(network: Network, scene: Scene, is_closed: [Bool], dev
     return false
   }
 
-  fault_currents(network, is_closed, scene.shunts) returns _ and every at in 0..is_closed.size {
+  fault_currents(network, is_closed, scene.shunts()) returns _ and every at in 0..is_closed.size {
     is_timing =
-      counts_as_timing(network, scene, fault_currents(network, is_closed, scene.shunts), at)
+      counts_as_timing(network, scene, fault_currents(network, is_closed, scene.shunts()), at)
     if is_fed_through(network.sections, device, at) { is_timing == (at == device) }
   }
 }

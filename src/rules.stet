@@ -171,17 +171,16 @@ spec fn Simulation.tripped_too_soon(self, section: Int) -> Bool {
 spec fn Simulation.has_faults_and_curves_of(self, scene: Scene) -> Bool {
   has_no_others = every fault in scene.faults { @is_here(fault) }
   has_no_others and scene.is_closed.size == @sites.size and every at, site in @sites {
-    scene.shunts[at] == site.fault?.fault.shunt()
-      and scene.thresholds[at] == (site.gear?.threshold() else Threshold {})
+    scene.thresholds[at] == (site.gear?.threshold() else Threshold {})
       and scene.outlooks[at] == (site.gear?.outlook(@now) else Outlook {})
       and (site.fault is none or any fault in scene.faults { fault.section == at })
   }
 }
 
-spec fn Simulation.is_here(self, fault: NumberedFault) -> Bool {
-  @sites.get(fault.section) is some(site)
-    and site.fault?.fault.persistence == fault.persistence
-    and site.went_out.size == fault.number
+spec fn Simulation.is_here(self, numbered: NumberedFault) -> Bool {
+  @sites.get(numbered.section) is some(site)
+    and site.fault?.fault == numbered.fault
+    and site.went_out.size == numbered.number
 }
 
 // Whether the record shows that this very fault went out by itself.
