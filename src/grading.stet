@@ -6,10 +6,10 @@ import ./element { Threshold }
 import ./fault { NumberedFault, Shunt }
 import ./gear { Outlook }
 import ./network {
-  Network, Section, feeding_is_transitive, has_closed_path, is_beyond, is_fed_through,
-  opening_lights_nothing,
+  Network, Section, has_closed_path, is_beyond, is_fed_through, opening_lights_nothing,
 }
 import ./timer { end_of_time }
+import ./walks { furthest_out, least_beyond, sections_beyond }
 
 // What each section holds at one instant.
 pub data Scene {
@@ -236,7 +236,7 @@ pub fn judge(network: Network, tripped: Size, scene: Scene) -> Verdict {
   var verdict = Verdict { scene: proof_only(scene) }
   if not network.live_sections(stays_closed)[tripped] { return verdict }
 
-  for at, is_below in sections_below(network, tripped) {
+  for at, is_below in sections_beyond(network, tripped) {
     // The lemma below needs the full lists.
     invariant verdict.lists_what_opens(network.sections, stays_closed, tripped, at)
 
@@ -267,7 +267,8 @@ fn find_reclosings(network: Network, scene: Scene, tripped: Int, beaten: [Int]) 
   reclosers = reclosers_beyond(network, scene, tripped)
   if reclosers.is_empty() { return [] }
   is_live = network.live_sections(scene.is_closed)
-  first_trips = first_trips_beyond(network, scene.outlooks)
+  trip_times = scene.outlooks.map(outlook => outlook.trips_at)
+  first_trips = least_beyond(network, trip_times, ceiling: end_of_time)
   var reclosings = List<Reclosing>()
   for at, recloser in reclosers {
     invariant every done in 0..at {
@@ -300,7 +301,7 @@ fn reclosers_beyond(network: Network, scene: Scene, top: Int) -> List<Size> {
   }
 
   var reclosers = List<Size>()
-  for at, is_below in sections_below(network, top) {
+  for at, is_below in sections_beyond(network, top) {
     if is_below and scene.outlooks[at].longest_dead_time is not none { reclosers.push(at) }
   }
 
@@ -332,7 +333,7 @@ fn reclosing_by(
       == (beaten.has(device) and would_bring_back(network, scene, recloser, device))
   }
 
-  is_below = sections_below(network, recloser)
+  is_below = sections_beyond(network, recloser)
   arcs = scene.faults.filter(
     fault => is_live[fault.section] and (fault.section == recloser or is_below[fault.section])
   )
@@ -354,56 +355,13 @@ fn all_go_out(arcs: [NumberedFault], dead_time: Duration?) -> Bool {
     and arcs.all(arc => arc.fault.persistence is :transient(needed) and needed <= time)
 }
 
-// Says for each section when a device beyond it first tripped or is due to.
-fn first_trips_beyond(network: Network, outlooks: [Outlook]) -> List<Duration> {
-  require outlooks.size == network.sections.size
-  claim result.size == outlooks.size
-  claim every top, first in result {
-    is_a_trip_beyond(network.sections, outlooks, top, first) and every at, outlook in outlooks {
-      if is_beyond(network.sections, top, at) { first <= outlook.trips_at }
-    }
-  }
-
-  var first_trips = List.filled(outlooks.size, end_of_time)
-  for at, section in reverse network.sections {
-    // No trip is lost on the way up.
-    invariant passes_trips_up(network.sections, outlooks, first_trips, at)
-
-    // None is made up.
-    invariant every top, first in first_trips {
-      is_a_trip_beyond(network.sections, outlooks, top, first)
-    }
-
-    :section(above) = section.feed else continue
-    prove every below in 0..outlooks.size {
-      if is_fed_through(network.sections, at, below) {
-        is_fed_through(network.sections, above, below)
-      }
-    } by {
-      feeding_is_transitive(network.sections, above, at, below)
-    }
-
-    first_trips[above] = min(first_trips[above], min(first_trips[at], outlooks[at].trips_at))
-  }
-
-  prove every top, first in first_trips {
-    every at, outlook in outlooks {
-      if is_beyond(network.sections, top, at) { first <= outlook.trips_at }
-    }
-  } by {
-    trips_reach_the_top(network.sections, outlooks, first_trips, top)
-  }
-
-  first_trips
-}
-
 fn risks_lockout(network: Network, scene: Scene, device: Size) -> Bool {
   require device < network.sections.size == scene.is_closed.size
   claim result == might_lock_out(network, scene, device)
 
   own = scene.outlooks[device]
   if own.sensitive_place is not :behind { return own.sensitive_place is :may_be_first }
-  for at, is_below in sections_below(network, device) {
+  for at, is_below in sections_beyond(network, device) {
     if is_below and scene.outlooks[at].opens_at < own.trips_at { return true }
   }
 
@@ -487,60 +445,6 @@ fn timing_devices(network: Network, scene: Scene, currents: [Current]) -> List<B
   timing
 }
 
-// Flags the sections that are fed through `top`, apart from itself.
-fn sections_below(network: Network, top: Int) -> List<Bool> {
-  claim result.size == network.sections.size
-  claim every at, is_below in result {
-    is_below == (at != top and is_fed_through(network.sections, top, at))
-  }
-
-  var is_below = List<Bool>()
-  for section in network.sections {
-    is_below.push(section.feed is :section(above) and (above == top or is_below[above]))
-  }
-
-  is_below
-}
-
-// Keeps just the flags that have no other flag below them.
-fn furthest_out(network: Network, is_flagged: [Bool]) -> List<Bool> {
-  require is_flagged.size == network.sections.size
-  claim result.size == is_flagged.size
-  claim every top, is_kept in result {
-    is_kept == (is_flagged[top] and not has_flag_beyond(network.sections, is_flagged, top))
-  }
-
-  var has_flag_below = List.filled(is_flagged.size, false)
-  for at, section in reverse network.sections {
-    // No flag is lost on the way up, and none is made up.
-    invariant passes_flags_up(network.sections, is_flagged, has_flag_below, at)
-    invariant every top, has_one in has_flag_below {
-      if has_one { has_flag_beyond(network.sections, is_flagged, top) }
-    }
-
-    :section(above) = section.feed else continue
-    prove every below in 0..is_flagged.size {
-      if is_fed_through(network.sections, at, below) {
-        is_fed_through(network.sections, above, below)
-      }
-    } by {
-      feeding_is_transitive(network.sections, above, at, below)
-    }
-
-    if is_flagged[at] or has_flag_below[at] { has_flag_below[above] = true }
-  }
-
-  prove every top in 0..is_flagged.size {
-    every at, flag in is_flagged {
-      if flag and at != top and is_fed_through(network.sections, top, at) { has_flag_below[top] }
-    }
-  } by {
-    flags_reach_the_top(network.sections, is_flagged, has_flag_below, top)
-  }
-
-  List.filled_by(is_flagged.size, at => is_flagged[at] and not has_flag_below[at])
-}
-
 // ## Proofs
 
 // Whether all that's closed in one is closed in the other.
@@ -576,81 +480,6 @@ spec fn opens_only_the_nearest(network: Network, scene: Scene, is_closed: [Bool]
   }
 }
 
-spec fn has_flag_beyond(sections: [Section], is_flagged: [Bool], top: Int) -> Bool {
-  any at, flag in is_flagged { flag and at != top and is_fed_through(sections, top, at) }
-}
-
-// Whether each section from `first` on has passed its flags to the one that feeds it.
-spec fn passes_flags_up(
-  sections: [Section],
-  is_flagged: [Bool],
-  has_flag_below: [Bool],
-  first: Int,
-) -> Bool {
-  is_flagged.size == sections.size
-    and has_flag_below.size == sections.size
-    and every at, section in sections {
-      if at >= first and section.feed is :section(above) and 0 <= above < at {
-        if is_flagged[at] or has_flag_below[at] { has_flag_below[above] }
-      }
-    }
-}
-
-proof fn flags_reach_the_top(
-  sections: [Section],
-  is_flagged: [Bool],
-  has_flag_below: [Bool],
-  top: Int,
-) {
-  require passes_flags_up(sections, is_flagged, has_flag_below, 0)
-  claim every at in 0..sections.size {
-    if at != top and is_fed_through(sections, top, at) and (is_flagged[at] or has_flag_below[at]) {
-      has_flag_below[top]
-    }
-  }
-}
-
-// Whether a device beyond `top` trips at this time, unless the time is "never".
-spec fn is_a_trip_beyond(
-  sections: [Section],
-  outlooks: [Outlook],
-  top: Int,
-  time: Duration,
-) -> Bool {
-  time == end_of_time
-    or any at, outlook in outlooks { is_beyond(sections, top, at) and outlook.trips_at == time }
-}
-
-// Whether each section from `first` on has passed its earliest trip to the one that feeds it.
-spec fn passes_trips_up(
-  sections: [Section],
-  outlooks: [Outlook],
-  first_trips: [Duration],
-  first: Int,
-) -> Bool {
-  outlooks.size == sections.size
-    and first_trips.size == sections.size
-    and every at, section in sections {
-      if at >= first and section.feed is :section(above) and 0 <= above < at {
-        first_trips[above] <= min(first_trips[at], outlooks[at].trips_at)
-      }
-    }
-}
-
-proof fn trips_reach_the_top(
-  sections: [Section],
-  outlooks: [Outlook],
-  first_trips: [Duration],
-  top: Int,
-) {
-  require passes_trips_up(sections, outlooks, first_trips, 0)
-  claim every at in 0..sections.size {
-    if is_beyond(sections, top, at) {
-      first_trips[top] <= min(first_trips[at], outlooks[at].trips_at)
-    }
-  }
-}
-
 // Whether the verdict has the sections below `tripped`, and before `end`, that don't stay closed.
 spec fn Verdict.lists_what_opens(
   self,
@@ -665,14 +494,11 @@ spec fn Verdict.lists_what_opens(
   }
 
   has_no_others = every at in @beaten {
-    tripped < at < end
-      and is_fed_through(sections, tripped, at)
-      and was_closed[at]
-      and not stays_closed[at]
+    at < end and is_beyond(sections, tripped, at) and was_closed[at] and not stays_closed[at]
   }
 
   has_no_others and every at in 0..end {
-    if at != tripped and is_fed_through(sections, tripped, at) and not stays_closed[at] {
+    if is_beyond(sections, tripped, at) and not stays_closed[at] {
       if was_closed[at] {
         @beaten.has(at)
       } else if sections[at].feed is :section(above) and 0 <= above < at and was_closed[above] {
