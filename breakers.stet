@@ -11,15 +11,15 @@ import ./src/element { Threshold }
 import ./src/event { Event, Happening, Trip }
 import ./src/fault { ActiveFault, Fault, NumberedFault, Shunt }
 import ./src/gear { Gear, Operation, Outlook, Position }
-import ./src/grading {
-  Scene, Verdict, closed_if_graded, is_live_beyond, judge, lists_reclosings, would_bring_back,
-  would_stay_lit,
-}
+import ./src/grading { closed_if_graded, would_stay_lit }
 import ./src/network {
   Network, Section, has_closed_path, is_beyond, is_fed_through, is_radial_network,
 }
 import ./src/problem { Problem }
+import ./src/reclosing { is_live_beyond, lists_reclosings, would_bring_back }
+import ./src/scene { Scene }
 import ./src/timer { Progress, Time, end_of_time, full_progress }
+import ./src/verdict { Verdict, judge }
 
 // One lesson's network, and all that has happened to it.
 //
