@@ -56,7 +56,7 @@ pub type Simulation {
   // The record never shows a recloser using more attempts than it's allowed.
   claim every section, site in @sites {
     if site.gear is some(gear) {
-      reclosings(@record, section) == gear.attempts_used
+      attempts_shown(@record, section) == gear.attempts_used
         and gear.attempts_used <= gear.device.attempts().size
     }
   }

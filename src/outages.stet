@@ -32,8 +32,8 @@ export fn Simulation.outages(self) -> List<Outage> {
     == range_list(0, @customers.size).filter(customer => not @has_supply(customer))
 
   // Each has their nearest open device. They're cut off too soon just if no device on the way had
-  // to trip, should have tripped (unless it would be back by now) or is switched off, and none has
-  // closed since the verdict, or would have, onto a fault that would keep them dark.
+  // to trip, should have tripped (unless it has stopped counting) or is switched off. Beyond one
+  // that has stopped counting or has closed since, the faults as they are now must leave them lit.
   claim every outage in result {
     @customers.get(outage.customer) is some(section) and @explains(outage.cut, section)
   }
@@ -99,48 +99,47 @@ fn Simulation.spared_sections(self) -> List<Bool> {
   claim result.size == @sites.size
   claim every at, is_spared in result { is_spared == @is_spared(at) }
 
-  var has_to_open = Set<Int>(), closed_since = Set<Int>()
+  var has_to_open = Set<Int>(), judged_afresh = Set<Int>()
   for at, site in @sites {
     invariant every device: Int {
       has_to_open.has(device) == any tripped in 0..at { @needs_open(tripped, device) }
     }
 
     invariant every device: Int {
-      closed_since.has(device) == any tripped in 0..at { @has_closed_since(tripped, device) }
+      judged_afresh.has(device) == any tripped in 0..at { @is_judged_afresh(tripped, device) }
     }
 
     if not site.trip_opens() { continue }
     if site.verdict.beaten.is_empty() { has_to_open.add(at) }
-    back = @devices_that_would_be_back(at)
-    has_to_open.extend(site.verdict.beaten.filter(below => not back.has(below)))
-    closed_since.add_all(back)
-    closed_since.extend(site.verdict.already_open.filter(below => @conducts(below)))
+    stopped = @devices_that_stopped_counting(at)
+    has_to_open.extend(site.verdict.beaten.filter(below => not stopped.has(below)))
+    judged_afresh.add_all(stopped)
+    judged_afresh.extend(site.verdict.already_open.filter(below => @conducts(below)))
   }
 
   is_spared = @clear_of(has_to_open)
-  if closed_since.is_empty() { return is_spared }
+  if judged_afresh.is_empty() { return is_spared }
 
-  // A device that has closed since a verdict, or would have, may bring in a fault that the verdict
-  // didn't weigh.
-  was_judged = @clear_of(closed_since)
+  // The verdicts took those devices to be open, so they didn't weigh the faults beyond them.
+  was_judged = @clear_of(judged_afresh)
   would_be_lit = @network.live_sections(closed_if_graded(@network, @scene_without_haste()))
   List.filled_by(@sites.size, at => is_spared[at] and (was_judged[at] or would_be_lit[at]))
 }
 
 // Of the devices that this one beat, those that no longer count against their customers.
-fn Simulation.devices_that_would_be_back(self, tripped: Int) -> Set<Int> {
+fn Simulation.devices_that_stopped_counting(self, tripped: Int) -> Set<Int> {
   require 0 <= tripped < @sites.size
-  claim every device: Int { result.has(device) == @would_be_back(tripped, device) }
+  claim every device: Int { result.has(device) == @has_stopped_counting(tripped, device) }
 
   var devices = Set<Int>()
   reclosings = @sites[tripped].verdict.reclosings
   for at, found in reclosings {
     invariant every device: Int {
-      if devices.has(device) { @would_be_back(tripped, device) }
+      if devices.has(device) { @has_stopped_counting(tripped, device) }
     }
 
     invariant every done in 0..at {
-      if @is_back_since(@sites[tripped].verdict.instant(), reclosings[done].recloser) {
+      if @has_outlasted_arcs(@sites[tripped].verdict.instant(), reclosings[done].recloser) {
         every device in reclosings[done].brings_back { devices.has(device) }
       }
     }

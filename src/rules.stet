@@ -87,9 +87,9 @@ spec fn satisfies_curve(device: Device, trip: Trip, at: Time) -> Bool {
 }
 
 // How often the record shows a device reclosing, since it last got its attempts back.
-spec fn reclosings(record: [Event], section: Int) -> Int {
+spec fn attempts_shown(record: [Event], section: Int) -> Int {
   last = record.last() else return 0
-  earlier = reclosings(record[..record.size - 1], section)
+  earlier = attempts_shown(record[..record.size - 1], section)
   if last.section != section { return earlier }
   match last.what {
     :reclosed(_) => earlier + 1
@@ -188,21 +188,22 @@ spec fn Simulation.shows_going_out(self, fault: NumberedFault) -> Bool {
   @network.has(fault.section) and fault_endings(@record, fault.section).get(fault.number) == true
 }
 
-// Whether a recloser beyond this device would have brought back the customers of one that it beat,
-// and is back itself.
-spec fn Simulation.would_be_back(self, tripped: Int, device: Int) -> Bool {
+// Whether a device that this one beat no longer counts against its customers, because a recloser
+// would have brought them back. That's the device itself, or a recloser that saves it if it's a
+// fuse.
+spec fn Simulation.has_stopped_counting(self, tripped: Int, device: Int) -> Bool {
   verdict = @sites.get(tripped)?.verdict else return false
   then = verdict.instant()
   verdict.beaten.has(device) and any recloser in 0..@sites.size {
     is_beyond(@network.sections, tripped, recloser)
       and would_bring_back(@network, then, recloser, device)
-      and @is_back_since(then, recloser)
+      and @has_outlasted_arcs(then, recloser)
   }
 }
 
 // Whether a recloser is closed, and the record shows that each fault which was live beyond it at
 // that instant has gone out by itself.
-spec fn Simulation.is_back_since(self, then: Scene, recloser: Int) -> Bool {
+spec fn Simulation.has_outlasted_arcs(self, then: Scene, recloser: Int) -> Bool {
   not @is_open(recloser) and not @trip_opens(recloser) and every fault in then.faults {
     if is_live_beyond(@network, then, recloser, fault) { @shows_going_out(fault) }
   }
@@ -222,29 +223,29 @@ spec fn Simulation.is_to_blame(self, device: Int, section: Int) -> Bool {
     return @would_be_lit_now(section)
   }
 
-  all_would_be_back = every below in @sites[device].verdict.beaten {
-    if @feeds(below, section) { @would_be_back(device, below) }
+  none_counts = every below in @sites[device].verdict.beaten {
+    if @feeds(below, section) { @has_stopped_counting(device, below) }
   }
 
-  would_stay_lit(@network, then, section) or (all_would_be_back and @would_be_lit_now(section))
+  would_stay_lit(@network, then, section) or (none_counts and @would_be_lit_now(section))
 }
 
 // Whether the verdict on a trip says that this device had to open, or should have.
 spec fn Simulation.needs_open(self, tripped: Int, device: Int) -> Bool {
   @trip_opens(tripped)
     and if @tripped_too_soon(tripped) {
-      @sites[tripped].verdict.beaten.has(device) and not @would_be_back(tripped, device)
+      @sites[tripped].verdict.beaten.has(device) and not @has_stopped_counting(tripped, device)
     } else {
       device == tripped
     }
 }
 
-// Whether this device was already open at a hasty trip and has closed since, or would have opened
-// and closed again.
-spec fn Simulation.has_closed_since(self, tripped: Int, device: Int) -> Bool {
+// Whether the customers beyond this device are judged on the faults as they are now. That's so if
+// it was already open at a hasty trip and has closed since, or if it has stopped counting.
+spec fn Simulation.is_judged_afresh(self, tripped: Int, device: Int) -> Bool {
   if not @trip_opens(tripped) { return false }
   was_open = @sites[tripped].verdict.already_open.has(device) and 0 <= device < @sites.size
-  (was_open and not @is_open(device)) or @would_be_back(tripped, device)
+  (was_open and not @is_open(device)) or @has_stopped_counting(tripped, device)
 }
 
 spec fn Simulation.is_spared(self, section: Int) -> Bool {
@@ -256,7 +257,7 @@ spec fn Simulation.is_spared(self, section: Int) -> Bool {
 
   was_judged = every device in 0..@sites.size {
     if @feeds(device, section) {
-      not any tripped in 0..@sites.size { @has_closed_since(tripped, device) }
+      not any tripped in 0..@sites.size { @is_judged_afresh(tripped, device) }
     }
   }
 
