@@ -69,29 +69,29 @@ fn Simulation.cuts(self) -> List<Cut?> {
     }
 
     upstream = if @network.sections[at].feed is :section(above) { cuts[above] } else { none }
-    var cut = upstream
+    cause = site.cause(upstream?.cause, is_spared[at])
     if site.gear is some(gear) and not gear.position.conducts() {
-      cut = Cut {
-        device: at,
-        cause: cause_beyond(gear.position, site.verdict.beaten, upstream),
-        will_reclose: gear.position is :waiting(_) and (upstream?.will_reclose else true),
-      }
+      will_reclose = gear.position is :waiting(_) and (upstream?.will_reclose else true)
+      cuts.push(Cut { device: at, cause, will_reclose })
+    } else {
+      cuts.push(upstream.map(cut => Cut { ..cut, cause }))
     }
-
-    if edit cut is some(found) and found.cause is :too_soon and not is_spared[at] {
-      found.cause = :fault
-    }
-
-    cuts.push(cut)
   }
 
   cuts
 }
 
-// A device that tripped too soon isn't blamed for a section that would be dark anyway.
-fn cause_beyond(position: Position, beaten: [Int], upstream: Cut?) -> Cause {
-  if position is :switched_off { return :switched_off }
-  if beaten.is_empty() { :fault } else { upstream?.cause else :too_soon }
+// Why this section would be dark, given the cause for the one that feeds it, if that's dark too.
+// The nearest open device that's switched off or had to trip decides it. With only hasty ones open,
+// they're blamed unless the section would be dark anyway.
+fn Site.cause(self, upstream: Cause?, is_spared: Bool) -> Cause {
+  if @gear?.position == :switched_off { return :switched_off }
+  if not @conducts() and @verdict.beaten.is_empty() { return :fault }
+  match upstream {
+    some(:switched_off) => :switched_off
+    some(:fault) => :fault
+    some(:too_soon) | none => if is_spared { :too_soon } else { :fault }
+  }
 }
 
 // Says for each section whether it's clear of every device that had to trip, or should have.
