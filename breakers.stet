@@ -18,7 +18,7 @@ import ./src/network {
 import ./src/problem { Problem }
 import ./src/reclosing { is_live_beyond, lists_reclosings, would_bring_back }
 import ./src/scene { Scene }
-import ./src/timer { Progress, Time, end_of_time, full_progress }
+import ./src/timer { Progress, Time, end_of_time }
 import ./src/verdict { Verdict, judge }
 
 // One lesson's network, and all that has happened to it.
@@ -43,15 +43,12 @@ pub type Simulation {
   claim every at, event in @record {
     event.at <= @now and (at == 0 or @record[at - 1].at <= event.at)
   }
-  // Each trip in the record satisfied the curve of the element that made it.
+  // Each trip in the record satisfied the curve of the element that made it, so none was at a
+  // current whose curve time is "never".
   claim every event in @record {
     if event.what is :tripped(trip) {
       device_on(@sites, event.section) is some(device) and satisfies_curve(device, trip, event.at)
     }
-  }
-  // No element trips at a current whose curve time is "never".
-  claim every event in @record {
-    if event.what is :tripped(trip) { trip.timer.curve_time != end_of_time }
   }
   // The record never shows a recloser using more attempts than it's allowed.
   claim every section, site in @sites {

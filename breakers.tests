@@ -5,6 +5,7 @@ import ./src/device { Fuse }
 import ./src/element { Element }
 import ./src/event { Dropout, Pickup }
 import ./src/samples { arc, busbar, dead_short, earth_fault, feeder, fuse, recloser, relay, spur }
+import ./src/timer { full_progress }
 import ./tests/kit/line
 import ./tests/kit/play { count_reclosings, operations, play_to, start, trips }
 import ./tests/kit/rural { town }

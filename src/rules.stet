@@ -83,7 +83,7 @@ proof fn live_means_supplied(simulation: Simulation, section: Int) {
 spec fn satisfies_curve(device: Device, trip: Trip, at: Time) -> Bool {
   trip.attempts_used <= device.attempts().size
     and trip.timer.curve_time == device.time_at(trip.element, trip.attempts_used, trip.amps)
-    and trip.timer.has_earned(full_progress, at)
+    and trip.timer.has_run_out(at)
 }
 
 // How often the record shows a device reclosing, since it last got its attempts back.
