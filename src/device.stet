@@ -112,9 +112,10 @@ pub fn Device.fading(self) -> Fading {
 // A sensitive element needn't wait longer than this for a fuse, with a conductor on the ground.
 const longest_wait_for_a_fuse = 60s
 
-// The greatest current at which it's a fuse that's too slow for a sensitive element to wait for.
-pub fn Device.slow_fuse_amps(self) -> Int {
-  if @mechanism is :fuse(_) { @curve.amps_slower_than(longest_wait_for_a_fuse) } else { 0 }
+// The greatest current at which a fuse is too slow for a sensitive element to wait for. Any other
+// device has none.
+pub fn Device.slow_fuse_amps(self) -> Int? {
+  if @mechanism is :fuse(_) { @curve.amps_slower_than(longest_wait_for_a_fuse) } else { none }
 }
 
 // The attempts that it's allowed. A fuse or a relay has none.

@@ -23,13 +23,7 @@ pub fn Element.amps_in(self, current: Current) -> Int {
 }
 
 // The least current at which each element would open a device in the end.
-pub data Threshold {
-  amps: Int? = none,
-  earth_amps: Int? = none,
-  sensitive_amps: Int? = none,
-  // Up to this current, it's a fuse that's too slow for a sensitive element to wait for.
-  slow_fuse_amps: Int = 0,
-}
+pub data Threshold { amps: Int? = none, earth_amps: Int? = none, sensitive_amps: Int? = none }
 
 pub fn Threshold.is_reached_by(self, current: Current) -> Bool {
   reaches(current.amps, @amps)
@@ -39,10 +33,6 @@ pub fn Threshold.is_reached_by(self, current: Current) -> Bool {
 
 pub fn Threshold.is_reached_on_sensitive(self, current: Current) -> Bool {
   reaches(current.earth_amps, @sensitive_amps)
-}
-
-pub fn Threshold.is_slow_fuse_at(self, current: Current) -> Bool {
-  0 < current.amps <= @slow_fuse_amps
 }
 
 fn reaches(amps: Int, least: Int?) -> Bool { amps > 0 and least is some(needed) and amps >= needed }

@@ -31,8 +31,8 @@ pub fn Position.trip_opens(self) -> Bool {
 pub type Gear {
   // The settings are large and seldom read. In a Box, they don't slow each pass over the network.
   pub readonly device: Box<Device>,
-  // A recloser that's blocked locks out instead of trying again. Further down, this field slows
-  // each pass over the network.
+  // A recloser that's blocked locks out instead of trying again. The order of these fields matters:
+  // when this one was declared further down, cache misses made a large storm about 10% slower.
   pub readonly is_blocked: Bool = false,
   pub readonly position: Position = :closed,
   pub readonly current: Current = Current {},
@@ -46,7 +46,7 @@ pub type Gear {
   // One for each element. That of an element which the device lacks stays at rest.
   timers: [Timer; 3] = [Timer {}; 3],
   // It's kept because it takes a search of the curve, and every trip asks every device for it.
-  slow_fuse_amps: Int,
+  slow_fuse_amps: Int?,
 }
   // A recloser never uses more attempts than it's allowed.
   claim @attempts_used <= @device.attempts().size
@@ -111,14 +111,11 @@ pub fn Gear.threshold(self) -> Threshold {
     result.is_reached_on_sensitive(current) == @would_open_on(:sensitive, current)
   }
 
-  claim if @device.clearing_time < end_of_time { result.slow_fuse_amps == @device.slow_fuse_amps() }
-
   if @device.clearing_time == end_of_time { return Threshold {} }
   Threshold {
     amps: @tripping_amps(:phase),
     earth_amps: @tripping_amps(:earth),
     sensitive_amps: @tripping_amps(:sensitive),
-    slow_fuse_amps: @slow_fuse_amps,
   }
 }
 
@@ -181,6 +178,13 @@ pub data Outlook {
   longest_dead_time: Duration? = none,
   sensitive_place: SensitivePlace = :absent,
   is_fuse: Bool = false,
+  // If it's a fuse, the greatest current at which it's too slow for a sensitive element to wait
+  // for.
+  slow_fuse_amps: Int? = none,
+}
+
+pub fn Outlook.is_slow_fuse_at(self, current: Current) -> Bool {
+  @slow_fuse_amps is some(most) and current.amps <= most
 }
 
 pub fn Gear.outlook(self, now: Time) -> Outlook {
@@ -200,6 +204,7 @@ pub fn Gear.outlook(self, now: Time) -> Outlook {
 
   claim result.longest_dead_time == @longest_dead_time(now)
   claim result.sensitive_place == @sensitive_place()
+  claim result.slow_fuse_amps == @device.slow_fuse_amps()
 
   opens_at = match @position {
     :closed => (@next_trip?.due else end_of_time) + @device.clearing_time
@@ -214,6 +219,7 @@ pub fn Gear.outlook(self, now: Time) -> Outlook {
     longest_dead_time: @longest_dead_time(now),
     sensitive_place: @sensitive_place(),
     is_fuse: @device.mechanism is :fuse(_),
+    slow_fuse_amps: @slow_fuse_amps,
   }
 }
 

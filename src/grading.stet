@@ -83,9 +83,8 @@ spec fn is_nearest_timing(network: Network, scene: Scene, is_closed: [Bool], dev
 // isn't, while a sensitive element upstream of it would open its own device.
 spec fn counts_as_timing(network: Network, scene: Scene, currents: [Current], device: Int) -> Bool {
   if not 0 <= device < currents.size or currents.size != scene.thresholds.size { return false }
-  threshold = scene.thresholds[device]
-  threshold.is_reached_by(currents[device])
-    and not (threshold.is_slow_fuse_at(currents[device])
+  scene.thresholds[device].is_reached_by(currents[device])
+    and not (scene.outlooks[device].is_slow_fuse_at(currents[device])
       and network.sections.get(device)?.feed is some(:section(above))
       and is_watched(network, scene, currents, above))
 }
@@ -115,7 +114,7 @@ fn timing_devices(network: Network, scene: Scene, currents: [Current]) -> List<B
 
     (threshold, current) = (scene.thresholds[at], currents[at])
     is_watched_above = section.feed is :section(above) and watched[above]
-    is_excused = is_watched_above and threshold.is_slow_fuse_at(current)
+    is_excused = is_watched_above and scene.outlooks[at].is_slow_fuse_at(current)
     watched.push(is_watched_above or threshold.is_reached_on_sensitive(current))
     timing.push(threshold.is_reached_by(current) and not is_excused)
   }
