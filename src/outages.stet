@@ -69,29 +69,32 @@ fn Simulation.cuts(self) -> List<Cut?> {
     }
 
     upstream = if @network.sections[at].feed is :section(above) { cuts[above] } else { none }
-    cause = site.cause(upstream?.cause, is_spared[at])
-    if site.gear is some(gear) and not gear.position.conducts() {
-      will_reclose = gear.position is :waiting(_) and (upstream?.will_reclose else true)
-      cuts.push(Cut { device: at, cause, will_reclose })
-    } else {
-      cuts.push(upstream.map(cut => Cut { ..cut, cause }))
-    }
+    cuts.push(site.cut(at, upstream, is_spared[at]))
   }
 
   cuts
 }
 
-// Why this section would be dark, given the cause for the one that feeds it, if that's dark too.
-// The nearest open device that's switched off or had to trip decides it. With only hasty ones open,
-// they're blamed unless the section would be dark anyway.
-fn Site.cause(self, upstream: Cause?, is_spared: Bool) -> Cause {
-  if @gear?.position == :switched_off { return :switched_off }
-  if not @conducts() and @verdict.beaten.is_empty() { return :fault }
-  match upstream {
-    some(:switched_off) => :switched_off
-    some(:fault) => :fault
-    some(:too_soon) | none => if is_spared { :too_soon } else { :fault }
+// What has cut this section off, given what has cut off the one that feeds it.
+fn Site.cut(self, at: Int, upstream: Cut?, is_spared: Bool) -> Cut? {
+  if @gear is some(gear) and not gear.position.conducts() {
+    return Cut {
+      device: at,
+      cause: cause_of(gear.position, @verdict.beaten, upstream?.cause, is_spared),
+      will_reclose: gear.position is :waiting(_) and (upstream?.will_reclose else true),
+    }
   }
+
+  upstream.map(cut => Cut { ..cut, cause: cause_of(:closed, [], cut.cause, is_spared) })
+}
+
+// The nearest open device that's switched off or had to trip gives the cause. If only hasty ones
+// are open, they're blamed unless the section would be dark anyway.
+fn cause_of(position: Position, beaten: [Int], upstream: Cause?, is_spared: Bool) -> Cause {
+  if position is :switched_off { return :switched_off }
+  if not position.conducts() and beaten.is_empty() { return :fault }
+  if upstream is some(cause) and cause is not :too_soon { return cause }
+  if is_spared { :too_soon } else { :fault }
 }
 
 // Says for each section whether it's clear of every device that had to trip, or should have.
