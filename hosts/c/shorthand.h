@@ -27,6 +27,9 @@
 #define DEAD_SHORT {.persistence = {.kind = breakers_Persistence_permanent}}
 #define ARC(time) {.persistence = {.kind = breakers_Persistence_transient, .transient = (time)}}
 #define EARTH_FAULT(ohms) {.resistance_milliohms = (ohms) * 1000, .kind = breakers_FaultKind_earth}
+#define EARTH_ARC(ohms, time) \
+  {.resistance_milliohms = (ohms) * 1000, .kind = breakers_FaultKind_earth, \
+   .persistence = {.kind = breakers_Persistence_transient, .transient = (time)}}
 
 #define NEW_SIMULATION(sections, devices, customers) \
   breakers_Simulation_new((breakers_SectionSlice){(sections), COUNT(sections)}, \

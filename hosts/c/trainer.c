@@ -27,6 +27,73 @@ static const breakers_Section sections[] = {
 static const char *const customer_names[] = {"clinic", "bakery", "dairy", "borehole", "school"};
 static const int64_t customers[] = {TOWN, TOWN, FARM_LINE, PUMP_SPUR, VILLAGE};
 
+// The settings that differ from lesson to lesson.
+typedef struct {
+  breakers_Duration reset_time;
+  breakers_Duration earth_time;
+} Incomer;
+
+#define WELL_GRADED {.reset_time = 0, .earth_time = 1 * SECONDS}
+
+// One thing that the weather or the control room does.
+typedef struct {
+  enum { STRIKE, WAIT, CLOSE, BLOCK, UNBLOCK } action;
+  int64_t section;
+  breakers_Fault fault;
+  breakers_Duration span;
+} Step;
+
+// After its last step, a lesson plays on for a minute.
+typedef struct {
+  const char *title;
+  Incomer incomer;
+  const Step *steps;
+  size_t step_count;
+} Lesson;
+
+#define STEPS(...) \
+  .steps = (const Step[]){__VA_ARGS__}, .step_count = COUNT(((const Step[]){__VA_ARGS__}))
+
+static const Lesson lessons[] = {
+    {.title = "Lightning on the pump spur: a fast trip saves the fuse",
+     .incomer = WELL_GRADED,
+     STEPS({STRIKE, .section = PUMP_SPUR, .fault = ARC(200 * MS)})},
+
+    {.title = "A tree on the pump spur: the fuse is still hot",
+     .incomer = WELL_GRADED,
+     STEPS({STRIKE, .section = PUMP_SPUR, .fault = DEAD_SHORT})},
+
+    {.title = "A conductor down in the village: the recloser locks out",
+     .incomer = WELL_GRADED,
+     STEPS({STRIKE, .section = VILLAGE, .fault = DEAD_SHORT})},
+
+    {.title = "The same, but the incomer's disc takes 20 s to unwind",
+     .incomer = {.reset_time = 20 * SECONDS, .earth_time = 1 * SECONDS},
+     STEPS({STRIKE, .section = VILLAGE, .fault = DEAD_SHORT})},
+
+    {.title = "A conductor on dry ground by the pump: only the sensitive element sees it",
+     .incomer = WELL_GRADED,
+     STEPS({STRIKE, .section = PUMP_SPUR, .fault = EARTH_FAULT(500)})},
+
+    {.title = "An earth fault in town and an arc by the pump add up in an incomer that's set too "
+              "fast",
+     .incomer = {.reset_time = 0, .earth_time = 50 * MS},
+     STEPS({STRIKE, .section = TOWN, .fault = EARTH_FAULT(25)},
+           {STRIKE, .section = PUMP_SPUR, .fault = EARTH_ARC(8, 200 * MS)})},
+
+    // The control room tries the line while the recloser is still blocked, and again once it isn't.
+    {.title = "A crew on the live farm line: the recloser is blocked, so one trip leaves it dead",
+     .incomer = WELL_GRADED,
+     STEPS({BLOCK, .section = FARM_LINE},
+           {STRIKE, .section = FARM_LINE, .fault = DEAD_SHORT},
+           {WAIT, .span = 10 * SECONDS},
+           {CLOSE, .section = FARM_LINE},
+           {WAIT, .span = 10 * SECONDS},
+           {UNBLOCK, .section = FARM_LINE},
+           {WAIT, .span = 10 * SECONDS},
+           {CLOSE, .section = FARM_LINE})},
+};
+
 static void give_up(breakers_Problem problem) {
   breakers_Text message = breakers_Problem_message(&problem);
   fprintf(stderr, "trainer: %.*s\n", (int)message.size, message.data);
@@ -38,23 +105,8 @@ static void must(breakers_NothingOrProblem result) {
   if (result.kind == breakers_NothingOrProblem_failed) give_up(result.failed);
 }
 
-typedef struct {
-  int64_t section;
-  breakers_Fault fault;
-} Strike;
-
-typedef struct {
-  const char *title;
-  size_t strike_count;
-  Strike strikes[2];
-  breakers_Duration incomer_reset_time;
-  breakers_Duration incomer_earth_time;
-  // Whether a crew is on the live line, so that the recloser starts out blocked.
-  bool has_crew;
-} Lesson;
-
-static breakers_Simulation new_substation(const Lesson *lesson) {
-  breakers_Point incomer_earth[] = {{200, lesson->incomer_earth_time}};
+static breakers_Simulation new_substation(Incomer incomer) {
+  breakers_Point incomer_earth[] = {{200, incomer.earth_time}};
   breakers_Point feeder_earth[] = {{40, 400 * MS}};
   breakers_Point sensitive[] = {{5, 5 * SECONDS}};
   breakers_Point melting[] = {{130, 300 * SECONDS}, {300, 2 * SECONDS}, {4000, 8 * MS}};
@@ -65,7 +117,7 @@ static breakers_Simulation new_substation(const Lesson *lesson) {
   };
   breakers_Device devices[] = {
       {.section = BUSBAR,
-       .mechanism = RELAY(.reset_time = lesson->incomer_reset_time,
+       .mechanism = RELAY(.reset_time = incomer.reset_time,
                           .earth_curve = SOME(POINTS(incomer_earth))),
        .curve = IEC(standard_inverse, 600, 0.15),
        .clearing_time = 60 * MS},
@@ -158,45 +210,20 @@ static void print_outages(const breakers_Simulation *simulation) {
   breakers_drop_OutageList(&outages);
 }
 
-#define EARTH_ARC(ohms, time) \
-  {.resistance_milliohms = (ohms) * 1000, .kind = breakers_FaultKind_earth, \
-   .persistence = {.kind = breakers_Persistence_transient, .transient = (time)}}
-
-static const Lesson lessons[] = {
-    {"Lightning on the pump spur: a fast trip saves the fuse",
-     1, {{PUMP_SPUR, ARC(200 * MS)}}, 0, 1 * SECONDS, false},
-    {"A tree on the pump spur: the fuse is still hot",
-     1, {{PUMP_SPUR, DEAD_SHORT}}, 0, 1 * SECONDS, false},
-    {"A conductor down in the village: the recloser locks out",
-     1, {{VILLAGE, DEAD_SHORT}}, 0, 1 * SECONDS, false},
-    {"The same, but the incomer's disc takes 20 s to unwind",
-     1, {{VILLAGE, DEAD_SHORT}}, 20 * SECONDS, 1 * SECONDS, false},
-    {"A conductor on dry ground by the pump: only the sensitive element sees it",
-     1, {{PUMP_SPUR, EARTH_FAULT(500)}}, 0, 1 * SECONDS, false},
-    {"An earth fault in town and an arc by the pump add up in an incomer that's set too fast",
-     2, {{TOWN, EARTH_FAULT(25)}, {PUMP_SPUR, EARTH_ARC(8, 200 * MS)}}, 0, 50 * MS, false},
-    {"A crew on the live farm line: the recloser is blocked, so one trip leaves it dead",
-     1, {{FARM_LINE, DEAD_SHORT}}, 0, 1 * SECONDS, true},
-};
-
-// The control room tries the line while the recloser is still blocked, and again once it isn't.
-static void try_the_line(breakers_Simulation *simulation) {
-  must(breakers_Simulation_advance(simulation, 10 * SECONDS));
-  must(breakers_Simulation_close_device(simulation, FARM_LINE));
-  must(breakers_Simulation_advance(simulation, 10 * SECONDS));
-  must(breakers_Simulation_unblock_recloser(simulation, FARM_LINE));
-  must(breakers_Simulation_advance(simulation, 10 * SECONDS));
-  must(breakers_Simulation_close_device(simulation, FARM_LINE));
+static breakers_NothingOrProblem take_step(breakers_Simulation *simulation, const Step *step) {
+  switch (step->action) {
+  case STRIKE: return breakers_Simulation_apply_fault(simulation, step->section, &step->fault);
+  case WAIT: return breakers_Simulation_advance(simulation, step->span);
+  case CLOSE: return breakers_Simulation_close_device(simulation, step->section);
+  case BLOCK: return breakers_Simulation_block_recloser(simulation, step->section);
+  case UNBLOCK: return breakers_Simulation_unblock_recloser(simulation, step->section);
+  }
+  abort();
 }
 
 static void play(const Lesson *lesson) {
-  breakers_Simulation simulation = new_substation(lesson);
-  if (lesson->has_crew) must(breakers_Simulation_block_recloser(&simulation, FARM_LINE));
-  for (size_t i = 0; i < lesson->strike_count; i++) {
-    const Strike *strike = &lesson->strikes[i];
-    must(breakers_Simulation_apply_fault(&simulation, strike->section, &strike->fault));
-  }
-  if (lesson->has_crew) try_the_line(&simulation);
+  breakers_Simulation simulation = new_substation(lesson->incomer);
+  for (size_t i = 0; i < lesson->step_count; i++) must(take_step(&simulation, &lesson->steps[i]));
   must(breakers_Simulation_advance(&simulation, 60 * SECONDS));
 
   breakers_EventSlice events = breakers_Simulation_events(&simulation);
