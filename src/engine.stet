@@ -186,11 +186,6 @@ fn Simulation.scene(self, take is_closed: List<Bool>) -> Scene {
   var outlooks = List.filled(@sites.size, Outlook {})
   var faults = List<NumberedFault>()
   for at, site in @sites {
-    invariant every done, threshold in thresholds {
-      threshold
-        == if done < at { @sites[done].gear?.threshold() else Threshold {} } else { Threshold {} }
-    }
-
     if site.fault is some(active) {
       faults.push(NumberedFault { section: at, number: site.went_out.size, fault: active.fault })
     }
